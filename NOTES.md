@@ -1,0 +1,39 @@
+# Notes
+
+## Open questions about the spec
+- **May "nothing turned up" be reported while matching sources are unsearched?** Yes, after a warning, since a source may be out on loan. Those sources don't bring the inquiry back by themselves, but a volunteer can bring it back for them.
+- **When are two subjects the same?** When they differ only in capitals, spacing, common punctuation or a leading "the". "Smithy" and "Forge" are different, so a volunteer can refile an inquiry under the catalog's word.
+- **May a volunteer read the notes on an inquiry of their own?** Yes, at the desk, for as long as they're a volunteer.
+
+## Rules that must always hold
+A *lead* is a source that shares an inquiry's subject and at least one of its years, and hasn't been searched for that inquiry. An inquiry is *waiting* from a report that nothing turned up until it returns, is answered or is withdrawn.
+
+### Who may see and do what
+- A **visitor** can only join, sign in or reset a password.
+- An **asker** sends inquiries and withdraws their own. They see their own inquiries, the replies, and which sources were checked for them.
+- An asker never sees a volunteer's notes, or anything of another person's inquiry.
+- A **volunteer** sees every inquiry and note. Only volunteers catalog sources, log searches, refile inquiries and reply. They can also invite and disable askers.
+- Only the volunteer who logged a search, or an admin, can change its notes or strike it out.
+- An **admin** is a volunteer who also gives out roles.
+
+### Inquiries
+- A waiting inquiry returns to the desk only if it has a lead.
+- A waiting inquiry that gains a lead returns at once, whether a source was added or corrected, a search was struck out, or the inquiry was refiled.
+- A withdrawn inquiry never returns, and never changes again. Only its asker can withdraw it.
+- An answered inquiry stays answered.
+- An inquiry is never deleted, or put in another person's name.
+- An inquiry's leads are all listed, with the most shared years first.
+- A source that has been searched stays in the catalog.
+
+## Other rules that a user would notice
+- A span includes both of its years, and can't end in the future.
+- An inquiry has one subject, and a source has 1 to 50.
+- Of leads that share as many years, the one with the shorter span comes first, and then the one that was cataloged first.
+- A source is logged once for each inquiry. That search still counts after either one is corrected, so strike it out to search again.
+- An asker sees a checked source's title, kind and years, and the day that it was checked. Whether the search found something is part of the notes.
+- An asker sees who signed each reply, and the title of the source that brought their inquiry back.
+- Askers are offered the catalog's subjects as they type. Volunteers are also offered those of unanswered inquiries.
+- A reply is refused if the inquiry has changed since the volunteer saw it, as when it has a new lead or another reply.
+- A reply can't be edited, but an answered inquiry can be sent a further answer. It can't be withdrawn.
+- Each reply is also emailed to the asker. A return isn't.
+- If a source is corrected or removed, an inquiry that returned for it goes back to waiting, unless it still has a lead or has been searched since.
