@@ -1,0 +1,29 @@
+// The words and icons for each kind and status.
+import icons { Icon }
+import ../../src/inquiry { InquiryKind, Status }
+
+pub table inquiry_kind_label(kind: InquiryKind) -> Str {
+  :house => "A house"
+  :trade => "A trade"
+  :event => "An event"
+  :other => "Something else"
+}
+
+pub view InquiryIcon(kind: InquiryKind) {
+  match kind {
+    :house => <Icon name={icons.house}/>
+    :trade => <Icon name={icons.anvil}/>
+    :event => <Icon name={icons.calendar_days}/>
+    :other => <Icon name={icons.signpost}/>
+  }
+}
+
+pub view StatusBadge(status: Status) {
+  match status {
+    :open => <span class="badge hue-1">"On the desk"</span>
+    :waiting => <span class="badge warning">"Nothing found so far"</span>
+    :returned => <span class="badge primary">"Back on the desk"</span>
+    :answered => <span class="badge success">"Answered"</span>
+    :withdrawn => <span class="badge">"Withdrawn"</span>
+  }
+}

@@ -1,0 +1,75 @@
+import test_tabs { css }
+import server/scenarios { TestClient, anonymous, kill, start, wait }
+import ../share/years { Year }
+import ./account { joined }
+import ./main { play }
+
+with scenarios
+
+// Returns the new inquiry's id. Time then passes, so that no two are asked at the same moment.
+pub fn ask_about(asker: TestClient, subject: SubjectName, first: Year, last: Year) -> Text {
+  letter = Letter { subject, years: Years { first, last }, question: "Who was there?" }
+  id = asker.send(Server.asking.ask(letter))
+  wait(1s)
+  id
+}
+
+test "an inquiry is sent once, whatever the network does" with test_tabs {
+  play(() => {
+    ann = joined("ann")
+    tab = ann.open_tab("/")
+    tab.click("Ask a question")
+    tab.click("A trade")
+    tab.type("Subject", "Blacksmiths")
+    tab.type("From year", "1880")
+    tab.type("To year", "1900")
+    tab.type("Your question", "Who had the forge?")
+    tab.set_network(each(:ok, :lost_reply(1)))
+    tab.click("Send inquiry")
+    wait(45s)
+    expect ann.send(Server.asking.mine()).map(it => it.letter) == [
+      Letter {
+        kind: :trade,
+        subject: "Blacksmiths",
+        years: Years { first: 1880, last: 1900 },
+        question: "Who had the forge?",
+      },
+    ]
+  })
+}
+
+test "a mistake in the years is explained, and what was typed stays" with test_tabs {
+  play(() => {
+    tab = joined("ann").open_tab("/ask")
+    tab.type("Subject", "Mill")
+    tab.type("Your question", "Who was the miller?")
+    tab.type("From year", "1900")
+    for (last, message) in [
+      ("1880", "The last year can't be before the first."),
+      ("19000", "Enter a year, such as 1881."),
+      ("2900", "That year hasn't come yet."),
+    ] {
+      tab.type("To year", last)
+      tab.click("Send inquiry")
+      expect tab.is_visible(message)
+    }
+
+    expect tab.value("Your question") == "Who was the miller?"
+  })
+}
+
+test "an asker sees just their own inquiries, newest first, even after a restart" with test_tabs {
+  play(() => {
+    (ann, bo) = (joined("ann"), joined("bo"))
+    _ = ask_about(ann, "Mill", 1880, 1900)
+    _ = ask_about(bo, "Chapel", 1880, 1900)
+    _ = ask_about(ann, "Flood", 1912, 1912)
+    kill()
+    start([])
+    tab = ann.open_tab("/")
+    expect tab.texts(css(".cards h2")) == ["Flood", "Mill"]
+    expect tab.texts(css(".cards h2 + small"))
+      == ["1912 · asked Mar 1, 2027", "1880–1900 · asked Mar 1, 2027"]
+    expect anonymous().send(Server.asking.mine()) fails e and e.kind is :signed_out
+  })
+}

@@ -1,0 +1,22 @@
+// An inquiry as it's saved.
+import ../share/years { Years }
+import ./subjects { Subject }
+
+pub type Question = Text
+  where not it.is_blank() and it.char_count() <= 5_000,
+    "Write your question, in up to 5,000 characters."
+
+pub type InquiryKind = house | trade | event | other
+
+// An inquiry is on the desk while it's `open` or `returned`. It's `waiting` once the asker has been
+// told that nothing turned up.
+pub type Status = open | waiting | returned | answered | withdrawn
+
+pub data Inquiry {
+  kind: InquiryKind,
+  subject: Subject,
+  years: Years,
+  question: Question,
+  asked_at: Moment,
+  status: Status = :open,
+}

@@ -1,0 +1,40 @@
+// What an inquiry or a source is about, such as "Rose Cottage" or "Blacksmiths".
+import unicode
+
+pub type SubjectName = Text
+  where not it.is_blank() and it.char_count() <= 80, "Enter a subject of up to 80 characters."
+
+// Subjects are compared by `match_key`, and shown by `name`.
+pub data Subject { name: SubjectName, match_key: Text }
+
+pub fn Subject.new(name: SubjectName) -> Subject { Subject { name, match_key: match_key(name) } }
+
+// An asker and a volunteer may type a subject years apart, so this leaves out whatever two people
+// are likely to write differently. Keys are saved, so changing this needs a migration.
+fn match_key(name: Str) -> Text {
+  var plain = ""
+  for letter in unicode.name_key(name).chars {
+    match letter {
+      '\'' | '’' | '‘' => {}
+      '.' | ',' | ';' | ':' | '-' | '–' | '—' | '(' | ')' | '"' | '“' | '”' | '?' | '!' =>
+        plain.add(" ")
+      '&' => plain.add(" and ")
+      else => plain.push_char(if letter.is_space() { ' ' } else { letter })
+    }
+  }
+
+  spaced = plain.words().list().join(" ")
+  Text(spaced.strip_prefix("the ") else spaced)
+}
+
+test "capitals, spacing, punctuation and a leading \"the\" make no difference" {
+  expect match_key("  The  Old-Forge. ") == "old forge"
+  expect match_key("St. Mary’s") == match_key("st marys")
+  expect match_key("Fox & Hounds") == match_key("fox and\u{a0}hounds")
+  expect match_key("CAFÉ") == match_key("café")
+}
+
+test "different subjects stay different" {
+  expect match_key("1-3 Mill Lane") != match_key("13 Mill Lane")
+  expect match_key("Theatre") == "theatre" and match_key("The") == "the"
+}
