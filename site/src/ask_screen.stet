@@ -3,27 +3,24 @@ import editing { Draft }
 import router
 import ../../src/asking { Letter }
 import ../../src/inquiry { InquiryKind }
-import ./form_parts { YearsFields }
+import ./form_parts { Field, LongField, YearsFields }
 import ./labels { InquiryIcon, inquiry_kind_label }
-import ./layout { Field, Layout }
+import ./layout { PageHeading, Shell }
 
-view AskScreen() at "/ask" in Layout {
+view AskScreen() at "/ask" in Shell {
   var draft = Draft<Letter>.blank()
 
-  <title>"Ask the society"</title>
-  <header>
-    <hgroup>
-      <h1>"Ask the society"</h1>
-      <p>"Only you and our volunteers can read what you send."</p>
-    </hgroup>
-  </header>
+  <PageHeading
+    title="Ask the society"
+    subtitle="Only you and our volunteers can read what you send."
+  />
   <form
-    class="card sheet"
+    class="card paper-form"
     edits={edit @draft}
     key={1}
     on.submit={
       _ = await Server.asking.ask(form)
-      router.push("/")
+      router.push("/inquiries")
     }
   >
     <fieldset class="choices">
@@ -38,16 +35,12 @@ view AskScreen() at "/ask" in Layout {
     </fieldset>
     <Field label="Subject" value={edit @draft.subject} required/>
     <YearsFields span={edit @draft.years}/>
-    <div>
-      <label>
-        "Your question"
-        <textarea
-          value={edit @draft.question}
-          placeholder="What would you like to find out, and what do you know already?"
-          required
-        ></textarea>
-      </label>
-    </div>
+    <LongField
+      label="Your question"
+      value={edit @draft.question}
+      placeholder="What would you like to find out, and what do you know already?"
+      required
+    />
     <footer><button class="primary">"Send inquiry"</button></footer>
   </form>
 }

@@ -1,4 +1,10 @@
-// What the screens share.
+// What goes around the screens.
+import avatar { Avatar }
+import icons { Icon }
+import router
+import widgets/dialog
+import widgets/toasts
+import ../../src/account
 import ./sign_in { SignInAgain }
 
 // Goes around every screen.
@@ -6,15 +12,60 @@ pub view Layout(children: view()) {
   <title>"Nothing Found So Far"</title>
   if Server.session_ended { <SignInAgain/> }
 
-  // Put any header in here too. An invisible screen keeps its typing and its scroll position.
-  <div class.signed-out={Server.session_ended}>
-    <main class="flow narrow">children()</main>
-  </div>
+  // An invisible screen keeps its typing and its scroll position.
+  <div class.signed-out={Server.session_ended}>children()</div>
 
   // The last title wins, and the screen's may be private.
   if Server.session_ended { <title>"Sign in again"</title> }
 }
 
-// An input and its label. If what's typed is refused, Stet puts the reason after the label, inside
-// the div.
-pub view Field(label: Str, ...input) {<div><label>{label} <input .../></label></div>}
+// Goes around the screens that need no account.
+pub view Porch(children: view()) in Layout {
+  <main class="flow narrow">children()</main>
+}
+
+// Goes around the screens that need an account.
+pub view Shell(children: view()) in Layout {
+  live me = await Server.account.me()
+
+  task live { await Server.follow_changes() }
+
+  <div class="shell">
+    <header>
+      <a class="brand" href="/"><Icon name={icons.book_search}/>"Nothing Found So Far"</a>
+      <nav>
+        <NavLink section="inquiries"><Icon name={icons.mail}/>"My inquiries"</NavLink>
+        if @me.is_volunteer {
+          <NavLink section="people"><Icon name={icons.users}/>"People"</NavLink>
+        } else {
+          <NavLink section="ask"><Icon name={icons.pen_line}/>"Ask"</NavLink>
+        }
+      </nav>
+      <div class="row">
+        <a class="button ghost" href="/account" aria-label="{@me.name}, your account">
+          <Avatar name={@me.name}/>
+          <span class="wide-only">{@me.name}</span>
+        </a>
+        <button class="ghost wide-only" on.click={Server.sign_out("/")}>"Sign out"</button>
+      </div>
+    </header>
+    <main class="flow">children()</main>
+  </div>
+  <dialog.ConfirmDialog/>
+  <toasts.ToastList/>
+}
+
+view NavLink(section: Str, children: view()) {
+  <a href="/{section}" aria-current={if router.segments().first() == section { "page" }}>
+    children()
+  </a>
+}
+
+// A screen's title and heading. Its children are the screen's buttons.
+pub view PageHeading(title: Str, subtitle: Str, children: view()) {
+  <title>{title}</title>
+  <header>
+    <hgroup><h1>{title}</h1><p>{subtitle}</p></hgroup>
+    children()
+  </header>
+}

@@ -2,17 +2,17 @@
 import locale
 import ../../src/asking { OwnInquiry }
 import ./labels { InquiryIcon, StatusBadge }
-import ./layout { Layout }
+import ./layout { PageHeading, Shell }
 
-view MyInquiriesScreen() at "/" in Layout {
+view MyInquiriesScreen() at "/inquiries" in Shell {
   live inquiries = await Server.asking.mine()
 
-  <title>"My inquiries"</title>
-  <header>
-    <h1>"My inquiries"</h1>
+  <PageHeading
+    title="My inquiries"
+    subtitle="We keep each question until it's answered or you withdraw it."
+  >
     <a class="button primary" href="/ask">"Ask a question"</a>
-    <button on.click={Server.sign_out("/")}>"Sign out"</button>
-  </header>
+  </PageHeading>
   if @inquiries.is_empty() { <p class="empty">"You haven't asked anything yet."</p> }
   <ul class="cards">
     for inquiry in @inquiries { <InquiryCard inquiry={inquiry}/> }

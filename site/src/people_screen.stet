@@ -2,21 +2,24 @@
 import ../../src/account
 import ../../src/people { Person }
 import ../../src/roles { Role }
-import ./layout { Field, Layout }
+import ./form_parts { Field }
+import ./layout { PageHeading, Shell }
 
-view PeopleScreen() at "/people" in Layout {
+view PeopleScreen() at "/people" in Shell {
   live everyone = await Server.people.list()
-  live is_admin = await Server.account.is_admin()
+  live me = await Server.account.me()
+  live is_admin = @me.is_admin
 
-  <title>"People"</title>
-  <nav><a href="/account">"Back"</a></nav>
-  <h1>"People"</h1>
+  <PageHeading
+    title="People"
+    subtitle="Anyone can join as an asker. Volunteers can read every inquiry and note."
+  />
   <ul class="list">
     for person in @everyone { <PersonRow person={person} is_admin={@is_admin}/> }
   </ul>
   <h2>"Invite someone"</h2>
   <form
-    class="card"
+    class="card paper-form"
     on.submit={
       await Server.people.invite(form)
       form.reset()
