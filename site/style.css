@@ -21,6 +21,7 @@ h2 { font: 700 1.4rem/1.25 var(--font-heading) }
 .eyebrow { display: flex; align-items: center; gap: .5rem; color: var(--primary-text); font-weight: 600 }
 
 /* Forms */
+.tight { --gap: .35rem }
 .paper-form { width: 100%; max-width: 44rem }
 textarea { min-height: 7rem }
 .field-pair { display: grid; grid-template-columns: 1fr 1fr; gap: 1rem; align-items: start }

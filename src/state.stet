@@ -6,6 +6,7 @@ import server/saved_state
 import server/store
 import ./inquiry { Inquiry }
 import ./roles { Role }
+import ./source { Source }
 
 // A form shows the message that follows each `where`.
 pub type UserName = Text
@@ -14,6 +15,7 @@ pub type UserName = Text
 pub type State {
   // By user id. Show these to others, and not email addresses.
   pub names: store.Table<Text, UserName> = store.Table(),
+  pub sources: store.Table<Text, Source> = store.Table(),  // by id
   // By id. Each is owned by its asker.
   pub inquiries: store.Table<Text, Private<Inquiry>, store.InMemory, InquiryIndexes> =
     store.Table(),
@@ -49,13 +51,14 @@ pub State is saved_state.Stored {
   // nothing is saved. To add a rule, copy one of these, and test it in state.tests.
   fn rules(before: State, after: State, edit tx: saved_state.Tx) {
     // A new table won't compile until it's listed here. Give it a rule, or write `name: _`.
-    State { names, inquiries } = after
+    State { names, sources, inquiries } = after
+    is_volunteer = tx.role >= Role.volunteer.rank()
 
     only_own_name = names.all_changes(before.names, (member_id, _, _) => member_id == tx.user_id)
-    tx.guard_rule(
-      "only volunteers can set someone else's name",
-      only_own_name or tx.role >= Role.volunteer.rank(),
-    )
+    tx.guard_rule("only volunteers can set someone else's name", only_own_name or is_volunteer)
+
+    same_catalog = sources.all_changes(before.sources, (_, _, _) => false)
+    tx.guard_rule("only volunteers change the catalog", is_volunteer or same_catalog)
 
     keeps_asker = inquiries.all_changes(before.inquiries, (_, old_row, new_row) => {
       new_row?.owner == (old_row?.owner else tx.user_id)

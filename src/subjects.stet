@@ -9,6 +9,13 @@ pub data Subject { name: SubjectName, match_key: Text }
 
 pub fn Subject.new(name: SubjectName) -> Subject { Subject { name, match_key: match_key(name) } }
 
+// Keeps the first spelling of each subject.
+pub fn distinct(subjects: [Subject]) -> List<Subject> {
+  var by_key = Map<Text, Subject>()
+  for subject in subjects { _ = by_key.get_or_insert(subject.match_key, subject) }
+  by_key.values()
+}
+
 // An asker and a volunteer may type a subject years apart, so this leaves out whatever two people
 // are likely to write differently. Keys are saved, so changing this needs a migration.
 fn match_key(name: Str) -> Text {

@@ -6,9 +6,11 @@ import site
 import ./layout { Layout, Shell }
 import ./account_screen
 import ./ask_screen
+import ./catalog_screen
 import ./my_inquiries_screen
 import ./people_screen
 import ./reset_screens
+import ./source_forms
 import ./welcome { Welcome }
 
 // The page's settings, which an ordinary app leaves as they are.

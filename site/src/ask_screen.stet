@@ -3,7 +3,7 @@ import editing { Draft }
 import router
 import ../../src/asking { Letter }
 import ../../src/inquiry { InquiryKind }
-import ./form_parts { Field, LongField, YearsFields }
+import ./form_parts { LongField, SubjectField, YearsFields }
 import ./labels { InquiryIcon, inquiry_kind_label }
 import ./layout { PageHeading, Shell }
 
@@ -33,7 +33,7 @@ view AskScreen() at "/ask" in Shell {
         </label>
       }
     </fieldset>
-    <Field label="Subject" value={edit @draft.subject} required/>
+    <SubjectField subject={edit @draft.subject}/>
     <YearsFields span={edit @draft.years}/>
     <LongField
       label="Your question"

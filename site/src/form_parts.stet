@@ -1,10 +1,19 @@
 // The fields that several forms share.
 import editing { Draft }
+import text_search
+import widgets/combobox
 import ../../share/years { Years }
+import ../../src/catalog
+import ../../src/subjects { SubjectName }
 
 // An input and its label. If what's typed is refused, Stet puts the reason after the label, inside
 // the div.
-pub view Field(label: Str, ...input) {<div><label>{label} <input .../></label></div>}
+pub view Field(label: Str, hint: Str = "", ...input) {
+  <div class="stack tight">
+    <label>{label} <input .../></label>
+    if not hint.is_empty() { <small class="muted">{hint}</small> }
+  </div>
+}
 
 pub view LongField(label: Str, ...textarea) {
   <div><label>{label} <textarea ...></textarea></label></div>
@@ -14,5 +23,33 @@ pub view YearsFields(edit span: Draft<Years>) {
   <div class="field-pair">
     <Field label="From year" value={edit @span.first} inputmode="numeric" required/>
     <Field label="To year" value={edit @span.last} inputmode="numeric" required/>
+  </div>
+}
+
+pub fn suggestions(known: [Text], typed: Str) -> List<Text> {
+  var found = known.filter(name => text_search.contains(name, typed.trim()))
+  found.truncate(50)
+  found
+}
+
+pub view SubjectField(edit subject: Draft<SubjectName>) {
+  live known = Server.catalog.known_subjects()
+
+  <div class="stack tight">
+    <label for="subject">"Subject"</label>
+    <combobox.Combobox
+      id="subject"
+      form-part={edit @subject}
+      text={@subject.text()}
+      options={suggestions(@known else [], @subject.text())}
+      no_options=""
+      on.input={editing.enter(edit @subject, value)}
+      on.pick={editing.enter(edit @subject, value)}
+    >
+      view row(name) { {name} }
+    </combobox.Combobox>
+    <small class="muted">
+      "A name, such as Rose Cottage or Blacksmiths. Pick a suggested subject if one fits."
+    </small>
   </div>
 }

@@ -1,12 +1,25 @@
 // The words and icons for each kind and status.
 import icons { Icon }
 import ../../src/inquiry { InquiryKind, Status }
+import ../../src/source { SourceKind }
 
 pub table inquiry_kind_label(kind: InquiryKind) -> Str {
   :house => "A house"
   :trade => "A trade"
   :event => "An event"
   :other => "Something else"
+}
+
+pub table source_kind_label(kind: SourceKind) -> Str {
+  :ledger      => "Ledger"
+  :minute_book => "Minute book"
+  :register    => "Register"
+  :deeds       => "Deeds"
+  :map         => "Map"
+  :newspaper   => "Newspaper"
+  :photographs => "Photographs"
+  :letters     => "Letters"
+  :other       => "Other"
 }
 
 pub view InquiryIcon(kind: InquiryKind) {

@@ -34,6 +34,9 @@ pub view Shell(children: view()) in Layout {
     <header>
       <a class="brand" href="/"><Icon name={icons.book_search}/>"Nothing Found So Far"</a>
       <nav>
+        if @me.is_volunteer {
+          <NavLink section="catalog"><Icon name={icons.library_big}/>"Catalog"</NavLink>
+        }
         <NavLink section="inquiries"><Icon name={icons.mail}/>"My inquiries"</NavLink>
         if @me.is_volunteer {
           <NavLink section="people"><Icon name={icons.users}/>"People"</NavLink>

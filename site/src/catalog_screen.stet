@@ -1,0 +1,61 @@
+// Every source, in a table.
+import fields
+import icons { Icon }
+import locale
+import extra/data_table { DataTable, column }
+import ../../src/catalog { Entry }
+import ./labels { source_kind_label }
+import ./layout { PageHeading, Shell }
+
+data Line {
+  id: Text,
+  title: Text,
+  kind: Text,
+  subjects: Text,
+  first_year: Int,
+  years: Text,
+  shelf: Text,
+  added_at: Moment,
+}
+
+Line is fields.Fields
+
+fn Line.new(entry: Entry) -> Line {
+  details = entry.details
+  Line {
+    id: entry.id,
+    title: details.title,
+    kind: source_kind_label(details.kind),
+    subjects: details.subjects.join(" · "),
+    first_year: details.years.first,
+    years: details.years.label(),
+    shelf: details.shelf,
+    added_at: entry.added_at,
+  }
+}
+
+view CatalogScreen() at "/catalog" in Shell {
+  live entries = await Server.catalog.list()
+  live columns = [
+    column("title", "Source", cell_class: "wrap"),
+    column("kind", "Kind", filter: true),
+    column("subjects", "Subjects", sortable: false, cell_class: "wrap"),
+    column("first_year", "Years", also_shows: ["years"]),
+    column("shelf", "Kept at", cell_class: "wrap"),
+    column("added_at", "Added", cell_class: "wide-only"),
+  ]
+  live table = data_table.table(@entries.map(entry => Line(entry)), line => line.id, @columns)
+
+  <PageHeading title="Catalog" subtitle="What the society holds, by subject and years covered.">
+    <a class="button primary" href="/catalog/new"><Icon name={icons.plus}/>"Add a source"</a>
+  </PageHeading>
+  <DataTable table={@table} label="Sources" empty="Nothing has been cataloged yet.">
+    view cell(line, field) {
+      match field {
+        "first_year" => "{line.years}"
+        "added_at" => "{locale.moment_date(line.added_at)}"
+        else => "{@table.cell_text(line, field)}"
+      }
+    }
+  </DataTable>
+}
