@@ -9,3 +9,32 @@ pub data Years { first: Year, last: Year }
 pub fn Years.label(self) -> Text {
   if @first == @last { "{@first}" } else { "{@first}–{@last}" }
 }
+
+pub fn Years.has(self, year: Int) -> Bool { @first <= year <= @last }
+
+pub fn Years.count(self) -> Int { @last - @first + 1 }
+
+// Returns the years that are in both spans, or none if there aren't any.
+pub fn Years.overlap(self, other: Years) -> Years? {
+  claim every year: Int {
+    (result is some(shared) and shared.has(year)) == (@has(year) and other.has(year))
+  }
+
+  (first, last) = (max(@first, other.first), min(@last, other.last))
+  if first <= last { Years { first, last } } else { none }
+}
+
+pub fn Years.count_shared(self, other: Years) -> Int {
+  claim result == max(0, min(@last, other.last) - max(@first, other.first) + 1)
+
+  @overlap(other)?.count() else 0
+}
+
+test "shared years are counted as they would be one by one" (one: Years, other: Years) {
+  var by_hand = 0
+  for year in one.first..=one.last {
+    if other.first <= year <= other.last { by_hand += 1 }
+  }
+
+  expect one.count_shared(other) == by_hand
+}

@@ -4,7 +4,17 @@ import ../share/years { Years }
 import ./inquiry { Status }
 import ./subjects { Subject }
 
-fn mill_inquiry(status: Status) -> Inquiry {
+pub fn mill_ledger() -> Source {
+  Source {
+    title: "Mill ledger",
+    kind: :ledger,
+    subjects: [Subject("Mill")],
+    years: Years { first: 1890, last: 1910 },
+    added_at: Moment.epoch(),
+  }
+}
+
+pub fn mill_inquiry(status: Status) -> Inquiry {
   Inquiry {
     kind: :house,
     subject: Subject("Mill"),
@@ -34,6 +44,13 @@ test "only volunteers can set someone else's name" {
   expect broken_rule(State {}, "ann", :asker, db => db.names.put("ann", "Ann")) == ""
   expect broken_rule(State {}, "vi", :volunteer, db => db.names.put("ann", "Ann")) == ""
   expect broken_rule(State {}, "bo", :asker, db => db.names.put("ann", "Ann")).contains("name")
+}
+
+test "only volunteers change the catalog" {
+  expect broken_rule(State {}, "vi", :volunteer, db => db.sources.put("ledger", mill_ledger()))
+    == ""
+  expect broken_rule(State {}, "ann", :asker, db => db.sources.put("ledger", mill_ledger()))
+    == "only volunteers change the catalog"
 }
 
 test "an inquiry is never deleted, or put in another person's name" {

@@ -1,0 +1,48 @@
+// Which sources are worth searching for an inquiry, and in what order.
+import ./inquiry { Inquiry }
+import ./source { Source }
+
+// Whether the source shares the inquiry's subject and at least one of its years.
+pub fn matches(held: Source, asked: Inquiry) -> Bool {
+  spec shares_subject = any subject in held.subjects {
+    subject.match_key == asked.subject.match_key
+  }
+
+  spec shares_year = any year: Int { held.years.has(year) and asked.years.has(year) }
+  claim result == (shares_subject and shares_year)
+
+  held.years.overlap(asked.years) is not none
+    and held.subjects.any(subject => subject.match_key == asked.subject.match_key)
+}
+
+pub data Lead { source_id: Text, source: Source, shared_years: Int }
+
+// Of two sources that share as many years, the shorter comes first, as it's quicker to search.
+pub fn best_first(catalog: [(Text, Source)], asked: Inquiry) -> List<Lead> {
+  claim every lead in result { matches(lead.source, asked) }
+  claim every (id, held) in catalog {
+    if matches(held, asked) {
+      any lead in result { lead.source_id == id }
+    }
+  }
+
+  claim every lead in result {
+    lead.shared_years == lead.source.years.count_shared(asked.years)
+  }
+
+  claim every i in 1..result.size { result[i - 1].shared_years >= result[i].shared_years }
+
+  var found = List<Lead>()
+  for (source_id, held) in catalog {
+    if matches(held, asked) {
+      found.push(Lead {
+        source_id,
+        source: held,
+        shared_years: held.years.count_shared(asked.years),
+      })
+    }
+  }
+
+  found.sort_by(lead => (-lead.shared_years, lead.source.years.count()))
+  found
+}

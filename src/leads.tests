@@ -1,0 +1,40 @@
+import ../share/years { Year, Years }
+import ./state { mill_inquiry, mill_ledger }
+import ./subjects { Subject }
+
+fn covering(id: Str, first: Year, last: Year) -> (Text, Source) {
+  (id, Source { ..mill_ledger(), years: Years { first, last } })
+}
+
+// The inquiry is about 1880 to 1900.
+test "one shared year is enough, at either end" {
+  catalog = [
+    covering("just before", 1870, 1879),
+    covering("first year", 1870, 1880),
+    covering("last year", 1900, 1910),
+    covering("just after", 1901, 1910),
+  ]
+  found = best_first(catalog, mill_inquiry(:open))
+  expect found.map(it => "{it.source_id}: {it.shared_years}") == ["first year: 1", "last year: 1"]
+}
+
+test "the most shared years come first, and then the shortest span" {
+  catalog = [
+    covering("inside", 1885, 1889),
+    covering("long", 1700, 1950),
+    covering("half", 1890, 1990),
+    covering("exact", 1880, 1900),
+  ]
+  found = best_first(catalog, mill_inquiry(:open))
+  expect found.map(it => "{it.source_id}: {it.shared_years}")
+    == ["exact: 21", "long: 21", "half: 11", "inside: 5"]
+}
+
+test "any of a source's subjects will do, but only as a whole" {
+  asked = mill_inquiry(:open)
+  expect matches(
+    Source { ..mill_ledger(), subjects: [Subject("Flood"), Subject("the MILL")] },
+    asked,
+  )
+  expect not matches(Source { ..mill_ledger(), subjects: [Subject("Mill Lane")] }, asked)
+}
