@@ -37,6 +37,34 @@ textarea { min-height: 7rem }
 .cards h2 svg { flex: none; color: var(--primary-text) }
 .excerpt { display: -webkit-box; -webkit-box-orient: vertical; -webkit-line-clamp: 2; overflow: hidden; overflow-wrap: anywhere }
 
+/* The desk */
+.inquiry-cell { display: grid; gap: .15rem; min-width: min(26rem, 40vw); padding-block: .45rem }
+.inquiry-cell svg { color: var(--primary-text) }
+
+/* One inquiry */
+.dossier { display: grid; grid-template-columns: minmax(0, 5fr) minmax(0, 7fr); gap: 2.5rem; align-items: start }
+.loose { --gap: 2rem }
+.letter { display: grid; gap: .5rem; padding: 1.1rem 1.25rem; border: 1px solid var(--border); border-radius: var(--radius); background: var(--card) }
+.letter p { font: 1.15rem/1.5 var(--font-heading); white-space: pre-wrap; overflow-wrap: anywhere }
+
+/* Lists of sources and inquiries */
+.entries { padding: 0; list-style: none; border: 1px solid var(--border); border-radius: var(--radius); background: var(--card) }
+.entries > li { display: grid; gap: .6rem; margin: 0; padding: 1rem 1.25rem }
+.entries > li + li { border-top: 1px solid var(--border) }
+.entry-heading { display: grid; flex: 1 1 12rem; justify-items: start; overflow-wrap: anywhere }
+.entry-title { font: 700 1.12rem/1.35 var(--font-heading); color: var(--foreground); text-decoration: none; overflow-wrap: anywhere }
+a.entry-title:hover { text-decoration: underline }
+
+.coverage { display: flex; align-items: center; gap: .5rem; font-variant-numeric: tabular-nums }
+.coverage small { color: var(--muted-foreground) }
+.coverage strong { min-width: 7rem; font-size: .875rem; text-align: end }
+.track { flex: 1; height: .55rem; border-radius: 2px; background: var(--accent); overflow: hidden; print-color-adjust: exact }
+.track div { min-width: 2px; height: 100%; background: var(--ring) }
+
+@media (width < 56rem) {
+  .dossier { grid-template-columns: minmax(0, 1fr); gap: 2rem }
+}
+
 /* Signing in */
 .sign-in { width: 100%; max-width: 24rem; margin-inline: auto }
 .signed-out { visibility: hidden }

@@ -1,9 +1,12 @@
 // Who may see and do what. Queries and mutations get their private rows from these functions, and
 // don't test the user themselves.
-import server/backend { User }
+import calls
+import server/backend { Staff, User }
 import server/private_rows { Private }
 import ./inquiry { Inquiry }
 import ./state { State }
+
+// ## Askers
 
 // Returns none if the row is someone else's.
 pub fn own<T>(user: User, stored: Private<T>) -> read T? {
@@ -18,3 +21,31 @@ pub fn own_inquiries(db: State, user: User) -> List<(Text, Inquiry)> {
   rows = db.inquiries.all_with_key(it => it.asker, user.id).to_list()
   rows.filter_map(((id, stored)) => some((id, copy try own(user, stored))))
 }
+
+// ## Volunteers
+
+// A volunteer may read any row. Only the server makes a Staff, and only for a volunteer or an
+// admin.
+pub fn as_volunteer<T>(_staff: Staff, stored: Private<T>) -> read T {
+  from stored
+
+  stored.read(private_rows.read_as(stored.owner)) else never
+}
+
+// An inquiry, with what's needed to save it again.
+pub data InquiryFile { id: Text, asker_id: Text, inquiry: Inquiry }
+
+pub fn file(db: State, staff: Staff, id: Str) -> InquiryFile {
+  stored = db.inquiries.get(id) else fail no_such_inquiry()
+  open_file(staff, id, stored)
+}
+
+pub fn all_files(db: State, staff: Staff) -> List<InquiryFile> {
+  db.inquiries.all().to_list().map(((id, stored)) => open_file(staff, id, stored))
+}
+
+fn open_file(staff: Staff, id: Str, stored: Private<Inquiry>) -> InquiryFile {
+  InquiryFile { id, asker_id: stored.owner, inquiry: as_volunteer(staff, stored) }
+}
+
+fn no_such_inquiry() -> calls.CallError { calls.not_found("We couldn't find that inquiry.") }

@@ -1,6 +1,7 @@
 // Which sources are worth searching for an inquiry, and in what order.
 import ./inquiry { Inquiry }
 import ./source { Source }
+import ./state { State }
 
 // Whether the source shares the inquiry's subject and at least one of its years.
 pub fn matches(held: Source, asked: Inquiry) -> Bool {
@@ -17,8 +18,12 @@ pub fn matches(held: Source, asked: Inquiry) -> Bool {
 
 pub data Lead { source_id: Text, source: Source, shared_years: Int }
 
+pub fn for_inquiry(db: State, asked: Inquiry) -> List<Lead> {
+  best_first(db.sources.all_with_key(it => it.subject, asked.subject.match_key).to_list(), asked)
+}
+
 // Of two sources that share as many years, the shorter comes first, as it's quicker to search.
-pub fn best_first(catalog: [(Text, Source)], asked: Inquiry) -> List<Lead> {
+fn best_first(catalog: [(Text, Source)], asked: Inquiry) -> List<Lead> {
   claim every lead in result { matches(lead.source, asked) }
   claim every (id, held) in catalog {
     if matches(held, asked) {

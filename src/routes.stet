@@ -5,7 +5,9 @@ import ./account
 import ./account_mail
 import ./asking
 import ./catalog
+import ./desk
 import ./people
+import ./research
 import ./reset
 import ./state { database }
 
@@ -21,7 +23,9 @@ pub fn add(edit router: backend.Router) {
   account.add_routes(edit router)
   asking.add_routes(edit router)
   catalog.add_routes(edit router)
+  desk.add_routes(edit router)
   people.add_routes(edit router)
+  research.add_routes(edit router)
   reset.add_routes(edit router)
   backend.add_sign_out(edit router, database)
   router.background(() => account_mail.send_codes(database))

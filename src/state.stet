@@ -15,13 +15,21 @@ pub type UserName = Text
 pub type State {
   // By user id. Show these to others, and not email addresses.
   pub names: store.Table<Text, UserName> = store.Table(),
-  pub sources: store.Table<Text, Source> = store.Table(),  // by id
+  pub sources: store.Table<Text, Source, store.InMemory, SourceIndexes> = store.Table(),  // by id
   // By id. Each is owned by its asker.
   pub inquiries: store.Table<Text, Private<Inquiry>, store.InMemory, InquiryIndexes> =
     store.Table(),
 }
 
 pub State is store.Tables
+
+pub data SourceIndexes { subject: store.Index<Text> }
+
+pub SourceIndexes is store.Indexes<Text, Source> {
+  fn add_keys(edit self, _id: Text, held: Source) {
+    for subject in held.subjects { @subject.add(subject.match_key) }
+  }
+}
 
 pub data InquiryIndexes { asker: store.Index<Text> }
 

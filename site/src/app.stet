@@ -3,10 +3,13 @@
 import calls { CallError }
 import router
 import site
+import ../../src/account
 import ./layout { Layout, Shell }
 import ./account_screen
 import ./ask_screen
 import ./catalog_screen
+import ./desk_screen
+import ./dossier_screen
 import ./my_inquiries_screen
 import ./people_screen
 import ./reset_screens
@@ -17,7 +20,11 @@ import ./welcome { Welcome }
 const config = site.Config {}
 
 view FrontPage() at "/" in Shell {
-  task go_on { router.replace("/inquiries") }
+  live me = await Server.account.me()
+
+  task go_on {
+    router.replace(if @me.is_volunteer { "/desk" } else { "/inquiries" })
+  }
 }
 
 // This takes a screen's place if there's no such address, or if a query that the screen awaits is

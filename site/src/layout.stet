@@ -35,6 +35,7 @@ pub view Shell(children: view()) in Layout {
       <a class="brand" href="/"><Icon name={icons.book_search}/>"Nothing Found So Far"</a>
       <nav>
         if @me.is_volunteer {
+          <NavLink section="desk"><Icon name={icons.inbox}/>"Desk"</NavLink>
           <NavLink section="catalog"><Icon name={icons.library_big}/>"Catalog"</NavLink>
         }
         <NavLink section="inquiries"><Icon name={icons.mail}/>"My inquiries"</NavLink>

@@ -1,0 +1,78 @@
+// The volunteers' desk, with a tray for each stage of an inquiry.
+import locale
+import extra/data_table { DataTable, column }
+import widgets/tabs
+import ../../src/desk { Summary, Tray }
+import ./labels { InquiryIcon, StatusBadge }
+import ./layout { PageHeading, Shell }
+
+table tray_label(tray: Tray) -> Str {
+  :on_desk   => "On the desk"
+  :waiting   => "Waiting"
+  :answered  => "Answered"
+  :withdrawn => "Withdrawn"
+}
+
+table empty_message(tray: Tray) -> Str {
+  :on_desk   => "The desk is clear. New and returning inquiries will appear here."
+  :waiting   => "When nothing turns up, an inquiry waits here for a promising source."
+  :answered  => "No inquiry has been answered yet."
+  :withdrawn => "Nobody has withdrawn an inquiry."
+}
+
+view DeskScreen(edit tray: Tray = :on_desk) at "/desk" in Shell {
+  live contents = await Server.desk.list(@tray)
+
+  <PageHeading
+    title="The inquiry desk"
+    subtitle="Returning inquiries come first, and then whoever has waited longest."
+  />
+  <tabs.Tabs
+    id="trays"
+    aria-label="Trays"
+    items={Tray.all}
+    selected={@tray}
+    on.select={@tray = value}
+  >
+    view label(item) {
+      "{tray_label(item)} "
+      <span class="badge">"{@contents.sizes.first_where(it => it.tray == item)?.size else 0}"</span>
+    }
+  </tabs.Tabs>
+  <tabs.Panel id="trays">
+    <InquiryTable key={@tray} inquiries={@contents.inquiries} tray={@tray}/>
+  </tabs.Panel>
+}
+
+view InquiryTable(inquiries: List<Summary>, tray: Tray) {
+  live columns = [
+    column("subject", "Inquiry", cell_class: "wrap", also_shows: ["question"]),
+    column("years.first", "Years", also_shows: ["years.last"]),
+    column("asker", "From"),
+    column("asked_at", "Asked"),
+    column("lead_count", "To search", hidden: tray is :answered | :withdrawn),
+  ]
+  live table = data_table.table(inquiries, inquiry => inquiry.id, @columns)
+
+  <DataTable table={@table} label="Inquiries" empty={empty_message(tray)}>
+    view cell(inquiry, field) {
+      match field {
+        "subject" => <InquiryCell inquiry={inquiry}/>
+        "years.first" => "{inquiry.years.label()}"
+        "asked_at" => "{locale.moment_date(inquiry.asked_at)}"
+        else => "{@table.cell_text(inquiry, field)}"
+      }
+    }
+  </DataTable>
+}
+
+view InquiryCell(inquiry: Summary) {
+  <div class="inquiry-cell">
+    <div class="row">
+      <InquiryIcon kind={inquiry.kind}/>
+      <a class="row-link entry-title" href="/desk/{inquiry.id}">{inquiry.subject}</a>
+      if inquiry.status is :returned { <StatusBadge status={inquiry.status}/> }
+    </div>
+    <small class="muted excerpt">{inquiry.question}</small>
+  </div>
+}

@@ -1,0 +1,67 @@
+// The volunteers' list of everyone's inquiries.
+import fields
+import server/backend { Staff }
+import ../share/years { Years }
+import ./access
+import ./account
+import ./inquiry { Inquiry, InquiryKind, Status }
+import ./leads
+import ./state { State }
+
+pub type Tray = on_desk | waiting | answered | withdrawn
+
+table tray_for(status: Status) -> Tray {
+  :open or :returned => :on_desk
+  :waiting           => :waiting
+  :answered          => :answered
+  :withdrawn         => :withdrawn
+}
+
+pub data Summary {
+  key id: Text,
+  kind: InquiryKind,
+  subject: Text,
+  years: Years,
+  question: Text,
+  asker: Text,
+  asked_at: Moment,
+  status: Status,
+  lead_count: Int,
+}
+
+pub Summary is fields.Fields
+
+pub data TraySize { key tray: Tray, size: Int }
+
+pub data Desk { sizes: List<TraySize>, inquiries: List<Summary> }
+
+// On the desk, what has returned comes first, and then whoever has waited longest. The other trays
+// have the newest first.
+export query list(staff: Staff, db: State, tray: Tray) -> Desk {
+  files = access.all_files(db, staff)
+  sizes = Tray.all.map(each_tray => TraySize {
+    tray: each_tray,
+    size: files.count(file => tray_for(file.inquiry.status) == each_tray),
+  })
+
+  var inquiries =
+    files.filter(file => tray_for(file.inquiry.status) == tray).map(file => summarize(db, file))
+  inquiries.sort_by(it => (it.status != :returned, it.asked_at))
+  if tray != :on_desk { inquiries.reverse() }
+  Desk { sizes, inquiries }
+}
+
+fn summarize(db: State, file: access.InquiryFile) -> Summary {
+  Inquiry { kind, subject, years, question, asked_at, status, .. } = file.inquiry
+  Summary {
+    id: file.id,
+    kind,
+    subject: subject.name,
+    years,
+    question,
+    asker: account.name_of(db, file.asker_id),
+    asked_at,
+    status,
+    lead_count: leads.for_inquiry(db, file.inquiry).size,
+  }
+}

@@ -1,0 +1,45 @@
+import test_tabs { css }
+import server/scenarios
+import ./account { joined }
+import ./asking { ask_about }
+import ./catalog { shelve, volunteer }
+import ./main { play }
+import ./research
+
+with scenarios
+
+test "the desk lists the longest wait first, and each inquiry's leads by overlap" with test_tabs {
+  play(() => {
+    (vi, ann, bo) = (volunteer("vi"), joined("ann"), joined("bo"))
+    _ = ask_about(ann, "the mill", 1881, 1900)
+    _ = ask_about(bo, "Chapel", 1881, 1900)
+    _ = shelve(vi, "Day book", "Mill", 1896, 1950)
+    _ = shelve(vi, "Rate book", "Mill", 1800, 1890)
+    _ = shelve(vi, "Sale notice", "Mill", 1901, 1901)
+    _ = shelve(vi, "School log", "School", 1881, 1900)
+
+    tab = vi.open_tab("/")
+    expect tab.texts(css("[role=tab]"))
+      == ["On the desk 2", "Waiting 0", "Answered 0", "Withdrawn 0"]
+    expect tab.texts(css("tbody a")) == ["the mill", "Chapel"]
+    expect tab.texts(css("tbody td:nth-child(3)")) == ["ann", "bo"]
+    expect tab.texts(css("tbody td:last-child")) == ["2", "0"]
+
+    tab.click("the mill")
+    expect tab.texts(css("#leads .entry-title")) == ["Rate book", "Day book"]
+    expect tab.texts(css("#leads .coverage strong")) == ["10 of 20 years", "5 of 20 years"]
+    expect tab.attribute(css("#leads li:last-child .track div"), "style")
+      == "margin-left: 75%; width: 25%;"
+  })
+}
+
+test "an asker can't open the desk, even for their own inquiry" with test_tabs {
+  play(() => {
+    ann = joined("ann")
+    id = ask_about(ann, "Mill", 1881, 1900)
+    expect ann.send(Server.desk.list(:on_desk)) fails e and e.kind is :forbidden
+    expect ann.send(Server.research.dossier(id)) fails e and e.kind is :forbidden
+    tab = ann.open_tab("/")
+    expect tab.address() == "/inquiries" and tab.texts(css("nav a")) == ["My inquiries", "Ask"]
+  })
+}
