@@ -23,6 +23,7 @@ h2 { font: 700 1.4rem/1.25 var(--font-heading) }
 /* Forms */
 .tight { --gap: .35rem }
 .paper-form { width: 100%; max-width: 44rem }
+dialog:has(textarea) { width: 38rem }
 textarea { min-height: 7rem }
 .field-pair { display: grid; grid-template-columns: 1fr 1fr; gap: 1rem; align-items: start }
 .choices { display: flex; flex-flow: row wrap; gap: .5rem }
@@ -54,6 +55,9 @@ textarea { min-height: 7rem }
 .entry-heading { display: grid; flex: 1 1 12rem; justify-items: start; overflow-wrap: anywhere }
 .entry-title { font: 700 1.12rem/1.35 var(--font-heading); color: var(--foreground); text-decoration: none; overflow-wrap: anywhere }
 a.entry-title:hover { text-decoration: underline }
+
+.private-note { display: flex; gap: .6rem; padding: .6rem .8rem; border-radius: var(--radius); background: var(--warning-soft); white-space: pre-wrap; overflow-wrap: anywhere }
+.private-note svg { flex: none; width: 1rem; height: 1lh; color: var(--warning) }
 
 .coverage { display: flex; align-items: center; gap: .5rem; font-variant-numeric: tabular-nums }
 .coverage small { color: var(--muted-foreground) }

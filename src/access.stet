@@ -4,6 +4,8 @@ import calls
 import server/backend { Staff, User }
 import server/private_rows { Private }
 import ./inquiry { Inquiry }
+import ./search { Notes }
+import ./source { Source }
 import ./state { State }
 
 // ## Askers
@@ -42,6 +44,16 @@ pub fn file(db: State, staff: Staff, id: Str) -> InquiryFile {
 
 pub fn all_files(db: State, staff: Staff) -> List<InquiryFile> {
   db.inquiries.all().to_list().map(((id, stored)) => open_file(staff, id, stored))
+}
+
+pub fn source(db: State, _staff: Staff, id: Str) -> Source {
+  db.sources.get(id) else fail calls.not_found("That source is no longer in the catalog.")
+}
+
+pub fn notes(db: State, staff: Staff, inquiry_id: Str, source_id: Str) -> Notes {
+  stored = db.notes.get((inquiry_id, source_id))
+    else fail calls.not_found("That search has been struck out.")
+  copy as_volunteer(staff, stored)
 }
 
 fn open_file(staff: Staff, id: Str, stored: Private<Inquiry>) -> InquiryFile {

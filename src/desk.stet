@@ -26,6 +26,7 @@ pub data Summary {
   asker: Text,
   asked_at: Moment,
   status: Status,
+  search_count: Int,
   lead_count: Int,
 }
 
@@ -62,6 +63,7 @@ fn summarize(db: State, file: access.InquiryFile) -> Summary {
     asker: account.name_of(db, file.asker_id),
     asked_at,
     status,
-    lead_count: leads.for_inquiry(db, file.inquiry).size,
+    search_count: db.searches.count_under(file.id),
+    lead_count: leads.for_inquiry(db, file.id, file.inquiry).size,
   }
 }

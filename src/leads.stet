@@ -18,8 +18,12 @@ pub fn matches(held: Source, asked: Inquiry) -> Bool {
 
 pub data Lead { source_id: Text, source: Source, shared_years: Int }
 
-pub fn for_inquiry(db: State, asked: Inquiry) -> List<Lead> {
-  best_first(db.sources.all_with_key(it => it.subject, asked.subject.match_key).to_list(), asked)
+pub fn for_inquiry(db: State, inquiry_id: Str, asked: Inquiry) -> List<Lead> {
+  on_subject = db.sources.all_with_key(it => it.subject, asked.subject.match_key).to_list()
+  best_first(
+    on_subject.filter(((source_id, _)) => not db.searches.has((inquiry_id, source_id))),
+    asked,
+  )
 }
 
 // Of two sources that share as many years, the shorter comes first, as it's quicker to search.

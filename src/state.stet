@@ -6,11 +6,15 @@ import server/saved_state
 import server/store
 import ./inquiry { Inquiry }
 import ./roles { Role }
+import ./search { Notes, Search, notes_owner }
 import ./source { Source }
 
 // A form shows the message that follows each `where`.
 pub type UserName = Text
   where not it.is_blank() and it.char_count() <= 100, "Enter a name of up to 100 characters."
+
+// The ids of an inquiry and a source.
+pub type SearchKey = (Text, Text)
 
 pub type State {
   // By user id. Show these to others, and not email addresses.
@@ -19,6 +23,8 @@ pub type State {
   // By id. Each is owned by its asker.
   pub inquiries: store.Table<Text, Private<Inquiry>, store.InMemory, InquiryIndexes> =
     store.Table(),
+  pub searches: store.Table<SearchKey, Search> = store.Table(),
+  pub notes: store.Table<SearchKey, Private<Notes>> = store.Table(),
 }
 
 pub State is store.Tables
@@ -59,7 +65,7 @@ pub State is saved_state.Stored {
   // nothing is saved. To add a rule, copy one of these, and test it in state.tests.
   fn rules(before: State, after: State, edit tx: saved_state.Tx) {
     // A new table won't compile until it's listed here. Give it a rule, or write `name: _`.
-    State { names, sources, inquiries } = after
+    State { names, sources, inquiries, searches, notes } = after
     is_volunteer = tx.role >= Role.volunteer.rank()
 
     only_own_name = names.all_changes(before.names, (member_id, _, _) => member_id == tx.user_id)
@@ -73,5 +79,16 @@ pub State is saved_state.Stored {
     })
 
     tx.guard_rule("an inquiry is never deleted, or put in another person's name", keeps_asker)
+
+    signed_searches = searches.all_new_values(
+      before.searches,
+      search => search.volunteer_id,
+      id => is_volunteer and id == tx.user_id,
+    )
+    tx.guard_rule("only a volunteer logs a search, in their own name", signed_searches)
+
+    notes_are_kept_back =
+      notes.all_new_values(before.notes, row => row.owner, owner => owner == notes_owner)
+    tx.guard_rule("notes never belong to an asker", notes_are_kept_back)
   }
 }

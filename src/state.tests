@@ -25,9 +25,10 @@ pub fn mill_inquiry(status: Status) -> Inquiry {
   }
 }
 
-// A State in which Ann has asked about the mill.
+// A State in which Ann has asked about the mill, and its ledger is a lead.
 fn with_inquiry(status: Status) -> State {
   var db = State {}
+  db.sources.insert("ledger", mill_ledger())
   db.inquiries.insert("mill", Private("ann", mill_inquiry(status)))
   db
 }
@@ -60,4 +61,27 @@ test "an inquiry is never deleted, or put in another person's name" {
   expect broken_rule(before, "ann", :asker, db => db.inquiries.put("new", bos)) == rule
   expect broken_rule(before, "bo", :admin, db => db.inquiries.put("mill", bos)) == rule
   expect broken_rule(before, "ann", :admin, db => db.inquiries.remove("mill")) == rule
+}
+
+fn search_by(volunteer_id: Str) -> Search { Search { volunteer_id, searched_at: Moment.epoch() } }
+
+test "only a volunteer logs a search, in their own name" {
+  (user_id, role) = (each("vi", "wes"), each(Role.asker, Role.volunteer))
+  broken = broken_rule(
+    with_inquiry(:open),
+    user_id,
+    role,
+    db => db.searches.put(("mill", "ledger"), search_by("vi")),
+  )
+  is_allowed = user_id == "vi" and role is :volunteer
+  expect broken == if is_allowed { "" } else { "only a volunteer logs a search, in their own name" }
+}
+
+test "notes never belong to an asker" {
+  broken = broken_rule(with_inquiry(:open), "vi", :volunteer, db => {
+    db.searches.put(("mill", "ledger"), search_by("vi"))
+    db.notes.put(("mill", "ledger"), Private("ann", Notes {}))
+  })
+
+  expect broken == "notes never belong to an asker"
 }

@@ -50,6 +50,7 @@ view InquiryTable(inquiries: List<Summary>, tray: Tray) {
     column("years.first", "Years", also_shows: ["years.last"]),
     column("asker", "From"),
     column("asked_at", "Asked"),
+    column("search_count", "Searched"),
     column("lead_count", "To search", hidden: tray is :answered | :withdrawn),
   ]
   live table = data_table.table(inquiries, inquiry => inquiry.id, @columns)

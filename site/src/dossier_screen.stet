@@ -3,6 +3,7 @@ import ../../src/research
 import ./inquiry_parts { InquiryHeading, QuestionCard }
 import ./layout { Shell }
 import ./lead_list { LeadList }
+import ./search_list { SearchList }
 
 view DossierScreen(id: Text) at "/desk/{id}" in Shell {
   live dossier = await Server.research.dossier(id)
@@ -18,7 +19,8 @@ view DossierScreen(id: Text) at "/desk/{id}" in Shell {
       />
     </div>
     <div class="stack loose">
-      <LeadList dossier={@dossier}/>
+      <LeadList inquiry_id={id} dossier={@dossier}/>
+      if not @dossier.searches.is_empty() { <SearchList searches={@dossier.searches}/> }
     </div>
   </div>
 }

@@ -19,6 +19,13 @@ pub view LongField(label: Str, ...textarea) {
   <div><label>{label} <textarea ...></textarea></label></div>
 }
 
+pub view FormButtons(accept: Str, on.cancel) {
+  <footer>
+    <button type="button" on.click={on.cancel()}>"Cancel"</button>
+    <button class="primary">{accept}</button>
+  </footer>
+}
+
 pub view YearsFields(edit span: Draft<Years>) {
   <div class="field-pair">
     <Field label="From year" value={edit @span.first} inputmode="numeric" required/>

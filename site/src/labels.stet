@@ -1,6 +1,7 @@
 // The words and icons for each kind and status.
 import icons { Icon }
 import ../../src/inquiry { InquiryKind, Status }
+import ../../src/search { Outcome }
 import ../../src/source { SourceKind }
 
 pub table inquiry_kind_label(kind: InquiryKind) -> Str {
@@ -39,4 +40,13 @@ pub view StatusBadge(status: Status) {
     :answered => <span class="badge success">"Answered"</span>
     :withdrawn => <span class="badge">"Withdrawn"</span>
   }
+}
+
+pub table outcome_label(outcome: Outcome) -> Str {
+  :nothing => "Nothing there"
+  :found   => "Found something"
+}
+
+pub view OutcomeBadge(outcome: Outcome) {
+  <span class="badge" class.success={outcome is :found}>{outcome_label(outcome)}</span>
 }

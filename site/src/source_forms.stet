@@ -4,7 +4,7 @@ import router
 import widgets/combobox { Option }
 import ../../src/catalog { Details, SubjectNames }
 import ../../src/source { SourceKind }
-import ./form_parts { Field, YearsFields, suggestions }
+import ./form_parts { Field, FormButtons, YearsFields, suggestions }
 import ./labels { source_kind_label }
 import ./layout { PageHeading, Shell }
 
@@ -25,10 +25,7 @@ view NewSourceScreen() at "/catalog/new" in Shell {
     }
   >
     <SourceFields details={edit @draft}/>
-    <footer>
-      <button type="button" on.click={router.push("/catalog")}>"Cancel"</button>
-      <button class="primary">"Add to the catalog"</button>
-    </footer>
+    <FormButtons accept="Add to the catalog" on.cancel={router.push("/catalog")}/>
   </form>
 }
 

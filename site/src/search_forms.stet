@@ -1,0 +1,84 @@
+// Logging a search.
+import editing { Draft }
+import text_search
+import widgets/combobox { Option }
+import widgets/dialog
+import ../../src/catalog
+import ../../src/research { SourceLine }
+import ../../src/search { Outcome }
+import ../../src/searching { Findings }
+import ./form_parts { FormButtons, LongField }
+import ./labels { outcome_label }
+
+pub view LogLeadDialog(inquiry_id: Text, source: SourceLine, on.close) {
+  var draft = Draft<Findings>.blank()
+
+  <dialog.AlertDialog aria-label="Log a search" on.close={on.close()}>
+    <form
+      edits={edit @draft}
+      key={source.id}
+      on.submit={
+        await Server.searching.log(inquiry_id, source.id, form)
+        on.close()
+      }
+    >
+      <h2>"Log a search of {source.title}"</h2>
+      <NotesFields notes={edit @draft}/>
+      <FormButtons accept="Save search" on.cancel={on.close()}/>
+    </form>
+  </dialog.AlertDialog>
+}
+
+// For a source that isn't among the leads.
+pub view LogHunchDialog(inquiry_id: Text, on.close) {
+  var draft = Draft<Findings>.blank()
+  var typed = ""
+  live entries = Server.catalog.list()
+
+  <dialog.AlertDialog aria-label="Log a search" on.close={on.close()}>
+    <form
+      edits={edit @draft}
+      key={inquiry_id}
+      on.submit={
+        await Server.searching.log(inquiry_id, form)
+        on.close()
+      }
+    >
+      <h2>"Log a search of another source"</h2>
+      <div class="stack tight">
+        <label for="source">"Source"</label>
+        <combobox.SearchableSelect
+          id="source"
+          name="source_id"
+          options={@entries.map(all => titled(all, @typed))}
+          on.search={@typed = value}
+          required
+        />
+      </div>
+      <NotesFields notes={edit @draft}/>
+      <FormButtons accept="Save search" on.cancel={on.close()}/>
+    </form>
+  </dialog.AlertDialog>
+}
+
+fn titled(entries: [catalog.Entry], typed: Str) -> List<Option> {
+  var found = entries.filter(it => text_search.contains(it.details.title, typed.trim()))
+  found.truncate(50)
+  found.map(it => Option { value: it.id, label: "{it.details.title}, {it.details.years.label()}" })
+}
+
+view NotesFields(edit notes: Draft<Findings>) {
+  <fieldset class="choices">
+    <legend>"What came of it?"</legend>
+    for outcome in Outcome.all {
+      <label>
+        <input type="radio" value={outcome} checked={edit @notes.outcome}/>{outcome_label(outcome)}
+      </label>
+    }
+  </fieldset>
+  <LongField
+    label="Private notes"
+    value={edit @notes.text}
+    placeholder="Pages read, spellings tried, anything found. Only volunteers see this."
+  />
+}

@@ -1,0 +1,79 @@
+import tasks
+import test_tabs { css }
+import server/scenarios { TestClient, wait }
+import ./account { joined }
+import ./asking { ask_about }
+import ./catalog { shelve, volunteer }
+import ./main { play }
+import ./research
+
+with scenarios
+
+pub fn search_in_vain(staff: TestClient, inquiry_id: Str, source_id: Str) {
+  staff.send(Server.searching.log(inquiry_id, source_id, Findings { text: "A private remark" }))
+}
+
+test "a searched source stops being a lead, for that inquiry alone" with test_tabs {
+  play(() => {
+    (vi, ann) = (volunteer("vi"), joined("ann"))
+    (id, other_id) = (ask_about(ann, "Mill", 1880, 1900), ask_about(ann, "Mill", 1880, 1900))
+    _ = (shelve(vi, "Day book", "Mill", 1880, 1890), shelve(vi, "Rate book", "Mill", 1880, 1881))
+
+    tab = vi.open_tab("/desk/{id}")
+    tab.click("Log a search of Rate book")
+    tab.click("Found something")
+    tab.type("Private notes", "See folio 12")
+    tab.click("Save search")
+    expect tab.texts(css("#leads .entry-title")) == ["Day book"]
+    expect tab.texts(css("#searches :is(.entry-title, .badge, .private-note, .byline small)"))
+      == ["Rate book", "Found something", "See folio 12", "vi, Mar 1, 2027"]
+    expect vi.send(Server.research.dossier(other_id)).leads.size == 2
+
+    tab.visit("/desk")
+    expect tab.texts(css("tbody td:nth-child(5)")) == ["1", "0"]
+    expect tab.texts(css("tbody td:nth-child(6)")) == ["1", "2"]
+  })
+}
+
+test "a volunteer follows a hunch to a source on another subject" with test_tabs {
+  play(() => {
+    vi = volunteer("vi")
+    _ = shelve(vi, "School log", "School", 1880, 1890)
+    tab = vi.open_tab("/desk/{ask_about(joined("ann"), "Mill", 1880, 1900)}")
+    tab.click("Log another source")
+    tab.type("Source", "sch")
+    tab.click("School log, 1880–1890")
+    tab.click("Save search")
+    expect tab.texts(css("#searches :is(.entry-title, .badge)")) == ["School log", "Nothing there"]
+  })
+}
+
+test "of three volunteers who log the same search at once, one succeeds" {
+  play(() => {
+    staff = ["vi", "wes", "xan"].map(name => volunteer(name))
+    (id, book) = (
+      ask_about(joined("ann"), "Mill", 1880, 1900),
+      shelve(staff[0], "Day book", "Mill", 1880, 1890),
+    )
+    replies =
+      tasks.map_index(3, i => staff[i].post_call(Server.searching.log(id, book, Findings {})))
+    expect replies.count(reply => reply.status() == 200) == 1
+    expect replies.count(reply => reply.contains("has already logged")) == 2
+  })
+}
+
+test "a volunteer who is beaten to a search is told, and keeps their notes" with test_tabs {
+  play(() => {
+    (vi, wes) = (volunteer("vi"), volunteer("wes"))
+    (id, book) =
+      (ask_about(joined("ann"), "Mill", 1880, 1900), shelve(vi, "Day book", "Mill", 1880, 1890))
+    tab = vi.open_tab("/desk/{id}")
+    tab.click("Log a search of Day book")
+    tab.type("Private notes", "An hour's work")
+    search_in_vain(wes, id, book)
+    wait(15s)
+    tab.click("Save search")
+    expect tab.has_text(css("dialog"), "wes has already logged a search")
+    expect tab.value("Private notes") == "An hour's work"
+  })
+}
