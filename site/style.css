@@ -36,6 +36,10 @@ textarea { min-height: 7rem }
 .cards > li { position: relative; display: flex; flex-direction: column; align-items: start; gap: .5rem; margin: 0 }
 .cards h2 { display: flex; align-items: center; gap: .5rem }
 .cards h2 svg { flex: none; color: var(--primary-text) }
+.cards h2 a { color: inherit; text-decoration: none }
+.cards h2 a::after { content: ""; position: absolute; inset: 0 }
+.cards > li:hover { border-color: var(--ring) }
+.cards .row { width: 100%; margin-top: auto; padding-top: .5rem }
 .excerpt { display: -webkit-box; -webkit-box-orient: vertical; -webkit-line-clamp: 2; overflow: hidden; overflow-wrap: anywhere }
 
 /* The desk */

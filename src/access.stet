@@ -19,6 +19,12 @@ pub fn own<T>(user: User, stored: Private<T>) -> read T? {
   stored.read(private_rows.read_as(user.id))
 }
 
+// Someone else's inquiry gets the same refusal as one that doesn't exist.
+pub fn own_inquiry(db: State, user: User, id: Str) -> Inquiry {
+  stored = db.inquiries.get(id) else fail no_such_inquiry()
+  copy (own(user, stored) else fail no_such_inquiry())
+}
+
 pub fn own_inquiries(db: State, user: User) -> List<(Text, Inquiry)> {
   rows = db.inquiries.all_with_key(it => it.asker, user.id).to_list()
   rows.filter_map(((id, stored)) => some((id, copy try own(user, stored))))

@@ -1,10 +1,13 @@
 import server/access_test { Customer }
 import server/scenarios { anonymous }
 import server/two_worlds
+import ../share/years { Years }
 import ./account { joined, signed_in }
-import ./asking { ask_about }
+import ./asking { Letter, ask_about }
+import ./catalog { shelve, volunteer }
 import ./main { play }
 import ./people { invited }
+import ./searching { Findings }
 
 // This fails if a user can see or change what's another's, or use what's only for staff. It finds
 // each export by itself, so keep it when you replace the example. If the app is meant to share
@@ -34,6 +37,42 @@ test "only staff can tell what a member's email address is" with scenarios {
   })
 }
 
+test "an asker can't tell what's in the notes, even on their own inquiry" with scenarios {
+  set_time_limit(5m)
+  two_worlds.run(play, worlds => {
+    (vi, ann) = (volunteer("vi"), joined("ann"))
+    (id, book) = (ask_about(ann, "Mill", 1880, 1900), shelve(vi, "Day book", "Mill", 1880, 1890))
+    _ = worlds.secretly_either(
+      owner: vi,
+      outsiders: [ann, anonymous()],
+      () => vi.post_call(Server.searching.log(id, book, Findings { text: "Water damage" })),
+      () => vi.post_call(Server.searching.log(id, book, Findings {
+        outcome: :found,
+        text: "A debt",
+      })),
+    )
+  })
+}
+
+test "an asker can't tell that someone else has sent an inquiry" with scenarios {
+  set_time_limit(5m)
+  two_worlds.run(play, worlds => {
+    (ann, (bo, _)) = (joined("ann"), invited("bo"))
+    letter = Letter {
+      subject: "Workhouse",
+      years: Years { first: 1880, last: 1900 },
+      question: "Why?",
+    }
+
+    _ = worlds.secretly(
+      owner: ann,
+      outsiders: [copy bo, anonymous()],
+      () => ann.post_call(Server.asking.ask(letter)),
+    )
+    _ = ask_about(bo, "the workhouse", 1880, 1900)
+  })
+}
+
 // List what a lower role may use after `except`, so that a route that's added later is refused too.
 const only_for_volunteers = """
   /_calls/* except /_calls/account/* /_calls/reset/* /_calls/session /_calls/sign_out
@@ -52,7 +91,7 @@ fn set_up_users(name: Str) -> Customer {
   expect signed_out.post("/_calls/sign_out", "").status() == 204
   ((clerk, _), (leaver, leaver_id)) =
     (invited("clerk-{name}", :volunteer), invited("left-{name}", :volunteer))
-  _ = ask_about(leaver, "Cottage of left-{name}", 1880, 1900)
+  _ = ask_about(user, "Cottage of {name}", 1880, 1900)
   Customer {
     people: [user],
     staff: [copy admin, copy clerk],  // They may see every user's data.

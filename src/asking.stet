@@ -6,6 +6,7 @@ import ../share/years { Years }
 import ./access
 import ./calendar
 import ./inquiry { Inquiry, InquiryKind, Question, Status }
+import ./source { SourceKind }
 import ./state { State }
 import ./subjects { Subject, SubjectName }
 
@@ -17,7 +18,15 @@ pub data Letter {
   question: Question,
 }
 
-pub data OwnInquiry { key id: Text, letter: Letter, asked_at: Moment, status: Status }
+pub data CheckedSource { title: Text, kind: SourceKind, years: Years, checked_at: Moment }
+
+pub data OwnInquiry {
+  key id: Text,
+  letter: Letter,
+  asked_at: Moment,
+  status: Status,
+  checked: List<CheckedSource>,
+}
 
 pub fn Letter.new(saved: Inquiry) -> Letter {
   Letter {
@@ -28,14 +37,48 @@ pub fn Letter.new(saved: Inquiry) -> Letter {
   }
 }
 
-fn shown(id: Str, saved: Inquiry) -> OwnInquiry {
-  OwnInquiry { id, letter: Letter(saved), asked_at: saved.asked_at, status: saved.status }
+fn shown(db: State, id: Str, saved: Inquiry) -> OwnInquiry {
+  OwnInquiry {
+    id,
+    letter: Letter(saved),
+    asked_at: saved.asked_at,
+    status: saved.status,
+    checked: checked_sources(db.searches, db.sources, id),
+  }
+}
+
+fn checked_sources(
+  searches: state.Searches,
+  sources: state.Sources,
+  id: Str,
+) -> List<CheckedSource> {
+  checked = searches.all().under(id).to_list().map((((_, source_id), made)) => {
+    held = sources.get(source_id) else panic("a source that has been searched stays in the catalog")
+    CheckedSource {
+      title: held.title,
+      kind: held.kind,
+      years: held.years,
+      checked_at: made.searched_at,
+    }
+  })
+
+  checked.sorted_by(it => it.checked_at)
 }
 
 // The newest comes first.
 export query mine(user: User, db: State) -> List<OwnInquiry> {
-  own = access.own_inquiries(db, user).map(((id, saved)) => shown(id, saved))
-  own.sorted_by(it => it.asked_at).reversed()
+  claim if succeeds {
+    every listed in result { db.inquiries.row(listed.id)?.owner == user.id }
+  }
+
+  own = access.own_inquiries(db, user).map(((id, saved)) => shown(db, id, saved))
+  own.sorted_by(it => -it.asked_at.ms())
+}
+
+export query one(user: User, db: State, id: Text) -> OwnInquiry {
+  claim succeeds == (db.inquiries.row(id)?.owner == user.id)
+
+  shown(db, id, access.own_inquiry(db, user, id))
 }
 
 // The id is random, since one from `tx.new_id()` would show how many others have written.

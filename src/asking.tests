@@ -2,7 +2,9 @@ import test_tabs { css }
 import server/scenarios { TestClient, anonymous, kill, start, wait }
 import ../share/years { Year }
 import ./account { joined }
+import ./catalog { shelve, volunteer }
 import ./main { play }
+import ./searching { search_in_vain }
 
 with scenarios
 
@@ -71,5 +73,24 @@ test "an asker sees just their own inquiries, newest first, even after a restart
     expect tab.texts(css(".cards h2 + small"))
       == ["1912 · asked Mar 1, 2027", "1880–1900 · asked Mar 1, 2027"]
     expect anonymous().send(Server.asking.mine()) fails e and e.kind is :signed_out
+  })
+}
+
+test "an asker sees what was checked for them, without its notes" with test_tabs {
+  play(() => {
+    (vi, ann, bo) = (volunteer("vi"), joined("ann"), joined("bo"))
+    (anns, bos) = (ask_about(ann, "Mill", 1880, 1900), ask_about(bo, "Mill", 1880, 1900))
+    search_in_vain(vi, anns, shelve(vi, "Day book", "Mill", 1870, 1890))
+    search_in_vain(vi, bos, shelve(vi, "Rate book", "Mill", 1870, 1890))
+
+    tab = ann.open_tab("/")
+    expect tab.is_visible("1 source checked")
+    tab.click("Mill")
+    expect tab.texts(css("#checked :is(.entry-title, small)"))
+      == ["Day book", "Ledger · 1870–1890 · checked Mar 1, 2027"]
+    expect not ann.post_call(Server.asking.one(anns)).contains("private remark")
+
+    tab.visit("/inquiries/{each(bos, "no-such-id")}")
+    expect tab.texts(css("h1")) == ["We couldn't find that inquiry."]
   })
 }

@@ -16,14 +16,17 @@ pub type UserName = Text
 // The ids of an inquiry and a source.
 pub type SearchKey = (Text, Text)
 
+pub type Sources = store.Table<Text, Source, store.InMemory, SourceIndexes>
+pub type Searches = store.Table<SearchKey, Search>
+
 pub type State {
   // By user id. Show these to others, and not email addresses.
   pub names: store.Table<Text, UserName> = store.Table(),
-  pub sources: store.Table<Text, Source, store.InMemory, SourceIndexes> = store.Table(),  // by id
+  pub sources: Sources = store.Table(),  // by id
   // By id. Each is owned by its asker.
   pub inquiries: store.Table<Text, Private<Inquiry>, store.InMemory, InquiryIndexes> =
     store.Table(),
-  pub searches: store.Table<SearchKey, Search> = store.Table(),
+  pub searches: Searches = store.Table(),
   pub notes: store.Table<SearchKey, Private<Notes>> = store.Table(),
 }
 

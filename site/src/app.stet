@@ -11,6 +11,7 @@ import ./catalog_screen
 import ./desk_screen
 import ./dossier_screen
 import ./my_inquiries_screen
+import ./own_inquiry_screen
 import ./people_screen
 import ./reset_screens
 import ./source_forms

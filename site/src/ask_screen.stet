@@ -19,8 +19,8 @@ view AskScreen() at "/ask" in Shell {
     edits={edit @draft}
     key={1}
     on.submit={
-      _ = await Server.asking.ask(form)
-      router.push("/inquiries")
+      id = await Server.asking.ask(form)
+      router.push("/inquiries/{id}")
     }
   >
     <fieldset class="choices">

@@ -21,11 +21,19 @@ view MyInquiriesScreen() at "/inquiries" in Shell {
 
 view InquiryCard(inquiry: OwnInquiry) {
   <li class="card">
-    <h2><InquiryIcon kind={inquiry.letter.kind}/>{inquiry.letter.subject}</h2>
+    <h2>
+      <InquiryIcon kind={inquiry.letter.kind}/>
+      <a href="/inquiries/{inquiry.id}">{inquiry.letter.subject}</a>
+    </h2>
     <small class="muted">
       "{inquiry.letter.years.label()} · asked {locale.moment_date(inquiry.asked_at)}"
     </small>
     <p class="excerpt">{inquiry.letter.question}</p>
-    <StatusBadge status={inquiry.status}/>
+    <div class="row">
+      <StatusBadge status={inquiry.status}/>
+      <small class="muted end">
+        "{inquiry.checked.size.with_noun("source", "sources")} checked"
+      </small>
+    </div>
   </li>
 }
