@@ -51,6 +51,8 @@ textarea { min-height: 7rem }
 .loose { --gap: 2rem }
 .letter { display: grid; gap: .5rem; padding: 1.1rem 1.25rem; border: 1px solid var(--border); border-radius: var(--radius); background: var(--card) }
 .letter p { font: 1.15rem/1.5 var(--font-heading); white-space: pre-wrap; overflow-wrap: anywhere }
+.letter.answer { border-inline-start: 4px solid var(--success-mark) }
+.letter.report { border-inline-start: 4px solid var(--warning-mark) }
 
 /* Lists of sources and inquiries */
 .entries { padding: 0; list-style: none; border: 1px solid var(--border); border-radius: var(--radius); background: var(--card) }

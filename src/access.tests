@@ -7,6 +7,7 @@ import ./asking { Letter, ask_about }
 import ./catalog { shelve, volunteer }
 import ./main { play }
 import ./people { invited }
+import ./replies { reply_to }
 import ./searching { Findings }
 
 // This fails if a user can see or change what's another's, or use what's only for staff. It finds
@@ -51,6 +52,7 @@ test "an asker can't tell what's in the notes, even on their own inquiry" with s
         text: "A debt",
       })),
     )
+    reply_to(vi, id, :nothing_found)
   })
 }
 

@@ -5,7 +5,7 @@ import server/private_rows { Private }
 import ../share/years { Years }
 import ./access
 import ./calendar
-import ./inquiry { Inquiry, InquiryKind, Question, Status }
+import ./inquiry { Event, Inquiry, InquiryKind, Question, Status }
 import ./source { SourceKind }
 import ./state { State }
 import ./subjects { Subject, SubjectName }
@@ -25,6 +25,7 @@ pub data OwnInquiry {
   letter: Letter,
   asked_at: Moment,
   status: Status,
+  history: List<Event>,
   checked: List<CheckedSource>,
 }
 
@@ -43,6 +44,7 @@ fn shown(db: State, id: Str, saved: Inquiry) -> OwnInquiry {
     letter: Letter(saved),
     asked_at: saved.asked_at,
     status: saved.status,
+    history: saved.history,
     checked: checked_sources(db.searches, db.sources, id),
   }
 }

@@ -12,6 +12,16 @@ pub type InquiryKind = house | trade | event | other
 // told that nothing turned up.
 pub type Status = open | waiting | returned | answered | withdrawn
 
+pub type ReplyText = Text
+  where not it.is_blank() and it.char_count() <= 10_000, "Write a reply of up to 10,000 characters."
+
+pub data Reply { signed: Text, text: ReplyText }
+
+// The asker sees every step, so nothing private belongs in one.
+pub type Step = answered(Reply) | nothing_found(Reply)
+
+pub data Event { at: Moment, step: Step }
+
 pub data Inquiry {
   kind: InquiryKind,
   subject: Subject,
@@ -19,4 +29,5 @@ pub data Inquiry {
   question: Question,
   asked_at: Moment,
   status: Status = :open,
+  history: List<Event> = [],
 }

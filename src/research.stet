@@ -4,7 +4,7 @@ import ../share/years { Years }
 import ./access
 import ./account
 import ./asking { Letter }
-import ./inquiry { Status }
+import ./inquiry { Event, Status }
 import ./leads
 import ./searching { Findings }
 import ./source { Source, SourceKind }
@@ -18,11 +18,23 @@ pub fn SourceLine.new(id: Str, held: Source) -> SourceLine {
 
 pub data LoggedSearch { source: SourceLine, volunteer: Text, searched_at: Moment, notes: Findings }
 
+// All that a volunteer's reply depends on. If any of it changes while they write, they're told.
+pub data Standing {
+  key id: Text,
+  subject: Text,
+  years: Years,
+  event_count: Int,
+  lead_ids: List<Text>,
+  find_count: Int,
+}
+
 pub data Dossier {
   letter: Letter,
   asker: Text,
   asked_at: Moment,
   status: Status,
+  history: List<Event>,
+  standing: Standing,
   leads: List<SourceLine>,
   searches: List<LoggedSearch>,
 }
@@ -34,9 +46,22 @@ export query dossier(staff: Staff, db: State, id: Text) -> Dossier {
     asker: account.name_of(db, file.asker_id),
     asked_at: file.inquiry.asked_at,
     status: file.inquiry.status,
+    history: file.inquiry.history,
+    standing: standing(db, staff, file),
     leads: leads.for_inquiry(db, id, file.inquiry)
       .map(lead => SourceLine(lead.source_id, lead.source)),
     searches: logged_searches(db, staff, id),
+  }
+}
+
+pub fn standing(db: State, staff: Staff, file: access.InquiryFile) -> Standing {
+  Standing {
+    id: file.id,
+    subject: file.inquiry.subject.name,
+    years: file.inquiry.years,
+    event_count: file.inquiry.history.size,
+    lead_ids: leads.for_inquiry(db, file.id, file.inquiry).map(lead => lead.source_id),
+    find_count: logged_searches(db, staff, file.id).count(it => it.notes.outcome is :found),
   }
 }
 

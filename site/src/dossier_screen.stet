@@ -1,23 +1,37 @@
 // Where a volunteer works on one inquiry.
+import ../../src/replies { ReplyKind }
 import ../../src/research
-import ./inquiry_parts { InquiryHeading, QuestionCard }
+import ./correspondence { Correspondence }
+import ./inquiry_parts { InquiryHeading }
 import ./layout { Shell }
 import ./lead_list { LeadList }
+import ./reply_dialog { ReplyDialog }
 import ./search_list { SearchList }
 
 view DossierScreen(id: Text) at "/desk/{id}" in Shell {
   live dossier = await Server.research.dossier(id)
+  var replying: ReplyKind? = none
 
-  <InquiryHeading letter={@dossier.letter} status={@dossier.status}/>
+  <InquiryHeading letter={@dossier.letter} status={@dossier.status}>
+    if @dossier.status is :open | :returned {
+      <button on.click={@replying = :nothing_found}>"Report nothing found"</button>
+    }
+    match @dossier.status {
+      :withdrawn => {}
+      :answered => <button on.click={@replying = :answer}>"Send a further answer"</button>
+      else => <button class="primary" on.click={@replying = :answer}>"Send an answer"</button>
+    }
+  </InquiryHeading>
+  if @replying is some(kind) {
+    <ReplyDialog dossier={@dossier} kind={kind} on.close={@replying = none}/>
+  }
   <div class="dossier">
-    <div class="stack">
-      <h2>"Correspondence"</h2>
-      <QuestionCard
-        question={@dossier.letter.question}
-        asker={@dossier.asker}
-        asked_at={@dossier.asked_at}
-      />
-    </div>
+    <Correspondence
+      question={@dossier.letter.question}
+      asker={@dossier.asker}
+      asked_at={@dossier.asked_at}
+      history={@dossier.history}
+    />
     <div class="stack loose">
       <LeadList inquiry_id={id} dossier={@dossier}/>
       if not @dossier.searches.is_empty() { <SearchList searches={@dossier.searches}/> }

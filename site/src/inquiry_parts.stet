@@ -1,5 +1,4 @@
 // The parts of an inquiry that askers and volunteers both see.
-import locale
 import ../../share/years { Years }
 import ../../src/asking { Letter }
 import ../../src/inquiry { Status }
@@ -19,13 +18,6 @@ pub view InquiryHeading(letter: Letter, status: Status, children: view()) {
     </hgroup>
     <div class="row">children()</div>
   </header>
-}
-
-pub view QuestionCard(question: Str, asker: Str, asked_at: Moment) {
-  <article class="letter">
-    <small class="muted">"{asker} asked on {locale.moment_date(asked_at)}"</small>
-    <p>{question}</p>
-  </article>
 }
 
 // The track stands for the years that were asked about, and is filled where a source covers them.

@@ -2,7 +2,8 @@
 import icons { Icon }
 import locale
 import ../../src/asking { CheckedSource }
-import ./inquiry_parts { InquiryHeading, QuestionCard }
+import ./correspondence { Correspondence }
+import ./inquiry_parts { InquiryHeading }
 import ./labels { source_kind_label }
 import ./layout { Shell }
 
@@ -11,10 +12,12 @@ view OwnInquiryScreen(id: Text) at "/inquiries/{id}" in Shell {
 
   <InquiryHeading letter={@inquiry.letter} status={@inquiry.status}/>
   <div class="dossier">
-    <div class="stack">
-      <h2>"Correspondence"</h2>
-      <QuestionCard question={@inquiry.letter.question} asker="You" asked_at={@inquiry.asked_at}/>
-    </div>
+    <Correspondence
+      question={@inquiry.letter.question}
+      asker="You"
+      asked_at={@inquiry.asked_at}
+      history={@inquiry.history}
+    />
     <CheckedList checked={@inquiry.checked}/>
   </div>
 }

@@ -1,0 +1,35 @@
+// An inquiry's question, and all that has happened to it since.
+import locale
+import ../../src/inquiry { Event }
+
+pub view Correspondence(question: Str, asker: Str, asked_at: Moment, history: [Event]) {
+  <div class="stack" id="correspondence">
+    <h2>"Correspondence"</h2>
+    <Message byline="{asker} asked on {locale.moment_date(asked_at)}" text={question}/>
+    for i, happened in history key i { <HistoryLine happened={happened}/> }
+  </div>
+}
+
+view HistoryLine(happened: Event) {
+  day = locale.moment_date(happened.at)
+
+  match happened.step {
+    :answered(reply) => <Message
+      class="answer"
+      byline="{reply.signed} answered on {day}"
+      text={reply.text}
+    />
+    :nothing_found(reply) => <Message
+      class="report"
+      byline="{reply.signed} reported on {day}"
+      text={reply.text}
+    />
+  }
+}
+
+view Message(byline: Str, text: Str, ...article) {
+  <article class="letter" ...>
+    <small class="muted">{byline}</small>
+    <p>{text}</p>
+  </article>
+}

@@ -1,0 +1,50 @@
+// Sending an answer, or a report that nothing turned up.
+import calls
+import widgets/dialog
+import widgets/toasts
+import ../../src/replies { ReplyKind }
+import ../../src/research { Dossier }
+import ./form_parts { FormButtons, LongField }
+
+const usual_report = "Nothing has turned up so far. We'll keep your question, and look again when a promising source arrives."
+
+pub view ReplyDialog(dossier: Dossier, kind: ReplyKind, on.close) {
+  live decision = calls.deciding_on(dossier.standing)
+
+  <dialog.AlertDialog aria-label="Reply to {dossier.asker}" on.close={on.close()}>
+    <form
+      key={"{dossier.standing.id} {kind.name}"}
+      on.submit={
+        await Server.replies.send(@decision.seen, kind, form)
+        toasts.show("Your reply has been sent to {dossier.asker}.", kind: :success)
+        on.close()
+      }
+    >
+      match kind {
+        :answer => {
+          <h2>"Answer {dossier.asker}"</h2>
+          <LongField label="Your answer" name="text" required/>
+        }
+        :nothing_found => {
+          <h2>"Tell {dossier.asker} that nothing turned up"</h2>
+          <LooseEnds dossier={dossier}/>
+          <LongField label="Your report" name="text" value={usual_report} required/>
+        }
+      }
+      <FormButtons accept="Send" on.cancel={on.close()}/>
+    </form>
+  </dialog.AlertDialog>
+}
+
+view LooseEnds(dossier: Dossier) {
+  if not dossier.leads.is_empty() {
+    <p class="alert warning">
+      "{dossier.leads.size.with_noun("matching source hasn't", "matching sources haven't")} been searched. The inquiry will still leave the desk."
+    </p>
+  }
+  if dossier.standing.find_count > 0 {
+    <p class="alert warning">
+      "{dossier.standing.find_count.with_noun("search", "searches")} found something."
+    </p>
+  }
+}

@@ -1,0 +1,104 @@
+import tasks
+import test_tabs { css }
+import server/scenarios { TestClient, becomes_true, wait }
+import ./account { joined }
+import ./asking { ask_about }
+import ./catalog { shelve, volunteer }
+import ./main { play }
+import ./searching { Findings }
+
+with scenarios
+
+pub fn seen_now(staff: TestClient, id: Str) -> Seen<Standing> {
+  Seen.of(staff.send(Server.research.dossier(id)).standing)
+}
+
+pub fn reply_to(staff: TestClient, id: Str, kind: ReplyKind) {
+  staff.send(Server.replies.send(seen_now(staff, id), kind, "With our compliments."))
+}
+
+test "an answer reaches the asker's open page once, even if its reply is lost" with test_tabs {
+  play(() => {
+    (vi, ann) = (volunteer("vi"), joined("ann"))
+    id = ask_about(ann, "Mill", 1880, 1900)
+    (home, office) = (ann.open_tab("/inquiries/{id}"), vi.open_tab("/desk/{id}"))
+    office.click("Send an answer")
+    office.type("Your answer", "Jabez Hale was the miller.")
+    office.set_network(each(:ok, :lost_reply(1)))
+    office.click("Send")
+    wait(45s)
+    expect home.is_visible("Answered")
+    expect home.texts(css(".letter > *")) == [
+      "You asked on Mar 1, 2027",
+      "Who was there?",
+      "vi answered on Mar 1, 2027",
+      "Jabez Hale was the miller.",
+    ]
+    expect not office.is_visible("Report nothing found")
+    office.visit("/desk")
+    expect office.texts(css("[role=tab]"))
+      == ["On the desk 0", "Waiting 0", "Answered 1", "Withdrawn 0"]
+  })
+}
+
+test "a report that nothing turned up warns of loose ends, and leaves the inquiry waiting"
+    with test_tabs {
+  play(() => {
+    (vi, id) = (volunteer("vi"), ask_about(joined("ann"), "Mill", 1880, 1900))
+    _ = (shelve(vi, "Day book", "Mill", 1880, 1890), shelve(vi, "Deeds", "Mill", 1880, 1890))
+    vi.send(Server.searching.log(id, shelve(vi, "Map", "Mill", 1885, 1885), Findings {
+      outcome: :found,
+    }))
+
+    vi.send(Server.searching.log(id, shelve(vi, "Plan", "Mill", 1885, 1885), Findings {}))
+    tab = vi.open_tab("/desk/{id}")
+    tab.click("Report nothing found")
+    expect tab.texts(css("dialog .alert")) == [
+      "2 matching sources haven't been searched. The inquiry will still leave the desk.",
+      "1 search found something.",
+    ]
+    tab.click("Send")
+    tab.visit("/desk")
+    expect tab.texts(css("tbody a")).is_empty()
+    tab.click("Waiting 1")
+    expect tab.texts(css("tbody a")) == ["Mill"]
+  })
+}
+
+test "nothing found is reported once, and never after an answer" {
+  play(() => {
+    (vi, id) = (volunteer("vi"), ask_about(joined("ann"), "Mill", 1880, 1900))
+    reply_to(vi, id, :nothing_found)
+    expect reply_to(vi, id, :nothing_found) fails e and e.message.contains("already been told")
+    reply_to(vi, id, :answer)
+    expect reply_to(vi, id, :nothing_found) fails e and e.message.contains("already been answered")
+    reply_to(vi, id, :answer)
+  })
+}
+
+test "of two volunteers who answer at once, one is stopped" {
+  play(() => {
+    (staff, id) =
+      ([volunteer("vi"), volunteer("wes")], ask_about(joined("ann"), "Mill", 1880, 1900))
+    answer = Server.replies.send(seen_now(staff[0], id), :answer, "It was Hale.")
+    expect tasks.map_index(2, i => staff[i].post_call(answer)).count(it => it.status() == 200) == 1
+  })
+}
+
+test "a source that arrives while a report is being written stops it once" with test_tabs {
+  play(() => {
+    (vi, wes, ann) = (volunteer("vi"), volunteer("wes"), joined("ann"))
+    id = ask_about(ann, "Mill", 1880, 1900)
+    (tab, stale) = (vi.open_tab("/desk/{id}"), seen_now(vi, id))
+    tab.click("Report nothing found")
+    _ = shelve(wes, "Day book", "Mill", 1880, 1890)
+    expect vi.send(Server.replies.send(stale, :nothing_found, "Sorry.")) fails e
+      and e.message.contains("has changed")
+
+    expect becomes_true(15s, () => tab.has_text(css("dialog"), "1 matching source hasn't"))
+    tab.click("Send")
+    expect ann.send(Server.asking.one(id)).status is :open
+    tab.click("Send")
+    expect ann.send(Server.asking.one(id)).status is :waiting
+  })
+}

@@ -1,0 +1,32 @@
+// How an inquiry moves from one status to another.
+import calls
+import server/private_rows { Private }
+import ./access { InquiryFile }
+import ./inquiry { Event, Inquiry, Status, Step }
+import ./state { State }
+
+// The first row that matches wins.
+table refusal(status: Status, step: Step) -> Str? {
+  _         | :answered(_)      => none
+  :answered | _                 => "This inquiry has already been answered."
+  :waiting  | :nothing_found(_) => "The asker has already been told that nothing turned up."
+  _         | _                 => none
+}
+
+table status_after(step: Step) -> Status {
+  :answered(_)      => :answered
+  :nothing_found(_) => :waiting
+}
+
+pub fn check_allowed(asked: Inquiry, step: Step) {
+  if refusal(asked.status, step) is some(reason) { fail calls.invalid(reason) }
+}
+
+// Every change of status is made here, so that it's always in the inquiry's history.
+pub fn record(edit db: State, file: InquiryFile, step: Step, now: Moment) {
+  check_allowed(file.inquiry, step)
+  var moved = copy file.inquiry
+  moved.status = status_after(step)
+  moved.history.push(Event { at: now, step })
+  db.inquiries.put(file.id, Private(file.asker_id, moved))
+}
