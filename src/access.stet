@@ -8,6 +8,11 @@ import ./search { Notes }
 import ./source { Source }
 import ./state { State }
 
+// An inquiry, with what's needed to save it again.
+pub data InquiryFile { id: Text, asker_id: Text, inquiry: Inquiry }
+
+pub const was_withdrawn = "This inquiry has been withdrawn."
+
 // ## Askers
 
 // Returns none if the row is someone else's.
@@ -40,12 +45,15 @@ pub fn as_volunteer<T>(_staff: Staff, stored: Private<T>) -> read T {
   stored.read(private_rows.read_as(stored.owner)) else never
 }
 
-// An inquiry, with what's needed to save it again.
-pub data InquiryFile { id: Text, asker_id: Text, inquiry: Inquiry }
-
 pub fn file(db: State, staff: Staff, id: Str) -> InquiryFile {
   stored = db.inquiries.get(id) else fail no_such_inquiry()
   open_file(staff, id, stored)
+}
+
+pub fn file_to_change(db: State, staff: Staff, id: Str) -> InquiryFile {
+  found = file(db, staff, id)
+  if found.inquiry.status is :withdrawn { fail calls.invalid(was_withdrawn) }
+  found
 }
 
 pub fn all_files(db: State, staff: Staff) -> List<InquiryFile> {

@@ -8,6 +8,7 @@ import ./calendar
 import ./inquiry { Event, Inquiry, InquiryKind, Question, Status }
 import ./source { SourceKind }
 import ./state { State }
+import ./steps
 import ./subjects { Subject, SubjectName }
 
 // What someone writes to the society.
@@ -104,4 +105,9 @@ NewInquiry is backend.Change {
     db.inquiries.insert(@id, Private(tx.user_id, asked))
     @id
   }
+}
+
+export mutation withdraw(user: User, edit db: State, edit tx: Tx, id: Text) {
+  file = access.InquiryFile { id, asker_id: user.id, inquiry: access.own_inquiry(db, user, id) }
+  steps.record(edit db, file, :withdrawn, tx.now)
 }

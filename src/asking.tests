@@ -4,6 +4,7 @@ import ../share/years { Year }
 import ./account { joined }
 import ./catalog { shelve, volunteer }
 import ./main { play }
+import ./replies { reply_to }
 import ./searching { search_in_vain }
 
 with scenarios
@@ -92,5 +93,35 @@ test "an asker sees what was checked for them, without its notes" with test_tabs
 
     tab.visit("/inquiries/{each(bos, "no-such-id")}")
     expect tab.texts(css("h1")) == ["We couldn't find that inquiry."]
+  })
+}
+
+test "once an asker withdraws, volunteers can neither search nor reply" with test_tabs {
+  play(() => {
+    (vi, ann) = (volunteer("vi"), joined("ann"))
+    (id, book) = (ask_about(ann, "Mill", 1880, 1900), shelve(vi, "Day book", "Mill", 1870, 1890))
+    tab = ann.open_tab("/inquiries/{id}")
+    tab.click("Withdraw")
+    tab.click("Keep it")
+    expect tab.is_visible("On the desk")
+    tab.click("Withdraw")
+    tab.click("Withdraw it")
+    expect tab.is_visible("Withdrawn on Mar 1, 2027.") and not tab.is_visible("Withdraw")
+
+    expect vi.open_tab("/desk/{id}").count(css("main button")) == 0
+    expect search_in_vain(vi, id, book) fails e and e.message.contains("withdrawn")
+    expect reply_to(vi, id, :answer) fails e and e.message.contains("withdrawn")
+    expect reply_to(vi, id, :nothing_found) fails e and e.message.contains("withdrawn")
+  })
+}
+
+test "only its asker can withdraw an inquiry, and not once it's answered" {
+  play(() => {
+    (vi, ann) = (volunteer("vi"), joined("ann"))
+    id = ask_about(ann, "Mill", 1880, 1900)
+    expect joined("bo").send(Server.asking.withdraw(id)) fails e and e.kind is :not_found
+    expect vi.send(Server.asking.withdraw(id)) fails e and e.kind is :not_found
+    reply_to(vi, id, :answer)
+    expect ann.send(Server.asking.withdraw(id)) fails e and e.message.contains("been answered")
   })
 }

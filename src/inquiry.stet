@@ -18,7 +18,7 @@ pub type ReplyText = Text
 pub data Reply { signed: Text, text: ReplyText }
 
 // The asker sees every step, so nothing private belongs in one.
-pub type Step = answered(Reply) | nothing_found(Reply)
+pub type Step = answered(Reply) | nothing_found(Reply) | withdrawn
 
 pub data Event { at: Moment, step: Step }
 

@@ -25,7 +25,7 @@ export mutation log(
   source_id: Text,
   notes: Findings,
 ) {
-  _ = access.file(db, staff, inquiry_id)
+  _ = access.file_to_change(db, staff, inquiry_id)
   _ = access.source(db, staff, source_id)
   if db.searches.get((inquiry_id, source_id)) is some(earlier) {
     name = account.name_of(db, earlier.volunteer_id)

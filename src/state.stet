@@ -2,11 +2,12 @@
 // synced to a log on disk before the reply is sent.
 import server/members
 import server/private_rows { Private }
-import server/saved_state
+import server/saved_state { Tx }
 import server/store
 import ./inquiry { Inquiry }
 import ./roles { Role }
-import ./search { Notes, Search, notes_owner }
+import ./rules
+import ./search { Notes, Search }
 import ./source { Source }
 
 // A form shows the message that follows each `where`.
@@ -65,33 +66,52 @@ pub State is saved_state.Stored {
   staff_role = Role.volunteer.rank()  // The lowest rank for an export that takes `Staff`.
 
   // This runs after every change, whichever mutation, job or sign-up made it. If a rule is broken,
-  // nothing is saved. To add a rule, copy one of these, and test it in state.tests.
-  fn rules(before: State, after: State, edit tx: saved_state.Tx) {
-    // A new table won't compile until it's listed here. Give it a rule, or write `name: _`.
-    State { names, sources, inquiries, searches, notes } = after
-    is_volunteer = tx.role >= Role.volunteer.rank()
+  // nothing is saved. Each `proved require` also has `stet prove` show that no mutation breaks one.
+  fn rules(before: State, after: State, edit tx: Tx) {
+    // A new table won't compile until it's listed here. Give it a rule in rules.stet.
+    State { names: _, sources: _, inquiries: _, searches: _, notes: _ } = after
 
-    only_own_name = names.all_changes(before.names, (member_id, _, _) => member_id == tx.user_id)
-    tx.guard_rule("only volunteers can set someone else's name", only_own_name or is_volunteer)
-
-    same_catalog = sources.all_changes(before.sources, (_, _, _) => false)
-    tx.guard_rule("only volunteers change the catalog", is_volunteer or same_catalog)
-
-    keeps_asker = inquiries.all_changes(before.inquiries, (_, old_row, new_row) => {
-      new_row?.owner == (old_row?.owner else tx.user_id)
-    })
-
-    tx.guard_rule("an inquiry is never deleted, or put in another person's name", keeps_asker)
-
-    signed_searches = searches.all_new_values(
-      before.searches,
-      search => search.volunteer_id,
-      id => is_volunteer and id == tx.user_id,
+    kept_withdrawn = tx.keeps_rule(
+      "a withdrawn inquiry never changes",
+      rules.leaves_withdrawn_alone(before, after),
     )
-    tx.guard_rule("only a volunteer logs a search, in their own name", signed_searches)
+    proved require kept_withdrawn
 
-    notes_are_kept_back =
-      notes.all_new_values(before.notes, row => row.owner, owner => owner == notes_owner)
-    tx.guard_rule("notes never belong to an asker", notes_are_kept_back)
+    kept_answered =
+      tx.keeps_rule("an answered inquiry stays answered", rules.keeps_answers(before, after))
+    proved require kept_answered
+
+    kept_askers = tx.keeps_rule(
+      "an inquiry is never deleted, or put in another person's name",
+      rules.keeps_askers(before, after, tx),
+    )
+    proved require kept_askers
+
+    kept_inquiries = tx.keeps_rule(
+      "only its asker withdraws an inquiry, and only volunteers work on it",
+      rules.may_change_inquiries(before, after, tx),
+    )
+    proved require kept_inquiries
+
+    kept_catalog = tx.keeps_rule(
+      "only volunteers change the catalog",
+      rules.may_change_catalog(before, after, tx),
+    )
+    proved require kept_catalog
+
+    kept_searches = tx.keeps_rule(
+      "only a volunteer logs a search, in their own name",
+      rules.may_log_searches(before, after, tx),
+    )
+    proved require kept_searches
+
+    kept_notes =
+      tx.keeps_rule("notes never belong to an asker", rules.holds_notes_back(before, after))
+    proved require kept_notes
+
+    tx.guard_rule(
+      "only volunteers can set someone else's name",
+      rules.may_set_names(before, after, tx),
+    )
   }
 }

@@ -2,6 +2,7 @@
 // would notice if a rule were weakened or removed.
 import ../share/years { Years }
 import ./inquiry { Status }
+import ./search { notes_owner }
 import ./subjects { Subject }
 
 pub fn mill_ledger() -> Source {
@@ -61,6 +62,43 @@ test "an inquiry is never deleted, or put in another person's name" {
   expect broken_rule(before, "ann", :asker, db => db.inquiries.put("new", bos)) == rule
   expect broken_rule(before, "bo", :admin, db => db.inquiries.put("mill", bos)) == rule
   expect broken_rule(before, "ann", :admin, db => db.inquiries.remove("mill")) == rule
+}
+
+fn set_status(edit db: State, status: Status) {
+  db.inquiries.put("mill", Private("ann", mill_inquiry(status)))
+}
+
+test "only its asker withdraws an inquiry, and only volunteers work on it" {
+  before = with_inquiry(:open)
+  rule = "only its asker withdraws an inquiry, and only volunteers work on it"
+  expect broken_rule(before, "ann", :asker, db => set_status(edit db, :withdrawn)) == ""
+  expect broken_rule(before, "vi", :admin, db => set_status(edit db, :withdrawn)) == rule
+  expect broken_rule(before, "vi", :volunteer, db => set_status(edit db, :answered)) == ""
+  expect broken_rule(before, "ann", :asker, db => set_status(edit db, :answered)) == rule
+}
+
+test "a withdrawn inquiry never changes, even if it has a lead" {
+  (before, rule) = (with_inquiry(:withdrawn), "a withdrawn inquiry never changes")
+  status = each(Status.open, Status.waiting, Status.returned, Status.answered)
+  expect broken_rule(before, "ann", :admin, db => set_status(edit db, status)) == rule
+  expect broken_rule(
+    before,
+    "vi",
+    :admin,
+    db => db.searches.put(("mill", "ledger"), search_by("vi")),
+  ) == rule
+  expect broken_rule(
+    before,
+    "vi",
+    :admin,
+    db => db.notes.put(("mill", "ledger"), Private(notes_owner, Notes {})),
+  ) == rule
+}
+
+test "an answered inquiry stays answered" {
+  status = each(Status.open, Status.waiting, Status.returned, Status.withdrawn)
+  expect broken_rule(with_inquiry(:answered), "ann", :admin, db => set_status(edit db, status))
+    == "an answered inquiry stays answered"
 }
 
 fn search_by(volunteer_id: Str) -> Search { Search { volunteer_id, searched_at: Moment.epoch() } }

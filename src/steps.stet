@@ -7,15 +7,17 @@ import ./state { State }
 
 // The first row that matches wins.
 table refusal(status: Status, step: Step) -> Str? {
-  _         | :answered(_)      => none
-  :answered | _                 => "This inquiry has already been answered."
-  :waiting  | :nothing_found(_) => "The asker has already been told that nothing turned up."
-  _         | _                 => none
+  :withdrawn | _                 => access.was_withdrawn
+  _          | :answered(_)      => none
+  :answered  | _                 => "This inquiry has already been answered."
+  :waiting   | :nothing_found(_) => "The asker has already been told that nothing turned up."
+  _          | _                 => none
 }
 
 table status_after(step: Step) -> Status {
   :answered(_)      => :answered
   :nothing_found(_) => :waiting
+  :withdrawn        => :withdrawn
 }
 
 pub fn check_allowed(asked: Inquiry, step: Step) {

@@ -1,4 +1,5 @@
 // An inquiry's question, and all that has happened to it since.
+import icons { Icon }
 import locale
 import ../../src/inquiry { Event }
 
@@ -24,6 +25,7 @@ view HistoryLine(happened: Event) {
       byline="{reply.signed} reported on {day}"
       text={reply.text}
     />
+    :withdrawn => <p class="milestone"><Icon name={icons.circle_slash}/>"Withdrawn on {day}."</p>
   }
 }
 

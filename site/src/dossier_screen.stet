@@ -33,7 +33,7 @@ view DossierScreen(id: Text) at "/desk/{id}" in Shell {
       history={@dossier.history}
     />
     <div class="stack loose">
-      <LeadList inquiry_id={id} dossier={@dossier}/>
+      if @dossier.status is not :withdrawn { <LeadList inquiry_id={id} dossier={@dossier}/> }
       if not @dossier.searches.is_empty() { <SearchList searches={@dossier.searches}/> }
     </div>
   </div>

@@ -1,16 +1,44 @@
 // One inquiry, as its asker sees it.
 import icons { Icon }
 import locale
+import widgets/dialog
 import ../../src/asking { CheckedSource }
+import ../../src/inquiry { Status }
 import ./correspondence { Correspondence }
 import ./inquiry_parts { InquiryHeading }
 import ./labels { source_kind_label }
 import ./layout { Shell }
 
+table what_happens_next(status: Status) -> Str {
+  :open      => "Your question is with our volunteers. Each source that they check will be listed here."
+  :waiting   => "We've kept your question. It comes back to our desk when a source arrives on this subject and any of these years."
+  :returned  => "There's a source that we haven't searched for you, so we're taking another look."
+  :answered  => "We've answered your question. Thank you for writing to us."
+  :withdrawn => "You withdrew this question, so we won't look into it again."
+}
+
 view OwnInquiryScreen(id: Text) at "/inquiries/{id}" in Shell {
   live inquiry = await Server.asking.one(id)
 
-  <InquiryHeading letter={@inquiry.letter} status={@inquiry.status}/>
+  action withdraw() {
+    skip if running
+
+    is_sure = await dialog.confirm(
+      "Withdraw this inquiry?",
+      detail: "We'll stop looking for good, even if a promising source arrives.",
+      accept: "Withdraw it",
+      decline: "Keep it",
+      is_destructive: true,
+    )
+    if is_sure { await Server.asking.withdraw(id) }
+  }
+
+  <InquiryHeading letter={@inquiry.letter} status={@inquiry.status}>
+    if @inquiry.status is :open | :waiting | :returned {
+      <button on.click={withdraw()}>"Withdraw"</button>
+    }
+  </InquiryHeading>
+  <p class="alert">{what_happens_next(@inquiry.status)}</p>
   <div class="dossier">
     <Correspondence
       question={@inquiry.letter.question}

@@ -1,0 +1,74 @@
+// The tests behind the rules in `State.rules`. Each compares the data before and after one change.
+import server/private_rows { Private }
+import server/saved_state { Tx }
+import ./inquiry { Inquiry, Status }
+import ./roles { Role }
+import ./search { notes_owner }
+import ./state { State }
+
+// No query or mutation can reach this, as main.stet claims.
+fn opened(stored: Private<Inquiry>) -> read Inquiry {
+  from stored
+
+  stored.read(private_rows.read_as(stored.owner)) else never
+}
+
+fn status_in(db: State, id: Str) -> Status? { opened(try db.inquiries.get(id)).status }
+
+fn is_by_volunteer(tx: Tx) -> Bool { tx.role >= Role.volunteer.rank() }
+
+// ## Who may change what
+
+pub fn may_set_names(before: State, after: State, tx: Tx) -> Bool {
+  is_by_volunteer(tx) or after.names.all_changes(before.names, (id, _, _) => id == tx.user_id)
+}
+
+pub fn may_change_catalog(before: State, after: State, tx: Tx) -> Bool {
+  is_by_volunteer(tx) or after.sources.all_changes(before.sources, (_, _, _) => false)
+}
+
+pub fn keeps_askers(before: State, after: State, tx: Tx) -> Bool {
+  after.inquiries.all_changes(before.inquiries, (_, old_row, new_row) => {
+    new_row?.owner == (old_row?.owner else tx.user_id)
+  })
+}
+
+pub fn may_change_inquiries(before: State, after: State, tx: Tx) -> Bool {
+  after.inquiries.all_changes(before.inquiries, (_, old_row, new_row) => {
+    row = new_row else return true
+    match opened(row).status {
+      :withdrawn => row.owner == tx.user_id
+      :open if old_row is none => true
+      else => is_by_volunteer(tx)
+    }
+  })
+}
+
+pub fn may_log_searches(before: State, after: State, tx: Tx) -> Bool {
+  after.searches.all_new_values(
+    before.searches,
+    made => made.volunteer_id,
+    id => is_by_volunteer(tx) and id == tx.user_id,
+  )
+}
+
+pub fn holds_notes_back(before: State, after: State) -> Bool {
+  after.notes.all_new_values(before.notes, row => row.owner, owner => owner == notes_owner)
+}
+
+// ## Closed inquiries
+
+pub fn leaves_withdrawn_alone(before: State, after: State) -> Bool {
+  after.inquiries.all_old_rows(before.inquiries, row => opened(row).status != :withdrawn)
+    and after.searches.all_changes(
+      before.searches,
+      (key, _, _) => status_in(before, key.0) != :withdrawn,
+    )
+    and after.notes.all_changes(before.notes, (key, _, _) => status_in(before, key.0) != :withdrawn)
+}
+
+pub fn keeps_answers(before: State, after: State) -> Bool {
+  after.inquiries.all_changes(before.inquiries, (id, _, _) => {
+    status_in(before, id) != :answered or status_in(after, id) == :answered
+  })
+}
