@@ -24,6 +24,7 @@ h2 { font: 700 1.4rem/1.25 var(--font-heading) }
 .tight { --gap: .35rem }
 .paper-form { width: 100%; max-width: 44rem }
 dialog:has(textarea) { width: 38rem }
+.with-aside { display: grid; grid-template-columns: minmax(0, 2fr) minmax(0, 1fr); gap: 2.5rem; align-items: start }
 textarea { min-height: 7rem }
 .field-pair { display: grid; grid-template-columns: 1fr 1fr; gap: 1rem; align-items: start }
 .choices { display: flex; flex-flow: row wrap; gap: .5rem }
@@ -53,6 +54,8 @@ textarea { min-height: 7rem }
 .letter p { font: 1.15rem/1.5 var(--font-heading); white-space: pre-wrap; overflow-wrap: anywhere }
 .letter.answer { border-inline-start: 4px solid var(--success-mark) }
 .letter.report { border-inline-start: 4px solid var(--warning-mark) }
+.milestone { display: flex; gap: .6rem; padding-inline: 1.25rem; color: var(--muted-foreground); overflow-wrap: anywhere }
+.milestone svg { flex: none; height: 1lh; color: var(--primary-text) }
 
 /* Lists of sources and inquiries */
 .entries { padding: 0; list-style: none; border: 1px solid var(--border); border-radius: var(--radius); background: var(--card) }
@@ -72,7 +75,7 @@ a.entry-title:hover { text-decoration: underline }
 .track div { min-width: 2px; height: 100%; background: var(--ring) }
 
 @media (width < 56rem) {
-  .dossier { grid-template-columns: minmax(0, 1fr); gap: 2rem }
+  .dossier, .with-aside { grid-template-columns: minmax(0, 1fr); gap: 2rem }
 }
 
 /* Signing in */

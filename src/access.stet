@@ -4,9 +4,11 @@ import calls
 import server/backend { Staff, User }
 import server/private_rows { Private }
 import ./inquiry { Inquiry }
+import ./roles { Role }
 import ./search { Notes }
 import ./source { Source }
 import ./state { State }
+import ./subjects { Subject }
 
 // An inquiry, with what's needed to save it again.
 pub data InquiryFile { id: Text, asker_id: Text, inquiry: Inquiry }
@@ -60,6 +62,17 @@ pub fn all_files(db: State, staff: Staff) -> List<InquiryFile> {
   db.inquiries.all().to_list().map(((id, stored)) => open_file(staff, id, stored))
 }
 
+// The subjects of everyone's unanswered inquiries. An asker gets none.
+pub fn asked_subjects(db: State, user: User) -> List<Subject> {
+  claim if user.role < Role.volunteer.rank() { result.is_empty() }
+
+  if user.role < Role.volunteer.rank() { return [] }
+  db.inquiries.all().values().filter_map(stored => {
+    asked = try stored.read(private_rows.read_as(stored.owner))
+    if asked.is_unanswered() { some(copy asked.subject) } else { none }
+  })
+}
+
 pub fn source(db: State, _staff: Staff, id: Str) -> Source {
   db.sources.get(id) else fail calls.not_found("That source is no longer in the catalog.")
 }
@@ -70,7 +83,7 @@ pub fn notes(db: State, staff: Staff, inquiry_id: Str, source_id: Str) -> Notes 
   copy as_volunteer(staff, stored)
 }
 
-fn open_file(staff: Staff, id: Str, stored: Private<Inquiry>) -> InquiryFile {
+pub fn open_file(staff: Staff, id: Str, stored: Private<Inquiry>) -> InquiryFile {
   InquiryFile { id, asker_id: stored.owner, inquiry: as_volunteer(staff, stored) }
 }
 

@@ -9,6 +9,7 @@ import ./main { play }
 import ./people { invited }
 import ./replies { reply_to }
 import ./searching { Findings }
+import ./returns
 
 // This fails if a user can see or change what's another's, or use what's only for staff. It finds
 // each export by itself, so keep it when you replace the example. If the app is meant to share
@@ -52,7 +53,9 @@ test "an asker can't tell what's in the notes, even on their own inquiry" with s
         text: "A debt",
       })),
     )
+    _ = shelve(vi, "Rate book", "Mill", 1880, 1890)
     reply_to(vi, id, :nothing_found)
+    vi.send(Server.returns.bring_back(id))
   })
 }
 

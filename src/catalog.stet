@@ -1,7 +1,10 @@
 // The volunteers' catalog of sources.
-import server/backend { Staff, Tx, User }
+import server/backend { Now, Staff, Tx, User }
 import ../share/years { Years }
+import ./access
+import ./account
 import ./calendar
+import ./returns { Arrival }
 import ./source { Remark, Source, SourceKind, Title }
 import ./state { State }
 import ./subjects { Subject, SubjectName, distinct }
@@ -46,15 +49,42 @@ export query list(_staff: Staff, db: State) -> List<Entry> {
     .map(((id, saved)) => Entry { id, details: Details(saved), added_at: saved.added_at })
 }
 
-// What to offer someone who is typing a subject.
-export query known_subjects(_user: User, db: State) -> List<Text> {
-  known = db.sources.all().values().flat_map(it => it.subjects)
+// What to offer someone who is typing a subject. Volunteers also get those of unanswered inquiries,
+// so that they catalog a new source in the words that were asked.
+export query known_subjects(user: User, db: State) -> List<Text> {
+  names_in_order(
+    db.sources.all().values().flat_map(it => it.subjects) + access.asked_subjects(db, user)
+  )
+}
+
+fn names_in_order(known: [Subject]) -> List<Text> {
   distinct(known).sorted_by(it => it.match_key[..]).map(it => Text(it.name))
 }
 
-export mutation add(_staff: Staff, edit db: State, edit tx: Tx, details: Details) -> Text {
+pub data Returning { key id: Text, subject: Text, years: Years, asker: Text }
+
+// The inquiries that a new source would bring back.
+export query would_return(
+  staff: Staff,
+  db: State,
+  now: Now,
+  subjects: SubjectNames,
+  years: Years,
+) -> List<Returning> {
+  details = Details { title: "A new source", subjects, years }
+  arrival = Arrival { source_id: "", was: none, source: details.to_source(now) }
+  access.all_files(db, staff).filter(file => arrival.brings_back(db, file)).map(file => Returning {
+    id: file.id,
+    subject: file.inquiry.subject.name,
+    years: file.inquiry.years,
+    asker: account.name_of(db, file.asker_id),
+  })
+}
+
+export mutation add(staff: Staff, edit db: State, edit tx: Tx, details: Details) -> Text {
   calendar.check_not_in_future(details.years, tx.now)
   id = tx.new_id()
-  db.sources.insert(id, details.to_source(tx.now))
+  arrival = Arrival { source_id: id, was: none, source: details.to_source(tx.now) }
+  returns.receive(edit db, staff, arrival, tx.now)
   id
 }

@@ -18,7 +18,7 @@ pub type ReplyText = Text
 pub data Reply { signed: Text, text: ReplyText }
 
 // The asker sees every step, so nothing private belongs in one.
-pub type Step = answered(Reply) | nothing_found(Reply) | withdrawn
+pub type Step = answered(Reply) | nothing_found(Reply) | returned(source_title: Text) | withdrawn
 
 pub data Event { at: Moment, step: Step }
 
@@ -31,3 +31,6 @@ pub data Inquiry {
   status: Status = :open,
   history: List<Event> = [],
 }
+
+// Whether the asker is still hoping for an answer.
+pub fn Inquiry.is_unanswered(self) -> Bool { @status is :open | :waiting | :returned }

@@ -19,6 +19,26 @@ pub fn matches(held: Source, asked: Inquiry) -> Bool {
 pub data Lead { source_id: Text, source: Source, shared_years: Int }
 
 pub fn for_inquiry(db: State, inquiry_id: Str, asked: Inquiry) -> List<Lead> {
+  claim every lead in result {
+    db.sources.row(lead.source_id) is some(held)
+      and identical(held, lead.source)
+      and matches(held, asked)
+      and db.searches.row((inquiry_id, lead.source_id)) is none
+  }
+
+  claim every id: Text {
+    if db.sources.row(id) is some(held)
+        and matches(held, asked)
+        and db.searches.row((inquiry_id, id)) is none {
+      any lead in result { lead.source_id == id }
+    }
+  }
+
+  claim every i in 1..result.size {
+    result[i - 1].source.years.count_shared(asked.years)
+      >= result[i].source.years.count_shared(asked.years)
+  }
+
   on_subject = db.sources.all_with_key(it => it.subject, asked.subject.match_key).to_list()
   best_first(
     on_subject.filter(((source_id, _)) => not db.searches.has((inquiry_id, source_id))),

@@ -10,6 +10,7 @@ import ./people
 import ./replies
 import ./research
 import ./reset
+import ./returns
 import ./searching
 import ./state { database }
 
@@ -30,6 +31,7 @@ pub fn add(edit router: backend.Router) {
   replies.add_routes(edit router)
   research.add_routes(edit router)
   reset.add_routes(edit router)
+  returns.add_routes(edit router)
   searching.add_routes(edit router)
   backend.add_sign_out(edit router, database)
   router.background(() => account_mail.send_codes(database))

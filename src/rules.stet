@@ -2,6 +2,7 @@
 import server/private_rows { Private }
 import server/saved_state { Tx }
 import ./inquiry { Inquiry, Status }
+import ./leads
 import ./roles { Role }
 import ./search { notes_owner }
 import ./state { State }
@@ -71,4 +72,41 @@ pub fn keeps_answers(before: State, after: State) -> Bool {
   after.inquiries.all_changes(before.inquiries, (id, _, _) => {
     status_in(before, id) != :answered or status_in(after, id) == :answered
   })
+}
+
+// ## Returning to the desk
+
+fn has_lead(db: State, id: Str, source_id: Str) -> Bool {
+  stored = db.inquiries.get(id) else return false
+  held = db.sources.get(source_id) else return false
+  leads.matches(held, opened(stored)) and not db.searches.has((id, source_id))
+}
+
+pub fn returns_only_for_leads(before: State, after: State) -> Bool {
+  after.inquiries.all_changes(before.inquiries, (id, _, _) => {
+    has_returned =
+      status_in(before, id) == :waiting and status_in(after, id) is some(:open | :returned)
+    not has_returned or after.sources.all().keys().any(source_id => has_lead(after, id, source_id))
+  })
+}
+
+// A lead can come from a change to a source, an inquiry or a search.
+pub fn misses_no_new_lead(before: State, after: State) -> Bool {
+  after.sources.all_changes(before.sources, (source_id, _, _) => {
+    after.inquiries.all().keys().all(id => not is_missed(before, after, id, source_id))
+  })
+    and after.inquiries.all_changes(before.inquiries, (id, _, _) => {
+      status_in(after, id) != :waiting
+        or after.sources.all().keys().all(source_id => not is_missed(before, after, id, source_id))
+    })
+    and after.searches.all_changes(
+      before.searches,
+      (key, _, _) => not is_missed(before, after, key.0, key.1),
+    )
+}
+
+fn is_missed(before: State, after: State, id: Str, source_id: Str) -> Bool {
+  status_in(after, id) == :waiting
+    and has_lead(after, id, source_id)
+    and not has_lead(before, id, source_id)
 }

@@ -37,6 +37,11 @@ pub data SourceIndexes { subject: store.Index<Text> }
 
 pub SourceIndexes is store.Indexes<Text, Source> {
   fn add_keys(edit self, _id: Text, held: Source) {
+    claim every wanted: Text {
+      @subject.has(wanted)
+        == ((old @subject).has(wanted) or held.subjects.any(it => it.match_key == wanted))
+    }
+
     for subject in held.subjects { @subject.add(subject.match_key) }
   }
 }
@@ -80,6 +85,18 @@ pub State is saved_state.Stored {
     kept_answered =
       tx.keeps_rule("an answered inquiry stays answered", rules.keeps_answers(before, after))
     proved require kept_answered
+
+    kept_returns = tx.keeps_rule(
+      "a waiting inquiry returns only if it has a lead",
+      rules.returns_only_for_leads(before, after),
+    )
+    proved require kept_returns
+
+    kept_new_leads = tx.keeps_rule(
+      "a waiting inquiry that gains a lead returns",
+      rules.misses_no_new_lead(before, after),
+    )
+    proved require kept_new_leads
 
     kept_askers = tx.keeps_rule(
       "an inquiry is never deleted, or put in another person's name",

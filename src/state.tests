@@ -101,6 +101,42 @@ test "an answered inquiry stays answered" {
     == "an answered inquiry stays answered"
 }
 
+test "a waiting inquiry returns only if it has a lead" {
+  spoiler = each("none", "searched", "other subject", "other years", "no source")
+  var before = with_inquiry(:waiting)
+  match spoiler {
+    "searched" => before.searches.put(("mill", "ledger"), search_by("vi"))
+    "other subject" =>
+      before.sources.put("ledger", Source { ..mill_ledger(), subjects: [Subject("Inn")] })
+    "other years" => before.sources.put("ledger", Source {
+      ..mill_ledger(),
+      years: Years { first: 1901, last: 1910 },
+    })
+    "no source" => before.sources.remove("ledger")
+    else => {}
+  }
+
+  status = each(Status.open, Status.returned)
+  broken = broken_rule(before, "vi", :volunteer, db => set_status(edit db, status))
+  expect broken
+    == if spoiler == "none" { "" } else { "a waiting inquiry returns only if it has a lead" }
+}
+
+test "a waiting inquiry that gains a lead returns" {
+  rule = "a waiting inquiry that gains a lead returns"
+  var before = with_inquiry(:waiting)
+  before.searches.put(("mill", "ledger"), search_by("vi"))
+  before.inquiries.put("inn", Private("ann", Inquiry {
+    ..mill_inquiry(:waiting),
+    subject: Subject("Inn"),
+  }))
+
+  refiled = Private("ann", mill_inquiry(:waiting))
+  expect broken_rule(before, "vi", :volunteer, db => db.sources.put("new", mill_ledger())) == rule
+  expect broken_rule(before, "vi", :volunteer, db => db.searches.remove(("mill", "ledger"))) == rule
+  expect broken_rule(before, "vi", :volunteer, db => db.inquiries.put("inn", refiled)) == rule
+}
+
 fn search_by(volunteer_id: Str) -> Search { Search { volunteer_id, searched_at: Moment.epoch() } }
 
 test "only a volunteer logs a search, in their own name" {

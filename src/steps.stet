@@ -7,16 +7,18 @@ import ./state { State }
 
 // The first row that matches wins.
 table refusal(status: Status, step: Step) -> Str? {
-  :withdrawn | _                 => access.was_withdrawn
-  _          | :answered(_)      => none
-  :answered  | _                 => "This inquiry has already been answered."
-  :waiting   | :nothing_found(_) => "The asker has already been told that nothing turned up."
-  _          | _                 => none
+  :withdrawn         | _                 => access.was_withdrawn
+  _                  | :answered(_)      => none
+  :answered          | _                 => "This inquiry has already been answered."
+  :waiting           | :nothing_found(_) => "The asker has already been told that nothing turned up."
+  :open or :returned | :returned(_)      => "This inquiry is already on the desk."
+  _                  | _                 => none
 }
 
 table status_after(step: Step) -> Status {
   :answered(_)      => :answered
   :nothing_found(_) => :waiting
+  :returned(_)      => :returned
   :withdrawn        => :withdrawn
 }
 

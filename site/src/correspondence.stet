@@ -25,6 +25,9 @@ view HistoryLine(happened: Event) {
       byline="{reply.signed} reported on {day}"
       text={reply.text}
     />
+    :returned(title) => <p class="milestone">
+      <Icon name={icons.undo_2}/>"Came back to the desk on {day}, for “{title}”."
+    </p>
     :withdrawn => <p class="milestone"><Icon name={icons.circle_slash}/>"Withdrawn on {day}."</p>
   }
 }

@@ -1,6 +1,7 @@
 // Where a volunteer works on one inquiry.
 import ../../src/replies { ReplyKind }
 import ../../src/research
+import ../../src/returns
 import ./correspondence { Correspondence }
 import ./inquiry_parts { InquiryHeading }
 import ./layout { Shell }
@@ -15,6 +16,9 @@ view DossierScreen(id: Text) at "/desk/{id}" in Shell {
   <InquiryHeading letter={@dossier.letter} status={@dossier.status}>
     if @dossier.status is :open | :returned {
       <button on.click={@replying = :nothing_found}>"Report nothing found"</button>
+    }
+    if @dossier.status is :waiting and not @dossier.leads.is_empty() {
+      <button on.click={await Server.returns.bring_back(id)}>"Bring back to the desk"</button>
     }
     match @dossier.status {
       :withdrawn => {}

@@ -2,6 +2,7 @@
 import editing { Draft }
 import router
 import widgets/combobox { Option }
+import ../../share/years { Years }
 import ../../src/catalog { Details, SubjectNames }
 import ../../src/source { SourceKind }
 import ./form_parts { Field, FormButtons, YearsFields, suggestions }
@@ -13,20 +14,52 @@ view NewSourceScreen() at "/catalog/new" in Shell {
 
   <PageHeading
     title="Add a source"
-    subtitle="Waiting inquiries that share a subject and a year with it come back to the desk."
+    subtitle="A donated ledger, a minute book, or anything else that might hold an answer."
   />
-  <form
-    class="card paper-form"
-    edits={edit @draft}
-    key={1}
-    on.submit={
-      _ = await Server.catalog.add(form)
-      router.push("/catalog")
-    }
-  >
-    <SourceFields details={edit @draft}/>
-    <FormButtons accept="Add to the catalog" on.cancel={router.push("/catalog")}/>
-  </form>
+  <div class="with-aside">
+    <form
+      class="card"
+      edits={edit @draft}
+      key={1}
+      on.submit={
+        _ = await Server.catalog.add(form)
+        router.push("/catalog")
+      }
+    >
+      <SourceFields details={edit @draft}/>
+      <FormButtons accept="Add to the catalog" on.cancel={router.push("/catalog")}/>
+    </form>
+    <aside class="stack" id="returning" aria-live="polite">
+      <h2>"What it will bring back"</h2>
+      if @draft.subjects.value() is some(names) and @draft.years.value() is some(span) {
+        <ReturnPreview names={names} span={span}/>
+      } else {
+        <p class="muted">
+          "Give its subjects and years, to see which waiting inquiries will return to the desk."
+        </p>
+      }
+    </aside>
+  </div>
+}
+
+view ReturnPreview(names: SubjectNames, span: Years) {
+  live found = Server.catalog.would_return(names, span)
+
+  returning = @found else return
+
+  if returning.is_empty() {
+    <p class="muted">"No waiting inquiry shares a subject and a year with this source."</p>
+  } else {
+    <ul class="entries">
+      for inquiry in returning {
+        <li>
+          <p>
+            <strong>"{inquiry.subject}, {inquiry.years.label()}"</strong>", from {inquiry.asker}"
+          </p>
+        </li>
+      }
+    </ul>
+  }
 }
 
 view SourceFields(edit details: Draft<Details>) {

@@ -1,0 +1,123 @@
+import tasks
+import test_tabs { css }
+import server/scenarios { TestClient, becomes_true, kill, start }
+import ../share/years { Year }
+import ./account { joined }
+import ./asking { ask_about }
+import ./catalog { fill_in_source, ledger, shelve, volunteer }
+import ./inquiry { Status }
+import ./main { play }
+import ./replies { reply_to, seen_now }
+import ./searching { search_in_vain }
+import ./subjects { SubjectName }
+
+with scenarios
+
+// Returns the id of a new inquiry for which nothing has turned up.
+pub fn left_waiting(
+  asker: TestClient,
+  staff: TestClient,
+  subject: SubjectName,
+  first: Year,
+  last: Year,
+) -> Text {
+  id = ask_about(asker, subject, first, last)
+  reply_to(staff, id, :nothing_found)
+  id
+}
+
+pub fn status_of(asker: TestClient, id: Str) -> Status { asker.send(Server.asking.one(id)).status }
+
+test "a new source brings back just the waiting inquiries that share its subject and a year" {
+  play(() => {
+    (vi, ann) = (volunteer("vi"), joined("ann"))
+    ids = [
+      left_waiting(ann, vi, "Mill", 1870, 1880),
+      left_waiting(ann, vi, "the MILL", 1900, 1910),
+      left_waiting(ann, vi, "Mill", 1870, 1879),
+      left_waiting(ann, vi, "Mill", 1901, 1910),
+      left_waiting(ann, vi, "Chapel", 1880, 1900),
+      left_waiting(ann, vi, "Mill", 1880, 1900),
+      left_waiting(ann, vi, "Mill", 1880, 1900),
+      ask_about(ann, "Mill", 1880, 1900),
+    ]
+    ann.send(Server.asking.withdraw(ids[5]))
+    reply_to(vi, ids[6], :answer)
+    kill()
+    start([])
+    _ = shelve(vi, "Day book", "Mill", 1880, 1900)
+    expect ids.map(id => status_of(ann, id))
+      == [:returned, :returned, :waiting, :waiting, :waiting, :withdrawn, :answered, :open]
+  })
+}
+
+test "a volunteer sees whom a donation will bring back, and then so does the asker" with test_tabs {
+  play(() => {
+    (vi, ann) = (volunteer("vi"), joined("ann"))
+    _ = (ask_about(ann, "Chapel", 1880, 1900), left_waiting(ann, vi, "Mill", 1700, 1750))
+    id = left_waiting(ann, vi, "Mill", 1880, 1900)
+    (home, office) = (ann.open_tab("/inquiries/{id}"), vi.open_tab("/catalog/new"))
+    fill_in_source(office, "Day book", ["Chapel", "Mill"], 1890, 1920)
+    expect office.texts(css("#returning li")) == ["Mill, 1880–1900, from ann"]
+    office.click("Add to the catalog")
+
+    office.visit("/desk")
+    expect office.texts(css("tbody :is(a, .badge)")) == ["Mill", "Back on the desk", "Chapel"]
+    expect becomes_true(
+      15s,
+      () => home.is_visible("Came back to the desk on Mar 1, 2027, for “Day book”."),
+    )
+  })
+}
+
+test "a source that was searched in vain doesn't bring an inquiry back, but the next one does" {
+  play(() => {
+    (vi, ann) = (volunteer("vi"), joined("ann"))
+    id = left_waiting(ann, vi, "Mill", 1880, 1900)
+    search_in_vain(vi, id, shelve(vi, "Day book", "Mill", 1880, 1900))
+    reply_to(vi, id, :nothing_found)
+    _ = shelve(vi, "Roll", "Chapel", 1880, 1900)
+    expect vi.send(Server.returns.bring_back(id)) fails e and e.message.contains("No unsearched")
+    expect status_of(ann, id) is :waiting
+    _ = shelve(vi, "Second day book", "Mill", 1880, 1900)
+    expect status_of(ann, id) is :returned
+  })
+}
+
+test "an inquiry can be brought back for a skipped lead, unless it's closed" with test_tabs {
+  play(() => {
+    (vi, ann) = (volunteer("vi"), joined("ann"))
+    _ = shelve(vi, "Day book", "Mill", 1880, 1900)
+    id = left_waiting(ann, vi, "Mill", 1880, 1900)
+    vi.open_tab("/desk/{id}").click("Bring back to the desk")
+    expect status_of(ann, id) is :returned
+    expect vi.send(Server.returns.bring_back(id)) fails e and e.message.contains("already on")
+
+    closed_as = each("withdrawn", "answered")
+    if closed_as == "answered" {
+      reply_to(vi, id, :answer)
+    } else {
+      ann.send(Server.asking.withdraw(id))
+    }
+
+    expect vi.send(Server.returns.bring_back(id)) fails e and e.message.contains(closed_as)
+  })
+}
+
+test "a donation that races a report and a withdrawal is never missed, and revives nothing" {
+  play(() => {
+    (vi, wes, ann) = (volunteer("vi"), volunteer("wes"), joined("ann"))
+    (kept, dropped) =
+      (ask_about(ann, "Mill", 1880, 1900), left_waiting(ann, vi, "Mill", 1880, 1900))
+    report = Server.replies.send(seen_now(vi, kept), :nothing_found, "Sorry.")
+    first = each(0..3)
+    _ = tasks.map_index(3, i => match (first + i) % 3 {
+      0 => vi.post_call(report)
+      1 => ann.post_call(Server.asking.withdraw(dropped))
+      else => wes.post_call(Server.catalog.add(ledger("Day book", "Mill", 1880, 1900)))
+    })
+
+    expect status_of(ann, kept) is :open | :returned
+    expect status_of(ann, dropped) is :withdrawn
+  })
+}
