@@ -57,6 +57,11 @@ textarea { min-height: 7rem }
 .milestone { display: flex; gap: .6rem; padding-inline: 1.25rem; color: var(--muted-foreground); overflow-wrap: anywhere }
 .milestone svg { flex: none; height: 1lh; color: var(--primary-text) }
 
+/* One source */
+.facts { display: grid; grid-template-columns: auto minmax(0, 1fr); gap: .6rem 1.5rem; overflow-wrap: anywhere }
+.facts dt { color: var(--muted-foreground) }
+.facts > * { margin: 0 }
+
 /* Lists of sources and inquiries */
 .entries { padding: 0; list-style: none; border: 1px solid var(--border); border-radius: var(--radius); background: var(--card) }
 .entries > li { display: grid; gap: .6rem; margin: 0; padding: 1rem 1.25rem }

@@ -23,6 +23,10 @@ pub data Details {
 
 pub data Entry { key id: Text, details: Details, added_at: Moment }
 
+pub fn Entry.new(id: Str, saved: Source) -> Entry {
+  Entry { id, details: Details(saved), added_at: saved.added_at }
+}
+
 fn Details.new(saved: Source) -> Details {
   Source { title, kind, years, shelf, donor, .. } = saved
   Details { title, kind, subjects: saved.subjects.map(it => it.name), years, shelf, donor }
@@ -43,10 +47,7 @@ fn Details.to_source(self, added_at: Moment) -> Source {
 
 // The newest comes first.
 export query list(_staff: Staff, db: State) -> List<Entry> {
-  db.sources.all()
-    .reversed()
-    .to_list()
-    .map(((id, saved)) => Entry { id, details: Details(saved), added_at: saved.added_at })
+  db.sources.all().reversed().to_list().map(((id, saved)) => Entry(id, saved))
 }
 
 // What to offer someone who is typing a subject. Volunteers also get those of unanswered inquiries,

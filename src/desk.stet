@@ -52,7 +52,7 @@ export query list(staff: Staff, db: State, tray: Tray) -> Desk {
   Desk { sizes, inquiries }
 }
 
-fn summarize(db: State, file: access.InquiryFile) -> Summary {
+pub fn summarize(db: State, file: access.InquiryFile) -> Summary {
   Inquiry { kind, subject, years, question, asked_at, status, .. } = file.inquiry
   Summary {
     id: file.id,

@@ -12,6 +12,7 @@ import ./research
 import ./reset
 import ./returns
 import ./searching
+import ./source_uses
 import ./state { database }
 
 // To keep one user from filling the server, add `calls_per_tenant` (`stet doc OVERLOAD`).
@@ -33,6 +34,7 @@ pub fn add(edit router: backend.Router) {
   reset.add_routes(edit router)
   returns.add_routes(edit router)
   searching.add_routes(edit router)
+  source_uses.add_routes(edit router)
   backend.add_sign_out(edit router, database)
   router.background(() => account_mail.send_codes(database))
   router.background(() => account_mail.send_links(database))

@@ -15,6 +15,7 @@ import ./own_inquiry_screen
 import ./people_screen
 import ./reset_screens
 import ./source_forms
+import ./source_screen
 import ./welcome { Welcome }
 
 // The page's settings, which an ordinary app leaves as they are.

@@ -52,6 +52,7 @@ view CatalogScreen() at "/catalog" in Shell {
   <DataTable table={@table} label="Sources" empty="Nothing has been cataloged yet.">
     view cell(line, field) {
       match field {
+        "title" => <a class="row-link entry-title" href="/catalog/{line.id}">{line.title}</a>
         "first_year" => "{line.years}"
         "added_at" => "{locale.moment_date(line.added_at)}"
         else => "{@table.cell_text(line, field)}"

@@ -36,7 +36,12 @@ pub view LeadList(inquiry_id: Text, dossier: Dossier) {
     }
   </div>
   if @logging is some(source) {
-    <LogLeadDialog inquiry_id={inquiry_id} source={source} on.close={@logging = none}/>
+    <LogLeadDialog
+      inquiry_id={inquiry_id}
+      source_id={source.id}
+      title={source.title}
+      on.close={@logging = none}
+    />
   }
   if @is_logging_hunch {
     <LogHunchDialog inquiry_id={inquiry_id} on.close={@is_logging_hunch = false}/>
@@ -45,7 +50,7 @@ pub view LeadList(inquiry_id: Text, dossier: Dossier) {
 
 pub view SourceHeading(source: SourceLine) {
   <div class="entry-heading">
-    <span class="entry-title">{source.title}</span>
+    <a class="entry-title" href="/catalog/{source.id}">{source.title}</a>
     <small class="muted">
       "{source_kind_label(source.kind)} · {source.years.label()}"
       if not source.shelf.is_blank() { " · {source.shelf}" }

@@ -4,25 +4,24 @@ import text_search
 import widgets/combobox { Option }
 import widgets/dialog
 import ../../src/catalog
-import ../../src/research { SourceLine }
 import ../../src/search { Outcome }
 import ../../src/searching { Findings }
 import ./form_parts { FormButtons, LongField }
 import ./labels { outcome_label }
 
-pub view LogLeadDialog(inquiry_id: Text, source: SourceLine, on.close) {
+pub view LogLeadDialog(inquiry_id: Text, source_id: Text, title: Str, on.close) {
   var draft = Draft<Findings>.blank()
 
   <dialog.AlertDialog aria-label="Log a search" on.close={on.close()}>
     <form
       edits={edit @draft}
-      key={source.id}
+      key={"{inquiry_id} {source_id}"}
       on.submit={
-        await Server.searching.log(inquiry_id, source.id, form)
+        await Server.searching.log(inquiry_id, source_id, form)
         on.close()
       }
     >
-      <h2>"Log a search of {source.title}"</h2>
+      <h2>"Log a search of {title}"</h2>
       <NotesFields notes={edit @draft}/>
       <FormButtons accept="Save search" on.cancel={on.close()}/>
     </form>

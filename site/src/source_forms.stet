@@ -22,8 +22,8 @@ view NewSourceScreen() at "/catalog/new" in Shell {
       edits={edit @draft}
       key={1}
       on.submit={
-        _ = await Server.catalog.add(form)
-        router.push("/catalog")
+        id = await Server.catalog.add(form)
+        router.push("/catalog/{id}")
       }
     >
       <SourceFields details={edit @draft}/>

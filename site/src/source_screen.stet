@@ -1,0 +1,110 @@
+// One source. A volunteer who has it off the shelf can search it for every inquiry in one sitting.
+import icons { Icon }
+import locale
+import ../../src/catalog { Entry }
+import ../../src/desk { Summary }
+import ../../src/source_uses { PastSearch }
+import ./inquiry_parts { CoverageBar }
+import ./labels { OutcomeBadge, StatusBadge, source_kind_label }
+import ./layout { Shell }
+import ./search_forms { LogLeadDialog }
+
+view SourceScreen(id: Text) at "/catalog/{id}" in Shell {
+  live found = await Server.source_uses.of_source(id)
+  live details = @found.entry.details
+
+  <title>{@details.title}</title>
+  <header>
+    <hgroup class="stack tight">
+      <p class="eyebrow"><Icon name={icons.book_open}/>{source_kind_label(@details.kind)}</p>
+      <h1>{@details.title}</h1>
+    </hgroup>
+  </header>
+  <div class="dossier">
+    <CatalogCard entry={@found.entry}/>
+    <div class="stack loose">
+      <ToSearchList entry={@found.entry} inquiries={@found.to_search}/>
+      if not @found.searched.is_empty() { <SearchedList searched={@found.searched}/> }
+    </div>
+  </div>
+}
+
+view CatalogCard(entry: Entry) {
+  details = entry.details
+
+  <div class="stack">
+    <h2>"Catalog card"</h2>
+    <dl class="card facts">
+      <dt>"Subjects"</dt>
+      <dd>{details.subjects.join(" · ")}</dd>
+      <dt>"Years"</dt>
+      <dd>{details.years.label()}</dd>
+      if not details.shelf.is_blank() { <dt>"Kept at"</dt><dd>{details.shelf}</dd> }
+      if not details.donor.is_blank() { <dt>"Given by"</dt><dd>{details.donor}</dd> }
+      <dt>"Added"</dt>
+      <dd>{locale.moment_date(entry.added_at)}</dd>
+    </dl>
+  </div>
+}
+
+view ToSearchList(entry: Entry, inquiries: [Summary]) {
+  var logging_for: Text? = none
+
+  <div class="stack" id="to-search">
+    <h2>"Inquiries to search it for ({inquiries.size})"</h2>
+    if inquiries.is_empty() {
+      <p class="muted">"No unanswered inquiry needs this source at the moment."</p>
+    } else {
+      <ul class="entries">
+        for inquiry in inquiries {
+          <li>
+            <div class="row">
+              <InquiryLink inquiry={inquiry}/>
+              <StatusBadge status={inquiry.status}/>
+              <button
+                aria-label="Log a search for {inquiry.asker}: {inquiry.subject}"
+                on.click={@logging_for = inquiry.id}
+              >
+                "Log a search"
+              </button>
+            </div>
+            <p class="excerpt">{inquiry.question}</p>
+            <CoverageBar asked={inquiry.years} covered={entry.details.years}/>
+          </li>
+        }
+      </ul>
+    }
+  </div>
+  if @logging_for is some(inquiry_id) {
+    <LogLeadDialog
+      inquiry_id={inquiry_id}
+      source_id={entry.id}
+      title={entry.details.title}
+      on.close={@logging_for = none}
+    />
+  }
+}
+
+view SearchedList(searched: [PastSearch]) {
+  <div class="stack" id="searched">
+    <h2>"Already searched for ({searched.size})"</h2>
+    <ul class="entries">
+      for past in searched key past.inquiry.id {
+        <li>
+          <div class="row">
+            <InquiryLink inquiry={past.inquiry}/><OutcomeBadge outcome={past.outcome}/>
+          </div>
+        </li>
+      }
+    </ul>
+  </div>
+}
+
+view InquiryLink(inquiry: Summary) {
+  <div class="entry-heading">
+    <a class="entry-title" href="/desk/{inquiry.id}">
+      "{inquiry.subject}, {inquiry.years.label()}"
+    </a>
+    <small class="muted">"{inquiry.asker}, {locale.moment_date(inquiry.asked_at)}"</small>
+  </div>
+}
