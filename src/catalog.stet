@@ -1,10 +1,11 @@
 // The volunteers' catalog of sources.
+import calls { Edit, Seen }
 import server/backend { Now, Staff, Tx, User }
 import ../share/years { Years }
 import ./access
 import ./account
 import ./calendar
-import ./returns { Arrival }
+import ./returns { SourceChange }
 import ./source { Remark, Source, SourceKind, Title }
 import ./state { State }
 import ./subjects { Subject, SubjectName, distinct }
@@ -64,17 +65,18 @@ fn names_in_order(known: [Subject]) -> List<Text> {
 
 pub data Returning { key id: Text, subject: Text, years: Years, asker: Text }
 
-// The inquiries that a new source would bring back.
+// The inquiries that saving a source would bring back. `id` is none for a new one.
 export query would_return(
   staff: Staff,
   db: State,
   now: Now,
+  id: Text?,
   subjects: SubjectNames,
   years: Years,
 ) -> List<Returning> {
-  details = Details { title: "A new source", subjects, years }
-  arrival = Arrival { source_id: "", was: none, source: details.to_source(now) }
-  access.all_files(db, staff).filter(file => arrival.brings_back(db, file)).map(file => Returning {
+  proposed = Details { title: "Untitled", subjects, years }.to_source(now)
+  change = SourceChange { id: id else "", was: db.sources.get(id else ""), becomes: proposed }
+  access.all_files(db, staff).filter(file => change.brings_back(db, file)).map(file => Returning {
     id: file.id,
     subject: file.inquiry.subject.name,
     years: file.inquiry.years,
@@ -85,7 +87,31 @@ export query would_return(
 export mutation add(staff: Staff, edit db: State, edit tx: Tx, details: Details) -> Text {
   calendar.check_not_in_future(details.years, tx.now)
   id = tx.new_id()
-  arrival = Arrival { source_id: id, was: none, source: details.to_source(tx.now) }
-  returns.receive(edit db, staff, arrival, tx.now)
+  SourceChange { id, was: none, becomes: details.to_source(tx.now) }.save(edit db, staff, tx.now)
   id
+}
+
+export mutation correct(
+  staff: Staff,
+  edit db: State,
+  edit tx: Tx,
+  id: Text,
+  change: Edit<Details>,
+) -> Details {
+  was = access.source(db, staff, id)
+  corrected = change.over(Details(was)).to_source(was.added_at)
+  calendar.check_not_in_future(corrected.years, tx.now)
+  SourceChange { id, was, becomes: corrected }.save(edit db, staff, tx.now)
+  Details(corrected)
+}
+
+export mutation remove(staff: Staff, edit db: State, edit tx: Tx, seen: Seen<Entry>) {
+  id = seen.value.id
+  was = access.source(db, staff, id)
+  seen.check_unchanged(Entry(id, was))
+  if db.searches.count_by(it => it.source, id) > 0 {
+    fail calls.invalid("This source has been searched, so it has to stay in the catalog.")
+  }
+
+  SourceChange { id, was, becomes: none }.save(edit db, staff, tx.now)
 }

@@ -2,8 +2,12 @@ import test_tabs { BrowserTab, css }
 import server/scenarios { TestClient }
 import ../share/years { Year }
 import ./account { joined }
+import ./asking { ask_about }
 import ./main { play }
 import ./people { invited }
+import ./returns { left_waiting, status_of }
+import ./searching { search_in_vain }
+import ./source_uses
 
 with scenarios
 
@@ -75,5 +79,90 @@ test "an asker is offered the catalog's subjects, but can't open it or add to it
     expect tab.value("Subject") == "Water Mill"
     expect ann.send(Server.catalog.list()) fails e and e.kind is :forbidden
     expect shelve(ann, "Forgery", "Mill", 1850, 1899) fails e and e.kind is :forbidden
+  })
+}
+
+// ## Correcting and removing
+
+fn entry_for(staff: TestClient, id: Str) -> Entry {
+  staff.send(Server.source_uses.of_source(id)).entry
+}
+
+fn redate(staff: TestClient, id: Str, first: Year, last: Year) {
+  was = entry_for(staff, id).details
+  _ = staff.send(Server.catalog.correct(id, Edit.of(was, Details {
+    ..was,
+    years: Years { first, last },
+  })))
+}
+
+test "a correction that makes a source match brings an inquiry back" with test_tabs {
+  play(() => {
+    (vi, ann) = (volunteer("vi"), joined("ann"))
+    id = left_waiting(ann, vi, "Mill", 1880, 1900)
+    tab = vi.open_tab("/catalog/{shelve(vi, "Day book", "Mill", 1770, 1790)}")
+    tab.click("Correct")
+    tab.type("To year", "1890")
+    expect tab.texts(css("#returning li")) == ["Mill, 1880–1900, from ann"]
+    tab.click("Save")
+    expect status_of(ann, id) is :returned and tab.is_visible("1770–1890")
+  })
+}
+
+test "correcting a source that was searched or skipped brings nothing back" {
+  play(() => {
+    (vi, ann) = (volunteer("vi"), joined("ann"))
+    (searched, skipped) =
+      (shelve(vi, "Deeds", "Mill", 1700, 1710), shelve(vi, "Map", "Mill", 1880, 1880))
+    id = left_waiting(ann, vi, "Mill", 1880, 1900)
+    search_in_vain(vi, id, searched)
+    for source_id in [searched, skipped] { redate(vi, source_id, 1880, 1900) }
+    expect status_of(ann, id) is :waiting
+  })
+}
+
+test "an inquiry that returned by mistake waits again, unless there's more to do for it" {
+  play(() => {
+    (vi, ann) = (volunteer("vi"), joined("ann"))
+    (roll, _) = (shelve(vi, "Roll", "Chapel", 1880, 1900), shelve(vi, "Map", "Mill", 1950, 1950))
+    untouched = left_waiting(ann, vi, "Mill", 1880, 1900)
+    search_in_vain(vi, untouched, roll)
+    with_lead = left_waiting(ann, vi, "Mill", 1880, 1950)
+    searched_since = left_waiting(ann, vi, "Mill", 1880, 1900)
+    slip = shelve(vi, "Day book", "Mill", 1880, 1890)
+    search_in_vain(vi, searched_since, roll)
+    redate(vi, slip, 1780, 1790)
+    expect [untouched, with_lead, searched_since].map(id => status_of(ann, id))
+      == [:waiting, :returned, :returned]
+  })
+}
+
+test "a source can be removed until it has been searched" with test_tabs {
+  play(() => {
+    (vi, ann) = (volunteer("vi"), joined("ann"))
+    id = left_waiting(ann, vi, "Mill", 1880, 1900)
+    (roll, slip) = (shelve(vi, "Roll", "Chapel", 1880, 1900), shelve(vi, "Map", "Mill", 1880, 1880))
+    tab = vi.open_tab("/catalog/{slip}")
+    tab.click("Remove")
+    tab.click("Remove it")
+    expect tab.texts(css("tbody a")) == ["Roll"] and status_of(ann, id) is :waiting
+
+    search_in_vain(vi, ask_about(ann, "Chapel", 1880, 1900), roll)
+    tab.click("Roll")
+    expect not tab.is_visible("Remove")
+    expect vi.send(Server.catalog.remove(Seen.of(entry_for(vi, roll)))) fails e
+      and e.message.contains("has been searched")
+  })
+}
+
+test "an out-of-date screen can't undo another volunteer's correction" {
+  play(() => {
+    (vi, wes) = (volunteer("vi"), volunteer("wes"))
+    stale = entry_for(vi, shelve(vi, "Roll", "Chapel", 1880, 1900))
+    redate(wes, stale.id, 1870, 1900)
+    renamed = Edit.of(stale.details, Details { ..stale.details, title: "Chapel roll" })
+    expect vi.send(Server.catalog.correct(stale.id, renamed)) fails e
+      and e.code == "changed_elsewhere"
+    expect vi.send(Server.catalog.remove(Seen.of(stale))) fails e and e.code == "changed_elsewhere"
   })
 }

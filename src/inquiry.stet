@@ -17,8 +17,14 @@ pub type ReplyText = Text
 
 pub data Reply { signed: Text, text: ReplyText }
 
-// The asker sees every step, so nothing private belongs in one.
-pub type Step = answered(Reply) | nothing_found(Reply) | returned(source_title: Text) | withdrawn
+// The asker sees every step, so nothing private belongs in one. An inquiry is `put_back` to wait
+// if it returned for a source that had been cataloged by mistake.
+pub type Step =
+  | answered(Reply)
+  | nothing_found(Reply)
+  | returned(source_title: Text)
+  | put_back
+  | withdrawn
 
 pub data Event { at: Moment, step: Step }
 

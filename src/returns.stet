@@ -3,57 +3,84 @@ import calls
 import server/backend { Staff, Tx }
 import ./access
 import ./access { InquiryFile }
+import ./inquiry { Status }
 import ./leads
 import ./source { Source }
 import ./state { State }
 import ./steps
 
-// A source as it's being saved. `was` is none for a new one.
-pub data Arrival { source_id: Text, was: Source?, source: Source }
+// `was` is none for a source that's being added, and `becomes` for one that's being removed.
+pub data SourceChange { id: Text, was: Source?, becomes: Source? }
 
-pub fn Arrival.brings_back(self, db: State, file: InquiryFile) -> Bool {
-  file.inquiry.status is :waiting
-    and leads.matches(@source, file.inquiry)
-    and not db.searches.has((file.id, @source_id))
-    and not (@was is some(earlier) and leads.matches(earlier, file.inquiry))
+fn would_match(version: Source?, file: InquiryFile) -> Bool {
+  version is some(held) and leads.matches(held, file.inquiry)
 }
 
-// Saves the source, and brings back each waiting inquiry for which it has become a lead.
-pub fn receive(edit db: State, staff: Staff, arrival: Arrival, now: Moment) {
-  db.sources.put(arrival.source_id, arrival.source)
+pub fn SourceChange.brings_back(self, db: State, file: InquiryFile) -> Bool {
+  file.inquiry.status is :waiting
+    and would_match(@becomes, file)
+    and not would_match(@was, file)
+    and not db.searches.has((file.id, @id))
+}
+
+// Otherwise a slip in the catalog would cost each asker a second report that nothing turned up.
+fn SourceChange.puts_back(self, db: State, file: InquiryFile) -> Bool {
+  file.inquiry.status is :returned
+    and would_match(@was, file)
+    and not would_match(@becomes, file)
+    and has_returned_for_nothing(db, file)
+}
+
+fn has_returned_for_nothing(db: State, file: InquiryFile) -> Bool {
+  returned_at = file.inquiry.history.last()?.at else return false
+  leads.for_inquiry(db, file.id, file.inquiry).is_empty()
+    and db.searches.all().under(file.id).values().all(made => made.searched_at < returned_at)
+}
+
+// Changes the catalog, and moves each inquiry that this affects.
+pub fn SourceChange.save(self, edit db: State, staff: Staff, now: Moment) {
+  if @becomes is some(held) { db.sources.put(@id, held) } else { db.sources.remove(@id) }
+
   spec start = db
   ids = db.inquiries.all().keys()
   for done, id in ids {
     // The proofs of `State.rules` need to know which rows this loop has changed, and how.
     invariant every other: Text {
-      if ids[..done].has(other) and is_due(start, staff, arrival, other) {
-        has_returned(start, db, staff, other)
+      if ids[..done].has(other) and file_in(start, staff, other) is some(earlier) {
+        if @brings_back(start, earlier) {
+          has_moved(db, staff, earlier, :returned)
+        } else {
+          identical(db.inquiries.row(other), start.inquiries.row(other))
+            or (earlier.inquiry.status is :returned
+              and not would_match(@becomes, earlier)
+              and has_moved(db, staff, earlier, :waiting))
+        }
       } else {
         identical(db.inquiries.row(other), start.inquiries.row(other))
       }
     }
 
     file = access.file(db, staff, id)
-    if arrival.brings_back(db, file) {
-      steps.record(edit db, file, :returned(arrival.source.title), now)
-      prove has_returned(start, db, staff, id)
+    if @becomes is some(held) and @brings_back(db, file) {
+      steps.record(edit db, file, :returned(held.title), now)
+      prove has_moved(db, staff, file, :returned)
+    } else if @puts_back(db, file) {
+      steps.record(edit db, file, :put_back, now)
+      prove has_moved(db, staff, file, :waiting)
     }
   }
 }
 
-spec fn is_due(db: State, staff: Staff, arrival: Arrival, id: Text) -> Bool {
-  db.inquiries.row(id) is some(stored)
-    and arrival.brings_back(db, access.open_file(staff, id, stored))
+spec fn file_in(db: State, staff: Staff, id: Text) -> InquiryFile? {
+  access.open_file(staff, id, try db.inquiries.row(id))
 }
 
-spec fn has_returned(before: State, after: State, staff: Staff, id: Text) -> Bool {
-  old_row = before.inquiries.row(id) else return false
-  new_row = after.inquiries.row(id) else return false
-  (was, now) = (access.as_volunteer(staff, old_row), access.as_volunteer(staff, new_row))
-  new_row.owner == old_row.owner
-    and now.status == :returned
-    and now.subject == was.subject
-    and now.years == was.years
+spec fn has_moved(db: State, staff: Staff, was: InquiryFile, status: Status) -> Bool {
+  file_in(db, staff, was.id) is some(moved)
+    and moved.inquiry.status == status
+    and moved.asker_id == was.asker_id
+    and moved.inquiry.subject == was.inquiry.subject
+    and moved.inquiry.years == was.inquiry.years
 }
 
 // For a lead that was left unsearched when nothing was reported.

@@ -57,7 +57,17 @@ pub fn holds_notes_back(before: State, after: State) -> Bool {
   after.notes.all_new_values(before.notes, row => row.owner, owner => owner == notes_owner)
 }
 
-// ## Closed inquiries
+// ## What has to be kept
+
+pub fn keeps_searched_sources(before: State, after: State) -> Bool {
+  after.searches.all_changes(
+    before.searches,
+    (key, _, made) => made is none or after.sources.has(key.1),
+  )
+    and after.sources.all_changes(before.sources, (id, _, held) => {
+      held is not none or after.searches.count_by(it => it.source, id) == 0
+    })
+}
 
 pub fn leaves_withdrawn_alone(before: State, after: State) -> Bool {
   after.inquiries.all_old_rows(before.inquiries, row => opened(row).status != :withdrawn)

@@ -18,7 +18,7 @@ pub type UserName = Text
 pub type SearchKey = (Text, Text)
 
 pub type Sources = store.Table<Text, Source, store.InMemory, SourceIndexes>
-pub type Searches = store.Table<SearchKey, Search>
+pub type Searches = store.Table<SearchKey, Search, store.InMemory, SearchIndexes>
 
 pub type State {
   // By user id. Show these to others, and not email addresses.
@@ -50,6 +50,12 @@ pub data InquiryIndexes { asker: store.Index<Text> }
 
 pub InquiryIndexes is store.Indexes<Text, Private<Inquiry>> {
   fn add_keys(edit self, _id: Text, stored: Private<Inquiry>) { @asker.add(stored.owner) }
+}
+
+pub data SearchIndexes { source: store.Index<Text> }
+
+pub SearchIndexes is store.Indexes<SearchKey, Search> {
+  fn add_keys(edit self, key: SearchKey, _made: Search) { @source.add(key.1) }
 }
 
 pub const database = saved_state.Database<State>.new()
@@ -115,6 +121,12 @@ pub State is saved_state.Stored {
       rules.may_change_catalog(before, after, tx),
     )
     proved require kept_catalog
+
+    kept_sources = tx.keeps_rule(
+      "a source that has been searched stays in the catalog",
+      rules.keeps_searched_sources(before, after),
+    )
+    proved require kept_sources
 
     kept_searches = tx.keeps_rule(
       "only a volunteer logs a search, in their own name",

@@ -159,3 +159,17 @@ test "notes never belong to an asker" {
 
   expect broken == "notes never belong to an asker"
 }
+
+test "a source that has been searched stays in the catalog" {
+  rule = "a source that has been searched stays in the catalog"
+  var before = with_inquiry(:open)
+  expect broken_rule(before, "vi", :volunteer, db => db.sources.remove("ledger")) == ""
+  before.searches.put(("mill", "ledger"), search_by("vi"))
+  expect broken_rule(before, "vi", :volunteer, db => db.sources.remove("ledger")) == rule
+  expect broken_rule(
+    before,
+    "vi",
+    :volunteer,
+    db => db.searches.put(("mill", "lost"), search_by("vi")),
+  ) == rule
+}

@@ -16,10 +16,10 @@ table refusal(status: Status, step: Step) -> Str? {
 }
 
 table status_after(step: Step) -> Status {
-  :answered(_)      => :answered
-  :nothing_found(_) => :waiting
-  :returned(_)      => :returned
-  :withdrawn        => :withdrawn
+  :answered(_)                   => :answered
+  :nothing_found(_) or :put_back => :waiting
+  :returned(_)                   => :returned
+  :withdrawn                     => :withdrawn
 }
 
 pub fn check_allowed(asked: Inquiry, step: Step) {

@@ -28,6 +28,10 @@ view HistoryLine(happened: Event) {
     :returned(title) => <p class="milestone">
       <Icon name={icons.undo_2}/>"Came back to the desk on {day}, for “{title}”."
     </p>
+    :put_back => <p class="milestone">
+      <Icon name={icons.hourglass}/>
+      "Went back to waiting on {day}, after a correction to the catalog."
+    </p>
     :withdrawn => <p class="milestone"><Icon name={icons.circle_slash}/>"Withdrawn on {day}."</p>
   }
 }

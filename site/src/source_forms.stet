@@ -1,10 +1,11 @@
-// Adding a source to the catalog.
+// Adding a source to the catalog, and correcting one.
 import editing { Draft }
 import router
 import widgets/combobox { Option }
 import ../../share/years { Years }
 import ../../src/catalog { Details, SubjectNames }
 import ../../src/source { SourceKind }
+import ../../src/source_uses
 import ./form_parts { Field, FormButtons, YearsFields, suggestions }
 import ./labels { source_kind_label }
 import ./layout { PageHeading, Shell }
@@ -29,26 +30,55 @@ view NewSourceScreen() at "/catalog/new" in Shell {
       <SourceFields details={edit @draft}/>
       <FormButtons accept="Add to the catalog" on.cancel={router.push("/catalog")}/>
     </form>
-    <aside class="stack" id="returning" aria-live="polite">
-      <h2>"What it will bring back"</h2>
-      if @draft.subjects.value() is some(names) and @draft.years.value() is some(span) {
-        <ReturnPreview names={names} span={span}/>
-      } else {
-        <p class="muted">
-          "Give its subjects and years, to see which waiting inquiries will return to the desk."
-        </p>
-      }
-    </aside>
+    <ReturnPreview source_id={none} names={@draft.subjects.value()} span={@draft.years.value()}/>
   </div>
 }
 
-view ReturnPreview(names: SubjectNames, span: Years) {
-  live found = Server.catalog.would_return(names, span)
+view CorrectSourceScreen(id: Text) at "/catalog/{id}/correct" in Shell {
+  live found = await Server.source_uses.of_source(id)
+  var draft = Draft.of(@found.entry.details)
+
+  <PageHeading
+    title="Correct a source"
+    subtitle="If a further volume has arrived, add it as a new source, so that it gets searched."
+  />
+  <div class="with-aside">
+    <form
+      class="card"
+      edits={edit @draft}
+      key={id}
+      on.submit={
+        await Server.catalog.correct(id, form)
+        router.push("/catalog/{id}")
+      }
+    >
+      <SourceFields details={edit @draft}/>
+      <FormButtons accept="Save" on.cancel={router.push("/catalog/{id}")}/>
+    </form>
+    <ReturnPreview source_id={id} names={@draft.subjects.value()} span={@draft.years.value()}/>
+  </div>
+}
+
+view ReturnPreview(source_id: Text?, names: SubjectNames?, span: Years?) {
+  <aside class="stack" id="returning" aria-live="polite">
+    <h2>"What it will bring back"</h2>
+    if names is some(given_names) and span is some(given_span) {
+      <ReturningList source_id={source_id} names={given_names} span={given_span}/>
+    } else {
+      <p class="muted">
+        "Give its subjects and years, to see which waiting inquiries will return to the desk."
+      </p>
+    }
+  </aside>
+}
+
+view ReturningList(source_id: Text?, names: SubjectNames, span: Years) {
+  live found = Server.catalog.would_return(source_id, names, span)
 
   returning = @found else return
 
   if returning.is_empty() {
-    <p class="muted">"No waiting inquiry shares a subject and a year with this source."</p>
+    <p class="muted">"This isn't a new lead for any waiting inquiry."</p>
   } else {
     <ul class="entries">
       for inquiry in returning {

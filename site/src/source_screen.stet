@@ -1,6 +1,9 @@
 // One source. A volunteer who has it off the shelf can search it for every inquiry in one sitting.
+import calls
 import icons { Icon }
 import locale
+import router
+import widgets/dialog
 import ../../src/catalog { Entry }
 import ../../src/desk { Summary }
 import ../../src/source_uses { PastSearch }
@@ -19,6 +22,10 @@ view SourceScreen(id: Text) at "/catalog/{id}" in Shell {
       <p class="eyebrow"><Icon name={icons.book_open}/>{source_kind_label(@details.kind)}</p>
       <h1>{@details.title}</h1>
     </hgroup>
+    <div class="row">
+      if @found.searched.is_empty() { <RemoveButton entry={@found.entry}/> }
+      <a class="button" href="/catalog/{id}/correct">"Correct"</a>
+    </div>
   </header>
   <div class="dossier">
     <CatalogCard entry={@found.entry}/>
@@ -27,6 +34,26 @@ view SourceScreen(id: Text) at "/catalog/{id}" in Shell {
       if not @found.searched.is_empty() { <SearchedList searched={@found.searched}/> }
     </div>
   </div>
+}
+
+view RemoveButton(entry: Entry) {
+  live decision = calls.deciding_on(entry)
+
+  <button
+    class="ghost"
+    on.click={
+      if await dialog.confirm(
+        "Remove {entry.details.title} from the catalog?",
+        accept: "Remove it",
+        is_destructive: true,
+      ) {
+        await Server.catalog.remove(@decision.seen)
+        router.replace("/catalog")
+      }
+    }
+  >
+    "Remove"
+  </button>
 }
 
 view CatalogCard(entry: Entry) {
