@@ -24,6 +24,7 @@ pub type Step =
   | nothing_found(Reply)
   | returned(source_title: Text)
   | put_back
+  | refiled(old_subject: Text, old_years: Years)
   | withdrawn
 
 pub data Event { at: Moment, step: Step }

@@ -32,7 +32,7 @@ fn SourceChange.puts_back(self, db: State, file: InquiryFile) -> Bool {
 }
 
 fn has_returned_for_nothing(db: State, file: InquiryFile) -> Bool {
-  returned_at = file.inquiry.history.last()?.at else return false
+  returned_at = file.inquiry.history.last_where(it => it.step is :returned(_))?.at else return false
   leads.for_inquiry(db, file.id, file.inquiry).is_empty()
     and db.searches.all().under(file.id).values().all(made => made.searched_at < returned_at)
 }

@@ -7,6 +7,7 @@ import ./asking
 import ./catalog
 import ./desk
 import ./people
+import ./refiling
 import ./replies
 import ./research
 import ./reset
@@ -29,6 +30,7 @@ pub fn add(edit router: backend.Router) {
   catalog.add_routes(edit router)
   desk.add_routes(edit router)
   people.add_routes(edit router)
+  refiling.add_routes(edit router)
   replies.add_routes(edit router)
   research.add_routes(edit router)
   reset.add_routes(edit router)

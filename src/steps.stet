@@ -15,11 +15,12 @@ table refusal(status: Status, step: Step) -> Str? {
   _                  | _                 => none
 }
 
-table status_after(step: Step) -> Status {
+table new_status(step: Step) -> Status? {
   :answered(_)                   => :answered
   :nothing_found(_) or :put_back => :waiting
   :returned(_)                   => :returned
   :withdrawn                     => :withdrawn
+  :refiled(_, _)                 => none
 }
 
 pub fn check_allowed(asked: Inquiry, step: Step) {
@@ -30,7 +31,7 @@ pub fn check_allowed(asked: Inquiry, step: Step) {
 pub fn record(edit db: State, file: InquiryFile, step: Step, now: Moment) {
   check_allowed(file.inquiry, step)
   var moved = copy file.inquiry
-  moved.status = status_after(step)
+  if new_status(step) is some(status) { moved.status = status }
   moved.history.push(Event { at: now, step })
   db.inquiries.put(file.id, Private(file.asker_id, moved))
 }

@@ -6,14 +6,19 @@ import ./correspondence { Correspondence }
 import ./inquiry_parts { InquiryHeading }
 import ./layout { Shell }
 import ./lead_list { LeadList }
+import ./refile_dialog { RefileDialog }
 import ./reply_dialog { ReplyDialog }
 import ./search_list { SearchList }
 
 view DossierScreen(id: Text) at "/desk/{id}" in Shell {
   live dossier = await Server.research.dossier(id)
   var replying: ReplyKind? = none
+  var is_refiling = false
 
   <InquiryHeading letter={@dossier.letter} status={@dossier.status}>
+    if @dossier.status is :open | :waiting | :returned {
+      <button class="ghost" on.click={@is_refiling = true}>"Refile"</button>
+    }
     if @dossier.status is :open | :returned {
       <button on.click={@replying = :nothing_found}>"Report nothing found"</button>
     }
@@ -26,6 +31,9 @@ view DossierScreen(id: Text) at "/desk/{id}" in Shell {
       else => <button class="primary" on.click={@replying = :answer}>"Send an answer"</button>
     }
   </InquiryHeading>
+  if @is_refiling {
+    <RefileDialog id={id} letter={@dossier.letter} on.close={@is_refiling = false}/>
+  }
   if @replying is some(kind) {
     <ReplyDialog dossier={@dossier} kind={kind} on.close={@replying = none}/>
   }
