@@ -1,11 +1,11 @@
 // Who may see and do what. Queries and mutations get their private rows from these functions, and
 // don't test the user themselves.
 import calls
-import server/backend { Staff, User }
+import server/backend { Staff, Tx, User }
 import server/private_rows { Private }
 import ./inquiry { Inquiry }
 import ./roles { Role }
-import ./search { Notes }
+import ./search { Notes, Search }
 import ./source { Source }
 import ./state { State }
 import ./subjects { Subject }
@@ -78,9 +78,19 @@ pub fn source(db: State, _staff: Staff, id: Str) -> Source {
 }
 
 pub fn notes(db: State, staff: Staff, inquiry_id: Str, source_id: Str) -> Notes {
-  stored = db.notes.get((inquiry_id, source_id))
-    else fail calls.not_found("That search has been struck out.")
+  stored = db.notes.get((inquiry_id, source_id)) else fail no_such_search()
   copy as_volunteer(staff, stored)
+}
+
+pub fn may_change_search(user_id: Str, rank: Int, made: Search) -> Bool {
+  made.volunteer_id == user_id or rank >= Role.admin.rank()
+}
+
+pub fn check_may_change_search(db: State, tx: Tx, inquiry_id: Str, source_id: Str) {
+  made = db.searches.get((inquiry_id, source_id)) else fail no_such_search()
+  if not may_change_search(tx.user_id, tx.role, made) {
+    fail calls.forbidden("Only the volunteer who logged this search, or an admin, can change it.")
+  }
 }
 
 pub fn open_file(staff: Staff, id: Str, stored: Private<Inquiry>) -> InquiryFile {
@@ -88,3 +98,4 @@ pub fn open_file(staff: Staff, id: Str, stored: Private<Inquiry>) -> InquiryFile
 }
 
 fn no_such_inquiry() -> calls.CallError { calls.not_found("We couldn't find that inquiry.") }
+fn no_such_search() -> calls.CallError { calls.not_found("That search has been struck out.") }

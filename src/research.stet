@@ -16,7 +16,13 @@ pub fn SourceLine.new(id: Str, held: Source) -> SourceLine {
   SourceLine { id, title: held.title, kind: held.kind, years: held.years, shelf: held.shelf }
 }
 
-pub data LoggedSearch { source: SourceLine, volunteer: Text, searched_at: Moment, notes: Findings }
+pub data LoggedSearch {
+  source: SourceLine,
+  volunteer: Text,
+  searched_at: Moment,
+  notes: Findings,
+  may_change: Bool,
+}
 
 // All that a volunteer's reply depends on. If any of it changes while they write, they're told.
 pub data Standing {
@@ -71,6 +77,7 @@ fn logged_searches(db: State, staff: Staff, id: Str) -> List<LoggedSearch> {
     volunteer: account.name_of(db, made.volunteer_id),
     searched_at: made.searched_at,
     notes: Findings(access.notes(db, staff, id, source_id)),
+    may_change: access.may_change_search(staff.id, staff.role, made),
   })
 
   logged.sorted_by(it => it.searched_at)

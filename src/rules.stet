@@ -5,7 +5,7 @@ import ./inquiry { Inquiry, Status }
 import ./leads
 import ./roles { Role }
 import ./search { notes_owner }
-import ./state { State }
+import ./state { SearchKey, State }
 
 // No query or mutation can reach this, as main.stet claims.
 fn opened(stored: Private<Inquiry>) -> read Inquiry {
@@ -51,6 +51,16 @@ pub fn may_log_searches(before: State, after: State, tx: Tx) -> Bool {
     made => made.volunteer_id,
     id => is_by_volunteer(tx) and id == tx.user_id,
   )
+}
+
+pub fn may_change_searches(before: State, after: State, tx: Tx) -> Bool {
+  after.searches.all_changes(before.searches, (key, _, _) => may_change_search(before, key, tx))
+    and after.notes.all_changes(before.notes, (key, _, _) => may_change_search(before, key, tx))
+}
+
+fn may_change_search(db: State, key: SearchKey, tx: Tx) -> Bool {
+  is_anothers = db.searches.get(key) is some(made) and made.volunteer_id != tx.user_id
+  if is_anothers { tx.role >= Role.admin.rank() } else { is_by_volunteer(tx) }
 }
 
 pub fn holds_notes_back(before: State, after: State) -> Bool {

@@ -1,11 +1,13 @@
 import tasks
 import test_tabs { css }
 import server/scenarios { TestClient, wait }
-import ./account { joined }
+import ./account { joined, signed_in }
 import ./asking { ask_about }
 import ./catalog { shelve, volunteer }
 import ./main { play }
+import ./replies { reply_to }
 import ./research
+import ./returns { status_of }
 
 with scenarios
 
@@ -75,5 +77,50 @@ test "a volunteer who is beaten to a search is told, and keeps their notes" with
     tab.click("Save search")
     expect tab.has_text(css("dialog"), "wes has already logged a search")
     expect tab.value("Private notes") == "An hour's work"
+  })
+}
+
+test "a volunteer amends their notes, and striking the search out restores the lead"
+    with test_tabs {
+  play(() => {
+    (vi, ann) = (volunteer("vi"), joined("ann"))
+    id = ask_about(ann, "Mill", 1880, 1900)
+    search_in_vain(vi, id, shelve(vi, "Day book", "Mill", 1880, 1890))
+    search_in_vain(vi, id, shelve(vi, "Roll", "Chapel", 1880, 1890))
+    reply_to(vi, id, :nothing_found)
+    tab = vi.open_tab("/desk/{id}")
+    tab.click("Strike out the search of Roll")
+    tab.click("Strike it out")
+    expect status_of(ann, id) is :waiting
+
+    tab.click("Edit notes on Day book")
+    tab.type("Private notes", "Only skimmed")
+    tab.click("Save notes")
+    expect tab.texts(css(".private-note")) == ["Only skimmed"]
+    tab.click("Strike out the search of Day book")
+    tab.click("Strike it out")
+    expect tab.texts(css("#leads .entry-title")) == ["Day book"] and status_of(ann, id) is :returned
+  })
+}
+
+test "only its volunteer or an admin can change a search, and nobody once it's withdrawn"
+    with test_tabs {
+  play(() => {
+    (vi, wes, ann) = (volunteer("vi"), volunteer("wes"), joined("ann"))
+    (id, book) = (ask_about(ann, "Mill", 1880, 1900), shelve(vi, "Day book", "Mill", 1880, 1890))
+    vi.send(Server.searching.log(id, book, Findings {}))
+    amending = Server.searching.amend(id, book, Edit.of(Findings {}, Findings { text: "Torn" }))
+    striking = Server.searching.strike_out(id, book, Seen.of(Findings {}))
+    expect wes.open_tab("/desk/{id}").count(css("#searches button")) == 0
+    expect wes.send(amending) fails e and e.kind is :forbidden
+    expect wes.send(striking) fails e and e.kind is :forbidden
+
+    _ = signed_in("admin").send(amending)
+    expect vi.send(striking) fails e and e.code == "changed_elsewhere"
+
+    ann.send(Server.asking.withdraw(id))
+    expect vi.open_tab("/desk/{id}").count(css("#searches button")) == 0
+    expect vi.send(amending) fails e and e.message.contains("withdrawn")
+    expect vi.send(striking) fails e and e.message.contains("withdrawn")
   })
 }

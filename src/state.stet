@@ -134,6 +134,12 @@ pub State is saved_state.Stored {
     )
     proved require kept_searches
 
+    kept_authors = tx.keeps_rule(
+      "only its volunteer or an admin changes a search",
+      rules.may_change_searches(before, after, tx),
+    )
+    proved require kept_authors
+
     kept_notes =
       tx.keeps_rule("notes never belong to an asker", rules.holds_notes_back(before, after))
     proved require kept_notes

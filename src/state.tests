@@ -173,3 +173,16 @@ test "a source that has been searched stays in the catalog" {
     db => db.searches.put(("mill", "lost"), search_by("vi")),
   ) == rule
 }
+
+test "only its volunteer or an admin changes a search" {
+  var before = with_inquiry(:open)
+  before.searches.put(("mill", "ledger"), search_by("vi"))
+  (user_id, role) = (each("vi", "wes"), each(Role.asker, Role.volunteer, Role.admin))
+  is_allowed = role is :admin or (role is :volunteer and user_id == "vi")
+  expected = if is_allowed { "" } else { "only its volunteer or an admin changes a search" }
+  blank = Private(notes_owner, Notes {})
+  expect broken_rule(before, user_id, role, db => db.searches.remove(("mill", "ledger")))
+    == expected
+  expect broken_rule(before, user_id, role, db => db.notes.put(("mill", "ledger"), blank))
+    == expected
+}

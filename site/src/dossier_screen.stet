@@ -46,7 +46,13 @@ view DossierScreen(id: Text) at "/desk/{id}" in Shell {
     />
     <div class="stack loose">
       if @dossier.status is not :withdrawn { <LeadList inquiry_id={id} dossier={@dossier}/> }
-      if not @dossier.searches.is_empty() { <SearchList searches={@dossier.searches}/> }
+      if not @dossier.searches.is_empty() {
+        <SearchList
+          inquiry_id={id}
+          searches={@dossier.searches}
+          is_frozen={@dossier.status is :withdrawn}
+        />
+      }
     </div>
   </div>
 }

@@ -1,4 +1,4 @@
-// Logging a search.
+// Logging a search, and editing its notes.
 import editing { Draft }
 import text_search
 import widgets/combobox { Option }
@@ -56,6 +56,25 @@ pub view LogHunchDialog(inquiry_id: Text, on.close) {
       </div>
       <NotesFields notes={edit @draft}/>
       <FormButtons accept="Save search" on.cancel={on.close()}/>
+    </form>
+  </dialog.AlertDialog>
+}
+
+pub view AmendDialog(inquiry_id: Text, source_id: Text, notes: Findings, on.close) {
+  var draft = Draft.of(notes)
+
+  <dialog.AlertDialog aria-label="Edit notes" on.close={on.close()}>
+    <form
+      edits={edit @draft}
+      key={"{inquiry_id} {source_id}"}
+      on.submit={
+        await Server.searching.amend(inquiry_id, source_id, form)
+        on.close()
+      }
+    >
+      <h2>"Edit notes"</h2>
+      <NotesFields notes={edit @draft}/>
+      <FormButtons accept="Save notes" on.cancel={on.close()}/>
     </form>
   </dialog.AlertDialog>
 }
