@@ -35,5 +35,5 @@ A *lead* is a source that shares an inquiry's subject and at least one of its ye
 - Askers are offered the catalog's subjects as they type. Volunteers are also offered those of unanswered inquiries.
 - A reply is refused if the inquiry has changed since the volunteer saw it, as when it has a new lead or another reply.
 - A reply can't be edited, but an answered inquiry can be sent a further answer. It can't be withdrawn.
-- Each reply is also emailed to the asker. A return isn't.
+- The asker is emailed a link for each reply, but not for a return. The mail says nothing about the inquiry.
 - If a source is corrected or removed, an inquiry that returned for it goes back to waiting, unless it still has a lead or has been searched since.

@@ -2,9 +2,10 @@
 import calls { Seen }
 import server/backend { Staff, Tx }
 import ./access
-import ./inquiry { Reply, ReplyText, Step }
-import ./research { Standing }
 import ./account
+import ./inquiry { Reply, ReplyText, Step }
+import ./reply_mail
+import ./research { Standing }
 import ./state { State }
 import ./steps
 
@@ -29,4 +30,5 @@ export mutation send(
     message: "This inquiry has changed while you were writing. Look at it again before you reply.",
   )
   steps.record(edit db, file, step, tx.now)
+  reply_mail.add_notice(edit tx, file.asker_id, file.id)
 }

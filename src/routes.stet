@@ -9,6 +9,7 @@ import ./desk
 import ./people
 import ./refiling
 import ./replies
+import ./reply_mail
 import ./research
 import ./reset
 import ./returns
@@ -40,6 +41,7 @@ pub fn add(edit router: backend.Router) {
   backend.add_sign_out(edit router, database)
   router.background(() => account_mail.send_codes(database))
   router.background(() => account_mail.send_links(database))
+  router.background(() => reply_mail.send_notices())
 }
 
 // Says who sent each request.

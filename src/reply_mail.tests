@@ -1,0 +1,28 @@
+import server/scenarios { checkpoint, kill, start, wait }
+import ./account { joined }
+import ./asking { ask_about }
+import ./catalog { shelve, volunteer }
+import ./main { play }
+import ./replies { reply_to }
+
+test "an asker is mailed a link for each reply, and nobody else is" with scenarios {
+  play(() => {
+    (vi, ann, bo) = (volunteer("vi"), joined("ann"), joined("bo"))
+    (id, _) = (ask_about(ann, "Workhouse", 1880, 1900), ask_about(bo, "Workhouse", 1880, 1900))
+    since = checkpoint()
+    reply_to(vi, id, :nothing_found)
+    _ = shelve(vi, "Admissions", "Workhouse", 1880, 1900)
+    wait(1m)
+    kill()
+    start([])
+    reply_to(vi, id, :answer)
+    wait(1m)
+
+    sent = since.outgoing_calls("MAIL ann@example.com")
+    expect sent.size == 2 and since.outgoing_calls("MAIL bo@example.com").is_empty()
+    for notice in sent {
+      expect notice.body.contains("https://app.example/inquiries/{id}")
+      expect not notice.body.contains("Workhouse")
+    }
+  })
+}
