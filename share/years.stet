@@ -30,6 +30,29 @@ pub fn Years.count_shared(self, other: Years) -> Int {
   @overlap(other)?.count() else 0
 }
 
+// Returns the same years in order, in as few spans as possible.
+pub fn merged(spans: [Years]) -> List<Years> {
+  var joined = List<Years>()
+  for span in spans.sorted_by(it => it.first) {
+    if joined.last() is some(previous) and span.first <= previous.last + 1 {
+      joined[joined.size - 1] = Years { first: previous.first, last: max(previous.last, span.last) }
+    } else {
+      joined.push(span)
+    }
+  }
+
+  joined
+}
+
+test "merged spans have the same years, with gaps between them" (spans: List<Years>) {
+  joined = merged(spans)
+  for year in spans.flat_map(it => [it.first - 1, it.first, it.last, it.last + 1]) {
+    expect joined.any(it => it.has(year)) == spans.any(it => it.has(year))
+  }
+
+  for i in 1..joined.size { expect joined[i - 1].last + 1 < joined[i].first }
+}
+
 test "shared years are counted as they would be one by one" (one: Years, other: Years) {
   var by_hand = 0
   for year in one.first..=one.last {

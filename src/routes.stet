@@ -16,6 +16,7 @@ import ./returns
 import ./searching
 import ./source_uses
 import ./state { database }
+import ./wanted
 
 // To keep one user from filling the server, add `calls_per_tenant` (`stet doc OVERLOAD`).
 pub fn config() -> http.Config {
@@ -38,6 +39,7 @@ pub fn add(edit router: backend.Router) {
   returns.add_routes(edit router)
   searching.add_routes(edit router)
   source_uses.add_routes(edit router)
+  wanted.add_routes(edit router)
   backend.add_sign_out(edit router, database)
   router.background(() => account_mail.send_codes(database))
   router.background(() => account_mail.send_links(database))

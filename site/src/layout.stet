@@ -37,6 +37,7 @@ pub view Shell(children: view()) in Layout {
         if @me.is_volunteer {
           <NavLink section="desk"><Icon name={icons.inbox}/>"Desk"</NavLink>
           <NavLink section="catalog"><Icon name={icons.library_big}/>"Catalog"</NavLink>
+          <NavLink section="wanted"><Icon name={icons.megaphone}/>"Wanted"</NavLink>
         }
         <NavLink section="inquiries"><Icon name={icons.mail}/>"My inquiries"</NavLink>
         if @me.is_volunteer {

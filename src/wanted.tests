@@ -1,0 +1,23 @@
+import test_tabs { css }
+import server/scenarios
+import ./account { joined }
+import ./asking { ask_about }
+import ./catalog { volunteer }
+import ./main { play }
+import ./returns { left_waiting }
+
+test "the wanted list groups waiting inquiries by subject" with scenarios, test_tabs {
+  play(() => {
+    (vi, ann) = (volunteer("vi"), joined("ann"))
+    _ = (left_waiting(ann, vi, "Flood", 1912, 1912), left_waiting(ann, vi, "Mill", 1890, 1910))
+    scenarios.wait(24h)
+    _ = (left_waiting(ann, vi, "the mill", 1880, 1900), left_waiting(ann, vi, "Mill", 1750, 1760))
+    _ = ask_about(ann, "Mill", 1600, 1650)
+    ann.send(Server.asking.withdraw(left_waiting(ann, vi, "Inn", 1880, 1900)))
+
+    expect vi.open_tab("/wanted").texts(css("tbody td")) == [
+      "Mill", "1750–1760, 1880–1910", "3", "Mar 1, 2027",
+      "Flood", "1912", "1", "Mar 1, 2027",
+    ]
+  })
+}
