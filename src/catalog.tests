@@ -54,6 +54,17 @@ test "a volunteer catalogs a source, and a repeated subject is kept once" with t
   })
 }
 
+test "Enter keeps the subject that was typed, even if a longer one is suggested" with test_tabs {
+  play(() => {
+    vi = volunteer("vi")
+    _ = shelve(vi, "Map", "Mill Lane", 1850, 1850)
+    tab = vi.open_tab("/catalog/new")
+    fill_in_source(tab, "Day book", ["Mill"], 1850, 1899)
+    tab.click("Add to the catalog")
+    expect tab.texts(css(".facts dd"))[0] == "Mill"
+  })
+}
+
 test "a source needs a subject, and not too long a one" with test_tabs {
   play(() => {
     tab = volunteer("vi").open_tab("/catalog/new")
@@ -73,7 +84,7 @@ test "an asker is offered the catalog's subjects, but can't open it or add to it
     _ = shelve(vi, "Deeds", "water mill", 1850, 1899)
     _ = shelve(vi, "Roll", "Chapel", 1850, 1899)
     tab = ann.open_tab("/ask")
-    tab.type("Subject", "mil")
+    tab.type("Subject", each("mil", "the old water mill"))
     expect tab.texts(css("[role=option]")) == ["Water Mill"]
     tab.click(css("[role=option]"))
     expect tab.value("Subject") == "Water Mill"

@@ -115,6 +115,13 @@ view SourceFields(edit details: Draft<Details>) {
 
 fn as_option(name: Str) -> Option { Option { value: name, label: name } }
 
+// Enter picks the first option, so that has to be what was typed, or "Mill" would become "Mill Lane".
+fn subject_options(known: [Text], typed: Str) -> List<Option> {
+  var names = suggestions(known, typed).filter(name => name != typed)
+  if not typed.is_empty() { names.insert(0, typed) }
+  names.map(name => as_option(name))
+}
+
 view SubjectsField(edit names: Draft<SubjectNames>) {
   var typed = ""
   live known = Server.catalog.known_subjects()
@@ -132,7 +139,7 @@ view SubjectsField(edit names: Draft<SubjectNames>) {
       allows_custom={true}
       no_options=""
       chosen={@names.map(name => as_option(name.text()))}
-      options={suggestions(@known else [], @typed).map(name => as_option(name))}
+      options={subject_options(@known else [], @typed.trim())}
       on.search={@typed = value}
       on.change={choose(value)}
     />
