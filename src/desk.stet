@@ -6,6 +6,7 @@ import ./access
 import ./account
 import ./inquiry { Inquiry, InquiryKind, Status }
 import ./leads
+import ./research
 import ./state { State }
 
 pub type Tray = on_desk | waiting | answered | withdrawn
@@ -28,6 +29,7 @@ pub data Summary {
   status: Status,
   search_count: Int,
   lead_count: Int,
+  has_unsent_find: Bool,
 }
 
 pub Summary is fields.Fields
@@ -45,14 +47,15 @@ export query list(staff: Staff, db: State, tray: Tray) -> Desk {
     size: files.count(file => tray_for(file.inquiry.status) == each_tray),
   })
 
-  var inquiries =
-    files.filter(file => tray_for(file.inquiry.status) == tray).map(file => summarize(db, file))
+  var inquiries = files
+    .filter(file => tray_for(file.inquiry.status) == tray)
+    .map(file => summarize(db, staff, file))
   inquiries.sort_by(it => (it.status != :returned, it.asked_at))
   if tray != :on_desk { inquiries.reverse() }
   Desk { sizes, inquiries }
 }
 
-pub fn summarize(db: State, file: access.InquiryFile) -> Summary {
+pub fn summarize(db: State, staff: Staff, file: access.InquiryFile) -> Summary {
   Inquiry { kind, subject, years, question, asked_at, status, .. } = file.inquiry
   Summary {
     id: file.id,
@@ -65,5 +68,6 @@ pub fn summarize(db: State, file: access.InquiryFile) -> Summary {
     status,
     search_count: db.searches.count_under(file.id),
     lead_count: leads.for_inquiry(db, file.id, file.inquiry).size,
+    has_unsent_find: file.inquiry.is_unanswered() and research.count_finds(db, staff, file.id) > 0,
   }
 }

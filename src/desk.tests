@@ -5,6 +5,7 @@ import ./asking { ask_about }
 import ./catalog { shelve, volunteer }
 import ./main { play }
 import ./research
+import ./searching { Findings }
 
 with scenarios
 
@@ -41,5 +42,25 @@ test "an asker can't open the desk, even for their own inquiry" with test_tabs {
     expect ann.send(Server.research.dossier(id)) fails e and e.kind is :forbidden
     tab = ann.open_tab("/")
     expect tab.address() == "/inquiries" and tab.texts(css("nav a")) == ["My inquiries", "Ask"]
+  })
+}
+
+test "a find is flagged until it's answered, and its notes are at hand for that" with test_tabs {
+  play(() => {
+    (vi, ann) = (volunteer("vi"), joined("ann"))
+    book = shelve(vi, "Day book", "Mill", 1880, 1900)
+    vi.send(Server.searching.log(ask_about(ann, "Inn", 1880, 1900), book, Findings {}))
+    find = Findings { outcome: :found, text: "Folio 12" }
+    vi.send(Server.searching.log(ask_about(ann, "Mill", 1880, 1900), book, find))
+
+    tab = vi.open_tab("/desk")
+    expect tab.texts(css("tbody :is(a, .badge)")) == ["Inn", "Mill", "Found something"]
+    tab.click("Mill")
+    tab.click("Send an answer")
+    expect tab.texts(css("dialog .private-note")) == ["Day book: Folio 12"]
+    tab.type("Your answer", "It was Hale.")
+    tab.click("Send")
+    tab.visit("/desk?tray=answered")
+    expect tab.texts(css("tbody :is(a, .badge)")) == ["Mill"]
   })
 }

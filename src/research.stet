@@ -67,8 +67,12 @@ pub fn standing(db: State, staff: Staff, file: access.InquiryFile) -> Standing {
     years: file.inquiry.years,
     event_count: file.inquiry.history.size,
     lead_ids: leads.for_inquiry(db, file.id, file.inquiry).map(lead => lead.source_id),
-    find_count: logged_searches(db, staff, file.id).count(it => it.notes.outcome is :found),
+    find_count: count_finds(db, staff, file.id),
   }
+}
+
+pub fn count_finds(db: State, staff: Staff, id: Str) -> Int {
+  db.notes.all().under(id).values().count(row => access.as_volunteer(staff, row).outcome is :found)
 }
 
 fn logged_searches(db: State, staff: Staff, id: Str) -> List<LoggedSearch> {

@@ -17,9 +17,9 @@ export query of_source(staff: Staff, db: State, id: Text) -> SourceUses {
   for file in access.all_files(db, staff).sorted_by(it => it.inquiry.asked_at) {
     if db.searches.has((file.id, id)) {
       outcome = access.notes(db, staff, file.id, id).outcome
-      found.searched.push(PastSearch { inquiry: summarize(db, file), outcome })
+      found.searched.push(PastSearch { inquiry: summarize(db, staff, file), outcome })
     } else if file.inquiry.is_unanswered() and leads.matches(held, file.inquiry) {
-      found.to_search.push(summarize(db, file))
+      found.to_search.push(summarize(db, staff, file))
     }
   }
 

@@ -3,7 +3,7 @@ import locale
 import extra/data_table { DataTable, column }
 import widgets/tabs
 import ../../src/desk { Summary, Tray }
-import ./labels { InquiryIcon, StatusBadge }
+import ./labels { InquiryIcon, OutcomeBadge, StatusBadge }
 import ./layout { PageHeading, Shell }
 
 table tray_label(tray: Tray) -> Str {
@@ -73,6 +73,7 @@ view InquiryCell(inquiry: Summary) {
       <InquiryIcon kind={inquiry.kind}/>
       <a class="row-link entry-title" href="/desk/{inquiry.id}">{inquiry.subject}</a>
       if inquiry.status is :returned { <StatusBadge status={inquiry.status}/> }
+      if inquiry.has_unsent_find { <OutcomeBadge outcome={:found}/> }
     </div>
     <small class="muted excerpt">{inquiry.question}</small>
   </div>

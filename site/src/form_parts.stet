@@ -35,7 +35,9 @@ pub view YearsFields(edit span: Draft<Years>) {
 
 // "Forge" is offered both for "for" and for "the old forge".
 pub fn suggestions(known: [Text], typed: Str) -> List<Text> {
-  var found = known.filter(name => text_search.contains(name, typed.trim()) or text_search.contains(typed, name))
+  var found = known.filter(
+    name => text_search.contains(name, typed.trim()) or text_search.contains(typed, name)
+  )
   found.truncate(50)
   found
 }

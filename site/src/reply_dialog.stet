@@ -5,6 +5,7 @@ import widgets/toasts
 import ../../src/replies { ReplyKind }
 import ../../src/research { Dossier }
 import ./form_parts { FormButtons, LongField }
+import ./search_list { PrivateNote }
 
 const usual_report = "Nothing has turned up so far. We'll keep your question, and look again when a promising source arrives."
 
@@ -23,6 +24,7 @@ pub view ReplyDialog(dossier: Dossier, kind: ReplyKind, on.close) {
       match kind {
         :answer => {
           <h2>"Answer {dossier.asker}"</h2>
+          <Finds dossier={dossier}/>
           <LongField label="Your answer" name="text" required/>
         }
         :nothing_found => {
@@ -34,6 +36,13 @@ pub view ReplyDialog(dossier: Dossier, kind: ReplyKind, on.close) {
       <FormButtons accept="Send" on.cancel={on.close()}/>
     </form>
   </dialog.AlertDialog>
+}
+
+// The dialog covers the notes that an answer is written from, so it repeats them.
+view Finds(dossier: Dossier) {
+  for logged in dossier.searches if logged.notes.outcome is :found key logged.source.id {
+    <PrivateNote text="{logged.source.title}: {logged.notes.text}"/>
+  }
 }
 
 view LooseEnds(dossier: Dossier) {

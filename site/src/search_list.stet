@@ -34,13 +34,17 @@ view SearchRow(logged: LoggedSearch, children: view()) {
       <OutcomeBadge outcome={logged.notes.outcome}/>
     </div>
     if not logged.notes.text.is_blank() {
-      <p class="private-note"><Icon name={icons.lock}/>{logged.notes.text}</p>
+      <PrivateNote text={logged.notes.text}/>
     }
     <div class="row byline">
       <small class="muted">"{logged.volunteer}, {locale.moment_date(logged.searched_at)}"</small>
       children()
     </div>
   </li>
+}
+
+pub view PrivateNote(text: Str) {
+  <p class="private-note"><Icon name={icons.lock}/>{text}</p>
 }
 
 view SearchButtons(inquiry_id: Text, logged: LoggedSearch) {

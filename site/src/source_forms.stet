@@ -115,7 +115,8 @@ view SourceFields(edit details: Draft<Details>) {
 
 fn as_option(name: Str) -> Option { Option { value: name, label: name } }
 
-// Enter picks the first option, so that has to be what was typed, or "Mill" would become "Mill Lane".
+// Enter picks the first option, so that has to be what was typed, or "Mill" would become "Mill
+// Lane".
 fn subject_options(known: [Text], typed: Str) -> List<Option> {
   var names = suggestions(known, typed).filter(name => name != typed)
   if not typed.is_empty() { names.insert(0, typed) }
