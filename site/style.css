@@ -10,18 +10,23 @@
   --radius: 6px;
   --background: light-dark(#fbf8f1, #191613);
   --sidebar: light-dark(#f5efe2, #13110e);
+  --secondary: light-dark(#f1eadc, #2e2924);
+  --accent: light-dark(#efe7d6, #38322b);
 }
 
 h1, h2, h3 { overflow-wrap: anywhere; letter-spacing: 0 }
 h1 { font-size: 2.1rem }
 h2 { font: 700 1.4rem/1.25 var(--font-heading) }
 .brand { font: 700 1.2rem var(--font-heading); color: var(--primary-text) }
+.shell > header a .wide-only { max-width: 9rem; overflow: hidden; text-overflow: ellipsis }
 .shell > header { background: var(--sidebar) }
 .shell > header .avatar { width: 1.75rem; height: 1.75rem; font-size: .7rem }
+:is(.letter, .entries, .cards, dialog form) :is(p, h2) { margin: 0 }
 .eyebrow { display: flex; align-items: center; gap: .5rem; color: var(--primary-text); font-weight: 600 }
 
 /* Forms */
 .tight { --gap: .35rem }
+#source { width: 100% }
 .paper-form { width: 100%; max-width: 44rem }
 dialog:has(textarea) { width: 38rem }
 .with-aside { display: grid; grid-template-columns: minmax(0, 2fr) minmax(0, 1fr); gap: 2.5rem; align-items: start }
@@ -49,8 +54,10 @@ textarea { min-height: 7rem }
 
 /* One inquiry */
 .dossier { display: grid; grid-template-columns: minmax(0, 5fr) minmax(0, 7fr); gap: 2.5rem; align-items: start }
+.next-step { max-width: none; margin-block: 0 1.75rem; padding: .8rem 1.25rem; border-block: 3px double var(--border); background: var(--sidebar) }
 .loose { --gap: 2rem }
 .letter { display: grid; gap: .5rem; padding: 1.1rem 1.25rem; border: 1px solid var(--border); border-radius: var(--radius); background: var(--card) }
+.letter small { margin: 0 }
 .letter p { font: 1.15rem/1.5 var(--font-heading); white-space: pre-wrap; overflow-wrap: anywhere }
 .letter.answer { border-inline-start: 4px solid var(--success-mark) }
 .letter.report { border-inline-start: 4px solid var(--warning-mark) }
@@ -66,7 +73,7 @@ textarea { min-height: 7rem }
 .entries { padding: 0; list-style: none; border: 1px solid var(--border); border-radius: var(--radius); background: var(--card) }
 .entries > li { display: grid; gap: .6rem; margin: 0; padding: 1rem 1.25rem }
 .entries > li + li { border-top: 1px solid var(--border) }
-.entry-heading { display: grid; flex: 1 1 12rem; justify-items: start; overflow-wrap: anywhere }
+.entry-heading { display: grid; flex: 1 1 10rem; justify-items: start; overflow-wrap: anywhere }
 .entry-title { font: 700 1.12rem/1.35 var(--font-heading); color: var(--foreground); text-decoration: none; overflow-wrap: anywhere }
 a.entry-title:hover { text-decoration: underline }
 
@@ -81,6 +88,23 @@ a.entry-title:hover { text-decoration: underline }
 
 @media (width < 56rem) {
   .dossier, .with-aside { grid-template-columns: minmax(0, 1fr); gap: 2rem }
+}
+
+/* A volunteer's five links need the whole bar on a tablet. */
+@media (width < 72rem) {
+  .shell > header a .wide-only { display: none }
+}
+
+@media (40rem <= width < 66rem) {
+  .brand span { display: none }
+  .shell > header { padding-inline: 1rem; font-size: .9rem }
+}
+
+@media (width < 30rem) {
+  h1 { font-size: 1.75rem }
+  main > header > .row { flex: 1 1 100% }
+  main > header > .row > * { flex: 1 1 auto }
+  .byline small { flex-basis: 100% }
 }
 
 /* Signing in */

@@ -112,7 +112,7 @@ test "a correction that makes a source match brings an inquiry back" with test_t
     (vi, ann) = (volunteer("vi"), joined("ann"))
     id = left_waiting(ann, vi, "Mill", 1880, 1900)
     tab = vi.open_tab("/catalog/{shelve(vi, "Day book", "Mill", 1770, 1790)}")
-    tab.click("Correct")
+    tab.click("Edit details")
     tab.type("To year", "1890")
     expect tab.texts(css("#returning li")) == ["Mill, 1880–1900, from ann"]
     tab.click("Save")

@@ -25,7 +25,7 @@ view DeskScreen(edit tray: Tray = :on_desk) at "/desk" in Shell {
 
   <PageHeading
     title="The inquiry desk"
-    subtitle="Returning inquiries come first, and then whoever has waited longest."
+    subtitle="New questions, and old ones that a promising source has brought back."
   />
   <tabs.Tabs
     id="trays"

@@ -32,7 +32,9 @@ pub view Shell(children: view()) in Layout {
 
   <div class="shell">
     <header>
-      <a class="brand" href="/"><Icon name={icons.book_search}/>"Nothing Found So Far"</a>
+      <a class="brand" href="/" aria-label="Nothing Found So Far">
+        <Icon name={icons.book_search}/><span>"Nothing Found So Far"</span>
+      </a>
       <nav>
         if @me.is_volunteer {
           <NavLink section="desk"><Icon name={icons.inbox}/>"Desk"</NavLink>

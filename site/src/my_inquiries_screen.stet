@@ -1,4 +1,5 @@
 // An asker's own inquiries.
+import icons { Icon }
 import locale
 import ../../src/asking { OwnInquiry }
 import ./labels { InquiryIcon, StatusBadge }
@@ -13,7 +14,13 @@ view MyInquiriesScreen() at "/inquiries" in Shell {
   >
     <a class="button primary" href="/ask">"Ask a question"</a>
   </PageHeading>
-  if @inquiries.is_empty() { <p class="empty">"You haven't asked anything yet."</p> }
+  if @inquiries.is_empty() {
+    <div class="empty">
+      <Icon name={icons.mail}/>
+      <h2>"You haven't asked anything yet"</h2>
+      <p>"Who lived in your house? Where was the forge? Our volunteers will look it up."</p>
+    </div>
+  }
   <ul class="cards">
     for inquiry in @inquiries { <InquiryCard inquiry={inquiry}/> }
   </ul>

@@ -12,7 +12,7 @@ import ./layout { Shell }
 table what_happens_next(status: Status) -> Str {
   :open      => "Your question is with our volunteers. Each source that they check will be listed here."
   :waiting   => "We've kept your question. It comes back to our desk when a source arrives on this subject and any of these years."
-  :returned  => "There's a source that we haven't searched for you, so we're taking another look."
+  :returned  => "A promising source has come to light, so we're taking another look."
   :answered  => "We've answered your question. Thank you for writing to us."
   :withdrawn => "You withdrew this question, so we won't look into it again."
 }
@@ -38,7 +38,7 @@ view OwnInquiryScreen(id: Text) at "/inquiries/{id}" in Shell {
       <button on.click={withdraw()}>"Withdraw"</button>
     }
   </InquiryHeading>
-  <p class="alert">{what_happens_next(@inquiry.status)}</p>
+  <p class="next-step">{what_happens_next(@inquiry.status)}</p>
   <div class="dossier">
     <Correspondence
       question={@inquiry.letter.question}

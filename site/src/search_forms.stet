@@ -49,6 +49,7 @@ pub view LogHunchDialog(inquiry_id: Text, on.close) {
         <combobox.SearchableSelect
           id="source"
           name="source_id"
+          placeholder="Type part of its title"
           options={@entries.map(all => titled(all, @typed))}
           on.search={@typed = value}
           required

@@ -24,7 +24,7 @@ view SourceScreen(id: Text) at "/catalog/{id}" in Shell {
     </hgroup>
     <div class="row">
       if @found.searched.is_empty() { <RemoveButton entry={@found.entry}/> }
-      <a class="button" href="/catalog/{id}/correct">"Correct"</a>
+      <a class="button" href="/catalog/{id}/correct">"Edit details"</a>
     </div>
   </header>
   <div class="dossier">
