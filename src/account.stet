@@ -1,5 +1,5 @@
 // Joining, signing in, and a user's own account.
-import calls
+import calls { Edit }
 import server/backend { Password, Session, User }
 import ../share/joining { anyone_may_join }
 import ./account_mail
@@ -10,14 +10,21 @@ pub type UserName = state.UserName
 
 pub fn name_of(db: State, user_id: Str) -> Text { db.names.get(user_id) else "" }
 
-pub data Me { name: Text, is_volunteer: Bool, is_admin: Bool }
+pub data Me { name: UserName, is_volunteer: Bool, is_admin: Bool }
 
 export query me(user: User, db: State) -> Me {
   Me {
-    name: name_of(db, user.id),
+    name: db.names.get(user.id) else panic("every account is given a name"),
     is_volunteer: user.role >= Role.volunteer.rank(),
     is_admin: user.role >= Role.admin.rank(),
   }
+}
+
+// Replies are signed with this name, and the first admin starts out as just "Admin".
+export mutation rename(user: User, edit db: State, name: Edit<UserName>) -> UserName {
+  new_name = name.over(me(user, db).name)
+  db.names.put(user.id, new_name)
+  new_name
 }
 
 // The page calls this twice: the first call mails a code, and the second brings it. Without that, a

@@ -1,4 +1,6 @@
 // A user's own account.
+import editing { Draft }
+import widgets/toasts
 import ../../src/account
 import ./form_parts { Field }
 import ./layout { PageHeading, Shell }
@@ -10,6 +12,7 @@ view AccountScreen() at "/account" in Shell {
   <PageHeading title="Your account" subtitle={@me.name}>
     <button class="narrow-only" on.click={Server.sign_out("/")}>"Sign out"</button>
   </PageHeading>
+  <NameForm name={@me.name}/>
   <form
     class="card paper-form"
     on.submit={
@@ -37,5 +40,22 @@ view AccountScreen() at "/account" in Shell {
     <p role="status">
       if @is_changed { "Your password has been changed." }
     </p>
+  </form>
+}
+
+view NameForm(name: account.UserName) {
+  var draft = Draft.of(name)
+
+  <form
+    class="card paper-form"
+    edits={edit @draft}
+    key={1}
+    on.submit={
+      await Server.account.rename(form)
+      toasts.show("Your name has been changed.", kind: :success)
+    }
+  >
+    <Field label="Your name" value={edit @draft} required autocomplete="name"/>
+    <button>"Change name"</button>
   </form>
 }
