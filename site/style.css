@@ -11,7 +11,7 @@
   --background: light-dark(#fbf8f1, #191613);
   --sidebar: light-dark(#f5efe2, #13110e);
   --secondary: light-dark(#f1eadc, #2e2924);
-  --accent: light-dark(#efe7d6, #38322b);
+  --accent: light-dark(#efe7d6, #332d27);
 }
 
 h1, h2, h3 { overflow-wrap: anywhere; letter-spacing: 0 }

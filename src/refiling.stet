@@ -4,6 +4,7 @@ import server/backend { Staff, Tx }
 import ../share/years { Years }
 import ./access
 import ./calendar
+import ./inquiry { Inquiry }
 import ./leads
 import ./state { State }
 import ./steps
@@ -27,13 +28,23 @@ export mutation refile(
   calendar.check_not_in_future(filing.years, tx.now)
   file.inquiry.subject = Subject(filing.subject)
   file.inquiry.years = filing.years
-  steps.record(edit db, file, :refiled(was.subject.name, was.years), tx.now)
+  steps.apply(edit file.inquiry, :refiled(was.subject.name, was.years), tx.now)
 
-  found = leads.for_inquiry(db, id, file.inquiry)
-  if was.status is :waiting
-      and found.first_where(lead => not leads.matches(lead.source, was)) is some(new_lead) {
-    steps.record(edit db, access.file(db, staff, id), :returned(new_lead.source.title), tx.now)
+  if was.status is :waiting and best_new_lead(db, file, was) is some(lead) {
+    steps.apply(edit file.inquiry, :returned(lead.source.title), tx.now)
   }
 
+  steps.save(edit db, file)
   filing
+}
+
+// Returns the best lead that the inquiry didn't have as it `was`.
+fn best_new_lead(db: State, file: access.InquiryFile, was: Inquiry) -> leads.Lead? {
+  claim if result is some(lead) {
+    db.sources.row(lead.source_id) is some(held)
+      and leads.matches(held, file.inquiry)
+      and db.searches.row((file.id, lead.source_id)) is none
+  }
+
+  leads.for_inquiry(db, file.id, file.inquiry).first_where(it => not leads.matches(it.source, was))
 }

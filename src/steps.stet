@@ -28,10 +28,18 @@ pub fn check_allowed(asked: Inquiry, step: Step) {
 }
 
 // Every change of status is made here, so that it's always in the inquiry's history.
+pub fn apply(edit asked: Inquiry, step: Step, now: Moment) {
+  check_allowed(asked, step)
+  if new_status(step) is some(status) { asked.status = status }
+  asked.history.push(Event { at: now, step })
+}
+
+pub fn save(edit db: State, file: InquiryFile) {
+  db.inquiries.put(file.id, Private(file.asker_id, file.inquiry))
+}
+
 pub fn record(edit db: State, file: InquiryFile, step: Step, now: Moment) {
-  check_allowed(file.inquiry, step)
-  var moved = copy file.inquiry
-  if new_status(step) is some(status) { moved.status = status }
-  moved.history.push(Event { at: now, step })
-  db.inquiries.put(file.id, Private(file.asker_id, moved))
+  var moved = copy file
+  apply(edit moved.inquiry, step, now)
+  save(edit db, moved)
 }
