@@ -1,0 +1,58 @@
+#!/bin/sh
+# Fills the built server with 2,000 sources and 2,000 waiting inquiries, adds one more source, and
+# checks that just the right inquiries come back.
+set -eu
+DATA=$(mktemp -d)
+export DATA ADMIN_EMAIL=admin@example.com ADMIN_PASSWORD=a-long-password
+timeout 300 "$PROGRAM" 2>"$DATA.log" &
+server=$!
+trap 'kill $server; wait $server || true; rm -rf "$DATA" "$DATA.log"' EXIT
+
+node --input-type=module <<'END'
+import assert from "node:assert";
+import { setTimeout as sleep } from "node:timers/promises";
+
+const site = process.env.URL;
+let cookie = "";
+
+async function call(name, args) {
+  const reply = await fetch(`${site}/_calls/${name}`, {
+    method: "POST",
+    headers: { "content-type": "application/json", origin: site, cookie, "idempotency-key": crypto.randomUUID() },
+    body: JSON.stringify(args),
+  });
+  const body = await reply.text();
+  assert(reply.ok, `${name}: ${reply.status} ${body}`);
+  cookie ||= reply.headers.getSetCookie().map(line => line.split(";")[0]).join("; ");
+  return body && JSON.parse(body);
+}
+
+async function timed(name, args) {
+  console.time(name);
+  const result = await call(name, args);
+  console.timeEnd(name);
+  return result;
+}
+
+for (let tries = 0; tries < 300 && !(await fetch(`${site}/healthz`).catch(() => false)); tries++) {
+  await sleep(100);
+}
+await call("account/sign_in", { email: process.env.ADMIN_EMAIL, password: process.env.ADMIN_PASSWORD });
+
+async function addDeedAndInquiry(subject, year) {
+  await call("catalog/add", { details: { title: "Old deed", subjects: [subject], years: { first: 1700, last: 1799 } } });
+  const letter = { subject, years: { first: year, last: year }, question: "Who lived there? ".repeat(30) };
+  const { standing } = await call("research/dossier", { id: await call("asking/ask", { letter }) });
+  await call("replies/send", { seen: standing, kind: "nothing_found", text: "Nothing so far." });
+}
+
+for (let house = 0; house < 100; house++) {
+  await Promise.all(Array.from({ length: 20 }, (_, i) => addDeedAndInquiry(`House ${house}`, 1800 + i)));
+}
+
+// This covers 50 of the houses, for 5 of the years.
+const subjects = Array.from({ length: 50 }, (_, i) => `house ${i}`);
+await timed("catalog/add", { details: { title: "Rate book", subjects, years: { first: 1815, last: 1900 } } });
+assert.equal((await timed("desk/list", { tray: "on_desk" })).inquiries.length, 250);
+assert.equal((await timed("desk/list", { tray: "waiting" })).inquiries.length, 1750);
+END
