@@ -93,6 +93,17 @@ test "an asker is offered the catalog's subjects, but can't open it or add to it
   })
 }
 
+test "only volunteers are offered the subjects of unanswered inquiries" {
+  play(() => {
+    (vi, ann) = (volunteer("vi"), joined("ann"))
+    _ = (shelve(vi, "Deeds", "Mill", 1850, 1899), ask_about(ann, "the mill", 1850, 1899))
+    _ = left_waiting(ann, vi, "Flood", 1912, 1912)
+    ann.send(Server.asking.withdraw(ask_about(ann, "Inn", 1850, 1899)))
+    expect vi.send(Server.catalog.known_subjects()) == ["Flood", "Mill"]
+    expect joined("bo").send(Server.catalog.known_subjects()) == ["Mill"]
+  })
+}
+
 // ## Correcting and removing
 
 fn entry_for(staff: TestClient, id: Str) -> Entry {

@@ -1,11 +1,13 @@
 import test_tabs { css }
 import server/scenarios
-import ./account { joined }
+import ./account { joined, signed_in }
 import ./asking { ask_about }
 import ./catalog { shelve, volunteer }
 import ./main { play }
+import ./people { invited }
 import ./research
-import ./searching { Findings }
+import ./returns { left_waiting }
+import ./searching { Findings, search_in_vain }
 
 with scenarios
 
@@ -62,5 +64,25 @@ test "a find is flagged until it's answered, and its notes are at hand for that"
     tab.click("Send")
     tab.visit("/desk?tray=answered")
     expect tab.texts(css("tbody :is(a, .badge)")) == ["Mill"]
+  })
+}
+
+test "the waiting tray has the newest first" with test_tabs {
+  play(() => {
+    (vi, ann) = (volunteer("vi"), joined("ann"))
+    _ = (left_waiting(ann, vi, "Inn", 1880, 1900), left_waiting(ann, vi, "Mill", 1880, 1900))
+    expect vi.open_tab("/desk?tray=waiting").texts(css("tbody a")) == ["Mill", "Inn"]
+  })
+}
+
+test "a former volunteer loses even their own notes on their own inquiry" {
+  play(() => {
+    (vi, vi_id) = invited("vi", :volunteer)
+    id = ask_about(vi, "Mill", 1880, 1900)
+    search_in_vain(vi, id, shelve(vi, "Day book", "Mill", 1880, 1900))
+    signed_in("admin").send(Server.people.set_role(vi_id, :asker))
+    expect vi.send(Server.research.dossier(id)) fails e and e.kind is :forbidden
+    reply = vi.post_call(Server.asking.one(id))
+    expect reply.contains("Day book") and not reply.contains("private remark")
   })
 }
