@@ -23,6 +23,7 @@ h2 { font: 700 1.4rem/1.25 var(--font-heading) }
 .shell > header .avatar { width: 1.75rem; height: 1.75rem; font-size: .7rem }
 :is(.letter, .entries, .cards, dialog form) :is(p, h2) { margin: 0 }
 .eyebrow { display: flex; align-items: center; gap: .5rem; color: var(--primary-text); font-weight: 600 }
+.error-page { max-width: 36rem; margin: 3rem auto; padding-inline: 1rem }
 
 /* Forms */
 .tight { --gap: .35rem }
@@ -49,7 +50,7 @@ textarea { min-height: 7rem }
 .excerpt { display: -webkit-box; -webkit-box-orient: vertical; -webkit-line-clamp: 2; overflow: hidden; overflow-wrap: anywhere }
 
 /* The desk */
-.inquiry-cell { display: grid; gap: .15rem; min-width: min(26rem, 40vw); padding-block: .45rem }
+.inquiry-cell { display: grid; gap: .15rem; padding-block: .45rem }
 .inquiry-cell svg { color: var(--primary-text) }
 
 /* One inquiry */
@@ -95,9 +96,11 @@ a.entry-title:hover { text-decoration: underline }
   .shell > header a .wide-only { display: none }
 }
 
-@media (40rem <= width < 66rem) {
+@media (48rem <= width < 66rem) {
   .brand span { display: none }
   .shell > header { padding-inline: 1rem; font-size: .9rem }
+  main :is(th, td) { font-size: .875rem }
+  main :is(th, td):not(:first-child, :last-child) { padding-inline: .5rem }
 }
 
 @media (width < 30rem) {
