@@ -33,8 +33,16 @@ pub fn own_inquiry(db: State, user: User, id: Str) -> Inquiry {
 }
 
 pub fn own_inquiries(db: State, user: User) -> List<(Text, Inquiry)> {
+  claim every id: Text {
+    if db.inquiries.row(id)?.owner == user.id {
+      any (listed, _) in result { listed == id }
+    }
+  }
+
+  claim result.all_distinct(((id, _)) => id)
+
   rows = db.inquiries.all_with_key(it => it.asker, user.id).to_list()
-  rows.filter_map(((id, stored)) => some((id, copy try own(user, stored))))
+  rows.map(((id, stored)) => (id, copy (own(user, stored) else never)))
 }
 
 // ## Volunteers

@@ -6,7 +6,8 @@ import ../share/years { Years }
 import ./access
 import ./calendar
 import ./inquiry { Event, Inquiry, InquiryKind, Question, Status }
-import ./source { SourceKind }
+import ./search { Search }
+import ./source { Source, SourceKind }
 import ./state { State }
 import ./steps
 import ./subjects { Subject, SubjectName }
@@ -55,6 +56,8 @@ fn checked_sources(
   sources: state.Sources,
   id: Str,
 ) -> List<CheckedSource> {
+  claim lists_searched_sources(searches, sources, id, result)
+
   checked = searches.all().under(id).to_list().map((((_, source_id), made)) => {
     held = sources.get(source_id) else panic("a source that has been searched stays in the catalog")
     CheckedSource {
@@ -68,11 +71,58 @@ fn checked_sources(
   checked.sorted_by(it => it.checked_at)
 }
 
+// The page is of one of the user's own inquiries, and shows it just as it's saved.
+spec fn is_true_to_records(db: State, user: User, page: OwnInquiry) -> Bool {
+  db.inquiries.row(page.id) is some(stored)
+    and access.own(user, stored) is some(saved)
+    and page.letter.kind == saved.kind
+    and page.letter.subject == saved.subject.name
+    and page.letter.years == saved.years
+    and page.letter.question == saved.question
+    and page.asked_at == saved.asked_at
+    and page.status == saved.status
+    and identical(page.history, saved.history)
+    and lists_searched_sources(db.searches, db.sources, page.id, page.checked)
+}
+
+// The list has a line for each source that was searched for this inquiry, and no other lines.
+spec fn lists_searched_sources(
+  searches: state.Searches,
+  sources: state.Sources,
+  id: Text,
+  checked: [CheckedSource],
+) -> Bool {
+  is_complete = every source_id: Text {
+    if searches.row((id, source_id)) is some(made) {
+      any line in checked { describes(line, sources.row(source_id), made) }
+    }
+  }
+
+  is_true = every line in checked {
+    any source_id: Text {
+      searches.row((id, source_id)) is some(made) and describes(line, sources.row(source_id), made)
+    }
+  }
+
+  is_complete and is_true and checked.size == searches.count_in(:under(id))
+}
+
+spec fn describes(line: CheckedSource, cataloged: Source?, made: Search) -> Bool {
+  cataloged is some(held)
+    and (line.title, line.kind, line.years) == (held.title, held.kind, held.years)
+    and line.checked_at == made.searched_at
+}
+
 // The newest comes first.
 export query mine(user: User, db: State) -> List<OwnInquiry> {
-  claim if succeeds {
-    every listed in result { db.inquiries.row(listed.id)?.owner == user.id }
+  claim succeeds and every listed in result { is_true_to_records(db, user, listed) }
+  claim succeeds and every id: Text {
+    (db.inquiries.row(id)?.owner == user.id) == any listed in result { listed.id == id }
   }
+
+  claim succeeds and result.all_distinct(listed => listed.id)
+  claim succeeds
+    and every i in 1..result.size { result[i - 1].asked_at.ms() >= result[i].asked_at.ms() }
 
   own = access.own_inquiries(db, user).map(((id, saved)) => shown(db, id, saved))
   own.sorted_by(it => -it.asked_at.ms())
@@ -80,6 +130,7 @@ export query mine(user: User, db: State) -> List<OwnInquiry> {
 
 export query one(user: User, db: State, id: Text) -> OwnInquiry {
   claim succeeds == (db.inquiries.row(id)?.owner == user.id)
+  claim if succeeds { result.id == id and is_true_to_records(db, user, result) }
 
   shown(db, id, access.own_inquiry(db, user, id))
 }

@@ -39,6 +39,8 @@ pub fn for_inquiry(db: State, inquiry_id: Str, asked: Inquiry) -> List<Lead> {
       >= result[i].source.years.count_shared(asked.years)
   }
 
+  claim result.all_distinct(lead => lead.source_id)
+
   on_subject = db.sources.all_with_key(it => it.subject, asked.subject.match_key).to_list()
   best_first(
     on_subject.filter(((source_id, _)) => not db.searches.has((inquiry_id, source_id))),
@@ -48,6 +50,10 @@ pub fn for_inquiry(db: State, inquiry_id: Str, asked: Inquiry) -> List<Lead> {
 
 // Of two sources that share as many years, the shorter comes first, as it's quicker to search.
 fn best_first(catalog: [(Text, Source)], asked: Inquiry) -> List<Lead> {
+  claim every lead in result {
+    any (id, held) in catalog { id == lead.source_id and identical(held, lead.source) }
+  }
+
   claim every lead in result { matches(lead.source, asked) }
   claim every (id, held) in catalog {
     if matches(held, asked) {
@@ -60,6 +66,7 @@ fn best_first(catalog: [(Text, Source)], asked: Inquiry) -> List<Lead> {
   }
 
   claim every i in 1..result.size { result[i - 1].shared_years >= result[i].shared_years }
+  claim if catalog.all_distinct(((id, _)) => id) { result.all_distinct(lead => lead.source_id) }
 
   var found = List<Lead>()
   for (source_id, held) in catalog {

@@ -4,7 +4,7 @@ import ../share/years { Years }
 import ./access
 import ./account
 import ./asking { Letter }
-import ./inquiry { Event, Status }
+import ./inquiry { Event, Inquiry, Status }
 import ./leads
 import ./searching { Findings }
 import ./source { Source, SourceKind }
@@ -46,6 +46,24 @@ pub data Dossier {
 }
 
 export query dossier(staff: Staff, db: State, id: Text) -> Dossier {
+  // `State.rules` keeps a search from losing its source or its notes.
+  spec has_whole_log = every source_id: Text {
+    if db.searches.row((id, source_id)) is not none {
+      db.sources.row(source_id) is not none and db.notes.row((id, source_id)) is not none
+    }
+  }
+
+  claim if has_whole_log { succeeds == (db.inquiries.row(id) is not none) }
+  claim if succeeds {
+    db.inquiries.row(id) is some(stored)
+      and lists_leads(db, id, access.as_volunteer(staff, stored), result.leads)
+  }
+
+  // So a reply is checked against the very leads that its writer was shown.
+  claim if succeeds {
+    result.standing.lead_ids == result.leads.map(line => line.id)
+  }
+
   file = access.file(db, staff, id)
   Dossier {
     letter: Letter(file.inquiry),
@@ -58,6 +76,31 @@ export query dossier(staff: Staff, db: State, id: Text) -> Dossier {
       .map(lead => SourceLine(lead.source_id, lead.source)),
     searches: logged_searches(db, staff, id),
   }
+}
+
+// The lines are the inquiry's leads, once each, with the most shared years first.
+spec fn lists_leads(db: State, id: Text, asked: Inquiry, lines: [SourceLine]) -> Bool {
+  is_true = every line in lines {
+    db.sources.row(line.id) is some(held)
+      and leads.matches(held, asked)
+      and db.searches.row((id, line.id)) is none
+      and (line.title, line.kind, line.years, line.shelf)
+        == (held.title, held.kind, held.years, held.shelf)
+  }
+
+  is_complete = every source_id: Text {
+    if db.sources.row(source_id) is some(held)
+        and leads.matches(held, asked)
+        and db.searches.row((id, source_id)) is none {
+      any line in lines { line.id == source_id }
+    }
+  }
+
+  is_in_order = every i in 1..lines.size {
+    lines[i - 1].years.count_shared(asked.years) >= lines[i].years.count_shared(asked.years)
+  }
+
+  is_true and is_complete and is_in_order and lines.all_distinct(line => line.id)
 }
 
 pub fn standing(db: State, staff: Staff, file: access.InquiryFile) -> Standing {

@@ -79,6 +79,14 @@ pub fn keeps_searched_sources(before: State, after: State) -> Bool {
     })
 }
 
+// A volunteer couldn't open an inquiry if one of its searches had no notes.
+pub fn keeps_notes_with_searches(before: State, after: State) -> Bool {
+  after.searches.all_changes(before.searches, (key, _, _) => is_paired(after, key))
+    and after.notes.all_changes(before.notes, (key, _, _) => is_paired(after, key))
+}
+
+fn is_paired(db: State, key: SearchKey) -> Bool { db.searches.has(key) == db.notes.has(key) }
+
 pub fn leaves_withdrawn_alone(before: State, after: State) -> Bool {
   after.inquiries.all_old_rows(before.inquiries, row => opened(row).status != :withdrawn)
     and after.searches.all_changes(

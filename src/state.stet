@@ -144,6 +144,12 @@ pub State is saved_state.Stored {
       tx.keeps_rule("notes never belong to an asker", rules.holds_notes_back(before, after))
     proved require kept_notes
 
+    kept_pairs = tx.keeps_rule(
+      "a search and its notes come and go together",
+      rules.keeps_notes_with_searches(before, after),
+    )
+    proved require kept_pairs
+
     tx.guard_rule(
       "only volunteers can set someone else's name",
       rules.may_set_names(before, after, tx),

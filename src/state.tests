@@ -139,14 +139,20 @@ test "a waiting inquiry that gains a lead returns" {
 
 fn search_by(volunteer_id: Str) -> Search { Search { volunteer_id, searched_at: Moment.epoch() } }
 
+// Vi searches the ledger for Ann's inquiry.
+fn log_search(edit db: State) {
+  db.searches.put(("mill", "ledger"), search_by("vi"))
+  db.notes.put(("mill", "ledger"), Private(notes_owner, Notes { text: "Damp" }))
+}
+
+fn strike_out_search(edit db: State) {
+  db.searches.remove(("mill", "ledger"))
+  db.notes.remove(("mill", "ledger"))
+}
+
 test "only a volunteer logs a search, in their own name" {
   (user_id, role) = (each("vi", "wes"), each(Role.asker, Role.volunteer))
-  broken = broken_rule(
-    with_inquiry(:open),
-    user_id,
-    role,
-    db => db.searches.put(("mill", "ledger"), search_by("vi")),
-  )
+  broken = broken_rule(with_inquiry(:open), user_id, role, log_search)
   is_allowed = user_id == "vi" and role is :volunteer
   expect broken == if is_allowed { "" } else { "only a volunteer logs a search, in their own name" }
 }
@@ -176,13 +182,24 @@ test "a source that has been searched stays in the catalog" {
 
 test "only its volunteer or an admin changes a search" {
   var before = with_inquiry(:open)
-  before.searches.put(("mill", "ledger"), search_by("vi"))
+  log_search(edit before)
   (user_id, role) = (each("vi", "wes"), each(Role.asker, Role.volunteer, Role.admin))
   is_allowed = role is :admin or (role is :volunteer and user_id == "vi")
   expected = if is_allowed { "" } else { "only its volunteer or an admin changes a search" }
   blank = Private(notes_owner, Notes {})
-  expect broken_rule(before, user_id, role, db => db.searches.remove(("mill", "ledger")))
-    == expected
+  expect broken_rule(before, user_id, role, strike_out_search) == expected
   expect broken_rule(before, user_id, role, db => db.notes.put(("mill", "ledger"), blank))
     == expected
+}
+
+test "a search and its notes come and go together" {
+  rule = "a search and its notes come and go together"
+  key: SearchKey = ("mill", "ledger")
+  var before = with_inquiry(:open)
+  blank = Private(notes_owner, Notes {})
+  expect broken_rule(before, "vi", :volunteer, db => db.searches.put(key, search_by("vi"))) == rule
+  expect broken_rule(before, "vi", :volunteer, db => db.notes.put(key, blank)) == rule
+  log_search(edit before)
+  expect broken_rule(before, "vi", :volunteer, db => db.searches.remove(key)) == rule
+  expect broken_rule(before, "vi", :volunteer, db => db.notes.remove(key)) == rule
 }
