@@ -3,7 +3,7 @@ import calls
 import server/backend { Staff, Tx }
 import ./access
 import ./access { InquiryFile }
-import ./inquiry { Status }
+import ./inquiry { Status, Step }
 import ./leads
 import ./source { Source }
 import ./state { State }
@@ -32,6 +32,8 @@ fn SourceChange.puts_back(self, db: State, file: InquiryFile) -> Bool {
 }
 
 fn has_returned_for_nothing(db: State, file: InquiryFile) -> Bool {
+  claim if result { has_no_lead(db, file) }
+
   returned_at = file.inquiry.history.last_where(it => it.step is :returned(_))?.at else return false
   leads.for_inquiry(db, file.id, file.inquiry).is_empty()
     and db.searches.all().under(file.id).values().all(made => made.searched_at < returned_at)
@@ -47,13 +49,13 @@ pub fn SourceChange.save(self, edit db: State, staff: Staff, now: Moment) {
     // The proofs of `State.rules` need to know which rows this loop has changed, and how.
     invariant every other: Text {
       if ids[..done].has(other) and file_in(start, staff, other) is some(earlier) {
-        if @brings_back(start, earlier) {
-          has_moved(db, staff, earlier, :returned)
+        if @becomes is some(held) and @brings_back(start, earlier) {
+          has_moved(db, staff, earlier, :returned, :returned(held.title))
         } else {
           identical(db.inquiries.row(other), start.inquiries.row(other))
             or (earlier.inquiry.status is :returned
-              and not would_match(@becomes, earlier)
-              and has_moved(db, staff, earlier, :waiting))
+              and has_no_lead(start, earlier)
+              and has_moved(db, staff, earlier, :waiting, :put_back))
         }
       } else {
         identical(db.inquiries.row(other), start.inquiries.row(other))
@@ -63,10 +65,10 @@ pub fn SourceChange.save(self, edit db: State, staff: Staff, now: Moment) {
     file = access.file(db, staff, id)
     if @becomes is some(held) and @brings_back(db, file) {
       steps.record(edit db, file, :returned(held.title), now)
-      prove has_moved(db, staff, file, :returned)
+      prove has_moved(db, staff, file, :returned, :returned(held.title))
     } else if @puts_back(db, file) {
       steps.record(edit db, file, :put_back, now)
-      prove has_moved(db, staff, file, :waiting)
+      prove has_moved(db, staff, file, :waiting, :put_back)
     }
   }
 }
@@ -75,12 +77,25 @@ spec fn file_in(db: State, staff: Staff, id: Text) -> InquiryFile? {
   access.open_file(staff, id, try db.inquiries.row(id))
 }
 
-spec fn has_moved(db: State, staff: Staff, was: InquiryFile, status: Status) -> Bool {
+spec fn has_moved(db: State, staff: Staff, was: InquiryFile, status: Status, step: Step) -> Bool {
   file_in(db, staff, was.id) is some(moved)
     and moved.inquiry.status == status
     and moved.asker_id == was.asker_id
     and moved.inquiry.subject == was.inquiry.subject
     and moved.inquiry.years == was.inquiry.years
+    and moved.inquiry.question == was.inquiry.question
+    and moved.inquiry.kind == was.inquiry.kind
+    and moved.inquiry.asked_at == was.inquiry.asked_at
+    and moved.inquiry.history.size == was.inquiry.history.size + 1
+    and moved.inquiry.history[..was.inquiry.history.size] == was.inquiry.history
+    and moved.inquiry.history[was.inquiry.history.size].step == step
+}
+
+spec fn has_no_lead(db: State, file: InquiryFile) -> Bool {
+  every source_id: Text {
+    not would_match(db.sources.row(source_id), file)
+      or db.searches.row((file.id, source_id)) is not none
+  }
 }
 
 // For a lead that was left unsearched when nothing was reported.

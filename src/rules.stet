@@ -1,7 +1,7 @@
 // The tests behind the rules in `State.rules`. Each compares the data before and after one change.
 import server/private_rows { Private }
 import server/saved_state { Tx }
-import ./inquiry { Inquiry, Status }
+import ./inquiry { Event, Inquiry, Status }
 import ./leads
 import ./roles { Role }
 import ./search { notes_owner }
@@ -39,10 +39,17 @@ pub fn may_change_inquiries(before: State, after: State, tx: Tx) -> Bool {
     row = new_row else return true
     match opened(row).status {
       :withdrawn => row.owner == tx.user_id
-      :open if old_row is none => true
+        and old_row is some(was)
+        and is_only_withdrawn(opened(was), opened(row))
+      :open if old_row is none => opened(row).history.is_empty()
       else => is_by_volunteer(tx)
     }
   })
+}
+
+// An asker can't refile an inquiry, or add a reply to it, on the way out.
+fn is_only_withdrawn(was: Inquiry, asked: Inquiry) -> Bool {
+  is_filed_alike(was, asked) and new_events(was, asked).all(it => it.step is :withdrawn)
 }
 
 pub fn may_log_searches(before: State, after: State, tx: Tx) -> Bool {
@@ -99,6 +106,76 @@ pub fn leaves_withdrawn_alone(before: State, after: State) -> Bool {
 pub fn keeps_answers(before: State, after: State) -> Bool {
   after.inquiries.all_changes(before.inquiries, (id, _, _) => {
     status_in(before, id) != :answered or status_in(after, id) == :answered
+  })
+}
+
+// ## An inquiry's record
+
+// Tests each inquiry that was edited, as it was and as it is.
+fn all_edits(before: State, after: State, rule: fn(Text, Inquiry, Inquiry) -> Bool) -> Bool {
+  after.inquiries.all_changes(before.inquiries, (id, old_row, new_row) => {
+    (some(was), some(row)) = (old_row, new_row) else return true
+    rule(id, opened(was), opened(row))
+  })
+}
+
+// If the history has shrunk, there are none, and `keeps_records` refuses the change.
+fn new_events(was: Inquiry, asked: Inquiry) -> [Event] {
+  from asked
+
+  asked.history[min(was.history.size, asked.history.size)..]
+}
+
+fn is_filed_alike(was: Inquiry, asked: Inquiry) -> Bool {
+  asked.subject == was.subject and asked.years == was.years
+}
+
+pub fn keeps_records(before: State, after: State) -> Bool {
+  all_edits(before, after, (_, was, asked) => {
+    asked.question == was.question
+      and asked.kind == was.kind
+      and asked.asked_at == was.asked_at
+      and asked.history.size >= was.history.size
+      and asked.history[..was.history.size] == was.history
+  })
+}
+
+pub fn records_refilings(before: State, after: State) -> Bool {
+  all_edits(before, after, (_, was, asked) => {
+    is_filed_alike(was, asked)
+      or new_events(was, asked).any(it => it.step == :refiled(was.subject.name, was.years))
+  })
+}
+
+// ## Leaving the desk
+
+pub fn begins_on_desk(before: State, after: State) -> Bool {
+  after.inquiries.all_changes(before.inquiries, (id, old_row, _) => {
+    old_row is not none or status_in(after, id) == :open
+  })
+}
+
+// Only an inquiry that has `returned` can be put back without a reply, and only one that was
+// waiting can have returned. So its asker has already been told that nothing turned up.
+pub fn tells_askers(before: State, after: State) -> Bool {
+  all_edits(before, after, (_, was, asked) => {
+    added = new_events(was, asked)
+    asked.status == was.status or match asked.status {
+      :answered => added.any(it => it.step is :answered(_))
+      :waiting => added.any(it => it.step is :nothing_found(_))
+        or (was.status is :returned and added.any(it => it.step is :put_back))
+      :returned => was.status is :waiting and added.any(it => it.step is :returned(_))
+      :withdrawn => added.any(it => it.step is :withdrawn)
+      :open => false
+    }
+  })
+}
+
+pub fn puts_back_only_without_leads(before: State, after: State) -> Bool {
+  all_edits(before, after, (id, was, asked) => {
+    is_put_back = new_events(was, asked).any(it => it.step is :put_back)
+    not is_put_back
+      or after.sources.all().keys().all(source_id => not has_lead(after, id, source_id))
   })
 }
 

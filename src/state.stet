@@ -150,6 +150,34 @@ pub State is saved_state.Stored {
     )
     proved require kept_pairs
 
+    kept_records = tx.keeps_rule(
+      "an inquiry's question and history are never rewritten",
+      rules.keeps_records(before, after),
+    )
+    proved require kept_records
+
+    kept_filings = tx.keeps_rule(
+      "a refiled inquiry's old subject and years are kept in its history",
+      rules.records_refilings(before, after),
+    )
+    proved require kept_filings
+
+    kept_beginnings =
+      tx.keeps_rule("a new inquiry begins on the desk", rules.begins_on_desk(before, after))
+    proved require kept_beginnings
+
+    kept_replies = tx.keeps_rule(
+      "an inquiry moves only with the reply or step that tells its asker",
+      rules.tells_askers(before, after),
+    )
+    proved require kept_replies
+
+    kept_old_leads = tx.keeps_rule(
+      "an inquiry is put back only if it has no lead",
+      rules.puts_back_only_without_leads(before, after),
+    )
+    proved require kept_old_leads
+
     tx.guard_rule(
       "only volunteers can set someone else's name",
       rules.may_set_names(before, after, tx),

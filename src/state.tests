@@ -1,7 +1,7 @@
 // These tests break each rule in `State.rules` on purpose. The mutations never do, so nothing else
 // would notice if a rule were weakened or removed.
 import ../share/years { Years }
-import ./inquiry { Status }
+import ./inquiry { Event, Reply, Status, Step }
 import ./search { notes_owner }
 import ./subjects { Subject }
 
@@ -64,8 +64,25 @@ test "an inquiry is never deleted, or put in another person's name" {
   expect broken_rule(before, "ann", :admin, db => db.inquiries.remove("mill")) == rule
 }
 
+const sorry = Reply { signed: "Vi", text: "Sorry." }
+
+fn with_history(status: Status, steps: [Step]) -> Inquiry {
+  Inquiry { ..mill_inquiry(status), history: steps.map(step => Event { at: Moment.epoch(), step }) }
+}
+
+fn save_inquiry(edit db: State, asked: Inquiry) { db.inquiries.put("mill", Private("ann", asked)) }
+
+// Moves Ann's inquiry, with the step that belongs in its history.
 fn set_status(edit db: State, status: Status) {
-  db.inquiries.put("mill", Private("ann", mill_inquiry(status)))
+  steps: List<Step> = match status {
+    :open => []
+    :waiting => [:nothing_found(sorry)]
+    :returned => [:returned("Mill ledger")]
+    :answered => [:answered(sorry)]
+    :withdrawn => [:withdrawn]
+  }
+
+  save_inquiry(edit db, with_history(status, steps))
 }
 
 test "only its asker withdraws an inquiry, and only volunteers work on it" {
@@ -118,8 +135,11 @@ test "a waiting inquiry returns only if it has a lead" {
 
   status = each(Status.open, Status.returned)
   broken = broken_rule(before, "vi", :volunteer, db => set_status(edit db, status))
-  expect broken
-    == if spoiler == "none" { "" } else { "a waiting inquiry returns only if it has a lead" }
+  expect broken == match (spoiler, status) {
+    ("none", :returned) => ""
+    ("none", _) => "an inquiry moves only with the reply or step that tells its asker"
+    else => "a waiting inquiry returns only if it has a lead"
+  }
 }
 
 test "a waiting inquiry that gains a lead returns" {
@@ -202,4 +222,126 @@ test "a search and its notes come and go together" {
   log_search(edit before)
   expect broken_rule(before, "vi", :volunteer, db => db.searches.remove(key)) == rule
   expect broken_rule(before, "vi", :volunteer, db => db.notes.remove(key)) == rule
+}
+
+// ## An inquiry's record
+
+// Returns the rule that a volunteer breaks by saving this as Ann's inquiry.
+fn broken_by_saving(before: State, asked: Inquiry) -> Text {
+  broken_rule(before, "vi", :volunteer, db => save_inquiry(edit db, asked))
+}
+
+test "an inquiry's question and history are never rewritten" {
+  (report, answer) = (Step.nothing_found(sorry), Step.answered(sorry))
+  saved = with_history(:answered, [report, answer])
+  var before = State {}
+  save_inquiry(edit before, saved)
+  expect broken_by_saving(before, with_history(:answered, [report, answer, answer])) == ""
+
+  for rewritten in [
+    Inquiry { ..saved, question: "Who else?" },
+    Inquiry { ..saved, kind: :trade },
+    Inquiry { ..saved, asked_at: saved.asked_at + 1s },
+    Inquiry { ..saved, history: saved.history.map(it => Event { ..it, at: it.at + 1s }) },
+    with_history(:answered, [report]),
+    with_history(:answered, [answer, report]),
+    with_history(:answered, [answer, report, answer]),
+    with_history(:answered, [report, :answered(Reply { ..sorry, text: "A miller." })]),
+    with_history(:answered, [:nothing_found(Reply { ..sorry, signed: "Wes" }), answer, answer]),
+  ] {
+    expect broken_by_saving(before, rewritten)
+      == "an inquiry's question and history are never rewritten"
+  }
+}
+
+test "a refiled inquiry's old subject and years are kept in its history" {
+  rule = "a refiled inquiry's old subject and years are kept in its history"
+  (before, was) = (with_inquiry(:open), mill_inquiry(:open))
+  for refiled in [
+    Inquiry { ..was, subject: Subject("Inn") },
+    Inquiry { ..was, years: Years { first: 1880, last: 1881 } },
+  ] {
+    truthful = with_history(:open, [:refiled("Mill", was.years)])
+    mistaken = with_history(:open, [:refiled(refiled.subject.name, refiled.years)])
+    expect broken_by_saving(before, Inquiry { ..refiled, history: truthful.history }) == ""
+    expect broken_by_saving(before, Inquiry { ..refiled, history: mistaken.history }) == rule
+    expect broken_by_saving(before, refiled) == rule
+  }
+}
+
+test "an asker can't slip in a reply or a refiling as they ask or withdraw" {
+  rule = "only its asker withdraws an inquiry, and only volunteers work on it"
+  for (before, asked) in [
+    (State {}, with_history(:open, [:answered(sorry)])),
+    (with_inquiry(:open), with_history(:withdrawn, [:answered(sorry), :withdrawn])),
+    (
+      with_inquiry(:open),
+      Inquiry { ..with_history(:withdrawn, [:withdrawn]), subject: Subject("Inn") },
+    ),
+  ] {
+    expect broken_rule(before, "ann", :asker, db => save_inquiry(edit db, asked)) == rule
+  }
+}
+
+// ## Leaving the desk
+
+test "a new inquiry begins on the desk" {
+  status = each(Status.open, Status.waiting, Status.returned, Status.answered)
+  expect broken_rule(State {}, "ann", :admin, db => set_status(edit db, status))
+    == if status is :open { "" } else { "a new inquiry begins on the desk" }
+}
+
+fn may_move(from: Status, to: Status, steps: [Step]) -> Bool {
+  var before = with_inquiry(from)
+  if to is not :returned { before.sources.remove("ledger") }
+  broken =
+    broken_rule(before, "ann", :volunteer, db => save_inquiry(edit db, with_history(to, steps)))
+  expect broken == ""
+    or broken == "an inquiry moves only with the reply or step that tells its asker"
+  broken == ""
+}
+
+test may_move {
+  :open, :answered, [:answered(sorry)]            => true
+  :open, :answered, []                            => false
+  :open, :answered, [:nothing_found(sorry)]       => false
+  :waiting, :answered, []                         => false
+  :open, :waiting, [:nothing_found(sorry)]        => true
+  :open, :waiting, []                             => false
+  :open, :waiting, [:answered(sorry)]             => false
+  :open, :waiting, [:put_back]                    => false
+  :returned, :waiting, [:nothing_found(sorry)]    => true
+  :returned, :waiting, [:put_back]                => true
+  :returned, :waiting, []                         => false
+  :waiting, :returned, [:returned("Mill ledger")] => true
+  :waiting, :returned, []                         => false
+  :open, :returned, [:returned("Mill ledger")]    => false
+  :open, :withdrawn, [:withdrawn]                 => true
+  :open, :withdrawn, []                           => false
+}
+
+test "an earlier report doesn't let a returned inquiry leave the desk again" {
+  returned = with_history(:returned, [:nothing_found(sorry), :returned("Mill ledger")])
+  var before = with_inquiry(:returned)
+  save_inquiry(edit before, returned)
+  expect broken_by_saving(before, Inquiry { ..returned, status: :waiting })
+    == "an inquiry moves only with the reply or step that tells its asker"
+}
+
+test "an inquiry is put back only if it has no lead" {
+  put_back = with_history(:waiting, [:put_back])
+  var before = with_inquiry(:returned)
+  before.sources.put("inn", Source { ..mill_ledger(), subjects: [Subject("Inn")] })
+  expect broken_by_saving(before, put_back) == "an inquiry is put back only if it has no lead"
+  expect broken_by_saving(before, with_history(:waiting, [:nothing_found(sorry)])) == ""
+
+  with_removal = broken_rule(before, "vi", :volunteer, db => {
+    db.sources.remove("ledger")
+    save_inquiry(edit db, put_back)
+  })
+
+  expect with_removal == ""
+
+  log_search(edit before)
+  expect broken_by_saving(before, put_back) == ""
 }
