@@ -39,7 +39,14 @@ pub fn own_inquiries(db: State, user: User) -> List<(Text, Inquiry)> {
     }
   }
 
+  claim every (id, asked) in result {
+    db.inquiries.row(id) is some(stored)
+      and own(user, stored) is some(saved)
+      and identical(saved, asked)
+  }
+
   claim result.all_distinct(((id, _)) => id)
+  claim every i in 1..result.size { result[i - 1].0 < result[i].0 }
 
   rows = db.inquiries.all_with_key(it => it.asker, user.id).to_list()
   rows.map(((id, stored)) => (id, copy (own(user, stored) else never)))

@@ -76,6 +76,26 @@ test "an asker can't tell that someone else has sent an inquiry" with scenarios 
   })
 }
 
+test "an asker can't tell that a source was searched for someone else" with scenarios {
+  set_time_limit(5m)
+  two_worlds.run(play, worlds => {
+    (vi, ann, (bo, _)) = (volunteer("vi"), joined("ann"), invited("bo"))
+    (anns, bos) = (ask_about(ann, "Mill", 1880, 1900), ask_about(bo, "Mill", 1880, 1900))
+    book = shelve(vi, "Day book", "Mill", 1880, 1890)
+    _ = worlds.secretly(
+      owner: vi,
+      outsiders: [copy bo, anonymous()],
+      () => vi.post_call(Server.searching.log(anns, book, Findings { outcome: :found })),
+    )
+
+    // The secret could also reach Bo through what's saved, such as the source that he returns for.
+    _ = shelve(vi, "Rate book", "Mill", 1880, 1881)
+    reply_to(vi, bos, :nothing_found)
+    vi.send(Server.returns.bring_back(bos))
+    vi.send(Server.searching.log(bos, book, Findings {}))
+  })
+}
+
 // List what a lower role may use after `except`, so that a route that's added later is refused too.
 const only_for_volunteers = """
   /_calls/* except /_calls/account/* /_calls/reset/* /_calls/session /_calls/sign_out

@@ -8,7 +8,7 @@ import ./calendar
 import ./inquiry { Event, Inquiry, InquiryKind, Question, Status }
 import ./search { Search }
 import ./source { Source, SourceKind }
-import ./state { State }
+import ./state { SearchKey, State }
 import ./steps
 import ./subjects { Subject, SubjectName }
 
@@ -40,7 +40,7 @@ pub fn Letter.new(saved: Inquiry) -> Letter {
   }
 }
 
-fn shown(db: State, id: Str, saved: Inquiry) -> OwnInquiry {
+pub fn shown(db: State, id: Str, saved: Inquiry) -> OwnInquiry {
   OwnInquiry {
     id,
     letter: Letter(saved),
@@ -51,14 +51,27 @@ fn shown(db: State, id: Str, saved: Inquiry) -> OwnInquiry {
   }
 }
 
-fn checked_sources(
+pub fn searches_for(searches: state.Searches, id: Str) -> List<(SearchKey, Search)> {
+  claim every (key, made) in result { key.0 == id and identical(searches.row(key), some(made)) }
+  claim every source_id: Text {
+    if searches.row((id, source_id)) is not none {
+      any (key, _) in result { key.1 == source_id }
+    }
+  }
+
+  claim every i in 1..result.size { result[i - 1].0 < result[i].0 }
+
+  searches.all().under(id).to_list()
+}
+
+pub fn checked_sources(
   searches: state.Searches,
   sources: state.Sources,
   id: Str,
 ) -> List<CheckedSource> {
   claim lists_searched_sources(searches, sources, id, result)
 
-  checked = searches.all().under(id).to_list().map((((_, source_id), made)) => {
+  checked = searches_for(searches, id).map((((_, source_id), made)) => {
     held = sources.get(source_id) else panic("a source that has been searched stays in the catalog")
     CheckedSource {
       title: held.title,

@@ -34,6 +34,8 @@ fn Details.new(saved: Source) -> Details {
 }
 
 fn Details.to_source(self, added_at: Moment) -> Source {
+  claim result.subjects.all(it => it.has_true_key())
+
   Details { title, kind, years, shelf, donor, .. } = self
   Source {
     title,

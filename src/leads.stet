@@ -2,6 +2,7 @@
 import ./inquiry { Inquiry }
 import ./source { Source }
 import ./state { State }
+import ./subjects
 
 // Whether the source shares the inquiry's subject and at least one of its years.
 pub fn matches(held: Source, asked: Inquiry) -> Bool {
@@ -14,6 +15,18 @@ pub fn matches(held: Source, asked: Inquiry) -> Bool {
 
   held.years.overlap(asked.years) is not none
     and held.subjects.any(subject => subject.match_key == asked.subject.match_key)
+}
+
+// `State.invariants` makes each saved key its name's, so a match goes by the names that people see.
+pub proof fn matches_by_name(held: Source, asked: Inquiry) {
+  require asked.subject.has_true_key()
+  require every subject in held.subjects { subject.has_true_key() }
+
+  spec shares_name = any subject in held.subjects {
+    subjects.are_same(subject.name, asked.subject.name)
+  }
+
+  claim matches(held, asked) == (shares_name and held.years.count_shared(asked.years) >= 1)
 }
 
 pub data Lead { source_id: Text, source: Source, shared_years: Int }

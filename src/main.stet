@@ -24,6 +24,7 @@ claim never uses private_rows.read_as except [
   access.as_volunteer,
   access.asked_subjects,
   state.State.rules,
+  state.State.invariants,
 ]
 
 fn main() {

@@ -2,11 +2,13 @@
 // this code: `stet prove` proves it.
 import server/backend { User }
 import server/private_rows { Private }
+import ./access
+import ./account
 import ./asking
 import ./catalog
 import ./inquiry { Inquiry }
 import ./roles { Role }
-import ./search { Notes }
+import ./search { Notes, Search }
 import ./state { SearchKey, State }
 
 // A refusal could give a secret away too, so it's compared as well.
@@ -16,44 +18,131 @@ fn sent<T, E>(query: fn() -> T fails E) -> Sent<T, E> {
   :replied(query() catch refusal { return :refused(refusal) })
 }
 
-pub fn notes_stay_hidden(
-  edit db: State,
-  user: User,
-  id: Text,
-  key: SearchKey,
-  notes: Private<Notes>,
-) -> ProofOnly<Bool> fails nothing {
-  claim result
+// ## What's secret
 
-  before = (
-    sent(() => asking.one(user, db, id)),
-    sent(() => asking.mine(user, db)),
-    sent(() => catalog.known_subjects(user, db)),
-  )
-  db.notes.put(key, notes)
-  after = (
-    sent(() => asking.one(user, db, id)),
-    sent(() => asking.mine(user, db)),
-    sent(() => catalog.known_subjects(user, db)),
-  )
-  proof_only(identical(before, after))
+// The two states have the same catalog, and agree on this user's inquiries and on the searches for
+// those. Anything else may differ: all of the notes, and other people's inquiries and searches.
+spec fn look_alike(db: State, other: State, user: User) -> Bool {
+  identical(db.sources, other.sources) and every id: Text {
+    if db.inquiries.row(id)?.owner == user.id or other.inquiries.row(id)?.owner == user.id {
+      identical(db.inquiries.row(id), other.inquiries.row(id)) and have_same_searches(db, other, id)
+    }
+  }
 }
 
-// `asking.mine` has a claim of its own, that it lists nobody else's inquiry.
-pub fn other_inquiries_stay_hidden(
+spec fn have_same_searches(db: State, other: State, id: Text) -> Bool {
+  every source_id: Text {
+    identical(db.searches.row((id, source_id)), other.searches.row((id, source_id)))
+  }
+}
+
+// The proofs below would say little if `look_alike` asked too much. So this shows that it lets any
+// note change, and another person's inquiry, and any search for that inquiry.
+pub fn secrets_may_differ(
   edit db: State,
   user: User,
+  note: (SearchKey, Private<Notes>),
   id: Text,
-  other_id: Text,
-  other: Private<Inquiry>,
+  theirs: Private<Inquiry>,
+  source_id: Text,
+  made: Search?,
 ) -> ProofOnly<Bool> fails nothing {
   claim result
 
-  is_own = other.owner == user.id or db.inquiries.get(other_id)?.owner == user.id
-  if is_own or user.role >= Role.volunteer.rank() { return proof_only(true) }
+  if theirs.owner == user.id or db.inquiries.get(id)?.owner == user.id { return proof_only(true) }
 
-  before = (sent(() => asking.one(user, db, id)), sent(() => catalog.known_subjects(user, db)))
-  db.inquiries.put(other_id, other)
-  after = (sent(() => asking.one(user, db, id)), sent(() => catalog.known_subjects(user, db)))
-  proof_only(identical(before, after))
+  before = copy db
+  db.notes.put(note.0, note.1)
+  db.inquiries.put(id, theirs)
+  if made is some(logged) {
+    db.searches.put((id, source_id), logged)
+  } else {
+    db.searches.remove((id, source_id))
+  }
+
+  proof_only(look_alike(before, db, user))
+}
+
+// ## What an asker is sent
+
+pub fn page_gives_nothing_away(db: State, other: State, user: User, id: Text) -> ProofOnly<Bool>
+    fails nothing {
+  proved require look_alike(db, other, user)
+  claim result
+
+  here = sent(() => asking.one(user, db, id))
+  there = sent(() => asking.one(user, other, id))
+  if db.inquiries.get(id) is some(stored) and access.own(user, stored) is some(saved) {
+    proof pages_agree(db, other, id, saved)
+  }
+
+  proof_only(identical(here, there))
+}
+
+pub fn list_gives_nothing_away(db: State, other: State, user: User) -> ProofOnly<Bool>
+    fails nothing {
+  proved require look_alike(db, other, user)
+  claim result
+
+  here = sent(() => asking.mine(user, db))
+  there = sent(() => asking.mine(user, other))
+  proof own_inquiries_agree(db, other, user)
+  prove every (id, saved) in access.own_inquiries(db, user) {
+    shows_alike(db, other, id, saved)
+  } by {
+    pages_agree(db, other, id, saved)
+  }
+
+  proof_only(identical(here, there))
+}
+
+pub fn subjects_give_nothing_away(db: State, other: State, user: User) -> ProofOnly<Bool>
+    fails nothing {
+  proved require identical(db.sources, other.sources) and user.role < Role.volunteer.rank()
+  claim result
+
+  here = sent(() => catalog.known_subjects(user, db))
+  there = sent(() => catalog.known_subjects(user, other))
+  proof_only(identical(here, there))
+}
+
+// ## Lemmas
+// A walk is in key order, so two walks that have the same rows give the same list.
+
+proof fn searches_agree(db: State, other: State, id: Text) {
+  require have_same_searches(db, other, id)
+
+  claim identical(asking.searches_for(db.searches, id), asking.searches_for(other.searches, id))
+
+  same_members_sorted(
+    asking.searches_for(db.searches, id),
+    asking.searches_for(other.searches, id),
+    (a, b) => a.0 < b.0,
+  )
+}
+
+spec fn shows_alike(db: State, other: State, id: Text, saved: Inquiry) -> Bool {
+  if asking.shown(db, id, saved) returns here {
+    if asking.shown(other, id, saved) returns there { identical(here, there) }
+  }
+}
+
+proof fn pages_agree(db: State, other: State, id: Text, saved: Inquiry) {
+  require have_same_searches(db, other, id), identical(db.sources, other.sources)
+
+  claim shows_alike(db, other, id, saved)
+
+  searches_agree(db, other, id)
+}
+
+proof fn own_inquiries_agree(db: State, other: State, user: User) {
+  require look_alike(db, other, user)
+
+  claim identical(access.own_inquiries(db, user), access.own_inquiries(other, user))
+
+  same_members_sorted(
+    access.own_inquiries(db, user),
+    access.own_inquiries(other, user),
+    (a, b) => a.0 < b.0,
+  )
 }

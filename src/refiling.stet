@@ -31,6 +31,8 @@ export mutation refile(
   steps.apply(edit file.inquiry, :refiled(was.subject.name, was.years), tx.now)
 
   if was.status is :waiting and best_new_lead(db, file, was) is some(lead) {
+    // `State.rules` looks for a lead among these.
+    prove db.sources.all().keys().has(lead.source_id)
     steps.apply(edit file.inquiry, :returned(lead.source.title), tx.now)
   }
 

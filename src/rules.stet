@@ -181,6 +181,20 @@ pub fn puts_back_only_without_leads(before: State, after: State) -> Bool {
 
 // ## Returning to the desk
 
+// The rules below compare keys, and people see names.
+pub fn has_true_keys(before: State, after: State) -> Bool {
+  after.inquiries.all_new_values(
+    before.inquiries,
+    row => copy opened(row).subject,
+    subject => subject.has_true_key(),
+  )
+    and after.sources.all_new_values(
+      before.sources,
+      held => held.subjects,
+      subjects => subjects.all(it => it.has_true_key()),
+    )
+}
+
 fn has_lead(db: State, id: Str, source_id: Str) -> Bool {
   stored = db.inquiries.get(id) else return false
   held = db.sources.get(source_id) else return false

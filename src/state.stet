@@ -183,4 +183,11 @@ pub State is saved_state.Stored {
       rules.may_set_names(before, after, tx),
     )
   }
+
+  // This is like `rules`, but a new release also tests all of the saved rows before it starts.
+  fn invariants(before: State, after: State, edit checks: saved_state.Checks) {
+    kept_keys =
+      checks.keeps_rule("a subject's key is made from its name", rules.has_true_keys(before, after))
+    proved require kept_keys
+  }
 }

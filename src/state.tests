@@ -224,6 +224,21 @@ test "a search and its notes come and go together" {
   expect broken_rule(before, "vi", :volunteer, db => db.notes.remove(key)) == rule
 }
 
+test "a subject's key is made from its name" {
+  subject = Subject { name: "The Inn", match_key: each("inn", "mill", "The Inn") }
+  expected = if subject.match_key == "inn" { "" } else { "a subject's key is made from its name" }
+  held = Source { ..mill_ledger(), subjects: [Subject("Flood"), copy subject] }
+  before = with_inquiry(:open)
+  for id in ["ledger", "new"] {
+    expect broken_rule(before, "vi", :volunteer, db => db.sources.put(id, held)) == expected
+  }
+
+  asked = Inquiry { ..mill_inquiry(:open), subject }
+  expect broken_rule(State {}, "ann", :asker, db => save_inquiry(edit db, asked)) == expected
+  refiled = Inquiry { ..with_history(:open, [:refiled("Mill", asked.years)]), subject }
+  expect broken_by_saving(before, refiled) == expected
+}
+
 // ## An inquiry's record
 
 // Returns the rule that a volunteer breaks by saving this as Ann's inquiry.

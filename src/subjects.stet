@@ -7,10 +7,22 @@ pub type SubjectName = Text
 // Subjects are compared by `match_key`, and shown by `name`.
 pub data Subject { name: SubjectName, match_key: Text }
 
-pub fn Subject.new(name: SubjectName) -> Subject { Subject { name, match_key: match_key(name) } }
+pub fn Subject.new(name: SubjectName) -> Subject {
+  claim result.name == name and result.has_true_key()
+
+  Subject { name, match_key: match_key(name) }
+}
+
+pub fn Subject.has_true_key(self) -> Bool { @match_key == match_key(@name) }
+
+pub spec fn are_same(name: SubjectName, other: SubjectName) -> Bool {
+  match_key(name) == match_key(other)
+}
 
 // Keeps the first spelling of each subject.
 pub fn distinct(subjects: [Subject]) -> List<Subject> {
+  claim every kept in result { subjects.has(kept) }
+
   var by_key = Map<Text, Subject>()
   for subject in subjects { _ = by_key.get_or_insert(subject.match_key, subject) }
   by_key.values()
@@ -44,4 +56,14 @@ test "capitals, spacing, punctuation and a leading \"the\" make no difference" {
 test "different subjects stay different" {
   expect match_key("1-3 Mill Lane") != match_key("13 Mill Lane")
   expect match_key("Theatre") == "theatre" and match_key("The") == "the"
+}
+
+// Returns how each of these marks is treated, between two words.
+fn keys_with(marks: Str) -> List<Text> {
+  marks.words().list().map(mark => match_key("Old{mark}Forge"))
+}
+
+test "each punctuation mark parts two words, but an apostrophe doesn't" {
+  expect keys_with(`. , ; : - – — ( ) " “ ” ? !`).all(it => it == "old forge")
+  expect keys_with("' ’ ‘").all(it => it == "oldforge")
 }
