@@ -1,0 +1,283 @@
+// A plain model of the desk, written from SPEC.md and NOTES.md. The proofs say what can't happen,
+// and this tests that all else does: each allowed change is accepted, and saves what was typed. It
+// mustn't call the server's own helpers, or one slip would change both.
+import calls { Edit, Seen }
+import server/scenarios { TestClient, kill, start, wait }
+import ../share/years { Year, Years }
+import ./account { joined }
+import ./asking { Letter }
+import ./catalog { Details, volunteer }
+import ./inquiry { Reply, Status, Step }
+import ./main { play }
+import ./refiling { Filing }
+import ./replies { seen_now }
+import ./research
+import ./returns
+import ./searching { Findings }
+
+table Topic | typed: Str  | meaning: Str {
+  mill      | "Mill"      | "mill"
+  the_mill  | "the MILL." | "mill"
+  inn       | "Inn"       | "inn"
+}
+
+// Some of these share just one year, and some miss by one.
+table Span | first: Year | last: Year {
+  early    | 1880        | 1882
+  middle   | 1882        | 1884
+  late     | 1883        | 1886
+  whole    | 1880        | 1886
+}
+
+fn Span.years(self) -> Years { Years { first: @first, last: @last } }
+
+// Picks an inquiry or a source, counting round if there are fewer.
+type Pick = Int where 0 <= it <= 3
+
+type CatalogAction = add(Topic, Span) | correct(Pick, Topic, Span) | remove(Pick)
+
+type InquiryAction =
+  | log(Pick)
+  | strike_out(Pick)
+  | report
+  | answer
+  | refile(Topic, Span)
+  | bring_back
+  | withdraw
+
+type Action = ask(Topic, Span) | on_catalog(CatalogAction) | on_inquiry(Pick, InquiryAction)
+
+// ## The model
+
+data Book { id: Text, title: Text, topic: Topic, span: Span }
+
+data Case {
+  id: Text,
+  topic: Topic,
+  span: Span,
+  status: Status = :open,
+  history: List<Step> = [],
+  searched: List<Text> = [],
+  searched_since_return: List<Text> = [],
+}
+
+data Model { books: List<Book> = [], cases: List<Case> = [], books_added: Int = 0 }
+
+fn shared_years(book: Book, case: Case) -> Int {
+  var count = 0
+  for year in book.span.first..=book.span.last {
+    if case.span.first <= year <= case.span.last { count += 1 }
+  }
+
+  count
+}
+
+fn suits(book: Book, case: Case) -> Bool {
+  book.topic.meaning == case.topic.meaning and shared_years(book, case) > 0
+}
+
+fn Case.leads(self, books: [Book]) -> List<Book> {
+  books
+    .filter(book => suits(book, self) and not @searched.has(book.id))
+    .sorted_by(book => (-shared_years(book, self), book.span.last - book.span.first))
+}
+
+fn Case.move_to(edit self, status: Status, take step: Step) {
+  @status = status
+  @history.push(step)
+  if status is :returned { @searched_since_return = [] }
+}
+
+// Returns whether it came back, for a lead that isn't among these.
+fn Case.return_for_new_lead(edit self, books: [Book], old_leads: [Book]) -> Bool {
+  if @status is not :waiting { return false }
+  best =
+    @leads(books).first_where(book => not old_leads.any(it => it.id == book.id)) else return false
+  @move_to(:returned, :returned(best.title))
+  true
+}
+
+fn Model.follow_catalog(edit self, old_books: [Book]) {
+  for edit case in @cases {
+    old_leads = case.leads(old_books)
+    _ = case.return_for_new_lead(@books, old_leads)
+    has_lost_a_match = @books.count(it => suits(it, case)) < old_books.count(it => suits(it, case))
+    has_more_to_do = not case.leads(@books).is_empty() or not case.searched_since_return.is_empty()
+    if case.status is :returned and has_lost_a_match and not has_more_to_do {
+      case.move_to(:waiting, :put_back)
+    }
+  }
+}
+
+// Returns false if the action should be refused.
+fn Case.apply(edit self, books: [Book], action: InquiryAction) -> Bool {
+  if @status is :withdrawn { return false }
+  old_leads = @leads(books)
+  match action {
+    :log(pick) => {
+      id = books[pick % books.size].id
+      if @searched.has(id) { return false }
+      @searched.push(id)
+      @searched_since_return.push(id)
+    }
+    :strike_out(pick) => {
+      id = books[pick % books.size].id
+      if not @searched.has(id) { return false }
+      @searched.retain(it => it != id)
+      @searched_since_return.retain(it => it != id)
+    }
+    :answer => @move_to(:answered, :answered(Reply { signed: "vi", text: "A miller." }))
+    :refile(topic, span) if topic == @topic and span == @span => {}
+    _ if @status is :answered => return false
+    :report if @status is :waiting => return false
+    :report => @move_to(:waiting, :nothing_found(Reply { signed: "vi", text: "Sorry." }))
+    :refile(topic, span) => {
+      @history.push(:refiled(@topic.typed, @span.years()))
+      @topic = topic
+      @span = span
+    }
+    :bring_back => return @return_for_new_lead(books, [])
+    :withdraw => @move_to(:withdrawn, :withdrawn)
+  }
+
+  _ = @return_for_new_lead(books, old_leads)
+  true
+}
+
+// ## The server beside it
+
+// The askers take turns to ask.
+data People { vi: TestClient, askers: List<TestClient> }
+
+fn Book.details(self) -> Details {
+  Details { title: @title, subjects: ["Flood", @topic.typed], years: @span.years() }
+}
+
+fn change_catalog(edit model: Model, vi: TestClient, action: CatalogAction) {
+  old_books = copy model.books
+  match action {
+    :add(topic, span) => {
+      model.books_added += 1
+      book = Book { id: "", title: "Book {model.books_added}", topic, span }
+      id = vi.send(Server.catalog.add(book.details()))
+      model.books.push(Book { ..book, id })
+    }
+    :correct(pick, topic, span) => {
+      was = old_books[pick % old_books.size]
+      corrected = Book { ..was, topic, span }
+      _ = vi.send(Server.catalog.correct(was.id, Edit.of(was.details(), corrected.details())))
+      model.books[pick % old_books.size] = corrected
+    }
+    :remove(pick) => {
+      id = old_books[pick % old_books.size].id
+      entry =
+        vi.send(Server.catalog.list()).first_where(it => it.id == id) else panic("a source is lost")
+      is_done = vi.post_call(Server.catalog.remove(Seen.of(entry))).status() < 300
+      expect is_done == not model.cases.any(case => case.searched.has(id))
+      if is_done { model.books.retain(book => book.id != id) }
+    }
+  }
+
+  model.follow_catalog(old_books)
+}
+
+// Returns the reply's status.
+fn send(
+  vi: TestClient,
+  asker: TestClient,
+  books: [Book],
+  case: Case,
+  action: InquiryAction,
+) -> Int {
+  id = case.id
+  reply = match action {
+    :log(pick) => vi.post_call(Server.searching.log(id, books[pick % books.size].id, Findings {}))
+    :strike_out(pick) => vi.post_call(
+      Server.searching.strike_out(id, books[pick % books.size].id, Seen.of(Findings {}))
+    )
+    :report => vi.post_call(Server.replies.send(seen_now(vi, id), :nothing_found, "Sorry."))
+    :answer => vi.post_call(Server.replies.send(seen_now(vi, id), :answer, "A miller."))
+    :refile(topic, span) => vi.post_call(
+      Server.refiling.refile(id, Edit.of(filing(case.topic, case.span), filing(topic, span)))
+    )
+    :bring_back => vi.post_call(Server.returns.bring_back(id))
+    :withdraw => asker.post_call(Server.asking.withdraw(id))
+  }
+
+  reply.status()
+}
+
+fn filing(topic: Topic, span: Span) -> Filing {
+  Filing { subject: topic.typed, years: span.years() }
+}
+
+fn act(edit model: Model, people: People, action: Action) {
+  match action {
+    :ask(topic, span) => {
+      letter = Letter { subject: topic.typed, years: span.years(), question: "Who was there?" }
+      id = people.askers[model.cases.size % 2].send(Server.asking.ask(letter))
+      model.cases.push(Case { id, topic, span })
+    }
+    :on_catalog(:correct(_, _, _) | :remove(_)) | :on_inquiry(_, :log(_) | :strike_out(_))
+      if model.books.is_empty() => {}
+    :on_catalog(change) => change_catalog(edit model, people.vi, change)
+    :on_inquiry(pick, change) => {
+      at = pick % model.cases.size
+      status = send(people.vi, people.askers[at % 2], model.books, model.cases[at], change)
+      is_allowed = model.cases[at].apply(model.books, change)
+      expect status / 100 == if is_allowed { 2 } else { 4 }
+    }
+  }
+
+  wait(1s)
+}
+
+fn expect_agreement(model: Model, people: People) {
+  lists = people.askers.map(asker => asker.send(Server.asking.mine()).reversed())
+  expect lists.sum(it => it.size) == model.cases.size
+  for at, case in model.cases {
+    page = lists[at % 2][at / 2]
+    expect page.id == case.id and page.status == case.status
+    expect page.letter
+      == Letter { subject: case.topic.typed, years: case.span.years(), question: "Who was there?" }
+    expect page.history.map(it => copy it.step) == case.history
+    expect page.checked.map(it => it.title)
+      == case.searched.flat_map(id => model.books.filter(it => it.id == id).map(it => it.title))
+    expect people.vi.send(Server.research.dossier(case.id)).leads.map(it => it.title)
+      == case.leads(model.books).map(it => it.title)
+  }
+}
+
+// This leaves an inquiry that has returned, one that waits after a search, one that waits with a
+// lead that was skipped, and one that's open. So a short run can reach each rule.
+const opening: List<Action> = [
+  :ask(:mill, :early),
+  :on_inquiry(0, :report),
+  :on_catalog(:add(:mill, :middle)),
+  :ask(:the_mill, :whole),
+  :on_inquiry(1, :log(0)),
+  :on_inquiry(1, :report),
+  :ask(:mill, :late),
+  :on_inquiry(2, :report),
+  :ask(:inn, :middle),
+]
+
+type Actions = List<Action> where 8 <= it.size <= 24
+
+test "the server agrees with a plain model, and still does after a restart" (actions: Actions)
+    with scenarios {
+  set_time_limit(5m)
+  play(() => {
+    people = People { vi: volunteer("vi"), askers: [joined("ann"), joined("bo")] }
+    var model = Model {}
+    for action in opening { act(edit model, people, action) }
+    for action in actions {
+      act(edit model, people, action)
+      expect_agreement(model, people)
+    }
+
+    kill()
+    start([])
+    expect_agreement(model, people)
+  })
+}
