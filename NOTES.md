@@ -10,20 +10,23 @@ A *lead* is a source that shares an inquiry's subject and at least one of its ye
 
 ### Who may see and do what
 - A **visitor** can only join, sign in or reset a password.
-- An **asker** sends inquiries and withdraws their own. They see their own inquiries, the replies, and which sources were checked for them.
-- An asker never sees a volunteer's notes, or anything of another person's inquiry.
+- An **asker** sends inquiries and withdraws their own. They see all of their own inquiries, the replies, and exactly the sources that were checked for each.
+- An asker never sees a volunteer's notes, or anything of another person's inquiry, including what was searched for it.
 - A **volunteer** sees every inquiry and note. Only volunteers catalog sources, log searches, refile inquiries and reply. They can also invite and disable askers.
 - Only the volunteer who logged a search, or an admin, can change its notes or strike it out.
 - An **admin** is a volunteer who also gives out roles.
 
 ### Inquiries
+- An inquiry begins on the desk, and becomes answered or waiting only with a reply that says so. The exception is one that has returned, which may be put back to wait, but never while it has a lead.
+- Each move and each refiling is added to the inquiry's history. Its question, and what's already in its history, never change.
+- Subjects match by the names that people see, so a saved key is always its name's.
 - A waiting inquiry returns to the desk only if it has a lead.
 - A waiting inquiry that gains a lead returns at once, whether a source was added or corrected, a search was struck out, or the inquiry was refiled.
 - A withdrawn inquiry never returns, and never changes again. Only its asker can withdraw it.
 - An answered inquiry stays answered.
 - An inquiry is never deleted, or put in another person's name.
 - An inquiry's leads are all listed, with the most shared years first.
-- A source that has been searched stays in the catalog.
+- A source that has been searched stays in the catalog, and each search has its notes.
 
 ## Other rules that a user would notice
 - A span includes both of its years, and can't end in the future.
@@ -35,6 +38,6 @@ A *lead* is a source that shares an inquiry's subject and at least one of its ye
 - An asker sees who signed each reply, and the title of the source that brought their inquiry back.
 - Askers are offered the catalog's subjects as they type. Volunteers are also offered those of unanswered inquiries.
 - A reply is refused if the inquiry has changed since the volunteer saw it, as when it has a new lead or another reply.
-- A reply can't be edited, but an answered inquiry can be sent a further answer. It can't be withdrawn.
+- An answered inquiry can be sent a further answer. It can't be withdrawn or refiled.
 - The asker is emailed a link for each reply, but not for a return. The mail says nothing about the inquiry.
 - If a source is corrected or removed, an inquiry that returned for it goes back to waiting, unless it still has a lead or has been searched since.
