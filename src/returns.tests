@@ -1,12 +1,14 @@
+import calls { Edit }
 import tasks
 import test_tabs { css }
 import server/scenarios { TestClient, becomes_true, kill, start }
-import ../share/years { Year }
+import ../share/years { Year, Years }
 import ./account { joined }
 import ./asking { ask_about }
 import ./catalog { fill_in_source, ledger, shelve, volunteer }
 import ./inquiry { Status }
 import ./main { play }
+import ./refiling { Filing }
 import ./replies { reply_to, seen_now }
 import ./searching { search_in_vain }
 import ./subjects { SubjectName }
@@ -101,6 +103,23 @@ test "an inquiry can be brought back for a skipped lead, unless it's closed" wit
     }
 
     expect vi.send(Server.returns.bring_back(id)) fails e and e.message.contains(closed_as)
+  })
+}
+
+test "an inquiry that returns with several leads names the best one" {
+  play(() => {
+    (vi, ann) = (volunteer("vi"), joined("ann"))
+    _ = shelve(vi, "Map", "Mill", 1880, 1880)
+    _ = shelve(vi, "Day book", "Mill", 1880, 1900)
+    _ = shelve(vi, "Deeds", "Mill", 1880, 1885)
+    (skipped, misfiled) =
+      (left_waiting(ann, vi, "Mill", 1880, 1900), left_waiting(ann, vi, "Inn", 1880, 1900))
+    vi.send(Server.returns.bring_back(skipped))
+    was = Filing { subject: "Inn", years: Years { first: 1880, last: 1900 } }
+    _ = vi.send(Server.refiling.refile(misfiled, Edit.of(was, Filing { ..was, subject: "Mill" })))
+    for id in [skipped, misfiled] {
+      expect ann.send(Server.asking.one(id)).history.last()?.step == :returned("Day book")
+    }
   })
 }
 
