@@ -64,7 +64,7 @@ pub fn searches_for(searches: state.Searches, id: Str) -> List<(SearchKey, Searc
   searches.all().under(id).to_list()
 }
 
-pub fn checked_sources(
+fn checked_sources(
   searches: state.Searches,
   sources: state.Sources,
   id: Str,

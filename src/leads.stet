@@ -61,6 +61,16 @@ pub fn for_inquiry(db: State, inquiry_id: Str, asked: Inquiry) -> List<Lead> {
   )
 }
 
+pub fn best(db: State, inquiry_id: Str, asked: Inquiry) -> Lead? {
+  claim if result is some(lead) {
+    db.sources.row(lead.source_id) is some(held)
+      and matches(held, asked)
+      and db.searches.row((inquiry_id, lead.source_id)) is none
+  }
+
+  for_inquiry(db, inquiry_id, asked).first()
+}
+
 // Of two sources that share as many years, the shorter comes first, as it's quicker to search.
 fn best_first(catalog: [(Text, Source)], asked: Inquiry) -> List<Lead> {
   claim every lead in result {

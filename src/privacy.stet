@@ -3,7 +3,6 @@
 import server/backend { User }
 import server/private_rows { Private }
 import ./access
-import ./account
 import ./asking
 import ./catalog
 import ./inquiry { Inquiry }

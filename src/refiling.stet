@@ -31,8 +31,6 @@ export mutation refile(
   steps.apply(edit file.inquiry, :refiled(was.subject.name, was.years), tx.now)
 
   if was.status is :waiting and best_new_lead(db, file, was) is some(lead) {
-    // `State.rules` looks for a lead among these.
-    prove db.sources.all().keys().has(lead.source_id)
     steps.apply(edit file.inquiry, :returned(lead.source.title), tx.now)
   }
 
@@ -46,6 +44,14 @@ fn best_new_lead(db: State, file: access.InquiryFile, was: Inquiry) -> leads.Lea
     db.sources.row(lead.source_id) is some(held)
       and leads.matches(held, file.inquiry)
       and db.searches.row((file.id, lead.source_id)) is none
+  }
+
+  claim if result is none {
+    every source_id: Text {
+      if db.sources.row(source_id) is some(held) and db.searches.row((file.id, source_id)) is none {
+        leads.matches(held, was) or not leads.matches(held, file.inquiry)
+      }
+    }
   }
 
   leads.for_inquiry(db, file.id, file.inquiry).first_where(it => not leads.matches(it.source, was))

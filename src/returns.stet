@@ -101,8 +101,7 @@ spec fn has_no_lead(db: State, file: InquiryFile) -> Bool {
 // For a lead that was left unsearched when nothing was reported.
 export mutation bring_back(staff: Staff, edit db: State, edit tx: Tx, id: Text) {
   file = access.file_to_change(db, staff, id)
-  found = leads.for_inquiry(db, id, file.inquiry)
-  best = found.first()
+  best = leads.best(db, id, file.inquiry)
     else fail calls.invalid("No unsearched source shares this inquiry's subject and years.")
 
   steps.record(edit db, file, :returned(best.source.title), tx.now)

@@ -174,8 +174,7 @@ pub fn tells_askers(before: State, after: State) -> Bool {
 pub fn puts_back_only_without_leads(before: State, after: State) -> Bool {
   all_edits(before, after, (id, was, asked) => {
     is_put_back = new_events(was, asked).any(it => it.step is :put_back)
-    not is_put_back
-      or after.sources.all().keys().all(source_id => not has_lead(after, id, source_id))
+    not is_put_back or not has_any_lead(after, id)
   })
 }
 
@@ -201,11 +200,22 @@ fn has_lead(db: State, id: Str, source_id: Str) -> Bool {
   leads.matches(held, opened(stored)) and not db.searches.has((id, source_id))
 }
 
+fn has_any_lead(db: State, id: Str) -> Bool {
+  claim result
+    == (db.inquiries.row(id) is some(stored) and any source_id: Text {
+      db.sources.row(source_id) is some(held)
+        and leads.matches(held, opened(stored))
+        and db.searches.row((id, source_id)) is none
+    })
+
+  db.sources.all().keys().any(source_id => has_lead(db, id, source_id))
+}
+
 pub fn returns_only_for_leads(before: State, after: State) -> Bool {
   after.inquiries.all_changes(before.inquiries, (id, _, _) => {
     has_returned =
       status_in(before, id) == :waiting and status_in(after, id) is some(:open | :returned)
-    not has_returned or after.sources.all().keys().any(source_id => has_lead(after, id, source_id))
+    not has_returned or has_any_lead(after, id)
   })
 }
 
@@ -215,13 +225,26 @@ pub fn misses_no_new_lead(before: State, after: State) -> Bool {
     after.inquiries.all().keys().all(id => not is_missed(before, after, id, source_id))
   })
     and after.inquiries.all_changes(before.inquiries, (id, _, _) => {
-      status_in(after, id) != :waiting
-        or after.sources.all().keys().all(source_id => not is_missed(before, after, id, source_id))
+      status_in(after, id) != :waiting or not gains_a_lead(before, after, id)
     })
     and after.searches.all_changes(
       before.searches,
       (key, _, _) => not is_missed(before, after, key.0, key.1),
     )
+}
+
+fn gains_a_lead(before: State, after: State, id: Str) -> Bool {
+  claim if identical(before.sources, after.sources)
+      and identical(before.searches, after.searches)
+      and before.inquiries.row(id) is some(was)
+      and after.inquiries.row(id) is some(row)
+      and is_filed_alike(opened(was), opened(row)) {
+    not result
+  }
+
+  after.sources.all()
+    .keys()
+    .any(source_id => has_lead(after, id, source_id) and not has_lead(before, id, source_id))
 }
 
 fn is_missed(before: State, after: State, id: Str, source_id: Str) -> Bool {
