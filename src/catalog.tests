@@ -65,6 +65,17 @@ test "Enter keeps the subject that was typed, even if a longer one is suggested"
   })
 }
 
+test "an address with a comma is one subject, and brings its inquiry back" with test_tabs {
+  play(() => {
+    (vi, ann) = (volunteer("vi"), joined("ann"))
+    id = left_waiting(ann, vi, "4, Mill Lane", 1880, 1900)
+    tab = vi.open_tab("/catalog/new")
+    fill_in_source(tab, "Deeds", ["4, Mill Lane"], 1850, 1899)
+    tab.click("Add to the catalog")
+    expect status_of(ann, id) is :returned
+  })
+}
+
 test "a source needs a subject, and not too long a one" with test_tabs {
   play(() => {
     tab = volunteer("vi").open_tab("/catalog/new")
