@@ -76,6 +76,28 @@ test "an address with a comma is one subject, and brings its inquiry back" with 
   })
 }
 
+// An asker's subject is saved as it's typed, so a source's has to be too.
+test "each subject is saved just as it's typed or pasted, whatever marks it has" with test_tabs {
+  play(() => {
+    vi = volunteer("vi")
+    names = [`! # $ % & ' ( ) * + , "`, `- . / : ; < = > ? @ [ \ ]`, `^ _ { | } ~ ’ “ ” – —`].map(
+      marks => "Mill {marks} Lane"
+    )
+    tab = vi.open_tab("/catalog/new")
+    fill_in_source(tab, "Deeds", [], 1850, 1899)
+    (is_pasted, ending) = each((false, "enter"), (true, "enter"), (false, "tab"))
+    for name in names {
+      if is_pasted { tab.paste("Subjects", name) } else { tab.type("Subjects", name) }
+      tab.press_in("Subjects", ending)
+    }
+
+    tab.click("Add to the catalog")
+    expect vi.send(Server.catalog.list())
+        .flat_map(it => it.details.subjects.map(name => Text(name)))
+      == names
+  })
+}
+
 test "a source needs a subject, and not too long a one" with test_tabs {
   play(() => {
     tab = volunteer("vi").open_tab("/catalog/new")
