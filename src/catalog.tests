@@ -65,6 +65,17 @@ test "Enter keeps the subject that was typed, even if a longer one is suggested"
   })
 }
 
+test "Enter after a subject that's already there doesn't send the form" with test_tabs {
+  play(() => {
+    vi = volunteer("vi")
+    tab = vi.open_tab("/catalog/new")
+    fill_in_source(tab, "Day book", ["Mill"], 1850, 1899)
+    tab.type("Subjects", "Mill")
+    tab.press_in("Subjects", "enter")
+    expect vi.send(Server.catalog.list()).is_empty()
+  })
+}
+
 test "an address with a comma is one subject, and brings its inquiry back" with test_tabs {
   play(() => {
     (vi, ann) = (volunteer("vi"), joined("ann"))

@@ -123,8 +123,10 @@ fn subject_options(known: [Text], typed: Str) -> List<Option> {
   names.map(name => as_option(name))
 }
 
+// MultiSelect's `allows_custom` would cut "4, Mill Lane" in two at the comma.
 view SubjectsField(edit names: Draft<SubjectNames>) {
   var typed = ""
+  var restarts = 0
   live known = Server.catalog.known_subjects()
 
   fn choose(chosen: [Option]) {
@@ -132,17 +134,28 @@ view SubjectsField(edit names: Draft<SubjectNames>) {
     for option in chosen { editing.enter(edit @names.add(), option.value) }
   }
 
+  // A subject that's left in the field counts too. A new key is what empties the field.
+  fn keep_typed() {
+    name = Text(@typed.trim())
+    if name.is_blank() { return }
+    if not @names.map(it => it.text()).has(name) { editing.enter(edit @names.add(), name) }
+    @typed = ""
+    @restarts += 1
+  }
+
   <div class="stack tight">
     <label for="subjects">"Subjects"</label>
     <combobox.MultiSelect
       id="subjects"
       form-part={edit @names}
-      allows_custom={true}
+      key={@restarts}
       no_options=""
       chosen={@names.map(name => as_option(name.text()))}
       options={subject_options(@known else [], @typed.trim())}
       on.search={@typed = value}
       on.change={choose(value)}
+      on.blur={keep_typed()}
+      on.keydown.enter={if not @typed.is_blank() { event.prevent_default() }}
     />
     <small class="muted">
       "Press Enter after each. Pick a suggested subject where one fits, so that inquiries match it."
