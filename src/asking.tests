@@ -1,3 +1,4 @@
+import tasks
 import test_tabs { css }
 import server/scenarios { TestClient, anonymous, kill, start, wait }
 import ../share/years { Year }
@@ -124,4 +125,36 @@ test "only its asker can withdraw an inquiry, and not once it's answered" {
     reply_to(vi, id, :answer)
     expect ann.send(Server.asking.withdraw(id)) fails e and e.message.contains("been answered")
   })
+}
+
+// ## A flood of inquiries
+
+// Sends them all at once, and returns how many were accepted.
+fn count_accepted(asker: TestClient, count: Size) -> Int {
+  letter = Letter { subject: "Mill", years: Years { first: 1880, last: 1900 }, question: "Who?" }
+  replies = tasks.map_index(count, _ => asker.post_call(Server.asking.ask(letter)))
+  replies.count(reply => reply.status() == 200)
+}
+
+test "an asker can send 50 inquiries in any 24 hours, even if they withdraw some" {
+  play(() => {
+    (eve, bo) = (joined("eve"), joined("bo"))
+    eve.send(Server.asking.withdraw(ask_about(eve, "Inn", 1880, 1900)))
+    wait(2h)
+    expect count_accepted(eve, 60) == 49
+    expect ask_about(eve, "Inn", 1880, 1900) fails e and e.message.contains("50 inquiries")
+    expect count_accepted(bo, 50) == 50
+
+    kill()
+    start([])
+    wait(21h)
+    expect count_accepted(eve, 2) == 0
+    eve.send(Server.asking.withdraw(eve.send(Server.asking.mine())[0].id))
+    wait(2h)
+    expect count_accepted(eve, 2) == 1
+  })
+}
+
+test "a volunteer can type in a whole box of old letters" {
+  play(() => { expect count_accepted(volunteer("vi"), 60) == 60 })
 }
