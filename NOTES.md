@@ -11,6 +11,7 @@ A *lead* is a source that shares an inquiry's subject and at least one of its ye
 ### Who may see and do what
 - A **visitor** can only join, sign in or reset a password.
 - An **asker** sends inquiries and withdraws their own. They see all of their own inquiries, the replies, and exactly the sources that were checked for each.
+- An asker sends at most 50 inquiries in any 24 hours, counting those they withdraw. A volunteer has no limit.
 - An asker never sees a volunteer's notes, or anything of another person's inquiry, including what was searched for it.
 - A **volunteer** sees every inquiry and note. Only volunteers catalog sources, log searches, refile inquiries and reply. They can also invite and disable askers.
 - Only the volunteer who logged a search, or an admin, can change its notes or strike it out.

@@ -155,6 +155,21 @@ test "an asker can send 50 inquiries in any 24 hours, even if they withdraw some
   })
 }
 
+test "an asker who has reached the limit is told, and keeps their question" with test_tabs {
+  play(() => {
+    eve = joined("eve")
+    expect count_accepted(eve, 50) == 50
+    tab = eve.open_tab("/ask")
+    tab.type("Subject", "Inn")
+    tab.type("From year", "1880")
+    tab.type("To year", "1900")
+    tab.type("Your question", "Who kept it?")
+    tab.click("Send inquiry")
+    expect tab.has_text(css("form"), "Please send this one tomorrow.")
+    expect tab.value("Your question") == "Who kept it?"
+  })
+}
+
 test "a volunteer can type in a whole box of old letters" {
   play(() => { expect count_accepted(volunteer("vi"), 60) == 60 })
 }

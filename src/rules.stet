@@ -52,6 +52,22 @@ fn is_only_withdrawn(was: Inquiry, asked: Inquiry) -> Bool {
   is_filed_alike(was, asked) and new_events(was, asked).all(it => it.step is :withdrawn)
 }
 
+// Anyone can join, and an inquiry is kept for good, even once it's withdrawn.
+pub fn limits_new_inquiries(before: State, after: State, tx: Tx) -> Bool {
+  is_by_volunteer(tx) or after.inquiries.all_changes(before.inquiries, (_, old_row, _) => {
+    old_row is not none or count_asked_since(after, tx.user_id, tx.now - 24h) <= 50
+  })
+}
+
+fn count_asked_since(db: State, asker_id: Str, since: Moment) -> Int {
+  var count = 0
+  for row in db.inquiries.all_with_key(it => it.asker, asker_id) {
+    if opened(row.value()).asked_at > since { count += 1 }
+  }
+
+  count
+}
+
 pub fn may_log_searches(before: State, after: State, tx: Tx) -> Bool {
   after.searches.all_new_values(
     before.searches,

@@ -182,6 +182,12 @@ pub State is saved_state.Stored {
       "only volunteers can set someone else's name",
       rules.may_set_names(before, after, tx),
     )
+
+    tx.guard_rule(
+      "an asker sends at most 50 inquiries in 24 hours",
+      rules.limits_new_inquiries(before, after, tx),
+      message: "You've sent 50 inquiries in the last 24 hours. Please send this one tomorrow.",
+    )
   }
 
   // This is like `rules`, but a new release also tests all of the saved rows before it starts.
