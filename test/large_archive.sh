@@ -1,6 +1,6 @@
 #!/bin/sh
 # Fills the built server with 2,000 sources and 2,000 waiting inquiries, adds one more source, and
-# checks that just the right inquiries come back.
+# checks that just the right inquiries come back. Then it floods the desk, which has to stay usable.
 set -eu
 DATA=$(mktemp -d)
 export DATA ADMIN_EMAIL=admin@example.com ADMIN_PASSWORD=a-long-password
@@ -55,4 +55,18 @@ const subjects = Array.from({ length: 50 }, (_, i) => `house ${i}`);
 await timed("catalog/add", { details: { title: "Rate book", subjects, years: { first: 1815, last: 1900 } } });
 assert.equal((await timed("desk/list", { tray: "on_desk" })).inquiries.length, 250);
 assert.equal((await timed("desk/list", { tray: "waiting" })).inquiries.length, 1750);
+
+// As many as 160 strangers could send in a day, with the longest question that's accepted.
+const flood = { subject: "Mill", years: { first: 1800, last: 1900 }, question: "🏠".repeat(5000) };
+for (let stranger = 0; stranger < 160; stranger++) {
+  await Promise.all(Array.from({ length: 50 }, () => call("asking/ask", { letter: flood })));
+}
+
+const dayBook = { title: "Day book", subjects: ["Mill"], years: flood.years };
+await timed("catalog/known_subjects", {});
+await timed("catalog/would_return", { id: null, subjects: dayBook.subjects, years: dayBook.years });
+const dayBookId = await timed("catalog/add", { details: dayBook });
+assert.equal((await timed("source_uses/of_source", { id: dayBookId })).to_search.length, 8000);
+assert.equal((await timed("wanted/list", {})).length, 100);
+assert.equal((await timed("desk/list", { tray: "on_desk" })).inquiries.length, 8250);
 END
