@@ -18,12 +18,15 @@ table tray_for(status: Status) -> Tray {
   :withdrawn         => :withdrawn
 }
 
+// A list has room for two lines of each question, and may have thousands of them.
+pub type Excerpt = Text where it.char_count() <= 300
+
 pub data Summary {
   key id: Text,
   kind: InquiryKind,
   subject: Text,
   years: Years,
-  question: Text,
+  question: Excerpt,
   asker: Text,
   asked_at: Moment,
   status: Status,
