@@ -32,7 +32,8 @@ A *lead* is a source that shares an inquiry's subject and at least one of its ye
 ## Other rules that a user would notice
 - A span includes both of its years, and can't end in the future.
 - The desk lists returned inquiries first, and then the oldest. An unanswered inquiry is flagged once a search has found something.
-- An inquiry has one subject, and a source has 1 to 50.
+- The desk's search looks for each word in an inquiry's subject, years, asker and whole question.
+- An inquiry has one subject, and a source has 1 to 50. A comma doesn't end one, so "4, Mill Lane" is a single subject.
 - Of leads that share as many years, the one with the shorter span comes first, and then the one that was cataloged first.
 - Any source can be logged as searched, even one that isn't a lead, but only once for each inquiry. That search still counts after either one is corrected, so strike it out to search again.
 - An asker sees a checked source's title, kind and years, and the day that it was checked. Whether the search found something is part of the notes.

@@ -73,8 +73,15 @@ pub fn file_to_change(db: State, staff: Staff, id: Str) -> InquiryFile {
   found
 }
 
-pub fn all_files(db: State, staff: Staff) -> List<InquiryFile> {
-  db.inquiries.all().to_list().map(((id, stored)) => open_file(staff, id, stored))
+// Returns what `pick` takes from each inquiry. They're opened one at a time, since strangers can
+// write more than fits in a request's memory. So take only what's short.
+pub fn pick_from_files<T: Owned>(db: State, staff: Staff, pick: fn(InquiryFile) -> T?) -> List<T> {
+  var picked = List<T>()
+  for row in db.inquiries.all() {
+    if pick(open_file(staff, row.key(), row.value())) is some(part) { picked.push(part) }
+  }
+
+  picked
 }
 
 // The subjects of everyone's unanswered inquiries. An asker gets none.
@@ -82,10 +89,14 @@ pub fn asked_subjects(db: State, user: User) -> List<Subject> {
   claim if user.role < Role.volunteer.rank() { result.is_empty() }
 
   if user.role < Role.volunteer.rank() { return [] }
-  db.inquiries.all().values().filter_map(stored => {
-    asked = try stored.read(private_rows.read_as(stored.owner))
-    if asked.is_unanswered() { some(copy asked.subject) } else { none }
-  })
+  var found = List<Subject>()
+  for row in db.inquiries.all() {
+    stored = row.value()
+    asked = stored.read(private_rows.read_as(stored.owner)) else never
+    if asked.is_unanswered() { found.push(asked.subject) }
+  }
+
+  found
 }
 
 pub fn source(db: State, _staff: Staff, id: Str) -> Source {

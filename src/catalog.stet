@@ -78,11 +78,14 @@ export query would_return(
 ) -> List<Returning> {
   proposed = Details { title: "Untitled", subjects, years }.to_source(now)
   change = SourceChange { id: id else "", was: db.sources.get(id else ""), becomes: proposed }
-  access.all_files(db, staff).filter(file => change.brings_back(db, file)).map(file => Returning {
-    id: file.id,
-    subject: file.inquiry.subject.name,
-    years: file.inquiry.years,
-    asker: account.name_of(db, file.asker_id),
+  access.pick_from_files(db, staff, file => {
+    if not change.brings_back(db, file) { return none }
+    some(Returning {
+      id: file.id,
+      subject: file.inquiry.subject.name,
+      years: file.inquiry.years,
+      asker: account.name_of(db, file.asker_id),
+    })
   })
 }
 

@@ -1,5 +1,8 @@
 // The volunteers' list of everyone's inquiries.
 import fields
+import text_search
+import extra/data_table { Query, ServerPage }
+import extra/text_order
 import server/backend { Staff }
 import ../share/years { Years }
 import ./access
@@ -39,23 +42,51 @@ pub Summary is fields.Fields
 
 pub data TraySize { key tray: Tray, size: Int }
 
-pub data Desk { sizes: List<TraySize>, inquiries: List<Summary> }
+pub data Desk { sizes: List<TraySize>, inquiries: ServerPage<Summary> }
 
-// On the desk, what has returned comes first, and then whoever has waited longest. The other trays
-// have the newest first.
-export query list(staff: Staff, db: State, tray: Tray) -> Desk {
-  files = access.all_files(db, staff)
+// Unless another order is asked for, what has returned comes first on the desk, and then whoever
+// has waited longest. The other trays have the newest first.
+export query list(staff: Staff, db: State, tray: Tray, query: Query) -> Desk {
+  trays = access.pick_from_files(db, staff, file => some(tray_for(file.inquiry.status)))
   sizes = Tray.all.map(each_tray => TraySize {
     tray: each_tray,
-    size: files.count(file => tray_for(file.inquiry.status) == each_tray),
+    size: trays.count(it => it == each_tray),
   })
 
-  var inquiries = files
-    .filter(file => tray_for(file.inquiry.status) == tray)
-    .map(file => summarize(db, staff, file))
+  words = query.search_words()
+  var inquiries = access.pick_from_files(db, staff, file => {
+    is_wanted = tray_for(file.inquiry.status) == tray and has_words(db, file, words)
+    if is_wanted { some(summarize(db, staff, file)) } else { none }
+  })
+
   inquiries.sort_by(it => (it.status != :returned, it.asked_at))
   if tray != :on_desk { inquiries.reverse() }
-  Desk { sizes, inquiries }
+  sort_by_column(edit inquiries, query)
+  Desk { sizes, inquiries: query.page_of(inquiries) }
+}
+
+// This reads the whole question, which the page isn't sent.
+fn has_words(db: State, file: access.InquiryFile, words: [Text]) -> Bool {
+  if words.is_empty() { return true }
+  Inquiry { subject, years, question, .. } = file.inquiry
+  asker = account.name_of(db, file.asker_id)
+  text = text_search.fold("{subject.name} {years.first} {years.last} {asker} {question}")
+  words.all(word => text.contains(word))
+}
+
+fn sort_by_column(edit inquiries: List<Summary>, query: Query) {
+  order = query.order("")
+  match order.field {
+    "subject" => text_order.sort_by(edit inquiries, it => it.subject)
+    "years.first" => inquiries.sort_by(it => it.years.first)
+    "asker" => text_order.sort_by(edit inquiries, it => it.asker)
+    "asked_at" => inquiries.sort_by(it => it.asked_at)
+    "search_count" => inquiries.sort_by(it => it.search_count)
+    "lead_count" => inquiries.sort_by(it => it.lead_count)
+    else => return
+  }
+
+  if order.is_descending { inquiries.reverse() }
 }
 
 pub fn summarize(db: State, staff: Staff, file: access.InquiryFile) -> Summary {
@@ -65,7 +96,7 @@ pub fn summarize(db: State, staff: Staff, file: access.InquiryFile) -> Summary {
     kind,
     subject: subject.name,
     years,
-    question,
+    question: question.first_chars(300),
     asker: account.name_of(db, file.asker_id),
     asked_at,
     status,

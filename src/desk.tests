@@ -1,7 +1,7 @@
 import test_tabs { css }
-import server/scenarios
+import server/scenarios { wait }
 import ./account { joined, signed_in }
-import ./asking { ask_about }
+import ./asking { Letter, ask_about }
 import ./catalog { shelve, volunteer }
 import ./main { play }
 import ./people { invited }
@@ -40,7 +40,7 @@ test "an asker can't open the desk, even for their own inquiry" with test_tabs {
   play(() => {
     ann = joined("ann")
     id = ask_about(ann, "Mill", 1881, 1900)
-    expect ann.send(Server.desk.list(:on_desk)) fails e and e.kind is :forbidden
+    expect ann.send(Server.desk.list(:on_desk, Query {})) fails e and e.kind is :forbidden
     expect ann.send(Server.research.dossier(id)) fails e and e.kind is :forbidden
     tab = ann.open_tab("/")
     expect tab.address() == "/inquiries" and tab.texts(css("nav a")) == ["My inquiries", "Ask"]
@@ -72,6 +72,65 @@ test "the waiting tray has the newest first" with test_tabs {
     (vi, ann) = (volunteer("vi"), joined("ann"))
     _ = (left_waiting(ann, vi, "Inn", 1880, 1900), left_waiting(ann, vi, "Mill", 1880, 1900))
     expect vi.open_tab("/desk?tray=waiting").texts(css("tbody a")) == ["Mill", "Inn"]
+  })
+}
+
+test "the desk's search reads all of a question, and starts over in another tray" with test_tabs {
+  play(() => {
+    (vi, ann, bo) = (volunteer("vi"), joined("ann"), joined("bo"))
+    question = "Who was there? ".repeat(100) + "Was it Zoë Hale?"
+    years = Years { first: 1801, last: 1809 }
+    _ = ann.send(Server.asking.ask(Letter { subject: "Inn", years, question }))
+    _ = (ask_about(bo, "Mill", 1880, 1900), left_waiting(ann, vi, "Forge", 1880, 1900))
+    tab = vi.open_tab("/desk")
+    for (typed, found) in [
+      ("hale ZOE", "Inn"), ("1809", "Inn"), ("bo", "Mill"), ("mill who", "Mill"),
+    ] {
+      tab.type(css("[type=search]"), typed)
+      wait(2s)
+      expect tab.texts(css("tbody a")) == [found]
+    }
+
+    tab.click("Waiting 1")
+    expect tab.texts(css("tbody a")) == ["Forge"]
+  })
+}
+
+test "the desk sorts by each of its columns, either way" with test_tabs {
+  play(() => {
+    (vi, ann, bo, cy) = (volunteer("vi"), joined("ann"), joined("Bo"), joined("cy"))
+    (mill, inn) = (ask_about(bo, "Mill", 1870, 1900), ask_about(ann, "inn", 1880, 1900))
+    _ = ask_about(cy, "Forge", 1875, 1900)
+    books = ["Mill", "Mill", "Forge"].map(subject => shelve(vi, "Book", subject, 1880, 1900))
+    for (id, book) in [(mill, books[2]), (inn, books[0]), (inn, books[1])] {
+      search_in_vain(vi, id, book)
+    }
+
+    tab = vi.open_tab("/desk")
+    for (header, ascending) in [
+      ("Inquiry", "Forge inn Mill"),
+      ("Years", "Mill Forge inn"),
+      ("From", "inn Mill Forge"),
+      ("Asked", "Mill inn Forge"),
+      ("Searched", "Forge Mill inn"),
+      ("To search", "inn Forge Mill"),
+    ] {
+      tab.click(css("th button", text: header))
+      expect tab.texts(css("tbody a")).join(" ") == ascending
+      tab.click(css("th button", text: header))
+      expect tab.texts(css("tbody a")).reversed().join(" ") == ascending
+    }
+  })
+}
+
+test "a full desk goes on over the page" with test_tabs {
+  play(() => {
+    (vi, ann) = (volunteer("vi"), joined("ann"))
+    for number in 1..=27 { _ = ask_about(ann, "House {number}", 1880, 1900) }
+    tab = vi.open_tab("/desk")
+    expect tab.count(css("tbody a")) == 25 and tab.is_visible("On the desk 27")
+    tab.click("Next page")
+    expect tab.texts(css("tbody a")) == ["House 26", "House 27"]
   })
 }
 

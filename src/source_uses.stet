@@ -13,13 +13,18 @@ pub data SourceUses { entry: Entry, to_search: List<Summary>, searched: List<Pas
 
 export query of_source(staff: Staff, db: State, id: Text) -> SourceUses {
   held = access.source(db, staff, id)
+  concerned = access.pick_from_files(db, staff, file => {
+    is_lead = file.inquiry.is_unanswered() and leads.matches(held, file.inquiry)
+    if is_lead or db.searches.has((file.id, id)) { some(summarize(db, staff, file)) } else { none }
+  })
+
   var found = SourceUses { entry: Entry(id, held), to_search: [], searched: [] }
-  for file in access.all_files(db, staff).sorted_by(it => it.inquiry.asked_at) {
-    if db.searches.has((file.id, id)) {
-      outcome = access.notes(db, staff, file.id, id).outcome
-      found.searched.push(PastSearch { inquiry: summarize(db, staff, file), outcome })
-    } else if file.inquiry.is_unanswered() and leads.matches(held, file.inquiry) {
-      found.to_search.push(summarize(db, staff, file))
+  for inquiry in concerned.sorted_by(it => it.asked_at) {
+    if db.searches.has((inquiry.id, id)) {
+      outcome = access.notes(db, staff, inquiry.id, id).outcome
+      found.searched.push(PastSearch { inquiry, outcome })
+    } else {
+      found.to_search.push(inquiry)
     }
   }
 

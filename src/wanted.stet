@@ -2,28 +2,35 @@
 import fields
 import server/backend { Staff }
 import ../share/years
+import ../share/years { Years }
 import ./access
-import ./inquiry { Inquiry }
 import ./state { State }
+import ./subjects { Subject }
 
 // A new source on this subject, in any of these years, would bring an inquiry back.
 pub data Want { subject: Text, years: Text, inquiry_count: Int, first_asked_at: Moment }
 
 pub Want is fields.Fields
 
+data Waiting { subject: Subject, years: Years, asked_at: Moment }
+
 // The subject with the most waiting inquiries comes first, and then the one asked about earliest.
 export query list(staff: Staff, db: State) -> List<Want> {
-  var by_subject = Map<Text, List<Inquiry>>()
-  for file in access.all_files(db, staff).sorted_by(it => it.inquiry.asked_at) {
-    if file.inquiry.status is :waiting {
-      by_subject.get_or_insert(file.inquiry.subject.match_key, []).push(file.inquiry)
-    }
+  all_waiting = access.pick_from_files(db, staff, file => {
+    asked = file.inquiry
+    if asked.status is not :waiting { return none }
+    some(Waiting { subject: asked.subject, years: asked.years, asked_at: asked.asked_at })
+  })
+
+  var by_subject = Map<Text, List<Waiting>>()
+  for waiting in all_waiting.sorted_by(it => it.asked_at) {
+    by_subject.get_or_insert(waiting.subject.match_key, []).push(waiting)
   }
 
   by_subject.values().map(waiting => want_for(waiting)).sorted_by(want => -want.inquiry_count)
 }
 
-fn want_for(oldest_first: [Inquiry]) -> Want {
+fn want_for(oldest_first: [Waiting]) -> Want {
   Want {
     subject: oldest_first[0].subject.name,
     years: years.merged(oldest_first.map(it => it.years)).map(span => span.label()).join(", "),

@@ -53,8 +53,8 @@ for (let house = 0; house < 100; house++) {
 // This covers 50 of the houses, for 5 of the years.
 const subjects = Array.from({ length: 50 }, (_, i) => `house ${i}`);
 await timed("catalog/add", { details: { title: "Rate book", subjects, years: { first: 1815, last: 1900 } } });
-assert.equal((await timed("desk/list", { tray: "on_desk" })).inquiries.length, 250);
-assert.equal((await timed("desk/list", { tray: "waiting" })).inquiries.length, 1750);
+assert.equal((await timed("desk/list", { tray: "on_desk", query: {} })).inquiries.total, 250);
+assert.equal((await timed("desk/list", { tray: "waiting", query: {} })).inquiries.total, 1750);
 
 // As many as 160 strangers could send in a day, with the longest question that's accepted.
 const flood = { subject: "Mill", years: { first: 1800, last: 1900 }, question: "🏠".repeat(5000) };
@@ -68,5 +68,5 @@ await timed("catalog/would_return", { id: null, subjects: dayBook.subjects, year
 const dayBookId = await timed("catalog/add", { details: dayBook });
 assert.equal((await timed("source_uses/of_source", { id: dayBookId })).to_search.length, 8000);
 assert.equal((await timed("wanted/list", {})).length, 100);
-assert.equal((await timed("desk/list", { tray: "on_desk" })).inquiries.length, 8250);
+assert.equal((await timed("desk/list", { tray: "on_desk", query: {} })).inquiries.total, 8250);
 END

@@ -1,6 +1,6 @@
 // The volunteers' desk, with a tray for each stage of an inquiry.
 import locale
-import extra/data_table { DataTable, column }
+import extra/data_table { DataTable, Query, ServerPage, column }
 import widgets/tabs
 import ../../src/desk { Summary, Tray }
 import ./labels { InquiryIcon, OutcomeBadge, StatusBadge }
@@ -20,8 +20,20 @@ table empty_message(tray: Tray) -> Str {
   :withdrawn => "Nobody has withdrawn an inquiry."
 }
 
-view DeskScreen(edit tray: Tray = :on_desk) at "/desk" in Shell {
-  live contents = await Server.desk.list(@tray)
+view DeskScreen(
+  edit tray: Tray = :on_desk,
+  edit search: Text = "",
+  edit sort: Text = "",
+  edit page: Int = 1,
+  edit page_size: Int = 25,
+) at "/desk" in Shell {
+  live query = Query { search: @search, sort: @sort, page: @page, page_size: @page_size }
+  live contents = await Server.desk.list(
+    @tray,
+    Query { search: @search, sort: @sort, page: @page, page_size: @page_size },
+  )
+
+  fn show(wanted: Query) { (@search, _, @sort, @page, @page_size) = wanted.parts() }
 
   <PageHeading
     title="The inquiry desk"
@@ -32,7 +44,10 @@ view DeskScreen(edit tray: Tray = :on_desk) at "/desk" in Shell {
     aria-label="Trays"
     items={Tray.all}
     selected={@tray}
-    on.select={@tray = value}
+    on.select={
+      @tray = value
+      show(Query {})
+    }
   >
     view label(item) {
       "{tray_label(item)} "
@@ -40,20 +55,20 @@ view DeskScreen(edit tray: Tray = :on_desk) at "/desk" in Shell {
     }
   </tabs.Tabs>
   <tabs.Panel id="trays">
-    <InquiryTable key={@tray} inquiries={@contents.inquiries} tray={@tray}/>
+    <InquiryTable key={@tray} found={@contents.inquiries} tray={@tray} query={@query} on.query={show(value)}/>
   </tabs.Panel>
 }
 
-view InquiryTable(inquiries: List<Summary>, tray: Tray) {
+view InquiryTable(found: ServerPage<Summary>, tray: Tray, query: Query, on.query: Query) {
   live columns = [
-    column("subject", "Inquiry", cell_class: "wrap", also_shows: ["question"]),
-    column("years.first", "Years", also_shows: ["years.last"]),
+    column("subject", "Inquiry", cell_class: "wrap"),
+    column("years.first", "Years"),
     column("asker", "From"),
     column("asked_at", "Asked"),
     column("search_count", "Searched"),
     column("lead_count", "To search", hidden: tray is :answered | :withdrawn),
   ]
-  live table = data_table.table(inquiries, inquiry => inquiry.id, @columns)
+  live table = data_table.table(found.rows, inquiry => inquiry.id, @columns, query, server_total: found.total, is_loading: found.query != query, on.query: on.query(value))
 
   <DataTable table={@table} label="Inquiries" empty={empty_message(tray)}>
     view cell(inquiry, field) {
