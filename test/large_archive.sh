@@ -27,10 +27,13 @@ async function call(name, args) {
   return body && JSON.parse(body);
 }
 
+// Each of these takes under a second, so only work that grows too fast comes near the limit.
 async function timed(name, args) {
-  console.time(name);
+  const started = Date.now();
   const result = await call(name, args);
-  console.timeEnd(name);
+  const ms = Date.now() - started;
+  console.log(`${name}: ${ms} ms`);
+  assert(ms < 10_000, `${name} is too slow`);
   return result;
 }
 
@@ -55,6 +58,12 @@ const subjects = Array.from({ length: 50 }, (_, i) => `house ${i}`);
 await timed("catalog/add", { details: { title: "Rate book", subjects, years: { first: 1815, last: 1900 } } });
 assert.equal((await timed("desk/list", { tray: "on_desk", query: {} })).inquiries.total, 250);
 assert.equal((await timed("desk/list", { tray: "waiting", query: {} })).inquiries.total, 1750);
+
+// A run of magazines that all mention the mill, so that each inquiry about it has 1,000 leads.
+for (let year = 1801; year <= 1900; year++) {
+  const details = { title: "Magazine", subjects: ["Mill", ...subjects.slice(1).map(name => `${name}a`)], years: { first: year, last: year } };
+  await Promise.all(Array.from({ length: 10 }, () => call("catalog/add", { details })));
+}
 
 // As many as 160 strangers could send in a day, with the longest question that's accepted.
 const flood = { subject: "Mill", years: { first: 1800, last: 1900 }, question: "🏠".repeat(5000) };
