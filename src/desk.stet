@@ -53,10 +53,10 @@ export query list(staff: Staff, db: State, tray: Tray, query: Query) -> Desk {
     size: trays.count(it => it == each_tray),
   })
 
-  words = query.search_words()
+  (words, counter) = (query.search_words(), leads.Counter(db))
   var inquiries = access.pick_from_files(db, staff, file => {
     is_wanted = tray_for(file.inquiry.status) == tray and has_words(db, file, words)
-    if is_wanted { some(summarize(db, staff, file)) } else { none }
+    if is_wanted { some(summarize(db, staff, counter, file)) } else { none }
   })
 
   inquiries.sort_by(it => (it.status != :returned, it.asked_at))
@@ -89,7 +89,12 @@ fn sort_by_column(edit inquiries: List<Summary>, query: Query) {
   if order.is_descending { inquiries.reverse() }
 }
 
-pub fn summarize(db: State, staff: Staff, file: access.InquiryFile) -> Summary {
+pub fn summarize(
+  db: State,
+  staff: Staff,
+  counter: leads.Counter,
+  file: access.InquiryFile,
+) -> Summary {
   Inquiry { kind, subject, years, question, asked_at, status, .. } = file.inquiry
   Summary {
     id: file.id,
@@ -101,7 +106,7 @@ pub fn summarize(db: State, staff: Staff, file: access.InquiryFile) -> Summary {
     asked_at,
     status,
     search_count: db.searches.count_under(file.id),
-    lead_count: leads.for_inquiry(db, file.id, file.inquiry).size,
+    lead_count: counter.count(db, file.id, file.inquiry),
     has_unsent_find: file.inquiry.is_unanswered() and research.count_finds(db, staff, file.id) > 0,
   }
 }

@@ -1,4 +1,5 @@
 // Which sources are worth searching for an inquiry, and in what order.
+import ../share/years { Years }
 import ./inquiry { Inquiry }
 import ./source { Source }
 import ./state { State }
@@ -104,4 +105,29 @@ fn best_first(catalog: [(Text, Source)], asked: Inquiry) -> List<Lead> {
 
   found.sort_by(lead => (-lead.shared_years, lead.source.years.count()))
   found
+}
+
+// Counts leads for a list of inquiries. `for_inquiry` would copy a subject's sources for each one.
+pub type Counter {
+  years_covered: Map<Text, Map<Text, Years>>,  // by subject's key, and then by source's id
+}
+
+pub fn Counter.new(db: State) -> Counter {
+  var years_covered = Map<Text, Map<Text, Years>>()
+  for row in db.sources.all() {
+    held = row.value()
+    for subject in held.subjects {
+      years_covered.get_or_insert(subject.match_key, Map())[row.key()] = held.years
+    }
+  }
+
+  Counter { years_covered }
+}
+
+pub fn Counter.count(self, db: State, inquiry_id: Str, asked: Inquiry) -> Int {
+  on_subject = @years_covered.get(asked.subject.match_key) else return 0
+  searched = Set.of(db.searches.all().under(inquiry_id).map(row => row.key().1))
+  on_subject.count((source_id, covered) => {
+    covered.overlap(asked.years) is not none and not searched.has(source_id)
+  })
 }

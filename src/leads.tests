@@ -1,4 +1,5 @@
 import ../share/years { Year, Years }
+import ./search { Search }
 import ./state { mill_inquiry, mill_ledger }
 import ./subjects { Subject }
 
@@ -37,4 +38,29 @@ test "any of a source's subjects will do, but only as a whole" {
     asked,
   )
   expect not matches(Source { ..mill_ledger(), subjects: [Subject("Mill Lane")] }, asked)
+}
+
+type Topic = mill | inn | flood
+type Offset = Int where 0 <= it <= 12
+data Shelved { topics: List<Topic>, start: Offset, length: Offset, searched_for: Topic? }
+
+// The sources begin from 1868 to 1904, and the inquiry about the mill is for 1880 to 1900.
+test "a list counts as many leads as an inquiry has" (catalog: List<Shelved>) {
+  var db = State {}
+  for number, shelved in catalog {
+    first = 1868 + 3 * shelved.start
+    db.sources.insert("{number}", Source {
+      ..mill_ledger(),
+      subjects: shelved.topics.map(topic => Subject(topic.name)),
+      years: Years { first, last: first + shelved.length },
+    })
+
+    if shelved.searched_for is some(topic) {
+      made = Search { volunteer_id: "vi", searched_at: Moment.epoch() }
+      db.searches.insert((topic.name, "{number}"), made)
+    }
+  }
+
+  asked = mill_inquiry(:open)
+  expect Counter(db).count(db, "mill", asked) == for_inquiry(db, "mill", asked).size
 }

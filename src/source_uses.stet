@@ -13,9 +13,14 @@ pub data SourceUses { entry: Entry, to_search: List<Summary>, searched: List<Pas
 
 export query of_source(staff: Staff, db: State, id: Text) -> SourceUses {
   held = access.source(db, staff, id)
+  counter = leads.Counter(db)
   concerned = access.pick_from_files(db, staff, file => {
     is_lead = file.inquiry.is_unanswered() and leads.matches(held, file.inquiry)
-    if is_lead or db.searches.has((file.id, id)) { some(summarize(db, staff, file)) } else { none }
+    if is_lead or db.searches.has((file.id, id)) {
+      some(summarize(db, staff, counter, file))
+    } else {
+      none
+    }
   })
 
   var found = SourceUses { entry: Entry(id, held), to_search: [], searched: [] }
