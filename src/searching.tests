@@ -50,6 +50,19 @@ test "a volunteer follows a hunch to a source on another subject" with test_tabs
   })
 }
 
+test "a hunch can be followed to the oldest volume of a long run" with test_tabs {
+  play(() => {
+    vi = volunteer("vi")
+    for year in 1850..1910 { _ = shelve(vi, "Parish magazine", "Church", year, year) }
+    tab = vi.open_tab("/desk/{ask_about(joined("ann"), "Mill", 1880, 1900)}")
+    tab.click("Log another source")
+    tab.type("Source", "magazine 1850")
+    tab.click("Parish magazine, 1850")
+    tab.click("Save search")
+    expect tab.texts(css("#searches .entry-heading small")) == ["Ledger · 1850"]
+  })
+}
+
 test "of three volunteers who log the same search at once, one succeeds" {
   play(() => {
     staff = ["vi", "wes", "xan"].map(name => volunteer(name))
