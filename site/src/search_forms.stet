@@ -49,7 +49,7 @@ pub view LogHunchDialog(inquiry_id: Text, on.close) {
         <combobox.SearchableSelect
           id="source"
           name="source_id"
-          placeholder="Type part of its title"
+          placeholder="Type part of its title and years"
           options={@entries.map(all => titled(all, @typed))}
           on.search={@typed = value}
           required
@@ -80,10 +80,14 @@ pub view AmendDialog(inquiry_id: Text, source_id: Text, notes: Findings, on.clos
   </dialog.AlertDialog>
 }
 
+// The years count too, since they're all that tells one volume of a long run from another.
 fn titled(entries: [catalog.Entry], typed: Str) -> List<Option> {
-  var found = entries.filter(it => text_search.contains(it.details.title, typed.trim()))
+  words = typed.words().list()
+  var found = entries
+    .map(it => Option { value: it.id, label: "{it.details.title}, {it.details.years.label()}" })
+    .filter(option => words.all(word => text_search.contains(option.label, word)))
   found.truncate(50)
-  found.map(it => Option { value: it.id, label: "{it.details.title}, {it.details.years.label()}" })
+  found
 }
 
 view NotesFields(edit notes: Draft<Findings>) {
