@@ -53,6 +53,15 @@ test "a new source brings back just the waiting inquiries that share its subject
   })
 }
 
+test "a subject that was pasted with an invisible mark still comes back" {
+  play(() => {
+    (vi, ann) = (volunteer("vi"), joined("ann"))
+    id = left_waiting(ann, vi, "Rose Cottage\u{200e}", 1880, 1900)
+    _ = shelve(vi, "Deeds", "Rose Cottage", 1880, 1900)
+    expect status_of(ann, id) is :returned
+  })
+}
+
 test "a volunteer sees whom a donation will bring back, and then so does the asker" with test_tabs {
   play(() => {
     (vi, ann) = (volunteer("vi"), joined("ann"))
