@@ -67,3 +67,22 @@ test "each punctuation mark parts two words, but an apostrophe doesn't" {
   expect keys_with(`. , ; : - – — ( ) " “ ” ? !`).all(it => it == "old forge")
   expect keys_with("' ’ ‘").all(it => it == "oldforge")
 }
+
+test "what can't be seen makes no difference to a subject" {
+  mark = each(
+    "\u{ad}",
+    "\u{200b}",
+    "\u{200e}",
+    "\u{200f}",
+    "\u{202a}",
+    "\u{202e}",
+    "\u{2060}",
+    "\u{2066}",
+    "\u{2069}",
+    "\u{feff}",
+  )
+  name = "The Old Forge"
+  for at in 0..=name.size {
+    expect Subject("{name[..at]}{mark}{name[at..]}") == Subject { name, match_key: "old forge" }
+  }
+}
