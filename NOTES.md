@@ -33,6 +33,7 @@ A *lead* is a source that shares an inquiry's subject and at least one of its ye
 - A span includes both of its years, and can't end in the future.
 - The desk lists returned inquiries first, and then the oldest. An unanswered inquiry is flagged once a search has found something.
 - The desk's search looks for each word in an inquiry's subject, years, asker and whole question.
+- Invisible marks that come with pasted text, such as a soft hyphen, are dropped from a subject as it's saved.
 - An inquiry has one subject, and a source has 1 to 50. A comma doesn't end one, so "4, Mill Lane" is a single subject.
 - Of leads that share as many years, the one with the shorter span comes first, and then the one that was cataloged first.
 - Any source can be logged as searched, even one that isn't a lead, but only once for each inquiry. That search still counts after either one is corrected, so strike it out to search again.

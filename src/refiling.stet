@@ -35,7 +35,7 @@ export mutation refile(
   }
 
   steps.save(edit db, file)
-  filing
+  Filing { ..filing, subject: file.inquiry.subject.name }
 }
 
 // Returns the best lead that the inquiry didn't have as it `was`.

@@ -7,10 +7,24 @@ pub type SubjectName = Text
 // Subjects are compared by `match_key`, and shown by `name`.
 pub data Subject { name: SubjectName, match_key: Text }
 
-pub fn Subject.new(name: SubjectName) -> Subject {
-  claim result.name == name and result.has_true_key()
+// Pasted text can have marks that nobody sees, which would keep it from matching the same words.
+pub fn Subject.new(typed: SubjectName) -> Subject {
+  claim result.has_true_key()
 
+  var visible = ""
+  for letter in typed.chars {
+    if not is_invisible(letter) { visible.push_char(letter) }
+  }
+
+  name = SubjectName.of(visible) else typed  // A name can't be left blank.
   Subject { name, match_key: match_key(name) }
+}
+
+// A soft hyphen, the zero-width spaces and the direction marks. The zero-width joiners aren't among
+// them, since some scripts are spelled with those.
+fn is_invisible(letter: Char) -> Bool {
+  letter is '\u{ad}' | '\u{200b}' | '\u{2060}' | '\u{feff}'
+    or letter is '\u{200e}' | '\u{200f}' | '\u{202a}'..='\u{202e}' | '\u{2066}'..='\u{2069}'
 }
 
 pub fn Subject.has_true_key(self) -> Bool { @match_key == match_key(@name) }
