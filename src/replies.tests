@@ -1,3 +1,4 @@
+import calls { Edit }
 import tasks
 import test_tabs { css }
 import server/scenarios { TestClient, becomes_true, wait }
@@ -100,5 +101,19 @@ test "a source that arrives while a report is being written stops it once" with 
     expect ann.send(Server.asking.one(id)).status is :open
     tab.click("Send")
     expect ann.send(Server.asking.one(id)).status is :waiting
+  })
+}
+
+test "an answer is stopped if the find that it's written from has been corrected" {
+  play(() => {
+    (vi, wes) = (volunteer("vi"), volunteer("wes"))
+    (id, book) =
+      (ask_about(joined("ann"), "Mill", 1880, 1900), shelve(vi, "Day book", "Mill", 1880, 1890))
+    misread = Findings { outcome: :found, text: "The miller was Hale." }
+    wes.send(Server.searching.log(id, book, misread))
+    answer = Server.replies.send(seen_now(vi, id), :answer, "It was Hale.")
+    corrected = Findings { ..misread, text: "The miller was Hall, and not Hale." }
+    _ = wes.send(Server.searching.amend(id, book, Edit.of(misread, corrected)))
+    expect vi.send(answer) fails e and e.message.contains("has changed")
   })
 }
