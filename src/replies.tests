@@ -117,3 +117,44 @@ test "an answer is stopped if the find that it's written from has been corrected
     expect vi.send(answer) fails e and e.message.contains("has changed")
   })
 }
+
+// What the log says of one source.
+type Logged = unsearched | in_vain | found_hale | found_hall
+
+fn Logged.is_find(self) -> Bool { self is :found_hale | :found_hall }
+
+fn relog(staff: TestClient, id: Str, source_id: Str, was: Logged, becomes: Logged) {
+  if was is not :unsearched {
+    staff.send(Server.searching.strike_out(id, source_id, Seen.of(notes_for(was))))
+  }
+
+  if becomes is not :unsearched {
+    staff.send(Server.searching.log(id, source_id, notes_for(becomes)))
+  }
+}
+
+fn notes_for(logged: Logged) -> Findings {
+  Findings { outcome: if logged.is_find() { :found } else { :nothing }, text: logged.name }
+}
+
+type Rounds = List<(Logged, Logged)> where 6 <= it.size <= 12
+
+// Neither source is a lead, so only the finds can make a difference.
+test "a reply is stopped just when the finds have changed" (rounds: Rounds) {
+  play(() => {
+    (vi, id) = (volunteer("vi"), ask_about(joined("ann"), "Mill", 1880, 1900))
+    (roll, map) = (shelve(vi, "Roll", "Inn", 1880, 1890), shelve(vi, "Map", "Inn", 1880, 1890))
+    var before = (Logged.unsearched, Logged.unsearched)
+    for after in rounds {
+      answer = Server.replies.send(seen_now(vi, id), :answer, "It was Hale.")
+      var has_changed = false
+      for (source_id, was, becomes) in [(roll, before.0, after.0), (map, before.1, after.1)] {
+        relog(vi, id, source_id, was, becomes)
+        if was != becomes and (was.is_find() or becomes.is_find()) { has_changed = true }
+      }
+
+      expect vi.post_call(answer).status() == if has_changed { 400 } else { 200 }
+      before = after
+    }
+  })
+}
