@@ -107,6 +107,7 @@ pub fn summarize(
     status,
     search_count: db.searches.count_under(file.id),
     lead_count: counter.count(db, file.id, file.inquiry),
-    has_unsent_find: file.inquiry.is_unanswered() and research.count_finds(db, staff, file.id) > 0,
+    has_unsent_find: file.inquiry.is_unanswered()
+      and not research.finds(db, staff, file.id).is_empty(),
   }
 }

@@ -24,6 +24,8 @@ pub data LoggedSearch {
   may_change: Bool,
 }
 
+pub data Find { source_id: Text, notes: Text }
+
 // All that a volunteer's reply depends on. If any of it changes while they write, they're told.
 pub data Standing {
   key id: Text,
@@ -31,7 +33,7 @@ pub data Standing {
   years: Years,
   event_count: Int,
   lead_ids: List<Text>,
-  find_count: Int,
+  finds: List<Find>,
 }
 
 pub data Dossier {
@@ -110,12 +112,15 @@ pub fn standing(db: State, staff: Staff, file: access.InquiryFile) -> Standing {
     years: file.inquiry.years,
     event_count: file.inquiry.history.size,
     lead_ids: leads.for_inquiry(db, file.id, file.inquiry).map(lead => lead.source_id),
-    find_count: count_finds(db, staff, file.id),
+    finds: finds(db, staff, file.id),
   }
 }
 
-pub fn count_finds(db: State, staff: Staff, id: Str) -> Int {
-  db.notes.all().under(id).values().count(row => access.as_volunteer(staff, row).outcome is :found)
+pub fn finds(db: State, staff: Staff, id: Str) -> List<Find> {
+  db.notes.all().under(id).to_list().filter_map((((_, source_id), row)) => {
+    notes = access.as_volunteer(staff, row)
+    if notes.outcome is :found { some(Find { source_id, notes: notes.text }) } else { none }
+  })
 }
 
 fn logged_searches(db: State, staff: Staff, id: Str) -> List<LoggedSearch> {

@@ -51,9 +51,9 @@ view LooseEnds(dossier: Dossier) {
       "{dossier.leads.size.with_noun("matching source hasn't", "matching sources haven't")} been searched. The inquiry will still leave the desk."
     </p>
   }
-  if dossier.standing.find_count > 0 {
+  if not dossier.standing.finds.is_empty() {
     <p class="alert warning">
-      "{dossier.standing.find_count.with_noun("search", "searches")} found something."
+      "{dossier.standing.finds.size.with_noun("search", "searches")} found something."
     </p>
   }
 }
