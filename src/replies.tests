@@ -158,3 +158,14 @@ test "a reply is stopped just when the finds have changed" (rounds: Rounds) {
     }
   })
 }
+
+test "a stray Escape doesn't lose an answer" with test_tabs {
+  play(() => {
+    tab = volunteer("vi").open_tab("/desk/{ask_about(joined("ann"), "Mill", 1880, 1900)}")
+    tab.click("Send an answer")
+    tab.type("Your answer", "An hour's writing")
+    tab.press("escape")
+    tab.click("Keep writing")
+    expect tab.value("Your answer") == "An hour's writing"
+  })
+}
