@@ -145,3 +145,32 @@ test "a former volunteer loses even their own notes on their own inquiry" {
     expect reply.contains("Day book") and not reply.contains("private remark")
   })
 }
+
+test "each dialog for a long text asks before Escape discards it" with test_tabs {
+  play(() => {
+    (vi, id) = (volunteer("vi"), ask_about(joined("ann"), "Mill", 1880, 1900))
+    search_in_vain(vi, id, shelve(vi, "Map", "Mill", 1880, 1900))
+    _ = shelve(vi, "Day book", "Mill", 1880, 1900)
+    tab = vi.open_tab("/desk/{id}")
+    button = each(
+      "Send an answer",
+      "Report nothing found",
+      "Log a search of Day book",
+      "Log another source",
+      "Edit notes on Map",
+    )
+
+    tab.click(button)
+    tab.press_in(css("textarea"), "escape")
+    expect tab.count(css("dialog")) == 0
+
+    tab.click(button)
+    tab.type(css("textarea"), "An hour's work")
+    tab.press("escape")
+    tab.click("Keep writing")
+    expect tab.value(css("textarea")) == "An hour's work"
+    tab.press("escape")
+    tab.click("Discard it")
+    expect tab.count(css("dialog")) == 0
+  })
+}
