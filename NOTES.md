@@ -41,6 +41,7 @@ A *lead* is a source that shares an inquiry's subject and at least one of its ye
 - An asker sees who signed each reply, and the title of the source that brought their inquiry back.
 - Askers are offered the catalog's subjects as they type. Volunteers are also offered those of unanswered inquiries.
 - A reply is refused if the inquiry has changed since the volunteer saw it, as when it has a new lead, another reply, or a find that's new or corrected.
+- Escape asks before it discards a reply or notes that are being written. Cancel doesn't.
 - An answered inquiry can be sent a further answer. It can't be withdrawn or refiled.
 - The asker is emailed a link for each reply, but not for a return. The mail says nothing about the inquiry.
 - If a source is corrected or removed, an inquiry that returned for it goes back to waiting, unless it still has a lead or has been searched since.

@@ -1,7 +1,9 @@
 // The fields that several forms share.
 import editing { Draft }
+import form_state
 import text_search
 import widgets/combobox
+import widgets/dialog
 import ../../share/years { Years }
 import ../../src/catalog
 import ../../src/subjects { SubjectName }
@@ -17,6 +19,27 @@ pub view Field(label: Str, hint: Str = "", ...input) {
 
 pub view LongField(label: Str, ...textarea) {
   <div><label>{label} <textarea ...></textarea></label></div>
+}
+
+// For a long text, which a stray Escape mustn't lose. The form inside says `id="writing"`.
+pub view WritingDialog(label: Str, on.close, children: view()) {
+  action close_if_sure() {
+    skip if running
+
+    if form_state.is_dirty("writing") {
+      is_sure = await dialog.confirm(
+        "Discard what you've written?",
+        accept: "Discard it",
+        decline: "Keep writing",
+        is_destructive: true,
+      )
+      if not is_sure { return }
+    }
+
+    await on.close()
+  }
+
+  <dialog.AlertDialog aria-label={label} on.close={close_if_sure()}>children()</dialog.AlertDialog>
 }
 
 pub view FormButtons(accept: Str, on.cancel) {

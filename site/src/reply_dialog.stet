@@ -1,10 +1,9 @@
 // Sending an answer, or a report that nothing turned up.
 import calls
-import widgets/dialog
 import widgets/toasts
 import ../../src/replies { ReplyKind }
 import ../../src/research { Dossier }
-import ./form_parts { FormButtons, LongField }
+import ./form_parts { FormButtons, LongField, WritingDialog }
 import ./search_list { PrivateNote }
 
 const usual_report = "Nothing has turned up so far. We'll keep your question, and look again when a promising source arrives."
@@ -12,8 +11,9 @@ const usual_report = "Nothing has turned up so far. We'll keep your question, an
 pub view ReplyDialog(dossier: Dossier, kind: ReplyKind, on.close) {
   live decision = calls.deciding_on(dossier.standing)
 
-  <dialog.AlertDialog aria-label="Reply to {dossier.asker}" on.close={on.close()}>
+  <WritingDialog label="Reply to {dossier.asker}" on.close={on.close()}>
     <form
+      id="writing"
       key={"{dossier.standing.id} {kind.name}"}
       on.submit={
         await Server.replies.send(@decision.seen, kind, form)
@@ -35,7 +35,7 @@ pub view ReplyDialog(dossier: Dossier, kind: ReplyKind, on.close) {
       }
       <FormButtons accept="Send" on.cancel={on.close()}/>
     </form>
-  </dialog.AlertDialog>
+  </WritingDialog>
 }
 
 // The dialog covers the notes that an answer is written from, so it repeats them.

@@ -2,18 +2,18 @@
 import editing { Draft }
 import text_search
 import widgets/combobox { Option }
-import widgets/dialog
 import ../../src/catalog
 import ../../src/search { Outcome }
 import ../../src/searching { Findings }
-import ./form_parts { FormButtons, LongField }
+import ./form_parts { FormButtons, LongField, WritingDialog }
 import ./labels { outcome_label }
 
 pub view LogLeadDialog(inquiry_id: Text, source_id: Text, title: Str, on.close) {
   var draft = Draft<Findings>.blank()
 
-  <dialog.AlertDialog aria-label="Log a search" on.close={on.close()}>
+  <WritingDialog label="Log a search" on.close={on.close()}>
     <form
+      id="writing"
       edits={edit @draft}
       key={"{inquiry_id} {source_id}"}
       on.submit={
@@ -25,7 +25,7 @@ pub view LogLeadDialog(inquiry_id: Text, source_id: Text, title: Str, on.close) 
       <NotesFields notes={edit @draft}/>
       <FormButtons accept="Save search" on.cancel={on.close()}/>
     </form>
-  </dialog.AlertDialog>
+  </WritingDialog>
 }
 
 // For a source that isn't among the leads.
@@ -34,8 +34,9 @@ pub view LogHunchDialog(inquiry_id: Text, on.close) {
   var typed = ""
   live entries = Server.catalog.list()
 
-  <dialog.AlertDialog aria-label="Log a search" on.close={on.close()}>
+  <WritingDialog label="Log a search" on.close={on.close()}>
     <form
+      id="writing"
       edits={edit @draft}
       key={inquiry_id}
       on.submit={
@@ -58,14 +59,15 @@ pub view LogHunchDialog(inquiry_id: Text, on.close) {
       <NotesFields notes={edit @draft}/>
       <FormButtons accept="Save search" on.cancel={on.close()}/>
     </form>
-  </dialog.AlertDialog>
+  </WritingDialog>
 }
 
 pub view AmendDialog(inquiry_id: Text, source_id: Text, notes: Findings, on.close) {
   var draft = Draft.of(notes)
 
-  <dialog.AlertDialog aria-label="Edit notes" on.close={on.close()}>
+  <WritingDialog label="Edit notes" on.close={on.close()}>
     <form
+      id="writing"
       edits={edit @draft}
       key={"{inquiry_id} {source_id}"}
       on.submit={
@@ -77,7 +79,7 @@ pub view AmendDialog(inquiry_id: Text, source_id: Text, notes: Findings, on.clos
       <NotesFields notes={edit @draft}/>
       <FormButtons accept="Save notes" on.cancel={on.close()}/>
     </form>
-  </dialog.AlertDialog>
+  </WritingDialog>
 }
 
 // The years count too, since they're all that tells one volume of a long run from another.
