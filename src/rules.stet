@@ -187,6 +187,20 @@ pub fn tells_askers(before: State, after: State) -> Bool {
   })
 }
 
+// The other rules go by the status. If that lagged behind the history, an inquiry could return
+// after its asker had seen it answered or withdrawn.
+pub fn follows_new_steps(before: State, after: State) -> Bool {
+  all_edits(before, after, (_, was, asked) => {
+    new_events(was, asked).all(it => match it.step {
+      :answered(_) => asked.status is :answered
+      :nothing_found(_) | :put_back => asked.status is :waiting
+      :returned(_) => asked.status is :returned
+      :withdrawn => asked.status is :withdrawn
+      :refiled(_, _) => true
+    })
+  })
+}
+
 pub fn puts_back_only_without_leads(before: State, after: State) -> Bool {
   all_edits(before, after, (id, was, asked) => {
     is_put_back = new_events(was, asked).any(it => it.step is :put_back)

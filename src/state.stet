@@ -178,6 +178,12 @@ pub State is saved_state.Stored {
     )
     proved require kept_old_leads
 
+    kept_steps = tx.keeps_rule(
+      "each new step in a history takes effect",
+      rules.follows_new_steps(before, after),
+    )
+    proved require kept_steps
+
     tx.guard_rule(
       "only volunteers can set someone else's name",
       rules.may_set_names(before, after, tx),

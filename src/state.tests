@@ -343,6 +343,20 @@ test "an earlier report doesn't let a returned inquiry leave the desk again" {
     == "an inquiry moves only with the reply or step that tells its asker"
 }
 
+test "an asker isn't told of a move that didn't happen" {
+  step = each(
+    Step.answered(sorry),
+    Step.nothing_found(sorry),
+    Step.returned("Mill ledger"),
+    Step.put_back,
+    Step.withdrawn,
+  )
+  var before = State {}
+  save_inquiry(edit before, mill_inquiry(:open))
+  expect broken_by_saving(before, with_history(:open, [step]))
+    == "each new step in a history takes effect"
+}
+
 test "an inquiry is put back only if it has no lead" {
   put_back = with_history(:waiting, [:put_back])
   var before = with_inquiry(:returned)
