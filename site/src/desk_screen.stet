@@ -28,10 +28,12 @@ view DeskScreen(
   edit page_size: Int = 25,
 ) at "/desk" in Shell {
   live query = Query { search: @search, sort: @sort, page: @page, page_size: @page_size }
-  live contents = await Server.desk.list(
-    @tray,
-    Query { search: @search, sort: @sort, page: @page, page_size: @page_size },
-  )
+  live contents = await Server.desk.list(@tray, Query {
+    search: @search,
+    sort: @sort,
+    page: @page,
+    page_size: @page_size,
+  })
 
   fn show(wanted: Query) { (@search, _, @sort, @page, @page_size) = wanted.parts() }
 
@@ -55,7 +57,13 @@ view DeskScreen(
     }
   </tabs.Tabs>
   <tabs.Panel id="trays">
-    <InquiryTable key={@tray} found={@contents.inquiries} tray={@tray} query={@query} on.query={show(value)}/>
+    <InquiryTable
+      key={@tray}
+      found={@contents.inquiries}
+      tray={@tray}
+      query={@query}
+      on.query={show(value)}
+    />
   </tabs.Panel>
 }
 
@@ -68,7 +76,15 @@ view InquiryTable(found: ServerPage<Summary>, tray: Tray, query: Query, on.query
     column("search_count", "Searched"),
     column("lead_count", "To search", hidden: tray is :answered | :withdrawn),
   ]
-  live table = data_table.table(found.rows, inquiry => inquiry.id, @columns, query, server_total: found.total, is_loading: found.query != query, on.query: on.query(value))
+  live table = data_table.table(
+    found.rows,
+    inquiry => inquiry.id,
+    @columns,
+    query,
+    server_total: found.total,
+    is_loading: found.query != query,
+    on.query: on.query(value),
+  )
 
   <DataTable table={@table} label="Inquiries" empty={empty_message(tray)}>
     view cell(inquiry, field) {
