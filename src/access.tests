@@ -1,5 +1,6 @@
+import calls { Edit, Seen }
 import server/access_test { Customer }
-import server/scenarios { anonymous }
+import server/scenarios { TestClient, anonymous }
 import server/two_worlds
 import ../share/years { Years }
 import ./account { joined, signed_in }
@@ -22,6 +23,14 @@ test "each route keeps users apart" with scenarios {
   ])
 }
 
+// Whether a guess at the notes is out of date would give them away.
+fn try_to_change_search(outsider: TestClient, id: Str, source_id: Str, guess: Findings) {
+  amending = Server.searching.amend(id, source_id, Edit.of(guess, Findings {}))
+  expect outsider.post_call(amending).status() == 403
+  expect outsider.post_call(Server.searching.strike_out(id, source_id, Seen.of(guess))).status()
+    == 403
+}
+
 // The test above lets a `:shared` route send anything. Those below play a scene twice, changing
 // only a secret, and fail if any route then sends an outsider something different.
 test "only staff can tell what a member's email address is" with scenarios {
@@ -30,10 +39,11 @@ test "only staff can tell what a member's email address is" with scenarios {
     (admin, (bo, _)) = (signed_in("admin"), invited("bo"))
     _ = worlds.secretly_either(
       owner: admin,
-      outsiders: [bo, anonymous()],
+      outsiders: [copy bo, anonymous()],
       () => admin.post_call(Server.people.invite("Ann", "ann@example.com", :asker)),
       () => admin.post_call(Server.people.invite("Ann", "amy@example.com", :asker)),
     )
+    try_to_change_search(bo, "an-inquiry", "a-source", Findings {})
   })
 }
 
@@ -44,13 +54,14 @@ test "an asker can't tell what's in the notes, even on their own inquiry" with s
     (id, book) = (ask_about(ann, "Mill", 1880, 1900), shelve(vi, "Day book", "Mill", 1880, 1890))
     _ = worlds.secretly_either(
       owner: vi,
-      outsiders: [ann, anonymous()],
+      outsiders: [copy ann, anonymous()],
       () => vi.post_call(Server.searching.log(id, book, Findings { text: "Water damage" })),
       () => vi.post_call(Server.searching.log(id, book, Findings {
         outcome: :found,
         text: "A debt",
       })),
     )
+    try_to_change_search(ann, id, book, Findings { text: "Water damage" })
     _ = shelve(vi, "Rate book", "Mill", 1880, 1890)
     reply_to(vi, id, :nothing_found)
     vi.send(Server.returns.bring_back(id))
@@ -87,6 +98,8 @@ test "an asker can't tell that a source was searched for someone else" with scen
       outsiders: [copy bo, anonymous()],
       () => vi.post_call(Server.searching.log(anns, book, Findings { outcome: :found })),
     )
+
+    try_to_change_search(bo, anns, book, Findings { outcome: :found })
 
     // The secret could also reach Bo through what's saved, such as the source that he returns for.
     _ = shelve(vi, "Rate book", "Mill", 1880, 1881)
