@@ -1,3 +1,4 @@
+import calls { Edit }
 import test_tabs { css }
 import server/scenarios { wait }
 import ./account { joined, signed_in }
@@ -64,6 +65,68 @@ test "a find is flagged until it's answered, and its notes are at hand for that"
     tab.click("Send")
     tab.visit("/desk?tray=answered")
     expect tab.texts(css("tbody :is(a, .badge)")) == ["Mill"]
+  })
+}
+
+test "the desk gives notice of a find on a waiting inquiry, for as long as it stands"
+    with test_tabs {
+  play(() => {
+    (vi, ann) = (volunteer("vi"), joined("ann"))
+    (id, book) =
+      (left_waiting(ann, vi, "Forge", 1850, 1860), shelve(vi, "Roll", "Chapel", 1850, 1860))
+    tab = vi.open_tab("/desk")
+    expect tab.count(css("#finds")) == 0
+
+    (before, find) = (ann.send(Server.asking.one(id)), Findings { outcome: :found })
+    vi.send(Server.searching.log(id, book, find))
+    tab.reload()
+    notice: List<Text> = ["1 waiting inquiry has a find.", "Forge, 1850–1860"]
+    expect tab.texts(css("#finds :is(strong, a)")) == notice
+    expect tab.is_visible("On the desk 0") and tab.is_visible("Waiting 1")
+    after = ann.send(Server.asking.one(id))
+    expect after.checked.size == 1 and asking.OwnInquiry { ..after, checked: [] } == before
+
+    _ = vi.send(Server.searching.amend(id, book, Edit.of(find, Findings {})))
+    tab.reload()
+    expect tab.count(css("#finds")) == 0
+    _ = vi.send(Server.searching.amend(id, book, Edit.of(Findings {}, find)))
+    tab.reload()
+    expect tab.texts(css("#finds :is(strong, a)")) == notice
+
+    tab.click("Forge, 1850–1860")
+    tab.click("Send an answer")
+    tab.type("Your answer", "It was Hale.")
+    tab.click("Send")
+    tab.click("Desk")
+    expect tab.is_visible("Answered 1") and tab.count(css("#finds")) == 0
+  })
+}
+
+test "the notice counts each waiting inquiry once, whatever the desk is searched for"
+    with test_tabs {
+  play(() => {
+    (vi, ann, bo) = (volunteer("vi"), joined("ann"), joined("bo"))
+    (forge, inn) =
+      (left_waiting(ann, vi, "Forge", 1850, 1860), left_waiting(bo, vi, "Inn", 1850, 1860))
+    mill = ask_about(bo, "Mill", 1850, 1860)
+    (roll, map) = (shelve(vi, "Roll", "Chapel", 1850, 1860), shelve(vi, "Map", "Pond", 1850, 1860))
+    for (id, book) in [(inn, roll), (inn, map), (forge, roll), (mill, roll)] {
+      vi.send(Server.searching.log(id, book, Findings { outcome: :found }))
+    }
+
+    tab = vi.open_tab(each("/desk", "/desk?search=mill"))
+    expect tab.texts(css("#finds :is(strong, a, small)")) == [
+      "2 waiting inquiries have a find.",
+      "Forge, 1850–1860",
+      "from ann",
+      "Inn, 1850–1860",
+      "from bo",
+    ]
+
+    ann.send(Server.asking.withdraw(forge))
+    wait(15s)
+    expect tab.texts(css("#finds :is(strong, a)"))
+      == ["1 waiting inquiry has a find.", "Inn, 1850–1860"]
   })
 }
 
