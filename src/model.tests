@@ -2,17 +2,20 @@
 // and this tests that all else does: each allowed change is accepted, and saves what was typed. It
 // mustn't call the server's own helpers, or one slip would change both.
 import calls { Edit, Seen }
+import extra/data_table { Query }
 import server/scenarios { TestClient, kill, start, wait }
 import ../share/years { Year, Years }
 import ./account { joined }
 import ./asking { Letter }
 import ./catalog { Details, volunteer }
+import ./desk
 import ./inquiry { Reply, Status, Step }
 import ./main { play }
 import ./refiling { Filing }
 import ./replies { seen_now }
 import ./research
 import ./returns
+import ./search { Outcome }
 import ./searching { Findings }
 
 table Topic | typed: Str  | meaning: Str {
@@ -37,7 +40,8 @@ type Pick = Int where 0 <= it <= 3
 type CatalogAction = add(Topic, Span) | correct(Pick, Topic, Span) | remove(Pick)
 
 type InquiryAction =
-  | log(Pick)
+  | log(Pick, Outcome)
+  | amend(Pick)  // to the other outcome
   | strike_out(Pick)
   | report
   | answer
@@ -59,6 +63,7 @@ data Case {
   history: List<Step> = [],
   searched: List<Text> = [],
   searched_since_return: List<Text> = [],
+  finds: List<Text> = [],
 }
 
 data Model { books: List<Book> = [], cases: List<Case> = [], books_added: Int = 0 }
@@ -80,6 +85,14 @@ fn Case.leads(self, books: [Book]) -> List<Book> {
   books
     .filter(book => suits(book, self) and not @searched.has(book.id))
     .sorted_by(book => (-shared_years(book, self), book.span.last - book.span.first))
+}
+
+fn Case.findings(self, book: Book) -> Findings {
+  Findings { outcome: if @finds.has(book.id) { :found } else { :nothing } }
+}
+
+fn Case.needs_a_volunteer(self) -> Bool {
+  @status is :open | :returned or (@status is :waiting and not @finds.is_empty())
 }
 
 fn Case.move_to(edit self, status: Status, take step: Step) {
@@ -114,17 +127,24 @@ fn Case.apply(edit self, books: [Book], action: InquiryAction) -> Bool {
   if @status is :withdrawn { return false }
   old_leads = @leads(books)
   match action {
-    :log(pick) => {
+    :log(pick, outcome) => {
       id = books[pick % books.size].id
       if @searched.has(id) { return false }
       @searched.push(id)
       @searched_since_return.push(id)
+      if outcome is :found { @finds.push(id) }
+    }
+    :amend(pick) => {
+      id = books[pick % books.size].id
+      if not @searched.has(id) { return false }
+      if @finds.has(id) { @finds.retain(it => it != id) } else { @finds.push(id) }
     }
     :strike_out(pick) => {
       id = books[pick % books.size].id
       if not @searched.has(id) { return false }
       @searched.retain(it => it != id)
       @searched_since_return.retain(it => it != id)
+      @finds.retain(it => it != id)
     }
     :answer => @move_to(:answered, :answered(Reply { signed: "vi", text: "A miller." }))
     :refile(topic, span) if topic == @topic and span == @span => {}
@@ -191,10 +211,18 @@ fn send(
 ) -> Int {
   id = case.id
   reply = match action {
-    :log(pick) => vi.post_call(Server.searching.log(id, books[pick % books.size].id, Findings {}))
-    :strike_out(pick) => vi.post_call(
-      Server.searching.strike_out(id, books[pick % books.size].id, Seen.of(Findings {}))
-    )
+    :log(pick, outcome) =>
+      vi.post_call(Server.searching.log(id, books[pick % books.size].id, Findings { outcome }))
+    :amend(pick) => {
+      book = books[pick % books.size]
+      was = case.findings(book)
+      amended = Findings { outcome: if was.outcome is :found { :nothing } else { :found } }
+      vi.post_call(Server.searching.amend(id, book.id, Edit.of(was, amended)))
+    }
+    :strike_out(pick) => {
+      book = books[pick % books.size]
+      vi.post_call(Server.searching.strike_out(id, book.id, Seen.of(case.findings(book))))
+    }
     :report => vi.post_call(Server.replies.send(seen_now(vi, id), :nothing_found, "Sorry."))
     :answer => vi.post_call(Server.replies.send(seen_now(vi, id), :answer, "A miller."))
     :refile(topic, span) => vi.post_call(
@@ -218,8 +246,8 @@ fn act(edit model: Model, people: People, action: Action) {
       id = people.askers[model.cases.size % 2].send(Server.asking.ask(letter))
       model.cases.push(Case { id, topic, span })
     }
-    :on_catalog(:correct(_, _, _) | :remove(_)) | :on_inquiry(_, :log(_) | :strike_out(_))
-      if model.books.is_empty() => {}
+    :on_catalog(:correct(_, _, _) | :remove(_))
+        | :on_inquiry(_, :log(_, _) | :amend(_) | :strike_out(_)) if model.books.is_empty() => {}
     :on_catalog(change) => change_catalog(edit model, people.vi, change)
     :on_inquiry(pick, change) => {
       at = pick % model.cases.size
@@ -235,7 +263,9 @@ fn act(edit model: Model, people: People, action: Action) {
 fn expect_agreement(model: Model, people: People) {
   lists = people.askers.map(asker => asker.send(Server.asking.mine()).reversed())
   expect lists.sum(it => it.size) == model.cases.size
+  first_tray = people.vi.post_call(Server.desk.list(:on_desk, Query { page_size: 50 }))
   for at, case in model.cases {
+    expect first_tray.contains(case.id) == case.needs_a_volunteer()
     page = lists[at % 2][at / 2]
     expect page.id == case.id and page.status == case.status
     expect page.letter
@@ -248,14 +278,14 @@ fn expect_agreement(model: Model, people: People) {
   }
 }
 
-// This leaves an inquiry that has returned, one that waits after a search, one that waits with a
+// This leaves an inquiry that has returned, one that waits after a find, one that waits with a
 // lead that was skipped, and one that's open. So a short run can reach each rule.
 const opening: List<Action> = [
   :ask(:mill, :early),
   :on_inquiry(0, :report),
   :on_catalog(:add(:mill, :middle)),
   :ask(:the_mill, :whole),
-  :on_inquiry(1, :log(0)),
+  :on_inquiry(1, :log(0, :found)),
   :on_inquiry(1, :report),
   :ask(:mill, :late),
   :on_inquiry(2, :report),
