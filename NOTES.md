@@ -30,6 +30,7 @@ A *lead* is a source that shares an inquiry's subject and at least one of its ye
 ## Other rules that a user would notice
 - A span includes both of its years, and can't end in the future.
 - The desk lists returned inquiries first, and then the oldest. An unanswered inquiry is flagged once a search has found something.
+- The desk's first tray has a notice that counts the waiting inquiries with a find, and links to each, the oldest first. They stay waiting, and their askers see nothing of it. With none, there's no notice.
 - The desk's search looks for each word in an inquiry's subject, years, asker and whole question.
 - Invisible marks that come with pasted text, such as a soft hyphen, are dropped from a subject as it's saved.
 - Spelling decides whether two subjects are the same. They have to have the same words, apart from capitals, apostrophes, "&" for "and", and a leading "the". Spaces, hyphens, dashes, parentheses, double quotes and `. , ; : ? !` all just part two words. So "Mill House" isn't "Millhouse", "W.I." isn't "WI", and "Smithy" isn't "Forge".

@@ -42,12 +42,30 @@ pub Summary is fields.Fields
 
 pub data TraySize { key tray: Tray, size: Int }
 
-pub data Desk { sizes: List<TraySize>, inquiries: ServerPage<Summary> }
+// A waiting inquiry for which a search has found something.
+pub data WaitingFind { key id: Text, subject: Text, years: Years, asker: Text, asked_at: Moment }
+
+// `waiting_finds` comes with the first tray alone. It has them all, whatever the query, with the
+// oldest first.
+pub data Desk {
+  sizes: List<TraySize>,
+  waiting_finds: List<WaitingFind>,
+  inquiries: ServerPage<Summary>,
+}
 
 // Unless another order is asked for, what has returned comes first on the desk, and then whoever
 // has waited longest. The other trays have the newest first.
 export query list(staff: Staff, db: State, tray: Tray, query: Query) -> Desk {
-  trays = access.pick_from_files(db, staff, file => some(tray_for(file.inquiry.status)))
+  var waiting_finds = List<WaitingFind>()
+  trays = access.pick_from_files(db, staff, file => {
+    if tray is :on_desk and waiting_find(db, staff, file) is some(found) {
+      waiting_finds.push(found)
+    }
+
+    some(tray_for(file.inquiry.status))
+  })
+
+  waiting_finds.sort_by(it => it.asked_at)
   sizes = Tray.all.map(each_tray => TraySize {
     tray: each_tray,
     size: trays.count(it => it == each_tray),
@@ -62,7 +80,14 @@ export query list(staff: Staff, db: State, tray: Tray, query: Query) -> Desk {
   inquiries.sort_by(it => (it.status != :returned, it.asked_at))
   if tray != :on_desk { inquiries.reverse() }
   sort_by_column(edit inquiries, query)
-  Desk { sizes, inquiries: query.page_of(inquiries) }
+  Desk { sizes, waiting_finds, inquiries: query.page_of(inquiries) }
+}
+
+fn waiting_find(db: State, staff: Staff, file: access.InquiryFile) -> WaitingFind? {
+  Inquiry { subject, years, asked_at, status, .. } = file.inquiry
+  if status is not :waiting or research.finds(db, staff, file.id).is_empty() { return none }
+  asker = account.name_of(db, file.asker_id)
+  WaitingFind { id: file.id, subject: subject.name, years, asker, asked_at }
 }
 
 // This reads the whole question, which the page isn't sent.

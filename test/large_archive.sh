@@ -1,6 +1,7 @@
 #!/bin/sh
-# Fills the built server with 2,000 sources and 2,000 waiting inquiries, adds one more source, and
-# checks that just the right inquiries come back. Then it floods the desk, which has to stay usable.
+# Fills the built server with 2,000 sources and 2,000 waiting inquiries, each with a find. It adds
+# one more source, and checks that just the right inquiries come back. Then it floods the desk, which
+# has to stay usable.
 set -eu
 DATA=$(mktemp -d)
 export DATA ADMIN_EMAIL=admin@example.com ADMIN_PASSWORD=a-long-password
@@ -43,10 +44,11 @@ for (let tries = 0; tries < 300 && !(await fetch(`${site}/healthz`).catch(() => 
 await call("account/sign_in", { email: process.env.ADMIN_EMAIL, password: process.env.ADMIN_PASSWORD });
 
 async function addDeedAndInquiry(subject, year) {
-  await call("catalog/add", { details: { title: "Old deed", subjects: [subject], years: { first: 1700, last: 1799 } } });
+  const source_id = await call("catalog/add", { details: { title: "Old deed", subjects: [subject], years: { first: 1700, last: 1799 } } });
   const letter = { subject, years: { first: year, last: year }, question: "Who lived there? ".repeat(30) };
   const { standing } = await call("research/dossier", { id: await call("asking/ask", { letter }) });
   await call("replies/send", { seen: standing, kind: "nothing_found", text: "Nothing so far." });
+  await call("searching/log", { inquiry_id: standing.id, source_id, notes: { outcome: "found", text: "📜".repeat(5000) } });
 }
 
 for (let house = 0; house < 100; house++) {
@@ -58,6 +60,7 @@ const subjects = Array.from({ length: 50 }, (_, i) => `house ${i}`);
 await timed("catalog/add", { details: { title: "Rate book", subjects, years: { first: 1815, last: 1900 } } });
 assert.equal((await timed("desk/list", { tray: "on_desk", query: {} })).inquiries.total, 250);
 assert.equal((await timed("desk/list", { tray: "waiting", query: {} })).inquiries.total, 1750);
+assert.equal((await timed("desk/list", { tray: "on_desk", query: {} })).waiting_finds.length, 1750);
 
 // A run of magazines that all mention the mill, so that each inquiry about it has 1,000 leads.
 for (let year = 1801; year <= 1900; year++) {

@@ -2,7 +2,7 @@
 import locale
 import extra/data_table { DataTable, Query, ServerPage, column }
 import widgets/tabs
-import ../../src/desk { Summary, Tray }
+import ../../src/desk { Summary, Tray, WaitingFind }
 import ./labels { InquiryIcon, OutcomeBadge, StatusBadge }
 import ./layout { PageHeading, Shell }
 
@@ -57,6 +57,7 @@ view DeskScreen(
     }
   </tabs.Tabs>
   <tabs.Panel id="trays">
+    if not @contents.waiting_finds.is_empty() { <FindsNotice inquiries={@contents.waiting_finds}/> }
     <InquiryTable
       key={@tray}
       found={@contents.inquiries}
@@ -65,6 +66,21 @@ view DeskScreen(
       on.query={show(value)}
     />
   </tabs.Panel>
+}
+
+view FindsNotice(inquiries: [WaitingFind]) {
+  <div class="alert success" id="finds">
+    <strong>"{inquiries.size.with_noun("waiting inquiry has", "waiting inquiries have")} a find."</strong>
+    <ul>
+      for inquiry in inquiries {
+        <li>
+          <a href="/desk/{inquiry.id}">"{inquiry.subject}, {inquiry.years.label()}"</a>
+          " "
+          <small>"from {inquiry.asker}"</small>
+        </li>
+      }
+    </ul>
+  </div>
 }
 
 view InquiryTable(found: ServerPage<Summary>, tray: Tray, query: Query, on.query: Query) {
