@@ -1,16 +1,28 @@
 import test_tabs { css }
-import server/scenarios
+import server/scenarios { TestClient }
+import ../share/years { Year }
 import ./account { joined }
 import ./catalog { shelve, volunteer }
 import ./main { play }
 import ./replies { reply_to }
 import ./returns { left_waiting, status_of }
-import ./asking
+import ./asking { ask_about }
+import ./research
+import ./searching { search_in_vain }
 
 with scenarios
 
 fn filed_under(subject: SubjectName) -> Filing {
   Filing { subject, years: Years { first: 1880, last: 1900 } }
+}
+
+fn refile_as(staff: TestClient, id: Str, subject: SubjectName, first: Year, last: Year) {
+  letter = staff.send(Server.research.dossier(id)).letter
+  was = Filing { subject: letter.subject, years: letter.years }
+  _ = staff.send(Server.refiling.refile(id, Edit.of(was, Filing {
+    subject,
+    years: Years { first, last },
+  })))
 }
 
 test "refiling under the catalog's word brings an inquiry back, and its asker sees why"
@@ -53,5 +65,55 @@ test "refiling brings nothing back without a new lead, and is refused if stale o
 
     too_late = Server.refiling.refile(id, Edit.of(filed_under("Forge"), filed_under("Inn")))
     expect vi.send(too_late) fails e and e.message.contains(closed_as)
+  })
+}
+
+// ## Searches from before a refiling
+
+test "a search says what it was made for, while its inquiry is filed otherwise" with test_tabs {
+  play(() => {
+    (vi, ann) = (volunteer("vi"), joined("ann"))
+    id = ask_about(ann, "Forge", 1850, 1855)
+    search_in_vain(vi, id, shelve(vi, "Rate book", "Forge", 1800, 1900))
+    reply_to(vi, id, :nothing_found)
+    checked = ann.send(Server.asking.one(id)).checked
+    tab = vi.open_tab("/desk/{id}")
+    for (first, last) in [("1880", "1890"), ("1870", "1875")] {
+      tab.click("Refile")
+      tab.type("From year", first)
+      tab.type("To year", last)
+      tab.click("Save")
+      expect tab.texts(css("#searches .made-for")) == ["Searched for “Forge, 1850–1855”"]
+      expect status_of(ann, id) is :waiting
+    }
+
+    expect ann.send(Server.asking.one(id)).checked == checked
+    expect ann.open_tab("/inquiries/{id}").count(css(".made-for")) == 0
+
+    refile_as(vi, id, "the forge", 1850, 1855)
+    tab.reload()
+    expect tab.is_visible("Rate book") and tab.count(css(".made-for")) == 0
+  })
+}
+
+test "the refiling dialog warns of the searches that will still count, if any" with test_tabs {
+  play(() => {
+    vi = volunteer("vi")
+    id = ask_about(joined("ann"), "Forge", 1850, 1855)
+    (subjects, warnings): (List<SubjectName>, List<Text>) = each(
+      ([], []),
+      (["Forge"], ["1 logged search will still count. Strike out any that needs doing again."]),
+      (
+        ["Forge", "Inn"],
+        ["2 logged searches will still count. Strike out any that needs doing again."],
+      ),
+    )
+    for subject in subjects {
+      search_in_vain(vi, id, shelve(vi, "Book", subject, 1800, 1900))
+    }
+
+    tab = vi.open_tab("/desk/{id}")
+    tab.click("Refile")
+    expect tab.texts(css("dialog .alert")) == warnings
   })
 }
