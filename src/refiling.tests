@@ -1,5 +1,6 @@
+import calls { Seen }
 import test_tabs { css }
-import server/scenarios { TestClient }
+import server/scenarios { TestClient, move_clock }
 import ../share/years { Year }
 import ./account { joined }
 import ./catalog { shelve, volunteer }
@@ -8,7 +9,7 @@ import ./replies { reply_to }
 import ./returns { left_waiting, status_of }
 import ./asking { ask_about }
 import ./research
-import ./searching { search_in_vain }
+import ./searching { Findings, search_in_vain }
 
 with scenarios
 
@@ -115,5 +116,69 @@ test "the refiling dialog warns of the searches that will still count, if any" w
     tab = vi.open_tab("/desk/{id}")
     tab.click("Refile")
     expect tab.texts(css("dialog .alert")) == warnings
+  })
+}
+
+table Entry | subject: Str | last: Year | meaning: Str {
+  forge     | "Forge"      | 1855       | "forge to 1855"
+  respelled | "the forge." | 1855       | "forge to 1855"
+  longer    | "Forge"      | 1856       | "forge to 1856"
+  smithy    | "Smithy"     | 1855       | "smithy to 1855"
+}
+
+type Shelf = Int where 0 <= it <= 1
+
+// A source that has been searched is struck out first.
+type Work = refile(Entry) | search(Shelf) | set_clock_back
+type Works = List<Work> where 3 <= it.size <= 10
+
+fn marks_for(made_for: Entry?, filed: Entry) -> List<Text> {
+  if made_for is some(was) and was.meaning != filed.meaning {
+    ["Searched for “{was.subject}, 1850–{was.last}”"]
+  } else {
+    []
+  }
+}
+
+test "each screen marks just the searches that were made for something else" (works: Works)
+    with test_tabs {
+  set_time_limit(5m)
+  play(() => {
+    vi = volunteer("vi")
+    id = ask_about(joined("ann"), "Forge", 1850, 1855)
+    books = [0, 1].map(shelf => shelve(vi, "Book {shelf}", "Forge", 1800, 1900))
+    find = Findings { outcome: :found }
+    var filed = Entry.forge, made_for = Map<Int, Entry>()
+    opening: List<Work> = [:search(0)]
+    for work in opening + works {
+      match work {
+        :refile(entry) => {
+          refile_as(vi, id, entry.subject, 1850, entry.last)
+          filed = entry
+        }
+        :search(shelf) => {
+          if made_for.has(shelf) {
+            vi.send(Server.searching.strike_out(id, books[shelf], Seen.of(find)))
+          }
+
+          vi.send(Server.searching.log(id, books[shelf], find))
+          made_for[shelf] = filed
+        }
+        :set_clock_back => move_clock(-30s)  // The store's time then stands still.
+      }
+    }
+
+    tab = vi.open_tab("/desk/{id}")
+    tab.click("Send an answer")
+    for shelf in 0..2 {
+      marks = marks_for(made_for.get(shelf), filed)
+      for selector in ["#searches li", "dialog .find"] {
+        rows = tab.texts(css(selector)).filter(row => row.contains("Book {shelf}"))
+        expect rows.count(row => row.contains("Searched for")) == marks.size
+        expect marks.all(mark => rows[0].contains(mark))
+      }
+
+      expect vi.open_tab("/catalog/{books[shelf]}").texts(css(".made-for")) == marks
+    }
   })
 }
