@@ -37,7 +37,8 @@ A *lead* is a source that shares an inquiry's subject and at least one of its ye
 - An inquiry has one subject, and a source has 1 to 50. A comma doesn't end one, so "4, Mill Lane" is a single subject.
 - Of leads that share as many years, the one with the shorter span comes first, and then the one that was cataloged first.
 - Any source can be logged as searched, even one that isn't a lead, but only once for each inquiry.
-- A search still counts after its inquiry is refiled or its source is corrected, until it's struck out.
+- A search still counts after its inquiry is refiled or its source is corrected, until it's struck out. The refiling dialog warns how many will.
+- While an inquiry's subject or years differ from when a search was logged, volunteers see beside that search what it was made for: on the inquiry, on the source and in the answer dialog. A respelling of the same subject is no difference, and the asker sees no such mark.
 - An asker sees a checked source's title, kind and years, and the day that it was checked. Whether the search found something is part of the notes.
 - An asker sees who signed each reply, and the title of the source that brought their inquiry back.
 - Askers are offered the catalog's subjects as they type. Volunteers are also offered those of unanswered inquiries.

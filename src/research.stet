@@ -6,9 +6,11 @@ import ./account
 import ./asking { Letter }
 import ./inquiry { Event, Inquiry, Status }
 import ./leads
+import ./search { Search }
 import ./searching { Findings }
 import ./source { Source, SourceKind }
 import ./state { State }
+import ./subjects { plain_spelling }
 
 pub data SourceLine { key id: Text, title: Text, kind: SourceKind, years: Years, shelf: Text }
 
@@ -16,10 +18,26 @@ pub fn SourceLine.new(id: Str, held: Source) -> SourceLine {
   SourceLine { id, title: held.title, kind: held.kind, years: held.years, shelf: held.shelf }
 }
 
+pub data EarlierFiling { subject: Text, years: Years }
+
+// Returns how the inquiry was filed when the search was logged, or none if it's filed so now.
+pub fn earlier_filing(asked: Inquiry, made: Search) -> EarlierFiling? {
+  for position, event in asked.history {
+    if event.step is :refiled(subject, years) and made.is_before(position, event.at) {
+      is_same =
+        years == asked.years and plain_spelling(subject) == plain_spelling(asked.subject.name)
+      return if is_same { none } else { EarlierFiling { subject, years } }
+    }
+  }
+
+  none
+}
+
 pub data LoggedSearch {
   source: SourceLine,
   volunteer: Text,
   searched_at: Moment,
+  made_for: EarlierFiling?,
   notes: Findings,
   may_change: Bool,
 }
@@ -76,7 +94,7 @@ export query dossier(staff: Staff, db: State, id: Text) -> Dossier {
     standing: standing(db, staff, file),
     leads: leads.for_inquiry(db, id, file.inquiry)
       .map(lead => SourceLine(lead.source_id, lead.source)),
-    searches: logged_searches(db, staff, id),
+    searches: logged_searches(db, staff, id, file.inquiry),
   }
 }
 
@@ -123,11 +141,12 @@ pub fn finds(db: State, staff: Staff, id: Str) -> List<Find> {
   })
 }
 
-fn logged_searches(db: State, staff: Staff, id: Str) -> List<LoggedSearch> {
+fn logged_searches(db: State, staff: Staff, id: Str, asked: Inquiry) -> List<LoggedSearch> {
   logged = db.searches.all().under(id).to_list().map((((_, source_id), made)) => LoggedSearch {
     source: SourceLine(source_id, access.source(db, staff, source_id)),
     volunteer: account.name_of(db, made.volunteer_id),
     searched_at: made.searched_at,
+    made_for: earlier_filing(asked, made),
     notes: Findings(access.notes(db, staff, id, source_id)),
     may_change: access.may_change_search(staff.id, staff.role, made),
   })

@@ -27,7 +27,7 @@ export mutation log(
   source_id: Text,
   notes: Findings,
 ) {
-  _ = access.file_to_change(db, staff, inquiry_id)
+  file = access.file_to_change(db, staff, inquiry_id)
   _ = access.source(db, staff, source_id)
   if db.searches.get((inquiry_id, source_id)) is some(earlier) {
     name = account.name_of(db, earlier.volunteer_id)
@@ -37,6 +37,7 @@ export mutation log(
   db.searches.insert((inquiry_id, source_id), Search {
     volunteer_id: tx.user_id,
     searched_at: tx.now,
+    history_size: file.inquiry.history.size,
   })
 
   db.notes.put((inquiry_id, source_id), Private(notes_owner, notes.to_saved()))

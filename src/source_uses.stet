@@ -4,10 +4,11 @@ import ./access
 import ./catalog { Entry }
 import ./desk { Summary, summarize }
 import ./leads
+import ./research { EarlierFiling, earlier_filing }
 import ./search { Outcome }
 import ./state { State }
 
-pub data PastSearch { inquiry: Summary, outcome: Outcome }
+pub data PastSearch { inquiry: Summary, outcome: Outcome, made_for: EarlierFiling? }
 
 pub data SourceUses { entry: Entry, to_search: List<Summary>, searched: List<PastSearch> }
 
@@ -16,18 +17,17 @@ export query of_source(staff: Staff, db: State, id: Text) -> SourceUses {
   counter = leads.Counter(db)
   concerned = access.pick_from_files(db, staff, file => {
     is_lead = file.inquiry.is_unanswered() and leads.matches(held, file.inquiry)
-    if is_lead or db.searches.has((file.id, id)) {
-      some(summarize(db, staff, counter, file))
-    } else {
-      none
-    }
+    logged = db.searches.get((file.id, id))
+    if not is_lead and logged is none { return none }
+    made_for = if logged is some(made) { earlier_filing(file.inquiry, made) } else { none }
+    some((summarize(db, staff, counter, file), made_for))
   })
 
   var found = SourceUses { entry: Entry(id, held), to_search: [], searched: [] }
-  for inquiry in concerned.sorted_by(it => it.asked_at) {
+  for (inquiry, made_for) in concerned.sorted_by(it => it.0.asked_at) {
     if db.searches.has((inquiry.id, id)) {
       outcome = access.notes(db, staff, inquiry.id, id).outcome
-      found.searched.push(PastSearch { inquiry, outcome })
+      found.searched.push(PastSearch { inquiry, outcome, made_for })
     } else {
       found.to_search.push(inquiry)
     }

@@ -11,13 +11,20 @@ pub data Subject { name: SubjectName, match_key: Text }
 pub fn Subject.new(typed: SubjectName) -> Subject {
   claim result.has_true_key()
 
+  name = SubjectName.of(visible_part(typed)) else typed  // A name can't be left blank.
+  Subject { name, match_key: match_key(name) }
+}
+
+// Leaves out all that matching overlooks, from a name that may still have invisible marks.
+pub fn plain_spelling(name: Str) -> Text { match_key(visible_part(name)) }
+
+fn visible_part(typed: Str) -> Text {
   var visible = ""
   for letter in typed.chars {
     if not is_invisible(letter) { visible.push_char(letter) }
   }
 
-  name = SubjectName.of(visible) else typed  // A name can't be left blank.
-  Subject { name, match_key: match_key(name) }
+  visible
 }
 
 // A soft hyphen, the zero-width spaces and the direction marks. The zero-width joiners aren't among

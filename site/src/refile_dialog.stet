@@ -5,7 +5,7 @@ import ../../src/asking { Letter }
 import ../../src/refiling { Filing }
 import ./form_parts { FormButtons, SubjectField, YearsFields }
 
-pub view RefileDialog(id: Text, letter: Letter, on.close) {
+pub view RefileDialog(id: Text, letter: Letter, search_count: Int, on.close) {
   var draft = Draft.of(Filing { subject: letter.subject, years: letter.years })
 
   <dialog.Dialog aria-label="Refile this inquiry" on.close={on.close()}>
@@ -21,6 +21,11 @@ pub view RefileDialog(id: Text, letter: Letter, on.close) {
       <p class="muted">
         "Sources are matched by subject and years. The asker will see this change."
       </p>
+      if search_count > 0 {
+        <p class="alert warning">
+          "{search_count.with_noun("logged search", "logged searches")} will still count. Strike out any that needs doing again."
+        </p>
+      }
       <SubjectField subject={edit @draft.subject}/>
       <YearsFields span={edit @draft.years}/>
       <FormButtons accept="Save" on.cancel={on.close()}/>

@@ -4,7 +4,7 @@ import widgets/toasts
 import ../../src/replies { ReplyKind }
 import ../../src/research { Dossier }
 import ./form_parts { FormButtons, LongField, WritingDialog }
-import ./search_list { PrivateNote }
+import ./search_list { MadeFor, PrivateNote }
 
 const usual_report = "Nothing has turned up so far. We'll keep your question, and look again when a promising source arrives."
 
@@ -41,7 +41,10 @@ pub view ReplyDialog(dossier: Dossier, kind: ReplyKind, on.close) {
 // The dialog covers the notes that an answer is written from, so it repeats them.
 view Finds(dossier: Dossier) {
   for logged in dossier.searches if logged.notes.outcome is :found key logged.source.id {
-    <PrivateNote text="{logged.source.title}: {logged.notes.text}"/>
+    <div class="find stack tight">
+      <PrivateNote text="{logged.source.title}: {logged.notes.text}"/>
+      <MadeFor filing={logged.made_for}/>
+    </div>
   }
 }
 

@@ -3,7 +3,7 @@ import calls
 import icons { Icon }
 import locale
 import widgets/dialog
-import ../../src/research { LoggedSearch }
+import ../../src/research { EarlierFiling, LoggedSearch }
 import ../../src/searching
 import ./labels { OutcomeBadge }
 import ./lead_list { SourceHeading }
@@ -33,6 +33,7 @@ view SearchRow(logged: LoggedSearch, children: view()) {
       <SourceHeading source={logged.source}/>
       <OutcomeBadge outcome={logged.notes.outcome}/>
     </div>
+    <MadeFor filing={logged.made_for}/>
     if not logged.notes.text.is_blank() {
       <PrivateNote text={logged.notes.text}/>
     }
@@ -41,6 +42,13 @@ view SearchRow(logged: LoggedSearch, children: view()) {
       children()
     </div>
   </li>
+}
+
+// This goes wherever a volunteer is shown a search.
+pub view MadeFor(filing: EarlierFiling?) {
+  if filing is some(earlier) {
+    <p class="made-for"><Icon name={icons.folder_pen}/>"Searched for “{earlier.subject}, {earlier.years.label()}”"</p>
+  }
 }
 
 pub view PrivateNote(text: Str) {

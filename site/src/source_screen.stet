@@ -11,6 +11,7 @@ import ./inquiry_parts { CoverageBar }
 import ./labels { OutcomeBadge, StatusBadge, source_kind_label }
 import ./layout { Shell }
 import ./search_forms { LogLeadDialog }
+import ./search_list { MadeFor }
 
 view SourceScreen(id: Text) at "/catalog/{id}" in Shell {
   live found = await Server.source_uses.of_source(id)
@@ -121,6 +122,7 @@ view SearchedList(searched: [PastSearch]) {
           <div class="row">
             <InquiryLink inquiry={past.inquiry}/><OutcomeBadge outcome={past.outcome}/>
           </div>
+          <MadeFor filing={past.made_for}/>
         </li>
       }
     </ul>
