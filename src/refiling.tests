@@ -1,6 +1,6 @@
 import calls { Seen }
 import test_tabs { css }
-import server/scenarios { TestClient, move_clock }
+import server/scenarios { TestClient, checkpoint, move_clock, wait }
 import ../share/years { Year }
 import ./account { joined }
 import ./catalog { shelve, volunteer }
@@ -9,6 +9,7 @@ import ./replies { reply_to }
 import ./returns { left_waiting, status_of }
 import ./asking { ask_about }
 import ./research
+import ./source_uses
 import ./searching { Findings, search_in_vain }
 
 with scenarios
@@ -66,6 +67,67 @@ test "refiling brings nothing back without a new lead, and is refused if stale o
 
     too_late = Server.refiling.refile(id, Edit.of(filed_under("Forge"), filed_under("Inn")))
     expect vi.send(too_late) fails e and e.message.contains(closed_as)
+  })
+}
+
+// ## Undoing a mistaken refiling
+
+test "undoing a refiling puts the inquiry back, with no mail and no blame on the catalog"
+    with test_tabs {
+  play(() => {
+    (vi, ann) = (volunteer("vi"), joined("ann"))
+    _ = shelve(vi, "Day book", "Mill", 1800, 1810)
+    id = left_waiting(ann, vi, "Mall", 1800, 1810)
+    wait(1m)
+    since = checkpoint()
+    refile_as(vi, id, "Mill", 1800, 1810)
+    expect status_of(ann, id) is :returned
+
+    refile_as(vi, id, "Mall", 1800, 1810)
+    expect status_of(ann, id) is :waiting
+    wait(1m)
+    expect since.outgoing_calls("MAIL").is_empty()
+    tab = ann.open_tab("/inquiries/{id}")
+    expect tab.count(css(".report")) == 1
+    expect tab.texts(css(".milestone")) == [
+      "Refiled on Mar 1, 2027, from “Mall, 1800–1810”.",
+      "Came back to the desk on Mar 1, 2027, for “Day book”.",
+      "Refiled on Mar 1, 2027, from “Mill, 1800–1810”.",
+      "Went back to waiting on Mar 1, 2027, after it was refiled.",
+    ]
+
+    refile_as(vi, id, "Mill", 1800, 1810)
+    expect status_of(ann, id) is :returned
+  })
+}
+
+type Reason = searched_since | skipped_lead | never_replied_to | had_no_lead
+
+test "a refiling leaves on the desk an inquiry that has reason to be there" {
+  play(() => {
+    (vi, ann, reason) = (
+      volunteer("vi"),
+      joined("ann"),
+      each(Reason.searched_since, :skipped_lead, :never_replied_to, :had_no_lead),
+    )
+    (day_book, roll) =
+      (shelve(vi, "Day book", "Mill", 1800, 1810), shelve(vi, "Roll", "Chapel", 1800, 1810))
+    if reason is :skipped_lead { _ = shelve(vi, "Map", "Mall", 1800, 1810) }
+    id = ask_about(ann, "Mall", 1800, 1810)
+    if reason is not :never_replied_to { reply_to(vi, id, :nothing_found) }
+    refile_as(vi, id, "Mill", 1800, 1810)
+    if reason is :searched_since | :had_no_lead {
+      vi.send(Server.searching.log(id, roll, Findings {}))
+    }
+
+    if reason is :had_no_lead {
+      entry = vi.send(Server.source_uses.of_source(day_book)).entry
+      vi.send(Server.catalog.remove(Seen.of(entry)))
+      vi.send(Server.searching.strike_out(id, roll, Seen.of(Findings {})))
+    }
+
+    refile_as(vi, id, "Mall", 1800, 1810)
+    expect status_of(ann, id) == if reason is :never_replied_to { :open } else { :returned }
   })
 }
 
