@@ -110,15 +110,16 @@ fn Case.return_for_new_lead(edit self, books: [Book], old_leads: [Book]) -> Bool
   true
 }
 
+fn Case.is_back_for_nothing(self, books: [Book]) -> Bool {
+  @status is :returned and @leads(books).is_empty() and @searched_since_return.is_empty()
+}
+
 fn Model.follow_catalog(edit self, old_books: [Book]) {
   for edit case in @cases {
     old_leads = case.leads(old_books)
     _ = case.return_for_new_lead(@books, old_leads)
     has_lost_a_match = @books.count(it => suits(it, case)) < old_books.count(it => suits(it, case))
-    has_more_to_do = not case.leads(@books).is_empty() or not case.searched_since_return.is_empty()
-    if case.status is :returned and has_lost_a_match and not has_more_to_do {
-      case.move_to(:waiting, :put_back)
-    }
+    if has_lost_a_match and case.is_back_for_nothing(@books) { case.move_to(:waiting, :put_back) }
   }
 }
 
@@ -161,6 +162,7 @@ fn Case.apply(edit self, books: [Book], action: InquiryAction) -> Bool {
   }
 
   _ = @return_for_new_lead(books, old_leads)
+  if not old_leads.is_empty() and @is_back_for_nothing(books) { @move_to(:waiting, :put_back) }
   true
 }
 
