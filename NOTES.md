@@ -47,4 +47,5 @@ A *lead* is a source that shares an inquiry's subject and at least one of its ye
 - Escape asks before it discards a reply or notes that are being written. Cancel doesn't.
 - An answered inquiry can be sent a further answer. It can't be withdrawn or refiled.
 - The asker is emailed a link for each reply, but not for a return. The mail says nothing about the inquiry.
-- If a source is corrected or removed, an inquiry that returned for it goes back to waiting, unless it still has a lead or has been searched since. One that returned for a mistaken refiling stays on the desk until it gets a reply.
+- If a source is corrected or removed, an inquiry that returned for it goes back to waiting, unless it still has a lead or has been searched since.
+- A refiling puts a returned inquiry back to waiting if it had a lead, now has none, and hasn't been searched since it returned. No mail is sent, and its history says that the refiling did it.

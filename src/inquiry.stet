@@ -18,7 +18,8 @@ pub type ReplyText = Text
 pub data Reply { signed: Text, text: ReplyText }
 
 // The asker sees every step, so nothing private belongs in one. An inquiry is `put_back` to wait
-// if it returned for a source that had been cataloged by mistake.
+// if it returned for a source that had been cataloged by mistake, and `put_back_by_refiling` if a
+// refiling took its last lead.
 pub type Step =
   | answered(Reply)
   | nothing_found(Reply)
@@ -26,6 +27,7 @@ pub type Step =
   | put_back
   | refiled(old_subject: Text, old_years: Years)
   | withdrawn
+  | put_back_by_refiling
 
 pub data Event { at: Moment, step: Step }
 

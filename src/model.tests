@@ -162,7 +162,10 @@ fn Case.apply(edit self, books: [Book], action: InquiryAction) -> Bool {
   }
 
   _ = @return_for_new_lead(books, old_leads)
-  if not old_leads.is_empty() and @is_back_for_nothing(books) { @move_to(:waiting, :put_back) }
+  if not old_leads.is_empty() and @is_back_for_nothing(books) {
+    @move_to(:waiting, :put_back_by_refiling)
+  }
+
   true
 }
 

@@ -6,6 +6,7 @@ import ./access
 import ./calendar
 import ./inquiry { Inquiry }
 import ./leads
+import ./returns { has_no_lead, has_returned_for_nothing }
 import ./state { State }
 import ./steps
 import ./subjects { Subject, SubjectName }
@@ -32,10 +33,33 @@ export mutation refile(
 
   if was.status is :waiting and best_new_lead(db, file, was) is some(lead) {
     steps.apply(edit file.inquiry, :returned(lead.source.title), tx.now)
+  } else if was.status is :returned and puts_back(db, file, was) {
+    steps.apply(edit file.inquiry, :put_back_by_refiling, tx.now)
   }
+
+  // The proofs of the two rules on leads in `State.rules` need these facts.
+  prove every event in file.inquiry.history[was.history.size..] {
+    if event.step is :put_back | :put_back_by_refiling { has_no_lead(db, file) }
+  }
+
+  prove if file.inquiry.status is :waiting { has_no_new_lead(db, file, was) }
 
   steps.save(edit db, file)
   Filing { ..filing, subject: file.inquiry.subject.name }
+}
+
+// Otherwise undoing a mistaken refiling would cost the asker a second report that nothing turned
+// up.
+fn puts_back(db: State, file: access.InquiryFile, was: Inquiry) -> Bool {
+  claim if result {
+    every source_id: Text {
+      if db.sources.row(source_id) is some(held) and db.searches.row((file.id, source_id)) is none {
+        not leads.matches(held, file.inquiry)
+      }
+    }
+  }
+
+  leads.best(db, file.id, was) is not none and has_returned_for_nothing(db, file)
 }
 
 // Returns the best lead that the inquiry didn't have as it `was`.
@@ -46,13 +70,15 @@ fn best_new_lead(db: State, file: access.InquiryFile, was: Inquiry) -> leads.Lea
       and db.searches.row((file.id, lead.source_id)) is none
   }
 
-  claim if result is none {
-    every source_id: Text {
-      if db.sources.row(source_id) is some(held) and db.searches.row((file.id, source_id)) is none {
-        leads.matches(held, was) or not leads.matches(held, file.inquiry)
-      }
-    }
-  }
+  claim if result is none { has_no_new_lead(db, file, was) }
 
   leads.for_inquiry(db, file.id, file.inquiry).first_where(it => not leads.matches(it.source, was))
+}
+
+spec fn has_no_new_lead(db: State, file: access.InquiryFile, was: Inquiry) -> Bool {
+  every source_id: Text {
+    if db.sources.row(source_id) is some(held) and db.searches.row((file.id, source_id)) is none {
+      leads.matches(held, was) or not leads.matches(held, file.inquiry)
+    }
+  }
 }

@@ -31,7 +31,8 @@ fn SourceChange.puts_back(self, db: State, file: InquiryFile) -> Bool {
     and has_returned_for_nothing(db, file)
 }
 
-fn has_returned_for_nothing(db: State, file: InquiryFile) -> Bool {
+// Whether it has no lead, and hasn't been searched since it last returned.
+pub fn has_returned_for_nothing(db: State, file: InquiryFile) -> Bool {
   claim if result { has_no_lead(db, file) }
 
   returned_at = file.inquiry.history.last_where(it => it.step is :returned(_))?.at else return false
@@ -91,7 +92,7 @@ spec fn has_moved(db: State, staff: Staff, was: InquiryFile, status: Status, ste
     and moved.inquiry.history[was.inquiry.history.size].step == step
 }
 
-spec fn has_no_lead(db: State, file: InquiryFile) -> Bool {
+pub spec fn has_no_lead(db: State, file: InquiryFile) -> Bool {
   every source_id: Text {
     not would_match(db.sources.row(source_id), file)
       or db.searches.row((file.id, source_id)) is not none

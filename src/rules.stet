@@ -179,7 +179,7 @@ pub fn tells_askers(before: State, after: State) -> Bool {
     asked.status == was.status or match asked.status {
       :answered => added.any(it => it.step is :answered(_))
       :waiting => added.any(it => it.step is :nothing_found(_))
-        or (was.status is :returned and added.any(it => it.step is :put_back))
+        or (was.status is :returned and added.any(it => it.step is :put_back | :put_back_by_refiling))
       :returned => was.status is :waiting and added.any(it => it.step is :returned(_))
       :withdrawn => added.any(it => it.step is :withdrawn)
       :open => false
@@ -193,7 +193,7 @@ pub fn follows_new_steps(before: State, after: State) -> Bool {
   all_edits(before, after, (_, was, asked) => {
     new_events(was, asked).all(it => match it.step {
       :answered(_) => asked.status is :answered
-      :nothing_found(_) | :put_back => asked.status is :waiting
+      :nothing_found(_) | :put_back | :put_back_by_refiling => asked.status is :waiting
       :returned(_) => asked.status is :returned
       :withdrawn => asked.status is :withdrawn
       :refiled(_, _) => true
@@ -203,7 +203,7 @@ pub fn follows_new_steps(before: State, after: State) -> Bool {
 
 pub fn puts_back_only_without_leads(before: State, after: State) -> Bool {
   all_edits(before, after, (id, was, asked) => {
-    is_put_back = new_events(was, asked).any(it => it.step is :put_back)
+    is_put_back = new_events(was, asked).any(it => it.step is :put_back | :put_back_by_refiling)
     not is_put_back or not has_any_lead(after, id)
   })
 }

@@ -327,6 +327,8 @@ test may_move {
   :open, :waiting, [:put_back]                    => false
   :returned, :waiting, [:nothing_found(sorry)]    => true
   :returned, :waiting, [:put_back]                => true
+  :open, :waiting, [:put_back_by_refiling]        => false
+  :returned, :waiting, [:put_back_by_refiling]    => true
   :returned, :waiting, []                         => false
   :waiting, :returned, [:returned("Mill ledger")] => true
   :waiting, :returned, []                         => false
@@ -349,6 +351,7 @@ test "an asker isn't told of a move that didn't happen" {
     Step.nothing_found(sorry),
     Step.returned("Mill ledger"),
     Step.put_back,
+    Step.put_back_by_refiling,
     Step.withdrawn,
   )
   var before = State {}
@@ -358,7 +361,7 @@ test "an asker isn't told of a move that didn't happen" {
 }
 
 test "an inquiry is put back only if it has no lead" {
-  put_back = with_history(:waiting, [:put_back])
+  put_back = with_history(:waiting, [each(Step.put_back, Step.put_back_by_refiling)])
   var before = with_inquiry(:returned)
   before.sources.put("inn", Source { ..mill_ledger(), subjects: [Subject("Inn")] })
   expect broken_by_saving(before, put_back) == "an inquiry is put back only if it has no lead"

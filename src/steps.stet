@@ -17,7 +17,8 @@ table refusal(status: Status, step: Step) -> Str? {
 
 table new_status(step: Step) -> Status? {
   :answered(_)                   => :answered
-  :nothing_found(_) or :put_back => :waiting
+  :nothing_found(_) => :waiting
+  :put_back or :put_back_by_refiling => :waiting
   :returned(_)                   => :returned
   :withdrawn                     => :withdrawn
   :refiled(_, _)                 => none

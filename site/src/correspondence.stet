@@ -32,6 +32,9 @@ view HistoryLine(happened: Event) {
       <Icon name={icons.hourglass}/>
       "Went back to waiting on {day}, after a correction to the catalog."
     </p>
+    :put_back_by_refiling => <p class="milestone">
+      <Icon name={icons.hourglass}/>"Went back to waiting on {day}, after it was refiled."
+    </p>
     :refiled(subject, span) => <p class="milestone">
       <Icon name={icons.folder_pen}/>"Refiled on {day}, from “{subject}, {span.label()}”."
     </p>
