@@ -39,6 +39,11 @@ pub fn fill_in_source(tab: BrowserTab, title: Str, names: [Str], first: Int, las
   tab.type("To year", "{last}")
 }
 
+// Returns a line for each source.
+fn saved_subjects(staff: TestClient) -> List<Text> {
+  staff.send(Server.catalog.list()).map(it => it.details.subjects.join(" · "))
+}
+
 test "a volunteer catalogs a source, and a repeated subject is kept once" with test_tabs {
   play(() => {
     tab = volunteer("vi").open_tab("/catalog")
@@ -73,6 +78,22 @@ test "Enter after a subject that's already there doesn't send the form" with tes
     tab.type("Subjects", "Mill")
     tab.press_in("Subjects", "enter")
     expect vi.send(Server.catalog.list()).is_empty()
+  })
+}
+
+test "one click saves a source with the subject that's still in its field" with test_tabs {
+  play(() => {
+    vi = volunteer("vi")
+    tab = vi.open_tab("/catalog/new")
+    fill_in_source(tab, "Deeds", [], 1850, 1899)
+    tab.type("Subjects", "Chapel")
+    tab.click("Add to the catalog")
+    expect saved_subjects(vi) == ["Chapel"]
+
+    tab.click("Edit details")
+    tab.type("Subjects", "School")
+    tab.click("Save")
+    expect saved_subjects(vi) == ["Chapel · School"] and tab.is_visible("Edit details")
   })
 }
 
