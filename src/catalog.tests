@@ -1,5 +1,5 @@
 import test_tabs { BrowserTab, css }
-import server/scenarios { TestClient }
+import server/scenarios { TestClient, wait }
 import ../share/years { Year }
 import ./account { joined }
 import ./asking { ask_about }
@@ -94,6 +94,62 @@ test "one click saves a source with the subject that's still in its field" with 
     tab.type("Subjects", "School")
     tab.click("Save")
     expect saved_subjects(vi) == ["Chapel · School"] and tab.is_visible("Edit details")
+  })
+}
+
+type Press = click | slow_click | tap | after_tab | after_another_field
+
+// On a phone the last of these needs a new row of chips, which would move the button as it's
+// pressed.
+test "however the form is sent, it saves the subjects that it shows" with test_tabs {
+  set_time_limit(5m)
+  play(() => {
+    vi = volunteer("vi")
+    (is_new, press) =
+      (each(true, false), each(Press.click, :slow_click, :tap, :after_tab, :after_another_field))
+    tab = vi.open_tab("/catalog")
+    tab.resize(390, 1200)
+    if press is :tap { tab.add_touch_screen() }
+    for (left, saved) in [
+      ("Mill", "Mill"),
+      ("  ", "Mill"),
+      ("Inn", "Mill · Inn"),
+      (
+        "4, Wesleyan Chapel and Sunday School Lane",
+        "Mill · 4, Wesleyan Chapel and Sunday School Lane",
+      ),
+    ] {
+      earlier = saved_subjects(vi)
+      if is_new {
+        tab.visit("/catalog/new")
+        fill_in_source(tab, "Deeds", ["Mill"], 1850, 1899)
+      } else {
+        tab.visit("/catalog/{shelve(vi, "Deeds", "Mill", 1850, 1899)}/correct")
+      }
+
+      tab.type("Subjects", left)
+      button = if is_new { "Add to the catalog" } else { "Save" }
+      match press {
+        :click => tab.click(button)
+        :slow_click => {
+          tab.point_at(button, 10.0, 5.0)
+          tab.pointer_down()
+          wait(300ms)
+          tab.pointer_up()
+        }
+        :tap => tab.tap(button)
+        :after_tab => {
+          tab.press("tab")
+          tab.press_in("From year", "enter")
+        }
+        :after_another_field => {
+          tab.click("Given by (optional)")
+          tab.click(button)
+        }
+      }
+
+      expect saved_subjects(vi) == [Text(saved)] + earlier
+    }
   })
 }
 
