@@ -109,7 +109,6 @@ test "however the form is sent, it saves the subjects that it shows" with test_t
       (each(true, false), each(Press.click, :slow_click, :tap, :after_tab, :after_another_field))
     tab = vi.open_tab("/catalog")
     tab.resize(390, 1200)
-    if press is :tap { tab.add_touch_screen() }
     for (left, saved) in [
       ("Mill", "Mill"),
       ("  ", "Mill"),
@@ -150,6 +149,21 @@ test "however the form is sent, it saves the subjects that it shows" with test_t
 
       expect saved_subjects(vi) == [Text(saved)] + earlier
     }
+  })
+}
+
+test "text that's retyped, erased or replaced by a suggestion isn't saved" with test_tabs {
+  play(() => {
+    vi = volunteer("vi")
+    _ = shelve(vi, "Map", "Water Mill", 1850, 1850)
+    tab = vi.open_tab("/catalog/new")
+    fill_in_source(tab, "Deeds", ["Inn", "Pond"], 1850, 1899)
+    tab.type("Subjects", "wat")
+    tab.click(css("[role=option]", text: "Water Mill"))
+    for typed in ["In", "Inn", "Inns", "", "Cha", "Chapel"] { tab.type("Subjects", typed) }
+    tab.click("Remove: Pond")
+    tab.click("Add to the catalog")
+    expect saved_subjects(vi)[0] == "Inn · Water Mill · Chapel"
   })
 }
 
