@@ -34,7 +34,7 @@ A *lead* is a source that shares an inquiry's subject and at least one of its ye
 - The desk's search looks for each word in an inquiry's subject, years, asker and whole question.
 - Invisible marks that come with pasted text, such as a soft hyphen, are dropped from a subject as it's saved.
 - Spelling decides whether two subjects are the same. They have to have the same words, apart from capitals, apostrophes, "&" for "and", and a leading "the". Spaces, hyphens, dashes, parentheses, double quotes and `. , ; : ? !` all just part two words. So "Mill House" isn't "Millhouse", "W.I." isn't "WI", and "Smithy" isn't "Forge".
-- An inquiry has one subject, and a source has 1 to 50. A comma doesn't end one, so "4, Mill Lane" is a single subject.
+- An inquiry has one subject, and a source has 1 to 50. A comma doesn't end one, so "4, Mill Lane" is a single subject. One that's still in its field is saved with the source.
 - Of leads that share as many years, the one with the shorter span comes first, and then the one that was cataloged first.
 - Any source can be logged as searched, even one that isn't a lead, but only once for each inquiry.
 - A search still counts after its inquiry is refiled or its source is corrected, until it's struck out. The refiling dialog warns how many will.

@@ -42,8 +42,8 @@ pub view WritingDialog(label: Str, on.close, children: view()) {
   <dialog.AlertDialog aria-label={label} on.close={close_if_sure()}>children()</dialog.AlertDialog>
 }
 
-pub view FormButtons(accept: Str, on.cancel) {
-  <footer>
+pub view FormButtons(accept: Str, on.cancel, ...footer) {
+  <footer ...>
     <button type="button" on.click={on.cancel()}>"Cancel"</button>
     <button class="primary">{accept}</button>
   </footer>

@@ -28,7 +28,7 @@ view NewSourceScreen() at "/catalog/new" in Shell {
       }
     >
       <SourceFields details={edit @draft}/>
-      <FormButtons accept="Add to the catalog" on.cancel={router.push("/catalog")}/>
+      <SourceButtons accept="Add to the catalog" on.cancel={router.push("/catalog")}/>
     </form>
     <ReturnPreview source_id={none} names={@draft.subjects.value()} span={@draft.years.value()}/>
   </div>
@@ -53,7 +53,7 @@ view CorrectSourceScreen(id: Text) at "/catalog/{id}/correct" in Shell {
       }
     >
       <SourceFields details={edit @draft}/>
-      <FormButtons accept="Save" on.cancel={router.push("/catalog/{id}")}/>
+      <SourceButtons accept="Save" on.cancel={router.push("/catalog/{id}")}/>
     </form>
     <ReturnPreview source_id={id} names={@draft.subjects.value()} span={@draft.years.value()}/>
   </div>
@@ -113,6 +113,12 @@ view SourceFields(edit details: Draft<Details>) {
   </div>
 }
 
+// A press leaves the focus where it is. Otherwise a subject in its field would become a chip, which
+// can need another row, and the button would move from under the pointer.
+view SourceButtons(accept: Str, on.cancel) {
+  <FormButtons accept={accept} on.cancel={on.cancel()} on.mousedown={event.prevent_default()}/>
+}
+
 fn as_option(name: Str) -> Option { Option { value: name, label: name } }
 
 // Enter picks the first option, so that has to be what was typed, or "Mill" would become "Mill
@@ -126,37 +132,58 @@ fn subject_options(known: [Text], typed: Str) -> List<Option> {
 // MultiSelect's `allows_custom` would cut "4, Mill Lane" in two at the comma.
 view SubjectsField(edit names: Draft<SubjectNames>) {
   var typed = ""
+  var unfinished: Text? = none  // The one of `names` that's still in the field, and has no chip.
   var restarts = 0
   live known = Server.catalog.known_subjects()
+  live chips = @names.map(it => as_option(it.text())).filter(it => it.value != @unfinished)
+
+  // A subject that's left in the field counts too. It joins the draft as it's typed, since a form
+  // can't be sent by a click that changes its draft on leaving a field.
+  fn follow_typing() {
+    @names.retain(it => it.text() != @unfinished)
+    @unfinished = none
+    name = Text(@typed.trim())
+    if name.is_blank() or @names.any(it => it.text() == name) { return }
+    editing.enter(edit @names.add(), name)
+    @unfinished = name
+  }
 
   fn choose(chosen: [Option]) {
     @names.clear()
     for option in chosen { editing.enter(edit @names.add(), option.value) }
+    @unfinished = none
+    follow_typing()
   }
 
-  // A subject that's left in the field counts too. A new key is what empties the field.
-  fn keep_typed() {
-    name = Text(@typed.trim())
-    if name.is_blank() { return }
-    if not @names.map(it => it.text()).has(name) { editing.enter(edit @names.add(), name) }
+  // A new key is what empties the field.
+  fn finish_typing() {
+    if @typed.is_blank() { return }
+    @unfinished = none
     @typed = ""
     @restarts += 1
   }
 
   <div class="stack tight">
     <label for="subjects">"Subjects"</label>
-    <combobox.MultiSelect
-      id="subjects"
-      form-part={edit @names}
-      key={@restarts}
-      no_options=""
-      chosen={@names.map(name => as_option(name.text()))}
-      options={subject_options(@known else [], @typed.trim())}
-      on.search={@typed = value}
-      on.change={choose(value)}
-      on.blur={keep_typed()}
-      on.keydown.enter={if not @typed.is_blank() { event.prevent_default() }}
-    />
+    // A press on a chip leaves the focus in the field too, or the new key would lose its click.
+    <div on.mousedown={event.prevent_default()}>
+      <combobox.MultiSelect
+        id="subjects"
+        form-part={edit @names}
+        key={@restarts}
+        no_options=""
+        chosen={@chips}
+        options={subject_options(@known else [], @typed.trim())}
+        on.search={
+          @typed = value
+          follow_typing()
+        }
+        on.change={choose(value)}
+        on.mousedown={event.stop_propagation()}
+        on.blur={finish_typing()}
+        on.keydown.enter={if not @typed.is_blank() { event.prevent_default() }}
+      />
+    </div>
     <small class="muted">
       "Press Enter after each. Pick a suggested subject where one fits, so that inquiries match it."
     </small>
