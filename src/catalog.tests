@@ -228,6 +228,33 @@ test "an asker is offered the catalog's subjects, but can't open it or add to it
   })
 }
 
+test "every subject field suggests a subject that's spelled another way" with test_tabs {
+  play(() => {
+    (vi, ann) = (volunteer("vi"), joined("ann"))
+    names: List<SubjectName> = ["St Mary's", "Water Mill", "Fox & Hounds"]
+    for name in names { _ = shelve(vi, "Deeds", name, 1850, 1899) }
+    (asking, cataloging) = (ann.open_tab("/ask"), vi.open_tab("/catalog/new"))
+    refiling = vi.open_tab("/desk/{ask_about(ann, "Chapel", 1850, 1899)}")
+    refiling.click("Refile")
+    for (typed, offered) in [
+      ("St. Mary", "St Mary's"),
+      ("st marys", "St Mary's"),
+      ("water-mill", "Water Mill"),
+      ("fox and h", "Fox & Hounds"),
+      ("mil", "Water Mill"),
+      ("the old water mill", "Water Mill"),
+    ] {
+      for tab in [asking, refiling] {
+        tab.type("Subject", typed)
+        expect tab.texts(css("[role=option]")) == [offered]
+      }
+
+      cataloging.type("Subjects", typed)
+      expect cataloging.texts(css("[role=option]")) == [typed, offered]
+    }
+  })
+}
+
 test "only volunteers are offered the subjects of unanswered inquiries" {
   play(() => {
     (vi, ann) = (volunteer("vi"), joined("ann"))
