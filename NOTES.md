@@ -41,7 +41,7 @@ A *lead* is a source that shares an inquiry's subject and at least one of its ye
 - While an inquiry's subject or years differ from when a search was logged, volunteers see beside that search what it was made for: on the inquiry, on the source and in the answer dialog. A respelling of the same subject is no difference, and the asker sees no such mark.
 - An asker sees a checked source's title, kind and years, and the day that it was checked. Whether the search found something is part of the notes.
 - An asker sees who signed each reply, and the title of the source that brought their inquiry back.
-- Askers are offered the catalog's subjects as they type. Volunteers are also offered those of unanswered inquiries.
+- Askers are offered the catalog's subjects as they type. Volunteers are also offered those of unanswered inquiries. A subject is offered if it contains what's typed or is part of it, overlooking accents and all that matching overlooks.
 - "Nothing turned up" may be sent with leads unsearched, after a warning. Those leads never bring the inquiry back by themselves, but a volunteer can.
 - A reply is refused if the inquiry has changed since the volunteer saw it, as when it has a new lead, another reply, or a find that's new or corrected.
 - Escape asks before it discards a reply or notes that are being written. Cancel doesn't.

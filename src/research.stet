@@ -1,5 +1,6 @@
 // One inquiry, as a volunteer works on it.
 import server/backend { Staff }
+import ../share/spelling { plain_spelling }
 import ../share/years { Years }
 import ./access
 import ./account
@@ -10,7 +11,6 @@ import ./search { Search }
 import ./searching { Findings }
 import ./source { Source, SourceKind }
 import ./state { State }
-import ./subjects { plain_spelling }
 
 pub data SourceLine { key id: Text, title: Text, kind: SourceKind, years: Years, shelf: Text }
 

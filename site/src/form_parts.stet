@@ -4,6 +4,7 @@ import form_state
 import text_search
 import widgets/combobox
 import widgets/dialog
+import ../../share/spelling { plain_spelling }
 import ../../share/years { Years }
 import ../../src/catalog
 import ../../src/subjects { SubjectName }
@@ -56,13 +57,32 @@ pub view YearsFields(edit span: Draft<Years>) {
   </div>
 }
 
-// "Forge" is offered both for "for" and for "the old forge".
+const suggestion_limit = 50
+
+// "Forge" is offered both for "for" and for "the old forge". Names that only fit in another
+// spelling fill what room is left, and there's always room for the very subject that was typed.
 pub fn suggestions(known: [Text], typed: Str) -> List<Text> {
   var found = known.filter(
     name => text_search.contains(name, typed.trim()) or text_search.contains(typed, name)
   )
-  found.truncate(50)
+  found.truncate(suggestion_limit)
+
+  wanted = plain_spelling(typed)
+  for name in known {
+    plain = plain_spelling(name)
+    is_offered =
+      plain == wanted or (found.size < suggestion_limit and is_either_in_other(plain, wanted))
+    if is_offered and not found.has(name) { found.push(name) }
+  }
+
   found
+}
+
+// Nothing is left of a name such as "?", and that mustn't count as a part of every other.
+fn is_either_in_other(one: Str, other: Str) -> Bool {
+  not one.is_empty()
+    and not other.is_empty()
+    and (text_search.contains(one, other) or text_search.contains(other, one))
 }
 
 pub view SubjectField(edit subject: Draft<SubjectName>) {
