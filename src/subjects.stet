@@ -48,3 +48,9 @@ test "what can't be seen makes no difference to a subject" {
     expect Subject("{name[..at]}{mark}{name[at..]}") == Subject { name, match_key: "old forge" }
   }
 }
+
+test "accents and zero-width joiners are saved as they're typed" {
+  name: SubjectName = each("Café", "Cafe\u{301}", "a\u{200d}b", "a\u{200c}b")
+  expect Subject(name).name == name
+  expect Subject("\u{200e}{name}").name == name
+}
