@@ -179,7 +179,8 @@ pub fn tells_askers(before: State, after: State) -> Bool {
     asked.status == was.status or match asked.status {
       :answered => added.any(it => it.step is :answered(_))
       :waiting => added.any(it => it.step is :nothing_found(_))
-        or (was.status is :returned and added.any(it => it.step is :put_back | :put_back_by_refiling))
+        or (was.status is :returned
+          and added.any(it => it.step is :put_back | :put_back_by_refiling))
       :returned => was.status is :waiting and added.any(it => it.step is :returned(_))
       :withdrawn => added.any(it => it.step is :withdrawn)
       :open => false

@@ -16,12 +16,12 @@ table refusal(status: Status, step: Step) -> Str? {
 }
 
 table new_status(step: Step) -> Status? {
-  :answered(_)                   => :answered
-  :nothing_found(_) => :waiting
+  :answered(_)                       => :answered
+  :nothing_found(_)                  => :waiting
   :put_back or :put_back_by_refiling => :waiting
-  :returned(_)                   => :returned
-  :withdrawn                     => :withdrawn
-  :refiled(_, _)                 => none
+  :returned(_)                       => :returned
+  :withdrawn                         => :withdrawn
+  :refiled(_, _)                     => none
 }
 
 pub fn check_allowed(asked: Inquiry, step: Step) {

@@ -70,7 +70,9 @@ view DeskScreen(
 
 view FindsNotice(inquiries: [WaitingFind]) {
   <div class="alert success" id="finds">
-    <strong>"{inquiries.size.with_noun("waiting inquiry has", "waiting inquiries have")} a find."</strong>
+    <strong>
+      "{inquiries.size.with_noun("waiting inquiry has", "waiting inquiries have")} a find."
+    </strong>
     <ul>
       for inquiry in inquiries {
         <li>

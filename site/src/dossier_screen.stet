@@ -32,7 +32,12 @@ view DossierScreen(id: Text) at "/desk/{id}" in Shell {
     }
   </InquiryHeading>
   if @is_refiling {
-    <RefileDialog id={id} letter={@dossier.letter} search_count={@dossier.searches.size} on.close={@is_refiling = false}/>
+    <RefileDialog
+      id={id}
+      letter={@dossier.letter}
+      search_count={@dossier.searches.size}
+      on.close={@is_refiling = false}
+    />
   }
   if @replying is some(kind) {
     <ReplyDialog dossier={@dossier} kind={kind} on.close={@replying = none}/>

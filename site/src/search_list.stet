@@ -47,7 +47,9 @@ view SearchRow(logged: LoggedSearch, children: view()) {
 // This goes wherever a volunteer is shown a search.
 pub view MadeFor(filing: EarlierFiling?) {
   if filing is some(earlier) {
-    <p class="made-for"><Icon name={icons.folder_pen}/>"Searched for “{earlier.subject}, {earlier.years.label()}”"</p>
+    <p class="made-for">
+      <Icon name={icons.folder_pen}/>"Searched for “{earlier.subject}, {earlier.years.label()}”"
+    </p>
   }
 }
 
