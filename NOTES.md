@@ -18,6 +18,7 @@ A *lead* is a source that shares an inquiry's subject and at least one of its ye
 ### Inquiries
 - An inquiry begins on the desk, and becomes answered or waiting only with a reply that says so. The exception is one that has returned, which may be put back to wait, but never while it has a lead.
 - Each move and each refiling is added to the inquiry's history, and no step there is without its effect. Its question, and what's already in its history, never change.
+- No visible character of a subject is lost in saving it.
 - Subjects match by the names that people see, so a saved key is always its name's.
 - A waiting inquiry returns to the desk only if it has a lead.
 - A waiting inquiry that gains a lead returns at once, whether a source was added or corrected, a search was struck out, or the inquiry was refiled.

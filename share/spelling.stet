@@ -6,8 +6,14 @@ import unicode
 pub fn plain_spelling(name: Str) -> Text { match_key(visible_part(name)) }
 
 pub fn visible_part(typed: Str) -> Text {
+  claim utf8_chars(result) == utf8_chars(typed).filter(can_be_seen)
+
   var visible = ""
   for letter in typed.chars {
+    invariant utf8_chars(visible) + utf8_chars(_rest).filter(can_be_seen)
+      == utf8_chars(typed).filter(can_be_seen)
+
+    proof utf8_push(visible, Int(u32(letter)))
     if not is_invisible(letter) { visible.push_char(letter) }
   }
 
@@ -19,6 +25,12 @@ pub fn visible_part(typed: Str) -> Text {
 fn is_invisible(letter: Char) -> Bool {
   letter is '\u{ad}' | '\u{200b}' | '\u{2060}' | '\u{feff}'
     or letter is '\u{200e}' | '\u{200f}' | '\u{202a}'..='\u{202e}' | '\u{2066}'..='\u{2069}'
+}
+
+// This lists the marks apart from `is_invisible`, so that a slip there can't also change the
+// claims.
+pub spec fn can_be_seen(code: Int) -> Bool {
+  code is not 0xad | 0x200b | 0x200e | 0x200f | 0x202a..=0x202e | 0x2060 | 0x2066..=0x2069 | 0xfeff
 }
 
 // An asker and a volunteer may type a subject years apart, so this leaves out whatever two people

@@ -37,14 +37,23 @@ export mutation refile(
     steps.apply(edit file.inquiry, :put_back_by_refiling, tx.now)
   }
 
-  // The proofs of the two rules on leads in `State.rules` need these facts.
-  prove every event in file.inquiry.history[was.history.size..] {
-    if event.step is :put_back | :put_back_by_refiling { has_no_lead(db, file) }
-  }
-
+  // The proof that no new lead is missed needs this.
   prove if file.inquiry.status is :waiting { has_no_new_lead(db, file, was) }
 
   steps.save(edit db, file)
+
+  // The proof that nothing is put back with a lead needs these.
+  prove file.id == id
+  prove db.inquiries.row(id) is some(stored)
+    and identical(access.as_volunteer(staff, stored), file.inquiry)
+  prove if file.inquiry.history[was.history.size..].any(
+    it => it.step is :put_back | :put_back_by_refiling
+  ) {
+    was.status is :returned and file.inquiry.status is :waiting
+  }
+
+  prove if was.status is :returned and file.inquiry.status is :waiting { has_no_lead(db, file) }
+
   Filing { ..filing, subject: file.inquiry.subject.name }
 }
 

@@ -1,5 +1,5 @@
 // What an inquiry or a source is about, such as "Rose Cottage" or "Blacksmiths".
-import ../share/spelling { match_key, visible_part }
+import ../share/spelling { can_be_seen, match_key, visible_part }
 
 pub type SubjectName = Text
   where not it.is_blank() and it.char_count() <= 80, "Enter a subject of up to 80 characters."
@@ -10,7 +10,10 @@ pub data Subject { name: SubjectName, match_key: Text }
 // Pasted text can have marks that nobody sees, which would keep it from matching the same words.
 pub fn Subject.new(typed: SubjectName) -> Subject {
   claim result.has_true_key()
+  claim if utf8_chars(typed).all(can_be_seen) { result.name == typed }
+  claim utf8_chars(result.name).filter(can_be_seen) == utf8_chars(typed).filter(can_be_seen)
 
+  proof utf8_back(visible_part(typed), typed)
   name = SubjectName.of(visible_part(typed)) else typed  // A name can't be left blank.
   Subject { name, match_key: match_key(name) }
 }
