@@ -4,14 +4,14 @@
 There are none.
 
 ## Rules that must always hold
-A *lead* is a source that shares an inquiry's subject and at least one of its years, and hasn't been searched for that inquiry. An inquiry is *waiting* from a report that nothing turned up until it returns, is answered or is withdrawn.
+A *lead* is a source that covers an inquiry's subject, shares at least one of its years, and hasn't been searched for that inquiry. A source *covers* its own subjects, their other names in the index, and every entry below them there, but none above or beside them. An inquiry is *waiting* from a report that nothing turned up until it returns, is answered or is withdrawn.
 
 ### Who may see and do what
 - A **visitor** can only join, sign in or reset a password.
 - An **asker** sends inquiries and withdraws their own. They see all of their own inquiries, the replies, and exactly the sources that were checked for each.
 - An asker sends at most 50 inquiries in any 24 hours, counting those they withdraw. A volunteer has no limit.
-- An asker never sees a volunteer's notes, or anything of another person's inquiry, including what was searched for it. They never learn what a search found, except from a reply.
-- A **volunteer** sees every inquiry and note, even on an inquiry of their own. Only volunteers catalog sources, log searches, refile inquiries and reply. They can also invite and disable askers.
+- An asker never sees a volunteer's notes, or anything of another person's inquiry, including what was searched for it. They never learn what a search found, except from a reply. They can't see or change the index.
+- A **volunteer** sees every inquiry and note, even on an inquiry of their own. Only volunteers catalog sources, keep the index, log searches, refile inquiries and reply. They can also invite and disable askers.
 - Only the volunteer who logged a search, or an admin, can change its notes or strike it out.
 - An **admin** is a volunteer who also gives out roles.
 
@@ -21,12 +21,17 @@ A *lead* is a source that shares an inquiry's subject and at least one of its ye
 - No visible character of a subject is lost in saving it.
 - Subjects match by the names that people see, so a saved key is always its name's.
 - A waiting inquiry returns to the desk only if it has a lead.
-- A waiting inquiry that gains a lead returns at once, whether a source was added or corrected, a search was struck out, or the inquiry was refiled.
+- A waiting inquiry that gains a lead returns at once, whether a source was added or corrected, a search was struck out, the inquiry was refiled, or the index changed.
 - A withdrawn inquiry never returns, and never changes again. Only its asker can withdraw it.
 - An answered inquiry stays answered.
 - An inquiry is never deleted, or put in another person's name.
 - An inquiry's leads are all listed, with the most shared years first.
 - A source that has been searched stays in the catalog, and each search has its notes.
+
+### The subject index
+- No name belongs to two entries.
+- No entry is part of itself, however indirectly, or of one that's gone. There are at most three levels.
+- The index never rewords a source or an inquiry, or moves one that's answered or withdrawn.
 
 ## Other rules that a user would notice
 - A span includes both of its years, and can't end in the future.
@@ -34,15 +39,16 @@ A *lead* is a source that shares an inquiry's subject and at least one of its ye
 - The desk's first tray has a notice that counts the waiting inquiries with a find, and links to each, the oldest first. They stay waiting, and their askers see nothing of it. With none, there's no notice.
 - The desk's search looks for each word in an inquiry's subject, years, asker and whole question.
 - Invisible marks that come with pasted text, such as a soft hyphen, are dropped from a subject as it's saved.
-- Spelling decides whether two subjects are the same. They have to have the same words, apart from capitals, apostrophes, "&" for "and", and a leading "the". Spaces, hyphens, dashes, parentheses, double quotes and `. , ; : ? !` all just part two words. So "Mill House" isn't "Millhouse", "W.I." isn't "WI", and "Smithy" isn't "Forge".
+- Spelling decides whether two subjects are the same. They have to have the same words, apart from capitals, apostrophes, "&" for "and", and a leading "the". Spaces, hyphens, dashes, parentheses, double quotes and `. , ; : ? !` all just part two words. So "Mill House" isn't "Millhouse", "W.I." isn't "WI", and "Smithy" isn't "Forge", unless they're names of one entry in the index.
 - An inquiry has one subject, and a source has 1 to 50. A comma doesn't end one, so "4, Mill Lane" is a single subject. One that's still in its field is saved with the source.
-- Of leads that share as many years, the one with the shorter span comes first, and then the one that was cataloged first.
+- Of leads that share as many years, one on the inquiry's own subject comes first, under any of its names, then one a level up, and then two. After that the shorter span comes first, and then the one that was cataloged first. A source is listed once, at its nearest.
+- A lead that matches only through the index shows volunteers which of its subjects matched, on the inquiry and on the source. That's its nearest, or the first of several as near.
 - Any source can be logged as searched, even one that isn't a lead, but only once for each inquiry.
 - A search still counts after its inquiry is refiled or its source is corrected, until it's struck out. The refiling dialog warns how many will.
-- While an inquiry's subject or years differ from when a search was logged, volunteers see beside that search what it was made for: on the inquiry, on the source and in the answer dialog. A respelling of the same subject is no difference, and the asker sees no such mark.
+- While an inquiry's subject or years differ from when a search was logged, volunteers see beside that search what it was made for: on the inquiry, on the source and in the answer dialog. A respelling of the same subject is no difference, and nor is another name of its entry in the index as it is now, and the asker sees no such mark.
 - An asker sees a checked source's title, kind and years, and the day that it was checked. Whether the search found something is part of the notes.
 - An asker sees who signed each reply, and the title of the source that brought their inquiry back.
-- Askers are offered the catalog's subjects as they type. Volunteers are also offered those of unanswered inquiries. A subject is offered if it contains what's typed or is part of it, overlooking accents and all that matching overlooks.
+- Askers are offered the catalog's subjects as they type. Volunteers are also offered the index's names, and the subjects of unanswered inquiries. A subject is offered if it contains what's typed or is part of it, overlooking accents and all that matching overlooks.
 - "Nothing turned up" may be sent with leads unsearched, after a warning. Those leads never bring the inquiry back by themselves, but a volunteer can.
 - A reply is refused if the inquiry has changed since the volunteer saw it, as when it has a new lead, another reply, or a find that's new or corrected.
 - Escape asks before it discards a reply or notes that are being written. Cancel doesn't.
@@ -50,3 +56,10 @@ A *lead* is a source that shares an inquiry's subject and at least one of its ye
 - The asker is emailed a link for each reply, but not for a return. The mail says nothing about the inquiry.
 - If a source is corrected or removed, an inquiry that returned for it goes back to waiting, unless it still has a lead or has been searched since.
 - A refiling puts a returned inquiry back to waiting if it had a lead, now has none, and hasn't been searched since it returned. No mail is sent, and its history says that the refiling did it.
+- An entry in the index has a heading and up to 20 other names, each under the rules for a subject's name. A name that's repeated is kept once, in its first spelling, and doesn't count toward the 20.
+- A change to the index is refused, with its reason, if it takes another entry's name, makes a fourth level or makes an entry part of itself, or if someone else has changed that entry meanwhile. An entry can't be removed while others are part of it.
+- A change to the index counts only by the difference between before and after it. A waiting inquiry that gains a lead returns, and its history names the best new one. A lead that it had isn't new for matching in another way. The form shows beforehand which would return.
+- A change to the index puts a returned inquiry back to waiting if it had a lead, now has none, and hasn't been searched since it returned. Its history says what it would after a correction to the catalog. The index sends no mail.
+- The Subjects screen's search looks for each word in an entry's names, and shows what's found under the entries that it's part of.
+- That screen also lists, alphabetically, the subjects of sources and unanswered inquiries that are in no entry, with how many there are of each.
+- Wanted has one line for all of an entry's names, under its heading. Its parts keep their own lines.
