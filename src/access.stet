@@ -8,6 +8,7 @@ import ./roles { Role }
 import ./search { Notes, Search }
 import ./source { Source }
 import ./state { State }
+import ./subject_index { IndexEntry }
 import ./subjects { Subject }
 
 // An inquiry, with what's needed to save it again.
@@ -101,6 +102,10 @@ pub fn asked_subjects(db: State, user: User) -> List<Subject> {
 
 pub fn source(db: State, _staff: Staff, id: Str) -> Source {
   db.sources.get(id) else fail calls.not_found("That source is no longer in the catalog.")
+}
+
+pub fn index_entry(db: State, _staff: Staff, id: Str) -> IndexEntry {
+  db.index.get(id) else fail calls.not_found("That entry is no longer in the index.")
 }
 
 pub fn notes(db: State, staff: Staff, inquiry_id: Str, source_id: Str) -> Notes {

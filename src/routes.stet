@@ -6,6 +6,7 @@ import ./account_mail
 import ./asking
 import ./catalog
 import ./desk
+import ./indexing
 import ./people
 import ./refiling
 import ./replies
@@ -31,6 +32,7 @@ pub fn add(edit router: backend.Router) {
   asking.add_routes(edit router)
   catalog.add_routes(edit router)
   desk.add_routes(edit router)
+  indexing.add_routes(edit router)
   people.add_routes(edit router)
   refiling.add_routes(edit router)
   replies.add_routes(edit router)

@@ -6,6 +6,7 @@ import ./leads
 import ./roles { Role }
 import ./search { notes_owner }
 import ./state { SearchKey, State }
+import ./subject_index { SubjectIndex, entries_named }
 
 // No query or mutation can reach this, as main.stet claims.
 fn opened(stored: Private<Inquiry>) -> read Inquiry {
@@ -26,6 +27,10 @@ pub fn may_set_names(before: State, after: State, tx: Tx) -> Bool {
 
 pub fn may_change_catalog(before: State, after: State, tx: Tx) -> Bool {
   is_by_volunteer(tx) or after.sources.all_changes(before.sources, (_, _, _) => false)
+}
+
+pub fn may_change_index(before: State, after: State, tx: Tx) -> Bool {
+  is_by_volunteer(tx) or has_same_index(before, after)
 }
 
 pub fn keeps_askers(before: State, after: State, tx: Tx) -> Bool {
@@ -209,6 +214,32 @@ pub fn puts_back_only_without_leads(before: State, after: State) -> Bool {
   })
 }
 
+// ## The subject index
+
+fn has_same_index(before: State, after: State) -> Bool {
+  after.index.all_changes(before.index, (_, _, _) => false)
+}
+
+pub fn shares_no_names(before: State, after: State) -> Bool {
+  after.index.all_changes(before.index, (id, _, new_row) => {
+    entry = new_row else return true
+    entry.names().all(name => entries_named(after.index, name.match_key).all(other => other == id))
+  })
+}
+
+// A change to one entry can affect those below it, so this tests them all.
+pub fn has_three_levels(before: State, after: State) -> Bool {
+  has_same_index(before, after) or after.index.all().keys().all(id => reaches_top(after.index, id))
+}
+
+// Whether this entry, or one of the two above it, is part of no other.
+fn reaches_top(index: SubjectIndex, id: Str) -> Bool {
+  first = index.get(id) else return false
+  second = index.get(first.part_of else return true) else return false
+  third = index.get(second.part_of else return true) else return false
+  third.part_of is none
+}
+
 // ## Returning to the desk
 
 // The rules below compare keys, and people see names.
@@ -222,6 +253,11 @@ pub fn has_true_keys(before: State, after: State) -> Bool {
       before.sources,
       held => held.subjects,
       subjects => subjects.all(it => it.has_true_key()),
+    )
+    and after.index.all_new_values(
+      before.index,
+      entry => entry.names(),
+      names => names.all(it => it.has_true_key()),
     )
 }
 

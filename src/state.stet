@@ -9,6 +9,7 @@ import ./roles { Role }
 import ./rules
 import ./search { Notes, Search }
 import ./source { Source }
+import ./subject_index { SubjectIndex }
 
 // A form shows the message that follows each `where`.
 pub type UserName = Text
@@ -29,6 +30,7 @@ pub type State {
     store.Table(),
   pub searches: Searches = store.Table(),
   pub notes: store.Table<SearchKey, Private<Notes>> = store.Table(),
+  pub index: SubjectIndex = store.Table(),  // by id
 }
 
 pub State is store.Tables
@@ -80,7 +82,7 @@ pub State is saved_state.Stored {
   // nothing is saved. Each `proved require` also has `stet prove` show that no mutation breaks one.
   fn rules(before: State, after: State, edit tx: Tx) {
     // A new table won't compile until it's listed here. Give it a rule in rules.stet.
-    State { names: _, sources: _, inquiries: _, searches: _, notes: _ } = after
+    State { names: _, sources: _, inquiries: _, searches: _, notes: _, index: _ } = after
 
     kept_withdrawn = tx.keeps_rule(
       "a withdrawn inquiry never changes",
@@ -121,6 +123,10 @@ pub State is saved_state.Stored {
       rules.may_change_catalog(before, after, tx),
     )
     proved require kept_catalog
+
+    kept_index =
+      tx.keeps_rule("only volunteers change the index", rules.may_change_index(before, after, tx))
+    proved require kept_index
 
     kept_sources = tx.keeps_rule(
       "a source that has been searched stays in the catalog",
@@ -201,5 +207,15 @@ pub State is saved_state.Stored {
     kept_keys =
       checks.keeps_rule("a subject's key is made from its name", rules.has_true_keys(before, after))
     proved require kept_keys
+
+    kept_names =
+      checks.keeps_rule("no name belongs to two entries", rules.shares_no_names(before, after))
+    proved require kept_names
+
+    kept_levels = checks.keeps_rule(
+      "each entry is within three levels of the top, and so isn't part of itself",
+      rules.has_three_levels(before, after),
+    )
+    proved require kept_levels
   }
 }

@@ -3,7 +3,8 @@
 import ../share/years { Years }
 import ./inquiry { Event, Reply, Status, Step }
 import ./search { notes_owner }
-import ./subjects { Subject }
+import ./subject_index { IndexEntry }
+import ./subjects { Subject, SubjectName }
 
 pub fn mill_ledger() -> Source {
   Source {
@@ -233,6 +234,13 @@ test "a subject's key is made from its name" {
     expect broken_rule(before, "vi", :volunteer, db => db.sources.put(id, held)) == expected
   }
 
+  for entry in [
+    IndexEntry { heading: subject },
+    IndexEntry { heading: Subject("Tavern"), other_names: [copy subject] },
+  ] {
+    expect broken_rule(State {}, "vi", :volunteer, db => db.index.put("inn", entry)) == expected
+  }
+
   asked = Inquiry { ..mill_inquiry(:open), subject }
   expect broken_rule(State {}, "ann", :asker, db => save_inquiry(edit db, asked)) == expected
   refiled = Inquiry { ..with_history(:open, [:refiled("Mill", asked.years)]), subject }
@@ -376,4 +384,52 @@ test "an inquiry is put back only if it has no lead" {
 
   log_search(edit before)
   expect broken_by_saving(before, put_back) == ""
+}
+
+// ## The subject index
+
+// The entry's id is its heading.
+pub fn put_entry(
+  edit db: State,
+  heading: SubjectName,
+  also: SubjectName? = none,
+  part_of: Text? = none,
+) {
+  var entry = IndexEntry { heading: Subject(heading), part_of }
+  if also is some(name) { entry.other_names = [Subject(name)] }
+  db.index.put(heading, entry)
+}
+
+test "only volunteers change the index" {
+  expect broken_rule(State {}, "vi", :volunteer, db => put_entry(edit db, "Mill")) == ""
+  expect broken_rule(State {}, "ann", :asker, db => put_entry(edit db, "Mill"))
+    == "only volunteers change the index"
+}
+
+test "no name belongs to two entries" {
+  var before = State {}
+  put_entry(edit before, "Forge", also: "Smithy")
+  name: SubjectName = each("the forge", "SMITHY", "Inn")
+  expected = if name == "Inn" { "" } else { "no name belongs to two entries" }
+  expect broken_rule(before, "vi", :volunteer, db => put_entry(edit db, name)) == expected
+  expect broken_rule(before, "vi", :volunteer, db => put_entry(edit db, "Mill", also: name))
+    == expected
+}
+
+test "each entry is within three levels of the top, and so isn't part of itself" {
+  rule = "each entry is within three levels of the top, and so isn't part of itself"
+  var before = State {}
+  put_entry(edit before, "County")
+  put_entry(edit before, "Parish")
+  put_entry(edit before, "Street", part_of: "Parish")
+  put_entry(edit before, "House", part_of: "Street")
+  expect broken_rule(before, "vi", :volunteer, db => put_entry(edit db, "Inn", part_of: "Street"))
+    == ""
+  expect broken_rule(before, "vi", :volunteer, db => put_entry(edit db, "Room", part_of: "House"))
+    == rule
+  expect broken_rule(before, "vi", :volunteer, db => db.index.remove("Street")) == rule
+  for whole in ["County", "Parish", "Street", "House", "Nowhere"] {
+    expect broken_rule(before, "vi", :volunteer, db => put_entry(edit db, "Parish", part_of: whole))
+      == rule
+  }
 }

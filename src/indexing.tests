@@ -1,0 +1,166 @@
+import tasks
+import server/scenarios { TestClient }
+import ./account { joined }
+import ./catalog { volunteer }
+import ./main { play }
+
+with scenarios
+
+// Returns the new entry's id.
+pub fn enter(
+  staff: TestClient,
+  heading: SubjectName,
+  also: [SubjectName] = [],
+  part_of: Text? = none,
+) -> Text {
+  staff.send(Server.indexing.add(EntryDetails { heading, other_names: also, part_of }))
+}
+
+fn listed(staff: TestClient, id: Str) -> ListedEntry {
+  staff.send(Server.indexing.list()).first_where(it => it.id == id) else panic("an entry is lost")
+}
+
+pub fn revise(staff: TestClient, id: Str, make_edit: fn(edit EntryDetails)) {
+  was = listed(staff, id).details
+  var details = copy was
+  make_edit(edit details)
+  _ = staff.send(Server.indexing.correct(id, Edit.of(was, details)))
+}
+
+pub fn remove_entry(staff: TestClient, id: Str) {
+  staff.send(Server.indexing.remove(Seen.of(listed(staff, id))))
+}
+
+// Returns a line for each entry, such as "High Street = High St < Ashby".
+pub fn index_lines(staff: TestClient) -> List<Text> {
+  entries = staff.send(Server.indexing.list())
+  entries.map(entry => {
+    var line = Text(entry.details.heading)
+    for name in entry.details.other_names { line.add(" = {name}") }
+    for whole in entries {
+      if entry.details.part_of == whole.id { line.add(" < {whole.details.heading}") }
+    }
+
+    line
+  })
+}
+
+pub data Ashby { parish: Text, street: Text, house: Text }
+
+pub fn enter_ashby(staff: TestClient) -> Ashby {
+  parish = enter(staff, "Ashby")
+  street = enter(staff, "High Street", also: ["High St"], part_of: parish)
+  house = enter(staff, "12 High Street", part_of: street)
+  _ = enter(staff, "14 High Street", part_of: street)
+  Ashby { parish, street, house }
+}
+
+fn numbered_names(count: Size) -> List<SubjectName> {
+  List.filled_by(count, i => SubjectName.of("Name {i}") else panic("that's a name"))
+}
+
+test "a change that would spoil the index is refused with its reason, and changes nothing" {
+  play(() => {
+    vi = volunteer("vi")
+    Ashby { parish, street, house } = enter_ashby(vi)
+    (county, gone) = (enter(vi, "County"), enter(vi, "Hundred"))
+    remove_entry(vi, gone)
+    revise(vi, county, (edit it) => { it.other_names = numbered_names(20) })
+    before = index_lines(vi)
+
+    expect enter(vi, "high st.") fails e
+      and e.message == "“high st.” is already a name of the entry “High Street”."
+    expect revise(vi, house, (edit it) => it.other_names.push("the ASH\u{ad}BY")) fails e
+      and e.message == "“the ASHBY” is already a name of the entry “Ashby”."
+    for (whole, reason) in [
+      (house, "part of itself"),
+      (street, "part of itself"),
+      (parish, "part of itself"),
+      (county, "fourth level"),
+      (gone, "has been removed"),
+    ] {
+      expect revise(vi, parish, (edit it) => { it.part_of = whole }) fails e
+        and e.message.contains(reason)
+    }
+
+    expect enter(vi, "Back room", part_of: house) fails e and e.message.contains("fourth level")
+    expect remove_entry(vi, street) fails e and e.message.contains("are part of this one")
+    expect revise(vi, county, (edit it) => it.other_names.push("Shire")) fails e
+      and e.message == "Give at most 20 other names."
+    expect index_lines(vi) == before
+  })
+}
+
+test "an entry keeps its parts when it's renamed or moved" {
+  play(() => {
+    vi = volunteer("vi")
+    Ashby { parish, street, .. } = enter_ashby(vi)
+    county = enter(vi, "County")
+    revise(vi, street, (edit it) => { it.heading = "Main Street" })
+    revise(vi, street, (edit it) => { it.part_of = county })
+    remove_entry(vi, parish)
+    expect index_lines(vi) == [
+      "12 High Street < Main Street",
+      "14 High Street < Main Street",
+      "County",
+      "Main Street = High St < County",
+    ]
+  })
+}
+
+test "a name that's repeated within an entry is kept once, and counts once" {
+  play(() => {
+    vi = volunteer("vi")
+    _ = enter(vi, "Forge", also: ["Smithy", "the forge", "SMITHY"])
+    expect index_lines(vi) == ["Forge = Smithy"]
+    id = enter(vi, "Mill", also: numbered_names(20) + ["mill", "name 0"])
+    expect listed(vi, id).details.other_names == numbered_names(20)
+  })
+}
+
+test "an out-of-date screen can't undo another volunteer's correction of an entry" {
+  play(() => {
+    (vi, wu) = (volunteer("vi"), volunteer("wu"))
+    stale = listed(vi, enter(vi, "Forge"))
+    renamed = Edit.of(stale.details, EntryDetails { heading: "Old Forge" })
+    revise(wu, stale.id, (edit it) => it.other_names.push("Smithy"))
+    expect vi.send(Server.indexing.correct(stale.id, renamed)) fails e
+      and e.code == "changed_elsewhere"
+    expect vi.send(Server.indexing.remove(Seen.of(stale))) fails e and e.code == "changed_elsewhere"
+    expect index_lines(vi) == ["Forge = Smithy"]
+
+    remove_entry(wu, stale.id)
+    expect vi.send(Server.indexing.correct(stale.id, renamed)) fails e and e.kind is :not_found
+    expect index_lines(vi).is_empty()
+  })
+}
+
+test "of two changes at the same moment that can't both stand, just one is saved" {
+  play(() => {
+    staff = [volunteer("vi"), volunteer("wu")]
+    pound = Server.indexing.add(EntryDetails { heading: "Pound" })
+    statuses = tasks.map_index(2, i => staff[i].post_call(pound).status() / 100)
+    expect statuses.sorted() == [2, 4] and index_lines(staff[0]) == ["Pound"]
+
+    lanes =
+      [enter(staff[0], "Mill Lane"), enter(staff[0], "Church Lane")].map(id => listed(staff[0], id))
+    _ = tasks.map_index(2, i => {
+      moved = EntryDetails { ..lanes[i].details, part_of: lanes[1 - i].id }
+      staff[i].post_call(Server.indexing.correct(lanes[i].id, Edit.of(lanes[i].details, moved)))
+    })
+
+    expect index_lines(staff[0]).count(line => line.contains("<")) == 1
+  })
+}
+
+test "an asker can't read or change the index" {
+  play(() => {
+    (vi, ann) = (volunteer("vi"), joined("ann"))
+    entry = listed(vi, enter(vi, "Forge"))
+    renamed = Edit.of(entry.details, EntryDetails { heading: "Smithy" })
+    expect ann.send(Server.indexing.list()) fails e and e.kind is :forbidden
+    expect enter(ann, "Pound") fails e and e.kind is :forbidden
+    expect ann.send(Server.indexing.correct(entry.id, renamed)) fails e and e.kind is :forbidden
+    expect ann.send(Server.indexing.remove(Seen.of(entry))) fails e and e.kind is :forbidden
+  })
+}
