@@ -83,7 +83,8 @@ a.entry-title:hover { text-decoration: underline }
 .private-note { display: flex; gap: .6rem; padding: .6rem .8rem; border-radius: var(--radius); background: var(--warning-soft); white-space: pre-wrap; overflow-wrap: anywhere }
 .private-note svg { flex: none; width: 1rem; height: 1lh; color: var(--warning) }
 .made-for { display: flex; gap: .6rem; color: var(--warning); font-weight: 600; overflow-wrap: anywhere }
-.made-for svg { flex: none; width: 1rem; height: 1lh }
+.matched { display: flex; gap: .6rem; color: var(--muted-foreground); overflow-wrap: anywhere }
+:is(.made-for, .matched) svg { flex: none; width: 1rem; height: 1lh }
 
 .coverage { display: flex; align-items: center; gap: .5rem; font-variant-numeric: tabular-nums }
 .coverage small { color: var(--muted-foreground) }

@@ -1,6 +1,6 @@
 import ../share/years { Year, Years }
 import ./search { Search }
-import ./state { mill_inquiry, mill_ledger }
+import ./state { mill_inquiry, mill_ledger, put_entry }
 import ./subjects { Subject }
 
 fn covering(id: Str, first: Year, last: Year) -> (Text, Source) {
@@ -15,7 +15,7 @@ test "one shared year is enough, at either end" {
     covering("last year", 1900, 1910),
     covering("just after", 1901, 1910),
   ]
-  found = best_first(catalog, mill_inquiry(:open))
+  found = best_first(State {}.index, catalog, mill_inquiry(:open))
   expect found.map(it => "{it.source_id}: {it.shared_years}") == ["first year: 1", "last year: 1"]
 }
 
@@ -26,7 +26,7 @@ test "the most shared years come first, and then the shortest span" {
     covering("half", 1890, 1990),
     covering("exact", 1880, 1900),
   ]
-  found = best_first(catalog, mill_inquiry(:open))
+  found = best_first(State {}.index, catalog, mill_inquiry(:open))
   expect found.map(it => "{it.source_id}: {it.shared_years}")
     == ["exact: 21", "long: 21", "half: 11", "inside: 5"]
 }
@@ -34,19 +34,30 @@ test "the most shared years come first, and then the shortest span" {
 test "any of a source's subjects will do, but only as a whole" {
   asked = mill_inquiry(:open)
   expect matches(
+    State {}.index,
     Source { ..mill_ledger(), subjects: [Subject("Flood"), Subject("the MILL")] },
     asked,
   )
-  expect not matches(Source { ..mill_ledger(), subjects: [Subject("Mill Lane")] }, asked)
+  expect not matches(
+    State {}.index,
+    Source { ..mill_ledger(), subjects: [Subject("Mill Lane")] },
+    asked,
+  )
 }
 
-type Topic = mill | inn | flood
+type Name = mill | inn | flood | lane | village
 type Offset = Int where 0 <= it <= 12
-data Shelved { topics: List<Topic>, start: Offset, length: Offset, searched_for: Topic? }
+data Shelved { topics: List<Name>, start: Offset, length: Offset, searched_for: Name? }
 
 // The sources begin from 1868 to 1904, and the inquiry about the mill is for 1880 to 1900.
 test "a list counts as many leads as an inquiry has" (catalog: List<Shelved>) {
   var db = State {}
+  if each(false, true) {
+    put_entry(edit db, "Village")
+    put_entry(edit db, "Lane", part_of: "Village")
+    put_entry(edit db, "Inn", also: "Mill", part_of: "Lane")
+  }
+
   for number, shelved in catalog {
     first = 1868 + 3 * shelved.start
     db.sources.insert("{number}", Source {

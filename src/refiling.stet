@@ -63,7 +63,7 @@ fn puts_back(db: State, file: access.InquiryFile, was: Inquiry) -> Bool {
   claim if result {
     every source_id: Text {
       if db.sources.row(source_id) is some(held) and db.searches.row((file.id, source_id)) is none {
-        not leads.matches(held, file.inquiry)
+        not leads.matches(db.index, held, file.inquiry)
       }
     }
   }
@@ -75,19 +75,20 @@ fn puts_back(db: State, file: access.InquiryFile, was: Inquiry) -> Bool {
 fn best_new_lead(db: State, file: access.InquiryFile, was: Inquiry) -> leads.Lead? {
   claim if result is some(lead) {
     db.sources.row(lead.source_id) is some(held)
-      and leads.matches(held, file.inquiry)
+      and leads.matches(db.index, held, file.inquiry)
       and db.searches.row((file.id, lead.source_id)) is none
   }
 
   claim if result is none { has_no_new_lead(db, file, was) }
 
-  leads.for_inquiry(db, file.id, file.inquiry).first_where(it => not leads.matches(it.source, was))
+  leads.for_inquiry(db, file.id, file.inquiry)
+    .first_where(it => not leads.matches(db.index, it.source, was))
 }
 
 spec fn has_no_new_lead(db: State, file: access.InquiryFile, was: Inquiry) -> Bool {
   every source_id: Text {
     if db.sources.row(source_id) is some(held) and db.searches.row((file.id, source_id)) is none {
-      leads.matches(held, was) or not leads.matches(held, file.inquiry)
+      leads.matches(db.index, held, was) or not leads.matches(db.index, held, file.inquiry)
     }
   }
 }

@@ -12,7 +12,14 @@ import ./searching { Findings }
 import ./source { Source, SourceKind }
 import ./state { State }
 
-pub data SourceLine { key id: Text, title: Text, kind: SourceKind, years: Years, shelf: Text }
+pub data SourceLine {
+  key id: Text,
+  title: Text,
+  kind: SourceKind,
+  years: Years,
+  shelf: Text,
+  matched_subject: Text? = none,  // For a lead that matches only through the index.
+}
 
 pub fn SourceLine.new(id: Str, held: Source) -> SourceLine {
   SourceLine { id, title: held.title, kind: held.kind, years: held.years, shelf: held.shelf }
@@ -92,8 +99,10 @@ export query dossier(staff: Staff, db: State, id: Text) -> Dossier {
     status: file.inquiry.status,
     history: file.inquiry.history,
     standing: standing(db, staff, file),
-    leads: leads.for_inquiry(db, id, file.inquiry)
-      .map(lead => SourceLine(lead.source_id, lead.source)),
+    leads: leads.for_inquiry(db, id, file.inquiry).map(lead => SourceLine {
+      ..SourceLine(lead.source_id, lead.source),
+      matched_subject: leads.matched_subject(db.index, lead.source, file.inquiry),
+    }),
     searches: logged_searches(db, staff, id, file.inquiry),
   }
 }
@@ -102,7 +111,7 @@ export query dossier(staff: Staff, db: State, id: Text) -> Dossier {
 spec fn lists_leads(db: State, id: Text, asked: Inquiry, lines: [SourceLine]) -> Bool {
   is_true = every line in lines {
     db.sources.row(line.id) is some(held)
-      and leads.matches(held, asked)
+      and leads.matches(db.index, held, asked)
       and db.searches.row((id, line.id)) is none
       and (line.title, line.kind, line.years, line.shelf)
         == (held.title, held.kind, held.years, held.shelf)
@@ -110,7 +119,7 @@ spec fn lists_leads(db: State, id: Text, asked: Inquiry, lines: [SourceLine]) ->
 
   is_complete = every source_id: Text {
     if db.sources.row(source_id) is some(held)
-        and leads.matches(held, asked)
+        and leads.matches(db.index, held, asked)
         and db.searches.row((id, source_id)) is none {
       any line in lines { line.id == source_id }
     }

@@ -12,22 +12,22 @@ import ./steps
 // `was` is none for a source that's being added, and `becomes` for one that's being removed.
 pub data SourceChange { id: Text, was: Source?, becomes: Source? }
 
-fn would_match(version: Source?, file: InquiryFile) -> Bool {
-  version is some(held) and leads.matches(held, file.inquiry)
+fn would_match(db: State, version: Source?, file: InquiryFile) -> Bool {
+  version is some(held) and leads.matches(db.index, held, file.inquiry)
 }
 
 pub fn SourceChange.brings_back(self, db: State, file: InquiryFile) -> Bool {
   file.inquiry.status is :waiting
-    and would_match(@becomes, file)
-    and not would_match(@was, file)
+    and would_match(db, @becomes, file)
+    and not would_match(db, @was, file)
     and not db.searches.has((file.id, @id))
 }
 
 // Otherwise a slip in the catalog would cost each asker a second report that nothing turned up.
 fn SourceChange.puts_back(self, db: State, file: InquiryFile) -> Bool {
   file.inquiry.status is :returned
-    and would_match(@was, file)
-    and not would_match(@becomes, file)
+    and would_match(db, @was, file)
+    and not would_match(db, @becomes, file)
     and has_returned_for_nothing(db, file)
 }
 
@@ -94,7 +94,7 @@ spec fn has_moved(db: State, staff: Staff, was: InquiryFile, status: Status, ste
 
 pub spec fn has_no_lead(db: State, file: InquiryFile) -> Bool {
   every source_id: Text {
-    not would_match(db.sources.row(source_id), file)
+    not would_match(db, db.sources.row(source_id), file)
       or db.searches.row((file.id, source_id)) is not none
   }
 }

@@ -264,14 +264,14 @@ pub fn has_true_keys(before: State, after: State) -> Bool {
 fn has_lead(db: State, id: Str, source_id: Str) -> Bool {
   stored = db.inquiries.get(id) else return false
   held = db.sources.get(source_id) else return false
-  leads.matches(held, opened(stored)) and not db.searches.has((id, source_id))
+  leads.matches(db.index, held, opened(stored)) and not db.searches.has((id, source_id))
 }
 
 fn has_any_lead(db: State, id: Str) -> Bool {
   claim result
     == (db.inquiries.row(id) is some(stored) and any source_id: Text {
       db.sources.row(source_id) is some(held)
-        and leads.matches(held, opened(stored))
+        and leads.matches(db.index, held, opened(stored))
         and db.searches.row((id, source_id)) is none
     })
 

@@ -74,7 +74,7 @@ export mutation strike_out(
   db.notes.remove((inquiry_id, source_id))
 
   held = access.source(db, staff, source_id)
-  if file.inquiry.status is :waiting and leads.matches(held, file.inquiry) {
+  if file.inquiry.status is :waiting and leads.matches(db.index, held, file.inquiry) {
     steps.record(edit db, file, :returned(held.title), tx.now)
   }
 }

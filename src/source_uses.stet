@@ -10,26 +10,30 @@ import ./state { State }
 
 pub data PastSearch { inquiry: Summary, outcome: Outcome, made_for: EarlierFiling? }
 
-pub data SourceUses { entry: Entry, to_search: List<Summary>, searched: List<PastSearch> }
+// `matched_subject` is for a source that matches only through the index.
+pub data NeededSearch { inquiry: Summary, matched_subject: Text? }
+
+pub data SourceUses { entry: Entry, to_search: List<NeededSearch>, searched: List<PastSearch> }
 
 export query of_source(staff: Staff, db: State, id: Text) -> SourceUses {
   held = access.source(db, staff, id)
   counter = leads.Counter(db)
   concerned = access.pick_from_files(db, staff, file => {
-    is_lead = file.inquiry.is_unanswered() and leads.matches(held, file.inquiry)
+    is_lead = file.inquiry.is_unanswered() and leads.matches(db.index, held, file.inquiry)
     logged = db.searches.get((file.id, id))
     if not is_lead and logged is none { return none }
     made_for = if logged is some(made) { earlier_filing(file.inquiry, made) } else { none }
-    some((summarize(db, staff, counter, file), made_for))
+    matched_subject = leads.matched_subject(db.index, held, file.inquiry)
+    some((summarize(db, staff, counter, file), made_for, matched_subject))
   })
 
   var found = SourceUses { entry: Entry(id, held), to_search: [], searched: [] }
-  for (inquiry, made_for) in concerned.sorted_by(it => it.0.asked_at) {
+  for (inquiry, made_for, matched_subject) in concerned.sorted_by(it => it.0.asked_at) {
     if db.searches.has((inquiry.id, id)) {
       outcome = access.notes(db, staff, inquiry.id, id).outcome
       found.searched.push(PastSearch { inquiry, outcome, made_for })
     } else {
-      found.to_search.push(inquiry)
+      found.to_search.push(NeededSearch { inquiry, matched_subject })
     }
   }
 

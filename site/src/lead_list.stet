@@ -1,4 +1,5 @@
 // The sources that are still to be searched for an inquiry.
+import icons { Icon }
 import ../../src/research { Dossier, SourceLine }
 import ./inquiry_parts { CoverageBar }
 import ./labels { source_kind_label }
@@ -29,6 +30,7 @@ pub view LeadList(inquiry_id: Text, dossier: Dossier) {
                 "Log a search"
               </button>
             </div>
+            <MatchedSubject name={lead.matched_subject}/>
             <CoverageBar asked={dossier.letter.years} covered={lead.years}/>
           </li>
         }
@@ -56,4 +58,11 @@ pub view SourceHeading(source: SourceLine) {
       if not source.shelf.is_blank() { " · {source.shelf}" }
     </small>
   </div>
+}
+
+// This goes with each lead, and shows only for one that matches through the index.
+pub view MatchedSubject(name: Text?) {
+  if name is some(matched) {
+    <p class="matched"><Icon name={icons.list_tree}/>"Matches through “{matched}”"</p>
+  }
 }

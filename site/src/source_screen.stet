@@ -6,10 +6,11 @@ import router
 import widgets/dialog
 import ../../src/catalog { Entry }
 import ../../src/desk { Summary }
-import ../../src/source_uses { PastSearch }
+import ../../src/source_uses { NeededSearch, PastSearch }
 import ./inquiry_parts { CoverageBar }
 import ./labels { OutcomeBadge, StatusBadge, source_kind_label }
 import ./layout { Shell }
+import ./lead_list { MatchedSubject }
 import ./search_forms { LogLeadDialog }
 import ./search_list { MadeFor }
 
@@ -75,7 +76,7 @@ view CatalogCard(entry: Entry) {
   </div>
 }
 
-view ToSearchList(entry: Entry, inquiries: [Summary]) {
+view ToSearchList(entry: Entry, inquiries: [NeededSearch]) {
   var logging_for: Text? = none
 
   <div class="stack" id="to-search">
@@ -84,7 +85,9 @@ view ToSearchList(entry: Entry, inquiries: [Summary]) {
       <p class="muted">"No unanswered inquiry needs this source at the moment."</p>
     } else {
       <ul class="entries">
-        for inquiry in inquiries {
+        for needed in inquiries key needed.inquiry.id {
+          inquiry = needed.inquiry
+
           <li>
             <div class="row">
               <InquiryLink inquiry={inquiry}/>
@@ -97,6 +100,7 @@ view ToSearchList(entry: Entry, inquiries: [Summary]) {
               </button>
             </div>
             <p class="excerpt">{inquiry.question}</p>
+            <MatchedSubject name={needed.matched_subject}/>
             <CoverageBar asked={inquiry.years} covered={entry.details.years}/>
           </li>
         }
