@@ -67,6 +67,15 @@ fn names_in_order(known: [Subject]) -> List<Text> {
 
 pub data Returning { key id: Text, subject: Text, years: Years, asker: Text }
 
+pub fn Returning.new(db: State, file: access.InquiryFile) -> Returning {
+  Returning {
+    id: file.id,
+    subject: file.inquiry.subject.name,
+    years: file.inquiry.years,
+    asker: account.name_of(db, file.asker_id),
+  }
+}
+
 // The inquiries that saving a source would bring back. `id` is none for a new one.
 export query would_return(
   staff: Staff,
@@ -79,13 +88,7 @@ export query would_return(
   proposed = Details { title: "Untitled", subjects, years }.to_source(now)
   change = SourceChange { id: id else "", was: db.sources.get(id else ""), becomes: proposed }
   access.pick_from_files(db, staff, file => {
-    if not change.brings_back(db, file) { return none }
-    some(Returning {
-      id: file.id,
-      subject: file.inquiry.subject.name,
-      years: file.inquiry.years,
-      asker: account.name_of(db, file.asker_id),
-    })
+    if change.brings_back(db, file) { some(Returning(db, file)) } else { none }
   })
 }
 

@@ -8,7 +8,7 @@ import ../share/years { Years }
 import ./access
 import ./account
 import ./inquiry { Inquiry, InquiryKind, Status }
-import ./leads
+import ./lead_finder { LeadFinder }
 import ./research
 import ./state { State }
 
@@ -71,10 +71,10 @@ export query list(staff: Staff, db: State, tray: Tray, query: Query) -> Desk {
     size: trays.count(it => it == each_tray),
   })
 
-  (words, counter) = (query.search_words(), leads.Counter(db))
+  (words, finder) = (query.search_words(), LeadFinder(db.sources, db.index))
   var inquiries = access.pick_from_files(db, staff, file => {
     is_wanted = tray_for(file.inquiry.status) == tray and has_words(db, file, words)
-    if is_wanted { some(summarize(db, staff, counter, file)) } else { none }
+    if is_wanted { some(summarize(db, staff, finder, file)) } else { none }
   })
 
   inquiries.sort_by(it => (it.status != :returned, it.asked_at))
@@ -117,7 +117,7 @@ fn sort_by_column(edit inquiries: List<Summary>, query: Query) {
 pub fn summarize(
   db: State,
   staff: Staff,
-  counter: leads.Counter,
+  finder: LeadFinder,
   file: access.InquiryFile,
 ) -> Summary {
   Inquiry { kind, subject, years, question, asked_at, status, .. } = file.inquiry
@@ -131,7 +131,7 @@ pub fn summarize(
     asked_at,
     status,
     search_count: db.searches.count_under(file.id),
-    lead_count: counter.count(db, file.id, file.inquiry),
+    lead_count: finder.count(db.searches, file.id, file.inquiry),
     has_unsent_find: file.inquiry.is_unanswered()
       and not research.finds(db, staff, file.id).is_empty(),
   }

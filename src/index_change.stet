@@ -1,13 +1,22 @@
-// What may be done to the subject index.
+// What may be done to the subject index, and which inquiries that moves.
 import calls
+import server/backend { Staff }
+import ./access
+import ./access { InquiryFile }
+import ./lead_finder { LeadFinder }
+import ./returns { is_unsearched_since_return }
+import ./state { State }
+import ./steps
 import ./subject_index { IndexEntry, SubjectIndex, above, entries_named }
 import ./subjects { Subject }
 
 // `becomes` is none for an entry that's being removed.
 pub data IndexChange { id: Text, becomes: IndexEntry? }
 
+// ## Refusals
+
 // Returns the index as this change would leave it, or fails with the reason for refusing it.
-pub fn IndexChange.tried_on(self, index: SubjectIndex) -> SubjectIndex {
+fn IndexChange.tried_on(self, index: SubjectIndex) -> SubjectIndex {
   if @becomes is some(entry) {
     check_names_are_free(index, @id, entry)
     if entry.part_of is some(whole_id) { check_may_be_part_of(index, @id, whole_id) }
@@ -31,7 +40,7 @@ pub fn IndexChange.tried_on(self, index: SubjectIndex) -> SubjectIndex {
   changed
 }
 
-pub fn IndexChange.apply(self, edit index: SubjectIndex) {
+fn IndexChange.apply(self, edit index: SubjectIndex) {
   if @becomes is some(entry) { index.put(@id, entry) } else { index.remove(@id) }
 }
 
@@ -67,4 +76,44 @@ fn is_too_deep(index: SubjectIndex, id: Str) -> Bool {
   above(index, id) is some(second)
     and above(index, second) is some(third)
     and above(index, third) is not none
+}
+
+// ## Moving inquiries
+
+// Only the difference between the leads before and after a change counts.
+pub type Difference { before: LeadFinder, after: LeadFinder }
+
+// Fails if the change would be refused.
+pub fn IndexChange.difference(self, db: State) -> Difference {
+  changed = @tried_on(db.index)
+  Difference { before: LeadFinder(db.sources, db.index), after: LeadFinder(db.sources, changed) }
+}
+
+// Returns the title of the source for which the inquiry comes back, if it does.
+pub fn Difference.brings_back(self, db: State, file: InquiryFile) -> Text? {
+  if file.inquiry.status is not :waiting { return none }
+  source_id = try @after.best_new_lead(@before, db.searches, file.id, file.inquiry)
+  db.sources.get(source_id)?.title else panic("a lead is in the catalog")
+}
+
+fn Difference.puts_back(self, db: State, file: InquiryFile) -> Bool {
+  file.inquiry.status is :returned
+    and not @after.has_lead(db.searches, file.id, file.inquiry)
+    and @before.has_lead(db.searches, file.id, file.inquiry)
+    and is_unsearched_since_return(db, file)
+}
+
+// Changes the index, and moves each inquiry that this affects.
+pub fn IndexChange.save(self, edit db: State, staff: Staff, now: Moment) {
+  difference = @difference(db)
+  @apply(edit db.index)
+
+  for id in db.inquiries.all().keys() {
+    file = access.file(db, staff, id)
+    if difference.brings_back(db, file) is some(title) {
+      steps.record(edit db, file, :returned(title), now)
+    } else if difference.puts_back(db, file) {
+      steps.record(edit db, file, :put_back, now)
+    }
+  }
 }

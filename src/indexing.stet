@@ -3,6 +3,7 @@ import calls { Edit, Seen }
 import extra/text_order
 import server/backend { Staff, Tx }
 import ./access
+import ./catalog { Returning }
 import ./index_change { IndexChange }
 import ./state { State }
 import ./subject_index { IndexEntry, OtherNames, max_other_names }
@@ -46,30 +47,41 @@ export query list(_staff: Staff, db: State) -> List<ListedEntry> {
   entries
 }
 
-fn save(edit db: State, change: IndexChange) {
-  _ = change.tried_on(db.index)
-  change.apply(edit db.index)
+pub type Preview = refused(reason: Text) | returning(List<Returning>)
+
+// The inquiries that saving an entry would bring back. `id` is none for a new one.
+export query would_return(staff: Staff, db: State, id: Text?, details: EntryDetails) -> Preview {
+  difference = (IndexChange { id: id else "", becomes: details.to_entry() }.difference(
+    db
+  )) catch refusal {
+    return :refused(refusal.message)
+  }
+
+  :returning(access.pick_from_files(db, staff, file => {
+    if difference.brings_back(db, file) is none { none } else { some(Returning(db, file)) }
+  }))
 }
 
-export mutation add(_staff: Staff, edit db: State, edit tx: Tx, details: EntryDetails) -> Text {
+export mutation add(staff: Staff, edit db: State, edit tx: Tx, details: EntryDetails) -> Text {
   id = tx.new_id()
-  save(edit db, IndexChange { id, becomes: details.to_entry() })
+  IndexChange { id, becomes: details.to_entry() }.save(edit db, staff, tx.now)
   id
 }
 
 export mutation correct(
   staff: Staff,
   edit db: State,
+  edit tx: Tx,
   id: Text,
   change: Edit<EntryDetails>,
 ) -> EntryDetails {
   corrected = change.over(EntryDetails(access.index_entry(db, staff, id))).to_entry()
-  save(edit db, IndexChange { id, becomes: corrected })
+  IndexChange { id, becomes: corrected }.save(edit db, staff, tx.now)
   EntryDetails(corrected)
 }
 
-export mutation remove(staff: Staff, edit db: State, seen: Seen<ListedEntry>) {
+export mutation remove(staff: Staff, edit db: State, edit tx: Tx, seen: Seen<ListedEntry>) {
   id = seen.value.id
   seen.check_unchanged(ListedEntry { id, details: EntryDetails(access.index_entry(db, staff, id)) })
-  save(edit db, IndexChange { id, becomes: none })
+  IndexChange { id, becomes: none }.save(edit db, staff, tx.now)
 }

@@ -159,6 +159,8 @@ test "an asker can't read or change the index" {
     entry = listed(vi, enter(vi, "Forge"))
     renamed = Edit.of(entry.details, EntryDetails { heading: "Smithy" })
     expect ann.send(Server.indexing.list()) fails e and e.kind is :forbidden
+    expect ann.send(Server.indexing.would_return(none, entry.details)) fails e
+      and e.kind is :forbidden
     expect enter(ann, "Pound") fails e and e.kind is :forbidden
     expect ann.send(Server.indexing.correct(entry.id, renamed)) fails e and e.kind is :forbidden
     expect ann.send(Server.indexing.remove(Seen.of(entry))) fails e and e.kind is :forbidden

@@ -18,8 +18,8 @@ pub type ReplyText = Text
 pub data Reply { signed: Text, text: ReplyText }
 
 // The asker sees every step, so nothing private belongs in one. An inquiry is `put_back` to wait
-// if it returned for a source that had been cataloged by mistake, and `put_back_by_refiling` if a
-// refiling took its last lead.
+// if a change to the catalog or the index took its last lead, and `put_back_by_refiling` if a
+// refiling did.
 pub type Step =
   | answered(Reply)
   | nothing_found(Reply)

@@ -3,7 +3,7 @@ import ../share/years { Years }
 import ./inquiry { Inquiry }
 import ./source { Source }
 import ./state { State }
-import ./subject_index { SubjectIndex, Topic, covers, keys_of, lineage, nearest, topic }
+import ./subject_index { SubjectIndex, covers, keys_of, lineage, nearest, topic }
 import ./subjects { Subject }
 
 // Whether the source covers the inquiry's subject and at least one of its years.
@@ -123,36 +123,4 @@ fn best_first(index: SubjectIndex, catalog: [(Text, Source)], asked: Inquiry) ->
 
   found.sort_by(lead => rank(lead.shared_years, lead.levels_up, lead.source.years))
   found
-}
-
-// Counts leads for a list of inquiries. `for_inquiry` would copy a subject's sources for each one.
-pub type Counter {
-  years_covered: Map<Topic, Map<Text, Years>>,  // by topic, and then by source's id
-}
-
-pub fn Counter.new(db: State) -> Counter {
-  var years_covered = Map<Topic, Map<Text, Years>>()
-  for row in db.sources.all() {
-    held = row.value()
-    for subject in held.subjects {
-      years_covered.get_or_insert(topic(db.index, subject.match_key), Map())[row.key()] = held.years
-    }
-  }
-
-  Counter { years_covered }
-}
-
-pub fn Counter.count(self, db: State, inquiry_id: Str, asked: Inquiry) -> Int {
-  searched = Set.of(db.searches.all().under(inquiry_id).map(row => row.key().1))
-  levels = lineage(db.index, asked.subject).filter_map(it => @years_covered.get(it))
-  var count = 0
-  for level, on_topic in levels {
-    count += on_topic.count((source_id, covered) => {
-      covered.overlap(asked.years) is not none
-        and not searched.has(source_id)
-        and not levels[..level].any(nearer => nearer.has(source_id))
-    })
-  }
-
-  count
 }

@@ -1,4 +1,5 @@
 import ../share/years { Year, Years }
+import ./lead_finder { LeadFinder }
 import ./search { Search }
 import ./state { mill_inquiry, mill_ledger, put_entry }
 import ./subjects { Subject }
@@ -50,7 +51,9 @@ type Offset = Int where 0 <= it <= 12
 data Shelved { topics: List<Name>, start: Offset, length: Offset, searched_for: Name? }
 
 // The sources begin from 1868 to 1904, and the inquiry about the mill is for 1880 to 1900.
-test "a list counts as many leads as an inquiry has" (catalog: List<Shelved>) {
+test "a finder for many inquiries agrees with one inquiry's list of leads" (
+  catalog: List<Shelved>,
+) {
   var db = State {}
   if each(false, true) {
     put_entry(edit db, "Village")
@@ -73,5 +76,11 @@ test "a list counts as many leads as an inquiry has" (catalog: List<Shelved>) {
   }
 
   asked = mill_inquiry(:open)
-  expect Counter(db).count(db, "mill", asked) == for_inquiry(db, "mill", asked).size
+  (finder, found) = (LeadFinder(db.sources, db.index), for_inquiry(db, "mill", asked))
+  expect finder.count(db.searches, "mill", asked) == found.size
+  expect finder.has_lead(db.searches, "mill", asked) == not found.is_empty()
+
+  no_index = State {}.index
+  expect finder.best_new_lead(LeadFinder(db.sources, no_index), db.searches, "mill", asked)
+    == found.first_where(it => not matches(no_index, it.source, asked))?.source_id
 }

@@ -35,9 +35,12 @@ fn SourceChange.puts_back(self, db: State, file: InquiryFile) -> Bool {
 pub fn has_returned_for_nothing(db: State, file: InquiryFile) -> Bool {
   claim if result { has_no_lead(db, file) }
 
+  is_unsearched_since_return(db, file) and leads.for_inquiry(db, file.id, file.inquiry).is_empty()
+}
+
+pub fn is_unsearched_since_return(db: State, file: InquiryFile) -> Bool {
   returned_at = file.inquiry.history.last_where(it => it.step is :returned(_))?.at else return false
-  leads.for_inquiry(db, file.id, file.inquiry).is_empty()
-    and db.searches.all().under(file.id).values().all(made => made.searched_at < returned_at)
+  db.searches.all().under(file.id).values().all(made => made.searched_at < returned_at)
 }
 
 // Changes the catalog, and moves each inquiry that this affects.

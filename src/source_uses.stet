@@ -3,6 +3,7 @@ import server/backend { Staff }
 import ./access
 import ./catalog { Entry }
 import ./desk { Summary, summarize }
+import ./lead_finder { LeadFinder }
 import ./leads
 import ./research { EarlierFiling, earlier_filing }
 import ./search { Outcome }
@@ -17,14 +18,14 @@ pub data SourceUses { entry: Entry, to_search: List<NeededSearch>, searched: Lis
 
 export query of_source(staff: Staff, db: State, id: Text) -> SourceUses {
   held = access.source(db, staff, id)
-  counter = leads.Counter(db)
+  finder = LeadFinder(db.sources, db.index)
   concerned = access.pick_from_files(db, staff, file => {
     is_lead = file.inquiry.is_unanswered() and leads.matches(db.index, held, file.inquiry)
     logged = db.searches.get((file.id, id))
     if not is_lead and logged is none { return none }
     made_for = if logged is some(made) { earlier_filing(file.inquiry, made) } else { none }
     matched_subject = leads.matched_subject(db.index, held, file.inquiry)
-    some((summarize(db, staff, counter, file), made_for, matched_subject))
+    some((summarize(db, staff, finder, file), made_for, matched_subject))
   })
 
   var found = SourceUses { entry: Entry(id, held), to_search: [], searched: [] }
