@@ -64,7 +64,7 @@ pub fn for_inquiry(db: State, inquiry_id: Str, asked: Inquiry) -> List<Lead> {
 }
 
 // Returns their ids, in the order that they were cataloged.
-fn sources_covering(db: State, asked: Subject) -> List<Text> {
+pub fn sources_covering(db: State, asked: Subject) -> List<Text> {
   var ids = Set<Text>()
   for match_key in lineage(db.index, asked).flat_map(it => keys_of(db.index, it)) {
     for id in db.sources.all_with_key(it => it.subject, match_key).keys() { ids.add(id) }

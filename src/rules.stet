@@ -2,6 +2,7 @@
 import server/private_rows { Private }
 import server/saved_state { Tx }
 import ./inquiry { Event, Inquiry, Status }
+import ./lead_finder { LeadFinder }
 import ./leads
 import ./roles { Role }
 import ./search { notes_owner }
@@ -208,9 +209,10 @@ pub fn follows_new_steps(before: State, after: State) -> Bool {
 }
 
 pub fn puts_back_only_without_leads(before: State, after: State) -> Bool {
+  finder = finder_for(before, after)
   all_edits(before, after, (id, was, asked) => {
     is_put_back = new_events(was, asked).any(it => it.step is :put_back | :put_back_by_refiling)
-    not is_put_back or not has_any_lead(after, id)
+    not is_put_back or not has_any_lead(after, finder, id)
   })
 }
 
@@ -240,6 +242,15 @@ fn reaches_top(index: SubjectIndex, id: Str) -> Bool {
   third.part_of is none
 }
 
+// All that a change to the index may do besides is to bring an inquiry back or put one back.
+pub fn rewords_nothing(before: State, after: State) -> Bool {
+  has_same_index(before, after)
+    or (after.sources.all_changes(before.sources, (_, _, _) => false)
+      and all_edits(before, after, (_, was, asked) => {
+        is_filed_alike(was, asked) and was.status is :waiting | :returned
+      }))
+}
+
 // ## Returning to the desk
 
 // The rules below compare keys, and people see names.
@@ -267,7 +278,13 @@ fn has_lead(db: State, id: Str, source_id: Str) -> Bool {
   leads.matches(db.index, held, opened(stored)) and not db.searches.has((id, source_id))
 }
 
-fn has_any_lead(db: State, id: Str) -> Bool {
+// A change to the index can move thousands of inquiries, which is too many to read the sources of
+// each. Any other change is spared the making of a finder.
+fn finder_for(before: State, after: State) -> LeadFinder? {
+  if has_same_index(before, after) { none } else { LeadFinder(after.sources, after.index) }
+}
+
+fn has_any_lead(db: State, finder: LeadFinder?, id: Str) -> Bool {
   claim result
     == (db.inquiries.row(id) is some(stored) and any source_id: Text {
       db.sources.row(source_id) is some(held)
@@ -275,42 +292,60 @@ fn has_any_lead(db: State, id: Str) -> Bool {
         and db.searches.row((id, source_id)) is none
     })
 
-  db.sources.all().keys().any(source_id => has_lead(db, id, source_id))
+  stored = db.inquiries.get(id) else return false
+  asked = opened(stored)
+  if finder is some(quick) { return quick.has_lead(db.searches, id, asked) }
+  leads.sources_covering(db, asked.subject).any(source_id => has_lead(db, id, source_id))
 }
 
 pub fn returns_only_for_leads(before: State, after: State) -> Bool {
+  finder = finder_for(before, after)
   after.inquiries.all_changes(before.inquiries, (id, _, _) => {
     has_returned =
       status_in(before, id) == :waiting and status_in(after, id) is some(:open | :returned)
-    not has_returned or has_any_lead(after, id)
+    not has_returned or has_any_lead(after, finder, id)
   })
 }
 
-// A lead can come from a change to a source, an inquiry or a search.
+// A lead can come from a change to a source, an inquiry, a search or the index.
 pub fn misses_no_new_lead(before: State, after: State) -> Bool {
+  finder = finder_for(before, after)
   after.sources.all_changes(before.sources, (source_id, _, _) => {
     after.inquiries.all().keys().all(id => not is_missed(before, after, id, source_id))
   })
     and after.inquiries.all_changes(before.inquiries, (id, _, _) => {
-      status_in(after, id) != :waiting or not gains_a_lead(before, after, id)
+      status_in(after, id) != :waiting
+        or (finder is not none and not has_any_lead(after, finder, id))
+        or not gains_a_lead(before, after, id)
     })
     and after.searches.all_changes(
       before.searches,
       (key, _, _) => not is_missed(before, after, key.0, key.1),
     )
+    and (if finder is some(quick) { misses_none_by_index(before, after, quick) } else { true })
+}
+
+fn misses_none_by_index(before: State, after: State, finder: LeadFinder) -> Bool {
+  earlier = LeadFinder(before.sources, before.index)
+  after.inquiries.all().keys().all(id => {
+    stored = after.inquiries.get(id) else return true
+    opened(stored).status is not :waiting
+      or finder.best_new_lead(earlier, after.searches, id, opened(stored)) is none
+  })
 }
 
 fn gains_a_lead(before: State, after: State, id: Str) -> Bool {
   claim if identical(before.sources, after.sources)
       and identical(before.searches, after.searches)
+      and identical(before.index, after.index)
       and before.inquiries.row(id) is some(was)
       and after.inquiries.row(id) is some(row)
       and is_filed_alike(opened(was), opened(row)) {
     not result
   }
 
-  after.sources.all()
-    .keys()
+  stored = after.inquiries.get(id) else return false
+  leads.sources_covering(after, opened(stored).subject)
     .any(source_id => has_lead(after, id, source_id) and not has_lead(before, id, source_id))
 }
 

@@ -190,6 +190,12 @@ pub State is saved_state.Stored {
     )
     proved require kept_steps
 
+    kept_wording = tx.keeps_rule(
+      "the index never rewords a source or an inquiry, or moves one that's answered or withdrawn",
+      rules.rewords_nothing(before, after),
+    )
+    proved require kept_wording
+
     tx.guard_rule(
       "only volunteers can set someone else's name",
       rules.may_set_names(before, after, tx),

@@ -433,3 +433,51 @@ test "each entry is within three levels of the top, and so isn't part of itself"
       == rule
   }
 }
+
+// Ann has asked about the mill, and the ledger is on the parish.
+fn with_parish_ledger(status: Status, is_mill_in_parish: Bool) -> State {
+  var db = with_inquiry(status)
+  db.sources.put("ledger", Source { ..mill_ledger(), subjects: [Subject("Parish")] })
+  put_entry(edit db, "Parish")
+  if is_mill_in_parish { put_entry(edit db, "Mill", part_of: "Parish") }
+  db
+}
+
+// Returns the rule that's broken by a change to the index that leaves the inquiry with this status.
+fn broken_with_index(had_lead: Bool, has_lead: Bool, from: Status, to: Status) -> Text {
+  broken_rule(with_parish_ledger(from, had_lead), "vi", :volunteer, db => {
+    put_entry(edit db, "Mill", also: "Old Mill", part_of: if has_lead { "Parish" } else { none })
+    step: Step = if to is :returned { :returned("Mill ledger") } else { :put_back }
+    if to != from { save_inquiry(edit db, with_history(to, [step])) }
+  })
+}
+
+test broken_with_index {
+  false, true, :waiting, :returned => ""
+  false, true, :waiting, :waiting  => "a waiting inquiry that gains a lead returns"
+  true, true, :waiting, :waiting   => ""
+  true, false, :waiting, :returned => "a waiting inquiry returns only if it has a lead"
+  true, false, :returned, :waiting => ""
+  true, true, :returned, :waiting  => "an inquiry is put back only if it has no lead"
+}
+
+test "the index never rewords a source or an inquiry, or moves one that's answered or withdrawn" {
+  rule = "the index never rewords a source or an inquiry, or moves one that's answered or withdrawn"
+  harm = each("source", "inquiry", "answer")
+  before = with_inquiry(if harm == "answer" { :answered } else { :returned })
+  has_index_changed = each(false, true)
+  broken = broken_rule(before, "vi", :volunteer, db => {
+    if has_index_changed { put_entry(edit db, "Water Mill", also: "Mill") }
+    match harm {
+      "source" =>
+        db.sources.put("ledger", Source { ..mill_ledger(), subjects: [Subject("Water Mill")] })
+      "inquiry" => save_inquiry(edit db, Inquiry {
+        ..with_history(:returned, [:refiled("Mill", mill_inquiry(:open).years)]),
+        subject: Subject("Water Mill"),
+      })
+      else => set_status(edit db, :answered)
+    }
+  })
+
+  expect broken == if has_index_changed { rule } else { "" }
+}
