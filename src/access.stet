@@ -100,6 +100,14 @@ pub fn asked_subjects(db: State, user: User) -> List<Subject> {
   found
 }
 
+// All of the names in the index. An asker gets none.
+pub fn indexed_subjects(db: State, user: User) -> List<Subject> {
+  claim if user.role < Role.volunteer.rank() { result.is_empty() }
+
+  if user.role < Role.volunteer.rank() { return [] }
+  db.index.all().values().flat_map(entry => entry.names())
+}
+
 pub fn source(db: State, _staff: Staff, id: Str) -> Source {
   db.sources.get(id) else fail calls.not_found("That source is no longer in the catalog.")
 }

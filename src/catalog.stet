@@ -53,11 +53,13 @@ export query list(_staff: Staff, db: State) -> List<Entry> {
   db.sources.all().reversed().to_list().map(((id, saved)) => Entry(id, saved))
 }
 
-// What to offer someone who is typing a subject. Volunteers also get those of unanswered inquiries,
-// so that they catalog a new source in the words that were asked.
+// What to offer someone who is typing a subject. Volunteers also get the index's names, and the
+// subjects of unanswered inquiries, so that they catalog a new source in the words that were asked.
 export query known_subjects(user: User, db: State) -> List<Text> {
   names_in_order(
-    db.sources.all().values().flat_map(it => it.subjects) + access.asked_subjects(db, user)
+    db.sources.all().values().flat_map(it => it.subjects)
+      + access.indexed_subjects(db, user)
+      + access.asked_subjects(db, user)
   )
 }
 

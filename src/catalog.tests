@@ -3,6 +3,7 @@ import server/scenarios { TestClient, wait }
 import ../share/years { Year }
 import ./account { joined }
 import ./asking { ask_about }
+import ./indexing { enter }
 import ./main { play }
 import ./people { invited }
 import ./returns { left_waiting, status_of }
@@ -263,6 +264,25 @@ test "only volunteers are offered the subjects of unanswered inquiries" {
     ann.send(Server.asking.withdraw(ask_about(ann, "Inn", 1850, 1899)))
     expect vi.send(Server.catalog.known_subjects()) == ["Flood", "Mill"]
     expect joined("bo").send(Server.catalog.known_subjects()) == ["Mill"]
+  })
+}
+
+test "only volunteers are offered the index's names" with test_tabs {
+  play(() => {
+    (vi, ann) = (volunteer("vi"), joined("ann"))
+    _ = enter(vi, "Blacksmiths", also: ["Farrier"])
+    (cataloging, refiling) =
+      (vi.open_tab("/catalog/new"), vi.open_tab("/desk/{ask_about(ann, "Chapel", 1850, 1899)}"))
+    cataloging.type("Subjects", "farr")
+    expect cataloging.texts(css("[role=option]")) == ["farr", "Farrier"]
+    refiling.click("Refile")
+    refiling.type("Subject", "farr")
+    expect refiling.texts(css("[role=option]")) == ["Farrier"]
+
+    asking = ann.open_tab("/ask")
+    asking.type("Subject", "farr")
+    expect asking.count(css("[role=option]")) == 0
+    expect ann.send(Server.catalog.known_subjects()).is_empty()
   })
 }
 

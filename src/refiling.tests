@@ -4,6 +4,7 @@ import server/scenarios { TestClient, checkpoint, move_clock, wait }
 import ../share/years { Year }
 import ./account { joined }
 import ./catalog { shelve, volunteer }
+import ./indexing { enter, revise }
 import ./main { play }
 import ./replies { reply_to }
 import ./returns { left_waiting, status_of }
@@ -156,6 +157,32 @@ test "a search says what it was made for, while its inquiry is filed otherwise" 
     refile_as(vi, id, "the forge", 1850, 1855)
     tab.reload()
     expect tab.is_visible("Rate book") and tab.count(css(".made-for")) == 0
+  })
+}
+
+test "two names of one entry are no difference to a search, while the index has them" {
+  play(() => {
+    (vi, ann) = (volunteer("vi"), joined("ann"))
+    forge = enter(vi, "Forge", also: ["Smithy"], part_of: enter(vi, "Ashby"))
+    (id, roll) =
+      (left_waiting(ann, vi, "Smithy", 1800, 1810), shelve(vi, "Roll", "Chapel", 1800, 1810))
+    search_in_vain(vi, id, roll)
+    (subject, last): (SubjectName, Year) = each(("Forge", 1810), ("Forge", 1811), ("Ashby", 1810))
+    refile_as(vi, id, subject, 1800, last)
+    for is_one_entry in [true, false] {
+      if not is_one_entry { revise(vi, forge, (edit it) => it.other_names.clear()) }
+      for mark in [
+        vi.send(Server.research.dossier(id)).searches[0].made_for,
+        vi.send(Server.source_uses.of_source(roll)).searched[0].made_for,
+      ] {
+        expect (mark.map(it => "{it.subject}, {it.years.label()}") else "")
+          == if is_one_entry and subject == "Forge" and last == 1810 {
+            ""
+          } else {
+            "Smithy, 1800–1810"
+          }
+      }
+    }
   })
 }
 

@@ -11,6 +11,7 @@ import ./search { Search }
 import ./searching { Findings }
 import ./source { Source, SourceKind }
 import ./state { State }
+import ./subject_index { SubjectIndex, topic }
 
 pub data SourceLine {
   key id: Text,
@@ -28,11 +29,12 @@ pub fn SourceLine.new(id: Str, held: Source) -> SourceLine {
 pub data EarlierFiling { subject: Text, years: Years }
 
 // Returns how the inquiry was filed when the search was logged, or none if it's filed so now.
-pub fn earlier_filing(asked: Inquiry, made: Search) -> EarlierFiling? {
+pub fn earlier_filing(index: SubjectIndex, asked: Inquiry, made: Search) -> EarlierFiling? {
   for position, event in asked.history {
     if event.step is :refiled(subject, years) and made.is_before(position, event.at) {
-      is_same =
-        years == asked.years and plain_spelling(subject) == plain_spelling(asked.subject.name)
+      is_same = years == asked.years
+        and topic(index, plain_spelling(subject))
+          == topic(index, plain_spelling(asked.subject.name))
       return if is_same { none } else { EarlierFiling { subject, years } }
     }
   }
@@ -155,7 +157,7 @@ fn logged_searches(db: State, staff: Staff, id: Str, asked: Inquiry) -> List<Log
     source: SourceLine(source_id, access.source(db, staff, source_id)),
     volunteer: account.name_of(db, made.volunteer_id),
     searched_at: made.searched_at,
-    made_for: earlier_filing(asked, made),
+    made_for: earlier_filing(db.index, asked, made),
     notes: Findings(access.notes(db, staff, id, source_id)),
     may_change: access.may_change_search(staff.id, staff.role, made),
   })

@@ -18,7 +18,7 @@ fn refiled_from(names: [Str]) -> Inquiry {
 // Returns the subject that's shown beside a search that the first release saved at this time.
 fn old_search_mark(names: [Str], time: Duration) -> Text {
   made = Search { volunteer_id: "vi", searched_at: Moment.epoch() + time }
-  earlier_filing(refiled_from(names), made)?.subject else ""
+  earlier_filing(State {}.index, refiled_from(names), made)?.subject else ""
 }
 
 test old_search_mark {

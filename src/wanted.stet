@@ -5,6 +5,7 @@ import ../share/years
 import ../share/years { Years }
 import ./access
 import ./state { State }
+import ./subject_index { Topic, topic }
 import ./subjects { Subject }
 
 // A new source on this subject, in any of these years, would bring an inquiry back.
@@ -22,17 +23,20 @@ export query list(staff: Staff, db: State) -> List<Want> {
     some(Waiting { subject: asked.subject, years: asked.years, asked_at: asked.asked_at })
   })
 
-  var by_subject = Map<Text, List<Waiting>>()
+  var by_subject = Map<Topic, List<Waiting>>()
   for waiting in all_waiting.sorted_by(it => it.asked_at) {
-    by_subject.get_or_insert(waiting.subject.match_key, []).push(waiting)
+    by_subject.get_or_insert(topic(db.index, waiting.subject.match_key), []).push(waiting)
   }
 
-  by_subject.values().map(waiting => want_for(waiting)).sorted_by(want => -want.inquiry_count)
+  by_subject
+    .map((wanted, waiting) => want_for(db, wanted, waiting))
+    .sorted_by(want => -want.inquiry_count)
 }
 
-fn want_for(oldest_first: [Waiting]) -> Want {
+fn want_for(db: State, wanted: Topic, oldest_first: [Waiting]) -> Want {
+  entry = if wanted is :indexed(id) { db.index.get(id) } else { none }
   Want {
-    subject: oldest_first[0].subject.name,
+    subject: entry?.heading.name else oldest_first[0].subject.name,
     years: years.merged(oldest_first.map(it => it.years)).map(span => span.label()).join(", "),
     inquiry_count: oldest_first.size,
     first_asked_at: oldest_first[0].asked_at,

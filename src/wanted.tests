@@ -3,6 +3,7 @@ import server/scenarios
 import ./account { joined }
 import ./asking { ask_about }
 import ./catalog { volunteer }
+import ./indexing { enter }
 import ./main { play }
 import ./returns { left_waiting }
 
@@ -18,6 +19,22 @@ test "the wanted list groups waiting inquiries by subject" with scenarios, test_
     expect vi.open_tab("/wanted").texts(css("tbody td")) == [
       "Mill", "1750–1760, 1880–1910", "3", "Mar 1, 2027",
       "Flood", "1912", "1", "Mar 1, 2027",
+    ]
+  })
+}
+
+test "an entry's names share a line under its heading, and its parts have their own"
+    with scenarios, test_tabs {
+  play(() => {
+    (vi, ann) = (volunteer("vi"), joined("ann"))
+    _ = enter(vi, "Forge Yard", part_of: enter(vi, "Forge", also: ["Smithy"]))
+    _ = left_waiting(ann, vi, "Smithy", 1800, 1810)
+    _ = left_waiting(ann, vi, "the forge", 1805, 1820)
+    _ = left_waiting(ann, vi, "forge yard", 1900, 1900)
+
+    expect vi.open_tab("/wanted").texts(css("tbody td")) == [
+      "Forge", "1800–1820", "2", "Mar 1, 2027",
+      "Forge Yard", "1900", "1", "Mar 1, 2027",
     ]
   })
 }
