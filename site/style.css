@@ -72,6 +72,10 @@ textarea { min-height: 7rem }
 .facts dt { color: var(--muted-foreground) }
 .facts > * { margin: 0 }
 
+/* The subject index */
+.halves { display: grid; grid-template-columns: repeat(2, minmax(0, 1fr)); gap: 2.5rem; align-items: start }
+.entry-tree { max-height: 70vh; border: 1px solid var(--border); border-radius: var(--radius); background: var(--card) }
+
 /* Lists of sources and inquiries */
 .entries { padding: 0; list-style: none; border: 1px solid var(--border); border-radius: var(--radius); background: var(--card) }
 .entries > li { display: grid; gap: .6rem; margin: 0; padding: 1rem 1.25rem }
@@ -93,10 +97,10 @@ a.entry-title:hover { text-decoration: underline }
 .track div { min-width: 2px; height: 100%; background: var(--ring) }
 
 @media (width < 56rem) {
-  .dossier, .with-aside { grid-template-columns: minmax(0, 1fr); gap: 2rem }
+  .dossier, .with-aside, .halves { grid-template-columns: minmax(0, 1fr); gap: 2rem }
 }
 
-/* A volunteer's five links need the whole bar on a tablet. */
+/* A volunteer's six links need the whole bar on a tablet. */
 @media (width < 72rem) {
   .shell > header a .wide-only { display: none }
 }

@@ -1,4 +1,5 @@
 import tasks
+import test_tabs { BrowserTab, css }
 import server/scenarios { TestClient }
 import ./account { joined }
 import ./catalog { volunteer }
@@ -164,5 +165,39 @@ test "an asker can't read or change the index" {
     expect enter(ann, "Pound") fails e and e.kind is :forbidden
     expect ann.send(Server.indexing.correct(entry.id, renamed)) fails e and e.kind is :forbidden
     expect ann.send(Server.indexing.remove(Seen.of(entry))) fails e and e.kind is :forbidden
+  })
+}
+
+// ## The Subjects screen
+
+// Returns each row of the tree, after its level.
+fn tree_rows(tab: BrowserTab) -> List<Text> {
+  tab.texts(css("[role=treeitem]")).map(row => {
+    level = [1, 2, 3].first_where(n => tab.texts(css("[aria-level='{n}']")).has(row))
+    "{level else 0} {row}"
+  })
+}
+
+test "the screen nests the entries, and a search finds one by any name" with test_tabs {
+  play(() => {
+    vi = volunteer("vi")
+    tab = vi.open_tab("/desk")
+    tab.click("Subjects")
+    expect tab.is_visible("The index has no entries yet.")
+    _ = (enter(vi, "Church", also: ["St Mary's", "Old Minster"]), enter_ashby(vi))
+    tab.reload()
+    church = "1 Church also St Mary's · Old Minster"
+    expect tree_rows(tab)
+      == ["1 Ashby", "2 High Street also High St", "3 12 High Street", "3 14 High Street", church]
+
+    tab.type("Search the index", "high 14")
+    expect tree_rows(tab) == ["1 Ashby", "2 High Street also High St", "3 14 High Street"]
+    for typed in ["minst", "the st. marys"] {
+      tab.type("Search the index", typed)
+      expect tree_rows(tab) == [church]
+    }
+
+    tab.type("Search the index", "?")
+    expect tab.is_visible("No entry has a name like that.")
   })
 }

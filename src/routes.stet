@@ -17,6 +17,7 @@ import ./returns
 import ./searching
 import ./source_uses
 import ./state { database }
+import ./unindexed
 import ./wanted
 
 // To keep one user from filling the server, add `calls_per_tenant` (`stet doc OVERLOAD`).
@@ -41,6 +42,7 @@ pub fn add(edit router: backend.Router) {
   returns.add_routes(edit router)
   searching.add_routes(edit router)
   source_uses.add_routes(edit router)
+  unindexed.add_routes(edit router)
   wanted.add_routes(edit router)
   backend.add_sign_out(edit router, database)
   router.background(() => account_mail.send_codes(database))

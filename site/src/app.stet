@@ -16,6 +16,7 @@ import ./people_screen
 import ./reset_screens
 import ./source_forms
 import ./source_screen
+import ./subjects_screen
 import ./wanted_screen
 import ./welcome { Welcome }
 

@@ -39,6 +39,7 @@ pub view Shell(children: view()) in Layout {
         if @me.is_volunteer {
           <NavLink section="desk"><Icon name={icons.inbox}/>"Desk"</NavLink>
           <NavLink section="catalog"><Icon name={icons.library_big}/>"Catalog"</NavLink>
+          <NavLink section="subjects"><Icon name={icons.list_tree}/>"Subjects"</NavLink>
           <NavLink section="wanted"><Icon name={icons.megaphone}/>"Wanted"</NavLink>
         }
         <NavLink section="inquiries"><Icon name={icons.mail}/>"My inquiries"</NavLink>

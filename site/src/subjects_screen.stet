@@ -1,0 +1,103 @@
+// The subject index, and the subjects that aren't in it yet.
+import text_search
+import extra/data_table { DataTable, column }
+import extra/tree_view
+import ../../share/spelling { plain_spelling }
+import ../../src/indexing { EntryDetails, ListedEntry }
+import ../../src/unindexed { LooseSubject }
+import ./layout { PageHeading, Shell }
+
+view SubjectsScreen(edit search: Text = "") at "/subjects" in Shell {
+  live entries = await Server.indexing.list()
+  live loose = await Server.unindexed.list()
+
+  <PageHeading
+    title="Subjects"
+    subtitle="Other names for a subject, and what it's part of. A source also covers every entry below its own."
+  />
+  <div class="halves">
+    <div class="stack" id="index">
+      <h2>"The index ({@entries.size.with_commas()})"</h2>
+      if @entries.is_empty() {
+        <p class="muted">"The index has no entries yet."</p>
+      } else {
+        <input
+          type="search"
+          aria-label="Search the index"
+          placeholder="Search the index"
+          value={edit @search}
+        />
+        // The key opens every branch for each new search.
+        <EntryTree key={@search} items={outline(@entries, @search)}/>
+      }
+    </div>
+    <LooseSubjects subjects={@loose}/>
+  </div>
+}
+
+// Returns the entries whose names have each word that was typed, as it's spelled or as it's matched.
+pub fn entries_with(entries: [ListedEntry], typed: Str) -> List<ListedEntry> {
+  if typed.is_blank() { return entries }
+  plain = plain_spelling(typed)
+  entries.filter(entry => {
+    names = [entry.details.heading] + entry.details.other_names
+    has_words(names.join(" "), typed)
+      or (not plain.is_empty() and has_words(names.map(it => plain_spelling(it)).join(" "), plain))
+  })
+}
+
+fn has_words(text: Str, typed: Str) -> Bool {
+  typed.words().all(word => text_search.contains(text, word))
+}
+
+// The entries that are found, under those that they're part of.
+fn outline(entries: [ListedEntry], typed: Str) -> List<tree_view.Item> {
+  found = Set.of(entries_with(entries, typed).map(it => it.id))
+  var parts = Map<Text, List<ListedEntry>>()  // Those at the top are under "".
+  for entry in entries { parts.get_or_insert(entry.details.part_of else "", []).push(entry) }
+  items_under("", parts, found)
+}
+
+fn items_under(
+  id: Str,
+  parts: Map<Text, List<ListedEntry>>,
+  found: Set<Text>,
+) -> List<tree_view.Item> {
+  (parts.get(id) else return []).filter_map(entry => {
+    children = items_under(entry.id, parts, found)
+    if children.is_empty() and not found.has(entry.id) { return none }
+    others = entry.details.other_names
+    some(tree_view.Item {
+      id: entry.id,
+      label: entry.details.heading,
+      detail: if others.is_empty() { "" } else { "also {others.join(" · ")}" },
+      children,
+      starts_open: true,
+    })
+  })
+}
+
+view EntryTree(items: [tree_view.Item]) {
+  if items.is_empty() {
+    <p class="muted">"No entry has a name like that."</p>
+  } else {
+    <tree_view.Tree class="entry-tree" items={items} label="Entries"/>
+  }
+}
+
+view LooseSubjects(subjects: List<LooseSubject>) {
+  live columns = [
+    column("name", "Subject", cell_class: "wrap"),
+    column("source_count", "Sources"),
+    column("inquiry_count", "Inquiries"),
+  ]
+  live table = data_table.table(subjects, subject => subject.name, @columns)
+
+  <div class="stack" id="loose">
+    <hgroup>
+      <h2>"In no entry ({subjects.size.with_commas()})"</h2>
+      <p>"The subjects of sources and of unanswered inquiries."</p>
+    </hgroup>
+    <DataTable table={@table} label="Subjects in no entry" empty="There are none."/>
+  </div>
+}
