@@ -182,7 +182,7 @@ test "the screen nests the entries, and a search finds one by any name" with tes
   play(() => {
     vi = volunteer("vi")
     tab = vi.open_tab("/desk")
-    tab.click("Subjects")
+    tab.click("Subjects index")
     expect tab.is_visible("The index has no entries yet.")
     _ = (enter(vi, "Church", also: ["St Mary's", "Old Minster"]), enter_ashby(vi))
     tab.reload()

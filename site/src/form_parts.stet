@@ -85,11 +85,11 @@ fn is_either_in_other(one: Str, other: Str) -> Bool {
     and (text_search.contains(one, other) or text_search.contains(other, one))
 }
 
-pub view SubjectField(edit subject: Draft<SubjectName>) {
+pub view SubjectField(edit subject: Draft<SubjectName>, label: Str = "Subject") {
   live known = Server.catalog.known_subjects()
 
   <div class="stack tight">
-    <label for="subject">"Subject"</label>
+    <label for="subject">{label}</label>
     <combobox.Combobox
       id="subject"
       form-part={edit @subject}

@@ -39,7 +39,10 @@ pub view Shell(children: view()) in Layout {
         if @me.is_volunteer {
           <NavLink section="desk"><Icon name={icons.inbox}/>"Desk"</NavLink>
           <NavLink section="catalog"><Icon name={icons.library_big}/>"Catalog"</NavLink>
-          <NavLink section="subjects"><Icon name={icons.list_tree}/>"Subjects"</NavLink>
+          // The label tells this from the source form's field, for those who go by names.
+          <NavLink section="subjects" aria-label="Subjects index">
+            <Icon name={icons.list_tree}/>"Subjects"
+          </NavLink>
           <NavLink section="wanted"><Icon name={icons.megaphone}/>"Wanted"</NavLink>
         }
         <NavLink section="inquiries"><Icon name={icons.mail}/>"My inquiries"</NavLink>
@@ -63,8 +66,8 @@ pub view Shell(children: view()) in Layout {
   <toasts.ToastList/>
 }
 
-view NavLink(section: Str, children: view()) {
-  <a href="/{section}" aria-current={if router.segments().first() == section { "page" }}>
+view NavLink(section: Str, children: view(), ...a) {
+  <a href="/{section}" aria-current={if router.segments().first() == section { "page" }} ...>
     children()
   </a>
 }
