@@ -27,7 +27,7 @@ h2 { font: 700 1.4rem/1.25 var(--font-heading) }
 
 /* Forms */
 .tight { --gap: .35rem }
-#source { width: 100% }
+#source, #part-of { width: 100% }
 .paper-form { width: 100%; max-width: 44rem }
 dialog:has(textarea) { width: 38rem }
 .with-aside { display: grid; grid-template-columns: minmax(0, 2fr) minmax(0, 1fr); gap: 2.5rem; align-items: start }
@@ -75,6 +75,7 @@ textarea { min-height: 7rem }
 /* The subject index */
 .halves { display: grid; grid-template-columns: repeat(2, minmax(0, 1fr)); gap: 2.5rem; align-items: start }
 .entry-tree { max-height: 70vh; border: 1px solid var(--border); border-radius: var(--radius); background: var(--card) }
+.entry-tree .tree-row { padding-inline-start: calc(.25rem + var(--depth) * 1.5rem); font-size: 1rem }
 
 /* Lists of sources and inquiries */
 .entries { padding: 0; list-style: none; border: 1px solid var(--border); border-radius: var(--radius); background: var(--card) }
@@ -100,7 +101,11 @@ a.entry-title:hover { text-decoration: underline }
   .dossier, .with-aside, .halves { grid-template-columns: minmax(0, 1fr); gap: 2rem }
 }
 
-/* A volunteer's six links need the whole bar on a tablet. */
+/* A volunteer's six links have no room for icons in the top bar, and need all of it on a tablet. */
+@media (width >= 48rem) {
+  .shell > header nav:has(a:nth-of-type(6)) svg { display: none }
+}
+
 @media (width < 72rem) {
   .shell > header a .wide-only { display: none }
 }

@@ -114,12 +114,7 @@ fn sort_by_column(edit inquiries: List<Summary>, query: Query) {
   if order.is_descending { inquiries.reverse() }
 }
 
-pub fn summarize(
-  db: State,
-  staff: Staff,
-  finder: LeadFinder,
-  file: access.InquiryFile,
-) -> Summary {
+pub fn summarize(db: State, staff: Staff, finder: LeadFinder, file: access.InquiryFile) -> Summary {
   Inquiry { kind, subject, years, question, asked_at, status, .. } = file.inquiry
   Summary {
     id: file.id,

@@ -14,6 +14,7 @@ import ./subjects { Subject }
 pub data IndexChange { id: Text, becomes: IndexEntry? }
 
 // ## Refusals
+// They name no field, since its list of suggestions would open and cover the reason.
 
 // Returns the index as this change would leave it, or fails with the reason for refusing it.
 fn IndexChange.tried_on(self, index: SubjectIndex) -> SubjectIndex {
@@ -31,8 +32,7 @@ fn IndexChange.tried_on(self, index: SubjectIndex) -> SubjectIndex {
   for id in changed.all().keys() {
     if is_too_deep(changed, id) {
       fail calls.invalid(
-        "That would make a fourth level. There can be three, such as a parish, a street and a house.",
-        field: "part_of",
+        "That would make a fourth level. There can be three, such as a parish, a street and a house."
       )
     }
   }
@@ -45,30 +45,24 @@ fn IndexChange.apply(self, edit index: SubjectIndex) {
 }
 
 fn check_names_are_free(index: SubjectIndex, id: Str, entry: IndexEntry) {
-  check_is_free(index, id, entry.heading, "heading")
-  for other in entry.other_names { check_is_free(index, id, other, "other_names") }
+  check_is_free(index, id, entry.heading)
+  for other in entry.other_names { check_is_free(index, id, other) }
 }
 
-fn check_is_free(index: SubjectIndex, id: Str, subject: Subject, field: Str) {
+fn check_is_free(index: SubjectIndex, id: Str, subject: Subject) {
   holder_id = entries_named(index, subject.match_key).first_where(it => it != id) else return
   holder = index.get(holder_id) else never
-  fail calls.invalid(
-    "“{subject.name}” is already a name of the entry “{holder.heading.name}”.",
-    field: field,
-  )
+  fail calls.invalid("“{subject.name}” is already a name of the entry “{holder.heading.name}”.")
 }
 
 fn check_may_be_part_of(index: SubjectIndex, id: Str, whole_id: Str) {
   next_id = above(index, whole_id)
   if whole_id == id or next_id == id or (next_id is some(next) and above(index, next) == id) {
-    fail calls.invalid(
-      "An entry can't be part of itself, or of one of its own parts.",
-      field: "part_of",
-    )
+    fail calls.invalid("An entry can't be part of itself, or of one of its own parts.")
   }
 
   if not index.has(whole_id) {
-    fail calls.invalid("The entry that it was to be part of has been removed.", field: "part_of")
+    fail calls.invalid("The entry that it was to be part of has been removed.")
   }
 }
 

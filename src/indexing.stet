@@ -34,8 +34,8 @@ fn EntryDetails.to_entry(self) -> IndexEntry {
   heading = Subject(@heading)
   others = distinct(@other_names.map(name => Subject(name)))
     .filter(it => it.match_key != heading.match_key)
-  other_names = OtherNames.of(others)
-    else fail calls.invalid("Give at most {max_other_names} other names.", field: "other_names")
+  other_names =
+    OtherNames.of(others) else fail calls.invalid("Give at most {max_other_names} other names.")
   IndexEntry { heading, other_names, part_of: @part_of }
 }
 
@@ -45,6 +45,10 @@ export query list(_staff: Staff, db: State) -> List<ListedEntry> {
     db.index.all().to_list().map(((id, saved)) => ListedEntry { id, details: EntryDetails(saved) })
   text_order.sort_by(edit entries, it => it.details.heading)
   entries
+}
+
+export query one(staff: Staff, db: State, id: Text) -> ListedEntry {
+  ListedEntry { id, details: EntryDetails(access.index_entry(db, staff, id)) }
 }
 
 pub type Preview = refused(reason: Text) | returning(List<Returning>)
@@ -82,6 +86,6 @@ export mutation correct(
 
 export mutation remove(staff: Staff, edit db: State, edit tx: Tx, seen: Seen<ListedEntry>) {
   id = seen.value.id
-  seen.check_unchanged(ListedEntry { id, details: EntryDetails(access.index_entry(db, staff, id)) })
+  seen.check_unchanged(one(staff, db, id))
   IndexChange { id, becomes: none }.save(edit db, staff, tx.now)
 }

@@ -2,8 +2,10 @@ import tasks
 import test_tabs { BrowserTab, css }
 import server/scenarios { TestClient }
 import ./account { joined }
-import ./catalog { volunteer }
+import ./asking { ask_about }
+import ./catalog { shelve, volunteer }
 import ./main { play }
+import ./returns { left_waiting, status_of }
 
 with scenarios
 
@@ -17,9 +19,7 @@ pub fn enter(
   staff.send(Server.indexing.add(EntryDetails { heading, other_names: also, part_of }))
 }
 
-fn listed(staff: TestClient, id: Str) -> ListedEntry {
-  staff.send(Server.indexing.list()).first_where(it => it.id == id) else panic("an entry is lost")
-}
+fn listed(staff: TestClient, id: Str) -> ListedEntry { staff.send(Server.indexing.one(id)) }
 
 pub fn revise(staff: TestClient, id: Str, make_edit: fn(edit EntryDetails)) {
   was = listed(staff, id).details
@@ -162,6 +162,7 @@ test "an asker can't read or change the index" {
     expect ann.send(Server.indexing.list()) fails e and e.kind is :forbidden
     expect ann.send(Server.indexing.would_return(none, entry.details)) fails e
       and e.kind is :forbidden
+    expect listed(ann, entry.id) fails e and e.kind is :forbidden
     expect enter(ann, "Pound") fails e and e.kind is :forbidden
     expect ann.send(Server.indexing.correct(entry.id, renamed)) fails e and e.kind is :forbidden
     expect ann.send(Server.indexing.remove(Seen.of(entry))) fails e and e.kind is :forbidden
@@ -199,5 +200,122 @@ test "the screen nests the entries, and a search finds one by any name" with tes
 
     tab.type("Search the index", "?")
     expect tab.is_visible("No entry has a name like that.")
+  })
+}
+
+fn type_other_names(tab: BrowserTab, names: [Str]) {
+  for name in names {
+    tab.type("Other names (optional)", name)
+    tab.press_in("Other names (optional)", "enter")
+  }
+}
+
+test "the form shows whom an entry will bring back, and then does that" with test_tabs {
+  play(() => {
+    (vi, ann, bo) = (volunteer("vi"), joined("ann"), joined("bo"))
+    _ = shelve(vi, "Day book", "Forge", 1855, 1870)
+    id = left_waiting(ann, vi, "Smithy", 1850, 1860)
+    bo.send(Server.asking.withdraw(left_waiting(bo, vi, "Smithy", 1850, 1860)))
+    _ = left_waiting(bo, vi, "Smithy", 1900, 1910)
+
+    tab = vi.open_tab("/subjects/new")
+    tab.type("Heading", "Forge")
+    expect tab.is_visible("This gives no waiting inquiry a new lead.")
+    tab.type("Other names (optional)", "Smithy")  // It's left in its field.
+    expect tab.texts(css("#returning li")) == ["Smithy, 1850–1860, from ann"]
+    tab.click("Add to the index")
+    expect index_lines(vi) == ["Forge = Smithy"] and status_of(ann, id) is :returned
+
+    tab.click(css("[role=treeitem]"))
+    tab.click("Remove: Smithy")
+    tab.click("Save")
+    expect index_lines(vi) == ["Forge"]
+    expect ann.open_tab("/inquiries/{id}").texts(css(".milestone")) == [
+      "Came back to the desk on Mar 1, 2027, for “Day book”.",
+      "Went back to waiting on Mar 1, 2027, after a correction to the catalog.",
+    ]
+  })
+}
+
+test "a volunteer starts an entry from a subject that's in none" with test_tabs {
+  play(() => {
+    (vi, ann) = (volunteer("vi"), joined("ann"))
+    for _ in 0..2 { _ = shelve(vi, "Roll", "Blacksmiths", 1800, 1810) }
+    _ = left_waiting(ann, vi, "Blacksmith", 1850, 1860)
+    ann.send(Server.asking.withdraw(ask_about(ann, "Pound", 1850, 1860)))
+    tab = vi.open_tab("/subjects")
+    expect tab.texts(css("#loose tbody td")) == ["Blacksmith", "0", "1", "Blacksmiths", "2", "0"]
+    tab.click("Blacksmiths")
+    type_other_names(tab, ["Blacksmith", "Farrier", "farrier"])
+    tab.click("Add to the index")
+    expect tree_rows(tab) == ["1 Blacksmiths also Blacksmith · Farrier"]
+    expect tab.is_visible("There are none.")
+
+    odd: SubjectName = "Fox & Hounds #2, 50% + more?"
+    _ = ask_about(ann, odd, 1850, 1860)
+    tab.reload()
+    tab.click(odd)
+    tab.click("Add to the index")
+    expect index_lines(vi)[1] == odd
+  })
+}
+
+test "the form moves an entry, says why it can't, and removes one" with test_tabs {
+  play(() => {
+    vi = volunteer("vi")
+    Ashby { street, house, .. } = enter_ashby(vi)
+    tab = vi.open_tab("/subjects/new")
+    tab.type("Heading", "high st.")
+    tab.click("Add to the index")
+    expect tab.has_text(css("form"), "“high st.” is already a name of the entry “High Street”.")
+    tab.type("Heading", "Back room")
+    tab.type("Part of (optional)", "12")
+    tab.click(css("[role=option]", text: "12 High Street"))
+    expect tab.has_text(css("#returning"), "fourth level")
+    tab.click("Add to the index")
+    expect tab.has_text(css("form"), "fourth level")
+
+    tab.visit("/subjects/{house}")
+    expect tab.value("Part of (optional)") == "High Street"
+    tab.type("Part of (optional)", "Ashby")
+    tab.click(css("[role=option]", text: "Ashby"))
+    tab.click("Save")
+    tab.visit("/subjects/{street}")
+    tab.type("Part of (optional)", "")
+    tab.click("Save")
+    expect index_lines(vi) == [
+      "12 High Street < Ashby",
+      "14 High Street < High Street",
+      "Ashby",
+      "High Street = High St",
+    ]
+
+    for id in [street, house] {
+      tab.visit("/subjects/{id}")
+      tab.click("Remove")
+      tab.click("Remove it")
+      expect tab.screen().contains("Other entries are part of this one.") == (id == street)
+    }
+
+    expect tree_rows(tab) == ["1 Ashby", "1 High Street also High St", "2 14 High Street"]
+  })
+}
+
+test "a form that's open keeps what another volunteer saves meanwhile" with test_tabs {
+  play(() => {
+    (vi, wu) = (volunteer("vi"), volunteer("wu"))
+    (forge, parish) = (enter(vi, "Forge"), enter(vi, "Ashby"))
+    tab = vi.open_tab("/subjects/{forge}")
+    tab.type("Heading", "Old Forge")
+    revise(wu, forge, (edit it) => {
+      it.other_names.push("Smithy")
+      it.part_of = parish
+    })
+
+    tab.click("Save")
+    expect index_lines(vi) == ["Ashby", "Forge = Smithy < Ashby"]
+    expect tab.value("Part of (optional)") == "Ashby" and tab.is_visible("Remove: Smithy")
+    tab.click("Save")
+    expect index_lines(vi) == ["Ashby", "Old Forge = Smithy < Ashby"]
   })
 }

@@ -23,7 +23,12 @@ export query of_source(staff: Staff, db: State, id: Text) -> SourceUses {
     is_lead = file.inquiry.is_unanswered() and leads.matches(db.index, held, file.inquiry)
     logged = db.searches.get((file.id, id))
     if not is_lead and logged is none { return none }
-    made_for = if logged is some(made) { earlier_filing(db.index, file.inquiry, made) } else { none }
+    made_for = if logged is some(made) {
+      earlier_filing(db.index, file.inquiry, made)
+    } else {
+      none
+    }
+
     matched_subject = leads.matched_subject(db.index, held, file.inquiry)
     some((summarize(db, staff, finder, file), made_for, matched_subject))
   })

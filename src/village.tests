@@ -6,6 +6,7 @@ import ../share/years { Year, Years }
 import ./account { joined }
 import ./asking { Letter }
 import ./catalog { Details, SubjectNames, volunteer }
+import ./indexing { enter }
 import ./inquiry { InquiryKind, Question }
 import ./main { play }
 import ./replies { seen_now }
@@ -123,6 +124,26 @@ pub fn village() -> Village {
   wait(20h)
   day_book = hold(margaret, "Pargeter's forge day book", :ledger, (1882, 1914), ["Blacksmiths"])
   Village { margaret, tom, forge_inquiry: forge, day_book }
+}
+
+// The same, once Margaret has begun the index.
+pub fn indexed_village() -> Village {
+  made = village()
+  parish = enter(made.margaret, "Ashby", also: ["Ashby St Mary"])
+  lane = enter(made.margaret, "Mill Lane", also: ["Back Lane", "Watery Lane"], part_of: parish)
+  _ = enter(
+    made.margaret,
+    "Rose Cottage",
+    also: ["4, Mill Lane", "The Old Bakehouse"],
+    part_of: lane,
+  )
+  _ = enter(made.margaret, "Water Mill", part_of: lane)
+  _ = enter(made.margaret, "Forge", also: [
+    "Blacksmiths", "Smithy", "Farriers", "Pargeter's Yard", "Shoeing smiths",
+  ])
+  _ = hold(made.margaret, "Census returns", :register, (1841, 1911), ["Ashby"])
+  _ = hold(made.margaret, "Parish magazine", :newspaper, (1910, 1914), ["Floods"])
+  made
 }
 
 test "the village's desk and an asker's list agree with what has happened"

@@ -10,6 +10,7 @@ import ./ask_screen
 import ./catalog_screen
 import ./desk_screen
 import ./dossier_screen
+import ./entry_forms
 import ./my_inquiries_screen
 import ./own_inquiry_screen
 import ./people_screen

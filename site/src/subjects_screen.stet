@@ -1,4 +1,6 @@
 // The subject index, and the subjects that aren't in it yet.
+import icons { Icon }
+import router
 import text_search
 import extra/data_table { DataTable, column }
 import extra/tree_view
@@ -14,10 +16,15 @@ view SubjectsScreen(edit search: Text = "") at "/subjects" in Shell {
   <PageHeading
     title="Subjects"
     subtitle="Other names for a subject, and what it's part of. A source also covers every entry below its own."
-  />
+  >
+    <a class="button primary" href="/subjects/new"><Icon name={icons.plus}/>"Add an entry"</a>
+  </PageHeading>
   <div class="halves">
     <div class="stack" id="index">
-      <h2>"The index ({@entries.size.with_commas()})"</h2>
+      <hgroup>
+        <h2>"The index ({@entries.size.with_commas()})"</h2>
+        <p>"Each entry is under what it's part of. Choose one to correct it."</p>
+      </hgroup>
       if @entries.is_empty() {
         <p class="muted">"The index has no entries yet."</p>
       } else {
@@ -35,7 +42,8 @@ view SubjectsScreen(edit search: Text = "") at "/subjects" in Shell {
   </div>
 }
 
-// Returns the entries whose names have each word that was typed, as it's spelled or as it's matched.
+// Returns the entries whose names have each word that was typed, as it's spelled or as it's
+// matched.
 pub fn entries_with(entries: [ListedEntry], typed: Str) -> List<ListedEntry> {
   if typed.is_blank() { return entries }
   plain = plain_spelling(typed)
@@ -54,7 +62,10 @@ fn has_words(text: Str, typed: Str) -> Bool {
 fn outline(entries: [ListedEntry], typed: Str) -> List<tree_view.Item> {
   found = Set.of(entries_with(entries, typed).map(it => it.id))
   var parts = Map<Text, List<ListedEntry>>()  // Those at the top are under "".
-  for entry in entries { parts.get_or_insert(entry.details.part_of else "", []).push(entry) }
+  for entry in entries {
+    parts.get_or_insert(entry.details.part_of else "", []).push(entry)
+  }
+
   items_under("", parts, found)
 }
 
@@ -81,7 +92,13 @@ view EntryTree(items: [tree_view.Item]) {
   if items.is_empty() {
     <p class="muted">"No entry has a name like that."</p>
   } else {
-    <tree_view.Tree class="entry-tree" items={items} label="Entries"/>
+    <tree_view.Tree
+      class="entry-tree"
+      items={items}
+      label="Entries"
+      selects_branches={true}
+      on.select={router.push("/subjects/{value}")}
+    />
   }
 }
 
@@ -96,8 +113,17 @@ view LooseSubjects(subjects: List<LooseSubject>) {
   <div class="stack" id="loose">
     <hgroup>
       <h2>"In no entry ({subjects.size.with_commas()})"</h2>
-      <p>"The subjects of sources and of unanswered inquiries."</p>
+      <p>"From sources and unanswered inquiries. Choose one to start an entry."</p>
     </hgroup>
-    <DataTable table={@table} label="Subjects in no entry" empty="There are none."/>
+    <DataTable table={@table} label="Subjects in no entry" empty="There are none.">
+      view cell(subject, field) {
+        match field {
+          "name" => <a class="row-link entry-title" href="/subjects/new?heading={subject.name}">
+            {subject.name}
+          </a>
+          else => "{@table.cell_text(subject, field)}"
+        }
+      }
+    </DataTable>
   </div>
 }
