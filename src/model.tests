@@ -9,6 +9,7 @@ import ./account { joined }
 import ./asking { Letter }
 import ./catalog { Details, volunteer }
 import ./desk
+import ./indexing { EntryDetails, ListedEntry }
 import ./inquiry { Reply, Status, Step }
 import ./main { play }
 import ./refiling { Filing }
@@ -22,6 +23,8 @@ table Topic | typed: Str  | meaning: Str {
   mill      | "Mill"      | "mill"
   the_mill  | "the MILL." | "mill"
   inn       | "Inn"       | "inn"
+  lane      | "Lane"      | "lane"
+  flood     | "Flood"     | "flood"
 }
 
 // Some of these share just one year, and some miss by one.
@@ -34,10 +37,15 @@ table Span | first: Year | last: Year {
 
 fn Span.years(self) -> Years { Years { first: @first, last: @last } }
 
-// Picks an inquiry or a source, counting round if there are fewer.
-type Pick = Int where 0 <= it <= 3
+// Picks an inquiry, a source or an entry, counting round if there are fewer.
+type Pick = Int where 0 <= it <= 5
 
 type CatalogAction = add(Topic, Span) | correct(Pick, Topic, Span) | remove(Pick)
+
+// An entry's heading, its other name and what it's part of.
+data Wording { heading: Topic, also: Topic?, part_of: Pick? }
+
+type IndexAction = add(Wording) | correct(Pick, Wording) | move(Pick, Pick?) | remove(Pick)
 
 type InquiryAction =
   | log(Pick, Outcome)
@@ -49,7 +57,11 @@ type InquiryAction =
   | bring_back
   | withdraw
 
-type Action = ask(Topic, Span) | on_catalog(CatalogAction) | on_inquiry(Pick, InquiryAction)
+type Action =
+  | ask(Topic, Span)
+  | on_catalog(CatalogAction)
+  | on_index(IndexAction)
+  | on_inquiry(Pick, InquiryAction)
 
 // ## The model
 
@@ -66,7 +78,14 @@ data Case {
   finds: List<Text> = [],
 }
 
-data Model { books: List<Book> = [], cases: List<Case> = [], books_added: Int = 0 }
+data Card { id: Text, names: List<Topic>, part_of: Text? }
+
+data Model {
+  books: List<Book> = [],
+  index: List<Card> = [],
+  cases: List<Case> = [],
+  books_added: Int = 0,
+}
 
 fn shared_years(book: Book, case: Case) -> Int {
   var count = 0
@@ -77,14 +96,48 @@ fn shared_years(book: Book, case: Case) -> Int {
   count
 }
 
-fn suits(book: Book, case: Case) -> Bool {
-  book.topic.meaning == case.topic.meaning and shared_years(book, case) > 0
+fn Card.has(self, topic: Topic) -> Bool { @names.any(it => it.meaning == topic.meaning) }
+
+// The card and those above it. It stops at five, in case they go round in a circle.
+fn chain(index: [Card], first: Card?) -> List<Card> {
+  var cards = List<Card>(), next = copy first
+  while cards.size < 5 {
+    card = copy (next else break)
+    next = copy index.first_where(it => card.part_of == it.id)
+    cards.push(card)
+  }
+
+  cards
 }
 
-fn Case.leads(self, books: [Book]) -> List<Book> {
+fn is_sound(index: [Card]) -> Bool {
+  Topic.all.all(topic => index.count(it => it.has(topic)) <= 1)
+    and index.all(card => chain(index, card).size <= 3)
+    and index.all(card => card.part_of is none or index.any(it => card.part_of == it.id))
+}
+
+// How many levels up the book's nearest subject is. Every book is also on the flood.
+fn distance(index: [Card], book: Book, case: Case) -> Int? {
+  subjects = [Topic.flood, book.topic]
+  if subjects.any(it => it.meaning == case.topic.meaning) { return 0 }
+  chain(index, index.first_where(it => it.has(case.topic)))
+    .find_where(card => subjects.any(it => card.has(it)))
+}
+
+fn suits(index: [Card], book: Book, case: Case) -> Bool {
+  distance(index, book, case) is not none and shared_years(book, case) > 0
+}
+
+fn Case.leads(self, index: [Card], books: [Book]) -> List<Book> {
   books
-    .filter(book => suits(book, self) and not @searched.has(book.id))
-    .sorted_by(book => (-shared_years(book, self), book.span.last - book.span.first))
+    .filter(book => suits(index, book, self) and not @searched.has(book.id))
+    .sorted_by(
+      book => (
+        -shared_years(book, self),
+        distance(index, book, self) else 0,
+        book.span.last - book.span.first,
+      )
+    )
 }
 
 fn Case.findings(self, book: Book) -> Findings {
@@ -102,31 +155,48 @@ fn Case.move_to(edit self, status: Status, take step: Step) {
 }
 
 // Returns whether it came back, for a lead that isn't among these.
-fn Case.return_for_new_lead(edit self, books: [Book], old_leads: [Book]) -> Bool {
+fn Case.return_for_new_lead(edit self, index: [Card], books: [Book], old_leads: [Book]) -> Bool {
   if @status is not :waiting { return false }
-  best =
-    @leads(books).first_where(book => not old_leads.any(it => it.id == book.id)) else return false
+  best = @leads(index, books).first_where(book => not old_leads.any(it => it.id == book.id))
+    else return false
   @move_to(:returned, :returned(best.title))
   true
 }
 
-fn Case.is_back_for_nothing(self, books: [Book]) -> Bool {
-  @status is :returned and @leads(books).is_empty() and @searched_since_return.is_empty()
+fn Case.is_back_for_nothing(self, index: [Card], books: [Book]) -> Bool {
+  @status is :returned and @leads(index, books).is_empty() and @searched_since_return.is_empty()
 }
 
 fn Model.follow_catalog(edit self, old_books: [Book]) {
   for edit case in @cases {
-    old_leads = case.leads(old_books)
-    _ = case.return_for_new_lead(@books, old_leads)
-    has_lost_a_match = @books.count(it => suits(it, case)) < old_books.count(it => suits(it, case))
-    if has_lost_a_match and case.is_back_for_nothing(@books) { case.move_to(:waiting, :put_back) }
+    old_leads = case.leads(@index, old_books)
+    _ = case.return_for_new_lead(@index, @books, old_leads)
+    has_lost_a_match =
+      @books.count(it => suits(@index, it, case)) < old_books.count(it => suits(@index, it, case))
+    if has_lost_a_match and case.is_back_for_nothing(@index, @books) {
+      case.move_to(:waiting, :put_back)
+    }
   }
 }
 
+// Returns the ids of the inquiries that came back.
+fn Model.follow_index(edit self, old_index: [Card]) -> List<Text> {
+  var returned = List<Text>()
+  for edit case in @cases {
+    old_leads = case.leads(old_index, @books)
+    if case.return_for_new_lead(@index, @books, old_leads) { returned.push(case.id) }
+    if not old_leads.is_empty() and case.is_back_for_nothing(@index, @books) {
+      case.move_to(:waiting, :put_back)
+    }
+  }
+
+  returned
+}
+
 // Returns false if the action should be refused.
-fn Case.apply(edit self, books: [Book], action: InquiryAction) -> Bool {
+fn Case.apply(edit self, index: [Card], books: [Book], action: InquiryAction) -> Bool {
   if @status is :withdrawn { return false }
-  old_leads = @leads(books)
+  old_leads = @leads(index, books)
   match action {
     :log(pick, outcome) => {
       id = books[pick % books.size].id
@@ -157,12 +227,12 @@ fn Case.apply(edit self, books: [Book], action: InquiryAction) -> Bool {
       @topic = topic
       @span = span
     }
-    :bring_back => return @return_for_new_lead(books, [])
+    :bring_back => return @return_for_new_lead(index, books, [])
     :withdraw => @move_to(:withdrawn, :withdrawn)
   }
 
-  _ = @return_for_new_lead(books, old_leads)
-  if not old_leads.is_empty() and @is_back_for_nothing(books) {
+  _ = @return_for_new_lead(index, books, old_leads)
+  if not old_leads.is_empty() and @is_back_for_nothing(index, books) {
     @move_to(:waiting, :put_back_by_refiling)
   }
 
@@ -175,7 +245,11 @@ fn Case.apply(edit self, books: [Book], action: InquiryAction) -> Bool {
 data People { vi: TestClient, askers: List<TestClient> }
 
 fn Book.details(self) -> Details {
-  Details { title: @title, subjects: ["Flood", @topic.typed], years: @span.years() }
+  Details {
+    title: @title,
+    subjects: if @topic is :flood { ["Flood"] } else { ["Flood", @topic.typed] },
+    years: @span.years(),
+  }
 }
 
 fn change_catalog(edit model: Model, vi: TestClient, action: CatalogAction) {
@@ -204,6 +278,70 @@ fn change_catalog(edit model: Model, vi: TestClient, action: CatalogAction) {
   }
 
   model.follow_catalog(old_books)
+}
+
+fn Card.details(self) -> EntryDetails {
+  EntryDetails {
+    heading: @names[0].typed,
+    other_names: @names[1..].map(it => it.typed),
+    part_of: @part_of,
+  }
+}
+
+fn id_of(index: [Card], pick: Pick?) -> Text? {
+  if index.is_empty() { none } else { index[(try pick) % index.size].id }
+}
+
+fn Wording.card(self, index: [Card], id: Str) -> Card {
+  var card = Card { id, names: [@heading], part_of: id_of(index, @part_of) }
+  if @also is some(name) and not card.has(name) { card.names.push(name) }
+  card
+}
+
+fn change_index(edit model: Model, vi: TestClient, action: IndexAction) {
+  old_index = copy model.index
+  was: Card? = match action {
+    :add(_) => none
+    _ if old_index.is_empty() => return
+    :correct(pick, _) | :move(pick, _) | :remove(pick) => old_index[pick % old_index.size]
+  }
+
+  becomes: Card? = match action {
+    :add(wording) | :correct(_, wording) => wording.card(old_index, was?.id else "new")
+    :move(_, whole) => was.map(it => Card { ..it, part_of: id_of(old_index, whole) })
+    :remove(_) => none
+  }
+
+  preview = becomes.map(card => vi.send(Server.indexing.would_return(was?.id, card.details())))
+  reply = match (was, becomes) {
+    (some(card), some(corrected)) =>
+      vi.post_call(Server.indexing.correct(card.id, Edit.of(card.details(), corrected.details())))
+    (some(card), none) => vi.post_call(Server.indexing.remove(Seen.of(ListedEntry {
+      id: card.id,
+      details: card.details(),
+    })))
+    (none, some(card)) => vi.post_call(Server.indexing.add(card.details()))
+    (none, none) => panic("each action has an entry")
+  }
+
+  var proposed = old_index.filter(it => was?.id != it.id)
+  if becomes is some(card) { proposed.push(card) }
+  expect reply.status() / 100 == if is_sound(proposed) { 2 } else { 4 }
+  if not is_sound(proposed) {
+    expect preview is none | some(:refused(_))
+    return
+  }
+
+  if was is none {
+    added =
+      vi.send(Server.indexing.list()).first_where(it => not old_index.any(card => card.id == it.id))
+    proposed[proposed.size - 1].id = added?.id else panic("an entry is lost")
+  }
+
+  model.index = proposed
+  returned = model.follow_index(old_index)
+  shown: List<Text> = if preview is some(:returning(listed)) { listed.map(it => it.id) } else { [] }
+  expect shown.sorted() == returned.sorted()
 }
 
 // Returns the reply's status.
@@ -254,10 +392,11 @@ fn act(edit model: Model, people: People, action: Action) {
     :on_catalog(:correct(_, _, _) | :remove(_))
         | :on_inquiry(_, :log(_, _) | :amend(_) | :strike_out(_)) if model.books.is_empty() => {}
     :on_catalog(change) => change_catalog(edit model, people.vi, change)
+    :on_index(change) => change_index(edit model, people.vi, change)
     :on_inquiry(pick, change) => {
       at = pick % model.cases.size
       status = send(people.vi, people.askers[at % 2], model.books, model.cases[at], change)
-      is_allowed = model.cases[at].apply(model.books, change)
+      is_allowed = model.cases[at].apply(model.index, model.books, change)
       expect status / 100 == if is_allowed { 2 } else { 4 }
     }
   }
@@ -268,6 +407,12 @@ fn act(edit model: Model, people: People, action: Action) {
 fn expect_agreement(model: Model, people: People) {
   lists = people.askers.map(asker => asker.send(Server.asking.mine()).reversed())
   expect lists.sum(it => it.size) == model.cases.size
+  entries = people.vi.send(Server.indexing.list())
+  expect entries.size == model.index.size
+  for card in model.index {
+    expect entries.has(ListedEntry { id: card.id, details: card.details() })
+  }
+
   first_tray = people.vi.post_call(Server.desk.list(:on_desk, Query { page_size: 50 }))
   for at, case in model.cases {
     expect first_tray.contains(case.id) == case.needs_a_volunteer()
@@ -279,7 +424,7 @@ fn expect_agreement(model: Model, people: People) {
     expect page.checked.map(it => it.title)
       == case.searched.flat_map(id => model.books.filter(it => it.id == id).map(it => it.title))
     expect people.vi.send(Server.research.dossier(case.id)).leads.map(it => it.title)
-      == case.leads(model.books).map(it => it.title)
+      == case.leads(model.index, model.books).map(it => it.title)
   }
 }
 
@@ -302,10 +447,40 @@ type Actions = List<Action> where 8 <= it.size <= 24
 test "the server agrees with a plain model, and still does after a restart" (actions: Actions)
     with scenarios {
   set_time_limit(5m)
+  compare(opening, actions)
+}
+
+// This goes on to an inn that's part of a lane, with inquiries that wait on each, and an entry for
+// the flood.
+const index_opening: List<Action> = [
+  :on_index(:add(Wording { heading: :lane, also: none, part_of: none })),
+  :on_index(:add(Wording { heading: :inn, also: none, part_of: 0 })),
+  :on_index(:add(Wording { heading: :flood, also: none, part_of: none })),
+  :on_catalog(:add(:lane, :late)),
+  :on_catalog(:add(:mill, :whole)),
+  :on_inquiry(3, :report),
+  :ask(:lane, :early),
+  :ask(:inn, :early),
+  :on_inquiry(4, :report),
+  :on_inquiry(5, :report),
+]
+
+type IndexRounds = List<(IndexAction, IndexAction, Action)> where 3 <= it.size <= 8
+
+test "it agrees while the index is changed again and again" (rounds: IndexRounds) with scenarios {
+  set_time_limit(5m)
+  compare(opening + index_opening, rounds.flat_map(((first, second, other)) => [
+    Action.on_index(first),
+    :on_index(second),
+    other,
+  ]))
+}
+
+fn compare(first_actions: [Action], actions: [Action]) {
   play(() => {
     people = People { vi: volunteer("vi"), askers: [joined("ann"), joined("bo")] }
     var model = Model {}
-    for action in opening { act(edit model, people, action) }
+    for action in first_actions { act(edit model, people, action) }
     for action in actions {
       act(edit model, people, action)
       expect_agreement(model, people)
