@@ -81,4 +81,11 @@ const dayBookId = await timed("catalog/add", { details: dayBook });
 assert.equal((await timed("source_uses/of_source", { id: dayBookId })).to_search.length, 8000);
 assert.equal((await timed("wanted/list", {})).length, 100);
 assert.equal((await timed("desk/list", { tray: "on_desk", query: {} })).inquiries.total, 8250);
+
+// This puts the mill's 8,000 inquiries in the index, and brings back the 20 about one house.
+const mill = { heading: "Mill", other_names: ["House 99"], part_of: null };
+assert.equal((await timed("unindexed/list", {})).length, 150);
+await timed("indexing/would_return", { id: null, details: mill });
+await timed("indexing/add", { details: mill });
+assert.equal((await timed("desk/list", { tray: "on_desk", query: {} })).inquiries.total, 8270);
 END

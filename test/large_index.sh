@@ -100,6 +100,9 @@ await expectDesk(0);
 
 await timed("indexing/add", { details: entry("Pound") });
 assert.equal((await timed("indexing/list", {})).length, 2001);
+assert.equal((await timed("unindexed/list", {})).length, 20_000);
+assert.equal((await timed("wanted/list", {})).length, 1997);
+await timed("catalog/known_subjects", {});
 const sourceId = await timed("catalog/add", { details: { title: "Survey", subjects: [...aliases("Farm"), ...aliases("Field"), "High Street"], years: { first: 1850, last: 1850 } } });
 assert.equal((await timed("source_uses/of_source", { id: sourceId })).to_search.length, 2000);
 END
