@@ -4,10 +4,11 @@ import server/backend { Staff }
 import ./access
 import ./access { InquiryFile }
 import ./lead_finder { LeadFinder }
-import ./returns { is_unsearched_since_return }
+import ./leads { has_none_new }
+import ./returns { file_in, has_moved, has_no_lead, is_unsearched_since_return }
 import ./state { State }
 import ./steps
-import ./subject_index { IndexEntry, SubjectIndex, above, entries_named }
+import ./subject_index { IndexEntry, SubjectIndex, above, entries_named, is_free }
 import ./subjects { Subject }
 
 // `becomes` is none for an entry that's being removed.
@@ -16,54 +17,59 @@ pub data IndexChange { id: Text, becomes: IndexEntry? }
 // ## Refusals
 // They name no field, since its list of suggestions would open and cover the reason.
 
-// Returns the index as this change would leave it, or fails with the reason for refusing it.
-fn IndexChange.tried_on(self, index: SubjectIndex) -> SubjectIndex {
+// Edits the index, or fails with the reason for refusing. The caller then discards the edit.
+fn IndexChange.apply(self, edit index: SubjectIndex) {
   if @becomes is some(entry) {
     check_names_are_free(index, @id, entry)
-    if entry.part_of is some(whole_id) { check_may_be_part_of(index, @id, whole_id) }
-  } else if index.all().keys().any(other => above(index, other) == @id) {
-    fail calls.invalid("Other entries are part of this one. Move or remove them first.")
+    if entry.part_of is some(whole_id) and is_within(index, whole_id, @id) {
+      fail calls.invalid("An entry can't be part of itself, or of one of its own parts.")
+    }
+
+    index.put(@id, entry)
+  } else {
+    index.remove(@id)
   }
 
-  var changed = copy index
-  @apply(edit changed)
+  ids = index.all().keys()
+  if ids.any(id => above(index, id) is some(whole_id) and not index.has(whole_id)) {
+    fail calls.invalid(
+      if @becomes is none {
+        "Other entries are part of this one. Move or remove them first."
+      } else {
+        "The entry that it was to be part of has been removed."
+      }
+    )
+  }
 
   // An entry that moves takes its parts with it, so it may be one of those that's too deep.
-  for id in changed.all().keys() {
-    if is_too_deep(changed, id) {
-      fail calls.invalid(
-        "That would make a fourth level. There can be three, such as a parish, a street and a house."
-      )
-    }
+  if ids.any(id => is_too_deep(index, id)) {
+    fail calls.invalid(
+      "That would make a fourth level. There can be three, such as a parish, a street and a house."
+    )
   }
-
-  changed
-}
-
-fn IndexChange.apply(self, edit index: SubjectIndex) {
-  if @becomes is some(entry) { index.put(@id, entry) } else { index.remove(@id) }
 }
 
 fn check_names_are_free(index: SubjectIndex, id: Str, entry: IndexEntry) {
+  claim succeeds == every match_key: Text {
+    if entry.has_name(match_key) { is_free(index, id, match_key) }
+  }
+
   check_is_free(index, id, entry.heading)
   for other in entry.other_names { check_is_free(index, id, other) }
 }
 
 fn check_is_free(index: SubjectIndex, id: Str, subject: Subject) {
+  claim succeeds == is_free(index, id, subject.match_key)
+
   holder_id = entries_named(index, subject.match_key).first_where(it => it != id) else return
   holder = index.get(holder_id) else never
   fail calls.invalid("“{subject.name}” is already a name of the entry “{holder.heading.name}”.")
 }
 
-fn check_may_be_part_of(index: SubjectIndex, id: Str, whole_id: Str) {
-  next_id = above(index, whole_id)
-  if whole_id == id or next_id == id or (next_id is some(next) and above(index, next) == id) {
-    fail calls.invalid("An entry can't be part of itself, or of one of its own parts.")
-  }
-
-  if not index.has(whole_id) {
-    fail calls.invalid("The entry that it was to be part of has been removed.")
-  }
+fn is_within(index: SubjectIndex, id: Str, whole_id: Str) -> Bool {
+  if id == whole_id { return true }
+  next = above(index, id) else return false
+  next == whole_id or above(index, next) == whole_id
 }
 
 fn is_too_deep(index: SubjectIndex, id: Str) -> Bool {
@@ -79,18 +85,29 @@ pub type Difference { before: LeadFinder, after: LeadFinder }
 
 // Fails if the change would be refused.
 pub fn IndexChange.difference(self, db: State) -> Difference {
-  changed = @tried_on(db.index)
+  var changed = copy db.index
+  @apply(edit changed)
   Difference { before: LeadFinder(db.sources, db.index), after: LeadFinder(db.sources, changed) }
 }
 
 // Returns the title of the source for which the inquiry comes back, if it does.
 pub fn Difference.brings_back(self, db: State, file: InquiryFile) -> Text? {
+  claim if @after.is_for(db) and identical(@before.sources, db.sources) {
+    (result is none)
+      == (file.inquiry.status is not :waiting
+        or has_none_new(db, @before.index, file.id, file.inquiry))
+  }
+
   if file.inquiry.status is not :waiting { return none }
   source_id = try @after.best_new_lead(@before, db.searches, file.id, file.inquiry)
   db.sources.get(source_id)?.title else panic("a lead is in the catalog")
 }
 
 fn Difference.puts_back(self, db: State, file: InquiryFile) -> Bool {
+  claim if result and @after.is_for(db) {
+    file.inquiry.status is :returned and has_no_lead(db, file)
+  }
+
   file.inquiry.status is :returned
     and not @after.has_lead(db.searches, file.id, file.inquiry)
     and @before.has_lead(db.searches, file.id, file.inquiry)
@@ -99,15 +116,44 @@ fn Difference.puts_back(self, db: State, file: InquiryFile) -> Bool {
 
 // Changes the index, and moves each inquiry that this affects.
 pub fn IndexChange.save(self, edit db: State, staff: Staff, now: Moment) {
-  difference = @difference(db)
+  before = LeadFinder(db.sources, db.index)
   @apply(edit db.index)
+  difference = Difference { before, after: LeadFinder(db.sources, db.index) }
 
-  for id in db.inquiries.all().keys() {
+  spec start = db
+  ids = db.inquiries.all().keys()
+  for done, id in ids {
+    // The proofs of `State.rules` need to know which rows this loop has changed, and how.
+    invariant every other: Text {
+      if ids[..done].has(other) and file_in(start, staff, other) is some(earlier) {
+        if earlier.inquiry.status is :waiting
+            and not has_none_new(start, (old db).index, other, earlier.inquiry) {
+          has_returned(db, staff, earlier)
+        } else {
+          identical(db.inquiries.row(other), start.inquiries.row(other))
+            or (earlier.inquiry.status is :returned
+              and has_no_lead(start, earlier)
+              and has_moved(db, staff, earlier, :waiting, :put_back))
+        }
+      } else {
+        identical(db.inquiries.row(other), start.inquiries.row(other))
+      }
+    }
+
     file = access.file(db, staff, id)
     if difference.brings_back(db, file) is some(title) {
       steps.record(edit db, file, :returned(title), now)
+      prove has_returned(db, staff, file)
     } else if difference.puts_back(db, file) {
       steps.record(edit db, file, :put_back, now)
+      prove has_moved(db, staff, file, :waiting, :put_back)
     }
   }
+}
+
+spec fn has_returned(db: State, staff: Staff, was: InquiryFile) -> Bool {
+  file_in(db, staff, was.id) is some(moved)
+    and moved.inquiry.history.get(was.inquiry.history.size) is some(event)
+    and event.step is :returned(_)
+    and has_moved(db, staff, was, :returned, event.step)
 }

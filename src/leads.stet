@@ -3,13 +3,20 @@ import ../share/years { Years }
 import ./inquiry { Inquiry }
 import ./source { Source }
 import ./state { State }
-import ./subject_index { SubjectIndex, covers, keys_of, lineage, nearest, topic }
+import ./subject_index {
+  SubjectIndex, covers, is_covered, is_over, keys_of, lineage, nearest, topic_of,
+}
 import ./subjects { Subject }
 
 // Whether the source covers the inquiry's subject and at least one of its years.
+pub spec fn is_match(index: SubjectIndex, held: Source, asked: Inquiry) -> Bool {
+  is_covered(index, held.subjects, asked.subject) and held.years.overlap(asked.years) is not none
+}
+
 pub fn matches(index: SubjectIndex, held: Source, asked: Inquiry) -> Bool {
   spec shares_year = any year: Int { held.years.has(year) and asked.years.has(year) }
-  claim result == (covers(index, held.subjects, asked.subject) and shares_year)
+  claim result == (is_covered(index, held.subjects, asked.subject) and shares_year)
+  claim result == is_match(index, held, asked)
 
   held.years.overlap(asked.years) is not none and covers(index, held.subjects, asked.subject)
 }
@@ -18,13 +25,24 @@ pub fn matches(index: SubjectIndex, held: Source, asked: Inquiry) -> Bool {
 pub proof fn matches_by_name(index: SubjectIndex, held: Source, asked: Inquiry) {
   require asked.subject.has_true_key()
   require every subject in held.subjects { subject.has_true_key() }
-  require topic(index, asked.subject.match_key) is :loose(_)
+  require topic_of(index, asked.subject.match_key) is :loose(_)
 
   spec shares_name = any subject in held.subjects {
     subjects.are_same(subject.name, asked.subject.name)
   }
 
-  claim matches(index, held, asked) == (shares_name and held.years.count_shared(asked.years) >= 1)
+  claim is_match(index, held, asked) == (shares_name and held.years.count_shared(asked.years) >= 1)
+}
+
+// Whether each of the inquiry's leads matched it by the old index too.
+pub spec fn has_none_new(db: State, old_index: SubjectIndex, id: Text, asked: Inquiry) -> Bool {
+  every source_id: Text {
+    if db.sources.row(source_id) is some(held)
+        and is_match(db.index, held, asked)
+        and db.searches.row((id, source_id)) is none {
+      is_match(old_index, held, asked)
+    }
+  }
 }
 
 // Returns the subject by which a source matches, if that's only through the index.
@@ -39,13 +57,13 @@ pub fn for_inquiry(db: State, inquiry_id: Str, asked: Inquiry) -> List<Lead> {
   claim every lead in result {
     db.sources.row(lead.source_id) is some(held)
       and identical(held, lead.source)
-      and matches(db.index, held, asked)
+      and is_match(db.index, held, asked)
       and db.searches.row((inquiry_id, lead.source_id)) is none
   }
 
   claim every id: Text {
     if db.sources.row(id) is some(held)
-        and matches(db.index, held, asked)
+        and is_match(db.index, held, asked)
         and db.searches.row((inquiry_id, id)) is none {
       any lead in result { lead.source_id == id }
     }
@@ -65,18 +83,38 @@ pub fn for_inquiry(db: State, inquiry_id: Str, asked: Inquiry) -> List<Lead> {
 
 // Returns their ids, in the order that they were cataloged.
 pub fn sources_covering(db: State, asked: Subject) -> List<Text> {
-  var ids = Set<Text>()
-  for match_key in lineage(db.index, asked).flat_map(it => keys_of(db.index, it)) {
-    for id in db.sources.all_with_key(it => it.subject, match_key).keys() { ids.add(id) }
+  claim every id in result { db.sources.row(id) is not none }
+  claim every id: Text {
+    if db.sources.row(id) is some(held) and is_covered(db.index, held.subjects, asked) {
+      result.has(id)
+    }
   }
 
-  ids.into_list().sorted()
+  claim result.all_distinct(id => id)
+
+  match_keys = lineage(db.index, asked).flat_map(it => keys_of(db.index, it))
+  prove every match_key: Text {
+    if is_over(db.index, topic_of(db.index, match_key), topic_of(db.index, asked.match_key)) {
+      match_keys.has(match_key)
+    }
+  }
+
+  Set.of(match_keys.flat_map(match_key => sources_on(db, match_key))).into_list().sorted()
+}
+
+fn sources_on(db: State, match_key: Str) -> List<Text> {
+  claim every id: Text {
+    result.has(id)
+      == (db.sources.row(id) is some(held) and held.subjects.any(it => it.match_key == match_key))
+  }
+
+  db.sources.all_with_key(it => it.subject, match_key).keys()
 }
 
 pub fn best(db: State, inquiry_id: Str, asked: Inquiry) -> Lead? {
   claim if result is some(lead) {
     db.sources.row(lead.source_id) is some(held)
-      and matches(db.index, held, asked)
+      and is_match(db.index, held, asked)
       and db.searches.row((inquiry_id, lead.source_id)) is none
   }
 
@@ -94,9 +132,9 @@ fn best_first(index: SubjectIndex, catalog: [(Text, Source)], asked: Inquiry) ->
     any (id, held) in catalog { id == lead.source_id and identical(held, lead.source) }
   }
 
-  claim every lead in result { matches(index, lead.source, asked) }
+  claim every lead in result { is_match(index, lead.source, asked) }
   claim every (id, held) in catalog {
-    if matches(index, held, asked) {
+    if is_match(index, held, asked) {
       any lead in result { lead.source_id == id }
     }
   }

@@ -63,7 +63,7 @@ fn puts_back(db: State, file: access.InquiryFile, was: Inquiry) -> Bool {
   claim if result {
     every source_id: Text {
       if db.sources.row(source_id) is some(held) and db.searches.row((file.id, source_id)) is none {
-        not leads.matches(db.index, held, file.inquiry)
+        not leads.is_match(db.index, held, file.inquiry)
       }
     }
   }
@@ -75,7 +75,7 @@ fn puts_back(db: State, file: access.InquiryFile, was: Inquiry) -> Bool {
 fn best_new_lead(db: State, file: access.InquiryFile, was: Inquiry) -> leads.Lead? {
   claim if result is some(lead) {
     db.sources.row(lead.source_id) is some(held)
-      and leads.matches(db.index, held, file.inquiry)
+      and leads.is_match(db.index, held, file.inquiry)
       and db.searches.row((file.id, lead.source_id)) is none
   }
 
@@ -88,7 +88,7 @@ fn best_new_lead(db: State, file: access.InquiryFile, was: Inquiry) -> leads.Lea
 spec fn has_no_new_lead(db: State, file: access.InquiryFile, was: Inquiry) -> Bool {
   every source_id: Text {
     if db.sources.row(source_id) is some(held) and db.searches.row((file.id, source_id)) is none {
-      leads.matches(db.index, held, was) or not leads.matches(db.index, held, file.inquiry)
+      leads.is_match(db.index, held, was) or not leads.is_match(db.index, held, file.inquiry)
     }
   }
 }

@@ -113,7 +113,7 @@ export query dossier(staff: Staff, db: State, id: Text) -> Dossier {
 spec fn lists_leads(db: State, id: Text, asked: Inquiry, lines: [SourceLine]) -> Bool {
   is_true = every line in lines {
     db.sources.row(line.id) is some(held)
-      and leads.matches(db.index, held, asked)
+      and leads.is_match(db.index, held, asked)
       and db.searches.row((id, line.id)) is none
       and (line.title, line.kind, line.years, line.shelf)
         == (held.title, held.kind, held.years, held.shelf)
@@ -121,7 +121,7 @@ spec fn lists_leads(db: State, id: Text, asked: Inquiry, lines: [SourceLine]) ->
 
   is_complete = every source_id: Text {
     if db.sources.row(source_id) is some(held)
-        and leads.matches(db.index, held, asked)
+        and leads.is_match(db.index, held, asked)
         and db.searches.row((id, source_id)) is none {
       any line in lines { line.id == source_id }
     }

@@ -53,7 +53,10 @@ pub fn SourceChange.save(self, edit db: State, staff: Staff, now: Moment) {
     // The proofs of `State.rules` need to know which rows this loop has changed, and how.
     invariant every other: Text {
       if ids[..done].has(other) and file_in(start, staff, other) is some(earlier) {
-        if @becomes is some(held) and @brings_back(start, earlier) {
+        if @becomes is some(held)
+            and earlier.inquiry.status is :waiting
+            and is_lead(start, held, @id, earlier)
+            and not is_lead(start, @was, @id, earlier) {
           has_moved(db, staff, earlier, :returned, :returned(held.title))
         } else {
           identical(db.inquiries.row(other), start.inquiries.row(other))
@@ -77,11 +80,17 @@ pub fn SourceChange.save(self, edit db: State, staff: Staff, now: Moment) {
   }
 }
 
-spec fn file_in(db: State, staff: Staff, id: Text) -> InquiryFile? {
+pub spec fn file_in(db: State, staff: Staff, id: Text) -> InquiryFile? {
   access.open_file(staff, id, try db.inquiries.row(id))
 }
 
-spec fn has_moved(db: State, staff: Staff, was: InquiryFile, status: Status, step: Step) -> Bool {
+pub spec fn has_moved(
+  db: State,
+  staff: Staff,
+  was: InquiryFile,
+  status: Status,
+  step: Step,
+) -> Bool {
   file_in(db, staff, was.id) is some(moved)
     and moved.inquiry.status == status
     and moved.asker_id == was.asker_id
@@ -95,11 +104,14 @@ spec fn has_moved(db: State, staff: Staff, was: InquiryFile, status: Status, ste
     and moved.inquiry.history[was.inquiry.history.size].step == step
 }
 
+spec fn is_lead(db: State, version: Source?, source_id: Text, file: InquiryFile) -> Bool {
+  version is some(held)
+    and leads.is_match(db.index, held, file.inquiry)
+    and db.searches.row((file.id, source_id)) is none
+}
+
 pub spec fn has_no_lead(db: State, file: InquiryFile) -> Bool {
-  every source_id: Text {
-    not would_match(db, db.sources.row(source_id), file)
-      or db.searches.row((file.id, source_id)) is not none
-  }
+  every source_id: Text { not is_lead(db, db.sources.row(source_id), source_id, file) }
 }
 
 // For a lead that was left unsearched when nothing was reported.

@@ -7,7 +7,7 @@ import ./leads
 import ./roles { Role }
 import ./search { notes_owner }
 import ./state { SearchKey, State }
-import ./subject_index { SubjectIndex, entries_named }
+import ./subject_index { IndexEntry, SubjectIndex, entries_named, is_free }
 
 // No query or mutation can reach this, as main.stet claims.
 fn opened(stored: Private<Inquiry>) -> read Inquiry {
@@ -209,11 +209,21 @@ pub fn follows_new_steps(before: State, after: State) -> Bool {
 }
 
 pub fn puts_back_only_without_leads(before: State, after: State) -> Bool {
+  // Most changes put nothing back, and their proofs need it said apart from the finder.
+  if all_edits(before, after, (_, was, asked) => not is_put_back(was, asked)) { return true }
+
   finder = finder_for(before, after)
   all_edits(before, after, (id, was, asked) => {
-    is_put_back = new_events(was, asked).any(it => it.step is :put_back | :put_back_by_refiling)
-    not is_put_back or not has_any_lead(after, finder, id)
+    not is_put_back(was, asked) or not has_any_lead(after, finder, id)
   })
+}
+
+fn is_put_back(was: Inquiry, asked: Inquiry) -> Bool {
+  claim result == any at in was.history.size..asked.history.size {
+    asked.history[at].step is :put_back | :put_back_by_refiling
+  }
+
+  new_events(was, asked).any(it => it.step is :put_back | :put_back_by_refiling)
 }
 
 // ## The subject index
@@ -225,8 +235,16 @@ fn has_same_index(before: State, after: State) -> Bool {
 pub fn shares_no_names(before: State, after: State) -> Bool {
   after.index.all_changes(before.index, (id, _, new_row) => {
     entry = new_row else return true
-    entry.names().all(name => entries_named(after.index, name.match_key).all(other => other == id))
+    has_own_names(after.index, id, entry)
   })
+}
+
+fn has_own_names(index: SubjectIndex, id: Str, entry: IndexEntry) -> Bool {
+  claim result == every match_key: Text {
+    if entry.has_name(match_key) { is_free(index, id, match_key) }
+  }
+
+  entry.names().all(name => entries_named(index, name.match_key).all(other => other == id))
 }
 
 // A change to one entry can affect those below it, so this tests them all.
@@ -272,7 +290,16 @@ pub fn has_true_keys(before: State, after: State) -> Bool {
     )
 }
 
+spec fn is_lead(db: State, id: Text, source_id: Text) -> Bool {
+  db.inquiries.row(id) is some(stored)
+    and db.sources.row(source_id) is some(held)
+    and leads.is_match(db.index, held, opened(stored))
+    and db.searches.row((id, source_id)) is none
+}
+
 fn has_lead(db: State, id: Str, source_id: Str) -> Bool {
+  claim result == is_lead(db, id, source_id)
+
   stored = db.inquiries.get(id) else return false
   held = db.sources.get(source_id) else return false
   leads.matches(db.index, held, opened(stored)) and not db.searches.has((id, source_id))
@@ -281,14 +308,18 @@ fn has_lead(db: State, id: Str, source_id: Str) -> Bool {
 // A change to the index can move thousands of inquiries, which is too many to read the sources of
 // each. Any other change is spared the making of a finder.
 fn finder_for(before: State, after: State) -> LeadFinder? {
+  claim if result is some(finder) { finder.is_for(after) }
+  claim (result is none) == has_same_index(before, after)
+
   if has_same_index(before, after) { none } else { LeadFinder(after.sources, after.index) }
 }
 
 fn has_any_lead(db: State, finder: LeadFinder?, id: Str) -> Bool {
+  proved require if finder is some(quick) { quick.is_for(db) }
   claim result
     == (db.inquiries.row(id) is some(stored) and any source_id: Text {
       db.sources.row(source_id) is some(held)
-        and leads.matches(db.index, held, opened(stored))
+        and leads.is_match(db.index, held, opened(stored))
         and db.searches.row((id, source_id)) is none
     })
 
@@ -326,6 +357,15 @@ pub fn misses_no_new_lead(before: State, after: State) -> Bool {
 }
 
 fn misses_none_by_index(before: State, after: State, finder: LeadFinder) -> Bool {
+  proved require finder.is_for(after)
+  claim if identical(before.sources, after.sources) {
+    result == every id: Text {
+      if after.inquiries.row(id) is some(stored) and opened(stored).status is :waiting {
+        leads.has_none_new(after, before.index, id, opened(stored))
+      }
+    }
+  }
+
   earlier = LeadFinder(before.sources, before.index)
   after.inquiries.all().keys().all(id => {
     stored = after.inquiries.get(id) else return true
@@ -335,6 +375,10 @@ fn misses_none_by_index(before: State, after: State, finder: LeadFinder) -> Bool
 }
 
 fn gains_a_lead(before: State, after: State, id: Str) -> Bool {
+  claim result == any source_id: Text {
+    is_lead(after, id, source_id) and not is_lead(before, id, source_id)
+  }
+
   claim if identical(before.sources, after.sources)
       and identical(before.searches, after.searches)
       and identical(before.index, after.index)
