@@ -5,11 +5,11 @@ import router
 import widgets/combobox { Option }
 import widgets/dialog
 import ../../src/indexing { EntryDetails, ListedEntry }
+import ./entry_search { EntrySearch }
 import ./form_parts { SubjectField }
 import ./layout { PageHeading, Shell }
 import ./returning_list { ReturningList }
 import ./subject_chips { ChipFormButtons, SubjectsField }
-import ./subjects_screen { entries_with }
 
 // `heading` is the subject that the entry is started from, if any.
 view NewEntryScreen(heading: Text = "") at "/subjects/new" in Shell {
@@ -82,6 +82,7 @@ view RemoveEntryButton(entry: ListedEntry) {
 
 view EntryFields(edit details: Draft<EntryDetails>, others: [ListedEntry]) {
   var typed = ""
+  live searchable = EntrySearch(others)
   live whole = others.first_where(it => it.id == @details.part_of.text())
 
   <SubjectField label="Heading" subject={edit @details.heading}/>
@@ -99,7 +100,7 @@ view EntryFields(edit details: Draft<EntryDetails>, others: [ListedEntry]) {
       id="part-of"
       value={edit @details.part_of}
       saved={@whole.map(it => as_option(it))}
-      options={options_for(others, @typed)}
+      options={options_for(@searchable, @typed)}
       on.search={@typed = value}
     />
     <small class="muted">"Another entry, such as a house's street or a street's parish."</small>
@@ -111,8 +112,8 @@ fn as_option(entry: ListedEntry) -> Option {
 }
 
 // The shortest come first, so that a street isn't crowded out by its own houses.
-fn options_for(entries: [ListedEntry], typed: Str) -> List<Option> {
-  var found = entries_with(entries, typed)
+fn options_for(searchable: EntrySearch, typed: Str) -> List<Option> {
+  var found = searchable.find(typed)
   if not typed.is_blank() {
     found.sort_by(it => (it.details.heading != typed.trim(), it.details.heading.size))
   }

@@ -1,17 +1,17 @@
 // The subject index, and the subjects that aren't in it yet.
 import icons { Icon }
 import router
-import text_search
 import extra/data_table { DataTable, column }
 import extra/tree_view
-import ../../share/spelling { plain_spelling }
-import ../../src/indexing { EntryDetails, ListedEntry }
+import ../../src/indexing { ListedEntry }
 import ../../src/unindexed { LooseSubject }
+import ./entry_search { EntrySearch }
 import ./layout { PageHeading, Shell }
 
 view SubjectsScreen(edit search: Text = "") at "/subjects" in Shell {
   live entries = await Server.indexing.list()
   live loose = await Server.unindexed.list()
+  live searchable = EntrySearch(@entries)
 
   <PageHeading
     title="Subjects"
@@ -35,38 +35,21 @@ view SubjectsScreen(edit search: Text = "") at "/subjects" in Shell {
           value={edit @search}
         />
         // The key opens every branch for each new search.
-        <EntryTree key={@search} items={outline(@entries, @search)}/>
+        <EntryTree key={@search} items={outline(@entries, @searchable.find(@search))}/>
       }
     </div>
     <LooseSubjects subjects={@loose}/>
   </div>
 }
 
-// Returns the entries whose names have each word that was typed, as it's spelled or as it's
-// matched.
-pub fn entries_with(entries: [ListedEntry], typed: Str) -> List<ListedEntry> {
-  if typed.is_blank() { return entries }
-  plain = plain_spelling(typed)
-  entries.filter(entry => {
-    names = [entry.details.heading] + entry.details.other_names
-    has_words(names.join(" "), typed)
-      or (not plain.is_empty() and has_words(names.map(it => plain_spelling(it)).join(" "), plain))
-  })
-}
-
-fn has_words(text: Str, typed: Str) -> Bool {
-  typed.words().all(word => text_search.contains(text, word))
-}
-
 // The entries that are found, under those that they're part of.
-fn outline(entries: [ListedEntry], typed: Str) -> List<tree_view.Item> {
-  found = Set.of(entries_with(entries, typed).map(it => it.id))
+fn outline(entries: [ListedEntry], found: [ListedEntry]) -> List<tree_view.Item> {
   var parts = Map<Text, List<ListedEntry>>()  // Those at the top are under "".
   for entry in entries {
     parts.get_or_insert(entry.details.part_of else "", []).push(entry)
   }
 
-  items_under("", parts, found)
+  items_under("", parts, Set.of(found.map(it => it.id)))
 }
 
 fn items_under(
