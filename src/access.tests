@@ -6,6 +6,7 @@ import ../share/years { Years }
 import ./account { joined, signed_in }
 import ./asking { Letter, ask_about }
 import ./catalog { shelve, volunteer }
+import ./indexing { enter, revise }
 import ./main { play }
 import ./people { invited }
 import ./replies { reply_to }
@@ -128,6 +129,8 @@ fn set_up_users(name: Str) -> Customer {
   ((clerk, _), (leaver, leaver_id)) =
     (invited("clerk-{name}", :volunteer), invited("left-{name}", :volunteer))
   _ = ask_about(user, "Cottage of {name}", 1880, 1900)
+  (parish, street) = (enter(clerk, "Parish of {name}"), enter(clerk, "Street of {name}"))
+  revise(clerk, street, (edit it) => { it.part_of = parish })
   Customer {
     people: [user],
     staff: [copy admin, copy clerk],  // They may see every user's data.
