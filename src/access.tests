@@ -45,6 +45,7 @@ test "only staff can tell what a member's email address is" with scenarios {
       () => admin.post_call(Server.people.invite("Ann", "amy@example.com", :asker)),
     )
     try_to_change_search(bo, "an-inquiry", "a-source", Findings {})
+    expect bo.post_call(Server.searching.log("an-inquiry", "a-source", Findings {})).status() == 403
   })
 }
 
