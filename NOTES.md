@@ -1,17 +1,17 @@
 # Notes
 
 ## Open questions about the spec
-There are none.
+- **Should a message bring back a waiting inquiry that has no lead?** The ticket "Let an asker add to an inquiry" says that a message puts the inquiry back on the desk. SPEC.md says that one returns only when an unsearched source shares its subject and a year, and the ticket doesn't lift that. So such an inquiry takes the message, is flagged and is listed in the desk's notice, but stays waiting. A volunteer can answer it, refile it or mark it as read, but can't report a second time that nothing turned up.
 
 ## Rules that must always hold
-A *lead* is a source that covers an inquiry's subject, shares at least one of its years, and hasn't been searched for that inquiry. A source *covers* its own subjects, their other names in the index, and every entry below them there, but none above or beside them. An inquiry is *waiting* from a report that nothing turned up until it returns, is answered or is withdrawn.
+A *lead* is a source that covers an inquiry's subject, shares at least one of its years, and hasn't been searched for that inquiry. A source *covers* its own subjects, their other names in the index, and every entry below them there, but none above or beside them. An inquiry is *waiting* from a report that nothing turned up until it returns, is answered or is withdrawn. A *message* is what an asker adds to an inquiry after its question.
 
 ### Who may see and do what
 - A **visitor** can only join, sign in or reset a password.
-- An **asker** sends inquiries and withdraws their own. They see all of their own inquiries, the replies, and exactly the sources that were checked for each.
+- An **asker** sends inquiries, and adds messages to their own or withdraws them. They see all of their own inquiries, the replies, and exactly the sources that were checked for each.
 - An asker sends at most 50 inquiries in any 24 hours, counting those they withdraw. A volunteer has no limit.
-- An asker never sees a volunteer's notes, or anything of another person's inquiry, including what was searched for it. They never learn what a search found, except from a reply. They can't see or change the index.
-- A **volunteer** sees every inquiry and note, even on an inquiry of their own. Only volunteers catalog sources, keep the index, log searches, refile inquiries and reply. They can also invite and disable askers.
+- An asker never sees a volunteer's notes, or anything of another person's inquiry, including what was searched for it. They never learn what a search found, except from a reply. They can't see or change the index, or see whether a message has been read.
+- A **volunteer** sees every inquiry and note, even on an inquiry of their own. Only volunteers catalog sources, keep the index, log searches, refile inquiries, reply and mark messages as read. They can also invite and disable askers.
 - Only the volunteer who logged a search, or an admin, can change its notes or strike it out.
 - An **admin** is a volunteer who also gives out roles.
 
@@ -28,6 +28,11 @@ A *lead* is a source that covers an inquiry's subject, shares at least one of it
 - An inquiry's leads are all listed, with the most shared years first.
 - A source that has been searched stays in the catalog, and each search has its notes.
 
+### Messages
+- A message is never changed or lost, and only that inquiry's asker can send one.
+- An inquiry takes ten at most, and none once it's answered or withdrawn.
+- No message goes unnoticed. Each one flags its inquiry until a volunteer replies or marks it as read, or the asker withdraws it. While it's flagged, a volunteer who opens the desk can see so, and go to it.
+
 ### The subject index
 - No name belongs to two entries.
 - No entry is part of itself, however indirectly, or of one that's gone. There are at most three levels.
@@ -37,7 +42,12 @@ A *lead* is a source that covers an inquiry's subject, shares at least one of it
 - A span includes both of its years, and can't end in the future.
 - The desk lists returned inquiries first, and then the oldest. An unanswered inquiry is flagged once a search has found something.
 - The desk's first tray has a notice that counts the waiting inquiries with a find, and links to each, the oldest first. They stay waiting, and their askers see nothing of it. With none, there's no notice.
-- The desk's search looks for each word in an inquiry's subject, years, asker and whole question.
+- The desk's search looks for each word in an inquiry's subject, years, asker, whole question and messages.
+- A message has up to 2,000 characters and isn't blank. It's dated, goes at the end of the correspondence, and sends no mail.
+- A message brings a waiting inquiry back if it has a lead, even one that was left unsearched, and the history then names the best lead. One that's on the desk keeps its place.
+- The flag reads "Asker wrote again". Above every tray of the desk, a notice links to each flagged inquiry, whatever its page or the search, with the longest unread first. With none, there's no notice.
+- A flagged inquiry is put back to wait just as any other is. It keeps its flag, and its line in that notice.
+- Marking an inquiry as read only clears its flag, for all volunteers. It's refused if a message has come since the volunteer saw the inquiry, but not because someone else has marked it.
 - Invisible marks that come with pasted text, such as a soft hyphen, are dropped from a subject as it's saved.
 - Spelling decides whether two subjects are the same. They have to have the same words, apart from capitals, apostrophes, "&" for "and", and a leading "the". Spaces, hyphens, dashes, parentheses, double quotes and `. , ; : ? !` all just part two words. So "Mill House" isn't "Millhouse", "W.I." isn't "WI", and "Smithy" isn't "Forge", unless they're names of one entry in the index.
 - An inquiry has one subject, and a source has 1 to 50. A comma doesn't end one, so "4, Mill Lane" is a single subject. One that's still in its field is saved with the source.
@@ -49,9 +59,9 @@ A *lead* is a source that covers an inquiry's subject, shares at least one of it
 - An asker sees a checked source's title, kind and years, and the day that it was checked. Whether the search found something is part of the notes.
 - An asker sees who signed each reply, and the title of the source that brought their inquiry back.
 - Askers are offered the catalog's subjects as they type. Volunteers are also offered the index's names, and the subjects of unanswered inquiries. A subject is offered if it contains what's typed or is part of it, overlooking accents and all that matching overlooks.
-- "Nothing turned up" may be sent with leads unsearched, after a warning. Those leads never bring the inquiry back by themselves, but a volunteer can.
-- A reply is refused if the inquiry has changed since the volunteer saw it, as when it has a new lead, another reply, or a find that's new or corrected.
-- Escape asks before it discards a reply or notes that are being written. Cancel doesn't.
+- "Nothing turned up" may be sent with leads unsearched, after a warning. Those leads never bring the inquiry back by themselves, but a volunteer or a message can.
+- A reply is refused if the inquiry has changed since the volunteer saw it, as when it has a new lead, another reply, a message, or a find that's new or corrected. A message that comes while the reply is being written is shown in its dialog.
+- Escape asks before it discards a reply, a message or notes that are being written. Cancel doesn't.
 - An answered inquiry can be sent a further answer. It can't be withdrawn or refiled.
 - The asker is emailed a link for each reply, but not for a return. The mail says nothing about the inquiry.
 - If a source is corrected or removed, an inquiry that returned for it goes back to waiting, unless it still has a lead or has been searched since.
