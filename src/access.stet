@@ -33,6 +33,10 @@ pub fn own_inquiry(db: State, user: User, id: Str) -> Inquiry {
   copy (own(user, stored) else fail no_such_inquiry())
 }
 
+pub fn own_file(db: State, user: User, id: Str) -> InquiryFile {
+  InquiryFile { id, asker_id: user.id, inquiry: own_inquiry(db, user, id) }
+}
+
 pub fn own_inquiries(db: State, user: User) -> List<(Text, Inquiry)> {
   claim every id: Text {
     if db.inquiries.row(id)?.owner == user.id {

@@ -114,7 +114,7 @@ test "an asker can't tell that a source was searched for someone else" with scen
 // List what a lower role may use after `except`, so that a route that's added later is refused too.
 const only_for_volunteers = """
   /_calls/* except /_calls/account/* /_calls/reset/* /_calls/session /_calls/sign_out
-  /_calls/changes /_calls/asking/* /_calls/catalog/known_subjects
+  /_calls/changes /_calls/asking/* /_calls/catalog/known_subjects /_calls/messages/send
   """
 
 const only_for_admins = """

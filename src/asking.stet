@@ -172,6 +172,5 @@ NewInquiry is backend.Change {
 }
 
 export mutation withdraw(user: User, edit db: State, edit tx: Tx, id: Text) {
-  file = access.InquiryFile { id, asker_id: user.id, inquiry: access.own_inquiry(db, user, id) }
-  steps.record(edit db, file, :withdrawn, tx.now)
+  steps.record(edit db, access.own_file(db, user, id), :withdrawn, tx.now)
 }

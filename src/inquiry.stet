@@ -17,6 +17,10 @@ pub type ReplyText = Text
 
 pub data Reply { signed: Text, text: ReplyText }
 
+// What an asker adds to an inquiry after its question.
+pub type MessageText = Text
+  where not it.is_blank() and it.char_count() <= 2_000, "Write a message of up to 2,000 characters."
+
 // The asker sees every step, so nothing private belongs in one. An inquiry is `put_back` to wait
 // if a change to the catalog or the index took its last lead, and `put_back_by_refiling` if a
 // refiling did.
@@ -28,6 +32,7 @@ pub type Step =
   | refiled(old_subject: Text, old_years: Years)
   | withdrawn
   | put_back_by_refiling
+  | message(MessageText)
 
 pub data Event { at: Moment, step: Step }
 
@@ -43,3 +48,5 @@ pub data Inquiry {
 
 // Whether the asker is still hoping for an answer.
 pub fn Inquiry.is_unanswered(self) -> Bool { @status is :open | :waiting | :returned }
+
+pub fn Inquiry.message_count(self) -> Int { @history.count(it => it.step is :message(_)) }

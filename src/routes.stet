@@ -7,6 +7,7 @@ import ./asking
 import ./catalog
 import ./desk
 import ./indexing
+import ./messages
 import ./people
 import ./refiling
 import ./replies
@@ -34,6 +35,7 @@ pub fn add(edit router: backend.Router) {
   catalog.add_routes(edit router)
   desk.add_routes(edit router)
   indexing.add_routes(edit router)
+  messages.add_routes(edit router)
   people.add_routes(edit router)
   refiling.add_routes(edit router)
   replies.add_routes(edit router)

@@ -1,6 +1,7 @@
 // The tests behind the rules in `State.rules`. Each compares the data before and after one change.
 import server/private_rows { Private }
 import server/saved_state { Tx }
+import ../share/message_limit { max_messages }
 import ./inquiry { Event, Inquiry, Status }
 import ./lead_finder { LeadFinder }
 import ./leads
@@ -49,6 +50,7 @@ pub fn may_change_inquiries(before: State, after: State, tx: Tx) -> Bool {
         and is_only_withdrawn(opened(was), opened(row))
       :open if old_row is none => opened(row).history.is_empty()
       else => is_by_volunteer(tx)
+        or (old_row is some(was) and is_only_added_to(opened(was), opened(row)))
     }
   })
 }
@@ -56,6 +58,13 @@ pub fn may_change_inquiries(before: State, after: State, tx: Tx) -> Bool {
 // An asker can't refile an inquiry, or add a reply to it, on the way out.
 fn is_only_withdrawn(was: Inquiry, asked: Inquiry) -> Bool {
   is_filed_alike(was, asked) and new_events(was, asked).all(it => it.step is :withdrawn)
+}
+
+// Nor can they along with a message. `takes_messages` checks whose the inquiry is.
+fn is_only_added_to(was: Inquiry, asked: Inquiry) -> Bool {
+  is_filed_alike(was, asked)
+    and has_new_message(was, asked)
+    and new_events(was, asked).all(it => it.step is :message(_))
 }
 
 // Anyone can join, and an inquiry is kept for good, even once it's withdrawn.
@@ -203,7 +212,7 @@ pub fn follows_new_steps(before: State, after: State) -> Bool {
       :nothing_found(_) | :put_back | :put_back_by_refiling => asked.status is :waiting
       :returned(_) => asked.status is :returned
       :withdrawn => asked.status is :withdrawn
-      :refiled(_, _) => true
+      :refiled(_, _) | :message(_) => true
     })
   })
 }
@@ -224,6 +233,22 @@ fn is_put_back(was: Inquiry, asked: Inquiry) -> Bool {
   }
 
   new_events(was, asked).any(it => it.step is :put_back | :put_back_by_refiling)
+}
+
+// ## Messages
+// They're steps in the history, so `keeps_records` keeps them from being changed or lost.
+
+fn has_new_message(was: Inquiry, asked: Inquiry) -> Bool {
+  new_events(was, asked).any(it => it.step is :message(_))
+}
+
+pub fn takes_messages(before: State, after: State, tx: Tx) -> Bool {
+  all_edits(before, after, (id, was, asked) => {
+    not has_new_message(was, asked)
+      or (before.inquiries.get(id)?.owner == tx.user_id
+        and was.status is not :answered | :withdrawn
+        and asked.message_count() <= max_messages)
+  })
 }
 
 // ## The subject index

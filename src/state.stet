@@ -196,6 +196,12 @@ pub State is saved_state.Stored {
     )
     proved require kept_wording
 
+    kept_messages = tx.keeps_rule(
+      "only its asker adds a message to an unanswered inquiry, and ten at most",
+      rules.takes_messages(before, after, tx),
+    )
+    proved require kept_messages
+
     tx.guard_rule(
       "only volunteers can set someone else's name",
       rules.may_set_names(before, after, tx),

@@ -386,6 +386,51 @@ test "an inquiry is put back only if it has no lead" {
   expect broken_by_saving(before, put_back) == ""
 }
 
+// ## Messages
+
+const bakery = Step.message("It was a bakery.")
+const message_rule = "only its asker adds a message to an unanswered inquiry, and ten at most"
+
+// Returns the rule that's broken by adding these steps to Ann's inquiry.
+fn broken_by_writing(
+  before: State,
+  user_id: Str,
+  role: Role,
+  status: Status,
+  steps: [Step],
+) -> Text {
+  broken_rule(before, user_id, role, db => save_inquiry(edit db, with_history(status, steps)))
+}
+
+test "only its asker adds a message to an unanswered inquiry, and ten at most" {
+  (before, role) = (with_inquiry(:open), each(Role.asker, Role.volunteer, Role.admin))
+  expect broken_by_writing(before, "ann", role, :open, List.filled(10, bakery)) == ""
+  expect broken_by_writing(before, "ann", role, :open, List.filled(11, bakery)) == message_rule
+  expect broken_by_writing(before, "bo", role, :open, [bakery]) == message_rule
+  expect broken_by_writing(with_inquiry(:answered), "ann", role, :answered, [bakery])
+    == message_rule
+}
+
+test "an asker can't slip in a reply or a refiling with a message" {
+  rule = "only its asker withdraws an inquiry, and only volunteers work on it"
+  for asked in [
+    with_history(:waiting, [bakery, :nothing_found(sorry)]),
+    Inquiry { ..with_history(:open, [bakery]), subject: Subject("Inn") },
+  ] {
+    expect broken_rule(with_inquiry(:open), "ann", :asker, db => save_inquiry(edit db, asked))
+      == rule
+  }
+}
+
+test "a message is never changed or lost" {
+  var before = State {}
+  save_inquiry(edit before, with_history(:open, [bakery]))
+  for rewritten in [with_history(:open, []), with_history(:open, [:message("It was an inn.")])] {
+    expect broken_by_saving(before, rewritten)
+      == "an inquiry's question and history are never rewritten"
+  }
+}
+
 // ## The subject index
 
 // The entry's id is its heading.

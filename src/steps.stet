@@ -21,7 +21,7 @@ table new_status(step: Step) -> Status? {
   :put_back or :put_back_by_refiling => :waiting
   :returned(_)                       => :returned
   :withdrawn                         => :withdrawn
-  :refiled(_, _)                     => none
+  :refiled(_, _) or :message(_)      => none
 }
 
 pub fn check_allowed(asked: Inquiry, step: Step) {

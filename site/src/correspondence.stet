@@ -7,11 +7,11 @@ pub view Correspondence(question: Str, asker: Str, asked_at: Moment, history: [E
   <div class="stack" id="correspondence">
     <h2>"Correspondence"</h2>
     <Message byline="{asker} asked on {locale.moment_date(asked_at)}" text={question}/>
-    for i, happened in history key i { <HistoryLine happened={happened}/> }
+    for i, happened in history key i { <HistoryLine happened={happened} asker={asker}/> }
   </div>
 }
 
-view HistoryLine(happened: Event) {
+view HistoryLine(happened: Event, asker: Str) {
   day = locale.moment_date(happened.at)
 
   match happened.step {
@@ -25,6 +25,7 @@ view HistoryLine(happened: Event) {
       byline="{reply.signed} reported on {day}"
       text={reply.text}
     />
+    :message(text) => <Message byline="{asker} wrote on {day}" text={text}/>
     :returned(title) => <p class="milestone">
       <Icon name={icons.undo_2}/>"Came back to the desk on {day}, for “{title}”."
     </p>

@@ -2,12 +2,14 @@
 import icons { Icon }
 import locale
 import widgets/dialog
+import ../../share/message_limit { max_messages }
 import ../../src/asking { CheckedSource }
 import ../../src/inquiry { Status }
 import ./correspondence { Correspondence }
 import ./inquiry_parts { InquiryHeading }
 import ./labels { source_kind_label }
 import ./layout { Shell }
+import ./message_dialog { MessageDialog }
 
 table what_happens_next(status: Status) -> Str {
   :open      => "Your question is with our volunteers. Each source that they check will be listed here."
@@ -19,6 +21,9 @@ table what_happens_next(status: Status) -> Str {
 
 view OwnInquiryScreen(id: Text) at "/inquiries/{id}" in Shell {
   live inquiry = await Server.asking.one(id)
+  live is_unanswered = @inquiry.status is :open | :waiting | :returned
+  live is_full = @inquiry.history.count(it => it.step is :message(_)) >= max_messages
+  var is_writing = false
 
   action withdraw() {
     skip if running
@@ -34,11 +39,16 @@ view OwnInquiryScreen(id: Text) at "/inquiries/{id}" in Shell {
   }
 
   <InquiryHeading letter={@inquiry.letter} status={@inquiry.status}>
-    if @inquiry.status is :open | :waiting | :returned {
+    if @is_unanswered {
       <button on.click={withdraw()}>"Withdraw"</button>
+      <button class="primary" disabled={@is_full} on.click={@is_writing = true}>"Add a message"</button>
     }
   </InquiryHeading>
-  <p class="next-step">{what_happens_next(@inquiry.status)}</p>
+  if @is_writing { <MessageDialog id={id} on.close={@is_writing = false}/> }
+  <p class="next-step">
+    {what_happens_next(@inquiry.status)}
+    if @is_unanswered and @is_full { " You've sent {max_messages} messages, which is all that an inquiry takes." }
+  </p>
   <div class="dossier">
     <Correspondence
       question={@inquiry.letter.question}

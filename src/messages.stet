@@ -1,0 +1,20 @@
+// What an asker adds to an inquiry after sending it.
+import calls
+import server/backend { Tx, User }
+import ../share/message_limit { max_messages }
+import ./access
+import ./inquiry { MessageText }
+import ./state { State }
+import ./steps
+
+export mutation send(user: User, edit db: State, edit tx: Tx, id: Text, text: MessageText) {
+  var file = access.own_file(db, user, id)
+  steps.apply(edit file.inquiry, :message(text), tx.now)
+  if file.inquiry.message_count() > max_messages {
+    fail calls.invalid(
+      "You've already sent {max_messages} messages, which is all that an inquiry takes."
+    )
+  }
+
+  steps.save(edit db, file)
+}

@@ -1,0 +1,122 @@
+import tasks
+import test_tabs { css }
+import server/scenarios { TestClient, anonymous, checkpoint, wait }
+import ./account { joined, signed_in }
+import ./asking { ask_about }
+import ./catalog { volunteer }
+import ./main { play }
+import ./replies { reply_to }
+
+with scenarios
+
+// Time then passes, so that no two are sent at the same moment.
+pub fn write_again(asker: TestClient, id: Str, text: MessageText) {
+  asker.send(Server.messages.send(id, text))
+  wait(1s)
+}
+
+fn messages_on(asker: TestClient, id: Str) -> List<Text> {
+  asker.send(Server.asking.one(id)).history
+    .filter_map(it => if it.step is :message(text) { some(Text(text)) } else { none })
+}
+
+test "a message is sent once, and both sides see it after the question" with test_tabs {
+  play(() => {
+    (vi, ann) = (volunteer("vi"), joined("ann"))
+    id = ask_about(ann, "Rose Cottage", 1850, 1860)
+    wait(24h)
+    (home, office) = (ann.open_tab("/inquiries/{id}"), vi.open_tab("/desk/{id}"))
+    since = checkpoint()
+    home.click("Add a message")
+    home.type("Your message", "Her maiden name was Tapsell.")
+    home.set_network(each(:ok, :lost_reply(1)))
+    home.click("Send")
+    wait(1m)
+    for (tab, asker) in [(home, "You"), (office, "ann")] {
+      expect tab.texts(css("h1")) == ["Rose Cottage, 1850–1860"] and tab.count(css("dialog")) == 0
+      expect tab.texts(css(".letter > *")) == [
+        "{asker} asked on Mar 1, 2027",
+        "Who was there?",
+        "{asker} wrote on Mar 2, 2027",
+        "Her maiden name was Tapsell.",
+      ]
+    }
+
+    expect ["ann", "vi", "admin"].all(
+      name => since.outgoing_calls("MAIL {name}@example.com").is_empty()
+    )
+  })
+}
+
+test "a message isn't blank or too long, and an inquiry takes ten" with test_tabs {
+  play(() => {
+    ann = joined("ann")
+    id = ask_about(ann, "Mill", 1880, 1900)
+    tab = ann.open_tab("/inquiries/{id}")
+    tab.click("Add a message")
+    for text in ["   ", "é".repeat(2_001)] {
+      tab.type("Your message", text)
+      tab.click("Send")
+      expect tab.is_visible("Write a message of up to 2,000 characters.")
+    }
+
+    expect messages_on(ann, id).is_empty()
+    tab.type("Your message", "é".repeat(2_000))
+    tab.click("Send")
+    for _ in 0..9 { write_again(ann, id, "And another thing.") }
+    full = ann.send(Server.asking.one(id))
+    expect write_again(ann, id, "One more.") fails e and e.message.contains("already sent 10")
+    expect ann.send(Server.asking.one(id)) == full
+    expect messages_on(ann, id) == ["é".repeat(2_000)] + List.filled(9, Text("And another thing."))
+
+    tab.reload()
+    expect tab.is_disabled("Add a message") and tab.has_text(css(".next-step"), "sent 10 messages")
+  })
+}
+
+test "of many messages that are sent at once, just ten are kept" {
+  play(() => {
+    ann = joined("ann")
+    id = ask_about(ann, "Mill", 1880, 1900)
+    statuses = tasks.map_index(14, _ => ann.post_call(Server.messages.send(id, "Hale?")).status())
+    expect statuses.sorted() == List.filled(10, 200) + List.filled(4, 400)
+    expect messages_on(ann, id).size == 10
+  })
+}
+
+test "only its asker can send a message" {
+  play(() => {
+    (vi, ann) = (volunteer("vi"), joined("ann"))
+    id = ask_about(ann, "Mill", 1880, 1900)
+    for other in [joined("bo"), copy vi, signed_in("admin")] {
+      expect write_again(other, id, "Hale?") fails e and e.kind is :not_found
+    }
+
+    expect write_again(anonymous(), id, "Hale?") fails e and e.kind is :signed_out
+    expect messages_on(ann, id).is_empty()
+  })
+}
+
+test "a message is refused once the inquiry is answered or withdrawn, and its text stays"
+    with test_tabs {
+  play(() => {
+    (vi, ann) = (volunteer("vi"), joined("ann"))
+    id = ask_about(ann, "Mill", 1880, 1900)
+    tab = ann.open_tab("/inquiries/{id}")
+    tab.click("Add a message")
+    tab.type("Your message", "Was it Hale?")
+    ending = each("answered", "withdrawn")
+    if ending == "answered" {
+      reply_to(vi, id, :answer)
+    } else {
+      ann.send(Server.asking.withdraw(id))
+    }
+
+    wait(15s)
+    tab.click("Send")
+    expect tab.has_text(css("dialog"), "been {ending}.")
+      and tab.value("Your message") == "Was it Hale?"
+    tab.click("Cancel")
+    expect not tab.is_visible("Add a message") and messages_on(ann, id).is_empty()
+  })
+}
