@@ -90,12 +90,13 @@ fn waiting_find(db: State, staff: Staff, file: access.InquiryFile) -> WaitingFin
   WaitingFind { id: file.id, subject: subject.name, years, asker, asked_at }
 }
 
-// This reads the whole question, which the page isn't sent.
+// This reads the whole question and the messages, which the page isn't sent.
 fn has_words(db: State, file: access.InquiryFile, words: [Text]) -> Bool {
   if words.is_empty() { return true }
   Inquiry { subject, years, question, .. } = file.inquiry
   asker = account.name_of(db, file.asker_id)
-  text = text_search.fold("{subject.name} {years.first} {years.last} {asker} {question}")
+  added = file.inquiry.messages().join(" ")
+  text = text_search.fold("{subject.name} {years.first} {years.last} {asker} {question} {added}")
   words.all(word => text.contains(word))
 }
 

@@ -49,4 +49,8 @@ pub data Inquiry {
 // Whether the asker is still hoping for an answer.
 pub fn Inquiry.is_unanswered(self) -> Bool { @status is :open | :waiting | :returned }
 
+pub fn Inquiry.messages(self) -> List<MessageText> {
+  @history.filter_map(it => if it.step is :message(text) { some(text) } else { none })
+}
+
 pub fn Inquiry.message_count(self) -> Int { @history.count(it => it.step is :message(_)) }

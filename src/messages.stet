@@ -4,6 +4,7 @@ import server/backend { Tx, User }
 import ../share/message_limit { max_messages }
 import ./access
 import ./inquiry { MessageText }
+import ./leads
 import ./state { State }
 import ./steps
 
@@ -14,6 +15,11 @@ export mutation send(user: User, edit db: State, edit tx: Tx, id: Text, text: Me
     fail calls.invalid(
       "You've already sent {max_messages} messages, which is all that an inquiry takes."
     )
+  }
+
+  // Nothing returns without a lead, and a message is no exception (see NOTES.md).
+  if file.inquiry.status is :waiting and leads.best(db, id, file.inquiry) is some(lead) {
+    steps.apply(edit file.inquiry, :returned(lead.source.title), tx.now)
   }
 
   steps.save(edit db, file)

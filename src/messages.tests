@@ -3,9 +3,11 @@ import test_tabs { css }
 import server/scenarios { TestClient, anonymous, checkpoint, wait }
 import ./account { joined, signed_in }
 import ./asking { ask_about }
-import ./catalog { volunteer }
+import ./catalog { shelve, volunteer }
 import ./main { play }
 import ./replies { reply_to }
+import ./returns { left_waiting, status_of }
+import ./searching { search_in_vain }
 
 with scenarios
 
@@ -118,5 +120,66 @@ test "a message is refused once the inquiry is answered or withdrawn, and its te
       and tab.value("Your message") == "Was it Hale?"
     tab.click("Cancel")
     expect not tab.is_visible("Add a message") and messages_on(ann, id).is_empty()
+  })
+}
+
+// ## On the desk
+
+test "an inquiry that's on the desk keeps its place, and the search reads its messages"
+    with test_tabs {
+  play(() => {
+    (vi, ann) = (volunteer("vi"), joined("ann"))
+    _ = ask_about(joined("bo"), "Mill", 1800, 1810)
+    id = ask_about(ann, "Rose Cottage", 1850, 1860)
+    _ = shelve(vi, "Rate book", "Rose Cottage", 1840, 1870)
+    write_again(ann, id, "Her maiden name was Tapsell.")
+    write_again(ann, id, "It was a bakery then.")
+    tab = vi.open_tab("/desk")
+    expect tab.texts(css("tbody a")) == ["Mill", "Rose Cottage"] and status_of(ann, id) is :open
+    tab.type(css("[type=search]"), each("tapsell", "bakery ROSE maiden"))
+    wait(2s)
+    expect tab.texts(css("tbody a")) == ["Rose Cottage"]
+  })
+}
+
+test "a message brings back a waiting inquiry that has a lead, and its searches still count"
+    with test_tabs {
+  play(() => {
+    (vi, ann) = (volunteer("vi"), joined("ann"))
+    _ = ask_about(joined("bo"), "Mill", 1800, 1810)
+    _ = shelve(vi, "Rate book", "Rose Cottage", 1840, 1870)
+    census = shelve(vi, "Census", "Rose Cottage", 1840, 1870)
+    id = ask_about(ann, "Rose Cottage", 1850, 1860)
+    search_in_vain(vi, id, census)
+    reply_to(vi, id, :nothing_found)
+    wait(1m)
+    since = checkpoint()
+    write_again(ann, id, "It was a bakery then.")
+    wait(1m)
+    expect since.outgoing_calls("MAIL ann@example.com").is_empty()
+
+    office = vi.open_tab("/desk")
+    expect office.texts(css("tbody :is(a, .badge)")) == ["Rose Cottage", "Back on the desk", "Mill"]
+    office.click("Rose Cottage")
+    expect office.texts(css("#leads .entry-title")) == ["Rate book"]
+    home = ann.open_tab("/inquiries/{id}")
+    expect home.texts(css("#checked .entry-title")) == ["Census"]
+    expect home.texts(css("#correspondence p")) == [
+      "Who was there?",
+      "With our compliments.",
+      "It was a bakery then.",
+      "Came back to the desk on Mar 1, 2027, for “Rate book”.",
+    ]
+  })
+}
+
+test "a waiting inquiry with no lead takes a message, and waits until it has one" {
+  play(() => {
+    (vi, ann) = (volunteer("vi"), joined("ann"))
+    id = left_waiting(ann, vi, "Mill", 1880, 1900)
+    write_again(ann, id, "Was it Hale?")
+    expect status_of(ann, id) is :waiting and messages_on(ann, id) == ["Was it Hale?"]
+    _ = shelve(vi, "Day book", "Mill", 1880, 1900)
+    expect status_of(ann, id) is :returned and messages_on(ann, id) == ["Was it Hale?"]
   })
 }

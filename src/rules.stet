@@ -60,11 +60,12 @@ fn is_only_withdrawn(was: Inquiry, asked: Inquiry) -> Bool {
   is_filed_alike(was, asked) and new_events(was, asked).all(it => it.step is :withdrawn)
 }
 
-// Nor can they along with a message. `takes_messages` checks whose the inquiry is.
+// Nor can they with a message, though it may bring the inquiry back. `takes_messages` checks whose
+// the inquiry is.
 fn is_only_added_to(was: Inquiry, asked: Inquiry) -> Bool {
   is_filed_alike(was, asked)
     and has_new_message(was, asked)
-    and new_events(was, asked).all(it => it.step is :message(_))
+    and new_events(was, asked).all(it => it.step is :message(_) | :returned(_))
 }
 
 // Anyone can join, and an inquiry is kept for good, even once it's withdrawn.

@@ -422,6 +422,17 @@ test "an asker can't slip in a reply or a refiling with a message" {
   }
 }
 
+test "an asker brings an inquiry back only with a message, and only if it has a lead" {
+  var before = with_inquiry(:waiting)
+  back = Step.returned("Mill ledger")
+  expect broken_by_writing(before, "ann", :asker, :returned, [bakery, back]) == ""
+  expect broken_by_writing(before, "ann", :asker, :returned, [back])
+    == "only its asker withdraws an inquiry, and only volunteers work on it"
+  log_search(edit before)
+  expect broken_by_writing(before, "ann", :asker, :returned, [bakery, back])
+    == "a waiting inquiry returns only if it has a lead"
+}
+
 test "a message is never changed or lost" {
   var before = State {}
   save_inquiry(edit before, with_history(:open, [bakery]))
