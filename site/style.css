@@ -58,6 +58,7 @@ textarea { min-height: 7rem }
 /* One inquiry */
 .dossier { display: grid; grid-template-columns: minmax(0, 5fr) minmax(0, 7fr); gap: 2.5rem; align-items: start }
 .next-step { max-width: none; margin-block: 0 1.75rem; padding: .8rem 1.25rem; border-block: 3px double var(--border); background: var(--sidebar) }
+#flag { display: flex; flex-wrap: wrap; align-items: center; justify-content: space-between; gap: .5rem 1rem; max-width: none; margin-block: 0 1.75rem }
 .loose { --gap: 2rem }
 .letter { display: grid; gap: .5rem; padding: 1.1rem 1.25rem; border: 1px solid var(--border); border-radius: var(--radius); background: var(--card) }
 .letter small { margin: 0 }

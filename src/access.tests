@@ -8,10 +8,12 @@ import ./asking { Letter, ask_about }
 import ./catalog { shelve, volunteer }
 import ./indexing { enter, revise }
 import ./main { play }
+import ./messages { write_again }
 import ./people { invited }
 import ./replies { reply_to }
 import ./searching { Findings }
 import ./returns
+import ./research
 
 // This fails if a user can see or change what's another's, or use what's only for volunteers. It
 // finds each export by itself, so only what's meant to be shared is listed.
@@ -108,6 +110,24 @@ test "an asker can't tell that a source was searched for someone else" with scen
     reply_to(vi, bos, :nothing_found)
     vi.send(Server.returns.bring_back(bos))
     vi.send(Server.searching.log(bos, book, Findings {}))
+  })
+}
+
+test "an asker can't tell that their message has been read" with scenarios {
+  set_time_limit(5m)
+  two_worlds.run(play, worlds => {
+    (vi, ann) = (volunteer("vi"), joined("ann"))
+    id = ask_about(ann, "Mill", 1880, 1900)
+    write_again(ann, id, "Was it Hale?")
+    reading = vi.send(Server.research.dossier(id)).unread else panic("it isn't flagged")
+    _ = worlds.secretly(
+      owner: vi,
+      outsiders: [copy ann, anonymous()],
+      () => vi.post_call(Server.messages.mark_read(Seen.of(reading))),
+    )
+    try_to_change_search(ann, id, "a-source", Findings {})
+    expect ann.post_call(Server.searching.log(id, "a-source", Findings {})).status() == 403
+    expect ann.post_call(Server.returns.bring_back(id)).status() == 403
   })
 }
 

@@ -173,4 +173,5 @@ NewInquiry is backend.Change {
 
 export mutation withdraw(user: User, edit db: State, edit tx: Tx, id: Text) {
   steps.record(edit db, access.own_file(db, user, id), :withdrawn, tx.now)
+  db.unread.remove(id)
 }

@@ -36,6 +36,7 @@ pub data Summary {
   search_count: Int,
   lead_count: Int,
   has_unsent_find: Bool,
+  has_unread_message: Bool,
 }
 
 pub Summary is fields.Fields
@@ -130,5 +131,6 @@ pub fn summarize(db: State, staff: Staff, finder: LeadFinder, file: access.Inqui
     lead_count: finder.count(db.searches, file.id, file.inquiry),
     has_unsent_find: file.inquiry.is_unanswered()
       and not research.finds(db, staff, file.id).is_empty(),
+    has_unread_message: db.unread.has(file.id),
   }
 }

@@ -1,10 +1,11 @@
-// What an asker adds to an inquiry after sending it.
-import calls
-import server/backend { Tx, User }
+// What an asker adds to an inquiry after sending it, and the flag that tells the volunteers.
+import calls { Seen }
+import server/backend { Staff, Tx, User }
 import ../share/message_limit { max_messages }
 import ./access
 import ./inquiry { MessageText }
 import ./leads
+import ./research { Reading }
 import ./state { State }
 import ./steps
 
@@ -23,4 +24,14 @@ export mutation send(user: User, edit db: State, edit tx: Tx, id: Text, text: Me
   }
 
   steps.save(edit db, file)
+  if not db.unread.has(id) { db.unread.insert(id, tx.now) }
+}
+
+export mutation mark_read(staff: Staff, edit db: State, seen: Seen<Reading>) {
+  file = access.file_to_change(db, staff, seen.value.id)
+  seen.check_unchanged(
+    Reading(file),
+    message: "The asker has just sent another message. Read that one too, and then mark it.",
+  )
+  db.unread.remove(file.id)
 }

@@ -1,11 +1,11 @@
 import tasks
 import test_tabs { css }
-import server/scenarios { TestClient, anonymous, checkpoint, wait }
+import server/scenarios { TestClient, anonymous, checkpoint, kill, start, wait }
 import ./account { joined, signed_in }
 import ./asking { ask_about }
 import ./catalog { shelve, volunteer }
 import ./main { play }
-import ./replies { reply_to }
+import ./replies { reply_to, seen_now }
 import ./returns { left_waiting, status_of }
 import ./searching { search_in_vain }
 
@@ -135,7 +135,8 @@ test "an inquiry that's on the desk keeps its place, and the search reads its me
     write_again(ann, id, "Her maiden name was Tapsell.")
     write_again(ann, id, "It was a bakery then.")
     tab = vi.open_tab("/desk")
-    expect tab.texts(css("tbody a")) == ["Mill", "Rose Cottage"] and status_of(ann, id) is :open
+    expect tab.texts(css("tbody :is(a, .badge)")) == ["Mill", "Rose Cottage", "Asker wrote again"]
+    expect status_of(ann, id) is :open
     tab.type(css("[type=search]"), each("tapsell", "bakery ROSE maiden"))
     wait(2s)
     expect tab.texts(css("tbody a")) == ["Rose Cottage"]
@@ -159,7 +160,8 @@ test "a message brings back a waiting inquiry that has a lead, and its searches 
     expect since.outgoing_calls("MAIL ann@example.com").is_empty()
 
     office = vi.open_tab("/desk")
-    expect office.texts(css("tbody :is(a, .badge)")) == ["Rose Cottage", "Back on the desk", "Mill"]
+    expect office.texts(css("tbody :is(a, .badge)"))
+      == ["Rose Cottage", "Back on the desk", "Asker wrote again", "Mill"]
     office.click("Rose Cottage")
     expect office.texts(css("#leads .entry-title")) == ["Rate book"]
     home = ann.open_tab("/inquiries/{id}")
@@ -181,5 +183,141 @@ test "a waiting inquiry with no lead takes a message, and waits until it has one
     expect status_of(ann, id) is :waiting and messages_on(ann, id) == ["Was it Hale?"]
     _ = shelve(vi, "Day book", "Mill", 1880, 1900)
     expect status_of(ann, id) is :returned and messages_on(ann, id) == ["Was it Hale?"]
+  })
+}
+
+// ## The flag
+
+fn is_flagged(staff: TestClient, id: Str) -> Bool {
+  staff.send(Server.research.dossier(id)).unread is not none
+}
+
+fn reading_now(staff: TestClient, id: Str) -> Seen<Reading> {
+  Seen.of(staff.send(Server.research.dossier(id)).unread else panic("it isn't flagged"))
+}
+
+test "marking as read only clears the flag, and the asker can't tell" with test_tabs {
+  play(() => {
+    (vi, ann) = (volunteer("vi"), joined("ann"))
+    _ = ask_about(joined("bo"), "Mill", 1800, 1810)
+    id = ask_about(ann, "Rose Cottage", 1850, 1860)
+    book = shelve(vi, "Rate book", "Rose Cottage", 1840, 1870)
+    write_again(ann, id, "Her maiden name was Tapsell.")
+    (home, office) = (ann.open_tab("/inquiries/{id}"), vi.open_tab("/catalog/{book}"))
+    (screen, sent, answer) = (home.screen(), ann.send(Server.asking.mine()), seen_now(vi, id))
+    expect office.is_visible("Asker wrote again") and not home.is_visible("Asker wrote again")
+    office.click("Rose Cottage, 1850–1860")
+    expect office.is_visible("Asker wrote again")
+    office.click("Mark as read")
+    expect not office.is_visible("Asker wrote again") and not office.is_visible("Mark as read")
+    office.click("Desk")
+    expect office.texts(css("tbody :is(a, .badge)")) == ["Mill", "Rose Cottage"]
+    home.reload()
+    expect home.screen() == screen and ann.send(Server.asking.mine()) == sent
+    expect seen_now(vi, id).value == answer.value
+
+    write_again(ann, id, "It was a bakery then.")
+    expect is_flagged(vi, id)
+    reply_to(vi, id, :answer)
+    expect not is_flagged(vi, id)
+    expect write_again(ann, id, "Thank you.") fails e and e.message.contains("been answered")
+  })
+}
+
+test "an asker can't mark their own message as read" {
+  play(() => {
+    (vi, ann) = (volunteer("vi"), joined("ann"))
+    id = ask_about(ann, "Mill", 1880, 1900)
+    write_again(ann, id, "Was it Hale?")
+    expect ann.send(Server.messages.mark_read(reading_now(vi, id))) fails e and e.kind is :forbidden
+    expect is_flagged(vi, id)
+  })
+}
+
+test "a reply or a marking is refused if a message has come since" {
+  play(() => {
+    (vi, ann) = (volunteer("vi"), joined("ann"))
+    id = ask_about(ann, "Mill", 1880, 1900)
+    write_again(ann, id, "Was it Hale?")
+    (standing, reading) = (seen_now(vi, id), reading_now(vi, id))
+    write_again(ann, id, "Or Hall?")
+    expect vi.send(Server.replies.send(standing, :answer, "Yes.")) fails e
+      and e.message.contains("has changed")
+    expect vi.send(Server.replies.send(standing, :nothing_found, "No.")) fails e
+      and e.message.contains("has changed")
+    expect vi.send(Server.messages.mark_read(reading)) fails e
+      and e.message.contains("another message")
+    expect is_flagged(vi, id) and status_of(ann, id) is :open
+
+    match each("answer", "report", "mark") {
+      "answer" => reply_to(vi, id, :answer)
+      "report" => reply_to(vi, id, :nothing_found)
+      else => vi.send(Server.messages.mark_read(reading_now(vi, id)))
+    }
+
+    expect not is_flagged(vi, id)
+  })
+}
+
+test "a message that arrives on a volunteer's open screen stops their marking once" with test_tabs {
+  play(() => {
+    (vi, ann) = (volunteer("vi"), joined("ann"))
+    id = ask_about(ann, "Mill", 1880, 1900)
+    write_again(ann, id, "Was it Hale?")
+    tab = vi.open_tab("/desk/{id}")
+    write_again(ann, id, "Or Hall?")
+    wait(15s)
+    tab.click("Mark as read")
+    expect is_flagged(vi, id) and tab.is_visible("Or Hall?")
+    tab.click("Mark as read")
+    expect not is_flagged(vi, id)
+  })
+}
+
+test "a marking isn't stopped by a new lead, or by someone else's marking" {
+  play(() => {
+    (vi, wes, ann) = (volunteer("vi"), volunteer("wes"), joined("ann"))
+    id = left_waiting(ann, vi, "Mill", 1880, 1900)
+    write_again(ann, id, "Was it Hale?")
+    reading = reading_now(vi, id)
+    _ = shelve(vi, "Day book", "Mill", 1880, 1900)
+    expect is_flagged(vi, id)
+    for staff in [copy vi, wes] { staff.send(Server.messages.mark_read(reading)) }
+    expect not is_flagged(vi, id)
+  })
+}
+
+test "a message that races a marking and a report always leaves the flag up" {
+  play(() => {
+    (vi, wes, ann) = (volunteer("vi"), volunteer("wes"), joined("ann"))
+    id = ask_about(ann, "Mill", 1880, 1900)
+    write_again(ann, id, "Was it Hale?")
+    (standing, reading, first) = (seen_now(vi, id), reading_now(vi, id), each(0..3))
+    _ = tasks.map_index(3, i => match (first + i) % 3 {
+      0 => ann.post_call(Server.messages.send(id, "Or Hall?"))
+      1 => vi.post_call(Server.messages.mark_read(reading))
+      else => wes.post_call(Server.replies.send(standing, :nothing_found, "Sorry."))
+    })
+
+    expect is_flagged(vi, id) and messages_on(ann, id) == ["Was it Hale?", "Or Hall?"]
+  })
+}
+
+test "messages and flags last through a restart, and withdrawing clears just the flag" {
+  play(() => {
+    (vi, ann, bo) = (volunteer("vi"), joined("ann"), joined("bo"))
+    (anns, bos) = (ask_about(ann, "Mill", 1880, 1900), ask_about(bo, "Inn", 1880, 1900))
+    write_again(ann, anns, "Was it Hale?")
+    write_again(bo, bos, "It had a shop window.")
+    vi.send(Server.messages.mark_read(reading_now(vi, bos)))
+    kill()
+    start([])
+    expect messages_on(ann, anns) == ["Was it Hale?"]
+      and messages_on(bo, bos) == ["It had a shop window."]
+    expect is_flagged(vi, anns) and not is_flagged(vi, bos)
+
+    ann.send(Server.asking.withdraw(anns))
+    expect write_again(ann, anns, "Or Hall?") fails e and e.message.contains("been withdrawn")
+    expect messages_on(ann, anns) == ["Was it Hale?"] and not is_flagged(vi, anns)
   })
 }

@@ -30,5 +30,6 @@ export mutation send(
     message: "This inquiry has changed while you were writing. Look at it again before you reply.",
   )
   steps.record(edit db, file, step, tx.now)
+  db.unread.remove(file.id)
   reply_mail.add_notice(edit tx, file.asker_id, file.id)
 }

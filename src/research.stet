@@ -63,6 +63,13 @@ pub data Standing {
   finds: List<Find>,
 }
 
+// All that marking an inquiry as read depends on.
+pub data Reading { key id: Text, message_count: Int }
+
+pub fn Reading.new(file: access.InquiryFile) -> Reading {
+  Reading { id: file.id, message_count: file.inquiry.message_count() }
+}
+
 pub data Dossier {
   letter: Letter,
   asker: Text,
@@ -70,6 +77,7 @@ pub data Dossier {
   status: Status,
   history: List<Event>,
   standing: Standing,
+  unread: Reading?,  // If it's flagged for a message.
   leads: List<SourceLine>,
   searches: List<LoggedSearch>,
 }
@@ -101,6 +109,7 @@ export query dossier(staff: Staff, db: State, id: Text) -> Dossier {
     status: file.inquiry.status,
     history: file.inquiry.history,
     standing: standing(db, staff, file),
+    unread: if db.unread.has(id) { Reading(file) } else { none },
     leads: leads.for_inquiry(db, id, file.inquiry).map(lead => SourceLine {
       ..SourceLine(lead.source_id, lead.source),
       matched_subject: leads.matched_subject(db.index, lead.source, file.inquiry),

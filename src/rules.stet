@@ -252,6 +252,24 @@ pub fn takes_messages(before: State, after: State, tx: Tx) -> Bool {
   })
 }
 
+pub fn flags_messages(before: State, after: State, tx: Tx) -> Bool {
+  all_edits(before, after, (id, was, asked) => {
+    after.unread.has(id) == is_flagged_after(before.unread.has(id), was, asked)
+  })
+    and after.unread.all_changes(before.unread, (id, _, since) => {
+      (some(was), some(row)) = (before.inquiries.get(id), after.inquiries.get(id)) else return false
+      is_marking = since is none and is_by_volunteer(tx)
+      is_marking or not new_events(opened(was), opened(row)).is_empty()
+    })
+}
+
+// No other step touches the flag, so a change to the catalog, say, can't hide a message.
+fn is_flagged_after(was_flagged: Bool, was: Inquiry, asked: Inquiry) -> Bool {
+  is_dealt_with =
+    new_events(was, asked).any(it => it.step is :answered(_) | :nothing_found(_) | :withdrawn)
+  has_new_message(was, asked) or (was_flagged and not is_dealt_with)
+}
+
 // ## The subject index
 
 fn has_same_index(before: State, after: State) -> Bool {

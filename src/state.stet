@@ -31,6 +31,9 @@ pub type State {
   pub searches: Searches = store.Table(),
   pub notes: store.Table<SearchKey, Private<Notes>> = store.Table(),
   pub index: SubjectIndex = store.Table(),  // by id
+  // The inquiries that are flagged for a message, by id, and since when. Askers aren't shown this,
+  // so it's kept apart from their rows.
+  pub unread: store.Table<Text, Moment> = store.Table(),
 }
 
 pub State is store.Tables
@@ -82,7 +85,7 @@ pub State is saved_state.Stored {
   // nothing is saved. Each `proved require` also has `stet prove` show that no mutation breaks one.
   fn rules(before: State, after: State, edit tx: Tx) {
     // A new table won't compile until it's listed here. Give it a rule in rules.stet.
-    State { names: _, sources: _, inquiries: _, searches: _, notes: _, index: _ } = after
+    State { names: _, sources: _, inquiries: _, searches: _, notes: _, index: _, unread: _ } = after
 
     kept_withdrawn = tx.keeps_rule(
       "a withdrawn inquiry never changes",
@@ -201,6 +204,12 @@ pub State is saved_state.Stored {
       rules.takes_messages(before, after, tx),
     )
     proved require kept_messages
+
+    kept_flags = tx.keeps_rule(
+      "a message flags its inquiry until a volunteer replies or marks it, or it's withdrawn",
+      rules.flags_messages(before, after, tx),
+    )
+    proved require kept_flags
 
     tx.guard_rule(
       "only volunteers can set someone else's name",

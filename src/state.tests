@@ -391,7 +391,7 @@ test "an inquiry is put back only if it has no lead" {
 const bakery = Step.message("It was a bakery.")
 const message_rule = "only its asker adds a message to an unanswered inquiry, and ten at most"
 
-// Returns the rule that's broken by adding these steps to Ann's inquiry.
+// Returns the rule that's broken by adding these steps to Ann's inquiry, and flagging it.
 fn broken_by_writing(
   before: State,
   user_id: Str,
@@ -399,7 +399,10 @@ fn broken_by_writing(
   status: Status,
   steps: [Step],
 ) -> Text {
-  broken_rule(before, user_id, role, db => save_inquiry(edit db, with_history(status, steps)))
+  broken_rule(before, user_id, role, db => {
+    save_inquiry(edit db, with_history(status, steps))
+    db.unread.put("mill", Moment.epoch())
+  })
 }
 
 test "only its asker adds a message to an unanswered inquiry, and ten at most" {
@@ -440,6 +443,58 @@ test "a message is never changed or lost" {
     expect broken_by_saving(before, rewritten)
       == "an inquiry's question and history are never rewritten"
   }
+}
+
+const flag_rule =
+  "a message flags its inquiry until a volunteer replies or marks it, or it's withdrawn"
+
+// Whether Ann, in this role, may leave her returned inquiry flagged or not as she takes this step.
+fn may_leave_flag(role: Role, step: Step?, was_flagged: Bool, is_flagged: Bool) -> Bool {
+  var before = State {}
+  save_inquiry(edit before, mill_inquiry(:returned))
+  if was_flagged { before.unread.put("mill", Moment.epoch()) }
+  broken = broken_rule(before, "ann", role, db => {
+    if step is some(taken) {
+      status: Status = match taken {
+        :answered(_) => :answered
+        :nothing_found(_) | :put_back => :waiting
+        :withdrawn => :withdrawn
+        else => :returned
+      }
+
+      save_inquiry(edit db, with_history(status, [taken]))
+    }
+
+    if is_flagged != was_flagged {
+      if is_flagged { db.unread.put("mill", Moment.epoch()) } else { db.unread.remove("mill") }
+    }
+  })
+
+  expect broken == "" or broken == flag_rule
+  broken == ""
+}
+
+test may_leave_flag {
+  :asker, some(bakery), false, true                    => true
+  :asker, some(bakery), false, false                   => false
+  :volunteer, some(bakery), true, false                => false
+  :volunteer, none, true, false                        => true
+  :asker, none, true, false                            => false
+  :volunteer, none, false, true                        => false
+  :volunteer, some(:answered(sorry)), true, false      => true
+  :volunteer, some(:answered(sorry)), true, true       => false
+  :volunteer, some(:nothing_found(sorry)), true, false => true
+  :volunteer, some(:nothing_found(sorry)), true, true  => false
+  :asker, some(:withdrawn), true, false                => true
+  :asker, some(:withdrawn), true, true                 => false
+  :volunteer, some(:put_back), true, true              => true
+  :volunteer, some(:put_back), true, false             => false
+  :volunteer, some(:put_back), false, true             => false
+}
+
+test "only an inquiry can be flagged" {
+  expect broken_rule(State {}, "vi", :admin, db => db.unread.put("lost", Moment.epoch()))
+    == flag_rule
 }
 
 // ## The subject index

@@ -3,7 +3,7 @@ import locale
 import extra/data_table { DataTable, Query, ServerPage, column }
 import widgets/tabs
 import ../../src/desk { Summary, Tray, WaitingFind }
-import ./labels { InquiryIcon, OutcomeBadge, StatusBadge }
+import ./labels { InquiryIcon, OutcomeBadge, StatusBadge, UnreadBadge }
 import ./layout { PageHeading, Shell }
 
 table tray_label(tray: Tray) -> Str {
@@ -122,6 +122,7 @@ view InquiryCell(inquiry: Summary) {
       <InquiryIcon kind={inquiry.kind}/>
       <a class="row-link entry-title" href="/desk/{inquiry.id}">{inquiry.subject}</a>
       if inquiry.status is :returned { <StatusBadge status={inquiry.status}/> }
+      if inquiry.has_unread_message { <UnreadBadge/> }
       if inquiry.has_unsent_find { <OutcomeBadge outcome={:found}/> }
     </div>
     <small class="muted excerpt">{inquiry.question}</small>

@@ -1,6 +1,8 @@
 // Where a volunteer works on one inquiry.
+import calls
+import ../../src/messages
 import ../../src/replies { ReplyKind }
-import ../../src/research
+import ../../src/research { Reading }
 import ../../src/returns
 import ./correspondence { Correspondence }
 import ./inquiry_parts { InquiryHeading }
@@ -31,6 +33,7 @@ view DossierScreen(id: Text) at "/desk/{id}" in Shell {
       else => <button class="primary" on.click={@replying = :answer}>"Send an answer"</button>
     }
   </InquiryHeading>
+  if @dossier.unread is some(reading) { <UnreadBanner reading={reading}/> }
   if @is_refiling {
     <RefileDialog
       id={id}
@@ -59,5 +62,14 @@ view DossierScreen(id: Text) at "/desk/{id}" in Shell {
         />
       }
     </div>
+  </div>
+}
+
+view UnreadBanner(reading: Reading) {
+  live decision = calls.deciding_on(reading)
+
+  <div class="alert warning" id="flag">
+    <strong>"Asker wrote again"</strong>
+    <button on.click={await Server.messages.mark_read(@decision.seen)}>"Mark as read"</button>
   </div>
 }

@@ -42,6 +42,10 @@ pub view StatusBadge(status: Status) {
   }
 }
 
+pub view UnreadBadge() {
+  <span class="badge warning">"Asker wrote again"</span>
+}
+
 pub table outcome_label(outcome: Outcome) -> Str {
   :nothing => "Nothing there"
   :found   => "Found something"

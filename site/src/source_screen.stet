@@ -8,7 +8,7 @@ import ../../src/catalog { Entry }
 import ../../src/desk { Summary }
 import ../../src/source_uses { NeededSearch, PastSearch }
 import ./inquiry_parts { CoverageBar }
-import ./labels { OutcomeBadge, StatusBadge, source_kind_label }
+import ./labels { OutcomeBadge, StatusBadge, UnreadBadge, source_kind_label }
 import ./layout { Shell }
 import ./lead_list { MatchedSubject }
 import ./search_forms { LogLeadDialog }
@@ -139,5 +139,6 @@ view InquiryLink(inquiry: Summary) {
       "{inquiry.subject}, {inquiry.years.label()}"
     </a>
     <small class="muted">"{inquiry.asker}, {locale.moment_date(inquiry.asked_at)}"</small>
+    if inquiry.has_unread_message { <UnreadBadge/> }
   </div>
 }
