@@ -50,8 +50,8 @@ textarea { min-height: 7rem }
 .excerpt { display: -webkit-box; -webkit-box-orient: vertical; -webkit-line-clamp: 2; overflow: hidden; overflow-wrap: anywhere }
 
 /* The desk */
-#finds { display: grid; gap: .35rem; max-width: none; margin-block: 0 1rem; overflow-wrap: anywhere }
-#finds ul { max-height: 12rem; margin: 0; overflow-y: auto }
+#finds, #unread { display: grid; gap: .35rem; max-width: none; margin-block: 0 1rem; overflow-wrap: anywhere }
+:is(#finds, #unread) ul { max-height: 12rem; margin: 0; overflow-y: auto }
 .inquiry-cell { display: grid; gap: .15rem; padding-block: .45rem }
 .inquiry-cell svg { color: var(--primary-text) }
 

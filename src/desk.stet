@@ -46,11 +46,16 @@ pub data TraySize { key tray: Tray, size: Int }
 // A waiting inquiry for which a search has found something.
 pub data WaitingFind { key id: Text, subject: Text, years: Years, asker: Text, asked_at: Moment }
 
+// An inquiry that's flagged for a message.
+pub data Unread { key id: Text, subject: Text, years: Years, asker: Text, since: Moment }
+
 // `waiting_finds` comes with the first tray alone. It has them all, whatever the query, with the
-// oldest first.
+// oldest first. `unread` comes with every tray, since a flagged inquiry may be waiting, or pages
+// away.
 pub data Desk {
   sizes: List<TraySize>,
   waiting_finds: List<WaitingFind>,
+  unread: List<Unread>,
   inquiries: ServerPage<Summary>,
 }
 
@@ -81,7 +86,18 @@ export query list(staff: Staff, db: State, tray: Tray, query: Query) -> Desk {
   inquiries.sort_by(it => (it.status != :returned, it.asked_at))
   if tray != :on_desk { inquiries.reverse() }
   sort_by_column(edit inquiries, query)
-  Desk { sizes, waiting_finds, inquiries: query.page_of(inquiries) }
+  Desk { sizes, waiting_finds, unread: all_unread(db, staff), inquiries: query.page_of(inquiries) }
+}
+
+// The longest unread comes first.
+fn all_unread(db: State, staff: Staff) -> List<Unread> {
+  flagged = db.unread.all().to_list().map(((id, since)) => {
+    file = access.file(db, staff, id)
+    asker = account.name_of(db, file.asker_id)
+    Unread { id, subject: file.inquiry.subject.name, years: file.inquiry.years, asker, since }
+  })
+
+  flagged.sorted_by(it => it.since)
 }
 
 fn waiting_find(db: State, staff: Staff, file: access.InquiryFile) -> WaitingFind? {

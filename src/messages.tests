@@ -1,10 +1,14 @@
+import calls { Edit }
 import tasks
 import test_tabs { css }
 import server/scenarios { TestClient, anonymous, checkpoint, kill, start, wait }
+import ../share/years { Years }
 import ./account { joined, signed_in }
 import ./asking { ask_about }
 import ./catalog { shelve, volunteer }
+import ./indexing { enter, revise }
 import ./main { play }
+import ./refiling { Filing }
 import ./replies { reply_to, seen_now }
 import ./returns { left_waiting, status_of }
 import ./searching { search_in_vain }
@@ -319,5 +323,68 @@ test "messages and flags last through a restart, and withdrawing clears just the
     ann.send(Server.asking.withdraw(anns))
     expect write_again(ann, anns, "Or Hall?") fails e and e.message.contains("been withdrawn")
     expect messages_on(ann, anns) == ["Was it Hale?"] and not is_flagged(vi, anns)
+  })
+}
+
+// ## No message goes unnoticed
+
+test "the desk links to each flagged inquiry, even one that's waiting or pages away"
+    with test_tabs {
+  play(() => {
+    (vi, ann, bo) = (volunteer("vi"), joined("ann"), joined("bo"))
+    forge = left_waiting(bo, vi, "Forge", 1850, 1860)
+    houses = List.filled_by(27, i => ask_about(ann, "House {i}", 1880, 1900))
+    write_again(ann, houses[26], "It had a shop window.")
+    wait(24h)
+    tab = vi.open_tab(each("/desk", "/desk?search=chapel", "/desk?tray=answered"))
+    write_again(bo, forge, "Was it Hale?")
+    write_again(ann, houses[26], "It was a bakery then.")
+    wait(15s)
+    expect tab.texts(css("#unread :is(strong, a, small)")) == [
+      "Asker wrote again, on 2 inquiries.",
+      "House 26, 1880–1900",
+      "from ann, Mar 1, 2027",
+      "Forge, 1850–1860",
+      "from bo, Mar 2, 2027",
+    ]
+
+    tab.click("Forge, 1850–1860")
+    expect tab.is_visible("Was it Hale?") and tab.is_visible("Nothing found so far")
+    tab.click("Mark as read")
+    tab.click("Desk")
+    expect tab.texts(css("#unread :is(strong, a)"))
+      == ["Asker wrote again, on 1 inquiry.", "House 26, 1880–1900"]
+    ann.send(Server.asking.withdraw(houses[26]))
+    wait(15s)
+    expect tab.count(css("#unread")) == 0
+  })
+}
+
+test "a flagged inquiry that's put back to wait stays in the desk's notice" with test_tabs {
+  play(() => {
+    (vi, ann) = (volunteer("vi"), joined("ann"))
+    mill = enter(vi, "Mill", part_of: enter(vi, "Lane"))
+    _ = shelve(vi, "Rate book", "Lane", 1880, 1900)
+    id = left_waiting(ann, vi, "Mill", 1880, 1900)
+    write_again(ann, id, "Was it Hale?")
+    expect status_of(ann, id) is :returned
+
+    filing = Filing { subject: "Mill", years: Years { first: 1880, last: 1900 } }
+    match each("catalog", "index", "refiling") {
+      "catalog" => vi.send(Server.catalog.remove(Seen.of(vi.send(Server.catalog.list())[0])))
+      "index" => revise(vi, mill, (edit it) => { it.part_of = none })
+      else => {
+        _ = vi.send(Server.refiling.refile(id, Edit.of(filing, Filing {
+          ..filing,
+          subject: "Inn",
+        })))
+      }
+    }
+
+    tab = vi.open_tab("/desk")
+    expect status_of(ann, id) is :waiting
+      and tab.attribute(css("#unread a"), "href") == "/desk/{id}"
+    tab.click("Waiting 1")
+    expect tab.texts(css("tbody .badge")) == ["Asker wrote again"]
   })
 }

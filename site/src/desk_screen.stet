@@ -2,7 +2,7 @@
 import locale
 import extra/data_table { DataTable, Query, ServerPage, column }
 import widgets/tabs
-import ../../src/desk { Summary, Tray, WaitingFind }
+import ../../src/desk { Summary, Tray, Unread, WaitingFind }
 import ./labels { InquiryIcon, OutcomeBadge, StatusBadge, UnreadBadge }
 import ./layout { PageHeading, Shell }
 
@@ -41,6 +41,7 @@ view DeskScreen(
     title="The inquiry desk"
     subtitle="New questions, and old ones that a promising source has brought back."
   />
+  if not @contents.unread.is_empty() { <UnreadNotice inquiries={@contents.unread}/> }
   <tabs.Tabs
     id="trays"
     aria-label="Trays"
@@ -66,6 +67,21 @@ view DeskScreen(
       on.query={show(value)}
     />
   </tabs.Panel>
+}
+
+view UnreadNotice(inquiries: [Unread]) {
+  <div class="alert warning" id="unread">
+    <strong>"Asker wrote again, on {inquiries.size.with_noun("inquiry", "inquiries")}."</strong>
+    <ul>
+      for inquiry in inquiries {
+        <li>
+          <a href="/desk/{inquiry.id}">"{inquiry.subject}, {inquiry.years.label()}"</a>
+          " "
+          <small>"from {inquiry.asker}, {locale.moment_date(inquiry.since)}"</small>
+        </li>
+      }
+    </ul>
+  </div>
 }
 
 view FindsNotice(inquiries: [WaitingFind]) {
