@@ -278,6 +278,25 @@ test "a message that arrives on a volunteer's open screen stops their marking on
   })
 }
 
+test "a message that comes while a reply is being written is shown, and stops it once"
+    with test_tabs {
+  play(() => {
+    (vi, ann) = (volunteer("vi"), joined("ann"))
+    id = ask_about(ann, "Mill", 1880, 1900)
+    write_again(ann, id, "Was it Hale?")
+    tab = vi.open_tab("/desk/{id}")
+    tab.click(each("Send an answer", "Report nothing found"))
+    tab.type(css("textarea"), "It wasn't Hale.")
+    write_again(ann, id, "Or Hall?")
+    wait(15s)
+    expect tab.texts(css("dialog .letter > *")) == ["ann wrote on Mar 1, 2027", "Or Hall?"]
+    tab.click("Send")
+    expect is_flagged(vi, id) and tab.value(css("textarea")) == "It wasn't Hale."
+    tab.click("Send")
+    expect not is_flagged(vi, id) and status_of(ann, id) is :answered | :waiting
+  })
+}
+
 test "a marking isn't stopped by a new lead, or by someone else's marking" {
   play(() => {
     (vi, wes, ann) = (volunteer("vi"), volunteer("wes"), joined("ann"))

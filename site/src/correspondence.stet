@@ -11,7 +11,7 @@ pub view Correspondence(question: Str, asker: Str, asked_at: Moment, history: [E
   </div>
 }
 
-view HistoryLine(happened: Event, asker: Str) {
+pub view HistoryLine(happened: Event, asker: Str) {
   day = locale.moment_date(happened.at)
 
   match happened.step {

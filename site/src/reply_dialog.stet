@@ -3,6 +3,7 @@ import calls
 import widgets/toasts
 import ../../src/replies { ReplyKind }
 import ../../src/research { Dossier }
+import ./correspondence { HistoryLine }
 import ./form_parts { FormButtons, LongField, WritingDialog }
 import ./search_list { MadeFor, PrivateNote }
 
@@ -33,6 +34,7 @@ pub view ReplyDialog(dossier: Dossier, kind: ReplyKind, on.close) {
           <LongField label="Your report" name="text" value={usual_report} required/>
         }
       }
+      <LateMessages dossier={dossier}/>
       <FormButtons accept="Send" on.cancel={on.close()}/>
     </form>
   </WritingDialog>
@@ -45,6 +47,15 @@ view Finds(dossier: Dossier) {
       <PrivateNote text="{logged.source.title}: {logged.notes.text}"/>
       <MadeFor filing={logged.made_for}/>
     </div>
+  }
+}
+
+// It covers the correspondence too, and a reply mustn't clear the flag of a message that came behind it.
+view LateMessages(dossier: Dossier) {
+  var size_at_first = dossier.history.size
+
+  for i, happened in dossier.history if i >= @size_at_first and happened.step is :message(_) key i {
+    <HistoryLine happened={happened} asker={dossier.asker}/>
   }
 }
 
