@@ -12,9 +12,10 @@ import ./desk
 import ./indexing { EntryDetails, ListedEntry }
 import ./inquiry { Reply, Status, Step }
 import ./main { play }
+import ./messages
 import ./refiling { Filing }
 import ./replies { seen_now }
-import ./research
+import ./research { Reading }
 import ./returns
 import ./search { Outcome }
 import ./searching { Findings }
@@ -56,6 +57,8 @@ type InquiryAction =
   | refile(Topic, Span)
   | bring_back
   | withdraw
+  | write_again
+  | mark_read
 
 type Action =
   | ask(Topic, Span)
@@ -76,6 +79,8 @@ data Case {
   searched: List<Text> = [],
   searched_since_return: List<Text> = [],
   finds: List<Text> = [],
+  message_count: Int = 0,
+  is_flagged: Bool = false,
 }
 
 data Card { id: Text, names: List<Topic>, part_of: Text? }
@@ -145,11 +150,12 @@ fn Case.findings(self, book: Book) -> Findings {
 }
 
 fn Case.needs_a_volunteer(self) -> Bool {
-  @status is :open | :returned or (@status is :waiting and not @finds.is_empty())
+  @status is :open | :returned or (@status is :waiting and not @finds.is_empty()) or @is_flagged
 }
 
 fn Case.move_to(edit self, status: Status, take step: Step) {
   @status = status
+  if step is :answered(_) | :nothing_found(_) | :withdrawn { @is_flagged = false }
   @history.push(step)
   if status is :returned { @searched_since_return = [] }
 }
@@ -219,7 +225,15 @@ fn Case.apply(edit self, index: [Card], books: [Book], action: InquiryAction) ->
     }
     :answer => @move_to(:answered, :answered(Reply { signed: "vi", text: "A miller." }))
     :refile(topic, span) if topic == @topic and span == @span => {}
+    :mark_read => @is_flagged = false
     _ if @status is :answered => return false
+    :write_again if @message_count == 10 => return false
+    :write_again => {
+      @history.push(:message("It had a shop window."))
+      @message_count += 1
+      @is_flagged = true
+      _ = @return_for_new_lead(index, books, [])
+    }
     :report if @status is :waiting => return false
     :report => @move_to(:waiting, :nothing_found(Reply { signed: "vi", text: "Sorry." }))
     :refile(topic, span) => {
@@ -373,6 +387,11 @@ fn send(
     )
     :bring_back => vi.post_call(Server.returns.bring_back(id))
     :withdraw => asker.post_call(Server.asking.withdraw(id))
+    :write_again => asker.post_call(Server.messages.send(id, "It had a shop window."))
+    :mark_read => vi.post_call(Server.messages.mark_read(Seen.of(Reading {
+      id,
+      message_count: case.message_count,
+    })))
   }
 
   reply.status()
@@ -414,6 +433,14 @@ fn expect_agreement(model: Model, people: People) {
   }
 
   first_tray = people.vi.post_call(Server.desk.list(:on_desk, Query { page_size: 50 }))
+  found = people.vi.send(Server.desk.list(:waiting, Query { search: "shop", page_size: 50 }))
+  expect found.unread.map(it => it.id).sorted()
+    == model.cases.filter(it => it.is_flagged).map(it => it.id).sorted()
+  expect found.inquiries.rows.reversed().map(it => (it.id, it.has_unread_message))
+    == model.cases
+      .filter(it => it.status is :waiting and it.message_count > 0)
+      .map(it => (it.id, it.is_flagged))
+
   for at, case in model.cases {
     expect first_tray.contains(case.id) == case.needs_a_volunteer()
     page = lists[at % 2][at / 2]
@@ -423,8 +450,10 @@ fn expect_agreement(model: Model, people: People) {
     expect page.history.map(it => copy it.step) == case.history
     expect page.checked.map(it => it.title)
       == case.searched.flat_map(id => model.books.filter(it => it.id == id).map(it => it.title))
-    expect people.vi.send(Server.research.dossier(case.id)).leads.map(it => it.title)
+    dossier = people.vi.send(Server.research.dossier(case.id))
+    expect dossier.leads.map(it => it.title)
       == case.leads(model.index, model.books).map(it => it.title)
+    expect (dossier.unread is not none) == case.is_flagged
   }
 }
 
@@ -474,6 +503,17 @@ test "it agrees while the index is changed again and again" (rounds: IndexRounds
     :on_index(second),
     other,
   ]))
+}
+
+type MessageRounds = List<(Pick, Action)> where 4 <= it.size <= 12
+
+// The last inquiry begins with nine messages, so that a run can reach the limit.
+test "it agrees while askers write again and again" (rounds: MessageRounds) with scenarios {
+  set_time_limit(5m)
+  compare(
+    opening + List.filled(9, Action.on_inquiry(3, :write_again)),
+    rounds.flat_map(((pick, other)) => [Action.on_inquiry(pick, :write_again), other]),
+  )
 }
 
 fn compare(first_actions: [Action], actions: [Action]) {
