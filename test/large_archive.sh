@@ -1,7 +1,7 @@
 #!/bin/sh
 # Fills the built server with 2,000 sources and 2,000 waiting inquiries, each with a find. It adds
-# one more source, and checks that just the right inquiries come back. Then it floods the desk, which
-# has to stay usable.
+# one more source, and checks that just the right inquiries come back. Then it floods the desk with
+# inquiries and messages, and that has to stay usable.
 set -eu
 DATA=$(mktemp -d)
 export DATA ADMIN_EMAIL=admin@example.com ADMIN_PASSWORD=a-long-password
@@ -28,7 +28,7 @@ async function call(name, args) {
   return body && JSON.parse(body);
 }
 
-// Each of these takes under a second, so only work that grows too fast comes near the limit.
+// Each of these takes a second or two at most, so only work that grows too fast comes near the limit.
 async function timed(name, args) {
   const started = Date.now();
   const result = await call(name, args);
@@ -70,8 +70,9 @@ for (let year = 1801; year <= 1900; year++) {
 
 // As many as 160 strangers could send in a day, with the longest question that's accepted.
 const flood = { subject: "Mill", years: { first: 1800, last: 1900 }, question: "🏠".repeat(5000) };
+const floodIds = [];
 for (let stranger = 0; stranger < 160; stranger++) {
-  await Promise.all(Array.from({ length: 50 }, () => call("asking/ask", { letter: flood })));
+  floodIds.push(...await Promise.all(Array.from({ length: 50 }, () => call("asking/ask", { letter: flood }))));
 }
 
 const dayBook = { title: "Day book", subjects: ["Mill"], years: flood.years };
@@ -88,4 +89,20 @@ assert.equal((await timed("unindexed/list", {})).length, 150);
 await timed("indexing/would_return", { id: null, details: mill });
 await timed("indexing/add", { details: mill });
 assert.equal((await timed("desk/list", { tray: "on_desk", query: {} })).inquiries.total, 8270);
+
+// Each of the 8,000 is flagged, and 500 of them get as many messages as they take, at full length.
+for (let at = 0; at < floodIds.length; at += 50) {
+  const texts = at < 500 ? Array(10).fill("🪟".repeat(1992) + " Tapsell") : ["A bakery?"];
+  for (const text of texts) await Promise.all(floodIds.slice(at, at + 50).map(id => call("messages/send", { id, text })));
+}
+
+assert.equal((await timed("desk/list", { tray: "on_desk", query: { search: "tapsell" } })).inquiries.total, 500);
+await timed("messages/mark_read", { seen: (await timed("research/dossier", { id: floodIds[0] })).unread });
+assert.equal((await timed("desk/list", { tray: "on_desk", query: {} })).unread.length, 7999);
+
+// This one waits with 1,001 leads, so a message brings it back.
+const id = floodIds.at(-1);
+await timed("replies/send", { seen: (await call("research/dossier", { id })).standing, kind: "nothing_found", text: "Sorry." });
+await timed("messages/send", { id, text: "Or an inn?" });
+assert.equal((await timed("asking/one", { id })).status, "returned");
 END
