@@ -62,6 +62,18 @@ pub data Desk {
 // Unless another order is asked for, what has returned comes first on the desk, and then whoever
 // has waited longest. The other trays have the newest first.
 export query list(staff: Staff, db: State, tray: Tray, query: Query) -> Desk {
+  // `State.rules` lets only an inquiry be flagged, and none is ever deleted.
+  spec has_true_flags = every id: Text {
+    if db.unread.row(id) is not none { db.inquiries.row(id) is not none }
+  }
+
+  claim if has_true_flags { succeeds }
+  claim if succeeds {
+    every id: Text {
+      (db.unread.row(id) is not none) == any line in result.unread { line.id == id }
+    }
+  }
+
   var waiting_finds = List<WaitingFind>()
   trays = access.pick_from_files(db, staff, file => {
     if tray is :on_desk and waiting_find(db, staff, file) is some(found) {

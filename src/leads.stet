@@ -118,6 +118,14 @@ pub fn best(db: State, inquiry_id: Str, asked: Inquiry) -> Lead? {
       and db.searches.row((inquiry_id, lead.source_id)) is none
   }
 
+  claim if result is none {
+    every source_id: Text {
+      if db.sources.row(source_id) is some(held) and is_match(db.index, held, asked) {
+        db.searches.row((inquiry_id, source_id)) is not none
+      }
+    }
+  }
+
   for_inquiry(db, inquiry_id, asked).first()
 }
 

@@ -21,8 +21,8 @@ fn sent<T, E>(query: fn() -> T fails E) -> Sent<T, E> {
 // ## What's secret
 
 // The two states have the same catalog, and agree on this user's inquiries and on the searches for
-// those. Anything else may differ: the index, all of the notes, and other people's inquiries and
-// searches.
+// those. Anything else may differ: the index, all of the notes and flags, and other people's
+// inquiries and searches.
 spec fn look_alike(db: State, other: State, user: User) -> Bool {
   identical(db.sources, other.sources) and every id: Text {
     if db.inquiries.row(id)?.owner == user.id or other.inquiries.row(id)?.owner == user.id {
@@ -38,12 +38,13 @@ spec fn have_same_searches(db: State, other: State, id: Text) -> Bool {
 }
 
 // The proofs below would say little if `look_alike` asked too much. So this shows that it lets any
-// note or entry change, and another person's inquiry, and any search for that inquiry.
+// note, flag or entry change, and another person's inquiry, and any search for that inquiry.
 pub fn secrets_may_differ(
   edit db: State,
   user: User,
   note: (SearchKey, Private<Notes>),
   entry: (Text, IndexEntry),
+  flag: (Text, Moment?),
   id: Text,
   theirs: Private<Inquiry>,
   source_id: Text,
@@ -56,6 +57,7 @@ pub fn secrets_may_differ(
   before = copy db
   db.notes.put(note.0, note.1)
   db.index.put(entry.0, entry.1)
+  if flag.1 is some(since) { db.unread.put(flag.0, since) } else { db.unread.remove(flag.0) }
   db.inquiries.put(id, theirs)
   if made is some(logged) {
     db.searches.put((id, source_id), logged)

@@ -6,6 +6,7 @@ import ./account
 import ./inquiry { Reply, ReplyText, Step }
 import ./reply_mail
 import ./research { Standing }
+import ./returns
 import ./state { State }
 import ./steps
 
@@ -19,6 +20,11 @@ export mutation send(
   kind: ReplyKind,
   text: ReplyText,
 ) {
+  // A message is a step in the history, so none has come that the volunteer wasn't sent.
+  claim if succeeds {
+    returns.file_in(old db, staff, seen.value.id)?.inquiry.history.size == seen.value.event_count
+  }
+
   file = access.file(db, staff, seen.value.id)
   reply = Reply { signed: account.name_of(db, tx.user_id), text }
   step: Step = if kind is :answer { :answered(reply) } else { :nothing_found(reply) }
@@ -30,6 +36,7 @@ export mutation send(
     message: "This inquiry has changed while you were writing. Look at it again before you reply.",
   )
   steps.record(edit db, file, step, tx.now)
+  prove returns.has_moved(db, staff, file, if kind is :answer { :answered } else { :waiting }, step)
   db.unread.remove(file.id)
   reply_mail.add_notice(edit tx, file.asker_id, file.id)
 }

@@ -49,8 +49,8 @@ pub fn may_change_inquiries(before: State, after: State, tx: Tx) -> Bool {
         and old_row is some(was)
         and is_only_withdrawn(opened(was), opened(row))
       :open if old_row is none => opened(row).history.is_empty()
-      else => is_by_volunteer(tx)
-        or (old_row is some(was) and is_only_added_to(opened(was), opened(row)))
+      else =>
+        is_by_volunteer(tx) or (old_row is some(was) and is_only_added_to(opened(was), opened(row)))
     }
   })
 }

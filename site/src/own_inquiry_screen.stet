@@ -41,13 +41,17 @@ view OwnInquiryScreen(id: Text) at "/inquiries/{id}" in Shell {
   <InquiryHeading letter={@inquiry.letter} status={@inquiry.status}>
     if @is_unanswered {
       <button on.click={withdraw()}>"Withdraw"</button>
-      <button class="primary" disabled={@is_full} on.click={@is_writing = true}>"Add a message"</button>
+      <button class="primary" disabled={@is_full} on.click={@is_writing = true}>
+        "Add a message"
+      </button>
     }
   </InquiryHeading>
   if @is_writing { <MessageDialog id={id} on.close={@is_writing = false}/> }
   <p class="next-step">
     {what_happens_next(@inquiry.status)}
-    if @is_unanswered and @is_full { " You've sent {max_messages} messages, which is all that an inquiry takes." }
+    if @is_unanswered and @is_full {
+      " You've sent {max_messages} messages, which is all that an inquiry takes."
+    }
   </p>
   <div class="dossier">
     <Correspondence

@@ -50,7 +50,8 @@ view Finds(dossier: Dossier) {
   }
 }
 
-// It covers the correspondence too, and a reply mustn't clear the flag of a message that came behind it.
+// It covers the correspondence too, and a reply mustn't clear the flag of a message that came
+// behind it.
 view LateMessages(dossier: Dossier) {
   var size_at_first = dossier.history.size
 
