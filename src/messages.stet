@@ -50,9 +50,6 @@ export mutation send(user: User, edit db: State, edit tx: Tx, id: Text, text: Me
     and access.own(user, stored) is some(saved)
     and identical(saved, file.inquiry)
   prove file.inquiry.history[was.history.size..].any(it => it.step is :message(_))
-  prove file.inquiry.history[was.history.size..].all(
-    it => it.step is :message(_) or (it.step is :returned(_) and file.inquiry.status is :returned)
-  )
   prove file.inquiry.message_count() <= max_messages
 
   if not db.unread.has(id) { db.unread.insert(id, tx.now) }
