@@ -80,6 +80,18 @@ test "a message isn't blank or too long, and an inquiry takes ten" with test_tab
   })
 }
 
+test "a stray Escape doesn't lose a message" with test_tabs {
+  play(() => {
+    ann = joined("ann")
+    tab = ann.open_tab("/inquiries/{ask_about(ann, "Mill", 1880, 1900)}")
+    tab.click("Add a message")
+    tab.type("Your message", "Was it Hale?")
+    tab.press("escape")
+    tab.click("Keep writing")
+    expect tab.value("Your message") == "Was it Hale?"
+  })
+}
+
 test "of many messages that are sent at once, just ten are kept" {
   play(() => {
     ann = joined("ann")

@@ -100,6 +100,11 @@ assert.equal((await timed("desk/list", { tray: "on_desk", query: { search: "taps
 await timed("messages/mark_read", { seen: (await timed("research/dossier", { id: floodIds[0] })).unread });
 assert.equal((await timed("desk/list", { tray: "on_desk", query: {} })).unread.length, 7999);
 
+// The page would stop these itself, so only a script can show that the server does.
+for (const text of ["   ", "🪟".repeat(2001)]) {
+  await assert.rejects(call("messages/send", { id: floodIds.at(-1), text }), /400 .*up to 2,000 characters/);
+}
+
 // This one waits with 1,001 leads, so a message brings it back.
 const id = floodIds.at(-1);
 await timed("replies/send", { seen: (await call("research/dossier", { id })).standing, kind: "nothing_found", text: "Sorry." });
