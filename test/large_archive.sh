@@ -3,6 +3,11 @@
 # one more source, and checks that just the right inquiries come back. Then it floods the desk with
 # inquiries and messages, and that has to stay usable.
 set -eu
+
+# Take turns with play.sh, which says why.
+exec 9<"$(dirname "$0")"
+flock --shared 9
+
 DATA=$(mktemp -d)
 export DATA ADMIN_EMAIL=admin@example.com ADMIN_PASSWORD=a-long-password
 timeout 300 "$PROGRAM" 2>"$DATA.log" &

@@ -2,6 +2,11 @@
 # Fills the built server with 2,000 entries, 2,000 sources and 2,000 inquiries, with as many names
 # and subjects as they can have. It times the saves that weigh every source for every inquiry.
 set -eu
+
+# Take turns with play.sh, which says why.
+exec 9<"$(dirname "$0")"
+flock --shared 9
+
 DATA=$(mktemp -d)
 export DATA ADMIN_EMAIL=admin@example.com ADMIN_PASSWORD=a-long-password
 timeout 300 "$PROGRAM" 2>"$DATA.log" &
