@@ -1,5 +1,5 @@
 import test_tabs { open_tab }
-import server/scenarios { TestClient, anonymous, checkpoint }
+import server/scenarios { TestClient, anonymous, checkpoint, kill, start }
 import ./account { mailed_code, signed_in }
 import ./main { play }
 import ./people
@@ -57,5 +57,58 @@ test "an admin can disable another, even the first, but not themselves" with sce
     ann.send(Server.people.set_disabled(id_of(ann, "admin"), true))
     expect first.send(Server.people.list()) fails e and e.kind is :signed_out
     expect ann.send(Server.people.set_disabled(ann_id, true)) fails e and e.kind is :forbidden
+  })
+}
+
+// ## Invitations that haven't been accepted
+
+// Returns the code in their link.
+pub fn send_invitation(staff: TestClient, name: Str, role: Role) -> Text {
+  since = checkpoint()
+  staff.send(Server.people.invite(name, "{name.lower_ascii()}@example.com", role))
+  mailed_code(name, since)
+}
+
+pub fn can_accept(code: Str) -> Bool {
+  anonymous().post_call(Server.reset.set_password(code, "a-password")).status() == 200
+}
+
+fn names_listed(staff: TestClient) -> List<Text> {
+  staff.send(Server.people.list()).map(it => it.name)
+}
+
+test "disabling or demoting an admin withdraws their invitations, for good" with scenarios {
+  play(() => {
+    ((bea, bea_id), first) = (invited("bea", :admin), signed_in("admin"))
+    cys_link = send_invitation(bea, "cy", :admin)
+    expect can_accept(send_invitation(bea, "di", :volunteer))
+    eds_link = send_invitation(first, "ed", :volunteer)
+    if each(false, true) {
+      kill()
+      start([])
+    }
+
+    (removing, restoring) = each(
+      (Server.people.set_disabled(bea_id, true), Server.people.set_disabled(bea_id, false)),
+      (Server.people.set_role(bea_id, :volunteer), Server.people.set_role(bea_id, :admin)),
+    )
+    first.send(removing)
+    expect not can_accept(cys_link) and names_listed(first) == ["Admin", "bea", "di", "ed"]
+    expect signed_in("di").send(Server.account.me()).is_volunteer and can_accept(eds_link)
+
+    first.send(restoring)
+    expect not can_accept(cys_link) and can_accept(send_invitation(first, "cy", :admin))
+  })
+}
+
+test "an invitation belongs to whoever last sent it or set its role" with scenarios {
+  play(() => {
+    ((vi, _), (bea, bea_id)) = (invited("vi", :volunteer), invited("bea", :admin))
+    (flos_link, _) = (send_invitation(vi, "flo", :asker), send_invitation(bea, "gus", :volunteer))
+    bea.send(Server.people.set_role(id_of(bea, "flo"), :admin))
+    first = signed_in("admin")
+    gus_link = send_invitation(first, "gus", :volunteer)
+    first.send(Server.people.set_disabled(bea_id, true))
+    expect not can_accept(flos_link) and can_accept(gus_link)
   })
 }
