@@ -1,0 +1,1 @@
+// Whose each invitation is, so that none outlasts its sender's standing.
