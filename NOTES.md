@@ -14,6 +14,7 @@ A *lead* is a source that covers an inquiry's subject, shares at least one of it
 - A **volunteer** sees every inquiry and note, even on an inquiry of their own. Only volunteers catalog sources, keep the index, log searches, refile inquiries, reply and mark messages as read. They can also invite and disable askers.
 - Only the volunteer who logged a search, or an admin, can change its notes or strike it out.
 - An **admin** is a volunteer who also gives out roles.
+- No invitation can be accepted once its sender has been disabled or demoted. Its sender is whoever last sent it or set its role. It's withdrawn at once, and restoring them doesn't restore it. README.md has the exception for old invitations.
 
 ### Inquiries
 - An inquiry begins on the desk, and becomes answered or waiting only with a reply that says so. The exception is one that has returned, which may be put back to wait, but never while it has a lead.

@@ -112,3 +112,12 @@ test "an invitation belongs to whoever last sent it or set its role" with scenar
     expect not can_accept(flos_link) and can_accept(gus_link)
   })
 }
+
+test "an invitation that's disabled goes with its sender too" with scenarios {
+  play(() => {
+    ((bea, bea_id), first) = (invited("bea", :admin), signed_in("admin"))
+    _ = send_invitation(bea, "cy", :admin)
+    for id in [id_of(first, "cy"), bea_id] { first.send(Server.people.set_disabled(id, true)) }
+    expect names_listed(first) == ["Admin", "bea"]
+  })
+}

@@ -27,6 +27,12 @@ pub fn may_set_names(before: State, after: State, tx: Tx) -> Bool {
   is_by_volunteer(tx) or after.names.all_changes(before.names, (id, _, _) => id == tx.user_id)
 }
 
+pub fn may_take_invitations(before: State, after: State, tx: Tx) -> Bool {
+  after.invited_by.all_changes(before.invited_by, (_, _, sender) => {
+    is_by_volunteer(tx) and (sender is none or sender == tx.user_id)
+  })
+}
+
 pub fn may_change_catalog(before: State, after: State, tx: Tx) -> Bool {
   is_by_volunteer(tx) or after.sources.all_changes(before.sources, (_, _, _) => false)
 }

@@ -34,6 +34,9 @@ pub type State {
   // The inquiries that are flagged for a message, by id, and since when. Askers aren't shown this,
   // so it's kept apart from their rows.
   pub unread: store.Table<Text, Moment> = store.Table(),
+  // Who last sent each invitation or set its role, by the invitee's id. The row stays once they've
+  // accepted. An invitation from before this was saved has none.
+  pub invited_by: store.Table<Text, Text> = store.Table(),
 }
 
 pub State is store.Tables
@@ -85,7 +88,16 @@ pub State is saved_state.Stored {
   // nothing is saved. Each `proved require` also has `stet prove` show that no mutation breaks one.
   fn rules(before: State, after: State, edit tx: Tx) {
     // A new table won't compile until it's listed here. Give it a rule in rules.stet.
-    State { names: _, sources: _, inquiries: _, searches: _, notes: _, index: _, unread: _ } = after
+    State {
+      names: _,
+      sources: _,
+      inquiries: _,
+      searches: _,
+      notes: _,
+      index: _,
+      unread: _,
+      invited_by: _,
+    } = after
 
     kept_withdrawn = tx.keeps_rule(
       "a withdrawn inquiry never changes",
@@ -214,6 +226,11 @@ pub State is saved_state.Stored {
     tx.guard_rule(
       "only volunteers can set someone else's name",
       rules.may_set_names(before, after, tx),
+    )
+
+    tx.guard_rule(
+      "only a volunteer takes over an invitation, in their own name",
+      rules.may_take_invitations(before, after, tx),
     )
 
     tx.guard_rule(

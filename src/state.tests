@@ -49,6 +49,18 @@ test "only volunteers can set someone else's name" {
   expect broken_rule(State {}, "bo", :asker, db => db.names.put("ann", "Ann")).contains("name")
 }
 
+test "only a volunteer takes over an invitation, in their own name" {
+  (user_id, role) = (each("vi", "wes"), each(Role.asker, Role.volunteer))
+  broken = broken_rule(State {}, user_id, role, db => db.invited_by.put("flo", "vi"))
+  is_allowed = user_id == "vi" and role is :volunteer
+  expect broken
+    == if is_allowed {
+      ""
+    } else {
+      "only a volunteer takes over an invitation, in their own name"
+    }
+}
+
 test "only volunteers change the catalog" {
   expect broken_rule(State {}, "vi", :volunteer, db => db.sources.put("ledger", mill_ledger()))
     == ""
