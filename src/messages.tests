@@ -1,6 +1,6 @@
 import calls { Edit }
 import tasks
-import test_tabs { css }
+import test_tabs { BrowserTab, css }
 import server/scenarios { TestClient, anonymous, checkpoint, kill, start, wait }
 import ../share/years { Years }
 import ./account { joined, signed_in }
@@ -417,5 +417,63 @@ test "a flagged inquiry that's put back to wait stays in the desk's notice" with
       and tab.attribute(css("#unread a"), "href") == "/desk/{id}"
     tab.click("Waiting 1")
     expect tab.texts(css("tbody .badge")) == ["Asker wrote again"]
+  })
+}
+
+// ## In the reply dialogs
+
+fn messages_in_dialog(tab: BrowserTab) -> List<Text> { tab.texts(css("dialog .letter p")) }
+
+fn count_in_dialog(tab: BrowserTab) -> List<Text> {
+  tab.texts(css("dialog .new-messages > strong"))
+}
+
+// Whether the newest message's first line is inside the window, and inside all that could cut it
+// off.
+fn is_newest_in_view(tab: BrowserTab, window_height: F64) -> Bool {
+  text = tab.bounding_box(css("dialog .letter:last-child p"))
+  (top, bottom) = (text.y, text.y + min(text.height, 25.0))
+  frames = tab.bounding_boxes(css("dialog, dialog :has(.letter)"))
+  0.0 <= top
+    and bottom <= window_height
+    and frames.all(it => it.y <= top and bottom <= it.y + it.height)
+}
+
+test "both dialogs show a message that came below the foot of the window" with test_tabs {
+  play(() => {
+    (vi, ann) = (volunteer("vi"), joined("ann"))
+    id = ask_about(ann, "Rose Cottage", 1850, 1860)
+    long: MessageText = "It had a bread oven.".repeat(100)
+    write_again(ann, id, long)
+    tab = vi.open_tab("/desk/{id}")
+    tab.resize(1280, 800)
+    write_again(ann, id, "Sorry, I had the wrong house: it was Ivy Cottage.")
+    wait(15s)
+    buttons = ["Send an answer", "Report nothing found"]
+    for button in buttons {
+      tab.click(button)
+      expect messages_in_dialog(tab)
+        == [Text(long), "Sorry, I had the wrong house: it was Ivy Cottage."]
+      expect count_in_dialog(tab) == ["ann wrote again: 2 messages"]
+        and is_newest_in_view(tab, 800.0)
+      tab.click("Cancel")
+    }
+
+    tab.reload()
+    tab.click("Mark as read")
+    for button in buttons {
+      tab.click(button)
+      expect messages_in_dialog(tab).is_empty() and count_in_dialog(tab).is_empty()
+      tab.click("Cancel")
+    }
+
+    write_again(ann, id, "Or was it Holly Cottage?")
+    wait(15s)
+    for button in buttons {
+      tab.click(button)
+      expect messages_in_dialog(tab) == ["Or was it Holly Cottage?"]
+      expect count_in_dialog(tab) == ["ann wrote again: 1 message"]
+      tab.click("Cancel")
+    }
   })
 }
