@@ -1,7 +1,7 @@
 import calls { Edit }
 import tasks
 import test_tabs { BrowserTab, css }
-import server/scenarios { TestClient, anonymous, checkpoint, kill, start, wait }
+import server/scenarios { TestClient, anonymous, checkpoint, kill, move_clock, start, wait }
 import ../share/years { Years }
 import ./account { joined, signed_in }
 import ./asking { ask_about }
@@ -11,7 +11,7 @@ import ./main { play }
 import ./refiling { Filing }
 import ./replies { reply_to, seen_now }
 import ./returns { left_waiting, status_of }
-import ./searching { search_in_vain }
+import ./searching { Findings, search_in_vain }
 
 with scenarios
 
@@ -475,5 +475,68 @@ test "both dialogs show a message that came below the foot of the window" with t
       expect count_in_dialog(tab) == ["ann wrote again: 1 message"]
       tab.click("Cancel")
     }
+  })
+}
+
+type Turn = mark | report | restart | set_clock_back | nothing
+
+// A message is sent before each turn that has true.
+type Turns = List<(Bool, Turn)> where 4 <= it.size <= 10
+
+// No time is let pass, so messages and markings can tie, or seem to come in the wrong order.
+test "a dialog has just the messages since the last reply or marking" (turns: Turns)
+    with test_tabs {
+  set_time_limit(5m)
+  play(() => {
+    (vi, ann) = (volunteer("vi"), joined("ann"))
+    id = ask_about(ann, "Mill", 1880, 1900)
+    _ = shelve(vi, "Day book", "Mill", 1880, 1900)
+    var unread = List<Text>()
+    for i, (writes, turn) in turns {
+      if writes {
+        ann.send(Server.messages.send(id, "Message {i}"))
+        unread.push("Message {i}")
+      }
+
+      match turn {
+        :mark | :report if unread.is_empty() => {}
+        :mark => vi.send(Server.messages.mark_read(reading_now(vi, id)))
+        :report => reply_to(vi, id, :nothing_found)
+        :restart => start([])
+        :set_clock_back => move_clock(-30s)
+        :nothing => {}
+      }
+
+      if turn is :mark | :report { unread.clear() }
+      tab = vi.open_tab("/desk/{id}")
+      tab.click("Send an answer")
+      expect messages_in_dialog(tab) == unread and is_flagged(vi, id) == not unread.is_empty()
+      tab.close()
+    }
+  })
+}
+
+test "the newest message is in view, however much else the dialog has" with test_tabs {
+  set_time_limit(5m)
+  play(() => {
+    (vi, ann) = (volunteer("vi"), joined("ann"))
+    id = ask_about(ann, "Mill", 1880, 1900)
+    find = Findings { outcome: :found, text: "See folio 12.\n".repeat(300) }
+    vi.send(Server.searching.log(id, shelve(vi, "Day book", "Mill", 1880, 1900), find))
+    for _ in 0..9 { write_again(ann, id, "It had a bread oven.".repeat(100)) }
+    tab = vi.open_tab("/desk/{id}")
+    for (width, height) in [(1280, 800), (390, 640), (800, 360)] {
+      tab.resize(width, height)
+      for button in ["Send an answer", "Report nothing found"] {
+        tab.click(button)
+        expect messages_in_dialog(tab).size == 9 and is_newest_in_view(tab, F64(height))
+        tab.click("Cancel")
+      }
+    }
+
+    tab.click("Send an answer")
+    write_again(ann, id, "Or Hall?")
+    wait(15s)
+    expect messages_in_dialog(tab).last() == "Or Hall?" and is_newest_in_view(tab, 360.0)
   })
 }
