@@ -33,6 +33,7 @@ A *lead* is a source that covers an inquiry's subject, shares at least one of it
 - A message is never changed or lost, and only that inquiry's asker can send one.
 - An inquiry takes ten at most, and none once it's answered or withdrawn.
 - No message goes unnoticed. Each one flags its inquiry until a volunteer replies or marks it as read, or the asker withdraws it. While it's flagged, a volunteer who opens the desk can see so, and go to it.
+- No reply clears the flag of a message that its dialog didn't show.
 
 ### The subject index
 - No name belongs to two entries.
@@ -61,7 +62,8 @@ A *lead* is a source that covers an inquiry's subject, shares at least one of it
 - An asker sees who signed each reply, and the title of the source that brought their inquiry back.
 - Askers are offered the catalog's subjects as they type. Volunteers are also offered the index's names, and the subjects of unanswered inquiries. A subject is offered if it contains what's typed or is part of it, overlooking accents and all that matching overlooks.
 - "Nothing turned up" may be sent with leads unsearched, after a warning. Those leads never bring the inquiry back by themselves, but a volunteer or a message can.
-- A reply is refused if the inquiry has changed since the volunteer saw it, as when it has a new lead, another reply, a message, or a find that's new or corrected. A message that comes while the reply is being written is shown in its dialog.
+- A reply is refused if the inquiry has changed since the volunteer saw it, as when it has a new lead, another reply, a message, or a find that's new or corrected.
+- Both reply dialogs show and count the messages since the last reply or marking as read, oldest first, with the newest in view. One that comes while the dialog is open is added, and stops the first Send. Each stays until the dialog closes, even if someone else marks it as read.
 - Escape asks before it discards a reply, a message or notes that are being written. Cancel doesn't.
 - An answered inquiry can be sent a further answer. It can't be withdrawn or refiled.
 - The asker is emailed a link for each reply, but not for a return. The mail says nothing about the inquiry.

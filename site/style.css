@@ -65,6 +65,7 @@ textarea { min-height: 7rem }
 .letter p { font: 1.15rem/1.5 var(--font-heading); white-space: pre-wrap; overflow-wrap: anywhere }
 .letter.answer { border-inline-start: 4px solid var(--success-mark) }
 .letter.report { border-inline-start: 4px solid var(--warning-mark) }
+.new-messages > div { max-height: 40dvh; overflow-y: auto }
 .milestone { display: flex; gap: .6rem; padding-inline: 1.25rem; color: var(--muted-foreground); overflow-wrap: anywhere }
 .milestone svg { flex: none; height: 1lh; color: var(--primary-text) }
 

@@ -103,10 +103,16 @@ export query list(staff: Staff, db: State, tray: Tray, query: Query) -> Desk {
 
 // The longest unread comes first.
 fn all_unread(db: State, staff: Staff) -> List<Unread> {
-  flagged = db.unread.all().to_list().map(((id, since)) => {
+  flagged = db.unread.all().to_list().map(((id, flag)) => {
     file = access.file(db, staff, id)
     asker = account.name_of(db, file.asker_id)
-    Unread { id, subject: file.inquiry.subject.name, years: file.inquiry.years, asker, since }
+    Unread {
+      id,
+      subject: file.inquiry.subject.name,
+      years: file.inquiry.years,
+      asker,
+      since: flag.since,
+    }
   })
 
   flagged.sorted_by(it => it.since)

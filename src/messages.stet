@@ -3,6 +3,7 @@ import calls { Seen }
 import server/backend { Staff, Tx, User }
 import ../share/message_limit { max_messages }
 import ./access
+import ./flag { Flag }
 import ./inquiry { Event, Inquiry, MessageText }
 import ./leads
 import ./research { Reading }
@@ -31,6 +32,7 @@ export mutation send(user: User, edit db: State, edit tx: Tx, id: Text, text: Me
 
   var file = access.own_file(db, user, id)
   spec was = file.inquiry
+  flag = Flag { since: tx.now, position: file.inquiry.history.size }
   steps.apply(edit file.inquiry, :message(text), tx.now)
   if file.inquiry.message_count() > max_messages {
     fail calls.invalid(
@@ -52,7 +54,7 @@ export mutation send(user: User, edit db: State, edit tx: Tx, id: Text, text: Me
   prove file.inquiry.history[was.history.size..].any(it => it.step is :message(_))
   prove file.inquiry.message_count() <= max_messages
 
-  if not db.unread.has(id) { db.unread.insert(id, tx.now) }
+  if not db.unread.has(id) { db.unread.insert(id, flag) }
 }
 
 spec fn own_in(db: State, user: User, id: Text) -> Inquiry? {

@@ -301,7 +301,8 @@ test "a message that comes while a reply is being written is shown, and stops it
     tab.type(css("textarea"), "It wasn't Hale.")
     write_again(ann, id, "Or Hall?")
     wait(15s)
-    expect tab.texts(css("dialog .letter > *")) == ["ann wrote on Mar 1, 2027", "Or Hall?"]
+    expect tab.texts(css("dialog .letter > *"))
+      == ["ann wrote on Mar 1, 2027", "Was it Hale?", "ann wrote on Mar 1, 2027", "Or Hall?"]
     tab.click("Send")
     expect is_flagged(vi, id) and tab.value(css("textarea")) == "It wasn't Hale."
     tab.click("Send")
@@ -431,9 +432,9 @@ fn count_in_dialog(tab: BrowserTab) -> List<Text> {
 // Whether the newest message's first line is inside the window, and inside all that could cut it
 // off.
 fn is_newest_in_view(tab: BrowserTab, window_height: F64) -> Bool {
-  text = tab.bounding_box(css("dialog .letter:last-child p"))
+  text = tab.bounding_boxes(css("dialog .letter p")).last() else panic("there's no message")
   (top, bottom) = (text.y, text.y + min(text.height, 25.0))
-  frames = tab.bounding_boxes(css("dialog, dialog :has(.letter)"))
+  frames = tab.bounding_boxes(css("dialog, dialog [role=group]"))
   0.0 <= top
     and bottom <= window_height
     and frames.all(it => it.y <= top and bottom <= it.y + it.height)
@@ -538,5 +539,20 @@ test "the newest message is in view, however much else the dialog has" with test
     write_again(ann, id, "Or Hall?")
     wait(15s)
     expect messages_in_dialog(tab).last() == "Or Hall?" and is_newest_in_view(tab, 360.0)
+  })
+}
+
+test "a message stays in an open dialog when someone else marks it as read" with test_tabs {
+  play(() => {
+    (vi, wes, ann) = (volunteer("vi"), volunteer("wes"), joined("ann"))
+    id = ask_about(ann, "Mill", 1880, 1900)
+    tab = vi.open_tab("/desk/{id}")
+    tab.click("Send an answer")
+    tab.type("Your answer", "It was Hale.")
+    write_again(ann, id, "Or Hall?")
+    wes.send(Server.messages.mark_read(reading_now(wes, id)))
+    wait(15s)
+    tab.click("Send")
+    expect messages_in_dialog(tab) == ["Or Hall?"] and status_of(ann, id) is :open
   })
 }

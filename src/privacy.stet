@@ -5,6 +5,7 @@ import server/private_rows { Private }
 import ./access
 import ./asking
 import ./catalog
+import ./flag { Flag }
 import ./inquiry { Inquiry }
 import ./roles { Role }
 import ./search { Notes, Search }
@@ -44,7 +45,7 @@ pub fn secrets_may_differ(
   user: User,
   note: (SearchKey, Private<Notes>),
   entry: (Text, IndexEntry),
-  flag: (Text, Moment?),
+  flag: (Text, Flag?),
   id: Text,
   theirs: Private<Inquiry>,
   source_id: Text,
@@ -57,7 +58,7 @@ pub fn secrets_may_differ(
   before = copy db
   db.notes.put(note.0, note.1)
   db.index.put(entry.0, entry.1)
-  if flag.1 is some(since) { db.unread.put(flag.0, since) } else { db.unread.remove(flag.0) }
+  if flag.1 is some(raised) { db.unread.put(flag.0, raised) } else { db.unread.remove(flag.0) }
   db.inquiries.put(id, theirs)
   if made is some(logged) {
     db.searches.put((id, source_id), logged)

@@ -77,7 +77,8 @@ pub data Dossier {
   status: Status,
   history: List<Event>,
   standing: Standing,
-  unread: Reading?,  // If it's flagged for a message.
+  unread: Reading?,   // If it's flagged for a message.
+  unread_from: Size,  // Each message in `history` from this position on is unread.
   leads: List<SourceLine>,
   searches: List<LoggedSearch>,
 }
@@ -101,6 +102,17 @@ export query dossier(staff: Staff, db: State, id: Text) -> Dossier {
     result.standing.lead_ids == result.leads.map(line => line.id)
   }
 
+  // `State.rules` keeps a flag at its first unread message, so the page is sent them all.
+  claim if succeeds {
+    db.inquiries.row(id) is some(stored)
+      and identical(result.history, access.as_volunteer(staff, stored).history)
+      and result.standing.event_count == result.history.size
+      and match db.unread.row(id) {
+        some(flag) => flag.position is none or flag.position == result.unread_from
+        none => result.unread_from == result.history.size
+      }
+  }
+
   file = access.file(db, staff, id)
   Dossier {
     letter: Letter(file.inquiry),
@@ -110,6 +122,8 @@ export query dossier(staff: Staff, db: State, id: Text) -> Dossier {
     history: file.inquiry.history,
     standing: standing(db, staff, file),
     unread: if db.unread.has(id) { Reading(file) } else { none },
+    unread_from: db.unread.get(id)?.unread_from(file.inquiry.history)
+      else file.inquiry.history.size,
     leads: leads.for_inquiry(db, id, file.inquiry).map(lead => SourceLine {
       ..SourceLine(lead.source_id, lead.source),
       matched_subject: leads.matched_subject(db.index, lead.source, file.inquiry),

@@ -262,9 +262,9 @@ pub fn flags_messages(before: State, after: State, tx: Tx) -> Bool {
   all_edits(before, after, (id, was, asked) => {
     after.unread.has(id) == is_flagged_after(before.unread.has(id), was, asked)
   })
-    and after.unread.all_changes(before.unread, (id, _, since) => {
+    and after.unread.all_changes(before.unread, (id, _, flag) => {
       (some(was), some(row)) = (before.inquiries.get(id), after.inquiries.get(id)) else return false
-      is_marking = since is none and is_by_volunteer(tx)
+      is_marking = flag is none and is_by_volunteer(tx)
       is_marking or not new_events(opened(was), opened(row)).is_empty()
     })
 }
@@ -274,6 +274,15 @@ fn is_flagged_after(was_flagged: Bool, was: Inquiry, asked: Inquiry) -> Bool {
   is_dealt_with =
     new_events(was, asked).any(it => it.step is :answered(_) | :nothing_found(_) | :withdrawn)
   has_new_message(was, asked) or (was_flagged and not is_dealt_with)
+}
+
+// A reply's dialog shows the messages from that position on, so it mustn't pass over one.
+pub fn flags_first_unread(before: State, after: State) -> Bool {
+  after.unread.all_changes(before.unread, (id, old_flag, new_flag) => {
+    flag = new_flag else return true
+    was = before.inquiries.get(id) else return false
+    old_flag is none and flag.position == opened(was).history.size
+  })
 }
 
 // ## The subject index

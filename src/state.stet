@@ -4,6 +4,7 @@ import server/members
 import server/private_rows { Private }
 import server/saved_state { Tx }
 import server/store
+import ./flag { Flag }
 import ./inquiry { Inquiry }
 import ./roles { Role }
 import ./rules
@@ -31,9 +32,9 @@ pub type State {
   pub searches: Searches = store.Table(),
   pub notes: store.Table<SearchKey, Private<Notes>> = store.Table(),
   pub index: SubjectIndex = store.Table(),  // by id
-  // The inquiries that are flagged for a message, by id, and since when. Askers aren't shown this,
-  // so it's kept apart from their rows.
-  pub unread: store.Table<Text, Moment> = store.Table(),
+  // The inquiries that are flagged for a message, by id. Askers aren't shown this, so it's kept
+  // apart from their rows.
+  pub unread: store.Table<Text, Flag> = store.Table(),
   // Who last sent each invitation or set its role, by the invitee's id. The row stays once they've
   // accepted. An invitation from before this was saved has none.
   pub invited_by: store.Table<Text, Text> = store.Table(),
@@ -222,6 +223,12 @@ pub State is saved_state.Stored {
       rules.flags_messages(before, after, tx),
     )
     proved require kept_flags
+
+    kept_positions = tx.keeps_rule(
+      "a flag stays at the first message that's unread",
+      rules.flags_first_unread(before, after),
+    )
+    proved require kept_positions
 
     tx.guard_rule(
       "only volunteers can set someone else's name",

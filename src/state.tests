@@ -401,6 +401,7 @@ test "an inquiry is put back only if it has no lead" {
 // ## Messages
 
 const bakery = Step.message("It was a bakery.")
+const first_flag = Flag { since: Moment.epoch(), position: 0 }
 const message_rule = "only its asker adds a message to an unanswered inquiry, and ten at most"
 
 // Returns the rule that's broken by adding these steps to Ann's inquiry, and flagging it.
@@ -413,7 +414,7 @@ fn broken_by_writing(
 ) -> Text {
   broken_rule(before, user_id, role, db => {
     save_inquiry(edit db, with_history(status, steps))
-    db.unread.put("mill", Moment.epoch())
+    db.unread.put("mill", first_flag)
   })
 }
 
@@ -464,7 +465,7 @@ const flag_rule =
 fn may_leave_flag(role: Role, step: Step?, was_flagged: Bool, is_flagged: Bool) -> Bool {
   var before = State {}
   save_inquiry(edit before, mill_inquiry(:returned))
-  if was_flagged { before.unread.put("mill", Moment.epoch()) }
+  if was_flagged { before.unread.put("mill", first_flag) }
   broken = broken_rule(before, "ann", role, db => {
     if step is some(taken) {
       status: Status = match taken {
@@ -478,7 +479,7 @@ fn may_leave_flag(role: Role, step: Step?, was_flagged: Bool, is_flagged: Bool) 
     }
 
     if is_flagged != was_flagged {
-      if is_flagged { db.unread.put("mill", Moment.epoch()) } else { db.unread.remove("mill") }
+      if is_flagged { db.unread.put("mill", first_flag) } else { db.unread.remove("mill") }
     }
   })
 
@@ -505,8 +506,22 @@ test may_leave_flag {
 }
 
 test "only an inquiry can be flagged" {
-  expect broken_rule(State {}, "vi", :admin, db => db.unread.put("lost", Moment.epoch()))
-    == flag_rule
+  expect broken_rule(State {}, "vi", :admin, db => db.unread.put("lost", first_flag)) == flag_rule
+}
+
+test "a flag stays at the first message that's unread" {
+  (was_flagged, position) = (each(false, true), each(none, some(0), some(1), some(2)))
+  var before = State {}
+  save_inquiry(edit before, with_history(:open, [bakery]))
+  if was_flagged { before.unread.put("mill", first_flag) }
+  broken = broken_rule(before, "ann", :asker, db => {
+    save_inquiry(edit db, with_history(:open, [bakery, bakery]))
+    flag = Flag { ..first_flag, position }
+    if db.unread.get("mill") != flag { db.unread.put("mill", flag) }
+  })
+
+  is_right = position == if was_flagged { 0 } else { 1 }
+  expect broken == if is_right { "" } else { "a flag stays at the first message that's unread" }
 }
 
 // ## The subject index

@@ -34,7 +34,7 @@ pub view ReplyDialog(dossier: Dossier, kind: ReplyKind, on.close) {
           <LongField label="Your report" name="text" value={usual_report} required/>
         }
       }
-      <LateMessages dossier={dossier}/>
+      <NewMessages dossier={dossier}/>
       <FormButtons accept="Send" on.cancel={on.close()}/>
     </form>
   </WritingDialog>
@@ -50,13 +50,32 @@ view Finds(dossier: Dossier) {
   }
 }
 
-// It covers the correspondence too, and a reply mustn't clear the flag of a message that came
-// behind it.
-view LateMessages(dossier: Dossier) {
-  var size_at_first = dossier.history.size
+// It covers the correspondence too, and a reply mustn't clear the flag of a message that it didn't
+// show. One that's shown stays, even if someone else marks it as read meanwhile.
+view NewMessages(dossier: Dossier) {
+  var unread_from = dossier.unread_from
+  live messages = dossier.history[@unread_from..].filter(it => it.step is :message(_))
+  live count = @messages.size
 
-  for i, happened in dossier.history if i >= @size_at_first and happened.step is :message(_) key i {
-    <HistoryLine happened={happened} asker={dossier.asker}/>
+  task show_newest {
+    run while @count > 0
+    restart on @count
+
+    _ = await Window.next_frame()
+    Window.scroll_into_view("message-{@count}")
+  }
+
+  if @count > 0 {
+    <div class="new-messages stack tight">
+      <strong role="status">
+        "{dossier.asker} wrote again: {@count.with_noun("message", "messages")}"
+      </strong>
+      <div class="stack tight" role="group" aria-label="New messages" tabindex="0">
+        for i, happened in @messages key i {
+          <div id="message-{i + 1}"><HistoryLine happened={happened} asker={dossier.asker}/></div>
+        }
+      </div>
+    </div>
   }
 }
 
