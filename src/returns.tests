@@ -62,6 +62,33 @@ test "a subject that was pasted with an invisible mark still comes back" {
   })
 }
 
+test "a source brings back an inquiry whose hyphen, quotes or apostrophe only look the same"
+    with test_tabs {
+  (asked, cataloged): (SubjectName, SubjectName) = each(
+    ("Water-Mill", "Water\u{2011}Mill"),
+    ("Water-Mill", "Water\u{2010}Mill"),
+    ("Water-Mill", "Water\u{2012}Mill"),
+    ("Water-Mill", "Water\u{2015}Mill"),
+    ("Water-Mill", "Water\u{2212}Mill"),
+    ("Water-Mill", "„Water Mill“"),
+    ("Water-Mill", "«Water Mill»"),
+    ("St Marys", "St Mary\u{2bc}s"),
+    ("St Marys", "St Mary`s"),
+    ("St Marys", "St Mary´s"),
+    ("St Marys", "St Mary\u{61c}s"),
+  )
+  play(() => {
+    (vi, ann) = (volunteer("vi"), joined("ann"))
+    id = left_waiting(ann, vi, asked, 1850, 1860)
+    tab = vi.open_tab("/catalog/new")
+    fill_in_source(tab, "Rate book", [cataloged], 1800, 1900)
+    expect tab.texts(css("#returning li")) == ["{asked}, 1850–1860, from ann"]
+    tab.click("Add to the catalog")
+    expect status_of(ann, id) is :returned
+    expect vi.send(Server.catalog.list())[0].details.subjects == [cataloged.replace("\u{61c}", "")]
+  })
+}
+
 test "a volunteer sees whom a donation will bring back, and then so does the asker" with test_tabs {
   play(() => {
     (vi, ann) = (volunteer("vi"), joined("ann"))
