@@ -8,6 +8,8 @@ table Word    | written: Str | rewritten: Str {
   cafe        | "Café"       | "CAFE\u{301}"
   street      | "Straße"     | "STRASSE"
   mill        | "Mill"       | "Mi\u{ad}ll"
+  johns       | "John`s"     | "John\u{2bc}s"
+  annes       | "Anne´s"     | "Anne\u{61c}s"
 }
 
 table Gap | text: Str {
@@ -18,6 +20,9 @@ table Gap | text: Str {
   comma   | ", "
   dash    | " — "
   bracket | " ("
+  pasted  | "\u{2011}"
+  minus   | "\u{2212}"
+  quote   | " «"
 }
 
 // A word, with the gap that follows it in the catalog and the one that's typed.
