@@ -22,7 +22,7 @@ A *lead* is a source that covers an inquiry's subject, shares at least one of it
 - No visible character of a subject is lost in saving it.
 - Subjects match by the names that people see, so a saved key is always its name's.
 - A waiting inquiry returns to the desk only if it has a lead.
-- A waiting inquiry that gains a lead returns at once, whether a source was added or corrected, a search was struck out, the inquiry was refiled, or the index changed.
+- A waiting inquiry that gains a lead returns at once, whether a source was added or corrected, a search was struck out, the inquiry was refiled, the index changed, or an upgrade made two spellings the same.
 - A withdrawn inquiry never returns, and never changes again. Only its asker can withdraw it.
 - An answered inquiry stays answered.
 - An inquiry is never deleted, or put in another person's name.
@@ -50,8 +50,9 @@ A *lead* is a source that covers an inquiry's subject, shares at least one of it
 - The flag reads "Asker wrote again". Above every tray of the desk, a notice links to each flagged inquiry, whatever its page or the search, with the longest unread first. With none, there's no notice.
 - A flagged inquiry is put back to wait just as any other is. It keeps its flag, and its line in that notice.
 - Marking an inquiry as read only clears its flag, for all volunteers. It's refused if a message has come since the volunteer saw the inquiry, but not because someone else has marked it.
-- Invisible marks that come with pasted text, such as a soft hyphen, are dropped from a subject as it's saved.
+- Invisible marks that come with pasted text, such as a soft hyphen or U+061C, are dropped from a subject as it's saved. In one that an earlier release saved, they're overlooked.
 - Spelling decides whether two subjects are the same. They have to have the same words, apart from capitals, apostrophes, "&" for "and", and a leading "the". Spaces, hyphens, dashes, parentheses, double quotes and `. , ; : ? !` all just part two words. So "Mill House" isn't "Millhouse", "W.I." isn't "WI", and "Smithy" isn't "Forge", unless they're names of one entry in the index.
+- For that, the hyphens and dashes are `-`, U+2010 to U+2015 and the minus sign U+2212. The double quotes are `" “ ” „ ‟ « »`, and the apostrophes are `' ‘ ’ ´`, the backtick and U+02BC.
 - An inquiry has one subject, and a source has 1 to 50. A comma doesn't end one, so "4, Mill Lane" is a single subject. One that's still in its field is saved with the source.
 - Of leads that share as many years, one on the inquiry's own subject comes first, under any of its names, then one a level up, and then two. After that the shorter span comes first, and then the one that was cataloged first. A source is listed once, at its nearest.
 - A lead that matches only through the index shows volunteers which of its subjects matched, on the inquiry and on the source. That's its nearest, or the first of several as near.

@@ -2,9 +2,6 @@
 // it.
 import unicode
 
-// Leaves out all that matching overlooks, from a name that may still have invisible marks.
-pub fn plain_spelling(name: Str) -> Text { match_key(visible_part(name)) }
-
 pub fn visible_part(typed: Str) -> Text {
   claim utf8_chars(result) == utf8_chars(typed).filter(can_be_seen)
 
@@ -24,24 +21,29 @@ pub fn visible_part(typed: Str) -> Text {
 // them, since some scripts are spelled with those.
 fn is_invisible(letter: Char) -> Bool {
   letter is '\u{ad}' | '\u{200b}' | '\u{2060}' | '\u{feff}'
-    or letter is '\u{200e}' | '\u{200f}' | '\u{202a}'..='\u{202e}' | '\u{2066}'..='\u{2069}'
+    or letter is '\u{61c}' | '\u{200e}' | '\u{200f}' | '\u{202a}'..='\u{202e}'
+      | '\u{2066}'..='\u{2069}'
 }
 
 // This lists the marks apart from `is_invisible`, so that a slip there can't also change the
 // claims.
 pub spec fn can_be_seen(code: Int) -> Bool {
-  code is not 0xad | 0x200b | 0x200e | 0x200f | 0x202a..=0x202e | 0x2060 | 0x2066..=0x2069 | 0xfeff
+  code is not 0xad | 0x61c | 0x200b | 0x200e | 0x200f | 0x202a..=0x202e | 0x2060 | 0x2066..=0x2069
+    | 0xfeff
 }
 
 // An asker and a volunteer may type a subject years apart, so this leaves out whatever two people
-// are likely to write differently. Keys are saved, so changing this needs a migration.
+// are likely to write differently. Keys are saved, so changing this needs a migration, like
+// the one in src/respelling.stet.
 pub fn match_key(name: Str) -> Text {
   var plain = ""
-  for letter in unicode.name_key(name).chars {
+  for letter in unicode.name_key(visible_part(name)).chars {
     match letter {
-      '\'' | '’' | '‘' => {}
-      '.' | ',' | ';' | ':' | '-' | '–' | '—' | '(' | ')' | '"' | '“' | '”' | '?' | '!' =>
-        plain.add(" ")
+      '\'' | '’' | '‘' | '`' | '´' | '\u{2bc}' => {}
+      '.' | ',' | ';' | ':' | '(' | ')' | '?' | '!' => plain.add(" ")
+      // Hyphens, dashes and the minus sign.
+      '-' | '\u{2010}'..='\u{2015}' | '\u{2212}' => plain.add(" ")
+      '"' | '“' | '”' | '„' | '\u{201f}' | '«' | '»' => plain.add(" ")
       '&' => plain.add(" and ")
       else => plain.push_char(if letter.is_space() { ' ' } else { letter })
     }
@@ -59,7 +61,8 @@ test "capitals, spacing, punctuation and a leading \"the\" make no difference" {
 }
 
 test "different subjects stay different" {
-  expect match_key("1-3 Mill Lane") != match_key("13 Mill Lane")
+  expect match_key(each("1-3 Mill Lane", "1\u{2011}3 Mill Lane")) != match_key("13 Mill Lane")
+  expect match_key("Watermill") != match_key("Water-Mill")
   expect match_key("Theatre") == "theatre" and match_key("The") == "the"
 }
 

@@ -99,7 +99,7 @@ pub fn Difference.brings_back(self, db: State, file: InquiryFile) -> Text? {
   }
 
   if file.inquiry.status is not :waiting { return none }
-  source_id = try @after.best_new_lead(@before, db.searches, file.id, file.inquiry)
+  source_id = try @after.best_new_lead(@before, db.searches, file.id, file.inquiry, file.inquiry)
   db.sources.get(source_id)?.title else panic("a lead is in the catalog")
 }
 

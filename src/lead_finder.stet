@@ -138,29 +138,31 @@ pub fn LeadFinder.has_lead(self, searches: Searches, inquiry_id: Str, asked: Inq
   }))
 }
 
-// Returns the id of the best lead whose source didn't cover the subject for the `earlier` finder.
+// Returns the id of the best lead whose source didn't cover the subject for the `earlier` finder,
+// which knows the inquiry as it `was`.
 pub fn LeadFinder.best_new_lead(
   self,
   earlier: LeadFinder,
   searches: Searches,
   inquiry_id: Str,
+  was: Inquiry,
   asked: Inquiry,
 ) -> Text? {
   claim if result is some(source_id) {
     @matches(source_id, asked)
       and searches.row((inquiry_id, source_id)) is none
-      and not earlier.matches(source_id, asked)
+      and not earlier.matches(source_id, was)
   }
 
-  claim if result is none and identical(earlier.sources, @sources) {
+  claim if result is none and identical(earlier.sources, @sources) and was.years == asked.years {
     every source_id: Text {
       if @matches(source_id, asked) and searches.row((inquiry_id, source_id)) is none {
-        earlier.matches(source_id, asked)
+        earlier.matches(source_id, was)
       }
     }
   }
 
-  (old_shelves, searched) = (earlier.shelves_for(asked), searched_for(searches, inquiry_id))
+  (old_shelves, searched) = (earlier.shelves_for(was), searched_for(searches, inquiry_id))
   var best: ((Int, Int, Int), Str)? = none
   shelves = @shelves_for(asked)
   for levels_up, shelf in shelves {

@@ -81,6 +81,6 @@ test "a finder for many inquiries agrees with one inquiry's list of leads" (
   expect finder.has_lead(db.searches, "mill", asked) == not found.is_empty()
 
   no_index = State {}.index
-  expect finder.best_new_lead(LeadFinder(db.sources, no_index), db.searches, "mill", asked)
+  expect finder.best_new_lead(LeadFinder(db.sources, no_index), db.searches, "mill", asked, asked)
     == found.first_where(it => not matches(no_index, it.source, asked))?.source_id
 }

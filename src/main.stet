@@ -2,6 +2,7 @@
 // STET_BEHIND_PROXY, ADMIN_EMAIL, ADMIN_PASSWORD and those in mail_settings.stet.
 
 import cores
+import error
 import settings
 import system
 import server/backend
@@ -15,6 +16,7 @@ import server/saved_state
 import ./access
 import ./people
 import ./privacy  // so that its claims are proved
+import ./respelling
 import ./routes
 import ./state { database }
 
@@ -23,6 +25,7 @@ claim never uses private_rows.read_as except [
   access.own,
   access.as_volunteer,
   access.asked_subjects,
+  respelling.return_for_new_leads,
   state.State.rules,
   state.State.invariants,
 ]
@@ -34,6 +37,10 @@ fn main() {
   routes.config().validate(host)  // so that a bad setting stops it before it upgrades the data
   var page = built_page.load()
   with saved_state.Store = database.open(state.store_options) {
+    // This comes before any change, so that the previous release can still open the data.
+    check_index()
+    respelling.return_for_new_leads()
+
     // After a deploy, a returning visitor then downloads only what has changed in the scripts.
     earlier_pages.remember(edit page, database.upload_folder().path)
     people.add_first_admin()
@@ -58,4 +65,13 @@ fn main() {
       )
     })
   }
+}
+
+fn check_index() {
+  shared = respelling.shared_names(database.state().index)
+  if shared.is_empty() { return }
+  for line in shared { Log.line("index: {line}") }
+  fail error.other(
+    "two entries of the index share a name. No rows were changed, so start the previous release, and rename or remove one of each pair under Subjects"
+  )
 }

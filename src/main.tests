@@ -3,8 +3,14 @@ import server/scenarios
 import ./account { joined }                    // so that stet eval has it
 import ./village { indexed_village, village }  // likewise
 
-// Starts the server and runs a scene. Put any settings that the server needs here, as in "LIMIT=5".
-pub fn play(scene: fn()) {
+// Starts the server and runs a scene.
+pub fn play(scene: fn()) { run_scene([], autostart: true, scene) }
+
+// The disk begins with these files, and the scene starts the server itself.
+pub fn play_on(files: [(Str, [u8])], scene: fn()) { run_scene(files, autostart: false, scene) }
+
+// Put any settings that the server needs here, as in "LIMIT=5".
+fn run_scene(files: [(Str, [u8])], autostart: Bool = true, scene: fn()) {
   settings: [Str] = [
     "ADMIN_EMAIL=admin@example.com",
     "ADMIN_PASSWORD=a-password",
@@ -13,5 +19,5 @@ pub fn play(scene: fn()) {
     "SITE_URL=https://app.example",
   ]
 
-  scenarios.run(main, settings: settings, scene)
+  scenarios.run(main, autostart: autostart, settings: settings, files: files, scene)
 }

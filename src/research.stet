@@ -1,6 +1,6 @@
 // One inquiry, as a volunteer works on it.
 import server/backend { Staff }
-import ../share/spelling { plain_spelling }
+import ../share/spelling { match_key }
 import ../share/years { Years }
 import ./access
 import ./account
@@ -33,8 +33,7 @@ pub fn earlier_filing(index: SubjectIndex, asked: Inquiry, made: Search) -> Earl
   for position, event in asked.history {
     if event.step is :refiled(subject, years) and made.is_before(position, event.at) {
       is_same = years == asked.years
-        and topic(index, plain_spelling(subject))
-          == topic(index, plain_spelling(asked.subject.name))
+        and topic(index, match_key(subject)) == topic(index, match_key(asked.subject.name))
       return if is_same { none } else { EarlierFiling { subject, years } }
     }
   }

@@ -55,8 +55,10 @@ pub fn may_change_inquiries(before: State, after: State, tx: Tx) -> Bool {
         and old_row is some(was)
         and is_only_withdrawn(opened(was), opened(row))
       :open if old_row is none => opened(row).history.is_empty()
-      else =>
-        is_by_volunteer(tx) or (old_row is some(was) and is_only_added_to(opened(was), opened(row)))
+      else => is_by_volunteer(tx)
+        or (old_row is some(was)
+          and (is_only_added_to(opened(was), opened(row))
+            or (is_upgrading(before, tx) and is_only_returned(opened(was), opened(row)))))
     }
   })
 }
@@ -72,6 +74,13 @@ fn is_only_added_to(was: Inquiry, asked: Inquiry) -> Bool {
   is_filed_alike(was, asked)
     and has_new_message(was, asked)
     and new_events(was, asked).all(it => it.step is :message(_) | :returned(_))
+}
+
+// Nobody is signed in while respelling.stet brings inquiries back.
+fn is_upgrading(before: State, tx: Tx) -> Bool { not before.is_respelled and tx.user_id == "" }
+
+fn is_only_returned(was: Inquiry, asked: Inquiry) -> Bool {
+  is_filed_alike(was, asked) and new_events(was, asked).all(it => it.step is :returned(_))
 }
 
 // Anyone can join, and an inquiry is kept for good, even once it's withdrawn.
@@ -428,8 +437,9 @@ fn misses_none_by_index(before: State, after: State, finder: LeadFinder) -> Bool
   earlier = LeadFinder(before.sources, before.index)
   after.inquiries.all().keys().all(id => {
     stored = after.inquiries.get(id) else return true
-    opened(stored).status is not :waiting
-      or finder.best_new_lead(earlier, after.searches, id, opened(stored)) is none
+    asked = opened(stored)
+    asked.status is not :waiting
+      or finder.best_new_lead(earlier, after.searches, id, asked, asked) is none
   })
 }
 

@@ -38,6 +38,8 @@ pub type State {
   // Who last sent each invitation or set its role, by the invitee's id. The row stays once they've
   // accepted. An invitation from before this was saved has none.
   pub invited_by: store.Table<Text, Text> = store.Table(),
+  // Whether respelling.stet has done its work, which is before anything is served.
+  pub is_respelled: Bool = false,
 }
 
 pub State is store.Tables
@@ -98,6 +100,7 @@ pub State is saved_state.Stored {
       index: _,
       unread: _,
       invited_by: _,
+      is_respelled: _,
     } = after
 
     kept_withdrawn = tx.keeps_rule(
@@ -206,6 +209,12 @@ pub State is saved_state.Stored {
     )
     proved require kept_steps
 
+    // `main` tests the saved rows for this at each start, since an invariant couldn't name the
+    // entries.
+    kept_names =
+      tx.keeps_rule("no name belongs to two entries", rules.shares_no_names(before, after))
+    proved require kept_names
+
     kept_wording = tx.keeps_rule(
       "the index never rewords a source or an inquiry, or moves one that's answered or withdrawn",
       rules.rewords_nothing(before, after),
@@ -230,6 +239,12 @@ pub State is saved_state.Stored {
     )
     proved require kept_positions
 
+    kept_upgrade = tx.keeps_rule(
+      "the upgrade of spellings isn't done again",
+      after.is_respelled or not before.is_respelled,
+    )
+    proved require kept_upgrade
+
     tx.guard_rule(
       "only volunteers can set someone else's name",
       rules.may_set_names(before, after, tx),
@@ -252,10 +267,6 @@ pub State is saved_state.Stored {
     kept_keys =
       checks.keeps_rule("a subject's key is made from its name", rules.has_true_keys(before, after))
     proved require kept_keys
-
-    kept_names =
-      checks.keeps_rule("no name belongs to two entries", rules.shares_no_names(before, after))
-    proved require kept_names
 
     kept_levels = checks.keeps_rule(
       "each entry is within three levels of the top, and so isn't part of itself",

@@ -449,6 +449,17 @@ test "an asker brings an inquiry back only with a message, and only if it has a 
     == "a waiting inquiry returns only if it has a lead"
 }
 
+test "an inquiry returns with nobody signed in only during the upgrade, which isn't done again" {
+  (user_id, is_respelled) = (each("", "ann"), each(false, true))
+  before = State { ..with_inquiry(:waiting), is_respelled }
+  rule = "only its asker withdraws an inquiry, and only volunteers work on it"
+  expect broken_rule(before, user_id, :asker, db => set_status(edit db, :returned))
+    == if user_id == "" and not is_respelled { "" } else { rule }
+  expect broken_rule(before, user_id, :asker, db => set_status(edit db, :answered)) == rule
+  expect broken_rule(before, user_id, :admin, db => { db.is_respelled = false })
+    == if is_respelled { "the upgrade of spellings isn't done again" } else { "" }
+}
+
 test "a message is never changed or lost" {
   var before = State {}
   save_inquiry(edit before, with_history(:open, [bakery]))

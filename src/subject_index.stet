@@ -31,7 +31,7 @@ pub EntryIndexes is store.Indexes<Text, IndexEntry> {
   }
 }
 
-// Returns the ids of the entries that have this name. `State.invariants` allows at most one.
+// Returns the ids of the entries that have this name. `State.rules` allows at most one.
 pub fn entries_named(index: SubjectIndex, match_key: Str) -> List<Text> {
   claim every id in result { index.row(id) is some(entry) and entry.has_name(match_key) }
   claim every id: Text {
@@ -138,7 +138,7 @@ pub fn covers(index: SubjectIndex, subjects: [Subject], asked: Subject) -> Bool 
   subjects.any(it => topics.has(topic(index, it.match_key)))
 }
 
-// What `covers` means, in terms of the entries themselves. `State.invariants` gives it the
+// What `covers` means, in terms of the entries themselves. `State.rules` and `main` give it the
 // `require`.
 pub proof fn covers_by_entries(index: SubjectIndex, held: Subject, asked: Subject) {
   require every id: Text, other: Text, match_key: Text {

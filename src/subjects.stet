@@ -1,4 +1,5 @@
 // What an inquiry or a source is about, such as "Rose Cottage" or "Blacksmiths".
+import server/store
 import ../share/spelling { can_be_seen, match_key, visible_part }
 
 pub type SubjectName = Text
@@ -6,6 +7,19 @@ pub type SubjectName = Text
 
 // Subjects are compared by `match_key`, and shown by `name`.
 pub data Subject { name: SubjectName, match_key: Text }
+
+pub Subject is store.Row {
+  version = 2
+  fn upgrade(take old: SubjectV1) -> Subject {
+    _ = old.match_key
+    Subject { name: old.name, match_key: match_key(old.name) }
+  }
+}
+
+// Its key was made by `respelling.former_key`.
+data SubjectV1 { name: SubjectName, match_key: Text }
+
+pub SubjectV1 is store.Row
 
 // Pasted text can have marks that nobody sees, which would keep it from matching the same words.
 pub fn Subject.new(typed: SubjectName) -> Subject {
@@ -36,6 +50,7 @@ pub fn distinct(subjects: [Subject]) -> List<Subject> {
 test "what can't be seen makes no difference to a subject" {
   mark = each(
     "\u{ad}",
+    "\u{61c}",
     "\u{200b}",
     "\u{200e}",
     "\u{200f}",

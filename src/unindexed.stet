@@ -5,7 +5,7 @@ import server/backend { Staff }
 import ./access
 import ./state { State }
 import ./subject_index { topic }
-import ./subjects { Subject }
+import ./subjects { Subject, distinct }
 
 // `inquiry_count` counts those that are unanswered.
 pub data LooseSubject { name: Text, source_count: Int = 0, inquiry_count: Int = 0 }
@@ -16,7 +16,8 @@ pub LooseSubject is fields.Fields
 export query list(staff: Staff, db: State) -> List<LooseSubject> {
   var by_key = Map<Text, LooseSubject>()
   for row in db.sources.all() {
-    for subject in row.value().subjects {
+    // An earlier release may have saved two spellings that are now the same.
+    for subject in distinct(row.value().subjects) {
       if not is_loose(db, subject) { continue }
       by_key.get_or_insert(subject.match_key, LooseSubject { name: subject.name }).source_count += 1
     }

@@ -1,6 +1,6 @@
 // Finding entries of the index by any of their names.
 import text_search
-import ../../share/spelling { plain_spelling }
+import ../../share/spelling { match_key }
 import ../../src/indexing { ListedEntry }
 
 // An entry's names are folded once, since there can be too many to do that for each keystroke.
@@ -15,7 +15,7 @@ pub fn EntrySearch.new(entries: [ListedEntry]) -> EntrySearch {
       Folded {
         entry,
         spelled: text_search.fold(names.join(" ")),
-        plain: text_search.fold(names.map(it => plain_spelling(it)).join(" ")),
+        plain: text_search.fold(names.map(it => match_key(it)).join(" ")),
       }
     }),
   }
@@ -23,7 +23,7 @@ pub fn EntrySearch.new(entries: [ListedEntry]) -> EntrySearch {
 
 // Returns the entries whose names have each word, as it's spelled or as matching sees it.
 pub fn EntrySearch.find(self, typed: Str) -> List<ListedEntry> {
-  (spelled, plain) = (text_search.fold(typed), text_search.fold(plain_spelling(typed)))
+  (spelled, plain) = (text_search.fold(typed), text_search.fold(match_key(typed)))
   @entries.filter_map(it => {
     is_found =
       has_words(it.spelled, spelled) or (not plain.is_empty() and has_words(it.plain, plain))

@@ -4,7 +4,7 @@ import form_state
 import text_search
 import widgets/combobox
 import widgets/dialog
-import ../../share/spelling { plain_spelling }
+import ../../share/spelling { match_key }
 import ../../share/years { Years }
 import ../../src/catalog
 import ../../src/subjects { SubjectName }
@@ -67,9 +67,9 @@ pub fn suggestions(known: [Text], typed: Str) -> List<Text> {
   )
   found.truncate(suggestion_limit)
 
-  wanted = plain_spelling(typed)
+  wanted = match_key(typed)
   for name in known {
-    plain = plain_spelling(name)
+    plain = match_key(name)
     is_offered =
       plain == wanted or (found.size < suggestion_limit and is_either_in_other(plain, wanted))
     if is_offered and not found.has(name) { found.push(name) }
