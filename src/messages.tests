@@ -202,6 +202,41 @@ test "a waiting inquiry with no lead takes a message, and waits until it has one
   })
 }
 
+test "a waiting inquiry can be told again that there's nothing, once for each time it's written to"
+    with test_tabs {
+  play(() => {
+    (vi, ann) = (volunteer("vi"), joined("ann"))
+    id = left_waiting(ann, vi, "Flood", 1850, 1860)
+    tab = vi.open_tab("/desk/{id}")
+    expect reply_to(vi, id, :nothing_found) fails e and e.message.contains("already been told")
+    expect not tab.is_visible("Report nothing found")
+    write_again(ann, id, "It was 1852.")
+    expect is_flagged(vi, id) and status_of(ann, id) is :waiting
+
+    wait(1m)
+    since = checkpoint()
+    tab.click("Report nothing found")
+    tab.type("Your report", "Still nothing, I'm afraid.")
+    tab.click("Send")
+    wait(1m)
+    expect not is_flagged(vi, id) and status_of(ann, id) is :waiting
+    expect since.outgoing_calls("MAIL ann@example.com").size == 1
+    expect ann.open_tab("/inquiries/{id}").texts(css(".report p"))
+      == ["With our compliments.", "Still nothing, I'm afraid."]
+    expect reply_to(vi, id, :nothing_found) fails e and e.message.contains("already been told")
+    expect not tab.is_visible("Report nothing found")
+
+    write_again(ann, id, "Or 1853.")
+    wait(15s)
+    tab.click("Mark as read")
+    expect tab.is_visible("Report nothing found")
+    reply_to(vi, id, :nothing_found)
+    expect reply_to(vi, id, :nothing_found) fails e and e.message.contains("already been told")
+    _ = shelve(vi, "Diary", "Flood", 1852, 1852)
+    expect status_of(ann, id) is :returned
+  })
+}
+
 // ## The flag
 
 fn is_flagged(staff: TestClient, id: Str) -> Bool {
