@@ -81,6 +81,7 @@ data Case {
   finds: List<Text> = [],
   message_count: Int = 0,
   is_flagged: Bool = false,
+  is_owed_a_reply: Bool = false,
 }
 
 data Card { id: Text, names: List<Topic>, part_of: Text? }
@@ -156,6 +157,7 @@ fn Case.needs_a_volunteer(self) -> Bool {
 fn Case.move_to(edit self, status: Status, take step: Step) {
   @status = status
   if step is :answered(_) | :nothing_found(_) | :withdrawn { @is_flagged = false }
+  if step is :answered(_) | :nothing_found(_) { @is_owed_a_reply = false }
   @history.push(step)
   if status is :returned { @searched_since_return = [] }
 }
@@ -232,9 +234,10 @@ fn Case.apply(edit self, index: [Card], books: [Book], action: InquiryAction) ->
       @history.push(:message("It had a shop window."))
       @message_count += 1
       @is_flagged = true
+      @is_owed_a_reply = true
       _ = @return_for_new_lead(index, books, [])
     }
-    :report if @status is :waiting => return false
+    :report if @status is :waiting and not @is_owed_a_reply => return false
     :report => @move_to(:waiting, :nothing_found(Reply { signed: "vi", text: "Sorry." }))
     :refile(topic, span) => {
       @history.push(:refiled(@topic.typed, @span.years()))
@@ -513,6 +516,25 @@ test "it agrees while askers write again and again" (rounds: MessageRounds) with
   compare(
     opening + List.filled(9, Action.on_inquiry(3, :write_again)),
     rounds.flat_map(((pick, other)) => [Action.on_inquiry(pick, :write_again), other]),
+  )
+}
+
+type Exchange = write_again | mark_read | report | refile(Topic)
+
+type Exchanges = List<Exchange> where 6 <= it.size <= 16
+
+// The last inquiry waits with no lead. A refiling can bring it back, and another put it back.
+test "it agrees while a waiting inquiry is written to and reported on" (exchanges: Exchanges)
+    with scenarios {
+  set_time_limit(5m)
+  compare(
+    opening + [Action.on_inquiry(3, :report)],
+    exchanges.map(it => Action.on_inquiry(3, match it {
+      :write_again => :write_again
+      :mark_read => :mark_read
+      :report => :report
+      :refile(topic) => :refile(topic, :middle)
+    })),
   )
 }
 

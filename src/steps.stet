@@ -25,6 +25,16 @@ table new_status(step: Step) -> Status? {
 }
 
 pub fn check_allowed(asked: Inquiry, step: Step) {
+  spec has_had_a_message = any at in 0..asked.history.size {
+    asked.history[at].step is :message(_) and every later in at..asked.history.size {
+      asked.history[later].step is not :answered(_) | :nothing_found(_)
+    }
+  }
+
+  claim if step is :nothing_found(_) {
+    succeeds == (asked.status is :open | :returned or (asked.status is :waiting and has_had_a_message))
+  }
+
   if refusal(asked.status, step) is some(reason) { fail calls.invalid(reason) }
 }
 
