@@ -1,7 +1,7 @@
 # Notes
 
 ## Open questions about the spec
-- **Should a message bring back a waiting inquiry that has no lead?** The ticket "Let an asker add to an inquiry" says that a message puts the inquiry back on the desk. SPEC.md says that one returns only when an unsearched source shares its subject and a year, and the ticket doesn't lift that. So such an inquiry takes the message, is flagged and is listed in the desk's notice, but stays waiting. A volunteer can answer it, refile it or mark it as read, but can't report a second time that nothing turned up.
+None.
 
 ## Rules that must always hold
 A *lead* is a source that covers an inquiry's subject, shares at least one of its years, and hasn't been searched for that inquiry. A source *covers* its own subjects, their other names in the index, and every entry below them there, but none above or beside them. An inquiry is *waiting* from a report that nothing turned up until it returns, is answered or is withdrawn. A *message* is what an asker adds to an inquiry after its question.
@@ -46,7 +46,8 @@ A *lead* is a source that covers an inquiry's subject, shares at least one of it
 - The desk's first tray has a notice that counts the waiting inquiries with a find, and links to each, the oldest first. They stay waiting, and their askers see nothing of it. With none, there's no notice.
 - The desk's search looks for each word in an inquiry's subject, years, asker, whole question and messages.
 - A message has up to 2,000 characters and isn't blank. It's dated, goes at the end of the correspondence, and sends no mail.
-- A message brings a waiting inquiry back if it has a lead, even one that was left unsearched, and the history then names the best lead. One that's on the desk keeps its place.
+- A message brings a waiting inquiry back if it has a lead, even one that was left unsearched, and the history then names the best lead. One with no lead stays waiting, and one that's on the desk keeps its place.
+- A waiting inquiry can be sent another report that nothing turned up only if it has had a message since its last reply, even one that's been marked as read. That's a reply like any other, and the inquiry keeps waiting.
 - The flag reads "Asker wrote again". Above every tray of the desk, a notice links to each flagged inquiry, whatever its page or the search, with the longest unread first. With none, there's no notice.
 - A flagged inquiry is put back to wait just as any other is. It keeps its flag, and its line in that notice.
 - Marking an inquiry as read only clears its flag, for all volunteers. It's refused if a message has come since the volunteer saw the inquiry, but not because someone else has marked it.

@@ -78,6 +78,7 @@ pub data Dossier {
   standing: Standing,
   unread: Reading?,   // If it's flagged for a message.
   unread_from: Size,  // Each message in `history` from this position on is unread.
+  is_owed_a_reply: Bool,
   leads: List<SourceLine>,
   searches: List<LoggedSearch>,
 }
@@ -123,6 +124,7 @@ export query dossier(staff: Staff, db: State, id: Text) -> Dossier {
     unread: if db.unread.has(id) { Reading(file) } else { none },
     unread_from: db.unread.get(id)?.unread_from(file.inquiry.history)
       else file.inquiry.history.size,
+    is_owed_a_reply: file.inquiry.is_owed_a_reply(),
     leads: leads.for_inquiry(db, id, file.inquiry).map(lead => SourceLine {
       ..SourceLine(lead.source_id, lead.source),
       matched_subject: leads.matched_subject(db.index, lead.source, file.inquiry),
