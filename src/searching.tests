@@ -3,11 +3,12 @@ import test_tabs { css }
 import server/scenarios { TestClient, wait }
 import ./account { joined, signed_in }
 import ./asking { ask_about }
-import ./catalog { shelve, volunteer }
+import ./catalog { Details, ledger, shelve, volunteer }
 import ./main { play }
 import ./replies { reply_to }
 import ./research
 import ./returns { status_of }
+import ./subjects { SubjectName }
 
 with scenarios
 
@@ -60,6 +61,63 @@ test "a hunch can be followed to the oldest volume of a long run" with test_tabs
     tab.click("Parish magazine, 1850")
     tab.click("Save search")
     expect tab.texts(css("#searches .entry-heading small")) == ["Ledger · 1850"]
+  })
+}
+
+test "two sources with one title and span are told apart by their places and subjects"
+    with test_tabs {
+  play(() => {
+    vi = volunteer("vi")
+    _ = vi.send(Server.catalog.add(Details {
+      ..ledger("Census", "Norton", 1851, 1851),
+      shelf: "Box 1",
+    }))
+
+    _ = vi.send(Server.catalog.add(Details {
+      ..ledger("Census", "Ashby", 1851, 1851),
+      shelf: "Box 2",
+    }))
+
+    tab = vi.open_tab("/desk/{ask_about(joined("ann"), "Ashby", 1850, 1860)}")
+    tab.click("Log another source")
+    tab.type("Source", "census")
+    nortons = "Census, 1851 · Box 1 · Norton"
+    expect tab.texts(css("[role=option]")) == ["Census, 1851 · Box 2 · Ashby", nortons]
+    tab.type("Source", "census norton")
+    expect tab.texts(css("[role=option]")) == [nortons]
+    tab.click(nortons)
+    tab.click("Save search")
+    expect tab.texts(css("#searches .entry-heading small")) == ["Ledger · 1851 · Box 1"]
+    expect tab.texts(css("#leads .entry-heading small")) == ["Ledger · 1851 · Box 2"]
+  })
+}
+
+test "a source is found by its last subject, and it's said when more match than are offered"
+    with test_tabs {
+  play(() => {
+    vi = volunteer("vi")
+    names: List<SubjectName> =
+      List.filled_by(50, i => if i == 49 { "Ivy Cottage" } else { "Barn {i}" })
+    oldest = vi.send(Server.catalog.add(Details {
+      ..ledger("Photograph", "Barn", 1900, 1910),
+      subjects: names,
+    }))
+
+    for i in 0..50 { _ = shelve(vi, "Photograph", "House {i}", 1900, 1910) }
+    id = ask_about(joined("ann"), "Mill", 1880, 1900)
+    tab = vi.open_tab("/desk/{id}")
+    tab.click("Log another source")
+    for (typed, count, has_more) in [
+      ("photograph", 50, true), ("house", 50, false), ("photograph ivy", 1, false),
+    ] {
+      tab.type("Source", typed)
+      expect tab.count(css("[role=option]")) == count
+      expect tab.has_text(css("dialog"), "More sources match") == has_more
+    }
+
+    tab.click("Photograph, 1900–1910 · Barn 0; Barn 1; Barn 2; …")
+    tab.click("Save search")
+    expect vi.send(Server.research.dossier(id)).searches.map(it => it.source.id) == [oldest]
   })
 }
 
