@@ -121,6 +121,61 @@ test "a source is found by its last subject, and it's said when more match than 
   })
 }
 
+// The one thing that tells a source from its twins.
+type Difference = title | place | subject(Position)
+
+type Position = Int where 0 <= it <= 49
+
+type Differences = List<Difference> where 2 <= it.size <= 4
+
+fn twin(difference: Difference, word: Str) -> Details {
+  var details = Details {
+    ..ledger("Census", "Barn", 1851, 1851),
+    subjects: List.filled_by(50, i => "Barn {i}"),
+  }
+
+  match difference {
+    :title => details.title = "Census {word}"
+    :place => details.shelf = "Box {word}"
+    :subject(position) => details.subjects[position] = "{word} Cottage"
+  }
+
+  details
+}
+
+test "whatever tells a source from its twins finds it, and the one that's picked is logged" (
+  differences: Differences,
+) with test_tabs {
+  set_time_limit(5m)
+  play(() => {
+    (vi, ann) = (volunteer("vi"), joined("ann"))
+    words = ["Ivy", "Holly", "Yew", "Elm"]
+    ids = List.filled_by(
+      differences.size,
+      i => vi.send(Server.catalog.add(twin(differences[i], words[i]))),
+    )
+    for i, source_id in ids {
+      // The newest is offered first.
+      for (typed, count, place) in [
+        ("1851 {words[i]}", 1, 0),
+        ("census", ids.size, ids.size - 1 - i),
+      ] {
+        id = ask_about(ann, "Mill", 1880, 1900)
+        tab = vi.open_tab("/desk/{id}")
+        tab.click("Log another source")
+        tab.type("Source", typed)
+        expect tab.count(css("[role=option]")) == count
+        for _ in 0..=place { tab.press("down") }
+        tab.press("enter")
+        tab.click("Save search")
+        expect vi.send(Server.research.dossier(id)).searches.map(it => it.source.id)
+          == [copy source_id]
+        tab.close()
+      }
+    }
+  })
+}
+
 test "of three volunteers who log the same search at once, one succeeds" {
   play(() => {
     staff = ["vi", "wes", "xan"].map(name => volunteer(name))
