@@ -57,5 +57,6 @@ pub fn Inquiry.message_count(self) -> Int { @history.count(it => it.step is :mes
 
 // Whether there's a message since the last reply, even one that has been marked as read.
 pub fn Inquiry.is_owed_a_reply(self) -> Bool {
-  @history.last_where(it => it.step is :message(_) | :answered(_) | :nothing_found(_))?.step is some(:message(_))
+  @history.last_where(it => it.step is :message(_) | :answered(_) | :nothing_found(_))?.step
+    is some(:message(_))
 }

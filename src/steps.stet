@@ -7,12 +7,12 @@ import ./state { State }
 
 // The first row that matches wins.
 table refusal(status: Status, step: Step, is_owed_a_reply: Bool) -> Str? {
-  :withdrawn         | _                 | _ => access.was_withdrawn
-  _                  | :answered(_)      | _ => none
-  :answered          | _                 | _ => "This inquiry has already been answered."
+  :withdrawn         | _                 | _     => access.was_withdrawn
+  _                  | :answered(_)      | _     => none
+  :answered          | _                 | _     => "This inquiry has already been answered."
   :waiting           | :nothing_found(_) | false => "The asker has already been told that nothing turned up."
-  :open or :returned | :returned(_)      | _ => "This inquiry is already on the desk."
-  _                  | _                 | _ => none
+  :open or :returned | :returned(_)      | _     => "This inquiry is already on the desk."
+  _                  | _                 | _     => none
 }
 
 table new_status(step: Step) -> Status? {
@@ -32,10 +32,13 @@ pub fn check_allowed(asked: Inquiry, step: Step) {
   }
 
   claim if step is :nothing_found(_) {
-    succeeds == (asked.status is :open | :returned or (asked.status is :waiting and has_had_a_message))
+    succeeds
+      == (asked.status is :open | :returned or (asked.status is :waiting and has_had_a_message))
   }
 
-  if refusal(asked.status, step, asked.is_owed_a_reply()) is some(reason) { fail calls.invalid(reason) }
+  if refusal(asked.status, step, asked.is_owed_a_reply()) is some(reason) {
+    fail calls.invalid(reason)
+  }
 }
 
 // Every change of status is made here, so that it's always in the inquiry's history.

@@ -21,7 +21,8 @@ view DossierScreen(id: Text) at "/desk/{id}" in Shell {
     if @dossier.status is :open | :waiting | :returned {
       <button class="ghost" on.click={@is_refiling = true}>"Refile"</button>
     }
-    if @dossier.status is :open | :returned or (@dossier.status is :waiting and @dossier.is_owed_a_reply) {
+    if @dossier.status is :open | :returned
+        or (@dossier.status is :waiting and @dossier.is_owed_a_reply) {
       <button on.click={@replying = :nothing_found}>"Report nothing found"</button>
     }
     if @dossier.status is :waiting and not @dossier.leads.is_empty() {
