@@ -58,6 +58,7 @@ A *lead* is a source that covers an inquiry's subject, shares at least one of it
 - Of leads that share as many years, one on the inquiry's own subject comes first, under any of its names, then one a level up, and then two. After that the shorter span comes first, and then the one that was cataloged first. A source is listed once, at its nearest.
 - A lead that matches only through the index shows volunteers which of its subjects matched, on the inquiry and on the source. That's its nearest, or the first of several as near.
 - Any source can be logged as searched, even one that isn't a lead, but only once for each inquiry.
+- "Log another source" shows each source's title, years, place and first three subjects. It looks for each typed word in the title, years, place and all of the subjects, overlooking accents and all that matching overlooks. It offers 50 at most, and says so if more match. Those that have the words whole come first, and then the newest.
 - A search still counts after its inquiry is refiled or its source is corrected, until it's struck out. The refiling dialog warns how many will.
 - While an inquiry's subject or years differ from when a search was logged, volunteers see beside that search what it was made for: on the inquiry, on the source and in the answer dialog. A respelling of the same subject is no difference, and nor is another name of its entry in the index as it is now, and the asker sees no such mark.
 - An asker sees a checked source's title, kind and years, and the day that it was checked. Whether the search found something is part of the notes.

@@ -28,6 +28,7 @@ h2 { font: 700 1.4rem/1.25 var(--font-heading) }
 /* Forms */
 .tight { --gap: .35rem }
 #source, #part-of { width: 100% }
+.source-choices [role=option] { max-width: min(33.5rem, 100vw - 2rem); padding-block: .35rem; white-space: normal; overflow-wrap: anywhere }
 .paper-form { width: 100%; max-width: 44rem }
 dialog:has(textarea) { width: 38rem }
 .with-aside { display: grid; grid-template-columns: minmax(0, 2fr) minmax(0, 1fr); gap: 2.5rem; align-items: start }

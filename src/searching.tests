@@ -45,7 +45,7 @@ test "a volunteer follows a hunch to a source on another subject" with test_tabs
     tab = vi.open_tab("/desk/{ask_about(joined("ann"), "Mill", 1880, 1900)}")
     tab.click("Log another source")
     tab.type("Source", "sch")
-    tab.click("School log, 1880–1890")
+    tab.click("School log, 1880–1890 · School")
     tab.click("Save search")
     expect tab.texts(css("#searches :is(.entry-title, .badge)")) == ["School log", "Nothing there"]
   })
@@ -58,7 +58,7 @@ test "a hunch can be followed to the oldest volume of a long run" with test_tabs
     tab = vi.open_tab("/desk/{ask_about(joined("ann"), "Mill", 1880, 1900)}")
     tab.click("Log another source")
     tab.type("Source", "magazine 1850")
-    tab.click("Parish magazine, 1850")
+    tab.click("Parish magazine, 1850 · Church")
     tab.click("Save search")
     expect tab.texts(css("#searches .entry-heading small")) == ["Ledger · 1850"]
   })
@@ -173,6 +173,23 @@ test "whatever tells a source from its twins finds it, and the one that's picked
         tab.close()
       }
     }
+  })
+}
+
+test "a long title and place don't push a choice's subjects out of sight" with test_tabs {
+  play(() => {
+    vi = volunteer("vi")
+    _ = vi.send(Server.catalog.add(Details {
+      ..ledger("Census ".repeat(21), "Norton", 1851, 1851),
+      shelf: "Box".repeat(66),
+    }))
+
+    tab = vi.open_tab("/desk/{ask_about(joined("ann"), "Ashby", 1850, 1860)}")
+    tab.resize(each(390, 1280), 800)
+    tab.click("Log another source")
+    tab.type("Source", "census")
+    expect not tab.overflows_horizontally(css("[role=option]"))
+      and not tab.overflows_horizontally(css("[role=listbox]"))
   })
 }
 

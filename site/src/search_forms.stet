@@ -1,12 +1,12 @@
 // Logging a search, and editing its notes.
 import editing { Draft }
-import text_search
-import widgets/combobox { Option }
+import widgets/combobox
 import ../../src/catalog
 import ../../src/search { Outcome }
 import ../../src/searching { Findings }
 import ./form_parts { FormButtons, LongField, WritingDialog }
 import ./labels { outcome_label }
+import ./source_search { SourceSearch }
 
 pub view LogLeadDialog(inquiry_id: Text, source_id: Text, title: Str, on.close) {
   var draft = Draft<Findings>.blank()
@@ -33,6 +33,8 @@ pub view LogHunchDialog(inquiry_id: Text, on.close) {
   var draft = Draft<Findings>.blank()
   var typed = ""
   live entries = Server.catalog.list()
+  live searchable = @entries.map(all => SourceSearch(all))
+  live offer = @searchable?.find(@typed)
 
   <WritingDialog label="Log a search" on.close={on.close()}>
     <form
@@ -45,13 +47,19 @@ pub view LogHunchDialog(inquiry_id: Text, on.close) {
       }
     >
       <h2>"Log a search of another source"</h2>
-      <div class="stack tight">
-        <label for="source">"Source"</label>
+      <div class="source-choices stack tight">
+        // The notice goes above the field, since the list covers what's below it.
+        <div class="row">
+          <label for="source">"Source"</label>
+          <small class="muted end" role="status">
+            if @offer?.has_more == true { "More sources match. Type another word." }
+          </small>
+        </div>
         <combobox.SearchableSelect
           id="source"
           name="source_id"
-          placeholder="Type part of its title and years"
-          options={@entries.map(all => titled(all, @typed))}
+          placeholder="Type part of its title, years, place or subjects"
+          options={@offer?.options}
           on.search={@typed = value}
           required
         />
@@ -80,16 +88,6 @@ pub view AmendDialog(inquiry_id: Text, source_id: Text, notes: Findings, on.clos
       <FormButtons accept="Save notes" on.cancel={on.close()}/>
     </form>
   </WritingDialog>
-}
-
-// The years count too, since they're all that tells one volume of a long run from another.
-fn titled(entries: [catalog.Entry], typed: Str) -> List<Option> {
-  words = typed.words().list()
-  var found = entries
-    .map(it => Option { value: it.id, label: "{it.details.title}, {it.details.years.label()}" })
-    .filter(option => words.all(word => text_search.contains(option.label, word)))
-  found.truncate(50)
-  found
 }
 
 view NotesFields(edit notes: Draft<Findings>) {
