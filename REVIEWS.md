@@ -1,5 +1,7 @@
 # Reviews
 
+Of the bugs below, only 3 is still open. Of the points for the owner, the message on a waiting inquiry and the invitation that outlives its sender are settled.
+
 ## 2027-01-08, at 293bc05
 Three bugs. No proved rule was seen to break, and no asker got at what isn't theirs.
 
