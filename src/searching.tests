@@ -154,23 +154,19 @@ test "whatever tells a source from its twins finds it, and the one that's picked
       differences.size,
       i => vi.send(Server.catalog.add(twin(differences[i], words[i]))),
     )
-    for i, source_id in ids {
-      // The newest is offered first.
-      for (typed, count, place) in [
-        ("1851 {words[i]}", 1, 0),
-        ("census", ids.size, ids.size - 1 - i),
-      ] {
-        id = ask_about(ann, "Mill", 1880, 1900)
-        tab = vi.open_tab("/desk/{id}")
+    for is_by_word in [true, false] {
+      id = ask_about(ann, "Mill", 1880, 1900)
+      tab = vi.open_tab("/desk/{id}")
+      for i in 0..ids.size {
         tab.click("Log another source")
-        tab.type("Source", typed)
+        tab.type("Source", if is_by_word { "1851 {words[i]}" } else { "census" })
+        count = if is_by_word { 1 } else { ids.size }
         expect tab.count(css("[role=option]")) == count
-        for _ in 0..=place { tab.press("down") }
-        tab.press("enter")
+
+        // The newest is offered first.
+        tab.click(css("[role=option]:nth-of-type({max(1, count - i)})"))
         tab.click("Save search")
-        expect vi.send(Server.research.dossier(id)).searches.map(it => it.source.id)
-          == [copy source_id]
-        tab.close()
+        expect vi.send(Server.research.dossier(id)).searches.map(it => it.source.id) == ids[..=i]
       }
     }
   })
