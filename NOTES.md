@@ -1,8 +1,5 @@
 # Notes
 
-## Open questions about the spec
-None.
-
 ## Rules that must always hold
 A *lead* is a source that covers an inquiry's subject, shares at least one of its years, and hasn't been searched for that inquiry. A source *covers* its own subjects, their other names in the index, and every entry below them there, but none above or beside them. An inquiry is *waiting* from a report that nothing turned up until it returns, is answered or is withdrawn. A *message* is what an asker adds to an inquiry after its question.
 
@@ -19,8 +16,7 @@ A *lead* is a source that covers an inquiry's subject, shares at least one of it
 ### Inquiries
 - An inquiry begins on the desk, and becomes answered or waiting only with a reply that says so. The exception is one that has returned, which may be put back to wait, but never while it has a lead.
 - Each move and each refiling is added to the inquiry's history, and no step there is without its effect. Its question, and what's already in its history, never change.
-- No visible character of a subject is lost in saving it.
-- Subjects match by the names that people see, so a saved key is always its name's.
+- No visible character of a subject is lost in saving it. Subjects match by the names that people see, so a saved key is always its name's.
 - A waiting inquiry returns to the desk only if it has a lead.
 - A waiting inquiry that gains a lead returns at once, whether a source was added or corrected, a search was struck out, the inquiry was refiled, the index changed, or an upgrade made two spellings the same.
 - A withdrawn inquiry never returns, and never changes again. Only its asker can withdraw it.
@@ -41,41 +37,48 @@ A *lead* is a source that covers an inquiry's subject, shares at least one of it
 - The index never rewords a source or an inquiry, or moves one that's answered or withdrawn.
 
 ## Other rules that a user would notice
+
+### Subjects and years
 - A span includes both of its years, and can't end in the future.
-- The desk lists returned inquiries first, and then the oldest. An unanswered inquiry is flagged once a search has found something.
-- The desk's first tray has a notice that counts the waiting inquiries with a find, and links to each, the oldest first. They stay waiting, and their askers see nothing of it. With none, there's no notice.
-- The desk's search looks for each word in an inquiry's subject, years, asker, whole question and messages.
-- A message has up to 2,000 characters and isn't blank. It's dated, goes at the end of the correspondence, and sends no mail.
-- A message brings a waiting inquiry back if it has a lead, even one that was left unsearched, and the history then names the best lead. One with no lead stays waiting, and one that's on the desk keeps its place.
-- A waiting inquiry can be sent another report that nothing turned up only if it has had a message since its last reply, even one that's been marked as read. That's a reply like any other, and the inquiry keeps waiting.
-- The flag reads "Asker wrote again". Above every tray of the desk, a notice links to each flagged inquiry, whatever its page or the search, with the longest unread first. With none, there's no notice.
-- A flagged inquiry is put back to wait just as any other is. It keeps its flag, and its line in that notice.
-- Marking an inquiry as read only clears its flag, for all volunteers. It's refused if a message has come since the volunteer saw the inquiry, but not because someone else has marked it.
-- Invisible marks that come with pasted text, such as a soft hyphen or U+061C, are dropped from a subject as it's saved. In one that an earlier release saved, they're overlooked.
-- Spelling decides whether two subjects are the same. They have to have the same words, apart from capitals, apostrophes, "&" for "and", and a leading "the". Spaces, hyphens, dashes, parentheses, double quotes and `. , ; : ? !` all just part two words. So "Mill House" isn't "Millhouse", "W.I." isn't "WI", and "Smithy" isn't "Forge", unless they're names of one entry in the index.
-- For that, the hyphens and dashes are `-`, U+2010 to U+2015 and the minus sign U+2212. The double quotes are `" “ ” „ ‟ « »`, and the apostrophes are `' ‘ ’ ´`, the backtick and U+02BC.
 - An inquiry has one subject, and a source has 1 to 50. A comma doesn't end one, so "4, Mill Lane" is a single subject. One that's still in its field is saved with the source.
+- Two subjects are the same if they have the same words. So "Mill House" isn't "Millhouse", "W.I." isn't "WI", and "Smithy" isn't "Forge", unless they're names of one entry in the index.
+  - Matching overlooks capitals, "&" for "and", a leading "the", and the apostrophes `' ‘ ’ ´`, the backtick and U+02BC.
+  - It also overlooks the invisible marks of pasted text, such as a soft hyphen or U+061C, which are dropped from a subject as it's saved.
+  - These all just part two words: spaces, parentheses, `. , ; : ? !`, the double quotes `" “ ” „ ‟ « »`, and the hyphens and dashes `-`, U+2010 to U+2015 and U+2212.
+- Askers are offered the catalog's subjects as they type. Volunteers are also offered the index's names, and the subjects of unanswered inquiries. A subject is offered if it contains what's typed or is part of it, overlooking accents and all that matching overlooks.
+
+### The desk
+- The desk lists returned inquiries first, and then the oldest. Its search looks for each word in an inquiry's subject, years, asker, whole question and messages.
+- An unanswered inquiry is marked once a search has found something. A notice in the first tray counts those that are waiting, and links to each, the oldest first.
+- A message's flag reads "Asker wrote again". A notice above every tray links to each flagged inquiry, whatever its page or the search, with the longest unread first. Neither notice shows when it's empty.
+
+### Leads and searches
 - Of leads that share as many years, one on the inquiry's own subject comes first, under any of its names, then one a level up, and then two. After that the shorter span comes first, and then the one that was cataloged first. A source is listed once, at its nearest.
 - A lead that matches only through the index shows volunteers which of its subjects matched, on the inquiry and on the source. That's its nearest, or the first of several as near.
 - Any source can be logged as searched, even one that isn't a lead, but only once for each inquiry.
 - "Log another source" shows each source's title, years, place and first three subjects. It looks for each typed word in the title, years, place and all of the subjects, overlooking accents and all that matching overlooks. It offers 50 at most, and says so if more match. Those that have the words whole come first, and then the newest.
-- A search still counts after its inquiry is refiled or its source is corrected, until it's struck out. The refiling dialog warns how many will.
-- While an inquiry's subject or years differ from when a search was logged, volunteers see beside that search what it was made for: on the inquiry, on the source and in the answer dialog. A respelling of the same subject is no difference, and nor is another name of its entry in the index as it is now, and the asker sees no such mark.
-- An asker sees a checked source's title, kind and years, and the day that it was checked. Whether the search found something is part of the notes.
-- An asker sees who signed each reply, and the title of the source that brought their inquiry back.
-- Askers are offered the catalog's subjects as they type. Volunteers are also offered the index's names, and the subjects of unanswered inquiries. A subject is offered if it contains what's typed or is part of it, overlooking accents and all that matching overlooks.
+- A search counts until it's struck out, even after a refiling, whose dialog warns how many will. While the subject or years differ from when it was logged, volunteers see what it was made for: on the inquiry, on the source and in the answer dialog. A respelling is no difference, and nor is another name of the subject's entry in the index as it is now.
+- An asker sees only a checked source's title, kind and years, and the day that it was checked.
+
+### Replies and messages
 - "Nothing turned up" may be sent with leads unsearched, after a warning. Those leads never bring the inquiry back by themselves, but a volunteer or a message can.
+- A waiting inquiry can be sent another such report only if it has had a message since its last reply, even one that's been marked as read.
+- An answered inquiry can be sent a further answer. It can't be withdrawn or refiled.
 - A reply is refused if the inquiry has changed since the volunteer saw it, as when it has a new lead, another reply, a message, or a find that's new or corrected.
 - Both reply dialogs show and count the messages since the last reply or marking as read, oldest first, with the newest in view. One that comes while the dialog is open is added, and stops the first Send. Each stays until the dialog closes, even if someone else marks it as read.
+- An asker sees who signed each reply, and is emailed a link to it, unless they're disabled. The mail says nothing about the inquiry. Nothing else that happens to an inquiry sends mail.
+- A message has up to 2,000 characters and isn't blank. It's dated, and goes at the end of the correspondence.
+- Marking an inquiry as read clears its flag for all volunteers. It's refused if a message has come since the volunteer saw the inquiry, but not because someone else has marked it.
 - Escape asks before it discards a reply, a message or notes that are being written. Cancel doesn't.
-- An answered inquiry can be sent a further answer. It can't be withdrawn or refiled.
-- The asker is emailed a link for each reply, but not for a return. The mail says nothing about the inquiry.
-- If a source is corrected or removed, an inquiry that returned for it goes back to waiting, unless it still has a lead or has been searched since.
-- A refiling puts a returned inquiry back to waiting if it had a lead, now has none, and hasn't been searched since it returned. No mail is sent, and its history says that the refiling did it.
-- An entry in the index has a heading and up to 20 other names, each under the rules for a subject's name. A name that's repeated is kept once, in its first spelling, and doesn't count toward the 20.
-- A change to the index is refused, with its reason, if it takes another entry's name, makes a fourth level or makes an entry part of itself, or if someone else has changed that entry meanwhile. An entry can't be removed while others are part of it.
-- A change to the index counts only by the difference between before and after it. A waiting inquiry that gains a lead returns, and its history names the best new one. A lead that it had isn't new for matching in another way. The form shows beforehand which would return.
-- A change to the index puts a returned inquiry back to waiting if it had a lead, now has none, and hasn't been searched since it returned. Its history says what it would after a correction to the catalog. The index sends no mail.
+
+### Returning and being put back
+- A return's history names the best new lead, or the best of all if a message or a volunteer brought it back. The asker sees that title too.
+- A change to the index counts only by the difference between before and after it, so a lead isn't new for matching in another way. The forms for an entry and for a source show beforehand which inquiries would return.
+- A returned inquiry is put back to wait when a change to the catalog or the index, or a refiling, takes its last lead, unless it has been searched since it returned. For a source, it's enough that it stops matching and no lead is left. The history says whether a refiling did it.
+
+### The subject index
+- An entry has a heading and up to 20 other names, each under the rules for a subject's name. A name that's repeated is kept once, in its first spelling, and doesn't count toward the 20.
+- A change is refused, with its reason, if it would break one of the index's rules above, or if someone else has changed that entry meanwhile.
 - The Subjects screen's search looks for each word in an entry's names, and shows what's found under the entries that it's part of.
 - That screen also lists, alphabetically, the subjects of sources and unanswered inquiries that are in no entry, with how many there are of each.
-- Wanted has one line for all of an entry's names, under its heading. Its parts keep their own lines.
+- Wanted has one line for all of an entry's names, under its heading. Each of its parts has a line of its own.
