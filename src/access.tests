@@ -3,17 +3,16 @@ import server/access_test { Customer }
 import server/scenarios { TestClient, anonymous }
 import server/two_worlds
 import ../share/years { Years }
-import ./account { joined, signed_in }
-import ./asking { Letter, ask_about }
-import ./catalog { shelve, volunteer }
-import ./indexing { enter, revise }
+import ./asking { Letter }
+import ./helpers/archive { enter, revise, shelve }
+import ./helpers/inquiries { ask_about, reply_to, write_again }
+import ./helpers/users { invited, joined, signed_in, volunteer }
 import ./main { play }
-import ./messages { write_again }
-import ./people { invited }
-import ./replies { reply_to }
-import ./searching { Findings }
-import ./returns
+import ./messages
+import ./people
 import ./research
+import ./returns
+import ./searching { Findings }
 
 // This fails if a user can see or change what's another's, or use what's only for volunteers. It
 // finds each export by itself, so only what's meant to be shared is listed.

@@ -1,22 +1,12 @@
 import tasks
 import test_tabs { css }
 import server/scenarios { TestClient, anonymous, kill, start, wait }
-import ../share/years { Year }
-import ./account { joined }
-import ./catalog { shelve, volunteer }
+import ./helpers/archive { shelve }
+import ./helpers/inquiries { ask_about, reply_to, search_in_vain }
+import ./helpers/users { joined, volunteer }
 import ./main { play }
-import ./replies { reply_to }
-import ./searching { search_in_vain }
 
 with scenarios
-
-// Returns the new inquiry's id. Time then passes, so that no two are asked at the same moment.
-pub fn ask_about(asker: TestClient, subject: SubjectName, first: Year, last: Year) -> Text {
-  letter = Letter { subject, years: Years { first, last }, question: "Who was there?" }
-  id = asker.send(Server.asking.ask(letter))
-  wait(1s)
-  id
-}
 
 test "an inquiry is sent once, whatever the network does" with test_tabs {
   play(() => {

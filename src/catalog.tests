@@ -1,44 +1,14 @@
-import test_tabs { BrowserTab, css }
+import test_tabs { css }
 import server/scenarios { TestClient, wait }
 import ../share/years { Year }
-import ./account { joined }
-import ./asking { ask_about }
-import ./indexing { enter }
+import ./asking
+import ./helpers/archive { enter, fill_in_source, shelve }
+import ./helpers/inquiries { ask_about, left_waiting, search_in_vain, status_of }
+import ./helpers/users { joined, volunteer }
 import ./main { play }
-import ./people { invited }
-import ./returns { left_waiting, status_of }
-import ./searching { search_in_vain }
 import ./source_uses
 
 with scenarios
-
-pub fn volunteer(name: Str) -> TestClient { invited(name, :volunteer).0 }
-
-pub fn ledger(title: Title, subject: SubjectName, first: Year, last: Year) -> Details {
-  Details { title, subjects: [subject], years: Years { first, last } }
-}
-
-// Returns the new source's id.
-pub fn shelve(
-  staff: TestClient,
-  title: Title,
-  subject: SubjectName,
-  first: Year,
-  last: Year,
-) -> Text {
-  staff.send(Server.catalog.add(ledger(title, subject, first, last)))
-}
-
-pub fn fill_in_source(tab: BrowserTab, title: Str, names: [Str], first: Int, last: Int) {
-  tab.type("Title", title)
-  for name in names {
-    tab.type("Subjects", name)
-    tab.press_in("Subjects", "enter")
-  }
-
-  tab.type("From year", "{first}")
-  tab.type("To year", "{last}")
-}
 
 // Returns a line for each source.
 fn saved_subjects(staff: TestClient) -> List<Text> {

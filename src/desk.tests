@@ -1,14 +1,14 @@
 import calls { Edit }
 import test_tabs { css }
 import server/scenarios { wait }
-import ./account { joined, signed_in }
-import ./asking { Letter, ask_about }
-import ./catalog { shelve, volunteer }
+import ./asking { Letter }
+import ./helpers/archive { shelve }
+import ./helpers/inquiries { ask_about, left_waiting, search_in_vain }
+import ./helpers/users { invited, joined, signed_in, volunteer }
 import ./main { play }
-import ./people { invited }
+import ./people
 import ./research
-import ./returns { left_waiting }
-import ./searching { Findings, search_in_vain }
+import ./searching { Findings }
 
 with scenarios
 

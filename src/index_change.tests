@@ -1,13 +1,14 @@
 import server/scenarios { TestClient, checkpoint, kill, start, wait }
-import ./account { joined }
-import ./asking { ask_about }
-import ./catalog { Details, ledger, shelve, volunteer }
-import ./indexing { EntryDetails, enter, enter_ashby, index_lines, remove_entry, revise }
+import ./asking
+import ./catalog { Details }
+import ./helpers/archive { enter, enter_ashby, index_lines, ledger, remove_entry, revise, shelve }
+import ./helpers/inquiries {
+  ask_about, lead_lines, left_waiting, reply_to, search_in_vain, seen_now, status_of,
+}
+import ./helpers/users { joined, volunteer }
+import ./indexing { EntryDetails }
 import ./main { play }
-import ./replies { reply_to, seen_now }
-import ./returns { left_waiting, status_of }
-import ./searching { search_in_vain }
-import ./subject_index { lead_lines, shelve_on }
+import ./replies
 
 with scenarios
 
@@ -63,7 +64,7 @@ test "a lead that was left unsearched isn't new for matching in another way" {
     (vi, ann) = (volunteer("vi"), joined("ann"))
     (mill_lane, church_lane) = (enter(vi, "Mill Lane"), enter(vi, "Church Lane"))
     cottage = enter(vi, "Rose Cottage", part_of: mill_lane)
-    rates = shelve_on(vi, "Rate book", ["Mill Lane", "Church Lane"], 1800, 1900)
+    rates = shelve(vi, "Rate book", "Mill Lane", 1800, 1900, also: ["Church Lane"])
     id = left_waiting(ann, vi, "Rose Cottage", 1850, 1860)
 
     revise(vi, cottage, (edit it) => { it.part_of = church_lane })

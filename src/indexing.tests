@@ -1,60 +1,15 @@
 import tasks
 import test_tabs { BrowserTab, css }
-import server/scenarios { TestClient }
-import ./account { joined }
-import ./asking { ask_about }
-import ./catalog { shelve, volunteer }
+import server/scenarios
+import ./asking
+import ./helpers/archive {
+  Ashby, enter, enter_ashby, index_lines, listed, remove_entry, revise, shelve,
+}
+import ./helpers/inquiries { ask_about, left_waiting, status_of }
+import ./helpers/users { joined, volunteer }
 import ./main { play }
-import ./returns { left_waiting, status_of }
 
 with scenarios
-
-// Returns the new entry's id.
-pub fn enter(
-  staff: TestClient,
-  heading: SubjectName,
-  also: [SubjectName] = [],
-  part_of: Text? = none,
-) -> Text {
-  staff.send(Server.indexing.add(EntryDetails { heading, other_names: also, part_of }))
-}
-
-fn listed(staff: TestClient, id: Str) -> ListedEntry { staff.send(Server.indexing.one(id)) }
-
-pub fn revise(staff: TestClient, id: Str, make_edit: fn(edit EntryDetails)) {
-  was = listed(staff, id).details
-  var details = copy was
-  make_edit(edit details)
-  _ = staff.send(Server.indexing.correct(id, Edit.of(was, details)))
-}
-
-pub fn remove_entry(staff: TestClient, id: Str) {
-  staff.send(Server.indexing.remove(Seen.of(listed(staff, id))))
-}
-
-// Returns a line for each entry, such as "High Street = High St < Ashby".
-pub fn index_lines(staff: TestClient) -> List<Text> {
-  entries = staff.send(Server.indexing.list())
-  entries.map(entry => {
-    var line = Text(entry.details.heading)
-    for name in entry.details.other_names { line.add(" = {name}") }
-    for whole in entries {
-      if entry.details.part_of == whole.id { line.add(" < {whole.details.heading}") }
-    }
-
-    line
-  })
-}
-
-pub data Ashby { parish: Text, street: Text, house: Text }
-
-pub fn enter_ashby(staff: TestClient) -> Ashby {
-  parish = enter(staff, "Ashby")
-  street = enter(staff, "High Street", also: ["High St"], part_of: parish)
-  house = enter(staff, "12 High Street", part_of: street)
-  _ = enter(staff, "14 High Street", part_of: street)
-  Ashby { parish, street, house }
-}
 
 fn numbered_names(count: Size) -> List<SubjectName> {
   List.filled_by(count, i => SubjectName.of("Name {i}") else panic("that's a name"))

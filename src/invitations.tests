@@ -1,9 +1,9 @@
 // Who may still accept an invitation, compared with a plain model that's written from NOTES.md.
 import tasks
 import server/scenarios { TestClient, kill, start }
-import ./account { signed_in }
+import ./helpers/users { can_accept, invited, send_invitation, signed_in }
 import ./main { play }
-import ./people { can_accept, invited, send_invitation }
+import ./people
 import ./roles { Role }
 
 with scenarios

@@ -1,7 +1,7 @@
 import ../share/years { Year, Years }
+import ./helpers/rows { mill_inquiry, mill_ledger, put_entry }
 import ./lead_finder { LeadFinder }
 import ./search { Search }
-import ./state { mill_inquiry, mill_ledger, put_entry }
 import ./subjects { Subject }
 
 fn covering(id: Str, first: Year, last: Year) -> (Text, Source) {

@@ -1,7 +1,7 @@
 // Scenes run the real main on a simulated network, disk and clock.
 import server/scenarios
-import ./account { joined }                    // so that stet eval has it
-import ./village { indexed_village, village }  // likewise
+import ./helpers/users { joined }                      // so that stet eval has it
+import ./helpers/village { indexed_village, village }  // likewise
 
 // Starts the server and runs a scene.
 pub fn play(scene: fn()) { run_scene([], autostart: true, scene) }

@@ -3,23 +3,19 @@ import tasks
 import test_tabs { BrowserTab, css }
 import server/scenarios { TestClient, anonymous, checkpoint, kill, move_clock, start, wait }
 import ../share/years { Years }
-import ./account { joined, signed_in }
-import ./asking { ask_about }
-import ./catalog { shelve, volunteer }
-import ./indexing { enter, revise }
+import ./asking
+import ./catalog
+import ./helpers/archive { enter, revise, shelve }
+import ./helpers/inquiries {
+  ask_about, left_waiting, reply_to, search_in_vain, seen_now, status_of, write_again,
+}
+import ./helpers/users { joined, signed_in, volunteer }
 import ./main { play }
 import ./refiling { Filing }
-import ./replies { reply_to, seen_now }
-import ./returns { left_waiting, status_of }
-import ./searching { Findings, search_in_vain }
+import ./replies
+import ./searching { Findings }
 
 with scenarios
-
-// Time then passes, so that no two are sent at the same moment.
-pub fn write_again(asker: TestClient, id: Str, text: MessageText) {
-  asker.send(Server.messages.send(id, text))
-  wait(1s)
-}
 
 fn messages_on(asker: TestClient, id: Str) -> List<Text> {
   asker.send(Server.asking.one(id)).history

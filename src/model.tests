@@ -5,16 +5,17 @@ import calls { Edit, Seen }
 import extra/data_table { Query }
 import server/scenarios { TestClient, kill, start, wait }
 import ../share/years { Year, Years }
-import ./account { joined }
 import ./asking { Letter }
-import ./catalog { Details, volunteer }
+import ./catalog { Details }
 import ./desk
+import ./helpers/inquiries { seen_now }
+import ./helpers/users { joined, volunteer }
 import ./indexing { EntryDetails, ListedEntry }
 import ./inquiry { Reply, Status, Step }
 import ./main { play }
 import ./messages
 import ./refiling { Filing }
-import ./replies { seen_now }
+import ./replies
 import ./research { Reading }
 import ./returns
 import ./search { Outcome }

@@ -2,16 +2,15 @@ import calls { Seen }
 import test_tabs { css }
 import server/scenarios { TestClient, checkpoint, move_clock, wait }
 import ../share/years { Year }
-import ./account { joined }
-import ./catalog { shelve, volunteer }
-import ./indexing { enter, revise }
+import ./asking
+import ./catalog
+import ./helpers/archive { enter, revise, shelve }
+import ./helpers/inquiries { ask_about, left_waiting, reply_to, search_in_vain, status_of }
+import ./helpers/users { joined, volunteer }
 import ./main { play }
-import ./replies { reply_to }
-import ./returns { left_waiting, status_of }
-import ./asking { ask_about }
 import ./research
+import ./searching { Findings }
 import ./source_uses
-import ./searching { Findings, search_in_vain }
 
 with scenarios
 

@@ -2,21 +2,14 @@ import calls { Edit }
 import tasks
 import test_tabs { css }
 import server/scenarios { TestClient, becomes_true, wait }
-import ./account { joined }
-import ./asking { ask_about }
-import ./catalog { shelve, volunteer }
+import ./asking
+import ./helpers/archive { shelve }
+import ./helpers/inquiries { ask_about, reply_to, seen_now }
+import ./helpers/users { joined, volunteer }
 import ./main { play }
 import ./searching { Findings }
 
 with scenarios
-
-pub fn seen_now(staff: TestClient, id: Str) -> Seen<Standing> {
-  Seen.of(staff.send(Server.research.dossier(id)).standing)
-}
-
-pub fn reply_to(staff: TestClient, id: Str, kind: ReplyKind) {
-  staff.send(Server.replies.send(seen_now(staff, id), kind, "With our compliments."))
-}
 
 test "an answer reaches the asker's open page once, even if its reply is lost" with test_tabs {
   play(() => {

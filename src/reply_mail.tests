@@ -1,9 +1,8 @@
 import server/scenarios { checkpoint, kill, start, wait }
-import ./account { joined }
-import ./asking { ask_about }
-import ./catalog { shelve, volunteer }
+import ./helpers/archive { shelve }
+import ./helpers/inquiries { ask_about, reply_to }
+import ./helpers/users { joined, volunteer }
 import ./main { play }
-import ./replies { reply_to }
 
 test "an asker is mailed a link for each reply, and nobody else is" with scenarios {
   play(() => {

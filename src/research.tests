@@ -1,4 +1,4 @@
-import ./state { mill_inquiry }
+import ./helpers/rows { mill_inquiry }
 
 const asked_years = Years { first: 1880, last: 1900 }
 

@@ -4,17 +4,17 @@ import test_tabs { css }
 import extra/data_table { Query }
 import server/scenarios { TestClient, checkpoint, kill, program_is_running, start, wait }
 import ../share/years { Years }
-import ./account { signed_in }
-import ./catalog { shelve }
 import ./desk { Tray }
+import ./helpers/archive { index_lines, revise, shelve }
+import ./helpers/inquiries { ask_about, reply_to }
+import ./helpers/rows { mill_inquiry, mill_ledger }
+import ./helpers/users { signed_in }
 import ./indexing
 import ./main { play_on }
-import ./search { Search }
-import ./state { mill_inquiry, mill_ledger }
 import ./people
-import ./replies
 import ./research
-import ./asking
+import ./search { Search }
+import ./state
 import ./unindexed
 
 const first_release_0: [u8] = embed "../test/old_data/first_release.0"
@@ -65,7 +65,7 @@ test "an upgrade brings back just the waiting inquiries that gain a lead, once a
     expect since.outgoing_calls("MAIL").is_empty()
 
     // Its lead is still one that the former spelling would have missed.
-    replies.reply_to(admin, all_inquiries(admin)[0].id, :nothing_found)
+    reply_to(admin, all_inquiries(admin)[0].id, :nothing_found)
     kill()
     start([])
     expect histories(admin) == [Text("Water-Mill: waiting 3 Rate book")] + expected[1..]
@@ -80,7 +80,7 @@ test "the first release's subjects match without their invisible marks" with sce
       == ["Black\u{ad}smiths: returned 2 Day book", "Wheel\u{ad}wrights: waiting 1"]
     _ = shelve(admin, "Ledger", "Wheelwrights", 1800, 1900)
     expect histories(admin)[1] == "Wheel\u{ad}wrights: returned 2 Ledger"
-    id = asking.ask_about(admin, "Rose Cottage", 1850, 1860)
+    id = ask_about(admin, "Rose Cottage", 1850, 1860)
     expect admin.send(Server.research.dossier(id)).leads.map(it => it.title) == ["Map"]
   })
 }
@@ -95,8 +95,8 @@ test "the last release's twin spellings, flags and invitations still work"
       == ["Forge 1 1", "Inn 0 1", "Toll-House 1 1", "Water\u{2011}Mill 1 1"]
     expect all_inquiries(admin).map(it => it.lead_count) == [1, 1, 1, 1, 1, 0]
     parish = admin.send(Server.indexing.list())[1].id
-    indexing.revise(admin, parish, (edit it) => it.other_names.push("Ashby"))
-    expect indexing.index_lines(admin) == ["Glebe\u{2010}Farm < St Marys", "St Marys = Ashby"]
+    revise(admin, parish, (edit it) => it.other_names.push("Ashby"))
+    expect index_lines(admin) == ["Glebe\u{2010}Farm < St Marys", "St Marys = Ashby"]
 
     tab = admin.open_tab("/desk/{all_inquiries(admin)[5].id}")
     tab.click("Send an answer")

@@ -1,34 +1,21 @@
 import calls { Edit }
 import tasks
 import test_tabs { css }
-import server/scenarios { TestClient, becomes_true, kill, start }
-import ../share/years { Year, Years }
-import ./account { joined }
-import ./asking { ask_about }
-import ./catalog { fill_in_source, ledger, shelve, volunteer }
-import ./inquiry { Status }
+import server/scenarios { becomes_true, kill, start }
+import ../share/years { Years }
+import ./asking
+import ./catalog
+import ./helpers/archive { fill_in_source, ledger, shelve }
+import ./helpers/inquiries {
+  ask_about, left_waiting, reply_to, search_in_vain, seen_now, status_of,
+}
+import ./helpers/users { joined, volunteer }
 import ./main { play }
 import ./refiling { Filing }
-import ./replies { reply_to, seen_now }
-import ./searching { search_in_vain }
+import ./replies
 import ./subjects { SubjectName }
 
 with scenarios
-
-// Returns the id of a new inquiry for which nothing has turned up.
-pub fn left_waiting(
-  asker: TestClient,
-  staff: TestClient,
-  subject: SubjectName,
-  first: Year,
-  last: Year,
-) -> Text {
-  id = ask_about(asker, subject, first, last)
-  reply_to(staff, id, :nothing_found)
-  id
-}
-
-pub fn status_of(asker: TestClient, id: Str) -> Status { asker.send(Server.asking.one(id)).status }
 
 test "a new source brings back just the waiting inquiries that share its subject and a year" {
   play(() => {

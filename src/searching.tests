@@ -1,20 +1,16 @@
 import tasks
 import test_tabs { css }
-import server/scenarios { TestClient, wait }
-import ./account { joined, signed_in }
-import ./asking { ask_about }
-import ./catalog { Details, ledger, shelve, volunteer }
+import server/scenarios { wait }
+import ./asking
+import ./catalog { Details }
+import ./helpers/archive { ledger, shelve }
+import ./helpers/inquiries { ask_about, reply_to, search_in_vain, status_of }
+import ./helpers/users { joined, signed_in, volunteer }
 import ./main { play }
-import ./replies { reply_to }
 import ./research
-import ./returns { status_of }
 import ./subjects { SubjectName }
 
 with scenarios
-
-pub fn search_in_vain(staff: TestClient, inquiry_id: Str, source_id: Str) {
-  staff.send(Server.searching.log(inquiry_id, source_id, Findings { text: "A private remark" }))
-}
 
 test "a searched source stops being a lead, for that inquiry alone" with test_tabs {
   play(() => {
@@ -68,16 +64,8 @@ test "two sources with one title and span are told apart by their places and sub
     with test_tabs {
   play(() => {
     vi = volunteer("vi")
-    _ = vi.send(Server.catalog.add(Details {
-      ..ledger("Census", "Norton", 1851, 1851),
-      shelf: "Box 1",
-    }))
-
-    _ = vi.send(Server.catalog.add(Details {
-      ..ledger("Census", "Ashby", 1851, 1851),
-      shelf: "Box 2",
-    }))
-
+    _ = shelve(vi, "Census", "Norton", 1851, 1851, shelf: "Box 1")
+    _ = shelve(vi, "Census", "Ashby", 1851, 1851, shelf: "Box 2")
     tab = vi.open_tab("/desk/{ask_about(joined("ann"), "Ashby", 1850, 1860)}")
     tab.click("Log another source")
     tab.type("Source", "census")
@@ -175,11 +163,7 @@ test "whatever tells a source from its twins finds it, and the one that's picked
 test "a long title and place don't push a choice's subjects out of sight" with test_tabs {
   play(() => {
     vi = volunteer("vi")
-    _ = vi.send(Server.catalog.add(Details {
-      ..ledger("Census ".repeat(21), "Norton", 1851, 1851),
-      shelf: "Box".repeat(66),
-    }))
-
+    _ = shelve(vi, "Census ".repeat(21), "Norton", 1851, 1851, shelf: "Box".repeat(66))
     tab = vi.open_tab("/desk/{ask_about(joined("ann"), "Ashby", 1850, 1860)}")
     tab.resize(each(390, 1280), 800)
     tab.click("Log another source")

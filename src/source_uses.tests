@@ -1,10 +1,10 @@
 import test_tabs { css }
 import server/scenarios
-import ./account { joined }
-import ./asking { ask_about }
-import ./catalog { shelve, volunteer }
+import ./asking
+import ./helpers/archive { shelve }
+import ./helpers/inquiries { ask_about, reply_to }
+import ./helpers/users { joined, volunteer }
 import ./main { play }
-import ./replies { reply_to }
 
 test "a source lists the unanswered inquiries that need it, and those it was searched for"
     with scenarios, test_tabs {

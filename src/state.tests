@@ -1,31 +1,11 @@
 // These tests break each rule in `State.rules` on purpose. The mutations never do, so nothing else
 // would notice if a rule were weakened or removed.
 import ../share/years { Years }
+import ./helpers/rows { mill_inquiry, mill_ledger, put_entry }
 import ./inquiry { Event, Reply, Status, Step }
 import ./search { notes_owner }
 import ./subject_index { IndexEntry }
 import ./subjects { Subject, SubjectName }
-
-pub fn mill_ledger() -> Source {
-  Source {
-    title: "Mill ledger",
-    kind: :ledger,
-    subjects: [Subject("Mill")],
-    years: Years { first: 1890, last: 1910 },
-    added_at: Moment.epoch(),
-  }
-}
-
-pub fn mill_inquiry(status: Status) -> Inquiry {
-  Inquiry {
-    kind: :house,
-    subject: Subject("Mill"),
-    years: Years { first: 1880, last: 1900 },
-    question: "Who was there?",
-    asked_at: Moment.epoch(),
-    status,
-  }
-}
 
 // A State in which Ann has asked about the mill, and its ledger is a lead.
 fn with_inquiry(status: Status) -> State {
@@ -536,18 +516,6 @@ test "a flag stays at the first message that's unread" {
 }
 
 // ## The subject index
-
-// The entry's id is its heading.
-pub fn put_entry(
-  edit db: State,
-  heading: SubjectName,
-  also: SubjectName? = none,
-  part_of: Text? = none,
-) {
-  var entry = IndexEntry { heading: Subject(heading), part_of }
-  if also is some(name) { entry.other_names = [Subject(name)] }
-  db.index.put(heading, entry)
-}
 
 test "only volunteers change the index" {
   expect broken_rule(State {}, "vi", :volunteer, db => put_entry(edit db, "Mill")) == ""

@@ -1,35 +1,13 @@
 import test_tabs { css }
 import extra/data_table { Query }
-import server/scenarios { TestClient }
-import ../share/years { Year, Years }
-import ./account { joined }
-import ./asking { ask_about }
-import ./catalog { Details, SubjectNames, shelve, volunteer }
+import server/scenarios
 import ./desk
-import ./indexing { enter, enter_ashby }
+import ./helpers/archive { enter, enter_ashby, shelve }
+import ./helpers/inquiries { ask_about, lead_lines, search_in_vain }
+import ./helpers/users { joined, volunteer }
 import ./main { play }
-import ./research
-import ./searching { search_in_vain }
-import ./source { Title }
 
 with scenarios
-
-pub fn shelve_on(
-  staff: TestClient,
-  title: Title,
-  names: SubjectNames,
-  first: Year,
-  last: Year,
-) -> Text {
-  staff.send(Server.catalog.add(Details { title, subjects: names, years: Years { first, last } }))
-}
-
-// Returns each lead's title, and the subject that it's said to match through.
-pub fn lead_lines(staff: TestClient, id: Str) -> List<Text> {
-  staff.send(Server.research.dossier(id)).leads.map(lead => {
-    if lead.matched_subject is some(name) { "{lead.title} by {name}" } else { lead.title }
-  })
-}
 
 test "a source covers the entries below it, and the nearest comes first among ties" with test_tabs {
   play(() => {
@@ -37,7 +15,7 @@ test "a source covers the entries below it, and the nearest comes first among ti
     _ = enter_ashby(vi)
     _ = shelve(vi, "Census", "Ashby", 1840, 1870)
     rates = shelve(vi, "Rate book", "High St", 1800, 1900)
-    _ = shelve_on(vi, "Deeds", ["Ashby", "12 High Street"], 1700, 1950)
+    _ = shelve(vi, "Deeds", "Ashby", 1700, 1950, also: ["12 High Street"])
     _ = shelve(vi, "Lease", "12 High Street", 1859, 1865)
     _ = shelve(vi, "Will", "14 High Street", 1850, 1859)
     house = ask_about(ann, "12 High Street", 1850, 1859)
@@ -72,7 +50,7 @@ test "an entry's names are all as near, and a source with the very name asked fo
     _ = enter(vi, "Forge", also: ["Smithy", "Farrier"])
     _ = shelve(vi, "Long", "Smithy", 1800, 1900)
     _ = shelve(vi, "First", "Farrier", 1850, 1860)
-    _ = shelve_on(vi, "Second", ["Forge", "the smithy"], 1850, 1860)
+    _ = shelve(vi, "Second", "Forge", 1850, 1860, also: ["the smithy"])
     _ = shelve(vi, "Third", "Forge", 1850, 1860)
     expect lead_lines(vi, ask_about(ann, "Smithy", 1850, 1860))
       == ["First by Farrier", "Second", "Third by Forge", "Long"]

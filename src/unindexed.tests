@@ -1,12 +1,10 @@
 import test_tabs { css }
 import server/scenarios
-import ./account { joined }
-import ./asking { ask_about }
-import ./catalog { shelve, volunteer }
-import ./indexing { enter }
+import ./asking
+import ./helpers/archive { enter, shelve }
+import ./helpers/inquiries { ask_about, left_waiting, reply_to }
+import ./helpers/users { joined, volunteer }
 import ./main { play }
-import ./replies { reply_to }
-import ./returns { left_waiting }
 
 with scenarios, test_tabs
 

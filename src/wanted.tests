@@ -1,11 +1,10 @@
 import test_tabs { css }
 import server/scenarios
-import ./account { joined }
-import ./asking { ask_about }
-import ./catalog { volunteer }
-import ./indexing { enter }
+import ./asking
+import ./helpers/archive { enter }
+import ./helpers/inquiries { ask_about, left_waiting }
+import ./helpers/users { joined, volunteer }
 import ./main { play }
-import ./returns { left_waiting }
 
 test "the wanted list groups waiting inquiries by subject" with scenarios, test_tabs {
   play(() => {
