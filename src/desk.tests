@@ -1,9 +1,9 @@
 import calls { Edit }
-import test_tabs { css }
+import test_tabs { BrowserTab, css }
 import server/scenarios { wait }
 import ./asking { Letter }
 import ./helpers/archive { shelve }
-import ./helpers/inquiries { ask_about, left_waiting, search_in_vain }
+import ./helpers/inquiries { ask_about, left_waiting, reply_to, search_in_vain, write_again }
 import ./helpers/users { invited, joined, signed_in, volunteer }
 import ./main { play }
 import ./people
@@ -127,6 +127,38 @@ test "the notice counts each waiting inquiry once, whatever the desk is searched
     wait(15s)
     expect tab.texts(css("#finds :is(strong, a)"))
       == ["1 waiting inquiry has a find.", "Inn, 1850–1860"]
+  })
+}
+
+// Returns the links in the notice of messages, and those in the notice of finds.
+fn notices(tab: BrowserTab, tray: Tray) -> (List<Text>, List<Text>) {
+  tab.visit("/desk?tray={tray.name}")
+  (tab.texts(css("#unread a")), tab.texts(css("#finds a")))
+}
+
+test "an inquiry can be in both notices, and leaves each in its own time" with test_tabs {
+  play(() => {
+    (vi, ann) = (volunteer("vi"), joined("ann"))
+    id = left_waiting(ann, vi, "Flood", 1850, 1860)
+    roll = shelve(vi, "Roll", "Chapel", 1850, 1860)
+    vi.send(Server.searching.log(id, roll, Findings { outcome: :found }))
+    write_again(ann, id, "Was it in March?")
+
+    tab = vi.open_tab("/desk")
+    expect tab.texts(css("#unread :is(strong, li), #finds :is(strong, li)")) == [
+      "Asker wrote again, on 1 inquiry.",
+      "Flood, 1850–1860 from ann, Mar 1, 2027",
+      "1 waiting inquiry has a find.",
+      "Flood, 1850–1860 from ann",
+    ]
+    expect tab.attribute(css("#unread.alert.warning a"), "href") == "/desk/{id}"
+    expect tab.attribute(css("#finds.alert.success a"), "href") == "/desk/{id}"
+    expect notices(tab, :waiting) == (["Flood, 1850–1860"], [])
+
+    reply_to(vi, id, :nothing_found)
+    expect notices(tab, :on_desk) == ([], ["Flood, 1850–1860"])
+    reply_to(vi, id, :answer)
+    expect notices(tab, :on_desk) == ([], [])
   })
 }
 

@@ -1,9 +1,11 @@
 import server/scenarios { TestClient, checkpoint, kill, start, wait }
 import ./asking
 import ./catalog { Details }
-import ./helpers/archive { enter, enter_ashby, index_lines, ledger, remove_entry, revise, shelve }
+import ./helpers/archive {
+  enter, enter_ashby, index_lines, ledger, remove_entry, remove_source, revise, shelve,
+}
 import ./helpers/inquiries {
-  ask_about, lead_lines, left_waiting, reply_to, search_in_vain, seen_now, status_of,
+  ask_about, history_of, lead_lines, left_waiting, reply_to, search_in_vain, seen_now, status_of,
 }
 import ./helpers/users { joined, volunteer }
 import ./indexing { EntryDetails }
@@ -11,15 +13,6 @@ import ./main { play }
 import ./replies
 
 with scenarios
-
-fn history_of(asker: TestClient, id: Str) -> List<Text> {
-  asker.send(Server.asking.one(id)).history.map(event => match event.step {
-    :nothing_found(_) => "report"
-    :returned(title) => "back for {title}"
-    :put_back => "put back"
-    else => "another step"
-  })
-}
 
 test "another name brings an inquiry back, and taking it out puts that back, with no mail" {
   play(() => {
@@ -124,5 +117,20 @@ test "a report is refused once an entry has given its inquiry a lead, which a re
     start([])
     expect index_lines(vi) == ["Ashby", "Forge = Smithy < Ashby"]
     expect status_of(ann, id) is :open and lead_lines(vi, id) == ["Day book by Forge"]
+  })
+}
+
+test "the index and the catalog each put back an inquiry that the other brought back" {
+  play(() => {
+    (vi, ann) = (volunteer("vi"), joined("ann"))
+    id = left_waiting(ann, vi, "Smithy", 1850, 1860)
+    ledger_id = shelve(vi, "Ledger", "Farriers", 1850, 1860)
+    smithy = enter(vi, "Smithy", also: ["Farriers"])
+    remove_source(vi, ledger_id)
+    _ = shelve(vi, "Bill", "Farriers", 1855, 1855)
+    remove_entry(vi, smithy)
+    expect history_of(ann, id)
+      == ["report", "back for Ledger", "put back", "back for Bill", "put back"]
+    expect status_of(ann, id) is :waiting
   })
 }

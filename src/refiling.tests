@@ -4,8 +4,11 @@ import server/scenarios { TestClient, checkpoint, move_clock, wait }
 import ../share/years { Year }
 import ./asking
 import ./catalog
-import ./helpers/archive { enter, revise, shelve }
-import ./helpers/inquiries { ask_about, left_waiting, reply_to, search_in_vain, status_of }
+import ./helpers/archive { enter, ledger, revise, shelve }
+import ./helpers/inquiries {
+  ask_about, history_of, lead_lines, left_waiting, reply_to, search_in_vain, status_of,
+  strike_out_search,
+}
 import ./helpers/users { joined, volunteer }
 import ./main { play }
 import ./research
@@ -44,6 +47,19 @@ test "refiling under the catalog's word brings an inquiry back, and its asker se
       "Refiled on Mar 1, 2027, from “Smithy, 1880–1900”.",
       "Came back to the desk on Mar 1, 2027, for “Day book”.",
     ]
+  })
+}
+
+test "a refiling's return names the best new lead, even if an old one is better" {
+  play(() => {
+    (vi, ann) = (volunteer("vi"), joined("ann"))
+    _ = shelve(vi, "Rate book", "Mill", 1850, 1900)
+    _ = shelve(vi, "Map", "Mill", 1870, 1870)
+    _ = shelve(vi, "Deeds", "Mill", 1865, 1875)
+    id = left_waiting(ann, vi, "Mill", 1850, 1860)
+    refile_as(vi, id, "Mill", 1850, 1880)
+    expect status_of(ann, id) is :returned and history_of(ann, id).last() == "back for Deeds"
+    expect lead_lines(vi, id) == ["Rate book", "Deeds", "Map"]
   })
 }
 
@@ -267,6 +283,33 @@ test "each screen marks just the searches that were made for something else" (wo
       }
 
       expect vi.open_tab("/catalog/{books[shelf]}").texts(css(".made-for")) == marks
+    }
+  })
+}
+
+// Only a change to the catalog goes by a lost match, and not a lost lead.
+test "an inquiry that's back with no lead is put back by losing a source's match, but not by a refiling" {
+  play(() => {
+    (vi, ann) = (volunteer("vi"), joined("ann"))
+    (id, rates) = (ask_about(ann, "Mill", 1850, 1860), shelve(vi, "Rates", "Mill", 1850, 1860))
+    search_in_vain(vi, id, rates)
+    reply_to(vi, id, :nothing_found)
+    wait(1s)
+
+    // The map's search keeps the inquiry on the desk while it loses that lead.
+    map = shelve(vi, "Map", "Mill", 1860, 1860)
+    search_in_vain(vi, id, map)
+    refile_as(vi, id, "Mill", 1850, 1859)
+    strike_out_search(vi, id, map)
+    expect status_of(ann, id) is :returned and lead_lines(vi, id).is_empty()
+
+    if each(false, true) {
+      was = ledger("Rates", "Mill", 1850, 1860)
+      _ = vi.send(Server.catalog.correct(rates, Edit.of(was, ledger("Rates", "Inn", 1850, 1860))))
+      expect status_of(ann, id) is :waiting
+    } else {
+      refile_as(vi, id, "Inn", 1850, 1859)
+      expect status_of(ann, id) is :returned
     }
   })
 }

@@ -162,3 +162,30 @@ test "a stray Escape doesn't lose an answer" with test_tabs {
     expect tab.value("Your answer") == "An hour's writing"
   })
 }
+
+// Returns the buttons beside the inquiry's heading.
+fn buttons_at(client: TestClient, address: Str) -> List<Text> {
+  client.open_tab(address).texts(css("main header button"))
+}
+
+test "each status has its own buttons, for a volunteer and for the asker" with test_tabs {
+  play(() => {
+    (vi, ann) = (volunteer("vi"), joined("ann"))
+    id = ask_about(ann, "Mill", 1850, 1860)
+    expect buttons_at(vi, "/desk/{id}") == ["Refile", "Report nothing found", "Send an answer"]
+    expect buttons_at(ann, "/inquiries/{id}") == ["Withdraw", "Add a message"]
+
+    reply_to(vi, id, :nothing_found)
+    expect buttons_at(vi, "/desk/{id}") == ["Refile", "Send an answer"]
+    expect buttons_at(ann, "/inquiries/{id}") == ["Withdraw", "Add a message"]
+
+    reply_to(vi, id, :answer)
+    expect buttons_at(vi, "/desk/{id}") == ["Send a further answer"]
+    expect buttons_at(ann, "/inquiries/{id}").is_empty()
+
+    withdrawn = ask_about(ann, "Mill", 1850, 1860)
+    ann.send(Server.asking.withdraw(withdrawn))
+    expect buttons_at(vi, "/desk/{withdrawn}").is_empty()
+    expect buttons_at(ann, "/inquiries/{withdrawn}").is_empty()
+  })
+}

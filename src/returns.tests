@@ -95,6 +95,28 @@ test "a volunteer sees whom a donation will bring back, and then so does the ask
   })
 }
 
+test "each form says what it will bring back, or what it needs to know first" with test_tabs {
+  play(() => {
+    vi = volunteer("vi")
+    _ = left_waiting(joined("ann"), vi, "Mill", 1850, 1860)
+    (tab, preview) = (vi.open_tab("/catalog/new"), css("#returning p"))
+    expect tab.texts(css("#returning h2")) == ["What it will bring back"]
+    expect tab.texts(preview)
+      == ["Give its subjects and years, to see which waiting inquiries will return to the desk."]
+    fill_in_source(tab, "Day book", ["Mill"], 1861, 1870)
+    expect tab.texts(preview) == ["This isn't a new lead for any waiting inquiry."]
+    tab.type("From year", "1860")
+    expect tab.texts(preview) == ["Mill, 1850–1860, from ann"]
+
+    tab.visit("/subjects/new")
+    expect tab.texts(css("#returning h2")) == ["What it will bring back"]
+    expect tab.texts(preview)
+      == ["Give its names, to see which waiting inquiries will return to the desk."]
+    tab.type("Heading", "Mill")
+    expect tab.texts(preview) == ["This gives no waiting inquiry a new lead."]
+  })
+}
+
 test "a source that was searched in vain doesn't bring an inquiry back, but the next one does" {
   play(() => {
     (vi, ann) = (volunteer("vi"), joined("ann"))

@@ -1,10 +1,12 @@
 import tasks
 import test_tabs { css }
-import server/scenarios { wait }
+import server/scenarios { checkpoint, wait }
 import ./asking
 import ./catalog { Details }
 import ./helpers/archive { ledger, shelve }
-import ./helpers/inquiries { ask_about, reply_to, search_in_vain, status_of }
+import ./helpers/inquiries {
+  ask_about, history_of, reply_to, search_in_vain, status_of, strike_out_search,
+}
 import ./helpers/users { joined, signed_in, volunteer }
 import ./main { play }
 import ./research
@@ -245,5 +247,30 @@ test "only its volunteer or an admin can change a search, and nobody once it's w
     expect vi.open_tab("/desk/{id}").count(css("#searches button")) == 0
     expect vi.send(amending) fails e and e.message.contains("withdrawn")
     expect vi.send(striking) fails e and e.message.contains("withdrawn")
+  })
+}
+
+test "striking out a search brings an inquiry back only if its source matches, with no mail" {
+  play(() => {
+    (vi, ann) = (volunteer("vi"), joined("ann"))
+    roll = shelve(vi, "Roll", "Chapel", 1850, 1860)
+    day_book = shelve(vi, "Day book", "Forge", 1850, 1860)
+    id = ask_about(ann, "Forge", 1850, 1860)
+    search_in_vain(vi, id, roll)
+    search_in_vain(vi, id, day_book)
+    reply_to(vi, id, :nothing_found)
+    wait(1m)
+    since = checkpoint()
+
+    strike_out_search(vi, id, roll)
+    expect status_of(ann, id) is :waiting
+    expect ann.send(Server.asking.one(id)).checked.map(it => it.title) == ["Day book"]
+
+    strike_out_search(vi, id, day_book)
+    expect status_of(ann, id) is :returned
+    expect history_of(ann, id) == ["report", "back for Day book"]
+    expect ann.send(Server.asking.one(id)).checked.is_empty()
+    wait(1m)
+    expect since.outgoing_calls("MAIL").is_empty()
   })
 }

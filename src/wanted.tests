@@ -37,3 +37,15 @@ test "an entry's names share a line under its heading, and its parts have their 
     ]
   })
 }
+
+test "spans that touch are joined, and a year's gap keeps them apart" with scenarios, test_tabs {
+  play(() => {
+    (vi, ann) = (volunteer("vi"), joined("ann"))
+    for (first, last) in [(1800, 1809), (1810, 1819), (1821, 1821)] {
+      _ = left_waiting(ann, vi, "Pound", first, last)
+    }
+
+    expect vi.open_tab("/wanted").texts(css("tbody td"))
+      == ["Pound", "1800–1819, 1821", "3", "Mar 1, 2027"]
+  })
+}

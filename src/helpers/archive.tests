@@ -6,6 +6,7 @@ import ../../share/years { Year, Years }
 import ../catalog { Details, SubjectNames }
 import ../indexing { EntryDetails, ListedEntry }
 import ../source { Remark, SourceKind, Title }
+import ../source_uses
 import ../subjects { SubjectName }
 
 // ## The catalog
@@ -29,6 +30,10 @@ pub fn shelve(
 
 pub fn ledger(title: Title, subject: SubjectName, first: Year, last: Year) -> Details {
   Details { title, subjects: [subject], years: Years { first, last } }
+}
+
+pub fn remove_source(staff: TestClient, id: Str) {
+  staff.send(Server.catalog.remove(Seen.of(staff.send(Server.source_uses.of_source(id)).entry)))
 }
 
 pub fn fill_in_source(tab: BrowserTab, title: Str, names: [Str], first: Int, last: Int) {

@@ -37,8 +37,15 @@ pub fn write_again(asker: TestClient, id: Str, text: MessageText) {
   wait(1s)
 }
 
+const in_vain = Findings { text: "A private remark" }
+
 pub fn search_in_vain(staff: TestClient, inquiry_id: Str, source_id: Str) {
-  staff.send(Server.searching.log(inquiry_id, source_id, Findings { text: "A private remark" }))
+  staff.send(Server.searching.log(inquiry_id, source_id, in_vain))
+}
+
+// Strikes out a search that `search_in_vain` logged.
+pub fn strike_out_search(staff: TestClient, inquiry_id: Str, source_id: Str) {
+  staff.send(Server.searching.strike_out(inquiry_id, source_id, Seen.of(in_vain)))
 }
 
 pub fn reply_to(staff: TestClient, id: Str, kind: ReplyKind) {
@@ -57,5 +64,15 @@ pub fn status_of(asker: TestClient, id: Str) -> Status { asker.send(Server.askin
 pub fn lead_lines(staff: TestClient, id: Str) -> List<Text> {
   staff.send(Server.research.dossier(id)).leads.map(lead => {
     if lead.matched_subject is some(name) { "{lead.title} by {name}" } else { lead.title }
+  })
+}
+
+// Returns a few words for each step that the asker sees.
+pub fn history_of(asker: TestClient, id: Str) -> List<Text> {
+  asker.send(Server.asking.one(id)).history.map(event => match event.step {
+    :nothing_found(_) => "report"
+    :returned(title) => "back for {title}"
+    :put_back => "put back"
+    else => "another step"
   })
 }
