@@ -19,8 +19,8 @@ import ./unindexed
 
 const first_release_0: [u8] = embed "../test/old_data/first_release.0"
 const first_release_1: [u8] = embed "../test/old_data/first_release.1"
-const last_release_0: [u8] = embed "../test/old_data/last_release.0"
-const last_release_1: [u8] = embed "../test/old_data/last_release.1"
+const before_respelling_0: [u8] = embed "../test/old_data/before_respelling.0"
+const before_respelling_1: [u8] = embed "../test/old_data/before_respelling.1"
 const shared_name_0: [u8] = embed "../test/old_data/shared_name.0"
 const shared_name_1: [u8] = embed "../test/old_data/shared_name.1"
 
@@ -48,7 +48,7 @@ fn histories(staff: TestClient) -> List<Text> {
 
 test "an upgrade brings back just the waiting inquiries that gain a lead, once and with no mail"
     with scenarios {
-  play_on(journal(last_release_0, last_release_1), () => {
+  play_on(journal(before_respelling_0, before_respelling_1), () => {
     since = checkpoint()
     simulate(() => start([]))
     expected: List<Text> = [
@@ -85,9 +85,9 @@ test "the first release's subjects match without their invisible marks" with sce
   })
 }
 
-test "the last release's twin spellings, flags and invitations still work"
+test "twin spellings, flags and invitations from before the respelling still work"
     with scenarios, test_tabs {
-  play_on(journal(last_release_0, last_release_1), () => {
+  play_on(journal(before_respelling_0, before_respelling_1), () => {
     start([])
     admin = signed_in("admin")
     expect admin.send(Server.unindexed.list())

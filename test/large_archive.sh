@@ -3,50 +3,16 @@
 # one more source, and checks that just the right inquiries come back. Then it floods the desk with
 # inquiries and messages, and that has to stay usable.
 set -eu
-
-# Take turns with play.sh, which says why.
-exec 9<"$(dirname "$0")"
-flock --shared 9
-
-DATA=$(mktemp -d)
-export DATA ADMIN_EMAIL=admin@example.com ADMIN_PASSWORD=a-long-password
-timeout 300 "$PROGRAM" 2>"$DATA.log" &
-server=$!
-trap 'kill $server; wait $server || true; rm -rf "$DATA" "$DATA.log"' EXIT
+. "$(dirname "$0")/support/start_server.sh"
 
 node --input-type=module <<'END'
 import assert from "node:assert";
-import { setTimeout as sleep } from "node:timers/promises";
 
-const site = process.env.URL;
-let cookie = "";
+const { signIn, withTimeLimit } = await import(process.env.CLIENT);
+const call = await signIn(process.env.URL, process.env);
 
-async function call(name, args) {
-  const reply = await fetch(`${site}/_calls/${name}`, {
-    method: "POST",
-    headers: { "content-type": "application/json", origin: site, cookie, "idempotency-key": crypto.randomUUID() },
-    body: JSON.stringify(args),
-  });
-  const body = await reply.text();
-  assert(reply.ok, `${name}: ${reply.status} ${body}`);
-  cookie ||= reply.headers.getSetCookie().map(line => line.split(";")[0]).join("; ");
-  return body && JSON.parse(body);
-}
-
-// Each of these takes a second or two at most, so only work that grows too fast comes near the limit.
-async function timed(name, args) {
-  const started = Date.now();
-  const result = await call(name, args);
-  const ms = Date.now() - started;
-  console.log(`${name}: ${ms} ms`);
-  assert(ms < 10_000, `${name} is too slow`);
-  return result;
-}
-
-for (let tries = 0; tries < 300 && !(await fetch(`${site}/healthz`).catch(() => false)); tries++) {
-  await sleep(100);
-}
-await call("account/sign_in", { email: process.env.ADMIN_EMAIL, password: process.env.ADMIN_PASSWORD });
+// Each timed call takes a second or two at most, so only work that grows too fast comes near the limit.
+const timed = withTimeLimit(call, 10_000);
 
 async function addDeedAndInquiry(subject, year) {
   const source_id = await call("catalog/add", { details: { title: "Old deed", subjects: [subject], years: { first: 1700, last: 1799 } } });

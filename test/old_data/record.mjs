@@ -2,8 +2,8 @@
 //
 //     node test/old_data/record.mjs NAME PROGRAM
 //
-// For first_release, build PROGRAM at 6bd1a41. For the other names below, build it at f363601.
-import assert from "node:assert";
+// For first_release, build PROGRAM at 6bd1a41. For the other names below, build it at f363601,
+// the last release before the spellings of src/respelling.stet.
 import { spawn } from "node:child_process";
 import { once } from "node:events";
 import fs from "node:fs";
@@ -11,6 +11,7 @@ import net from "node:net";
 import os from "node:os";
 import readline from "node:readline";
 import { setTimeout as sleep } from "node:timers/promises";
+import { signIn } from "../support/client.mjs";
 
 const stories = {
   async first_release() {
@@ -20,7 +21,7 @@ const stories = {
     await leaveWaiting("Wheel\u00adwrights");
   },
 
-  async last_release() {
+  async before_respelling() {
     await shelve("Rate book", ["Water\u2011Mill"]);
     await leaveWaiting("Water-Mill");
     await call("asking/withdraw", { id: await leaveWaiting("Water-Mill") });
@@ -50,21 +51,6 @@ const stories = {
     await enter("Corn Mill", ["Water\u2011Mill"]);
   },
 };
-
-const site = "http://127.0.0.1:8097";
-let cookie = "";
-
-async function call(name, args) {
-  const reply = await fetch(`${site}/_calls/${name}`, {
-    method: "POST",
-    headers: { "content-type": "application/json", origin: site, cookie, "idempotency-key": crypto.randomUUID() },
-    body: JSON.stringify(args),
-  });
-  const body = await reply.text();
-  assert(reply.ok, `${name}: ${reply.status} ${body}`);
-  cookie ||= reply.headers.getSetCookie().map(line => line.split(";")[0]).join("; ");
-  return body && JSON.parse(body);
-}
 
 const shelve = (title, subjects) => call("catalog/add", { details: { title, subjects, years: { first: 1800, last: 1900 } } });
 const enter = (heading, other_names, part_of = null) => call("indexing/add", { details: { heading, other_names, part_of } });
@@ -98,8 +84,7 @@ const env = {
   SITE_URL: "https://app.example",
 };
 const server = spawn(program, { env, stdio: "inherit", timeout: 60_000 });
-await sleep(2000);
-await call("account/sign_in", { email: env.ADMIN_EMAIL, password: env.ADMIN_PASSWORD });
+const call = await signIn(`http://127.0.0.1:${env.PORT}`, env);
 await stories[name]();
 await sleep(3000);
 server.kill();
