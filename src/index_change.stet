@@ -4,8 +4,8 @@ import server/backend { Staff }
 import ./access
 import ./access { InquiryFile }
 import ./lead_finder { LeadFinder }
-import ./leads { has_none_new }
-import ./returns { file_in, has_moved, has_no_lead, is_unsearched_since_return }
+import ./leads { has_lead, has_new_lead }
+import ./returns { file_in, has_moved, is_unsearched_since_return }
 import ./state { State }
 import ./steps
 import ./subject_index { IndexEntry, SubjectIndex, above, entries_named, is_free }
@@ -93,9 +93,9 @@ pub fn IndexChange.difference(self, db: State) -> Difference {
 // Returns the title of the source for which the inquiry comes back, if it does.
 pub fn Difference.brings_back(self, db: State, file: InquiryFile) -> Text? {
   claim if @after.is_for(db) and identical(@before.sources, db.sources) {
-    (result is none)
-      == (file.inquiry.status is not :waiting
-        or has_none_new(db, @before.index, file.id, file.inquiry))
+    (result is not none)
+      == (file.inquiry.status is :waiting
+        and has_new_lead(db, file.id, file.inquiry, @before.index, file.inquiry))
   }
 
   if file.inquiry.status is not :waiting { return none }
@@ -105,7 +105,7 @@ pub fn Difference.brings_back(self, db: State, file: InquiryFile) -> Text? {
 
 fn Difference.puts_back(self, db: State, file: InquiryFile) -> Bool {
   claim if result and @after.is_for(db) {
-    file.inquiry.status is :returned and has_no_lead(db, file)
+    file.inquiry.status is :returned and not has_lead(db, file.id, file.inquiry)
   }
 
   file.inquiry.status is :returned
@@ -127,12 +127,12 @@ pub fn IndexChange.save(self, edit db: State, staff: Staff, now: Moment) {
     invariant every other: Text {
       if ids[..done].has(other) and file_in(start, staff, other) is some(earlier) {
         if earlier.inquiry.status is :waiting
-            and not has_none_new(start, (old db).index, other, earlier.inquiry) {
+            and has_new_lead(start, other, earlier.inquiry, (old db).index, earlier.inquiry) {
           has_returned(db, staff, earlier)
         } else {
           identical(db.inquiries.row(other), start.inquiries.row(other))
             or (earlier.inquiry.status is :returned
-              and has_no_lead(start, earlier)
+              and not has_lead(start, other, earlier.inquiry)
               and has_moved(db, staff, earlier, :waiting, :put_back))
         }
       } else {

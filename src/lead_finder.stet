@@ -2,7 +2,7 @@
 // each one.
 import ../share/years { Years }
 import ./inquiry { Inquiry }
-import ./leads
+import ./leads { has_new_lead, is_lead }
 import ./source { Source }
 import ./state { Searches, Sources, State }
 import ./subject_index { SubjectIndex, Topic, is_covered, lineage, topic, topic_of }
@@ -38,8 +38,9 @@ pub spec fn LeadFinder.is_for(self, db: State) -> Bool {
   identical(@sources, db.sources) and identical(@index, db.index)
 }
 
-spec fn LeadFinder.matches(self, source_id: Text, asked: Inquiry) -> Bool {
-  @sources.row(source_id) is some(held) and leads.is_match(@index, held, asked)
+// The data as this finder sees it. Its index may be one that isn't saved, or is no longer.
+spec fn LeadFinder.seen_with(self, searches: Searches) -> State {
+  State { sources: @sources, index: @index, searches }
 }
 
 pub fn LeadFinder.new(sources: Sources, index: SubjectIndex) -> LeadFinder {
@@ -128,9 +129,7 @@ pub fn LeadFinder.count(self, searches: Searches, inquiry_id: Str, asked: Inquir
 }
 
 pub fn LeadFinder.has_lead(self, searches: Searches, inquiry_id: Str, asked: Inquiry) -> Bool {
-  claim result == any source_id: Text {
-    @matches(source_id, asked) and searches.row((inquiry_id, source_id)) is none
-  }
+  claim result == leads.has_lead(@seen_with(searches), inquiry_id, asked)
 
   searched = searched_for(searches, inquiry_id)
   @shelves_for(asked).any(shelf => shelf.any((source_id, covered) => {
@@ -149,17 +148,12 @@ pub fn LeadFinder.best_new_lead(
   asked: Inquiry,
 ) -> Text? {
   claim if result is some(source_id) {
-    @matches(source_id, asked)
-      and searches.row((inquiry_id, source_id)) is none
-      and not earlier.matches(source_id, was)
+    is_lead(@seen_with(searches), inquiry_id, asked, source_id)
+      and not is_lead(earlier.seen_with(searches), inquiry_id, was, source_id)
   }
 
   claim if result is none and identical(earlier.sources, @sources) and was.years == asked.years {
-    every source_id: Text {
-      if @matches(source_id, asked) and searches.row((inquiry_id, source_id)) is none {
-        earlier.matches(source_id, was)
-      }
-    }
+    not has_new_lead(@seen_with(searches), inquiry_id, asked, earlier.index, was)
   }
 
   (old_shelves, searched) = (earlier.shelves_for(was), searched_for(searches, inquiry_id))
@@ -197,6 +191,7 @@ pub fn LeadFinder.best_new_lead(
   Text((try best).1)
 }
 
+// The loops' invariants need a new lead spelled out in terms of the shelves that they walk.
 spec fn is_new(
   source_id: Text,
   covered: Years,

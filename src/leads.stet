@@ -8,10 +8,40 @@ import ./subject_index {
 }
 import ./subjects { Subject }
 
+// ## What the claims mean by a lead
+// `id` is the inquiry's. `asked` needn't be as it's saved, so a claim can compare two filings.
+
 // Whether the source covers the inquiry's subject and at least one of its years.
 pub spec fn is_match(index: SubjectIndex, held: Source, asked: Inquiry) -> Bool {
   is_covered(index, held.subjects, asked.subject) and held.years.overlap(asked.years) is not none
 }
+
+// A lead is a source that matches the inquiry, and hasn't been searched for it.
+pub spec fn is_lead(db: State, id: Text, asked: Inquiry, source_id: Text) -> Bool {
+  db.sources.row(source_id) is some(held)
+    and is_match(db.index, held, asked)
+    and db.searches.row((id, source_id)) is none
+}
+
+pub spec fn has_lead(db: State, id: Text, asked: Inquiry) -> Bool {
+  any source_id: Text { is_lead(db, id, asked, source_id) }
+}
+
+// Whether it has a lead that it didn't have as it `was`, by the old index.
+pub spec fn has_new_lead(
+  db: State,
+  id: Text,
+  asked: Inquiry,
+  old_index: SubjectIndex,
+  was: Inquiry,
+) -> Bool {
+  any source_id: Text {
+    is_lead(db, id, asked, source_id)
+      and not is_lead(State { ..db, index: old_index }, id, was, source_id)
+  }
+}
+
+// ## Finding them
 
 pub fn matches(index: SubjectIndex, held: Source, asked: Inquiry) -> Bool {
   spec shares_year = any year: Int { held.years.has(year) and asked.years.has(year) }
@@ -34,17 +64,6 @@ pub proof fn matches_by_name(index: SubjectIndex, held: Source, asked: Inquiry) 
   claim is_match(index, held, asked) == (shares_name and held.years.count_shared(asked.years) >= 1)
 }
 
-// Whether each of the inquiry's leads matched it by the old index too.
-pub spec fn has_none_new(db: State, old_index: SubjectIndex, id: Text, asked: Inquiry) -> Bool {
-  every source_id: Text {
-    if db.sources.row(source_id) is some(held)
-        and is_match(db.index, held, asked)
-        and db.searches.row((id, source_id)) is none {
-      is_match(old_index, held, asked)
-    }
-  }
-}
-
 // Returns the subject by which a source matches, if that's only through the index.
 pub fn matched_subject(index: SubjectIndex, held: Source, asked: Inquiry) -> Text? {
   (subject, _) = try nearest(index, held.subjects, asked.subject)
@@ -55,16 +74,12 @@ pub data Lead { source_id: Text, source: Source, shared_years: Int, levels_up: I
 
 pub fn for_inquiry(db: State, inquiry_id: Str, asked: Inquiry) -> List<Lead> {
   claim every lead in result {
-    db.sources.row(lead.source_id) is some(held)
-      and identical(held, lead.source)
-      and is_match(db.index, held, asked)
-      and db.searches.row((inquiry_id, lead.source_id)) is none
+    is_lead(db, inquiry_id, asked, lead.source_id)
+      and identical(db.sources.row(lead.source_id), some(lead.source))
   }
 
   claim every id: Text {
-    if db.sources.row(id) is some(held)
-        and is_match(db.index, held, asked)
-        and db.searches.row((inquiry_id, id)) is none {
+    if is_lead(db, inquiry_id, asked, id) {
       any lead in result { lead.source_id == id }
     }
   }
@@ -112,19 +127,8 @@ fn sources_on(db: State, match_key: Str) -> List<Text> {
 }
 
 pub fn best(db: State, inquiry_id: Str, asked: Inquiry) -> Lead? {
-  claim if result is some(lead) {
-    db.sources.row(lead.source_id) is some(held)
-      and is_match(db.index, held, asked)
-      and db.searches.row((inquiry_id, lead.source_id)) is none
-  }
-
-  claim if result is none {
-    every source_id: Text {
-      if db.sources.row(source_id) is some(held) and is_match(db.index, held, asked) {
-        db.searches.row((inquiry_id, source_id)) is not none
-      }
-    }
-  }
+  claim if result is some(lead) { is_lead(db, inquiry_id, asked, lead.source_id) }
+  claim if result is none { not has_lead(db, inquiry_id, asked) }
 
   for_inquiry(db, inquiry_id, asked).first()
 }

@@ -5,7 +5,7 @@ import ../share/message_limit { max_messages }
 import ./access
 import ./flag { Flag }
 import ./inquiry { Event, Inquiry, MessageText }
-import ./leads
+import ./leads { has_lead }
 import ./research { Reading }
 import ./returns
 import ./state { State }
@@ -21,11 +21,7 @@ export mutation send(user: User, edit db: State, edit tx: Tx, id: Text, text: Me
       and asked.history.get(was.history.size) == Event { at: (old tx).now, step: :message(text) }
       and (asked.subject, asked.years) == (was.subject, was.years)
       and asked.status
-        == if was.status is :waiting and has_lead(old db, user, id, was) {
-          :returned
-        } else {
-          was.status
-        }
+        == if was.status is :waiting and has_lead(old db, id, was) { :returned } else { was.status }
   }
 
   claim identical(db.searches, (old db).searches)
@@ -59,10 +55,6 @@ export mutation send(user: User, edit db: State, edit tx: Tx, id: Text, text: Me
 
 spec fn own_in(db: State, user: User, id: Text) -> Inquiry? {
   copy access.own(user, try db.inquiries.row(id))
-}
-
-spec fn has_lead(db: State, user: User, id: Text, asked: Inquiry) -> Bool {
-  not returns.has_no_lead(db, access.InquiryFile { id, asker_id: user.id, inquiry: asked })
 }
 
 export mutation mark_read(staff: Staff, edit db: State, seen: Seen<Reading>) {

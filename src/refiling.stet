@@ -5,8 +5,8 @@ import ../share/years { Years }
 import ./access
 import ./calendar
 import ./inquiry { Inquiry }
-import ./leads
-import ./returns { has_no_lead, has_returned_for_nothing }
+import ./leads { has_lead, has_new_lead, is_lead }
+import ./returns { has_returned_for_nothing }
 import ./state { State }
 import ./steps
 import ./subjects { Subject, SubjectName }
@@ -38,7 +38,9 @@ export mutation refile(
   }
 
   // The proof that no new lead is missed needs this.
-  prove if file.inquiry.status is :waiting { has_no_new_lead(db, file, was) }
+  prove if file.inquiry.status is :waiting {
+    not has_new_lead(db, file.id, file.inquiry, db.index, was)
+  }
 
   steps.save(edit db, file)
 
@@ -52,7 +54,9 @@ export mutation refile(
     was.status is :returned and file.inquiry.status is :waiting
   }
 
-  prove if was.status is :returned and file.inquiry.status is :waiting { has_no_lead(db, file) }
+  prove if was.status is :returned and file.inquiry.status is :waiting {
+    not has_lead(db, id, file.inquiry)
+  }
 
   Filing { ..filing, subject: file.inquiry.subject.name }
 }
@@ -60,35 +64,16 @@ export mutation refile(
 // Otherwise undoing a mistaken refiling would cost the asker a second report that nothing turned
 // up.
 fn puts_back(db: State, file: access.InquiryFile, was: Inquiry) -> Bool {
-  claim if result {
-    every source_id: Text {
-      if db.sources.row(source_id) is some(held) and db.searches.row((file.id, source_id)) is none {
-        not leads.is_match(db.index, held, file.inquiry)
-      }
-    }
-  }
+  claim if result { not has_lead(db, file.id, file.inquiry) }
 
   leads.best(db, file.id, was) is not none and has_returned_for_nothing(db, file)
 }
 
 // Returns the best lead that the inquiry didn't have as it `was`.
 fn best_new_lead(db: State, file: access.InquiryFile, was: Inquiry) -> leads.Lead? {
-  claim if result is some(lead) {
-    db.sources.row(lead.source_id) is some(held)
-      and leads.is_match(db.index, held, file.inquiry)
-      and db.searches.row((file.id, lead.source_id)) is none
-  }
-
-  claim if result is none { has_no_new_lead(db, file, was) }
+  claim if result is some(lead) { is_lead(db, file.id, file.inquiry, lead.source_id) }
+  claim if result is none { not has_new_lead(db, file.id, file.inquiry, db.index, was) }
 
   leads.for_inquiry(db, file.id, file.inquiry)
     .first_where(it => not leads.matches(db.index, it.source, was))
-}
-
-spec fn has_no_new_lead(db: State, file: access.InquiryFile, was: Inquiry) -> Bool {
-  every source_id: Text {
-    if db.sources.row(source_id) is some(held) and db.searches.row((file.id, source_id)) is none {
-      leads.is_match(db.index, held, was) or not leads.is_match(db.index, held, file.inquiry)
-    }
-  }
 }

@@ -6,7 +6,7 @@ import ./access
 import ./account
 import ./asking { Letter }
 import ./inquiry { Event, Inquiry, Status }
-import ./leads
+import ./leads { is_lead }
 import ./search { Search }
 import ./searching { Findings }
 import ./source { Source, SourceKind }
@@ -136,17 +136,14 @@ export query dossier(staff: Staff, db: State, id: Text) -> Dossier {
 // The lines are the inquiry's leads, once each, with the most shared years first.
 spec fn lists_leads(db: State, id: Text, asked: Inquiry, lines: [SourceLine]) -> Bool {
   is_true = every line in lines {
-    db.sources.row(line.id) is some(held)
-      and leads.is_match(db.index, held, asked)
-      and db.searches.row((id, line.id)) is none
+    is_lead(db, id, asked, line.id)
+      and db.sources.row(line.id) is some(held)
       and (line.title, line.kind, line.years, line.shelf)
         == (held.title, held.kind, held.years, held.shelf)
   }
 
   is_complete = every source_id: Text {
-    if db.sources.row(source_id) is some(held)
-        and leads.is_match(db.index, held, asked)
-        and db.searches.row((id, source_id)) is none {
+    if is_lead(db, id, asked, source_id) {
       any line in lines { line.id == source_id }
     }
   }

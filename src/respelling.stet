@@ -47,8 +47,9 @@ fn bring_back(edit db: State, id: Str, source_id: Str, now: Moment) {
   stored = db.inquiries.get(id) else panic("an inquiry is never deleted")
   held = db.sources.get(source_id) else panic("a lead is in the catalog")
   file = InquiryFile { id, asker_id: stored.owner, inquiry: opened(stored) }
-  is_lead = leads.matches(db.index, held, file.inquiry) and not db.searches.has((id, source_id))
-  if db.is_respelled or file.inquiry.status is not :waiting or not is_lead {
+  is_still_lead =
+    leads.matches(db.index, held, file.inquiry) and not db.searches.has((id, source_id))
+  if db.is_respelled or file.inquiry.status is not :waiting or not is_still_lead {
     panic("nothing else changes the data meanwhile")
   }
 

@@ -4,7 +4,7 @@ import server/backend { Staff, Tx }
 import ./access
 import ./access { InquiryFile }
 import ./inquiry { Status, Step }
-import ./leads
+import ./leads { has_lead, is_lead }
 import ./source { Source }
 import ./state { State }
 import ./steps
@@ -33,7 +33,7 @@ fn SourceChange.puts_back(self, db: State, file: InquiryFile) -> Bool {
 
 // Whether it has no lead, and hasn't been searched since it last returned.
 pub fn has_returned_for_nothing(db: State, file: InquiryFile) -> Bool {
-  claim if result { has_no_lead(db, file) }
+  claim if result { not has_lead(db, file.id, file.inquiry) }
 
   is_unsearched_since_return(db, file) and leads.for_inquiry(db, file.id, file.inquiry).is_empty()
 }
@@ -55,13 +55,13 @@ pub fn SourceChange.save(self, edit db: State, staff: Staff, now: Moment) {
       if ids[..done].has(other) and file_in(start, staff, other) is some(earlier) {
         if @becomes is some(held)
             and earlier.inquiry.status is :waiting
-            and is_lead(start, held, @id, earlier)
-            and not is_lead(start, @was, @id, earlier) {
+            and is_lead(start, other, earlier.inquiry, @id)
+            and not (@was is some(was) and leads.is_match(start.index, was, earlier.inquiry)) {
           has_moved(db, staff, earlier, :returned, :returned(held.title))
         } else {
           identical(db.inquiries.row(other), start.inquiries.row(other))
             or (earlier.inquiry.status is :returned
-              and has_no_lead(start, earlier)
+              and not has_lead(start, other, earlier.inquiry)
               and has_moved(db, staff, earlier, :waiting, :put_back))
         }
       } else {
@@ -102,16 +102,6 @@ pub spec fn has_moved(
     and moved.inquiry.history.size == was.inquiry.history.size + 1
     and moved.inquiry.history[..was.inquiry.history.size] == was.inquiry.history
     and moved.inquiry.history[was.inquiry.history.size].step == step
-}
-
-spec fn is_lead(db: State, version: Source?, source_id: Text, file: InquiryFile) -> Bool {
-  version is some(held)
-    and leads.is_match(db.index, held, file.inquiry)
-    and db.searches.row((file.id, source_id)) is none
-}
-
-pub spec fn has_no_lead(db: State, file: InquiryFile) -> Bool {
-  every source_id: Text { not is_lead(db, db.sources.row(source_id), source_id, file) }
 }
 
 // For a lead that was left unsearched when nothing was reported.

@@ -4,7 +4,7 @@ import server/saved_state { Tx }
 import ../share/message_limit { max_messages }
 import ./inquiry { Event, Inquiry, Status }
 import ./lead_finder { LeadFinder }
-import ./leads
+import ./leads { has_lead, has_new_lead, is_lead }
 import ./roles { Role }
 import ./search { notes_owner }
 import ./state { SearchKey, State }
@@ -239,7 +239,7 @@ pub fn puts_back_only_without_leads(before: State, after: State) -> Bool {
 
   finder = finder_for(before, after)
   all_edits(before, after, (id, was, asked) => {
-    not is_put_back(was, asked) or not has_any_lead(after, finder, id)
+    not is_put_back(was, asked) or not finds_any_lead(after, finder, id)
   })
 }
 
@@ -358,15 +358,14 @@ pub fn has_true_keys(before: State, after: State) -> Bool {
     )
 }
 
-spec fn is_lead(db: State, id: Text, source_id: Text) -> Bool {
-  db.inquiries.row(id) is some(stored)
-    and db.sources.row(source_id) is some(held)
-    and leads.is_match(db.index, held, opened(stored))
-    and db.searches.row((id, source_id)) is none
+// `is_lead`, for the inquiry as it's saved.
+spec fn is_saved_lead(db: State, id: Text, source_id: Text) -> Bool {
+  db.inquiries.row(id) is some(stored) and is_lead(db, id, opened(stored), source_id)
 }
 
-fn has_lead(db: State, id: Str, source_id: Str) -> Bool {
-  claim result == is_lead(db, id, source_id)
+// A rule has to run, and a spec function can't. So the two `finds` work out what those say.
+fn finds_lead(db: State, id: Str, source_id: Str) -> Bool {
+  claim result == is_saved_lead(db, id, source_id)
 
   stored = db.inquiries.get(id) else return false
   held = db.sources.get(source_id) else return false
@@ -382,19 +381,14 @@ fn finder_for(before: State, after: State) -> LeadFinder? {
   if has_same_index(before, after) { none } else { LeadFinder(after.sources, after.index) }
 }
 
-fn has_any_lead(db: State, finder: LeadFinder?, id: Str) -> Bool {
+fn finds_any_lead(db: State, finder: LeadFinder?, id: Str) -> Bool {
   proved require if finder is some(quick) { quick.is_for(db) }
-  claim result
-    == (db.inquiries.row(id) is some(stored) and any source_id: Text {
-      db.sources.row(source_id) is some(held)
-        and leads.is_match(db.index, held, opened(stored))
-        and db.searches.row((id, source_id)) is none
-    })
+  claim result == (db.inquiries.row(id) is some(stored) and has_lead(db, id, opened(stored)))
 
   stored = db.inquiries.get(id) else return false
   asked = opened(stored)
   if finder is some(quick) { return quick.has_lead(db.searches, id, asked) }
-  leads.sources_covering(db, asked.subject).any(source_id => has_lead(db, id, source_id))
+  leads.sources_covering(db, asked.subject).any(source_id => finds_lead(db, id, source_id))
 }
 
 pub fn returns_only_for_leads(before: State, after: State) -> Bool {
@@ -402,7 +396,7 @@ pub fn returns_only_for_leads(before: State, after: State) -> Bool {
   after.inquiries.all_changes(before.inquiries, (id, _, _) => {
     has_returned =
       status_in(before, id) == :waiting and status_in(after, id) is some(:open | :returned)
-    not has_returned or has_any_lead(after, finder, id)
+    not has_returned or finds_any_lead(after, finder, id)
   })
 }
 
@@ -414,7 +408,7 @@ pub fn misses_no_new_lead(before: State, after: State) -> Bool {
   })
     and after.inquiries.all_changes(before.inquiries, (id, _, _) => {
       status_in(after, id) != :waiting
-        or (finder is not none and not has_any_lead(after, finder, id))
+        or (finder is not none and not finds_any_lead(after, finder, id))
         or not gains_a_lead(before, after, id)
     })
     and after.searches.all_changes(
@@ -429,7 +423,7 @@ fn misses_none_by_index(before: State, after: State, finder: LeadFinder) -> Bool
   claim if identical(before.sources, after.sources) {
     result == every id: Text {
       if after.inquiries.row(id) is some(stored) and opened(stored).status is :waiting {
-        leads.has_none_new(after, before.index, id, opened(stored))
+        not has_new_lead(after, id, opened(stored), before.index, opened(stored))
       }
     }
   }
@@ -445,7 +439,7 @@ fn misses_none_by_index(before: State, after: State, finder: LeadFinder) -> Bool
 
 fn gains_a_lead(before: State, after: State, id: Str) -> Bool {
   claim result == any source_id: Text {
-    is_lead(after, id, source_id) and not is_lead(before, id, source_id)
+    is_saved_lead(after, id, source_id) and not is_saved_lead(before, id, source_id)
   }
 
   claim if identical(before.sources, after.sources)
@@ -459,11 +453,11 @@ fn gains_a_lead(before: State, after: State, id: Str) -> Bool {
 
   stored = after.inquiries.get(id) else return false
   leads.sources_covering(after, opened(stored).subject)
-    .any(source_id => has_lead(after, id, source_id) and not has_lead(before, id, source_id))
+    .any(source_id => finds_lead(after, id, source_id) and not finds_lead(before, id, source_id))
 }
 
 fn is_missed(before: State, after: State, id: Str, source_id: Str) -> Bool {
   status_in(after, id) == :waiting
-    and has_lead(after, id, source_id)
-    and not has_lead(before, id, source_id)
+    and finds_lead(after, id, source_id)
+    and not finds_lead(before, id, source_id)
 }

@@ -5,6 +5,7 @@ import server/private_rows { Private }
 import ./access
 import ./account
 import ./leads
+import ./returns
 import ./search { NoteText, Notes, Outcome, Search, notes_owner }
 import ./state { State }
 import ./steps
@@ -75,6 +76,10 @@ export mutation strike_out(
 
   held = access.source(db, staff, source_id)
   if file.inquiry.status is :waiting and leads.matches(db.index, held, file.inquiry) {
+    spec title = held.title
     steps.record(edit db, file, :returned(held.title), tx.now)
+
+    // The proofs of `State.rules` need to know how the row has changed.
+    prove returns.has_moved(db, staff, file, :returned, :returned(title))
   }
 }

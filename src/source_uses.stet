@@ -20,9 +20,9 @@ export query of_source(staff: Staff, db: State, id: Text) -> SourceUses {
   held = access.source(db, staff, id)
   finder = LeadFinder(db.sources, db.index)
   concerned = access.pick_from_files(db, staff, file => {
-    is_lead = file.inquiry.is_unanswered() and leads.matches(db.index, held, file.inquiry)
+    is_wanted = file.inquiry.is_unanswered() and leads.matches(db.index, held, file.inquiry)
     logged = db.searches.get((file.id, id))
-    if not is_lead and logged is none { return none }
+    if not is_wanted and logged is none { return none }
     made_for = if logged is some(made) {
       earlier_filing(db.index, file.inquiry, made)
     } else {
