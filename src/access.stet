@@ -72,6 +72,11 @@ pub fn file(db: State, staff: Staff, id: Str) -> InquiryFile {
   open_file(staff, id, stored)
 }
 
+// `file`, for claims.
+pub spec fn file_in(db: State, staff: Staff, id: Text) -> InquiryFile? {
+  open_file(staff, id, try db.inquiries.row(id))
+}
+
 pub fn file_to_change(db: State, staff: Staff, id: Str) -> InquiryFile {
   found = file(db, staff, id)
   if found.inquiry.status is :withdrawn { fail calls.invalid(was_withdrawn) }

@@ -5,8 +5,8 @@ import ../share/years { Years }
 import ./access
 import ./account
 import ./calendar
-import ./returns { SourceChange }
 import ./source { Remark, Source, SourceKind, Title }
+import ./source_change { SourceChange }
 import ./state { State }
 import ./subjects { Subject, SubjectName, distinct }
 

@@ -1,13 +1,12 @@
 // What may be done to the subject index, and which inquiries that moves.
 import calls
 import server/backend { Staff }
-import ./access
-import ./access { InquiryFile }
+import ./access { InquiryFile, file_in }
 import ./lead_finder { LeadFinder }
 import ./leads { has_lead, has_new_lead }
-import ./returns { file_in, has_moved, is_unsearched_since_return }
+import ./put_back
 import ./state { State }
-import ./steps
+import ./steps { has_moved, has_returned }
 import ./subject_index { IndexEntry, SubjectIndex, above, entries_named, is_free }
 import ./subjects { Subject }
 
@@ -103,15 +102,8 @@ pub fn Difference.brings_back(self, db: State, file: InquiryFile) -> Text? {
   db.sources.get(source_id)?.title else panic("a lead is in the catalog")
 }
 
-fn Difference.puts_back(self, db: State, file: InquiryFile) -> Bool {
-  claim if result and @after.is_for(db) {
-    file.inquiry.status is :returned and not has_lead(db, file.id, file.inquiry)
-  }
-
-  file.inquiry.status is :returned
-    and not @after.has_lead(db.searches, file.id, file.inquiry)
-    and @before.has_lead(db.searches, file.id, file.inquiry)
-    and is_unsearched_since_return(db, file)
+fn Difference.had_lead(self, db: State, file: InquiryFile) -> Bool {
+  @before.has_lead(db.searches, file.id, file.inquiry)
 }
 
 // Changes the index, and moves each inquiry that this affects.
@@ -144,16 +136,9 @@ pub fn IndexChange.save(self, edit db: State, staff: Staff, now: Moment) {
     if difference.brings_back(db, file) is some(title) {
       steps.record(edit db, file, :returned(title), now)
       prove has_returned(db, staff, file)
-    } else if difference.puts_back(db, file) {
+    } else if put_back.is_due(db, file, difference.after, () => difference.had_lead(db, file)) {
       steps.record(edit db, file, :put_back, now)
       prove has_moved(db, staff, file, :waiting, :put_back)
     }
   }
-}
-
-spec fn has_returned(db: State, staff: Staff, was: InquiryFile) -> Bool {
-  file_in(db, staff, was.id) is some(moved)
-    and moved.inquiry.history.get(was.inquiry.history.size) is some(event)
-    and event.step is :returned(_)
-    and has_moved(db, staff, was, :returned, event.step)
 }

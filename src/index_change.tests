@@ -1,4 +1,4 @@
-import server/scenarios { TestClient, checkpoint, kill, start, wait }
+import server/scenarios { checkpoint, kill, start, wait }
 import ./asking
 import ./catalog { Details }
 import ./helpers/archive {

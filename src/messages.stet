@@ -7,7 +7,6 @@ import ./flag { Flag }
 import ./inquiry { Event, Inquiry, MessageText }
 import ./leads { has_lead }
 import ./research { Reading }
-import ./returns
 import ./state { State }
 import ./steps
 
@@ -65,7 +64,7 @@ export mutation mark_read(staff: Staff, edit db: State, seen: Seen<Reading>) {
   }
 
   claim if succeeds {
-    returns.file_in(db, staff, seen.value.id)?.inquiry.message_count() == seen.value.message_count
+    access.file_in(db, staff, seen.value.id)?.inquiry.message_count() == seen.value.message_count
   }
 
   file = access.file_to_change(db, staff, seen.value.id)

@@ -6,7 +6,7 @@ import ./access
 import ./calendar
 import ./inquiry { Inquiry }
 import ./leads { has_lead, has_new_lead, is_lead }
-import ./returns { has_returned_for_nothing }
+import ./put_back
 import ./state { State }
 import ./steps
 import ./subjects { Subject, SubjectName }
@@ -33,7 +33,7 @@ export mutation refile(
 
   if was.status is :waiting and best_new_lead(db, file, was) is some(lead) {
     steps.apply(edit file.inquiry, :returned(lead.source.title), tx.now)
-  } else if was.status is :returned and puts_back(db, file, was) {
+  } else if put_back.is_due(db, file, none, () => leads.best(db, id, was) is not none) {
     steps.apply(edit file.inquiry, :put_back_by_refiling, tx.now)
   }
 
@@ -59,14 +59,6 @@ export mutation refile(
   }
 
   Filing { ..filing, subject: file.inquiry.subject.name }
-}
-
-// Otherwise undoing a mistaken refiling would cost the asker a second report that nothing turned
-// up.
-fn puts_back(db: State, file: access.InquiryFile, was: Inquiry) -> Bool {
-  claim if result { not has_lead(db, file.id, file.inquiry) }
-
-  leads.best(db, file.id, was) is not none and has_returned_for_nothing(db, file)
 }
 
 // Returns the best lead that the inquiry didn't have as it `was`.

@@ -6,7 +6,6 @@ import ./account
 import ./inquiry { Reply, ReplyText, Step }
 import ./reply_mail
 import ./research { Standing }
-import ./returns
 import ./state { State }
 import ./steps
 
@@ -22,7 +21,7 @@ export mutation send(
 ) {
   // A message is a step in the history, so none has come that the volunteer wasn't sent.
   claim if succeeds {
-    returns.file_in(old db, staff, seen.value.id)?.inquiry.history.size == seen.value.event_count
+    access.file_in(old db, staff, seen.value.id)?.inquiry.history.size == seen.value.event_count
   }
 
   file = access.file(db, staff, seen.value.id)
@@ -36,7 +35,7 @@ export mutation send(
     message: "This inquiry has changed while you were writing. Look at it again before you reply.",
   )
   steps.record(edit db, file, step, tx.now)
-  prove returns.has_moved(db, staff, file, if kind is :answer { :answered } else { :waiting }, step)
+  prove steps.has_moved(db, staff, file, if kind is :answer { :answered } else { :waiting }, step)
   db.unread.remove(file.id)
   reply_mail.add_notice(edit tx, file.asker_id, file.id)
 }

@@ -5,7 +5,6 @@ import server/private_rows { Private }
 import ./access
 import ./account
 import ./leads
-import ./returns
 import ./search { NoteText, Notes, Outcome, Search, notes_owner }
 import ./state { State }
 import ./steps
@@ -80,6 +79,6 @@ export mutation strike_out(
     steps.record(edit db, file, :returned(held.title), tx.now)
 
     // The proofs of `State.rules` need to know how the row has changed.
-    prove returns.has_moved(db, staff, file, :returned, :returned(title))
+    prove steps.has_moved(db, staff, file, :returned, :returned(title))
   }
 }

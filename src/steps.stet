@@ -1,7 +1,8 @@
 // How an inquiry moves from one status to another.
 import calls
+import server/backend { Staff }
 import server/private_rows { Private }
-import ./access { InquiryFile }
+import ./access { InquiryFile, file_in }
 import ./inquiry { Event, Inquiry, Status, Step }
 import ./state { State }
 
@@ -56,4 +57,34 @@ pub fn record(edit db: State, file: InquiryFile, step: Step, now: Moment) {
   var moved = copy file
   apply(edit moved.inquiry, step, now)
   save(edit db, moved)
+}
+
+// ## What `record` does, for claims
+
+// Whether the saved inquiry is as it `was`, but for this status and one more step.
+pub spec fn has_moved(
+  db: State,
+  staff: Staff,
+  was: InquiryFile,
+  status: Status,
+  step: Step,
+) -> Bool {
+  file_in(db, staff, was.id) is some(moved)
+    and moved.inquiry.status == status
+    and moved.asker_id == was.asker_id
+    and moved.inquiry.subject == was.inquiry.subject
+    and moved.inquiry.years == was.inquiry.years
+    and moved.inquiry.question == was.inquiry.question
+    and moved.inquiry.kind == was.inquiry.kind
+    and moved.inquiry.asked_at == was.inquiry.asked_at
+    and moved.inquiry.history.size == was.inquiry.history.size + 1
+    and moved.inquiry.history[..was.inquiry.history.size] == was.inquiry.history
+    and moved.inquiry.history[was.inquiry.history.size].step == step
+}
+
+pub spec fn has_returned(db: State, staff: Staff, was: InquiryFile) -> Bool {
+  file_in(db, staff, was.id) is some(moved)
+    and moved.inquiry.history.get(was.inquiry.history.size) is some(event)
+    and event.step is :returned(_)
+    and has_moved(db, staff, was, :returned, event.step)
 }
