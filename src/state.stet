@@ -89,8 +89,10 @@ pub State is saved_state.Stored {
 
   // This runs after every change, whichever mutation, job or sign-up made it. If a rule is broken,
   // nothing is saved. Each `proved require` also has `stet prove` show that no mutation breaks one.
+  // That only works in this function itself, so the topics can't have functions of their own.
+  // rules.stet has the rules' tests under the same headings. The log names the first that's broken.
   fn rules(before: State, after: State, edit tx: Tx) {
-    // A new table won't compile until it's listed here. Give it a rule in rules.stet.
+    // A new table won't compile until it's listed here. Give it a rule below.
     State {
       names: _,
       sources: _,
@@ -103,6 +105,8 @@ pub State is saved_state.Stored {
       is_respelled: _,
     } = after
 
+    // ## Withdrawn and answered inquiries
+
     kept_withdrawn = tx.keeps_rule(
       "a withdrawn inquiry never changes",
       rules.leaves_withdrawn_alone(before, after),
@@ -112,6 +116,8 @@ pub State is saved_state.Stored {
     kept_answered =
       tx.keeps_rule("an answered inquiry stays answered", rules.keeps_answers(before, after))
     proved require kept_answered
+
+    // ## Leads
 
     kept_returns = tx.keeps_rule(
       "a waiting inquiry returns only if it has a lead",
@@ -125,17 +131,77 @@ pub State is saved_state.Stored {
     )
     proved require kept_new_leads
 
+    kept_put_backs = tx.keeps_rule(
+      "an inquiry is put back only if it has no lead",
+      rules.puts_back_only_without_leads(before, after),
+    )
+    proved require kept_put_backs
+
+    // ## Whose an inquiry is, and who may change it
+
     kept_askers = tx.keeps_rule(
       "an inquiry is never deleted, or put in another person's name",
       rules.keeps_askers(before, after, tx),
     )
     proved require kept_askers
 
-    kept_inquiries = tx.keeps_rule(
-      "only its asker withdraws an inquiry, and only volunteers work on it",
+    kept_changers = tx.keeps_rule(
+      "only its asker withdraws an inquiry, and only a volunteer, a message or the upgrade changes it",
       rules.may_change_inquiries(before, after, tx),
     )
-    proved require kept_inquiries
+    proved require kept_changers
+
+    // ## An inquiry's history
+
+    kept_records = tx.keeps_rule(
+      "an inquiry's question and history are never rewritten",
+      rules.keeps_records(before, after),
+    )
+    proved require kept_records
+
+    kept_filings = tx.keeps_rule(
+      "a refiled inquiry's old subject and years are kept in its history",
+      rules.records_refilings(before, after),
+    )
+    proved require kept_filings
+
+    kept_beginnings =
+      tx.keeps_rule("a new inquiry begins on the desk", rules.begins_on_desk(before, after))
+    proved require kept_beginnings
+
+    kept_moves = tx.keeps_rule(
+      "an inquiry moves only with the reply or step that tells its asker",
+      rules.tells_askers(before, after),
+    )
+    proved require kept_moves
+
+    kept_steps = tx.keeps_rule(
+      "each new step in a history takes effect",
+      rules.follows_new_steps(before, after),
+    )
+    proved require kept_steps
+
+    // ## Messages
+
+    kept_messages = tx.keeps_rule(
+      "only its asker adds a message to an unanswered inquiry, and ten at most",
+      rules.takes_messages(before, after, tx),
+    )
+    proved require kept_messages
+
+    kept_flags = tx.keeps_rule(
+      "a message flags its inquiry until a volunteer replies or marks it, or it's withdrawn",
+      rules.flags_messages(before, after, tx),
+    )
+    proved require kept_flags
+
+    kept_positions = tx.keeps_rule(
+      "a flag stays at the first message that's unread",
+      rules.flags_first_unread(before, after),
+    )
+    proved require kept_positions
+
+    // ## The catalog
 
     kept_catalog = tx.keeps_rule(
       "only volunteers change the catalog",
@@ -143,15 +209,13 @@ pub State is saved_state.Stored {
     )
     proved require kept_catalog
 
-    kept_index =
-      tx.keeps_rule("only volunteers change the index", rules.may_change_index(before, after, tx))
-    proved require kept_index
-
     kept_sources = tx.keeps_rule(
       "a source that has been searched stays in the catalog",
       rules.keeps_searched_sources(before, after),
     )
     proved require kept_sources
+
+    // ## Searches
 
     kept_searches = tx.keeps_rule(
       "only a volunteer logs a search, in their own name",
@@ -175,45 +239,17 @@ pub State is saved_state.Stored {
     )
     proved require kept_pairs
 
-    kept_records = tx.keeps_rule(
-      "an inquiry's question and history are never rewritten",
-      rules.keeps_records(before, after),
-    )
-    proved require kept_records
+    // ## The subject index
 
-    kept_filings = tx.keeps_rule(
-      "a refiled inquiry's old subject and years are kept in its history",
-      rules.records_refilings(before, after),
-    )
-    proved require kept_filings
-
-    kept_beginnings =
-      tx.keeps_rule("a new inquiry begins on the desk", rules.begins_on_desk(before, after))
-    proved require kept_beginnings
-
-    kept_replies = tx.keeps_rule(
-      "an inquiry moves only with the reply or step that tells its asker",
-      rules.tells_askers(before, after),
-    )
-    proved require kept_replies
-
-    kept_old_leads = tx.keeps_rule(
-      "an inquiry is put back only if it has no lead",
-      rules.puts_back_only_without_leads(before, after),
-    )
-    proved require kept_old_leads
-
-    kept_steps = tx.keeps_rule(
-      "each new step in a history takes effect",
-      rules.follows_new_steps(before, after),
-    )
-    proved require kept_steps
+    kept_index =
+      tx.keeps_rule("only volunteers change the index", rules.may_change_index(before, after, tx))
+    proved require kept_index
 
     // `main` tests the saved rows for this at each start, since an invariant couldn't name the
     // entries.
-    kept_names =
+    kept_entries_apart =
       tx.keeps_rule("no name belongs to two entries", rules.shares_no_names(before, after))
-    proved require kept_names
+    proved require kept_entries_apart
 
     kept_wording = tx.keeps_rule(
       "the index never rewords a source or an inquiry, or moves one that's answered or withdrawn",
@@ -221,29 +257,15 @@ pub State is saved_state.Stored {
     )
     proved require kept_wording
 
-    kept_messages = tx.keeps_rule(
-      "only its asker adds a message to an unanswered inquiry, and ten at most",
-      rules.takes_messages(before, after, tx),
-    )
-    proved require kept_messages
-
-    kept_flags = tx.keeps_rule(
-      "a message flags its inquiry until a volunteer replies or marks it, or it's withdrawn",
-      rules.flags_messages(before, after, tx),
-    )
-    proved require kept_flags
-
-    kept_positions = tx.keeps_rule(
-      "a flag stays at the first message that's unread",
-      rules.flags_first_unread(before, after),
-    )
-    proved require kept_positions
+    // ## The upgrade
 
     kept_upgrade = tx.keeps_rule(
       "the upgrade of spellings isn't done again",
-      after.is_respelled or not before.is_respelled,
+      rules.stays_upgraded(before, after),
     )
     proved require kept_upgrade
+
+    // ## The rules that aren't proved
 
     tx.guard_rule(
       "only volunteers can set someone else's name",

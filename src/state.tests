@@ -78,13 +78,15 @@ fn set_status(edit db: State, status: Status) {
   save_inquiry(edit db, with_history(status, steps))
 }
 
-test "only its asker withdraws an inquiry, and only volunteers work on it" {
+const changer_rule =
+  "only its asker withdraws an inquiry, and only a volunteer, a message or the upgrade changes it"
+
+test "only its asker withdraws an inquiry, and only a volunteer answers it" {
   before = with_inquiry(:open)
-  rule = "only its asker withdraws an inquiry, and only volunteers work on it"
   expect broken_rule(before, "ann", :asker, db => set_status(edit db, :withdrawn)) == ""
-  expect broken_rule(before, "vi", :admin, db => set_status(edit db, :withdrawn)) == rule
+  expect broken_rule(before, "vi", :admin, db => set_status(edit db, :withdrawn)) == changer_rule
   expect broken_rule(before, "vi", :volunteer, db => set_status(edit db, :answered)) == ""
-  expect broken_rule(before, "ann", :asker, db => set_status(edit db, :answered)) == rule
+  expect broken_rule(before, "ann", :asker, db => set_status(edit db, :answered)) == changer_rule
 }
 
 test "a withdrawn inquiry never changes, even if it has a lead" {
@@ -285,7 +287,6 @@ test "a refiled inquiry's old subject and years are kept in its history" {
 }
 
 test "an asker can't slip in a reply or a refiling as they ask or withdraw" {
-  rule = "only its asker withdraws an inquiry, and only volunteers work on it"
   for (before, asked) in [
     (State {}, with_history(:open, [:answered(sorry)])),
     (with_inquiry(:open), with_history(:withdrawn, [:answered(sorry), :withdrawn])),
@@ -294,7 +295,7 @@ test "an asker can't slip in a reply or a refiling as they ask or withdraw" {
       Inquiry { ..with_history(:withdrawn, [:withdrawn]), subject: Subject("Inn") },
     ),
   ] {
-    expect broken_rule(before, "ann", :asker, db => save_inquiry(edit db, asked)) == rule
+    expect broken_rule(before, "ann", :asker, db => save_inquiry(edit db, asked)) == changer_rule
   }
 }
 
@@ -408,13 +409,12 @@ test "only its asker adds a message to an unanswered inquiry, and ten at most" {
 }
 
 test "an asker can't slip in a reply or a refiling with a message" {
-  rule = "only its asker withdraws an inquiry, and only volunteers work on it"
   for asked in [
     with_history(:waiting, [bakery, :nothing_found(sorry)]),
     Inquiry { ..with_history(:open, [bakery]), subject: Subject("Inn") },
   ] {
     expect broken_rule(with_inquiry(:open), "ann", :asker, db => save_inquiry(edit db, asked))
-      == rule
+      == changer_rule
   }
 }
 
@@ -422,8 +422,7 @@ test "an asker brings an inquiry back only with a message, and only if it has a 
   var before = with_inquiry(:waiting)
   back = Step.returned("Mill ledger")
   expect broken_by_writing(before, "ann", :asker, :returned, [bakery, back]) == ""
-  expect broken_by_writing(before, "ann", :asker, :returned, [back])
-    == "only its asker withdraws an inquiry, and only volunteers work on it"
+  expect broken_by_writing(before, "ann", :asker, :returned, [back]) == changer_rule
   log_search(edit before)
   expect broken_by_writing(before, "ann", :asker, :returned, [bakery, back])
     == "a waiting inquiry returns only if it has a lead"
@@ -432,10 +431,9 @@ test "an asker brings an inquiry back only with a message, and only if it has a 
 test "an inquiry returns with nobody signed in only during the upgrade, which isn't done again" {
   (user_id, is_respelled) = (each("", "ann"), each(false, true))
   before = State { ..with_inquiry(:waiting), is_respelled }
-  rule = "only its asker withdraws an inquiry, and only volunteers work on it"
   expect broken_rule(before, user_id, :asker, db => set_status(edit db, :returned))
-    == if user_id == "" and not is_respelled { "" } else { rule }
-  expect broken_rule(before, user_id, :asker, db => set_status(edit db, :answered)) == rule
+    == if user_id == "" and not is_respelled { "" } else { changer_rule }
+  expect broken_rule(before, user_id, :asker, db => set_status(edit db, :answered)) == changer_rule
   expect broken_rule(before, user_id, :admin, db => { db.is_respelled = false })
     == if is_respelled { "the upgrade of spellings isn't done again" } else { "" }
 }
