@@ -3,8 +3,8 @@ import calls { Edit, Seen }
 import server/backend { Now, Staff, Tx, User }
 import ../share/years { Years }
 import ./access
-import ./account
 import ./calendar
+import ./mention { Mention }
 import ./source { Remark, Source, SourceKind, Title }
 import ./source_change { SourceChange }
 import ./state { State }
@@ -67,17 +67,6 @@ fn names_in_order(known: [Subject]) -> List<Text> {
   distinct(known).sorted_by(it => it.match_key[..]).map(it => Text(it.name))
 }
 
-pub data Returning { key id: Text, subject: Text, years: Years, asker: Text }
-
-pub fn Returning.new(db: State, file: access.InquiryFile) -> Returning {
-  Returning {
-    id: file.id,
-    subject: file.inquiry.subject.name,
-    years: file.inquiry.years,
-    asker: account.name_of(db, file.asker_id),
-  }
-}
-
 // The inquiries that saving a source would bring back. `id` is none for a new one.
 export query would_return(
   staff: Staff,
@@ -86,11 +75,11 @@ export query would_return(
   id: Text?,
   subjects: SubjectNames,
   years: Years,
-) -> List<Returning> {
+) -> List<Mention> {
   proposed = Details { title: "Untitled", subjects, years }.to_source(now)
   change = SourceChange { id: id else "", was: db.sources.get(id else ""), becomes: proposed }
   access.pick_from_files(db, staff, file => {
-    if change.brings_back(db, file) { some(Returning(db, file)) } else { none }
+    if change.brings_back(db, file) { some(Mention(db, file)) } else { none }
   })
 }
 

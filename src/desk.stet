@@ -1,5 +1,6 @@
 // The volunteers' list of everyone's inquiries.
 import fields
+import format { Flat }
 import text_search
 import extra/data_table { Query, ServerPage }
 import extra/text_order
@@ -9,6 +10,7 @@ import ./access
 import ./account
 import ./inquiry { Inquiry, InquiryKind, Status }
 import ./lead_finder { LeadFinder }
+import ./mention { Mention }
 import ./research
 import ./state { State }
 
@@ -43,11 +45,12 @@ pub Summary is fields.Fields
 
 pub data TraySize { key tray: Tray, size: Int }
 
-// A waiting inquiry for which a search has found something.
-pub data WaitingFind { key id: Text, subject: Text, years: Years, asker: Text, asked_at: Moment }
+// A waiting inquiry for which a search has found something. `Flat` sends the Mention's fields as
+// this record's own.
+pub data WaitingFind { inquiry: Flat<Mention>, asked_at: Moment }
 
 // An inquiry that's flagged for a message.
-pub data Unread { key id: Text, subject: Text, years: Years, asker: Text, since: Moment }
+pub data Unread { inquiry: Flat<Mention>, since: Moment }
 
 // `waiting_finds` comes with the first tray alone. It has them all, whatever the query, with the
 // oldest first. `unread` comes with every tray, since a flagged inquiry may be waiting, or pages
@@ -70,7 +73,7 @@ export query list(staff: Staff, db: State, tray: Tray, query: Query) -> Desk {
   claim if has_true_flags { succeeds }
   claim if succeeds {
     every id: Text {
-      (db.unread.row(id) is not none) == any line in result.unread { line.id == id }
+      (db.unread.row(id) is not none) == any line in result.unread { line.inquiry.value.id == id }
     }
   }
 
@@ -103,26 +106,18 @@ export query list(staff: Staff, db: State, tray: Tray, query: Query) -> Desk {
 
 // The longest unread comes first.
 fn all_unread(db: State, staff: Staff) -> List<Unread> {
-  flagged = db.unread.all().to_list().map(((id, flag)) => {
-    file = access.file(db, staff, id)
-    asker = account.name_of(db, file.asker_id)
-    Unread {
-      id,
-      subject: file.inquiry.subject.name,
-      years: file.inquiry.years,
-      asker,
-      since: flag.since,
-    }
+  flagged = db.unread.all().to_list().map(((id, flag)) => Unread {
+    inquiry: Flat(Mention(db, access.file(db, staff, id))),
+    since: flag.since,
   })
 
   flagged.sorted_by(it => it.since)
 }
 
 fn waiting_find(db: State, staff: Staff, file: access.InquiryFile) -> WaitingFind? {
-  Inquiry { subject, years, asked_at, status, .. } = file.inquiry
+  Inquiry { asked_at, status, .. } = file.inquiry
   if status is not :waiting or research.finds(db, staff, file.id).is_empty() { return none }
-  asker = account.name_of(db, file.asker_id)
-  WaitingFind { id: file.id, subject: subject.name, years, asker, asked_at }
+  WaitingFind { inquiry: Flat(Mention(db, file)), asked_at }
 }
 
 // This reads the whole question and the messages, which the page isn't sent.

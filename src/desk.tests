@@ -162,6 +162,21 @@ test "an inquiry can be in both notices, and leaves each in its own time" with t
   })
 }
 
+test "a notice's lines are sent with the inquiry's fields beside their date" {
+  play(() => {
+    (vi, ann) = (volunteer("vi"), joined("ann"))
+    id = left_waiting(ann, vi, "Flood", 1850, 1860)
+    roll = shelve(vi, "Roll", "Chapel", 1850, 1860)
+    vi.send(Server.searching.log(id, roll, Findings { outcome: :found }))
+    write_again(ann, id, "Was it in March?")
+
+    sent = vi.post_call(Server.desk.list(:on_desk, Query {}))
+    named = `"subject":"Flood","years":{"first":1850,"last":1860},"asker":"ann"`
+    expect sent.contains("\"waiting_finds\":[\{\"id\":\"{id}\",{named},\"asked_at\":")
+    expect sent.contains("\"unread\":[\{\"id\":\"{id}\",{named},\"since\":")
+  })
+}
+
 test "the waiting tray has the newest first" with test_tabs {
   play(() => {
     (vi, ann) = (volunteer("vi"), joined("ann"))

@@ -3,8 +3,8 @@ import calls { Edit, Seen }
 import extra/text_order
 import server/backend { Staff, Tx }
 import ./access
-import ./catalog { Returning }
 import ./index_change { IndexChange }
+import ./mention { Mention }
 import ./state { State }
 import ./subject_index { IndexEntry, OtherNames, max_other_names }
 import ./subjects { Subject, SubjectName, distinct }
@@ -51,7 +51,7 @@ export query one(staff: Staff, db: State, id: Text) -> ListedEntry {
   ListedEntry { id, details: EntryDetails(access.index_entry(db, staff, id)) }
 }
 
-pub type Preview = refused(reason: Text) | returning(List<Returning>)
+pub type Preview = refused(reason: Text) | returning(List<Mention>)
 
 // The inquiries that saving an entry would bring back. `id` is none for a new one.
 export query would_return(staff: Staff, db: State, id: Text?, details: EntryDetails) -> Preview {
@@ -62,7 +62,7 @@ export query would_return(staff: Staff, db: State, id: Text?, details: EntryDeta
   }
 
   :returning(access.pick_from_files(db, staff, file => {
-    if difference.brings_back(db, file) is none { none } else { some(Returning(db, file)) }
+    if difference.brings_back(db, file) is none { none } else { some(Mention(db, file)) }
   }))
 }
 

@@ -438,7 +438,7 @@ fn expect_agreement(model: Model, people: People) {
 
   first_tray = people.vi.post_call(Server.desk.list(:on_desk, Query { page_size: 50 }))
   found = people.vi.send(Server.desk.list(:waiting, Query { search: "shop", page_size: 50 }))
-  expect found.unread.map(it => it.id).sorted()
+  expect found.unread.map(it => it.inquiry.value.id).sorted()
     == model.cases.filter(it => it.is_flagged).map(it => it.id).sorted()
   expect found.inquiries.rows.reversed().map(it => (it.id, it.has_unread_message))
     == model.cases

@@ -2,7 +2,8 @@
 import locale
 import extra/data_table { DataTable, Query, ServerPage, column }
 import widgets/tabs
-import ../../src/desk { Summary, Tray, Unread, WaitingFind }
+import ../../src/desk { Summary, Tray }
+import ../../src/mention { Mention }
 import ./labels { InquiryIcon, OutcomeBadge, StatusBadge, UnreadBadge }
 import ./layout { PageHeading, Shell }
 
@@ -41,7 +42,14 @@ view DeskScreen(
     title="The inquiry desk"
     subtitle="New questions, and old ones that a promising source has brought back."
   />
-  if not @contents.unread.is_empty() { <UnreadNotice inquiries={@contents.unread}/> }
+  if not @contents.unread.is_empty() {
+    <Notice
+      class="alert warning"
+      id="unread"
+      heading="Asker wrote again, on {@contents.unread.size.with_noun("inquiry", "inquiries")}."
+      lines={@contents.unread.map(it => (it.inquiry.value, some(it.since)))}
+    />
+  }
   <tabs.Tabs
     id="trays"
     aria-label="Trays"
@@ -58,7 +66,14 @@ view DeskScreen(
     }
   </tabs.Tabs>
   <tabs.Panel id="trays">
-    if not @contents.waiting_finds.is_empty() { <FindsNotice inquiries={@contents.waiting_finds}/> }
+    if not @contents.waiting_finds.is_empty() {
+      <Notice
+        class="alert success"
+        id="finds"
+        heading="{@contents.waiting_finds.size.with_noun("waiting inquiry has", "waiting inquiries have")} a find."
+        lines={@contents.waiting_finds.map(it => (it.inquiry.value, none))}
+      />
+    }
     <InquiryTable
       key={@tray}
       found={@contents.inquiries}
@@ -69,32 +84,19 @@ view DeskScreen(
   </tabs.Panel>
 }
 
-view UnreadNotice(inquiries: [Unread]) {
-  <div class="alert warning" id="unread">
-    <strong>"Asker wrote again, on {inquiries.size.with_noun("inquiry", "inquiries")}."</strong>
+// Links to each inquiry, and gives its date if it has one.
+view Notice(heading: Str, lines: [(Mention, Moment?)], ...div) {
+  <div ...>
+    <strong>{heading}</strong>
     <ul>
-      for inquiry in inquiries {
+      for (inquiry, date) in lines key inquiry.id {
         <li>
           <a href="/desk/{inquiry.id}">"{inquiry.subject}, {inquiry.years.label()}"</a>
           " "
-          <small>"from {inquiry.asker}, {locale.moment_date(inquiry.since)}"</small>
-        </li>
-      }
-    </ul>
-  </div>
-}
-
-view FindsNotice(inquiries: [WaitingFind]) {
-  <div class="alert success" id="finds">
-    <strong>
-      "{inquiries.size.with_noun("waiting inquiry has", "waiting inquiries have")} a find."
-    </strong>
-    <ul>
-      for inquiry in inquiries {
-        <li>
-          <a href="/desk/{inquiry.id}">"{inquiry.subject}, {inquiry.years.label()}"</a>
-          " "
-          <small>"from {inquiry.asker}"</small>
+          <small>
+            "from {inquiry.asker}"
+            if date is some(at) { ", {locale.moment_date(at)}" }
+          </small>
         </li>
       }
     </ul>

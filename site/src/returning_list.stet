@@ -1,7 +1,7 @@
 // The inquiries that saving a form would bring back.
-import ../../src/catalog { Returning }
+import ../../src/mention { Mention }
 
-pub view ReturningList(inquiries: [Returning], empty: Str) {
+pub view ReturningList(inquiries: [Mention], empty: Str) {
   if inquiries.is_empty() {
     <p class="muted">{empty}</p>
   } else {
