@@ -8,7 +8,7 @@ import ../../src/indexing { EntryDetails, ListedEntry }
 import ./entry_search { EntrySearch }
 import ./form_parts { SubjectField }
 import ./layout { PageHeading, Shell }
-import ./returning_list { ReturningList }
+import ./return_preview { ReturningList, ReturnPreview }
 import ./subject_chips { ChipFormButtons, SubjectsField }
 
 // `heading` is the subject that the entry is started from, if any.
@@ -123,14 +123,9 @@ fn options_for(searchable: EntrySearch, typed: Str) -> List<Option> {
 }
 
 view EntryPreview(id: Text?, details: EntryDetails?) {
-  <aside class="stack" id="returning" aria-live="polite">
-    <h2>"What it will bring back"</h2>
-    if details is some(given) {
-      <ReturningForEntry id={id} details={given}/>
-    } else {
-      <p class="muted">"Give its names, to see which waiting inquiries will return to the desk."</p>
-    }
-  </aside>
+  <ReturnPreview given={details} needs="its names">
+    view preview(ready) { <ReturningForEntry id={id} details={ready}/> }
+  </ReturnPreview>
 }
 
 view ReturningForEntry(id: Text?, details: EntryDetails) {

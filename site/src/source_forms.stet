@@ -8,7 +8,7 @@ import ../../src/source_uses
 import ./form_parts { Field, YearsFields }
 import ./labels { source_kind_label }
 import ./layout { PageHeading, Shell }
-import ./returning_list { ReturningList }
+import ./return_preview { ReturningList, ReturnPreview }
 import ./subject_chips { ChipFormButtons, SubjectsField }
 
 view NewSourceScreen() at "/catalog/new" in Shell {
@@ -31,7 +31,7 @@ view NewSourceScreen() at "/catalog/new" in Shell {
       <SourceFields details={edit @draft}/>
       <ChipFormButtons accept="Add to the catalog" on.cancel={router.push("/catalog")}/>
     </form>
-    <ReturnPreview source_id={none} names={@draft.subjects.value()} span={@draft.years.value()}/>
+    <SourcePreview source_id={none} names={@draft.subjects.value()} span={@draft.years.value()}/>
   </div>
 }
 
@@ -56,21 +56,18 @@ view CorrectSourceScreen(id: Text) at "/catalog/{id}/correct" in Shell {
       <SourceFields details={edit @draft}/>
       <ChipFormButtons accept="Save" on.cancel={router.push("/catalog/{id}")}/>
     </form>
-    <ReturnPreview source_id={id} names={@draft.subjects.value()} span={@draft.years.value()}/>
+    <SourcePreview source_id={id} names={@draft.subjects.value()} span={@draft.years.value()}/>
   </div>
 }
 
-view ReturnPreview(source_id: Text?, names: SubjectNames?, span: Years?) {
-  <aside class="stack" id="returning" aria-live="polite">
-    <h2>"What it will bring back"</h2>
-    if names is some(given_names) and span is some(given_span) {
-      <ReturningForSource source_id={source_id} names={given_names} span={given_span}/>
-    } else {
-      <p class="muted">
-        "Give its subjects and years, to see which waiting inquiries will return to the desk."
-      </p>
+view SourcePreview(source_id: Text?, names: SubjectNames?, span: Years?) {
+  live given = if names is some(all) and span is some(years) { some((all, years)) } else { none }
+
+  <ReturnPreview given={@given} needs="its subjects and years">
+    view preview(ready) {
+      <ReturningForSource source_id={source_id} names={ready.0} span={ready.1}/>
     }
-  </aside>
+  </ReturnPreview>
 }
 
 view ReturningForSource(source_id: Text?, names: SubjectNames, span: Years) {
