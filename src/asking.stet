@@ -2,10 +2,11 @@
 import codec
 import server/backend { After, Tx, User }
 import server/private_rows { Private }
+import ../share/inquiry_status { Status }
 import ../share/years { Years }
 import ./access
 import ./calendar
-import ./inquiry { Event, Inquiry, InquiryKind, Question, Status }
+import ./inquiry { Event, Inquiry, InquiryKind, Question }
 import ./search { Search }
 import ./source { Source, SourceKind }
 import ./state { SearchKey, State }

@@ -5,10 +5,11 @@ import text_search
 import extra/data_table { Query, ServerPage }
 import extra/text_order
 import server/backend { Staff }
+import ../share/inquiry_status { Status }
 import ../share/years { Years }
 import ./access
 import ./account
-import ./inquiry { Inquiry, InquiryKind, Status }
+import ./inquiry { Inquiry, InquiryKind }
 import ./lead_finder { LeadFinder }
 import ./mention { Mention }
 import ./research

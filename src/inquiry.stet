@@ -1,4 +1,5 @@
 // An inquiry as it's saved.
+import ../share/inquiry_status { Status }
 import ../share/years { Years }
 import ./subjects { Subject }
 
@@ -7,10 +8,6 @@ pub type Question = Text
     "Write your question, in up to 5,000 characters."
 
 pub type InquiryKind = house | trade | event | other
-
-// An inquiry is on the desk while it's `open` or `returned`. It's `waiting` once the asker has been
-// told that nothing turned up.
-pub type Status = open | waiting | returned | answered | withdrawn
 
 pub type ReplyText = Text
   where not it.is_blank() and it.char_count() <= 10_000, "Write a reply of up to 10,000 characters."
@@ -46,8 +43,7 @@ pub data Inquiry {
   history: List<Event> = [],
 }
 
-// Whether the asker is still hoping for an answer.
-pub fn Inquiry.is_unanswered(self) -> Bool { @status is :open | :waiting | :returned }
+pub fn Inquiry.is_unanswered(self) -> Bool { @status.is_unanswered() }
 
 pub fn Inquiry.messages(self) -> List<MessageText> {
   @history.filter_map(it => if it.step is :message(text) { some(text) } else { none })

@@ -4,6 +4,7 @@
 import calls { Edit, Seen }
 import extra/data_table { Query }
 import server/scenarios { TestClient, kill, start, wait }
+import ../share/inquiry_status { Status }
 import ../share/years { Year, Years }
 import ./asking { Letter }
 import ./catalog { Details }
@@ -11,7 +12,7 @@ import ./desk
 import ./helpers/inquiries { seen_now }
 import ./helpers/users { joined, volunteer }
 import ./indexing { EntryDetails, ListedEntry }
-import ./inquiry { Reply, Status, Step }
+import ./inquiry { Reply, Step }
 import ./main { play }
 import ./messages
 import ./refiling { Filing }

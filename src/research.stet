@@ -1,11 +1,12 @@
 // One inquiry, as a volunteer works on it.
 import server/backend { Staff }
+import ../share/inquiry_status { Status }
 import ../share/spelling { match_key }
 import ../share/years { Years }
 import ./access
 import ./account
 import ./asking { Letter }
-import ./inquiry { Event, Inquiry, Status }
+import ./inquiry { Event, Inquiry }
 import ./leads { is_lead }
 import ./search { Search }
 import ./searching { Findings }

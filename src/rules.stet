@@ -1,8 +1,9 @@
 // The tests behind the rules in `State.rules`. Each compares the data before and after one change.
 import server/private_rows { Private }
 import server/saved_state { Tx }
+import ../share/inquiry_status { Status }
 import ../share/message_limit { max_messages }
-import ./inquiry { Event, Inquiry, Status }
+import ./inquiry { Event, Inquiry }
 import ./lead_finder { LeadFinder }
 import ./leads { has_lead, has_new_lead, is_lead }
 import ./roles { Role }

@@ -1,8 +1,9 @@
 // These tests break each rule in `State.rules` on purpose. The mutations never do, so nothing else
 // would notice if a rule were weakened or removed.
+import ../share/inquiry_status { Status }
 import ../share/years { Years }
 import ./helpers/rows { mill_inquiry, mill_ledger, put_entry }
-import ./inquiry { Event, Reply, Status, Step }
+import ./inquiry { Event, Reply, Step }
 import ./search { notes_owner }
 import ./subject_index { IndexEntry }
 import ./subjects { Subject, SubjectName }

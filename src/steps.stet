@@ -2,8 +2,9 @@
 import calls
 import server/backend { Staff }
 import server/private_rows { Private }
+import ../share/inquiry_status { Status }
 import ./access { InquiryFile, file_in }
-import ./inquiry { Event, Inquiry, Status, Step }
+import ./inquiry { Event, Inquiry, Step }
 import ./state { State }
 
 // The first row that matches wins.

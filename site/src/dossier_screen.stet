@@ -18,7 +18,7 @@ view DossierScreen(id: Text) at "/desk/{id}" in Shell {
   var is_refiling = false
 
   <InquiryHeading letter={@dossier.letter} status={@dossier.status}>
-    if @dossier.status is :open | :waiting | :returned {
+    if @dossier.status.is_unanswered() {
       <button class="ghost" on.click={@is_refiling = true}>"Refile"</button>
     }
     if @dossier.status is :open | :returned

@@ -1,7 +1,7 @@
 // The parts of an inquiry that askers and volunteers both see.
+import ../../share/inquiry_status { Status }
 import ../../share/years { Years }
 import ../../src/asking { Letter }
-import ../../src/inquiry { Status }
 import ./labels { InquiryIcon, StatusBadge, inquiry_kind_label }
 
 // Its children are the screen's buttons.

@@ -1,6 +1,7 @@
 // The words and icons for each kind and status.
 import icons { Icon }
-import ../../src/inquiry { InquiryKind, Status }
+import ../../share/inquiry_status { Status }
+import ../../src/inquiry { InquiryKind }
 import ../../src/search { Outcome }
 import ../../src/source { SourceKind }
 

@@ -2,9 +2,9 @@
 import icons { Icon }
 import locale
 import widgets/dialog
+import ../../share/inquiry_status { Status }
 import ../../share/message_limit { max_messages }
 import ../../src/asking { CheckedSource }
-import ../../src/inquiry { Status }
 import ./correspondence { Correspondence }
 import ./inquiry_parts { InquiryHeading }
 import ./labels { source_kind_label }
@@ -21,7 +21,7 @@ table what_happens_next(status: Status) -> Str {
 
 view OwnInquiryScreen(id: Text) at "/inquiries/{id}" in Shell {
   live inquiry = await Server.asking.one(id)
-  live is_unanswered = @inquiry.status is :open | :waiting | :returned
+  live is_unanswered = @inquiry.status.is_unanswered()
   live is_full = @inquiry.history.count(it => it.step is :message(_)) >= max_messages
   var is_writing = false
 

@@ -1,9 +1,10 @@
 // What askers and volunteers do with an inquiry in a scene.
 import calls { Seen }
 import server/scenarios { TestClient, wait }
+import ../../share/inquiry_status { Status }
 import ../../share/years { Year, Years }
 import ../asking { Letter }
-import ../inquiry { MessageText, Status }
+import ../inquiry { MessageText }
 import ../messages
 import ../replies { ReplyKind }
 import ../research { Standing }

@@ -1,6 +1,7 @@
 // Saved rows, for the tests that build a State by hand.
+import ../../share/inquiry_status { Status }
 import ../../share/years { Years }
-import ../inquiry { Inquiry, Status }
+import ../inquiry { Inquiry }
 import ../source { Source }
 import ../state { State }
 import ../subject_index { IndexEntry }
