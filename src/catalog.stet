@@ -22,10 +22,10 @@ pub data Details {
   donor: Remark = "",
 }
 
-pub data Entry { key id: Text, details: Details, added_at: Moment }
+pub data ListedSource { key id: Text, details: Details, added_at: Moment }
 
-pub fn Entry.new(id: Str, saved: Source) -> Entry {
-  Entry { id, details: Details(saved), added_at: saved.added_at }
+pub fn ListedSource.new(id: Str, saved: Source) -> ListedSource {
+  ListedSource { id, details: Details(saved), added_at: saved.added_at }
 }
 
 fn Details.new(saved: Source) -> Details {
@@ -49,8 +49,8 @@ fn Details.to_source(self, added_at: Moment) -> Source {
 }
 
 // The newest comes first.
-export query list(_staff: Staff, db: State) -> List<Entry> {
-  db.sources.all().reversed().to_list().map(((id, saved)) => Entry(id, saved))
+export query list(_staff: Staff, db: State) -> List<ListedSource> {
+  db.sources.all().reversed().to_list().map(((id, saved)) => ListedSource(id, saved))
 }
 
 // What to offer someone who is typing a subject. Volunteers also get the index's names, and the
@@ -104,10 +104,10 @@ export mutation correct(
   Details(corrected)
 }
 
-export mutation remove(staff: Staff, edit db: State, edit tx: Tx, seen: Seen<Entry>) {
+export mutation remove(staff: Staff, edit db: State, edit tx: Tx, seen: Seen<ListedSource>) {
   id = seen.value.id
   was = access.source(db, staff, id)
-  seen.check_unchanged(Entry(id, was))
+  seen.check_unchanged(ListedSource(id, was))
   if db.searches.count_by(it => it.source, id) > 0 {
     fail calls.invalid("This source has been searched, so it has to stay in the catalog.")
   }

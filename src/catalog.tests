@@ -258,12 +258,12 @@ test "only volunteers are offered the index's names" with test_tabs {
 
 // ## Correcting and removing
 
-fn entry_for(staff: TestClient, id: Str) -> Entry {
+fn listed_source(staff: TestClient, id: Str) -> ListedSource {
   staff.send(Server.source_uses.of_source(id)).entry
 }
 
 fn redate(staff: TestClient, id: Str, first: Year, last: Year) {
-  was = entry_for(staff, id).details
+  was = listed_source(staff, id).details
   _ = staff.send(Server.catalog.correct(id, Edit.of(was, Details {
     ..was,
     years: Years { first, last },
@@ -324,7 +324,7 @@ test "a source can be removed until it has been searched" with test_tabs {
     search_in_vain(vi, ask_about(ann, "Chapel", 1880, 1900), roll)
     tab.click("Roll")
     expect not tab.is_visible("Remove")
-    expect vi.send(Server.catalog.remove(Seen.of(entry_for(vi, roll)))) fails e
+    expect vi.send(Server.catalog.remove(Seen.of(listed_source(vi, roll)))) fails e
       and e.message.contains("has been searched")
   })
 }
@@ -332,7 +332,7 @@ test "a source can be removed until it has been searched" with test_tabs {
 test "an out-of-date screen can't undo another volunteer's correction" {
   play(() => {
     (vi, wes) = (volunteer("vi"), volunteer("wes"))
-    stale = entry_for(vi, shelve(vi, "Roll", "Chapel", 1880, 1900))
+    stale = listed_source(vi, shelve(vi, "Roll", "Chapel", 1880, 1900))
     redate(wes, stale.id, 1870, 1900)
     renamed = Edit.of(stale.details, Details { ..stale.details, title: "Chapel roll" })
     expect vi.send(Server.catalog.correct(stale.id, renamed)) fails e

@@ -4,7 +4,7 @@ import server/scenarios { TestClient, checkpoint, move_clock, wait }
 import ../share/years { Year }
 import ./asking
 import ./catalog
-import ./helpers/archive { enter, ledger, revise, shelve }
+import ./helpers/archive { enter, ledger, remove_source, revise, shelve }
 import ./helpers/inquiries {
   ask_about, history_of, lead_lines, left_waiting, reply_to, search_in_vain, status_of,
   strike_out_search,
@@ -137,8 +137,7 @@ test "a refiling leaves on the desk an inquiry that has reason to be there" {
     }
 
     if reason is :had_no_lead {
-      entry = vi.send(Server.source_uses.of_source(day_book)).entry
-      vi.send(Server.catalog.remove(Seen.of(entry)))
+      remove_source(vi, day_book)
       vi.send(Server.searching.strike_out(id, roll, Seen.of(Findings {})))
     }
 
@@ -223,20 +222,20 @@ test "the refiling dialog warns of the searches that will still count, if any" w
   })
 }
 
-table Entry | subject: Str | last: Year | meaning: Str {
-  forge     | "Forge"      | 1855       | "forge to 1855"
-  respelled | "the forge." | 1855       | "forge to 1855"
-  longer    | "Forge"      | 1856       | "forge to 1856"
-  smithy    | "Smithy"     | 1855       | "smithy to 1855"
+table FiledAs | subject: Str | last: Year | meaning: Str {
+  forge       | "Forge"      | 1855       | "forge to 1855"
+  respelled   | "the forge." | 1855       | "forge to 1855"
+  longer      | "Forge"      | 1856       | "forge to 1856"
+  smithy      | "Smithy"     | 1855       | "smithy to 1855"
 }
 
 type Shelf = Int where 0 <= it <= 1
 
 // A source that has been searched is struck out first.
-type Work = refile(Entry) | search(Shelf) | set_clock_back
+type Work = refile(FiledAs) | search(Shelf) | set_clock_back
 type Works = List<Work> where 3 <= it.size <= 10
 
-fn marks_for(made_for: Entry?, filed: Entry) -> List<Text> {
+fn marks_for(made_for: FiledAs?, filed: FiledAs) -> List<Text> {
   if made_for is some(was) and was.meaning != filed.meaning {
     ["Searched for “{was.subject}, 1850–{was.last}”"]
   } else {
@@ -252,13 +251,13 @@ test "each screen marks just the searches that were made for something else" (wo
     id = ask_about(joined("ann"), "Forge", 1850, 1855)
     books = [0, 1].map(shelf => shelve(vi, "Book {shelf}", "Forge", 1800, 1900))
     find = Findings { outcome: :found }
-    var filed = Entry.forge, made_for = Map<Int, Entry>()
+    var filed = FiledAs.forge, made_for = Map<Int, FiledAs>()
     opening: List<Work> = [:search(0)]
     for work in opening + works {
       match work {
-        :refile(entry) => {
-          refile_as(vi, id, entry.subject, 1850, entry.last)
-          filed = entry
+        :refile(filing) => {
+          refile_as(vi, id, filing.subject, 1850, filing.last)
+          filed = filing
         }
         :search(shelf) => {
           if made_for.has(shelf) {

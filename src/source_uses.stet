@@ -1,7 +1,7 @@
 // One source, and the inquiries that it has been or could be searched for.
 import server/backend { Staff }
 import ./access
-import ./catalog { Entry }
+import ./catalog { ListedSource }
 import ./desk { Summary, summarize }
 import ./lead_finder { LeadFinder }
 import ./leads
@@ -14,7 +14,12 @@ pub data PastSearch { inquiry: Summary, outcome: Outcome, made_for: EarlierFilin
 // `matched_subject` is for a source that matches only through the index.
 pub data NeededSearch { inquiry: Summary, matched_subject: Text? }
 
-pub data SourceUses { entry: Entry, to_search: List<NeededSearch>, searched: List<PastSearch> }
+// `entry` is the source. The field keeps that name, since it's part of what's sent.
+pub data SourceUses {
+  entry: ListedSource,
+  to_search: List<NeededSearch>,
+  searched: List<PastSearch>,
+}
 
 export query of_source(staff: Staff, db: State, id: Text) -> SourceUses {
   held = access.source(db, staff, id)
@@ -33,7 +38,7 @@ export query of_source(staff: Staff, db: State, id: Text) -> SourceUses {
     some((summarize(db, staff, finder, file), made_for, matched_subject))
   })
 
-  var found = SourceUses { entry: Entry(id, held), to_search: [], searched: [] }
+  var found = SourceUses { entry: ListedSource(id, held), to_search: [], searched: [] }
   for (inquiry, made_for, matched_subject) in concerned.sorted_by(it => it.0.asked_at) {
     if db.searches.has((inquiry.id, id)) {
       outcome = access.notes(db, staff, inquiry.id, id).outcome

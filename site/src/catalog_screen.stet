@@ -3,7 +3,7 @@ import fields
 import icons { Icon }
 import locale
 import extra/data_table { DataTable, column }
-import ../../src/catalog { Entry }
+import ../../src/catalog { ListedSource }
 import ./labels { source_kind_label }
 import ./layout { PageHeading, Shell }
 
@@ -20,22 +20,22 @@ data Line {
 
 Line is fields.Fields
 
-fn Line.new(entry: Entry) -> Line {
-  details = entry.details
+fn Line.new(source: ListedSource) -> Line {
+  details = source.details
   Line {
-    id: entry.id,
+    id: source.id,
     title: details.title,
     kind: source_kind_label(details.kind),
     subjects: details.subjects.join(" · "),
     first_year: details.years.first,
     years: details.years.label(),
     shelf: details.shelf,
-    added_at: entry.added_at,
+    added_at: source.added_at,
   }
 }
 
 view CatalogScreen() at "/catalog" in Shell {
-  live entries = await Server.catalog.list()
+  live sources = await Server.catalog.list()
   live columns = [
     column("title", "Source", cell_class: "wrap"),
     column("kind", "Kind", filter: true),
@@ -44,7 +44,7 @@ view CatalogScreen() at "/catalog" in Shell {
     column("shelf", "Kept at", cell_class: "wrap"),
     column("added_at", "Added", cell_class: "wide-only"),
   ]
-  live table = data_table.table(@entries.map(entry => Line(entry)), line => line.id, @columns)
+  live table = data_table.table(@sources.map(source => Line(source)), line => line.id, @columns)
 
   <PageHeading title="Catalog" subtitle="What the society holds, by subject and years covered.">
     <a class="button primary" href="/catalog/new"><Icon name={icons.plus}/>"Add a source"</a>

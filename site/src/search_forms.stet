@@ -32,8 +32,8 @@ pub view LogLeadDialog(inquiry_id: Text, source_id: Text, title: Str, on.close) 
 pub view LogHunchDialog(inquiry_id: Text, on.close) {
   var draft = Draft<Findings>.blank()
   var typed = ""
-  live entries = Server.catalog.list()
-  live searchable = @entries.map(all => SourceSearch(all))
+  live sources = Server.catalog.list()
+  live searchable = @sources.map(all => SourceSearch(all))
   live offer = @searchable?.find(@typed)
 
   <WritingDialog label="Log a search" on.close={on.close()}>

@@ -4,7 +4,7 @@ import icons { Icon }
 import locale
 import router
 import widgets/dialog
-import ../../src/catalog { Entry }
+import ../../src/catalog { ListedSource }
 import ../../src/desk { Summary }
 import ../../src/source_uses { NeededSearch, PastSearch }
 import ./inquiry_parts { CoverageBar }
@@ -25,27 +25,27 @@ view SourceScreen(id: Text) at "/catalog/{id}" in Shell {
       <h1>{@details.title}</h1>
     </hgroup>
     <div class="row">
-      if @found.searched.is_empty() { <RemoveButton entry={@found.entry}/> }
+      if @found.searched.is_empty() { <RemoveButton source={@found.entry}/> }
       <a class="button" href="/catalog/{id}/correct">"Edit details"</a>
     </div>
   </header>
   <div class="dossier">
-    <CatalogCard entry={@found.entry}/>
+    <CatalogCard source={@found.entry}/>
     <div class="stack loose">
-      <ToSearchList entry={@found.entry} inquiries={@found.to_search}/>
+      <ToSearchList source={@found.entry} inquiries={@found.to_search}/>
       if not @found.searched.is_empty() { <SearchedList searched={@found.searched}/> }
     </div>
   </div>
 }
 
-view RemoveButton(entry: Entry) {
-  live decision = calls.deciding_on(entry)
+view RemoveButton(source: ListedSource) {
+  live decision = calls.deciding_on(source)
 
   <button
     class="ghost"
     on.click={
       if await dialog.confirm(
-        "Remove {entry.details.title} from the catalog?",
+        "Remove {source.details.title} from the catalog?",
         accept: "Remove it",
         is_destructive: true,
       ) {
@@ -58,8 +58,8 @@ view RemoveButton(entry: Entry) {
   </button>
 }
 
-view CatalogCard(entry: Entry) {
-  details = entry.details
+view CatalogCard(source: ListedSource) {
+  details = source.details
 
   <div class="stack">
     <h2>"Catalog card"</h2>
@@ -71,12 +71,12 @@ view CatalogCard(entry: Entry) {
       if not details.shelf.is_blank() { <dt>"Kept at"</dt><dd>{details.shelf}</dd> }
       if not details.donor.is_blank() { <dt>"Given by"</dt><dd>{details.donor}</dd> }
       <dt>"Added"</dt>
-      <dd>{locale.moment_date(entry.added_at)}</dd>
+      <dd>{locale.moment_date(source.added_at)}</dd>
     </dl>
   </div>
 }
 
-view ToSearchList(entry: Entry, inquiries: [NeededSearch]) {
+view ToSearchList(source: ListedSource, inquiries: [NeededSearch]) {
   var logging_for: Text? = none
 
   <div class="stack" id="to-search">
@@ -101,7 +101,7 @@ view ToSearchList(entry: Entry, inquiries: [NeededSearch]) {
             </div>
             <p class="excerpt">{inquiry.question}</p>
             <MatchedSubject name={needed.matched_subject}/>
-            <CoverageBar asked={inquiry.years} covered={entry.details.years}/>
+            <CoverageBar asked={inquiry.years} covered={source.details.years}/>
           </li>
         }
       </ul>
@@ -110,8 +110,8 @@ view ToSearchList(entry: Entry, inquiries: [NeededSearch]) {
   if @logging_for is some(inquiry_id) {
     <LogLeadDialog
       inquiry_id={inquiry_id}
-      source_id={entry.id}
-      title={entry.details.title}
+      source_id={source.id}
+      title={source.details.title}
       on.close={@logging_for = none}
     />
   }

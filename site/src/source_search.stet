@@ -1,6 +1,6 @@
 // Finding a source in the catalog by its title, years, place or subjects.
 import widgets/combobox { Option }
-import ../../src/catalog { Details, Entry }
+import ../../src/catalog { Details, ListedSource }
 import ./word_search { Folded }
 
 const offer_limit = 50
@@ -17,12 +17,12 @@ fn label_of(details: Details) -> Text {
 
 pub type SourceSearch { sources: List<(Option, Folded)> }
 
-pub fn SourceSearch.new(entries: [Entry]) -> SourceSearch {
+pub fn SourceSearch.new(listed: [ListedSource]) -> SourceSearch {
   SourceSearch {
-    sources: entries.map(entry => {
-      label = label_of(entry.details)
-      words = Folded(["{label} {entry.details.subjects.join(" ")}"])
-      (Option { value: entry.id, label }, words)
+    sources: listed.map(source => {
+      label = label_of(source.details)
+      words = Folded(["{label} {source.details.subjects.join(" ")}"])
+      (Option { value: source.id, label }, words)
     }),
   }
 }

@@ -4,7 +4,7 @@ import ../../src/subjects { SubjectName }
 type Run = Int where 1 <= it <= 120
 
 test "each source is offered once its whole label is typed" (volumes: Run) {
-  entries = List.filled_by(volumes, i => Entry {
+  listed = List.filled_by(volumes, i => ListedSource {
     id: "{i}",
     details: Details {
       title: "Minutes",
@@ -14,20 +14,20 @@ test "each source is offered once its whole label is typed" (volumes: Run) {
     added_at: Moment.epoch(),
   })
 
-  search = SourceSearch(entries)
-  for entry in entries {
-    expect search.find(label_of(entry.details)).options.any(option => option.value == entry.id)
+  search = SourceSearch(listed)
+  for source in listed {
+    expect search.find(label_of(source.details)).options.any(option => option.value == source.id)
   }
 }
 
-fn photograph(subject: SubjectName) -> Entry {
+fn photograph(subject: SubjectName) -> ListedSource {
   details = Details {
     title: "Photograph",
     subjects: [subject],
     years: Years { first: 1900, last: 1910 },
   }
 
-  Entry { id: subject, details, added_at: Moment.epoch() }
+  ListedSource { id: subject, details, added_at: Moment.epoch() }
 }
 
 test "each of many alike is offered first for its subject, and more are owned up to" (houses: Run) {
