@@ -19,6 +19,7 @@ import ./privacy  // so that its claims are proved
 import ./respelling
 import ./routes
 import ./state { database }
+import ./subject_index
 
 // Only these can look inside a private row. This doesn't cover a copy of what they return.
 claim never uses private_rows.read_as except [
@@ -67,8 +68,9 @@ fn main() {
   }
 }
 
+// This runs at every start, since an upgrade can make two saved names the same.
 fn check_index() {
-  shared = respelling.shared_names(database.state().index)
+  shared = subject_index.shared_names(database.state().index)
   if shared.is_empty() { return }
   for line in shared { Log.line("index: {line}") }
   fail error.other(

@@ -11,26 +11,8 @@ import ./leads
 import ./source { Source }
 import ./state { database, State }
 import ./steps
-import ./subject_index { IndexEntry, SubjectIndex, entries_named }
+import ./subject_index { IndexEntry }
 import ./subjects { Subject }
-
-// Returns a line for each name that belongs to two entries. Only a volunteer can say which should
-// keep it.
-pub fn shared_names(index: SubjectIndex) -> List<Text> {
-  var lines = List<Text>()
-  for (id, entry) in index.all().to_list() {
-    for subject in entry.names() {
-      for other_id in entries_named(index, subject.match_key).filter(it => it < id) {
-        other = index.get(other_id) else never
-        lines.push(
-          "“{subject.name}” is a name of both “{other.heading.name}” (/subjects/{other_id}) and “{entry.heading.name}” (/subjects/{id})"
-        )
-      }
-    }
-  }
-
-  lines
-}
 
 // Call this before anything is served. Each return is a change of its own, since one change can't
 // write them all. If it's cut short, the next start finds those that are still waiting.

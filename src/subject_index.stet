@@ -50,6 +50,24 @@ pub spec fn is_free(index: SubjectIndex, id: Text, match_key: Text) -> Bool {
   }
 }
 
+// Returns a line for each name that belongs to two entries. Only a volunteer can say which should
+// keep it.
+pub fn shared_names(index: SubjectIndex) -> List<Text> {
+  var lines = List<Text>()
+  for (id, entry) in index.all().to_list() {
+    for subject in entry.names() {
+      for other_id in entries_named(index, subject.match_key).filter(it => it < id) {
+        other = index.get(other_id) else never
+        lines.push(
+          "“{subject.name}” is a name of both “{other.heading.name}” (/subjects/{other_id}) and “{entry.heading.name}” (/subjects/{id})"
+        )
+      }
+    }
+  }
+
+  lines
+}
+
 // Returns the id of the entry that this one is part of.
 pub fn above(index: SubjectIndex, id: Str) -> Text? { index.get(id)?.part_of }
 

@@ -11,6 +11,7 @@ pub data Subject { name: SubjectName, match_key: Text }
 pub Subject is store.Row {
   version = 2
   fn upgrade(take old: SubjectV1) -> Subject {
+    // The old key is dropped on purpose. `stet check` objects to a new upgrade that skips a field.
     _ = old.match_key
     Subject { name: old.name, match_key: match_key(old.name) }
   }

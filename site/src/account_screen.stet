@@ -2,6 +2,7 @@
 import editing { Draft }
 import widgets/toasts
 import ../../src/account
+import ../../src/state { UserName }
 import ./form_parts { Field }
 import ./layout { PageHeading, Shell }
 
@@ -43,7 +44,7 @@ view AccountScreen() at "/account" in Shell {
   </form>
 }
 
-view NameForm(name: account.UserName) {
+view NameForm(name: UserName) {
   var draft = Draft.of(name)
 
   <form

@@ -29,6 +29,8 @@ view DeskScreen(
   edit page_size: Int = 25,
 ) at "/desk" in Shell {
   live query = Query { search: @search, sort: @sort, page: @page, page_size: @page_size }
+
+  // An awaited query runs before the view is drawn, so it can use the parameters but not `@query`.
   live contents = await Server.desk.list(@tray, Query {
     search: @search,
     sort: @sort,

@@ -1,7 +1,8 @@
 // A field for several subjects, and the buttons of a form that has one.
 import widgets/combobox { Option }
 import ../../src/catalog
-import ./form_parts { FormButtons, suggestions }
+import ./form_parts { FormButtons }
+import ./subject_suggestions { suggestions }
 
 // A press leaves the focus where it is. Otherwise a subject in its field would become a chip, which
 // can need another row, and the button would move from under the pointer.
