@@ -1,6 +1,6 @@
 import calls
 import tasks
-import test_tabs { css }
+import test_tabs { css, open_tab }
 import server/scenarios { becomes_true, kill, start }
 import ./asking
 import ./catalog
@@ -8,7 +8,7 @@ import ./helpers/archive { fill_in_source, ledger, shelve }
 import ./helpers/inquiries {
   ask_about, left_waiting, reply_to, search_in_vain, seen_now, status_of,
 }
-import ./helpers/users { joined, volunteer }
+import ./helpers/users { join_by_form, joined, sign_in_by_form, volunteer }
 import ./main { play }
 import ./replies
 import ./returns
@@ -145,5 +145,39 @@ test "a donation that races a report and a withdrawal is never missed, and reviv
 
     expect status_of(ann, kept) is :open | :returned
     expect status_of(ann, dropped) is :withdrawn
+  })
+}
+
+test "the example in README.md runs as it's shown" with test_tabs {
+  play(() => {
+    (home, office) = (open_tab("/", browser: "private"), open_tab("/"))
+    join_by_form(home, "Ann")
+    home.click("Ask a question")
+    home.type("Subject", "Mill")
+    home.type("From year", "1850")
+    home.type("To year", "1860")
+    home.type("Your question", "Who was the miller?")
+    home.click("Send inquiry")
+
+    sign_in_by_form(office, "admin", "a-password")
+    office.click("Mill")
+    office.click("Report nothing found")
+    office.click("Send")
+    expect becomes_true(15s, () => home.texts(css(".eyebrow .badge")) == ["Nothing found so far"])
+
+    office.click("Catalog")
+    office.click("Add a source")
+    fill_in_source(office, "Mill ledger", ["Mill"], 1855, 1870)
+    expect office.texts(css("#returning li")) == ["Mill, 1850–1860, from Ann"]
+    office.click("Add to the catalog")
+
+    office.click("Desk")
+    expect office.texts(css("tbody :is(a, .badge)")) == ["Mill", "Back on the desk"]
+    office.click("Mill")
+    expect office.texts(css("#leads .entry-title")) == ["Mill ledger"]
+    expect becomes_true(
+      15s,
+      () => home.is_visible("Came back to the desk on Mar 1, 2027, for “Mill ledger”."),
+    )
   })
 }
